@@ -1,0 +1,12 @@
+// Steps that the scenes in main.tests share.
+import server/scenarios { TestClient, anonymous, as_user }
+
+pub const manager_settings: [Str] = ["MANAGER_NAME=manager", "MANAGER_PASSWORD=manager password"]
+
+pub fn log_in(name: Str) -> TestClient {
+  as_user(name)
+    .with_login(anonymous().post("/login", "name={name}&password={name}+password", :form))
+}
+
+// Water costs 1,000 won a month, and 100 won a unit up to 20 units and 300 after that.
+pub const usual_rates = `{"water":{"base":1000,"tiers":[{"above":0,"price":100},{"above":20,"price":300}]},"heating":{"base":0,"tiers":[{"above":0,"price":10.5}]}}`
