@@ -5,9 +5,11 @@ import server/verbs { Verbs }
 import ./rates { Rates }
 import ./state { database }
 
-pub fn add_routes(edit router: http.Router<Text>) { router.write("PUT /rates/:month", set_rates) }
+pub fn add_routes(edit router: http.Router<Text>) {
+  // allow(mass-assignment): the manager sets every field of the rates.
+  router.write("PUT /rates/:month", set_rates)
+}
 
-// allow(mass-assignment): the manager sets every field of the rates.
 fn set_rates(manager: Staff<Text>, request: Request, month: YearMonth, new: Rates) -> Response {
   database.write(request, manager, (state, _) => {
     state.rates.put(month, new)

@@ -24,3 +24,56 @@ fn are_in_order(tiers: [Tier]) -> Bool {
 pub data Tariff { base: BaseCharge, tiers: Tiers }
 pub data Rates { water: Tariff, heating: Tariff }
 pub Rates is Json
+
+pub type Usage = Int where it >= 0
+pub type Won = Int
+
+// Returns what a month's usage costs. Fractions of a won are dropped once, from the total.
+pub fn Tariff.charge(self, usage: Usage) -> Won {
+  claim result == @base + unit_by_unit(@tiers, usage) / 100
+
+  var hundredths = 0, left = usage
+  for at, tier in reverse @tiers {
+    invariant hundredths + unit_by_unit(@tiers[..at], left) == unit_by_unit(@tiers, usage)
+    invariant left >= 0 and (at > 0 or left == 0)
+
+    proof without_top_tier(@tiers[..at + 1], left)
+    if left > tier.above {
+      hundredths += (left - tier.above) * tier.price.units
+      left = tier.above
+    }
+  }
+
+  @base + hundredths / 100
+}
+
+// The price of a month's `n`th unit, in hundredths of a won: that of the highest tier it reaches.
+spec fn unit_price(tiers: [Tier], n: Int) -> Int {
+  claim result >= 0
+
+  top = tiers.last() else return 0
+  if n > top.above { top.price.units } else { unit_price(tiers[..tiers.size - 1], n) }
+}
+
+spec fn unit_by_unit(tiers: [Tier], usage: Int) -> Int {
+  claim result >= 0
+
+  if usage <= 0 { 0 } else { unit_by_unit(tiers, usage - 1) + unit_price(tiers, usage) }
+}
+
+proof fn without_top_tier(tiers: [Tier], usage: Int) {
+  require tiers.size > 0
+
+  spec top = tiers[tiers.size - 1]
+  claim unit_by_unit(tiers, usage)
+    == unit_by_unit(tiers[..tiers.size - 1], min(usage, top.above))
+      + max(usage - top.above, 0) * top.price.units
+
+  if usage > 0 { without_top_tier(tiers, usage - 1) }
+}
+
+// Using more never costs less.
+pub proof fn more_never_costs_less(tariff: Tariff, less: Usage, more: Usage) {
+  require less <= more
+  claim tariff.charge(less) <= tariff.charge(more)
+}
