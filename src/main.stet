@@ -10,11 +10,13 @@ import server/members
 import server/saved_state
 import ./access
 import ./accounts
+import ./apartment_routes
 import ./rate_routes
 import ./state { database }
 
 fn add_routes(edit router: http.Router<Text>) {
   accounts.add_routes(edit router)
+  apartment_routes.add_routes(edit router)
   rate_routes.add_routes(edit router)
   router.health("/healthz", () => true)
 }
@@ -30,7 +32,7 @@ fn main() {
   http_config = http.Config {
     max_body: 65_536,
     staff_role: access.manager_role,
-    logged_params: ["month"],
+    logged_params: ["month", "number"],
   }
 
   // Check the settings first, since opening the data may upgrade it, and that can't be undone.

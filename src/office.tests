@@ -10,3 +10,11 @@ pub fn log_in(name: Str) -> TestClient {
 
 // Water costs 1,000 won a month, and 100 won a unit up to 20 units and 300 after that.
 pub const usual_rates = `{"water":{"base":1000,"tiers":[{"above":0,"price":100},{"above":20,"price":300}]},"heating":{"base":0,"tiers":[{"above":0,"price":10.5}]}}`
+
+// The water meter has four digits and has used 15 a month. The heating meter stands unused at 0.
+pub fn apartment_at(water: Int) -> Text {
+  `{"water":{"digits":4,"reading":WATER,"history":[15]},"heating":{"digits":5,"reading":0,"history":[0]}}`.replace(
+    "WATER",
+    "{water}",
+  )
+}

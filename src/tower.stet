@@ -1,0 +1,10 @@
+// The tower's apartments, each with a water meter and a heating meter.
+import ./meter { Meter }
+
+// The floor, and then two digits for the line: 1203 is line 3 on floor 12.
+pub type Number = Int
+  where 101 <= it <= 19_999 and it % 100 != 0, "must be a floor and a two-digit line, such as 1203"
+
+pub const max_apartments = 2_000
+
+pub data Apartment { water: Meter, heating: Meter }
