@@ -1,15 +1,114 @@
-// One apartment's account for water or for heating.
+// One apartment's account for water or for heating. All billed usage comes from this module.
+import time { YearMonth }
 import server/store
-import ./dial { Dial }
-import ./rates { Usage }
+import ./bill { Correction, Line }
+import ./dial { Dial, Movement, Reading }
+import ./rates { Tariff, Usage, Won }
 
 pub type History = List<Usage> where 1 <= it.size <= 12, "must have 1 to 12 months"
 
+// A month that a later reading may correct. It keeps its tariff, since the rates may have changed
+// by then.
+pub data BilledMonth { month: YearMonth, tariff: Tariff, usage: Usage, charge: Won }
+
+// A real reading, and how the dial got there.
+pub data Observation { reading: Reading, movement: Movement = :forward }
+
 pub type Meter {
-  pub readonly dial: Dial,        // as it was last really read
+  pub readonly dial: Dial,  // as it was last really read
   pub readonly history: History,  // each month's usage up to that reading, oldest first
+  pub readonly estimated: List<BilledMonth> = [],  // the months since that reading
 }
 
 pub Meter is store.Row
 
-pub fn Meter.new(dial: Dial, take history: History) -> Meter { Meter { dial, history } }
+pub fn Meter.new(dial: Dial, take history: History) -> Meter {
+  claim result.billed_ahead() == 0
+
+  Meter { dial, history }
+}
+
+// How much more has been billed than the meter is known to have measured.
+pub spec fn Meter.billed_ahead(self) -> Int { @estimated.sum(month => month.usage) }
+
+// Bills a month that has no reading.
+pub fn Meter.bill_estimate(edit self, month: YearMonth, tariff: Tariff, usage: Usage) -> Line {
+  claim result.net_usage() == usage and result.charge == tariff.charge(usage)
+  claim @billed_ahead() == (old self).billed_ahead() + result.net_usage() and @dial == old @dial
+  claim @estimated == old @estimated + [BilledMonth { month, tariff, usage, charge: result.charge }]
+
+  charge = tariff.charge(usage)
+  @estimated.push(BilledMonth { month, tariff, usage, charge })
+  Line { reading: none, usage, charge }
+}
+
+// Returns the usage since the last real reading, or none if the dial can't have moved that way.
+pub fn Meter.measured(self, seen: Observation) -> Usage? {
+  @dial.units_to(seen.reading, seen.movement)
+}
+
+// Bills a month that has a real reading, and corrects the estimates since the last one.
+pub fn Meter.bill_reading(edit self, tariff: Tariff, seen: Observation) -> Line {
+  require @measured(seen) is not none
+
+  // This line and the estimates before it add up to what the dial shows, and nothing is left over.
+  claim (old @dial).units_to(seen.reading, seen.movement) is some(units)
+    and (old self).billed_ahead() + result.net_usage() == units
+  claim @billed_ahead() == 0 and @dial.reading == seen.reading and @dial.digits == old @dial.digits
+
+  // No month bears more than its share, and each is priced by its own tariff.
+  claim result.charge == tariff.charge(result.usage)
+  claim result.corrections.size == (old @estimated).size
+  claim every i, correction in result.corrections {
+    corrects(correction, (old @estimated)[i]) and 0 <= correction.usage - result.usage <= 1
+  }
+
+  measured = @measured(seen) else panic("the caller has checked the reading")
+  (corrections, usage) = spread(measured, @estimated)
+  months = @history + corrections.map(correction => correction.usage) + [usage]
+  @history = copy months.last_items(12)
+  @dial = Dial { digits: @dial.digits, reading: seen.reading }
+  @estimated = []
+  Line { reading: seen.reading, usage, charge: tariff.charge(usage), corrections }
+}
+
+spec fn corrects(correction: Correction, billed: BilledMonth) -> Bool {
+  correction.month == billed.month
+    and correction.billed_usage == billed.usage
+    and correction.billed_charge == billed.charge
+    and correction.charge == billed.tariff.charge(correction.usage)
+}
+
+// Splits `measured` evenly over the `earlier` months and the present one, whose share comes second
+// in the result. Units that don't divide go to the earliest months.
+fn spread(measured: Usage, earlier: [BilledMonth]) -> (List<Correction>, Usage) {
+  claim result.0.size == earlier.size
+  claim every i, correction in result.0 {
+    corrects(correction, earlier[i]) and 0 <= correction.usage - result.1 <= 1
+  }
+
+  claim earlier.sum(month => month.usage)
+      + result.1
+      + result.0.sum(correction => correction.usage - correction.billed_usage)
+    == measured
+
+  share = measured / (earlier.size + 1)
+  leftover = measured % (earlier.size + 1)
+  var corrections = List<Correction>()
+  for i, billed in earlier {
+    invariant earlier[..i].sum(month => month.usage)
+        + corrections.sum(correction => correction.usage - correction.billed_usage)
+      == i * share + min(i, leftover)
+
+    usage = if i < leftover { share + 1 } else { share }
+    corrections.push(Correction {
+      month: billed.month,
+      billed_usage: billed.usage,
+      billed_charge: billed.charge,
+      usage,
+      charge: billed.tariff.charge(usage),
+    })
+  }
+
+  (corrections, share)
+}

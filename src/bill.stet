@@ -1,0 +1,26 @@
+// What a resident is billed.
+import time { YearMonth }
+import ./dial { Reading }
+import ./rates { Usage, Won }
+
+// An earlier month, as it was billed and as it's now known to have been.
+pub data Correction {
+  month: YearMonth,
+  billed_usage: Usage,
+  billed_charge: Won,
+  usage: Usage,
+  charge: Won,
+}
+
+// One meter's part of a bill. `usage` and `charge` are for the bill's own month.
+pub data Line {
+  reading: Reading?,  // none if the month is estimated
+  usage: Usage,
+  charge: Won,
+  corrections: List<Correction> = [],
+}
+
+// What the line adds to the usage that has been billed so far. It's negative for a net refund.
+pub spec fn Line.net_usage(self) -> Int {
+  @usage + @corrections.sum(correction => correction.usage - correction.billed_usage)
+}

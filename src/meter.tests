@@ -1,0 +1,46 @@
+import ./rates { Tier }
+
+// 100 won a unit up to 20 units, and 300 after that.
+const tiered = Tariff {
+  base: 0,
+  tiers: [Tier { above: 0, price: 100 }, Tier { above: 20, price: 300 }],
+}
+
+const dearer = Tariff { base: 0, tiers: [Tier { above: 0, price: 500 }] }
+
+fn month(number: Int) -> YearMonth { YearMonth { year: 2026, month: number } }
+
+fn meter_at(reading: Reading) -> Meter { Meter(Dial { digits: 4, reading }, [10]) }
+
+test "catch-up usage is spread before the tiers apply" {
+  var meter = meter_at(100)
+  for number in 1..=2 {
+    expect meter.bill_estimate(month(number), tiered, 10).charge == 1_000
+  }
+
+  // Billed in one month, the 39 units that weren't estimated would reach the second tier.
+  line = meter.bill_reading(tiered, Observation { reading: 159 })
+  expect (line.usage, line.charge) == (19, 1_900)
+  expect line.corrections.map(it => (it.month, it.billed_usage, it.usage, it.charge))
+    == [(month(1), 10, 20, 2_000), (month(2), 10, 20, 2_000)]
+  expect meter.history == [10, 20, 20, 19]
+}
+
+test "an estimate that was too high is refunded at its own month's rates" {
+  var meter = meter_at(9_998)
+  _ = meter.bill_estimate(month(1), tiered, 30)
+  line = meter.bill_reading(dearer, Observation { reading: 2, movement: :rollover })
+  expect (line.usage, line.charge) == (2, 1_000)
+  expect line.corrections == [
+    Correction { month: month(1), billed_usage: 30, billed_charge: 5_000, usage: 2, charge: 200 },
+  ]
+}
+
+test "the history keeps the last twelve months" {
+  var meter = meter_at(0)
+  for number in 1..=12 {
+    _ = meter.bill_reading(tiered, Observation { reading: number })
+  }
+
+  expect meter.history == List.filled(12, Usage(1))
+}
