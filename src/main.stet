@@ -11,6 +11,7 @@ import server/saved_state
 import ./access
 import ./accounts
 import ./apartment_routes
+import ./promise
 import ./rate_routes
 import ./state { database }
 

@@ -14,10 +14,14 @@ pub data BilledMonth { month: YearMonth, tariff: Tariff, usage: Usage, charge: W
 // A real reading, and how the dial got there.
 pub data Observation { reading: Reading, movement: Movement = :forward }
 
+// The last reading of a meter that was taken out, and the dial of the one that was put in.
+pub data Replacement { removed: Observation, installed: Dial }
+
 pub type Meter {
-  pub readonly dial: Dial,  // as it was last really read
-  pub readonly history: History,  // each month's usage up to that reading, oldest first
+  pub readonly dial: Dial,  // as it was last really read, or installed
+  pub readonly history: History,  // each month's usage up to the last real reading, oldest first
   pub readonly estimated: List<BilledMonth> = [],  // the months since that reading
+  pub readonly carried: Usage = 0,  // what replaced meters have measured since that reading
 }
 
 pub Meter is store.Row
@@ -29,7 +33,7 @@ pub fn Meter.new(dial: Dial, take history: History) -> Meter {
 }
 
 // How much more has been billed than the meter is known to have measured.
-pub spec fn Meter.billed_ahead(self) -> Int { @estimated.sum(month => month.usage) }
+pub spec fn Meter.billed_ahead(self) -> Int { @estimated.sum(month => month.usage) - @carried }
 
 // Bills a month that has no reading.
 pub fn Meter.bill_estimate(edit self, month: YearMonth, tariff: Tariff, usage: Usage) -> Line {
@@ -44,14 +48,32 @@ pub fn Meter.bill_estimate(edit self, month: YearMonth, tariff: Tariff, usage: U
 
 // Returns the usage since the last real reading, or none if the dial can't have moved that way.
 pub fn Meter.measured(self, seen: Observation) -> Usage? {
-  @dial.units_to(seen.reading, seen.movement)
+  @carried + try @dial.units_to(seen.reading, seen.movement)
+}
+
+// Changes the meter, and keeps what the old one measured for the next real reading. Returns false
+// if the old dial can't have reached its last reading in that way.
+pub fn Meter.replace(edit self, replacement: Replacement) -> Bool {
+  spec removed = replacement.removed
+  claim match (old @dial).units_to(removed.reading, removed.movement) {
+    some(units) => result
+      and @billed_ahead() == (old self).billed_ahead() - units
+      and @dial == replacement.installed
+    none => not result and self == old self
+  }
+
+  claim @estimated == old @estimated
+
+  @carried = @measured(replacement.removed) else return false
+  @dial = replacement.installed
+  true
 }
 
 // Bills a month that has a real reading, and corrects the estimates since the last one.
 pub fn Meter.bill_reading(edit self, tariff: Tariff, seen: Observation) -> Line {
   require @measured(seen) is not none
 
-  // This line and the estimates before it add up to what the dial shows, and nothing is left over.
+  // This line and the estimates before it add up to what was measured, and nothing is left over.
   claim (old @dial).units_to(seen.reading, seen.movement) is some(units)
     and (old self).billed_ahead() + result.net_usage() == units
   claim @billed_ahead() == 0 and @dial.reading == seen.reading and @dial.digits == old @dial.digits
@@ -69,6 +91,7 @@ pub fn Meter.bill_reading(edit self, tariff: Tariff, seen: Observation) -> Line 
   @history = copy months.last_items(12)
   @dial = Dial { digits: @dial.digits, reading: seen.reading }
   @estimated = []
+  @carried = 0
   Line { reading: seen.reading, usage, charge: tariff.charge(usage), corrections }
 }
 

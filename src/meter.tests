@@ -44,3 +44,20 @@ test "the history keeps the last twelve months" {
 
   expect meter.history == List.filled(12, Usage(1))
 }
+
+test "what a replaced meter measured is billed with the next real reading" {
+  var meter = meter_at(9_995)
+  removed = Observation { reading: 3, movement: :rollover }
+  expect meter.replace(Replacement { removed, installed: Dial { digits: 5, reading: 2 } })
+  _ = meter.bill_estimate(month(1), tiered, 10)
+
+  line = meter.bill_reading(tiered, Observation { reading: 24 })
+  expect (line.corrections[0].usage, line.usage) == (15, 15)  // 8 on the old meter, 22 on the new
+  expect meter.bill_reading(tiered, Observation { reading: 25 }).usage == 1
+}
+
+test "a removed meter can't have run backwards" {
+  var meter = meter_at(100)
+  removed = Observation { reading: 99 }
+  expect not meter.replace(Replacement { removed, installed: Dial { digits: 4, reading: 0 } })
+}

@@ -1,0 +1,45 @@
+// The office's main promise, proved for any run of months. The server never calls this.
+import time { YearMonth }
+import ./meter { Meter, Observation, Replacement }
+import ./rates { Tariff, Usage }
+
+// What can happen to a meter between two real readings.
+pub type Event = estimated(YearMonth, Tariff, Usage) | replaced(Replacement)
+
+// Between two real readings, net billed usage equals what the dials measured, whatever was
+// estimated and however often the meter was replaced. It's none if a dial can't have moved that
+// way.
+pub fn bills_what_was_measured(
+  take meter: Meter,
+  tariff: Tariff,
+  first: Observation,
+  between: [Event],
+  second: Observation,
+) -> ProofOnly<Bool>? {
+  claim if result is some(holds) { holds }
+
+  _ = try meter.measured(first)
+  _ = meter.bill_reading(tariff, first)
+
+  spec var billed = 0
+  spec var measured = 0
+  for event in between {
+    invariant meter.billed_ahead() == billed - measured
+
+    match event {
+      :estimated(month, its_tariff, usage) => {
+        line = meter.bill_estimate(month, its_tariff, usage)
+        spec billed += line.net_usage()
+      }
+      :replaced(replacement) => {
+        units = try meter.dial.units_to(replacement.removed.reading, replacement.removed.movement)
+        _ = meter.replace(replacement)
+        spec measured += units
+      }
+    }
+  }
+
+  last_units = try meter.dial.units_to(second.reading, second.movement)
+  last_line = meter.bill_reading(tariff, second)
+  proof_only(billed + last_line.net_usage() == measured + last_units)
+}
