@@ -1,5 +1,7 @@
 // Who may do what. A route that takes `Staff` is for the manager alone.
 
+// Residents have role 0. A higher role includes the lower ones.
+pub const reader_role = 1
 pub const manager_role = 2
 
 pub fn is_manager(role: Int) -> Bool { role >= manager_role }

@@ -1,14 +1,27 @@
-// Logging in and out.
-import server/http { Anyone, NoLimit, Request, Response, SignedIn }
+// Logging in, and the accounts that the manager gives to readers and residents.
+import error
+import json { Json }
+import time { YearMonth }
+import server/account { Password }
+import server/http { Anyone, NoLimit, Request, Response, SignedIn, Staff }
 import server/members
 import server/verbs { Verbs }
-import ./state { database }
+import ./access
+import ./state { database, Residence }
+import ./tower { Number }
 
 pub fn add_routes(edit router: http.Router<Text>) {
   router.write("POST /logout", log_out)
+  router.read("GET /users", list)
+  router.write("DELETE /users/:id", remove)
 
   // These hash a password, so they get a longer time limit.
-  router.with(members.slow, group => { group.write("POST /login", log_in) })
+  router.with(members.slow, group => {
+    group.write("POST /login", log_in)
+    group.write("POST /password", change_password)
+    group.write("POST /readers", add_reader)
+    group.write("POST /residents", add_resident)
+  })
 }
 
 // server/members limits the rate of these itself.
@@ -18,4 +31,71 @@ fn log_in(_: Anyone<NoLimit>, request: Request) -> Response {
 
 fn log_out(caller: SignedIn<Text>, request: Request) -> Response {
   members.log_out(request, caller, database)
+}
+
+data Passwords is Json { old_password: Password, new_password: Password }
+
+fn change_password(caller: SignedIn<Text>, request: Request, sent: Passwords) -> Response {
+  members.new_password(
+    request,
+    caller,
+    sent.old_password,
+    sent.new_password,
+    database,
+    (_, member) => { member.to_response() },
+  )
+}
+
+data NewReader is Json { name: Text, password: Text }
+data NewResident is Json { name: Text, password: Text, apartment: Number, since: YearMonth }
+data UserView is Json { id: Text, name: Text, role: Int, residence: Residence? = none }
+
+fn add_reader(manager: Staff<Text>, request: Request, new: NewReader) -> Response {
+  password = members.hash_password(new.password, database)
+  database.write(request, manager, (_, tx) => {
+    id = members.add_account(edit tx, new.name, password, database).id
+    members.set_role(edit tx, id, access.reader_role, members.as_staff(manager), database)
+    http.json_of(201, UserView { id, name: new.name, role: access.reader_role })
+  })
+}
+
+fn add_resident(manager: Staff<Text>, request: Request, new: NewResident) -> Response {
+  password = members.hash_password(new.password, database)
+  database.write(request, manager, (state, tx) => {
+    error.check(
+      state.apartments.has(new.apartment),
+      "{new.apartment} isn't registered",
+      "no_apartment",
+    )
+    member = members.add_account(edit tx, new.name, password, database)
+    residence = Residence { apartment: new.apartment, since: new.since }
+    state.residents.insert(member.id, residence)
+    http.json_of(201, UserView { id: member.id, name: new.name, role: member.role, residence })
+  })
+}
+
+data Cursor is http.Query { after: Text = "" }
+data UserList is Json { users: List<UserView>, next: Text? }
+
+fn list(_: Staff<Text>, cursor: Cursor) -> UserList {
+  page = database.members().list(cursor.after, limit: 200)
+  state = database.state()
+  users = page.items.map(member => {
+    UserView {
+      id: member.id,
+      name: member.name,
+      role: member.role,
+      residence: state.residents.get(member.id),
+    }
+  })
+
+  UserList { users, next: page.next }
+}
+
+fn remove(manager: Staff<Text>, request: Request, id: Str) -> Response {
+  database.write(request, manager, (state, tx) => {
+    members.remove_account(edit tx, id, members.as_staff(manager), database)
+    state.residents.remove(id)
+    http.empty(204)
+  })
 }

@@ -33,7 +33,7 @@ fn main() {
   http_config = http.Config {
     max_body: 65_536,
     staff_role: access.manager_role,
-    logged_params: ["month", "number"],
+    logged_params: ["month", "number", "id"],
   }
 
   // Check the settings first, since opening the data may upgrade it, and that can't be undone.

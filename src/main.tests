@@ -1,6 +1,6 @@
 // These tests run the real server on a simulated network, disk and clock. It starts on 2027-03-01.
 import server/scenarios { anonymous }
-import ./office { apartment_at, log_in, usual_rates }
+import ./office { add_reader, add_resident, apartment_at, log_in, usual_rates }
 
 fn with_server(scene: fn()) {
   scenarios.run(main, settings: office.manager_settings, scene)
@@ -28,5 +28,34 @@ test "an apartment is registered with readings that fit its dials" with scenario
     listed = manager.get("/apartments")
     expect listed.int_at("apartments.size") == 1
     expect listed.int_at("apartments.0.water.reading") == 9_999
+  })
+}
+
+test "only the manager adds and removes accounts" with scenarios {
+  with_server(() => {
+    manager = log_in("manager")
+    ann_in_101 = `{"name":"ann","password":"ann password","apartment":101,"since":"2026-01"}`
+    expect manager.post("/residents", ann_in_101).status() == 400
+    expect manager.put("/apartments/101", apartment_at(0)).status() == 200
+    expect add_reader(manager, "rex").post("/residents", ann_in_101).status() == 403
+
+    id = manager.post("/residents", ann_in_101).text_at("id")
+    ann = log_in("ann")
+    expect manager.get("/users").int_at("users.size") == 3
+    expect ann.get("/users").status() == 403
+    expect manager.delete("/users/{id}").status() == 204
+    expect ann.get("/users").status() == 401
+    expect manager.delete("/users/{id}").status() == 404
+  })
+}
+
+test "a resident replaces the password that the office gave them" with scenarios {
+  with_server(() => {
+    manager = log_in("manager")
+    expect manager.put("/apartments/101", apartment_at(0)).status() == 200
+    passwords = `{"old_password":"ann password","new_password":"my own secret"}`
+    expect add_resident(manager, "ann", 101).post("/password", passwords).status() == 200
+    expect anonymous().post("/login", `{"name":"ann","password":"ann password"}`).status() == 401
+    expect anonymous().post("/login", `{"name":"ann","password":"my own secret"}`).status() == 200
   })
 }

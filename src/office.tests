@@ -1,4 +1,5 @@
 // Steps that the scenes in main.tests share.
+import json
 import server/scenarios { TestClient, anonymous, as_user }
 
 pub const manager_settings: [Str] = ["MANAGER_NAME=manager", "MANAGER_PASSWORD=manager password"]
@@ -17,4 +18,26 @@ pub fn apartment_at(water: Int) -> Text {
     "WATER",
     "{water}",
   )
+}
+
+pub fn add_reader(manager: TestClient, name: Str) -> TestClient {
+  body = json.object().put("name", name).put("password", "{name} password").finish()
+  expect manager.post("/readers", body).status() == 201
+  log_in(name)
+}
+
+pub fn add_resident(
+  manager: TestClient,
+  name: Str,
+  apartment: Int,
+  since: Str = "2026-01",
+) -> TestClient {
+  body = json.object()
+    .put("name", name)
+    .put("password", "{name} password")
+    .put("apartment", apartment)
+    .put("since", since)
+    .finish()
+  expect manager.post("/residents", body).status() == 201
+  log_in(name)
 }

@@ -1,4 +1,5 @@
 // The stored data, and the rules that every change to it has to pass.
+import json { Json }
 import time { YearMonth }
 import server/saved_state { Tx }
 import server/store
@@ -6,9 +7,14 @@ import ./access
 import ./rates { Rates }
 import ./tower { Apartment, Number }
 
+// A resident's apartment, and the first month whose bill is theirs.
+pub data Residence { apartment: Number, since: YearMonth }
+pub Residence is Json
+
 pub type State {
   pub rates: store.Table<YearMonth, Rates> = store.Table(),  // by the first month they apply to
   pub apartments: store.Table<Number, Apartment> = store.Table(),
+  pub residents: store.Table<Text, Residence> = store.Table(),  // by member id
 }
 
 pub State is store.Tables
@@ -20,11 +26,13 @@ pub State is saved_state.Stored {
 
   // The routes refuse these things themselves. This is for the day that one of them has a bug.
   fn rules(before: State, after: State, edit tx: Tx) {
-    State { rates, apartments } = after  // A new table won't compile until it's listed here.
+    // A new table won't compile until it's listed here.
+    State { rates, apartments, residents } = after
     by_manager = access.is_manager(tx.role)
 
     records_by_manager = rates.all_changes(before.rates, (_, _, _) => by_manager)
       and apartments.all_changes(before.apartments, (_, _, _) => by_manager)
-    tx.guard_rule("only the manager changes rates and meters", records_by_manager)
+      and residents.all_changes(before.residents, (_, _, _) => by_manager)
+    tx.guard_rule("only the manager changes rates, meters and residents", records_by_manager)
   }
 }
