@@ -13,12 +13,14 @@ import ./accounts
 import ./apartment_routes
 import ./promise
 import ./rate_routes
+import ./round_routes
 import ./state { database }
 
 fn add_routes(edit router: http.Router<Text>) {
   accounts.add_routes(edit router)
   apartment_routes.add_routes(edit router)
   rate_routes.add_routes(edit router)
+  round_routes.add_routes(edit router)
   router.health("/healthz", () => true)
 }
 

@@ -1,6 +1,6 @@
 // These tests run the real server on a simulated network, disk and clock. It starts on 2027-03-01.
 import server/scenarios { anonymous }
-import ./office { add_reader, add_resident, apartment_at, log_in, usual_rates }
+import ./office { add_reader, add_resident, apartment_at, log_in, open_office, usual_rates }
 
 fn with_server(scene: fn()) {
   scenarios.run(main, settings: office.manager_settings, scene)
@@ -57,5 +57,30 @@ test "a resident replaces the password that the office gave them" with scenarios
     expect add_resident(manager, "ann", 101).post("/password", passwords).status() == 200
     expect anonymous().post("/login", `{"name":"ann","password":"ann password"}`).status() == 401
     expect anonymous().post("/login", `{"name":"ann","password":"my own secret"}`).status() == 200
+  })
+}
+
+test "uploads add up to a round, and a bad one saves nothing" with scenarios {
+  with_server(() => {
+    tower = open_office([(101, 100), (102, 200)])
+    expect tower.upload("2026-01", [(101, 114)]).status() == 204
+    expect tower.upload("2026-01", [(102, 215), (101, 115)]).status() == 204
+    expect tower.upload("2026-01", [(101, 1), (103, 1)]).contains("103 isn't registered")
+    expect tower.upload("2026-01", [(101, 1), (101, 2)]).contains("101's water is listed twice")
+
+    round = tower.reader.get("/rounds/2026-01")
+    expect round.int_at("readings.size") == 2 and round.int_at("readings.0.reading") == 115
+  })
+}
+
+test "one round is open at a time, and none for a month that hasn't begun" with scenarios {
+  with_server(() => {
+    tower = open_office([(101, 100)])
+    expect tower.upload("2027-04", []).status() == 409
+    expect tower.upload("2027-03", []).status() == 204
+    expect tower.upload("2026-01", []).status() == 409
+    expect tower.reader.delete("/rounds/2027-03").status() == 403
+    expect tower.manager.delete("/rounds/2027-03").status() == 204
+    expect tower.upload("2026-01", []).status() == 204
   })
 }

@@ -1,6 +1,6 @@
 // Steps that the scenes in main.tests share.
 import json
-import server/scenarios { TestClient, anonymous, as_user }
+import server/scenarios { Reply, TestClient, anonymous, as_user }
 
 pub const manager_settings: [Str] = ["MANAGER_NAME=manager", "MANAGER_PASSWORD=manager password"]
 
@@ -40,4 +40,34 @@ pub fn add_resident(
     .finish()
   expect manager.post("/residents", body).status() == 201
   log_in(name)
+}
+
+pub data Office { manager: TestClient, reader: TestClient }
+
+// Sets the usual rates from 2026-01, and registers each apartment with that water reading.
+pub fn open_office(apartments: [(Int, Int)]) -> Office {
+  manager = log_in("manager")
+  expect manager.put("/rates/2026-01", usual_rates).status() == 200
+  for (number, water) in apartments {
+    expect manager.put("/apartments/{number}", apartment_at(water)).status() == 200
+  }
+
+  Office { manager, reader: add_reader(manager, "reader") }
+}
+
+pub fn water_readings(readings: [(Int, Int)]) -> Text {
+  rows = readings.map(((apartment, reading)) => {
+    json.object()
+      .put("apartment", apartment)
+      .put("utility", "water")
+      .put("reading", reading)
+      .finish()
+  })
+
+  "\{\"readings\":[{rows.join(",")}]}"
+}
+
+// Uploads a water reading for each of these apartments.
+pub fn Office.upload(self, month: Str, readings: [(Int, Int)]) -> Reply {
+  @reader.post("/rounds/{month}/readings", water_readings(readings))
 }

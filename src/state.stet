@@ -5,6 +5,7 @@ import server/saved_state { Tx }
 import server/store
 import ./access
 import ./rates { Rates }
+import ./round { Round }
 import ./tower { Apartment, Number }
 
 // A resident's apartment, and the first month whose bill is theirs.
@@ -14,7 +15,8 @@ pub Residence is Json
 pub type State {
   pub rates: store.Table<YearMonth, Rates> = store.Table(),  // by the first month they apply to
   pub apartments: store.Table<Number, Apartment> = store.Table(),
-  pub residents: store.Table<Text, Residence> = store.Table(),  // by member id
+  pub residents: store.Table<Text, Residence> = store.Table(),     // by member id
+  pub open_rounds: store.Table<YearMonth, Round> = store.Table(),  // at most one
 }
 
 pub State is store.Tables
@@ -27,12 +29,17 @@ pub State is saved_state.Stored {
   // The routes refuse these things themselves. This is for the day that one of them has a bug.
   fn rules(before: State, after: State, edit tx: Tx) {
     // A new table won't compile until it's listed here.
-    State { rates, apartments, residents } = after
+    State { rates, apartments, residents, open_rounds } = after
     by_manager = access.is_manager(tx.role)
 
     records_by_manager = rates.all_changes(before.rates, (_, _, _) => by_manager)
       and apartments.all_changes(before.apartments, (_, _, _) => by_manager)
       and residents.all_changes(before.residents, (_, _, _) => by_manager)
     tx.guard_rule("only the manager changes rates, meters and residents", records_by_manager)
+
+    rounds_by_staff =
+      open_rounds.all_changes(before.open_rounds, (_, _, _) => access.may_upload(tx.role))
+    tx.guard_rule("only a reader or the manager changes a round", rounds_by_staff)
+    tx.guard_rule("one round is open at a time", open_rounds.size() <= 1)
   }
 }

@@ -8,3 +8,6 @@ pub type Number = Int
 pub const max_apartments = 2_000
 
 pub data Apartment { water: Meter, heating: Meter }
+
+pub type Utility = water | heating
+pub data MeterId { apartment: Number, utility: Utility }

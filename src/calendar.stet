@@ -1,0 +1,31 @@
+// Which month the office may work on.
+import error
+import time { YearMonth }
+import ./round { Round }
+import ./state { State }
+
+// Korea is nine hours ahead of UTC all year.
+fn month_in_seoul(now: Moment) -> YearMonth {
+  today = time.date(now + 9h)
+  YearMonth { year: today.year, month: today.month }
+}
+
+// Returns the month's open round, or an empty one if it may be begun.
+pub fn round_to_edit(state: State, month: YearMonth, now: Moment) -> Round {
+  if state.open_rounds.get(month) is some(open) { return open }
+  if state.open_rounds.size() > 0 {
+    fail error.conflict("another month's round is still open", code: "wrong_month")
+  }
+
+  if month > month_in_seoul(now) {
+    fail error.conflict("that month hasn't begun", code: "wrong_month")
+  }
+
+  Round()
+}
+
+test "a month begins at midnight in Seoul" {
+  midnight = time.parse("2027-01-01T00:00:00+09:00") else panic("that's a time")
+  expect "{month_in_seoul(midnight)}" == "2027-01"
+  expect "{month_in_seoul(midnight - 1s)}" == "2026-12"
+}

@@ -1,0 +1,71 @@
+// The routes for a month's round, from the reader's upload to the manager's acceptance.
+import error
+import json { Json }
+import time { YearMonth }
+import server/http { Request, Response, Staff }
+import server/verbs { Verbs }
+import ./access { ReaderOrManager }
+import ./calendar
+import ./dial { Reading }
+import ./state { database, State }
+import ./tower { MeterId, Number, Utility }
+
+pub fn add_routes(edit router: http.Router<Text>) {
+  router.read("GET /rounds/:month", show)
+  router.write("DELETE /rounds/:month", discard)
+
+  // These have room for every meter of the largest tower.
+  router.with(http.Options { max_body: 1 << 20 }, group => {
+    group.write("POST /rounds/:month/readings", upload)
+  })
+}
+
+data MeterReading { apartment: Number, utility: Utility, reading: Reading }
+data RoundView is Json { month: YearMonth, readings: List<MeterReading> }
+
+fn show(_: ReaderOrManager, request: Request, month: YearMonth) -> RoundView {
+  database.read(request, state => {
+    round = error.found(state.open_rounds.get(month))
+    readings = round.readings.map((id, reading) => {
+      MeterReading { apartment: id.apartment, utility: id.utility, reading }
+    })
+
+    RoundView { month, readings }
+  })
+}
+
+// Fails unless each of these meters is registered, and is named only once.
+fn check_meters(state: State, ids: [MeterId]) {
+  var seen = Set<MeterId>()
+  for id in ids {
+    error.check(
+      state.apartments.has(id.apartment),
+      "{id.apartment} isn't registered",
+      "no_apartment",
+    )
+    error.check(not seen.has(id), "{id.apartment}'s {id.utility} is listed twice", "listed_twice")
+    seen.add(id)
+  }
+}
+
+data Upload is Json { readings: List<MeterReading> }
+
+fn MeterReading.id(self) -> MeterId { MeterId { apartment: @apartment, utility: @utility } }
+
+fn upload(by: ReaderOrManager, request: Request, month: YearMonth, sent: Upload) -> Response {
+  database.write(request, by.caller, (state, tx) => {
+    var round = calendar.round_to_edit(state, month, tx.now)
+    check_meters(state, sent.readings.map(row => row.id()))
+    for row in sent.readings { round.upload(row.id(), row.reading) }
+    state.open_rounds.put(month, round)
+    http.empty(204)
+  })
+}
+
+fn discard(manager: Staff<Text>, request: Request, month: YearMonth) -> Response {
+  database.write(request, manager, (state, _) => {
+    if not state.open_rounds.has(month) { fail error.not_found() }
+    state.open_rounds.remove(month)
+    http.empty(204)
+  })
+}
