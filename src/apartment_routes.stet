@@ -56,6 +56,7 @@ fn register(manager: Staff<Text>, request: Request, number: Number, new: NewApar
 
     apartment = Apartment { water: new.water.to_meter(), heating: new.heating.to_meter() }
     state.apartments.put(number, apartment)
+    state.revision += 1
     http.json_of(200, view(number, apartment))
   })
 }

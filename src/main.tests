@@ -63,8 +63,8 @@ test "a resident replaces the password that the office gave them" with scenarios
 test "uploads add up to a round, and a bad one saves nothing" with scenarios {
   with_server(() => {
     tower = open_office([(101, 100), (102, 200)])
-    expect tower.upload("2026-01", [(101, 114)]).status() == 204
-    expect tower.upload("2026-01", [(102, 215), (101, 115)]).status() == 204
+    expect tower.upload("2026-01", [(101, 114)]).status() == 200
+    expect tower.upload("2026-01", [(102, 215), (101, 115)]).status() == 200
     expect tower.upload("2026-01", [(101, 1), (103, 1)]).contains("103 isn't registered")
     expect tower.upload("2026-01", [(101, 1), (101, 2)]).contains("101's water is listed twice")
 
@@ -77,10 +77,26 @@ test "one round is open at a time, and none for a month that hasn't begun" with 
   with_server(() => {
     tower = open_office([(101, 100)])
     expect tower.upload("2027-04", []).status() == 409
-    expect tower.upload("2027-03", []).status() == 204
+    expect tower.upload("2027-03", []).status() == 200
     expect tower.upload("2026-01", []).status() == 409
     expect tower.reader.delete("/rounds/2027-03").status() == 403
     expect tower.manager.delete("/rounds/2027-03").status() == 204
-    expect tower.upload("2026-01", []).status() == 204
+    expect tower.upload("2026-01", []).status() == 200
+  })
+}
+
+test "a review reports odd readings, and what it will estimate" with scenarios {
+  with_server(() => {
+    tower = open_office(List.filled_by(7, i => (101 + i, 500)))
+    readings = [(101, 10_515), (102, 499), (103, 536), (104, 501), (105, 535), (106, 502)]
+    review = tower.upload("2026-01", readings)
+    expect review.int_at("findings.size") == 4
+    for i, problem in ["off_dial", "backwards", "too_high", "too_low"] {
+      expect review.int_at("findings.{i}.apartment") == 101 + i
+      expect review.text_at("findings.{i}.problem") == problem
+    }
+
+    expect review.contains(`{"apartment":107,"utility":"water","usage":15}`)
+    expect tower.manager.get("/rounds/2026-01/review").body == review.body
   })
 }

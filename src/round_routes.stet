@@ -7,11 +7,13 @@ import server/verbs { Verbs }
 import ./access { ReaderOrManager }
 import ./calendar
 import ./dial { Reading }
+import ./review { Review }
 import ./state { database, State }
 import ./tower { MeterId, Number, Utility }
 
 pub fn add_routes(edit router: http.Router<Text>) {
   router.read("GET /rounds/:month", show)
+  router.read("GET /rounds/:month/review", show_review)
   router.write("DELETE /rounds/:month", discard)
 
   // These have room for every meter of the largest tower.
@@ -32,6 +34,14 @@ fn show(_: ReaderOrManager, request: Request, month: YearMonth) -> RoundView {
 
     RoundView { month, readings }
   })
+}
+
+fn review_of(state: State, month: YearMonth) -> Review {
+  review.of(state.meters(), error.found(state.open_rounds.get(month)), state.revision)
+}
+
+fn show_review(_: ReaderOrManager, request: Request, month: YearMonth) -> Review {
+  database.read(request, state => review_of(state, month))
 }
 
 // Fails unless each of these meters is registered, and is named only once.
@@ -57,8 +67,8 @@ fn upload(by: ReaderOrManager, request: Request, month: YearMonth, sent: Upload)
     var round = calendar.round_to_edit(state, month, tx.now)
     check_meters(state, sent.readings.map(row => row.id()))
     for row in sent.readings { round.upload(row.id(), row.reading) }
-    state.open_rounds.put(month, round)
-    http.empty(204)
+    state.save_round(month, round)
+    http.json_of(200, review_of(state, month))
   })
 }
 

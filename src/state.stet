@@ -4,9 +4,10 @@ import time { YearMonth }
 import server/saved_state { Tx }
 import server/store
 import ./access
+import ./meter { Meter }
 import ./rates { Rates }
 import ./round { Round }
-import ./tower { Apartment, Number }
+import ./tower { Apartment, MeterId, Number, Utility }
 
 // A resident's apartment, and the first month whose bill is theirs.
 pub data Residence { apartment: Number, since: YearMonth }
@@ -17,11 +18,31 @@ pub type State {
   pub apartments: store.Table<Number, Apartment> = store.Table(),
   pub residents: store.Table<Text, Residence> = store.Table(),     // by member id
   pub open_rounds: store.Table<YearMonth, Round> = store.Table(),  // at most one
+
+  // This goes up with each change to what a review shows. The manager sends it back, so as never to
+  // approve something that they haven't seen.
+  pub revision: Int = 0,
 }
 
 pub State is store.Tables
 
 pub const database = saved_state.Database<State>.new()
+
+pub fn State.meters(self) -> Map<MeterId, Meter> {
+  var meters = Map<MeterId, Meter>()
+  for row in @apartments.all() {
+    for utility in Utility.all {
+      meters[MeterId { apartment: row.key(), utility }] = row.value().meter(utility)
+    }
+  }
+
+  meters
+}
+
+pub fn State.save_round(edit self, month: YearMonth, take round: Round) {
+  @open_rounds.put(month, round)
+  @revision += 1
+}
 
 pub State is saved_state.Stored {
   keeps_members = true
@@ -29,7 +50,7 @@ pub State is saved_state.Stored {
   // The routes refuse these things themselves. This is for the day that one of them has a bug.
   fn rules(before: State, after: State, edit tx: Tx) {
     // A new table won't compile until it's listed here.
-    State { rates, apartments, residents, open_rounds } = after
+    State { rates, apartments, residents, open_rounds, revision } = after
     by_manager = access.is_manager(tx.role)
 
     records_by_manager = rates.all_changes(before.rates, (_, _, _) => by_manager)
@@ -41,5 +62,12 @@ pub State is saved_state.Stored {
       open_rounds.all_changes(before.open_rounds, (_, _, _) => access.may_upload(tx.role))
     tx.guard_rule("only a reader or the manager changes a round", rounds_by_staff)
     tx.guard_rule("one round is open at a time", open_rounds.size() <= 1)
+
+    is_as_reviewed = open_rounds.all_changes(before.open_rounds, (_, _, round) => round is none)
+      and apartments.all_changes(before.apartments, (_, _, _) => false)
+    tx.guard_rule(
+      "a change to a review gets a new revision",
+      is_as_reviewed or revision > before.revision,
+    )
   }
 }

@@ -11,3 +11,10 @@ pub data Apartment { water: Meter, heating: Meter }
 
 pub type Utility = water | heating
 pub data MeterId { apartment: Number, utility: Utility }
+
+pub fn Apartment.meter(self, utility: Utility) -> read Meter {
+  match utility {
+    :water => @water
+    :heating => @heating
+  }
+}

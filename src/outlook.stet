@@ -1,0 +1,36 @@
+// What a meter's history says about the month that's being read.
+import ./meter { Meter }
+import ./rates { Usage }
+import ./tower { Utility }
+
+// The usage that's billed if the month has no reading. Heating follows the seasons, so it goes by
+// the same month last year where that's known. Otherwise it's the mean of the last three real
+// months.
+pub fn estimate(meter: Meter, utility: Utility) -> Usage {
+  months = meter.history + meter.estimated.map(month => month.usage)
+  if utility is :heating and months.size >= 12 { return months[months.size - 12] }
+
+  recent = meter.history.last_items(3)
+  (recent.sum() + recent.size / 2) / recent.size
+}
+
+// The usage that's expected since the last real reading, and the range that needs no review.
+pub data Outlook { expected: Usage, low: Usage, high: Usage }
+
+// This keeps small changes in a small usage from being reported. Water is in m³, and heating in
+// kWh.
+table slack(utility: Utility) -> Int {
+  :water   => 5
+  :heating => 300
+}
+
+pub fn of(meter: Meter, utility: Utility) -> Outlook {
+  expected = meter.estimated.sum(month => month.usage) + estimate(meter, utility)
+  Outlook {
+    expected,
+    low: max(expected / 2 - slack(utility), 0),
+    high: expected * 2 + slack(utility),
+  }
+}
+
+pub fn Outlook.allows(self, usage: Usage) -> Bool { @low <= usage <= @high }
