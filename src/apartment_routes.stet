@@ -50,6 +50,10 @@ fn NewMeter.to_meter(self) -> Meter {
 
 fn register(manager: Staff<Text>, request: Request, number: Number, new: NewApartment) -> Response {
   database.write(request, manager, (state, _) => {
+    if state.has_bills(number) {
+      fail error.conflict("{number} has been billed", code: "billed")
+    }
+
     if not state.apartments.has(number) and state.apartments.size() >= tower.max_apartments {
       fail error.conflict("a tower has at most {tower.max_apartments} apartments", code: "too_many")
     }

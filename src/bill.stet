@@ -1,4 +1,5 @@
 // What a resident is billed.
+import json { Json }
 import time { YearMonth }
 import ./dial { Reading }
 import ./rates { Usage, Won }
@@ -20,7 +21,18 @@ pub data Line {
   corrections: List<Correction> = [],
 }
 
+pub Line is Json { writes_null = true }
+
 // What the line adds to the usage that has been billed so far. It's negative for a net refund.
 pub spec fn Line.net_usage(self) -> Int {
   @usage + @corrections.sum(correction => correction.usage - correction.billed_usage)
 }
+
+fn Line.net_charge(self) -> Won {
+  @charge + @corrections.sum(correction => correction.charge - correction.billed_charge)
+}
+
+pub data Bill { water: Line, heating: Line }
+
+// This is negative if more is refunded than charged.
+pub fn Bill.total(self) -> Won { @water.net_charge() + @heating.net_charge() }

@@ -17,6 +17,10 @@ pub fn round_to_edit(state: State, month: YearMonth, now: Moment) -> Round {
     fail error.conflict("another month's round is still open", code: "wrong_month")
   }
 
+  if state.last_billed_month() is some(last) and last.months_until(month) != 1 {
+    fail error.conflict("a round is for the month after the last accepted one", code: "wrong_month")
+  }
+
   if month > month_in_seoul(now) {
     fail error.conflict("that month hasn't begun", code: "wrong_month")
   }

@@ -7,20 +7,26 @@ import server/auth
 import server/config
 import server/http
 import server/members
+import server/private_rows
 import server/saved_state
 import ./access
 import ./accounts
 import ./apartment_routes
+import ./bill_routes
 import ./promise
 import ./rate_routes
 import ./round_routes
 import ./state { database }
+
+// No route can show a bill except through `access.read_bill`.
+claim never uses private_rows.read_as except [access.read_bill]
 
 fn add_routes(edit router: http.Router<Text>) {
   accounts.add_routes(edit router)
   apartment_routes.add_routes(edit router)
   rate_routes.add_routes(edit router)
   round_routes.add_routes(edit router)
+  bill_routes.add_routes(edit router)
   router.health("/healthz", () => true)
 }
 

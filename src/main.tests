@@ -100,3 +100,68 @@ test "a review reports odd readings, and what it will estimate" with scenarios {
     expect tower.manager.get("/rounds/2026-01/review").body == review.body
   })
 }
+
+test "a real reading corrects the estimates before it, each at its own rates" with scenarios {
+  with_server(() => {
+    tower = open_office([(101, 100)])
+    expect tower.manager.put("/rates/2026-02", usual_rates.replace("300", "400")).status() == 200
+    tower.bill_month("2026-01", [])
+    tower.bill_month("2026-02", [])
+    january = tower.bill(101, "2026-01")
+    expect january.json_at("water") == `{"reading":null,"usage":15,"charge":2500,"corrections":[]}`
+
+    tower.bill_month("2026-03", [(101, 164)])
+    march = tower.bill(101, "2026-03")
+    expect march.json_at("water.corrections.0")
+      == `{"month":"2026-01","billed_usage":15,"billed_charge":2500,"usage":22,"charge":3600}`
+    expect march.int_at("water.corrections.1.charge") == 3_400
+    expect march.int_at("water.usage") == 21 and march.int_at("total") == 3_400 + 1_100 + 900
+    expect tower.bill(101, "2026-01").body == january.body
+  })
+}
+
+test "a round is accepted once, as it was reviewed, with rates and no findings" with scenarios {
+  with_server(() => {
+    tower = open_office([(101, 100), (102, 100)])
+    expect tower.upload("2025-12", []).status() == 200
+    expect tower.accept("2025-12").contains("no_rates")
+    expect tower.manager.delete("/rounds/2025-12").status() == 204
+
+    reviewed = tower.upload("2026-01", [(101, 115), (102, 900)]).int_at("revision")
+    expect tower.accept("2026-01").contains("102's water needs a decision")
+    expect tower.bill(101, "2026-01").status() == 404
+
+    latest = tower.upload("2026-01", [(102, 110)]).int_at("revision")
+    expect tower.accept_revision("2026-01", reviewed).contains("stale_review")
+    expect tower.accept_revision("2026-01", latest).status() == 204
+    expect tower.accept_revision("2026-01", latest).status() == 409
+  })
+}
+
+test "what has been billed is final, and no month is skipped" with scenarios {
+  with_server(() => {
+    tower = open_office([(101, 100)])
+    tower.bill_month("2026-01", [(101, 115)])
+    for month in ["2025-12", "2026-01", "2026-03"] {
+      expect tower.upload(month, []).status() == 409
+    }
+
+    expect tower.manager.put("/rates/2026-01", usual_rates).status() == 409
+    expect tower.manager.put("/apartments/101", apartment_at(0)).status() == 409
+    expect tower.manager.delete("/rounds/2026-01").status() == 404
+  })
+}
+
+test "a resident sees only their own apartment's bills, from when they moved in" with scenarios {
+  with_server(() => {
+    tower = open_office([(101, 100), (102, 100)])
+    ann = add_resident(tower.manager, "ann", 101, since: "2026-02")
+    for month in ["2026-01", "2026-02"] { tower.bill_month(month, []) }
+    expect ann.get("/apartments/101/bills").body == `{"bills":[{"month":"2026-02","total":2500}]}`
+    expect ann.get("/apartments/101/bills/2026-02").status() == 200
+    expect ann.get("/apartments/101/bills/2026-01").status() == 404
+    expect ann.get("/apartments/102/bills/2026-02").status() == 404
+    expect ann.get("/apartments/102/bills").int_at("bills.size") == 0
+    expect tower.reader.get("/apartments/101/bills/2026-02").status() == 404
+  })
+}

@@ -71,3 +71,22 @@ pub fn water_readings(readings: [(Int, Int)]) -> Text {
 pub fn Office.upload(self, month: Str, readings: [(Int, Int)]) -> Reply {
   @reader.post("/rounds/{month}/readings", water_readings(readings))
 }
+
+pub fn Office.review(self, month: Str) -> Reply { @manager.get("/rounds/{month}/review") }
+
+pub fn Office.accept_revision(self, month: Str, revision: Int) -> Reply {
+  @manager.post("/rounds/{month}/accept", json.object().put("revision", revision).finish())
+}
+
+pub fn Office.accept(self, month: Str) -> Reply {
+  @accept_revision(month, @review(month).int_at("revision"))
+}
+
+// Uploads a round that has no findings, and accepts it.
+pub fn Office.bill_month(self, month: Str, readings: [(Int, Int)]) {
+  expect @accept_revision(month, @upload(month, readings).int_at("revision")).status() == 204
+}
+
+pub fn Office.bill(self, apartment: Int, month: Str) -> Reply {
+  @manager.get("/apartments/{apartment}/bills/{month}")
+}

@@ -5,6 +5,7 @@ import time { YearMonth }
 import server/http { Request, Response, Staff }
 import server/verbs { Verbs }
 import ./access { ReaderOrManager }
+import ./billing
 import ./calendar
 import ./dial { Reading }
 import ./review { Review }
@@ -16,9 +17,10 @@ pub fn add_routes(edit router: http.Router<Text>) {
   router.read("GET /rounds/:month/review", show_review)
   router.write("DELETE /rounds/:month", discard)
 
-  // These have room for every meter of the largest tower.
-  router.with(http.Options { max_body: 1 << 20 }, group => {
+  // These have room and time for every meter of the largest tower.
+  router.with(http.Options { max_body: 1 << 20, cpu: 5s }, group => {
     group.write("POST /rounds/:month/readings", upload)
+    group.write("POST /rounds/:month/accept", accept)
   })
 }
 
@@ -69,6 +71,28 @@ fn upload(by: ReaderOrManager, request: Request, month: YearMonth, sent: Upload)
     for row in sent.readings { round.upload(row.id(), row.reading) }
     state.save_round(month, round)
     http.json_of(200, review_of(state, month))
+  })
+}
+
+// Fails unless the round is open, and is as it was when the manager reviewed it.
+fn check_revision(state: State, month: YearMonth, revision: Int) {
+  if state.accepted_rounds.has(month) {
+    fail error.conflict("that round has been accepted", code: "billed")
+  }
+
+  if not state.open_rounds.has(month) { fail error.not_found() }
+  if revision != state.revision {
+    fail error.conflict("the round has changed since that review", code: "stale_review")
+  }
+}
+
+data Acceptance is Json { revision: Int }
+
+fn accept(manager: Staff<Text>, request: Request, month: YearMonth, sent: Acceptance) -> Response {
+  database.write(request, manager, (state, tx) => {
+    check_revision(state, month, sent.revision)
+    billing.accept(edit state, month, tx.user_id, tx.now)
+    http.empty(204)
   })
 }
 

@@ -1,9 +1,11 @@
 // The stored data, and the rules that every change to it has to pass.
 import json { Json }
 import time { YearMonth }
+import server/private_rows { Private }
 import server/saved_state { Tx }
 import server/store
 import ./access
+import ./bill { Bill }
 import ./meter { Meter }
 import ./rates { Rates }
 import ./round { Round }
@@ -13,11 +15,16 @@ import ./tower { Apartment, MeterId, Number, Utility }
 pub data Residence { apartment: Number, since: YearMonth }
 pub Residence is Json
 
+// `by` is the manager's member id.
+pub data AcceptedRound { round: Round, by: Text, at: Moment }
+
 pub type State {
   pub rates: store.Table<YearMonth, Rates> = store.Table(),  // by the first month they apply to
   pub apartments: store.Table<Number, Apartment> = store.Table(),
   pub residents: store.Table<Text, Residence> = store.Table(),     // by member id
   pub open_rounds: store.Table<YearMonth, Round> = store.Table(),  // at most one
+  pub accepted_rounds: store.Table<YearMonth, AcceptedRound> = store.Table(),
+  pub bills: store.Table<(Number, YearMonth), Private<Bill>> = store.Table(),
 
   // This goes up with each change to what a review shows. The manager sends it back, so as never to
   // approve something that they haven't seen.
@@ -27,6 +34,20 @@ pub type State {
 pub State is store.Tables
 
 pub const database = saved_state.Database<State>.new()
+
+pub fn State.rates_in(self, month: YearMonth) -> Rates? {
+  @rates.all().through(month).reversed().limit(1).values().first()
+}
+
+pub fn State.last_billed_month(self) -> YearMonth? {
+  @accepted_rounds.all().reversed().limit(1).keys().first()
+}
+
+pub fn State.is_billed(self, month: YearMonth) -> Bool {
+  @last_billed_month() is some(last) and month <= last
+}
+
+pub fn State.has_bills(self, apartment: Number) -> Bool { @bills.count_under(apartment) > 0 }
 
 pub fn State.meters(self) -> Map<MeterId, Meter> {
   var meters = Map<MeterId, Meter>()
@@ -50,7 +71,7 @@ pub State is saved_state.Stored {
   // The routes refuse these things themselves. This is for the day that one of them has a bug.
   fn rules(before: State, after: State, edit tx: Tx) {
     // A new table won't compile until it's listed here.
-    State { rates, apartments, residents, open_rounds, revision } = after
+    State { rates, apartments, residents, open_rounds, accepted_rounds, bills, revision } = after
     by_manager = access.is_manager(tx.role)
 
     records_by_manager = rates.all_changes(before.rates, (_, _, _) => by_manager)
@@ -69,5 +90,26 @@ pub State is saved_state.Stored {
       "a change to a review gets a new revision",
       is_as_reviewed or revision > before.revision,
     )
+
+    history_is_fixed = bills.all_old_rows(before.bills, _ => false)
+      and accepted_rounds.all_old_rows(before.accepted_rounds, _ => false)
+    tx.guard_rule("bills and accepted rounds never change", history_is_fixed)
+
+    billed_on_acceptance = bills.all_changes(before.bills, ((_, month), _, _) => {
+      by_manager and accepted_rounds.has(month) and not before.accepted_rounds.has(month)
+    })
+
+    tx.guard_rule("a bill is issued only as the manager accepts its round", billed_on_acceptance)
+
+    // Otherwise a meter could move on without its usage being billed.
+    meters_move_with_bills = apartments.all_changes(before.apartments, (number, _, _) => {
+      not before.has_bills(number) or bills.count_under(number) > before.bills.count_under(number)
+    })
+
+    tx.guard_rule("a billed apartment's meters change only with a new bill", meters_move_with_bills)
+
+    past_rates_are_fixed =
+      rates.all_changes(before.rates, (month, _, _) => not before.is_billed(month))
+    tx.guard_rule("a billed month's rates never change", past_rates_are_fixed)
   }
 }

@@ -1,0 +1,59 @@
+// Accepting a round, which issues every apartment's bill for its month.
+import error
+import time { YearMonth }
+import server/private_rows { Private }
+import ./bill { Bill, Line }
+import ./meter { Meter, Observation }
+import ./outlook
+import ./rates { Tariff }
+import ./round { Round }
+import ./state { AcceptedRound, State }
+import ./tower { MeterId }
+import ./verdict
+
+// Returns none, and bills nothing, if the meter is held for the manager.
+fn bill_meter(
+  edit meter: Meter,
+  id: MeterId,
+  round: Round,
+  month: YearMonth,
+  tariff: Tariff,
+) -> Line? {
+  // The reading on the bill is the one that was uploaded for this meter, and it looked right.
+  claim if result is some(line) { line.reading == round.readings.get(id) }
+  claim if result is some(line) and line.reading is some(reading) {
+    verdict.problem_with(old meter, id.utility, Observation { reading }) is none
+  }
+
+  match verdict.of(meter, id, round) {
+    :estimated => meter.bill_estimate(month, tariff, outlook.estimate(meter, id.utility))
+    :observed(seen) => meter.bill_reading(tariff, seen)
+    :held(_) => none
+  }
+}
+
+fn unreviewed(id: MeterId) -> error.Error {
+  error.conflict("{id.apartment}'s {id.utility} needs a decision", code: "open_findings")
+}
+
+// This may fail partway, so call it in a change, which then saves nothing.
+pub fn accept(edit state: State, month: YearMonth, manager_id: Str, now: Moment) {
+  round = error.found(state.open_rounds.get(month))
+  rates =
+    state.rates_in(month) else fail error.conflict("that month has no rates", code: "no_rates")
+  for number in state.apartments.all().keys() {
+    var apartment = state.apartments.get(number) else panic("the key was just listed")
+    water_id = MeterId { apartment: number, utility: :water }
+    heating_id = MeterId { apartment: number, utility: :heating }
+    water = bill_meter(edit apartment.water, water_id, round, month, rates.water)
+      else fail unreviewed(water_id)
+    heating = bill_meter(edit apartment.heating, heating_id, round, month, rates.heating)
+      else fail unreviewed(heating_id)
+    state.apartments.put(number, apartment)
+    state.bills.insert((number, month), Private("{number}", Bill { water, heating }))
+  }
+
+  state.accepted_rounds.insert(month, AcceptedRound { round, by: manager_id, at: now })
+  state.open_rounds.remove(month)
+  state.revision += 1
+}
