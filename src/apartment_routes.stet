@@ -7,7 +7,7 @@ import ./dial { Dial, Digits, Reading }
 import ./meter { Meter }
 import ./rates { Usage }
 import ./state { database }
-import ./tower { Apartment, Number }
+import ./tower { Apartment, MeterId, Number, Utility }
 
 pub fn add_routes(edit router: http.Router<Text>) {
   router.read("GET /apartments", list)
@@ -61,6 +61,14 @@ fn register(manager: Staff<Text>, request: Request, number: Number, new: NewApar
     apartment = Apartment { water: new.water.to_meter(), heating: new.heating.to_meter() }
     state.apartments.put(number, apartment)
     state.revision += 1
+
+    // What the manager decided was about the meters as they were registered before.
+    for month in state.open_rounds.all().keys() {
+      _ = state.open_rounds.update(month, round => {
+        for utility in Utility.all { round.withdraw(MeterId { apartment: number, utility }) }
+      })
+    }
+
     http.json_of(200, view(number, apartment))
   })
 }

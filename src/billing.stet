@@ -19,10 +19,18 @@ fn bill_meter(
   month: YearMonth,
   tariff: Tariff,
 ) -> Line? {
-  // The reading on the bill is the one that was uploaded for this meter, and it looked right.
-  claim if result is some(line) { line.reading == round.readings.get(id) }
-  claim if result is some(line) and line.reading is some(reading) {
-    verdict.problem_with(old meter, id.utility, Observation { reading }) is none
+  // Without a decision, the reading on the bill is the one uploaded for this meter, and looks
+  // right.
+  claim if result is some(line) and not round.decisions.has(id) {
+    line.reading == round.readings.get(id)
+      and if line.reading is some(reading) {
+        verdict.problem_with(old meter, id.utility, Observation { reading }) is none
+      }
+  }
+
+  // An approved swap is really made.
+  claim if result is some(line) and round.decisions.get(id) is some(:swap(partner)) {
+    line.reading is not none and line.reading == round.readings.get(id.at(partner.apartment))
   }
 
   match verdict.of(meter, id, round) {

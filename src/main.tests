@@ -165,3 +165,76 @@ test "a resident sees only their own apartment's bills, from when they moved in"
     expect tower.reader.get("/apartments/101/bills/2026-02").status() == 404
   })
 }
+
+const swap_with_102 = `{"type":"swap","apartment":102}`
+
+test "a swap is made only once the manager approves it" with scenarios {
+  with_server(() => {
+    tower = open_office([(101, 100), (102, 700)])
+    revision = tower.upload("2026-01", [(101, 712), (102, 118)]).int_at("revision")
+    expect tower.accept("2026-01").status() == 409
+
+    approval = office.water_decisions(revision, [(101, swap_with_102)])
+    expect tower.reader.post("/rounds/2026-01/decisions", approval).status() == 403
+    expect tower.manager.post("/rounds/2026-01/decisions", approval).int_at("findings.size") == 0
+    expect tower.manager.post("/rounds/2026-01/decisions", approval).contains("stale_review")
+    expect tower.accept("2026-01").status() == 204
+    expect tower.bill(101, "2026-01").int_at("water.usage") == 18
+    expect tower.bill(102, "2026-01").int_at("water.usage") == 12
+  })
+}
+
+test "each kind of decision is billed as the manager made it" with scenarios {
+  with_server(() => {
+    tower = open_office([(101, 9_990), (102, 100), (103, 100), (104, 100)])
+    _ = tower.upload("2026-01", [(101, 4), (102, 400), (103, 1_170), (104, 3)])
+    review = tower.decide("2026-01", [
+      (101, `{"type":"rollover"}`),
+      (102, `{"type":"confirm"}`),
+      (103, `{"type":"correct","reading":117}`),
+      (104, `{"type":"estimate"}`),
+    ])
+    expect review.int_at("decided.0.usage") == 14
+    expect tower.accept("2026-01").status() == 204
+    usages = [101, 102, 103, 104].map(number => tower.bill(number, "2026-01").int_at("water.usage"))
+    expect usages == [14, 300, 17, 15]
+  })
+}
+
+test "decisions that disagree or can't be carried out are refused" with scenarios {
+  with_server(() => {
+    tower = open_office([(101, 100), (102, 700), (103, 100)])
+    before = tower.upload("2026-01", [(101, 712), (102, 118)])
+    for (apartment, decision) in [
+      (101, `{"type":"rollover"}`),
+      (102, `{"type":"confirm"}`),
+      (103, `{"type":"confirm"}`),
+      (103, swap_with_102),
+      (101, `{"type":"swap","apartment":101}`),
+      (101, `{"type":"swap","apartment":999}`),
+      (101, `{"type":"correct","reading":10000}`),
+    ] {
+      expect tower.decide("2026-01", [(apartment, decision)]).contains("impossible")
+    }
+
+    both = tower.decide("2026-01", [(101, swap_with_102), (102, `{"type":"estimate"}`)])
+    expect both.contains("contradictory")
+    expect tower.review("2026-01").body == before.body
+  })
+}
+
+test "an approval ends when it's withdrawn, or what it was about changes" with scenarios {
+  with_server(() => {
+    tower = open_office([(101, 100), (102, 700)])
+    _ = tower.upload("2026-01", [(101, 712), (102, 118)])
+    expect tower.decide("2026-01", [(101, swap_with_102)]).int_at("decided.size") == 2
+    _ = match each(0..3) {
+      0 => tower.decide("2026-01", [(102, "null")])
+      1 => tower.upload("2026-01", [(102, 119)])
+      else => tower.manager.put("/apartments/102", apartment_at(701))
+    }
+
+    review = tower.review("2026-01")
+    expect review.int_at("decided.size") == 0 and review.int_at("findings.size") == 2
+  })
+}

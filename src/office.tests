@@ -90,3 +90,19 @@ pub fn Office.bill_month(self, month: Str, readings: [(Int, Int)]) {
 pub fn Office.bill(self, apartment: Int, month: Str) -> Reply {
   @manager.get("/apartments/{apartment}/bills/{month}")
 }
+
+pub fn water_decisions(revision: Int, decisions: [(Int, Str)]) -> Text {
+  rows = decisions.map(((apartment, decision)) => {
+    `{"apartment":NUMBER,"utility":"water","decision":`.replace("NUMBER", "{apartment}")
+      + decision
+      + "}"
+  })
+
+  "\{\"revision\":{revision},\"decisions\":[{rows.join(",")}]}"
+}
+
+// Sends a decision about each of these apartments' water.
+pub fn Office.decide(self, month: Str, decisions: [(Int, Str)]) -> Reply {
+  body = water_decisions(@review(month).int_at("revision"), decisions)
+  @manager.post("/rounds/{month}/decisions", body)
+}

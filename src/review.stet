@@ -4,7 +4,7 @@ import ./dial { Reading }
 import ./meter { Meter }
 import ./outlook
 import ./rates { Usage }
-import ./round { Round }
+import ./round { Decision, Round }
 import ./tower { MeterId, Number, Utility }
 import ./verdict { Problem }
 
@@ -20,15 +20,30 @@ pub data Finding {
 
 pub data Estimate { apartment: Number, utility: Utility, usage: Usage }
 
+// `usage` is what the decision makes of the time since the last real reading.
+pub data Decided { apartment: Number, utility: Utility, decision: Decision, usage: Usage? }
+
 // The round can be accepted once it has no findings.
-pub data Review { revision: Int, findings: List<Finding> = [], estimates: List<Estimate> = [] }
+pub data Review {
+  revision: Int,
+  findings: List<Finding> = [],
+  decided: List<Decided> = [],
+  estimates: List<Estimate> = [],
+}
+
 pub Review is Json
 
 pub fn of(meters: Map<MeterId, Meter>, round: Round, revision: Int) -> Review {
   var review = Review { revision }
   for id, meter in meters {
     MeterId { apartment, utility } = id
-    match verdict.of(meter, id, round) {
+    outcome = verdict.of(meter, id, round)
+    if round.decisions.get(id) is some(decision) {
+      usage = if outcome is :observed(seen) { meter.measured(seen) } else { none }
+      review.decided.push(Decided { apartment, utility, decision, usage })
+    }
+
+    match outcome {
       :observed(_) => {}
       :estimated => {
         review.estimates.push(Estimate {

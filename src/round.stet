@@ -1,13 +1,75 @@
-// A month's round of readings.
+// A month's round: what the reader uploaded, and what the manager decided about it. A decision
+// never overwrites a reading, so the round keeps both.
+import json { Json }
 import server/store
-import ./dial { Reading }
-import ./tower { MeterId }
+import ./dial { Movement, Reading }
+import ./tower { MeterId, Number }
 
-pub type Round { pub readonly readings: Map<MeterId, Reading> = Map() }
+pub data Corrected { reading: Reading, movement: Movement = :forward }
+pub data Partner { apartment: Number }
+
+pub type Decision =
+  | confirm             // The reading is right, however odd.
+  | rollover            // The reading is right, and the dial passed zero.
+  | correct(Corrected)  // This reading is right instead.
+  | swap(Partner)       // The two apartments have each other's readings.
+  | estimate            // The reading can't be used.
+
+pub Decision is Json { tag = :member("type") }
+
+pub type Round {
+  pub readonly readings: Map<MeterId, Reading> = Map(),
+  pub readonly decisions: Map<MeterId, Decision> = Map(),
+}
+  // A swap is never half made, which would bill one reading twice.
+  claim every id, decision in @decisions {
+    if decision is :swap(partner) {
+      @decisions.get(id.at(partner.apartment)) == :swap(Partner { apartment: id.apartment })
+    }
+  }
 
 pub Round is store.Row
 
 pub fn Round.new() -> Round { Round {} }
 
-// Records a reader's figure, in place of any earlier one for that meter.
-pub fn Round.upload(edit self, id: MeterId, reading: Reading) { @readings[id] = reading }
+// Whether every decision here was already made in `earlier`, about the same reading.
+pub fn Round.decides_nothing_new(self, earlier: Round) -> Bool {
+  @decisions.all((id, decision) => {
+    earlier.decisions.get(id) == decision and earlier.readings.get(id) == @readings.get(id)
+  })
+}
+
+// Records a reader's figure, in place of any earlier one for that meter. A decision about a
+// different figure lapses.
+pub fn Round.upload(edit self, id: MeterId, reading: Reading) {
+  claim @readings.get(id) == reading
+  claim every other: MeterId {
+    other == id or @readings.get(other) == (old @readings).get(other)
+  }
+
+  claim @decides_nothing_new(old self)
+
+  if @readings.get(id) == reading { return }
+  @withdraw(id)
+  @readings[id] = reading
+}
+
+// Withdraws the decision about this meter, and the other half of a swap.
+pub fn Round.withdraw(edit self, id: MeterId) {
+  if @decisions.swap_remove(id) is some(:swap(partner)) {
+    _ = @decisions.swap_remove(id.at(partner.apartment))
+  }
+}
+
+// Records a decision in place of any earlier one. A swap decides both of its meters.
+pub fn Round.decide(edit self, id: MeterId, decision: Decision) {
+  claim @decisions.get(id) == decision and identical(@readings, old @readings)
+
+  @withdraw(id)
+  if decision is :swap(partner) {
+    @withdraw(id.at(partner.apartment))
+    @decisions[id.at(partner.apartment)] = :swap(Partner { apartment: id.apartment })
+  }
+
+  @decisions[id] = decision
+}

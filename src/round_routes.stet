@@ -8,9 +8,12 @@ import ./access { ReaderOrManager }
 import ./billing
 import ./calendar
 import ./dial { Reading }
+import ./meter { Meter }
 import ./review { Review }
+import ./round { Decision, Round }
 import ./state { database, State }
 import ./tower { MeterId, Number, Utility }
+import ./verdict
 
 pub fn add_routes(edit router: http.Router<Text>) {
   router.read("GET /rounds/:month", show)
@@ -20,6 +23,7 @@ pub fn add_routes(edit router: http.Router<Text>) {
   // These have room and time for every meter of the largest tower.
   router.with(http.Options { max_body: 1 << 20, cpu: 5s }, group => {
     group.write("POST /rounds/:month/readings", upload)
+    group.write("POST /rounds/:month/decisions", decide)
     group.write("POST /rounds/:month/accept", accept)
   })
 }
@@ -46,15 +50,17 @@ fn show_review(_: ReaderOrManager, request: Request, month: YearMonth) -> Review
   database.read(request, state => review_of(state, month))
 }
 
+fn registered_meter(state: State, id: MeterId) -> Meter {
+  apartment = state.apartments.get(id.apartment)
+    else fail error.bad_request("{id.apartment} isn't registered", code: "no_apartment")
+  apartment.meter(id.utility)
+}
+
 // Fails unless each of these meters is registered, and is named only once.
 fn check_meters(state: State, ids: [MeterId]) {
   var seen = Set<MeterId>()
   for id in ids {
-    error.check(
-      state.apartments.has(id.apartment),
-      "{id.apartment} isn't registered",
-      "no_apartment",
-    )
+    _ = registered_meter(state, id)
     error.check(not seen.has(id), "{id.apartment}'s {id.utility} is listed twice", "listed_twice")
     seen.add(id)
   }
@@ -84,6 +90,55 @@ fn check_revision(state: State, month: YearMonth, revision: Int) {
   if revision != state.revision {
     fail error.conflict("the round has changed since that review", code: "stale_review")
   }
+}
+
+// Leaving `decision` out withdraws an earlier one.
+data MeterDecision { apartment: Number, utility: Utility, decision: Decision? }
+data Decisions is Json { revision: Int, decisions: List<MeterDecision> }
+
+fn MeterDecision.id(self) -> MeterId { MeterId { apartment: @apartment, utility: @utility } }
+
+fn decide(manager: Staff<Text>, request: Request, month: YearMonth, sent: Decisions) -> Response {
+  database.write(request, manager, (state, _) => {
+    check_revision(state, month, sent.revision)
+    check_meters(state, sent.decisions.map(row => row.id()))
+    var round = error.found(state.open_rounds.get(month))
+    for row in sent.decisions {
+      if row.decision is some(decision) {
+        round.decide(row.id(), decision)
+      } else {
+        round.withdraw(row.id())
+      }
+    }
+
+    for row in sent.decisions { check_decision(state, round, row) }
+    state.save_round(month, round)
+    http.json_of(200, review_of(state, month))
+  })
+}
+
+// Fails unless the decision still stands after the others that came with it, and can be carried
+// out.
+fn check_decision(state: State, round: Round, row: MeterDecision) {
+  id = row.id()
+  stands = round.decisions.get(id) == row.decision
+  error.check(stands, "the decisions about {id.apartment}'s {id.utility} disagree", "contradictory")
+  if row.decision is none { return }
+
+  check_possible(state, round, id)
+  if row.decision is some(:swap(partner)) {
+    error.check(partner.apartment != id.apartment, "a swap takes two apartments", "impossible")
+    check_possible(state, round, id.at(partner.apartment))
+  }
+}
+
+fn check_possible(state: State, round: Round, id: MeterId) {
+  is_possible = verdict.of(registered_meter(state, id), id, round) is not :held(_)
+  error.check(
+    is_possible,
+    "{id.apartment}'s {id.utility} dial can't have moved like that",
+    "impossible",
+  )
 }
 
 data Acceptance is Json { revision: Int }

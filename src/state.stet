@@ -82,6 +82,15 @@ pub State is saved_state.Stored {
     rounds_by_staff =
       open_rounds.all_changes(before.open_rounds, (_, _, _) => access.may_upload(tx.role))
     tx.guard_rule("only a reader or the manager changes a round", rounds_by_staff)
+
+    only_manager_decides = open_rounds.all_changes(before.open_rounds, (_, earlier, later) => {
+      by_manager or (later is some(round) and round.decides_nothing_new(earlier else Round()))
+    })
+
+    tx.guard_rule(
+      "only the manager approves a swap or makes any other decision",
+      only_manager_decides,
+    )
     tx.guard_rule("one round is open at a time", open_rounds.size() <= 1)
 
     is_as_reviewed = open_rounds.all_changes(before.open_rounds, (_, _, round) => round is none)

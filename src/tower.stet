@@ -12,6 +12,9 @@ pub data Apartment { water: Meter, heating: Meter }
 pub type Utility = water | heating
 pub data MeterId { apartment: Number, utility: Utility }
 
+// The same kind of meter in another apartment.
+pub fn MeterId.at(self, apartment: Number) -> MeterId { MeterId { apartment, utility: @utility } }
+
 pub fn Apartment.meter(self, utility: Utility) -> read Meter {
   match utility {
     :water => @water
