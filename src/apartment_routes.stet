@@ -62,10 +62,12 @@ fn register(manager: Staff<Text>, request: Request, number: Number, new: NewApar
     state.apartments.put(number, apartment)
     state.revision += 1
 
-    // What the manager decided was about the meters as they were registered before.
+    // Its replacements and decisions were about the meters as they were registered before.
     for month in state.open_rounds.all().keys() {
       _ = state.open_rounds.update(month, round => {
-        for utility in Utility.all { round.withdraw(MeterId { apartment: number, utility }) }
+        for utility in Utility.all {
+          round.set_replacements(MeterId { apartment: number, utility }, [])
+        }
       })
     }
 

@@ -40,8 +40,18 @@ fn bill_meter(
   }
 }
 
-fn unreviewed(id: MeterId) -> error.Error {
-  error.conflict("{id.apartment}'s {id.utility} needs a decision", code: "open_findings")
+fn close_month(
+  edit meter: Meter,
+  id: MeterId,
+  round: Round,
+  month: YearMonth,
+  tariff: Tariff,
+) -> Line {
+  meter = round.after_replacements(id, meter)
+  bill_meter(edit meter, id, round, month, tariff) else fail error.conflict(
+    "{id.apartment}'s {id.utility} needs a decision",
+    code: "open_findings",
+  )
 }
 
 // This may fail partway, so call it in a change, which then saves nothing.
@@ -53,10 +63,8 @@ pub fn accept(edit state: State, month: YearMonth, manager_id: Str, now: Moment)
     var apartment = state.apartments.get(number) else panic("the key was just listed")
     water_id = MeterId { apartment: number, utility: :water }
     heating_id = MeterId { apartment: number, utility: :heating }
-    water = bill_meter(edit apartment.water, water_id, round, month, rates.water)
-      else fail unreviewed(water_id)
-    heating = bill_meter(edit apartment.heating, heating_id, round, month, rates.heating)
-      else fail unreviewed(heating_id)
+    water = close_month(edit apartment.water, water_id, round, month, rates.water)
+    heating = close_month(edit apartment.heating, heating_id, round, month, rates.heating)
     state.apartments.put(number, apartment)
     state.bills.insert((number, month), Private("{number}", Bill { water, heating }))
   }

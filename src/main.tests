@@ -238,3 +238,40 @@ test "an approval ends when it's withdrawn, or what it was about changes" with s
     expect review.int_at("decided.size") == 0 and review.int_at("findings.size") == 2
   })
 }
+
+test "a month with two replacements is billed for all three meters" with scenarios {
+  with_server(() => {
+    tower = open_office([(101, 5_000)])
+    expect tower.upload("2026-01", [(101, 6)]).text_at("findings.0.problem") == "backwards"
+    expect tower.replace("2026-01", 101, [(4_999, 0)]).contains("impossible")
+    expect tower.replace("2026-01", 101, [(5_009, 10_000)]).status() == 400
+    expect tower.replace("2026-01", 101, [(5_009, 0), (3, 1)]).int_at("findings.size") == 0
+    expect tower.accept("2026-01").status() == 204
+    expect tower.bill(101, "2026-01").int_at("water.usage") == 9 + 3 + 5
+  })
+}
+
+test "a slip in a replacement is reported even without a reading, and can be undone"
+    with scenarios {
+  with_server(() => {
+    tower = open_office([(101, 500)])
+    expect tower.replace("2026-01", 101, [(5_090, 0)]).text_at("findings.0.problem") == "too_high"
+    expect tower.replace("2026-01", 101, []).int_at("findings.size") == 0
+    expect tower.replace("2026-01", 101, [(509, 0)]).int_at("findings.size") == 0
+    expect tower.accept("2026-01").status() == 204
+
+    tower.bill_month("2026-02", [(101, 23)])
+    february = tower.bill(101, "2026-02")
+    expect february.int_at("water.corrections.0.usage") + february.int_at("water.usage") == 9 + 23
+  })
+}
+
+test "registering an apartment again drops replacements that may no longer fit" with scenarios {
+  with_server(() => {
+    tower = open_office([(101, 500)])
+    expect tower.replace("2026-01", 101, [(509, 0)]).status() == 200
+    expect tower.manager.put("/apartments/101", apartment_at(600)).status() == 200
+    tower.bill_month("2026-01", [(101, 612)])
+    expect tower.bill(101, "2026-01").int_at("water.usage") == 12
+  })
+}

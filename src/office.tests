@@ -106,3 +106,13 @@ pub fn Office.decide(self, month: Str, decisions: [(Int, Str)]) -> Reply {
   body = water_decisions(@review(month).int_at("revision"), decisions)
   @manager.post("/rounds/{month}/decisions", body)
 }
+
+// Records the replacements of an apartment's water meter, each as its old and new readings.
+pub fn Office.replace(self, month: Str, apartment: Int, readings: [(Int, Int)]) -> Reply {
+  rows = readings.map(((last, first)) => {
+    json.object().put("old_reading", last).put("new_digits", 4).put("new_reading", first).finish()
+  })
+
+  body = "\{\"apartment\":{apartment},\"utility\":\"water\",\"replacements\":[{rows.join(",")}]}"
+  @manager.post("/rounds/{month}/replacements", body)
+}

@@ -3,6 +3,7 @@
 import json { Json }
 import server/store
 import ./dial { Movement, Reading }
+import ./meter { Meter, Replacement }
 import ./tower { MeterId, Number }
 
 pub data Corrected { reading: Reading, movement: Movement = :forward }
@@ -20,6 +21,7 @@ pub Decision is Json { tag = :member("type") }
 pub type Round {
   pub readonly readings: Map<MeterId, Reading> = Map(),
   pub readonly decisions: Map<MeterId, Decision> = Map(),
+  pub readonly replacements: Map<MeterId, List<Replacement>> = Map(),  // each in the order made
 }
   // A swap is never half made, which would bill one reading twice.
   claim every id, decision in @decisions {
@@ -32,9 +34,9 @@ pub Round is store.Row
 
 pub fn Round.new() -> Round { Round {} }
 
-// Whether every decision here was already made in `earlier`, about the same reading.
+// Whether every decision here was already made in `earlier`, about the same reading and meter.
 pub fn Round.decides_nothing_new(self, earlier: Round) -> Bool {
-  @decisions.all((id, decision) => {
+  @replacements == earlier.replacements and @decisions.all((id, decision) => {
     earlier.decisions.get(id) == decision and earlier.readings.get(id) == @readings.get(id)
   })
 }
@@ -72,4 +74,24 @@ pub fn Round.decide(edit self, id: MeterId, decision: Decision) {
   }
 
   @decisions[id] = decision
+}
+
+// Records all of the month's replacements of one meter. A decision about its reading lapses.
+pub fn Round.set_replacements(edit self, id: MeterId, take replacements: List<Replacement>) {
+  @withdraw(id)
+  if replacements.is_empty() {
+    _ = @replacements.swap_remove(id)
+  } else {
+    @replacements[id] = replacements
+  }
+}
+
+// Returns the meter after this month's replacements, which is the one that the reader saw.
+pub fn Round.after_replacements(self, id: MeterId, take meter: Meter) -> Meter {
+  replacements = @replacements.get(id) else return meter
+  for replacement in replacements {
+    if not meter.replace(replacement) { panic("a replacement is checked when it's recorded") }
+  }
+
+  meter
 }

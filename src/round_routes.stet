@@ -7,8 +7,8 @@ import server/verbs { Verbs }
 import ./access { ReaderOrManager }
 import ./billing
 import ./calendar
-import ./dial { Reading }
-import ./meter { Meter }
+import ./dial { Dial, Digits, Movement, Reading }
+import ./meter { Meter, Observation, Replacement }
 import ./review { Review }
 import ./round { Decision, Round }
 import ./state { database, State }
@@ -23,6 +23,7 @@ pub fn add_routes(edit router: http.Router<Text>) {
   // These have room and time for every meter of the largest tower.
   router.with(http.Options { max_body: 1 << 20, cpu: 5s }, group => {
     group.write("POST /rounds/:month/readings", upload)
+    group.write("POST /rounds/:month/replacements", record_replacements)
     group.write("POST /rounds/:month/decisions", decide)
     group.write("POST /rounds/:month/accept", accept)
   })
@@ -43,7 +44,8 @@ fn show(_: ReaderOrManager, request: Request, month: YearMonth) -> RoundView {
 }
 
 fn review_of(state: State, month: YearMonth) -> Review {
-  review.of(state.meters(), error.found(state.open_rounds.get(month)), state.revision)
+  round = error.found(state.open_rounds.get(month))
+  review.of(state.meters(round), round, state.revision)
 }
 
 fn show_review(_: ReaderOrManager, request: Request, month: YearMonth) -> Review {
@@ -75,6 +77,49 @@ fn upload(by: ReaderOrManager, request: Request, month: YearMonth, sent: Upload)
     var round = calendar.round_to_edit(state, month, tx.now)
     check_meters(state, sent.readings.map(row => row.id()))
     for row in sent.readings { round.upload(row.id(), row.reading) }
+    state.save_round(month, round)
+    http.json_of(200, review_of(state, month))
+  })
+}
+
+data MeterChange {
+  old_reading: Reading,
+  old_movement: Movement = :forward,
+  new_digits: Digits,
+  new_reading: Reading,
+} where new_reading < dial.full_turn(new_digits), "new_reading has more digits than the dial"
+
+fn MeterChange.to_replacement(self) -> Replacement {
+  Replacement {
+    removed: Observation { reading: @old_reading, movement: @old_movement },
+    installed: Dial { digits: @new_digits, reading: @new_reading },
+  }
+}
+
+// These take the place of any that were sent for that meter and month, so an empty list undoes
+// them.
+type MeterChanges = List<MeterChange> where it.size <= 10, "must have at most 10 replacements"
+data Replacements is Json { apartment: Number, utility: Utility, replacements: MeterChanges }
+
+fn record_replacements(
+  manager: Staff<Text>,
+  request: Request,
+  month: YearMonth,
+  sent: Replacements,
+) -> Response {
+  id = MeterId { apartment: sent.apartment, utility: sent.utility }
+  replacements = sent.replacements.map(change => change.to_replacement())
+  database.write(request, manager, (state, tx) => {
+    var round = calendar.round_to_edit(state, month, tx.now), trial = registered_meter(state, id)
+    for replacement in replacements {
+      error.check(
+        trial.replace(replacement),
+        "the old dial can't have moved like that",
+        "impossible",
+      )
+    }
+
+    round.set_replacements(id, replacements)
     state.save_round(month, round)
     http.json_of(200, review_of(state, month))
   })
@@ -133,7 +178,8 @@ fn check_decision(state: State, round: Round, row: MeterDecision) {
 }
 
 fn check_possible(state: State, round: Round, id: MeterId) {
-  is_possible = verdict.of(registered_meter(state, id), id, round) is not :held(_)
+  meter = round.after_replacements(id, registered_meter(state, id))
+  is_possible = verdict.of(meter, id, round) is not :held(_)
   error.check(
     is_possible,
     "{id.apartment}'s {id.utility} dial can't have moved like that",

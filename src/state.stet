@@ -49,11 +49,13 @@ pub fn State.is_billed(self, month: YearMonth) -> Bool {
 
 pub fn State.has_bills(self, apartment: Number) -> Bool { @bills.count_under(apartment) > 0 }
 
-pub fn State.meters(self) -> Map<MeterId, Meter> {
+// Every meter, after the round's replacements.
+pub fn State.meters(self, round: Round) -> Map<MeterId, Meter> {
   var meters = Map<MeterId, Meter>()
   for row in @apartments.all() {
     for utility in Utility.all {
-      meters[MeterId { apartment: row.key(), utility }] = row.value().meter(utility)
+      id = MeterId { apartment: row.key(), utility }
+      meters[id] = round.after_replacements(id, row.value().meter(utility))
     }
   }
 

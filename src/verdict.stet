@@ -21,9 +21,10 @@ pub fn problem_with(meter: Meter, utility: Utility, seen: Observation) -> Proble
   if usage > usual.high { :too_high } else if usage < usual.low { :too_low } else { none }
 }
 
+// `meter` has had the round's replacements.
 pub fn of(meter: Meter, id: MeterId, round: Round) -> Verdict {
   uploaded = round.readings.get(id)
-  decision = round.decisions.get(id) else return undecided(meter, id.utility, uploaded)
+  decision = round.decisions.get(id) else return undecided(meter, id, round)
   match decision {
     :confirm => approved(meter, uploaded, :forward)
     :rollover => approved(meter, uploaded, :rollover)
@@ -33,9 +34,19 @@ pub fn of(meter: Meter, id: MeterId, round: Round) -> Verdict {
   }
 }
 
-fn undecided(meter: Meter, utility: Utility, uploaded: Reading?) -> Verdict {
-  seen = Observation { reading: uploaded else return :estimated }
-  if problem_with(meter, utility, seen) is some(problem) { :held(problem) } else { :observed(seen) }
+fn undecided(meter: Meter, id: MeterId, round: Round) -> Verdict {
+  reading = round.readings.get(id) else {
+    // A slip in a removed meter's last reading can't be mended once this round is accepted.
+    is_suspect = round.replacements.has(id) and meter.carried > outlook.of(meter, id.utility).high
+    return if is_suspect { :held(:too_high) } else { :estimated }
+  }
+
+  seen = Observation { reading }
+  if problem_with(meter, id.utility, seen) is some(problem) {
+    :held(problem)
+  } else {
+    :observed(seen)
+  }
 }
 
 // The manager may approve an unusual reading, but not one that the dial can't have reached.
