@@ -172,9 +172,15 @@ test "a swap is made only once the manager approves it" with scenarios {
   with_server(() => {
     tower = open_office([(101, 100), (102, 700)])
     revision = tower.upload("2026-01", [(101, 712), (102, 118)]).int_at("revision")
+    review = tower.review("2026-01")
+    expect review.json_at("findings.0.suggestions.0.decision") == swap_with_102
     expect tower.accept("2026-01").status() == 409
 
-    approval = office.water_decisions(revision, [(101, swap_with_102)])
+    // Both findings suggest the swap, and the manager may send both back.
+    approval = office.water_decisions(revision, [
+      (101, review.json_at("findings.0.suggestions.0.decision")),
+      (102, review.json_at("findings.1.suggestions.0.decision")),
+    ])
     expect tower.reader.post("/rounds/2026-01/decisions", approval).status() == 403
     expect tower.manager.post("/rounds/2026-01/decisions", approval).int_at("findings.size") == 0
     expect tower.manager.post("/rounds/2026-01/decisions", approval).contains("stale_review")

@@ -5,6 +5,7 @@ import ./meter { Meter }
 import ./outlook
 import ./rates { Usage }
 import ./round { Decision, Round }
+import ./suggestions { Suggestion }
 import ./tower { MeterId, Number, Utility }
 import ./verdict { Problem }
 
@@ -16,6 +17,7 @@ pub data Finding {
   reading: Reading?,
   last_reading: Reading,
   expected: Usage,
+  suggestions: List<Suggestion>,
 }
 
 pub data Estimate { apartment: Number, utility: Utility, usage: Usage }
@@ -59,6 +61,7 @@ pub fn of(meters: Map<MeterId, Meter>, round: Round, revision: Int) -> Review {
         reading: round.readings.get(id),
         last_reading: meter.dial.reading,
         expected: outlook.of(meter, utility).expected,
+        suggestions: suggestions.for_meter(id, meters, round),
       })
     }
   }
