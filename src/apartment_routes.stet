@@ -6,6 +6,7 @@ import server/verbs { Verbs }
 import ./dial { Dial, Digits, Reading }
 import ./meter { Meter }
 import ./rates { Usage }
+import ./round { Adjustment }
 import ./state { database }
 import ./tower { Apartment, MeterId, Number, Utility }
 
@@ -62,11 +63,11 @@ fn register(manager: Staff<Text>, request: Request, number: Number, new: NewApar
     state.apartments.put(number, apartment)
     state.revision += 1
 
-    // Its replacements and decisions were about the meters as they were registered before.
+    // Its adjustments and decisions were about the meters as they were registered before.
     for month in state.open_rounds.all().keys() {
       _ = state.open_rounds.update(month, round => {
         for utility in Utility.all {
-          round.set_replacements(MeterId { apartment: number, utility }, [])
+          round.adjust(MeterId { apartment: number, utility }, Adjustment {})
         }
       })
     }

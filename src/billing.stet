@@ -35,7 +35,7 @@ fn bill_meter(
 
   match verdict.of(meter, id, round) {
     :estimated => meter.bill_estimate(month, tariff, outlook.estimate(meter, id.utility))
-    :observed(seen) => meter.bill_reading(tariff, seen)
+    :observed(seen) => meter.bill_reading(month, tariff, seen)
     :held(_) => none
   }
 }
@@ -47,7 +47,7 @@ fn close_month(
   month: YearMonth,
   tariff: Tariff,
 ) -> Line {
-  meter = round.after_replacements(id, meter)
+  meter = round.adjusted(id, meter)
   bill_meter(edit meter, id, round, month, tariff) else fail error.conflict(
     "{id.apartment}'s {id.utility} needs a decision",
     code: "open_findings",

@@ -281,3 +281,20 @@ test "registering an apartment again drops replacements that may no longer fit" 
     expect tower.bill(101, "2026-01").int_at("water.usage") == 12
   })
 }
+
+test "an accepted reading that was too high is refunded once it's retracted" with scenarios {
+  with_server(() => {
+    tower = open_office([(101, 100)])
+    retraction = `{"apartment":101,"utility":"water","retract_last_reading":true}`
+    expect tower.manager.post("/rounds/2026-01/adjustments", retraction)
+      .contains("no reading to retract")
+    tower.bill_month("2026-01", [(101, 131)])
+
+    expect tower.upload("2026-02", [(101, 126)]).text_at("findings.0.problem") == "backwards"
+    expect tower.manager.post("/rounds/2026-02/adjustments", retraction).status() == 200
+    expect tower.decide("2026-02", [(101, `{"type":"confirm"}`)]).int_at("decided.0.usage") == 26
+    expect tower.accept("2026-02").status() == 204
+    expect tower.bill(101, "2026-01").int_at("total") == 6_300
+    expect tower.bill(101, "2026-02").int_at("total") == 2 * 2_300 - 6_300
+  })
+}

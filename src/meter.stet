@@ -17,11 +17,17 @@ pub data Observation { reading: Reading, movement: Movement = :forward }
 // The last reading of a meter that was taken out, and the dial of the one that was put in.
 pub data Replacement { removed: Observation, installed: Dial }
 
+// How the account would stand if its last real reading had been only an estimate.
+pub data Unread { dial: Dial, history: History, estimated: List<BilledMonth>, carried: Usage }
+
+pub spec fn Unread.billed_ahead(self) -> Int { @estimated.sum(month => month.usage) - @carried }
+
 pub type Meter {
   pub readonly dial: Dial,  // as it was last really read, or installed
   pub readonly history: History,  // each month's usage up to the last real reading, oldest first
   pub readonly estimated: List<BilledMonth> = [],  // the months since that reading
   pub readonly carried: Usage = 0,  // what replaced meters have measured since that reading
+  pub readonly unread: Unread? = none,  // none if that reading can't be retracted
 }
 
 pub Meter is store.Row
@@ -66,11 +72,12 @@ pub fn Meter.replace(edit self, replacement: Replacement) -> Bool {
 
   @carried = @measured(replacement.removed) else return false
   @dial = replacement.installed
+  @unread = none
   true
 }
 
 // Bills a month that has a real reading, and corrects the estimates since the last one.
-pub fn Meter.bill_reading(edit self, tariff: Tariff, seen: Observation) -> Line {
+pub fn Meter.bill_reading(edit self, month: YearMonth, tariff: Tariff, seen: Observation) -> Line {
   require @measured(seen) is not none
 
   // This line and the estimates before it add up to what was measured, and nothing is left over.
@@ -85,14 +92,40 @@ pub fn Meter.bill_reading(edit self, tariff: Tariff, seen: Observation) -> Line 
     corrects(correction, (old @estimated)[i]) and 0 <= correction.usage - result.usage <= 1
   }
 
+  // Retracting the reading would go back to the old dial, and forget nothing that has been billed.
+  claim @estimated.is_empty()
+    and @carried == 0
+    and @unread is some(unread)
+    and unread.dial == old @dial
+    and unread.billed_ahead() == (old self).billed_ahead() + result.net_usage()
+
   measured = @measured(seen) else panic("the caller has checked the reading")
-  (corrections, usage) = spread(measured, @estimated)
+  Spread { corrections, rebilled, share: usage } = spread(measured, @estimated)
+  charge = tariff.charge(usage)
+  estimated = rebilled + [BilledMonth { month, tariff, usage, charge }]
+  @unread = Unread { dial: @dial, history: @history, estimated, carried: @carried }
+
   months = @history + corrections.map(correction => correction.usage) + [usage]
   @history = copy months.last_items(12)
   @dial = Dial { digits: @dial.digits, reading: seen.reading }
   @estimated = []
   @carried = 0
-  Line { reading: seen.reading, usage, charge: tariff.charge(usage), corrections }
+  Line { reading: seen.reading, usage, charge, corrections }
+}
+
+// Takes back the last real reading, which was wrong, so that the next one corrects its months like
+// any other estimates. Returns false if there's none, or the meter has been replaced since.
+pub fn Meter.retract_reading(edit self) -> Bool {
+  claim match old @unread {
+    some(unread) => result
+      and @dial == unread.dial
+      and @billed_ahead() == unread.billed_ahead() + (old @estimated).sum(month => month.usage)
+    none => not result and self == old self
+  }
+
+  Unread { dial, history, estimated, carried } = @unread.take() else return false
+  self = Meter { dial, history, estimated: estimated + @estimated, carried }
+  true
 }
 
 spec fn corrects(correction: Correction, billed: BilledMonth) -> Bool {
@@ -102,36 +135,43 @@ spec fn corrects(correction: Correction, billed: BilledMonth) -> Bool {
     and correction.charge == billed.tariff.charge(correction.usage)
 }
 
-// Splits `measured` evenly over the `earlier` months and the present one, whose share comes second
-// in the result. Units that don't divide go to the earliest months.
-fn spread(measured: Usage, earlier: [BilledMonth]) -> (List<Correction>, Usage) {
-  claim result.0.size == earlier.size
-  claim every i, correction in result.0 {
-    corrects(correction, earlier[i]) and 0 <= correction.usage - result.1 <= 1
+// `rebilled` is the earlier months as corrected, and `share` is the present month's usage.
+data Spread { corrections: List<Correction>, rebilled: List<BilledMonth>, share: Usage }
+
+// Splits `measured` evenly over the `earlier` months and the present one. Units that don't divide
+// go to the earliest months.
+fn spread(measured: Usage, earlier: [BilledMonth]) -> Spread {
+  claim result.corrections.size == earlier.size
+  claim every i, correction in result.corrections {
+    corrects(correction, earlier[i]) and 0 <= correction.usage - result.share <= 1
   }
 
   claim earlier.sum(month => month.usage)
-      + result.1
-      + result.0.sum(correction => correction.usage - correction.billed_usage)
+      + result.share
+      + result.corrections.sum(correction => correction.usage - correction.billed_usage)
     == measured
+  claim result.rebilled.sum(month => month.usage) + result.share == measured
 
   share = measured / (earlier.size + 1)
   leftover = measured % (earlier.size + 1)
-  var corrections = List<Correction>()
+  var corrections = List<Correction>(), rebilled = List<BilledMonth>()
   for i, billed in earlier {
+    invariant rebilled.sum(month => month.usage) == i * share + min(i, leftover)
     invariant earlier[..i].sum(month => month.usage)
         + corrections.sum(correction => correction.usage - correction.billed_usage)
-      == i * share + min(i, leftover)
+      == rebilled.sum(month => month.usage)
 
     usage = if i < leftover { share + 1 } else { share }
+    charge = billed.tariff.charge(usage)
+    rebilled.push(BilledMonth { ..billed, usage, charge })
     corrections.push(Correction {
       month: billed.month,
       billed_usage: billed.usage,
       billed_charge: billed.charge,
       usage,
-      charge: billed.tariff.charge(usage),
+      charge,
     })
   }
 
-  (corrections, share)
+  Spread { corrections, rebilled, share }
 }

@@ -114,5 +114,5 @@ pub fn Office.replace(self, month: Str, apartment: Int, readings: [(Int, Int)]) 
   })
 
   body = "\{\"apartment\":{apartment},\"utility\":\"water\",\"replacements\":[{rows.join(",")}]}"
-  @manager.post("/rounds/{month}/replacements", body)
+  @manager.post("/rounds/{month}/adjustments", body)
 }

@@ -4,22 +4,26 @@ import ./meter { Meter, Observation, Replacement }
 import ./rates { Tariff, Usage }
 
 // What can happen to a meter between two real readings.
-pub type Event = estimated(YearMonth, Tariff, Usage) | replaced(Replacement)
+pub type Event =
+  | estimated(YearMonth, Tariff, Usage)
+  | replaced(Replacement)
+  | misread(YearMonth, Tariff, Observation)  // billed, and then retracted
+
+pub data RealReading { month: YearMonth, tariff: Tariff, seen: Observation }
 
 // Between two real readings, net billed usage equals what the dials measured, whatever was
 // estimated and however often the meter was replaced. It's none if a dial can't have moved that
 // way.
 pub fn bills_what_was_measured(
   take meter: Meter,
-  tariff: Tariff,
-  first: Observation,
+  first: RealReading,
   between: [Event],
-  second: Observation,
+  second: RealReading,
 ) -> ProofOnly<Bool>? {
   claim if result is some(holds) { holds }
 
-  _ = try meter.measured(first)
-  _ = meter.bill_reading(tariff, first)
+  _ = try meter.measured(first.seen)
+  _ = meter.bill_reading(first.month, first.tariff, first.seen)
 
   spec var billed = 0
   spec var measured = 0
@@ -27,8 +31,8 @@ pub fn bills_what_was_measured(
     invariant meter.billed_ahead() == billed - measured
 
     match event {
-      :estimated(month, its_tariff, usage) => {
-        line = meter.bill_estimate(month, its_tariff, usage)
+      :estimated(month, tariff, usage) => {
+        line = meter.bill_estimate(month, tariff, usage)
         spec billed += line.net_usage()
       }
       :replaced(replacement) => {
@@ -36,10 +40,16 @@ pub fn bills_what_was_measured(
         _ = meter.replace(replacement)
         spec measured += units
       }
+      :misread(month, tariff, seen) => {
+        _ = try meter.measured(seen)
+        line = meter.bill_reading(month, tariff, seen)
+        _ = meter.retract_reading()
+        spec billed += line.net_usage()
+      }
     }
   }
 
-  last_units = try meter.dial.units_to(second.reading, second.movement)
-  last_line = meter.bill_reading(tariff, second)
+  last_units = try meter.dial.units_to(second.seen.reading, second.seen.movement)
+  last_line = meter.bill_reading(second.month, second.tariff, second.seen)
   proof_only(billed + last_line.net_usage() == measured + last_units)
 }

@@ -18,10 +18,24 @@ pub type Decision =
 
 pub Decision is Json { tag = :member("type") }
 
+// What happened to a meter before this month's reading. Its replacements are in the order made.
+pub data Adjustment { retract_last_reading: Bool = false, replacements: List<Replacement> = [] }
+
+pub type Misfit = nothing_to_retract | impossible_removal
+
+pub fn Adjustment.applied_to(self, take meter: Meter) -> Meter {
+  if @retract_last_reading and not meter.retract_reading() { fail Misfit.nothing_to_retract }
+  for replacement in @replacements {
+    if not meter.replace(replacement) { fail Misfit.impossible_removal }
+  }
+
+  meter
+}
+
 pub type Round {
   pub readonly readings: Map<MeterId, Reading> = Map(),
   pub readonly decisions: Map<MeterId, Decision> = Map(),
-  pub readonly replacements: Map<MeterId, List<Replacement>> = Map(),  // each in the order made
+  pub readonly adjustments: Map<MeterId, Adjustment> = Map(),
 }
   // A swap is never half made, which would bill one reading twice.
   claim every id, decision in @decisions {
@@ -36,7 +50,7 @@ pub fn Round.new() -> Round { Round {} }
 
 // Whether every decision here was already made in `earlier`, about the same reading and meter.
 pub fn Round.decides_nothing_new(self, earlier: Round) -> Bool {
-  @replacements == earlier.replacements and @decisions.all((id, decision) => {
+  @adjustments == earlier.adjustments and @decisions.all((id, decision) => {
     earlier.decisions.get(id) == decision and earlier.readings.get(id) == @readings.get(id)
   })
 }
@@ -76,22 +90,18 @@ pub fn Round.decide(edit self, id: MeterId, decision: Decision) {
   @decisions[id] = decision
 }
 
-// Records all of the month's replacements of one meter. A decision about its reading lapses.
-pub fn Round.set_replacements(edit self, id: MeterId, take replacements: List<Replacement>) {
+// Records what the manager knows about one meter this month. A decision about its reading lapses.
+pub fn Round.adjust(edit self, id: MeterId, take adjustment: Adjustment) {
   @withdraw(id)
-  if replacements.is_empty() {
-    _ = @replacements.swap_remove(id)
+  if adjustment == Adjustment {} {
+    _ = @adjustments.swap_remove(id)
   } else {
-    @replacements[id] = replacements
+    @adjustments[id] = adjustment
   }
 }
 
-// Returns the meter after this month's replacements, which is the one that the reader saw.
-pub fn Round.after_replacements(self, id: MeterId, take meter: Meter) -> Meter {
-  replacements = @replacements.get(id) else return meter
-  for replacement in replacements {
-    if not meter.replace(replacement) { panic("a replacement is checked when it's recorded") }
-  }
-
-  meter
+// Returns the meter as this month's reading is measured from.
+pub fn Round.adjusted(self, id: MeterId, take meter: Meter) -> Meter {
+  adjustment = @adjustments.get(id) else return meter
+  adjustment.applied_to(meter) catch _ { panic("an adjustment is checked when it's recorded") }
 }

@@ -10,7 +10,7 @@ import ./calendar
 import ./dial { Dial, Digits, Movement, Reading }
 import ./meter { Meter, Observation, Replacement }
 import ./review { Review }
-import ./round { Decision, Round }
+import ./round { Adjustment, Decision, Misfit, Round }
 import ./state { database, State }
 import ./tower { MeterId, Number, Utility }
 import ./verdict
@@ -23,7 +23,7 @@ pub fn add_routes(edit router: http.Router<Text>) {
   // These have room and time for every meter of the largest tower.
   router.with(http.Options { max_body: 1 << 20, cpu: 5s }, group => {
     group.write("POST /rounds/:month/readings", upload)
-    group.write("POST /rounds/:month/replacements", record_replacements)
+    group.write("POST /rounds/:month/adjustments", adjust)
     group.write("POST /rounds/:month/decisions", decide)
     group.write("POST /rounds/:month/accept", accept)
   })
@@ -96,33 +96,46 @@ fn MeterChange.to_replacement(self) -> Replacement {
   }
 }
 
-// These take the place of any that were sent for that meter and month, so an empty list undoes
-// them.
 type MeterChanges = List<MeterChange> where it.size <= 10, "must have at most 10 replacements"
-data Replacements is Json { apartment: Number, utility: Utility, replacements: MeterChanges }
 
-fn record_replacements(
+// This takes the place of any that was sent for that meter and month, so an empty one undoes it.
+data MeterAdjustment is Json {
+  apartment: Number,
+  utility: Utility,
+  retract_last_reading: Bool = false,
+  replacements: MeterChanges = [],
+}
+
+fn adjust(
   manager: Staff<Text>,
   request: Request,
   month: YearMonth,
-  sent: Replacements,
+  sent: MeterAdjustment,
 ) -> Response {
   id = MeterId { apartment: sent.apartment, utility: sent.utility }
-  replacements = sent.replacements.map(change => change.to_replacement())
+  adjustment = Adjustment {
+    retract_last_reading: sent.retract_last_reading,
+    replacements: sent.replacements.map(change => change.to_replacement()),
+  }
+
   database.write(request, manager, (state, tx) => {
-    var round = calendar.round_to_edit(state, month, tx.now), trial = registered_meter(state, id)
-    for replacement in replacements {
-      error.check(
-        trial.replace(replacement),
-        "the old dial can't have moved like that",
-        "impossible",
-      )
+    var round = calendar.round_to_edit(state, month, tx.now)
+    meter = registered_meter(state, id)
+    _ = adjustment.applied_to(meter) catch misfit {
+      fail error.bad_request(explain(misfit), code: "impossible")
     }
 
-    round.set_replacements(id, replacements)
+    round.adjust(id, adjustment)
     state.save_round(month, round)
     http.json_of(200, review_of(state, month))
   })
+}
+
+fn explain(misfit: Misfit) -> error.Sentence {
+  match misfit {
+    :nothing_to_retract => "that meter has no reading to retract"
+    :impossible_removal => "the old dial can't have moved like that"
+  }
 }
 
 // Fails unless the round is open, and is as it was when the manager reviewed it.
@@ -178,7 +191,7 @@ fn check_decision(state: State, round: Round, row: MeterDecision) {
 }
 
 fn check_possible(state: State, round: Round, id: MeterId) {
-  meter = round.after_replacements(id, registered_meter(state, id))
+  meter = round.adjusted(id, registered_meter(state, id))
   is_possible = verdict.of(meter, id, round) is not :held(_)
   error.check(
     is_possible,

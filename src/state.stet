@@ -49,13 +49,13 @@ pub fn State.is_billed(self, month: YearMonth) -> Bool {
 
 pub fn State.has_bills(self, apartment: Number) -> Bool { @bills.count_under(apartment) > 0 }
 
-// Every meter, after the round's replacements.
+// Every meter, after the round's adjustments.
 pub fn State.meters(self, round: Round) -> Map<MeterId, Meter> {
   var meters = Map<MeterId, Meter>()
   for row in @apartments.all() {
     for utility in Utility.all {
       id = MeterId { apartment: row.key(), utility }
-      meters[id] = round.after_replacements(id, row.value().meter(utility))
+      meters[id] = round.adjusted(id, row.value().meter(utility))
     }
   }
 

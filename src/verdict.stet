@@ -21,7 +21,7 @@ pub fn problem_with(meter: Meter, utility: Utility, seen: Observation) -> Proble
   if usage > usual.high { :too_high } else if usage < usual.low { :too_low } else { none }
 }
 
-// `meter` has had the round's replacements.
+// `meter` has had the round's adjustments.
 pub fn of(meter: Meter, id: MeterId, round: Round) -> Verdict {
   uploaded = round.readings.get(id)
   decision = round.decisions.get(id) else return undecided(meter, id, round)
@@ -37,7 +37,7 @@ pub fn of(meter: Meter, id: MeterId, round: Round) -> Verdict {
 fn undecided(meter: Meter, id: MeterId, round: Round) -> Verdict {
   reading = round.readings.get(id) else {
     // A slip in a removed meter's last reading can't be mended once this round is accepted.
-    is_suspect = round.replacements.has(id) and meter.carried > outlook.of(meter, id.utility).high
+    is_suspect = round.adjustments.has(id) and meter.carried > outlook.of(meter, id.utility).high
     return if is_suspect { :held(:too_high) } else { :estimated }
   }
 
