@@ -15,6 +15,7 @@ import ./apartment_routes
 import ./bill_routes
 import ./promise
 import ./rate_routes
+import ./record_routes
 import ./round_routes
 import ./state { database }
 
@@ -26,6 +27,7 @@ fn add_routes(edit router: http.Router<Text>) {
   apartment_routes.add_routes(edit router)
   rate_routes.add_routes(edit router)
   round_routes.add_routes(edit router)
+  record_routes.add_routes(edit router)
   bill_routes.add_routes(edit router)
   router.health("/healthz", () => true)
 }

@@ -69,7 +69,7 @@ test "uploads add up to a round, and a bad one saves nothing" with scenarios {
     expect tower.upload("2026-01", [(101, 1), (101, 2)]).contains("101's water is listed twice")
 
     round = tower.reader.get("/rounds/2026-01")
-    expect round.int_at("readings.size") == 2 and round.int_at("readings.0.reading") == 115
+    expect round.int_at("meters.size") == 2 and round.int_at("meters.0.reading") == 115
   })
 }
 
@@ -296,5 +296,32 @@ test "an accepted reading that was too high is refunded once it's retracted" wit
     expect tower.accept("2026-02").status() == 204
     expect tower.bill(101, "2026-01").int_at("total") == 6_300
     expect tower.bill(101, "2026-02").int_at("total") == 2 * 2_300 - 6_300
+  })
+}
+
+test "an accepted round keeps what the reader wrote beside what the manager decided"
+    with scenarios {
+  with_server(() => {
+    tower = open_office([(101, 100), (102, 700), (103, 100)])
+    _ = tower.upload("2026-01", [(102, 118), (101, 712)])
+    _ = tower.replace("2026-01", 103, [(104, 0)])
+    _ = tower.decide("2026-01", [(101, swap_with_102)])
+    expect tower.reader.get("/rounds").body == `{"accepted":[],"open":"2026-01"}`
+    expect tower.accept("2026-01").status() == 204
+    expect tower.reader.get("/rounds").body == `{"accepted":["2026-01"],"open":null}`
+
+    round = tower.reader.get("/rounds/2026-01")
+    expect round.text_at("accepted_at").starts_with("2027-03-01")
+    expect round.int_at("meters.0.reading") == 712
+      and round.json_at("meters.0.decision") == swap_with_102
+    expect round.int_at("meters.2.adjustment.replacements.0.removed.reading") == 104
+  })
+}
+
+test "a resident can look up the rates" with scenarios {
+  with_server(() => {
+    rates = add_resident(open_office([(101, 100)]).manager, "ann", 101).get("/rates")
+    expect rates.text_at("periods.0.from") == "2026-01"
+    expect rates.int_at("periods.0.rates.water.base") == 1_000
   })
 }

@@ -20,6 +20,7 @@ pub Decision is Json { tag = :member("type") }
 
 // What happened to a meter before this month's reading. Its replacements are in the order made.
 pub data Adjustment { retract_last_reading: Bool = false, replacements: List<Replacement> = [] }
+pub Adjustment is Json
 
 pub type Misfit = nothing_to_retract | impossible_removal
 

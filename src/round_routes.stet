@@ -16,7 +16,6 @@ import ./tower { MeterId, Number, Utility }
 import ./verdict
 
 pub fn add_routes(edit router: http.Router<Text>) {
-  router.read("GET /rounds/:month", show)
   router.read("GET /rounds/:month/review", show_review)
   router.write("DELETE /rounds/:month", discard)
 
@@ -26,20 +25,6 @@ pub fn add_routes(edit router: http.Router<Text>) {
     group.write("POST /rounds/:month/adjustments", adjust)
     group.write("POST /rounds/:month/decisions", decide)
     group.write("POST /rounds/:month/accept", accept)
-  })
-}
-
-data MeterReading { apartment: Number, utility: Utility, reading: Reading }
-data RoundView is Json { month: YearMonth, readings: List<MeterReading> }
-
-fn show(_: ReaderOrManager, request: Request, month: YearMonth) -> RoundView {
-  database.read(request, state => {
-    round = error.found(state.open_rounds.get(month))
-    readings = round.readings.map((id, reading) => {
-      MeterReading { apartment: id.apartment, utility: id.utility, reading }
-    })
-
-    RoundView { month, readings }
   })
 }
 
@@ -68,6 +53,7 @@ fn check_meters(state: State, ids: [MeterId]) {
   }
 }
 
+data MeterReading { apartment: Number, utility: Utility, reading: Reading }
 data Upload is Json { readings: List<MeterReading> }
 
 fn MeterReading.id(self) -> MeterId { MeterId { apartment: @apartment, utility: @utility } }
