@@ -6,13 +6,14 @@ import server/verbs { Verbs }
 import ./dial { Dial, Digits, Reading }
 import ./meter { Meter }
 import ./rates { Usage }
-import ./round { Adjustment }
-import ./state { database }
+import ./round { Adjustment, Round }
+import ./state { database, State }
 import ./tower { Apartment, MeterId, Number, Utility }
 
 pub fn add_routes(edit router: http.Router<Text>) {
   router.read("GET /apartments", list)
   router.write("PUT /apartments/:number", register)
+  router.write("DELETE /apartments/:number", remove)
 }
 
 data MeterView { digits: Digits, reading: Reading, history: List<Usage> }
@@ -49,29 +50,50 @@ fn NewMeter.to_meter(self) -> Meter {
   Meter(Dial { digits: @digits, reading: @reading }, @history.map(usage => Usage(usage)))
 }
 
+// Until its first bill, an apartment can be registered again or removed, to mend a slip.
+fn check_unbilled(state: State, number: Number) {
+  if state.has_bills(number) {
+    fail error.conflict("{number} has been billed", code: "billed")
+  }
+}
+
+// Makes the same edit to each of the apartment's meters in the open round, if there is one.
+fn edit_open_round(edit state: State, number: Number, change: fn(edit Round, MeterId)) {
+  for month in state.open_rounds.all().keys() {
+    _ = state.open_rounds.update(month, round => {
+      for utility in Utility.all { change(edit round, MeterId { apartment: number, utility }) }
+    })
+  }
+
+  state.revision += 1
+}
+
 fn register(manager: Staff<Text>, request: Request, number: Number, new: NewApartment) -> Response {
   database.write(request, manager, (state, _) => {
-    if state.has_bills(number) {
-      fail error.conflict("{number} has been billed", code: "billed")
-    }
-
+    check_unbilled(state, number)
     if not state.apartments.has(number) and state.apartments.size() >= tower.max_apartments {
       fail error.conflict("a tower has at most {tower.max_apartments} apartments", code: "too_many")
     }
 
     apartment = Apartment { water: new.water.to_meter(), heating: new.heating.to_meter() }
     state.apartments.put(number, apartment)
-    state.revision += 1
 
     // Its adjustments and decisions were about the meters as they were registered before.
-    for month in state.open_rounds.all().keys() {
-      _ = state.open_rounds.update(month, round => {
-        for utility in Utility.all {
-          round.adjust(MeterId { apartment: number, utility }, Adjustment {})
-        }
-      })
+    edit_open_round(edit state, number, (round, id) => round.adjust(id, Adjustment {}))
+    http.json_of(200, view(number, apartment))
+  })
+}
+
+fn remove(manager: Staff<Text>, request: Request, number: Number) -> Response {
+  database.write(request, manager, (state, _) => {
+    if not state.apartments.has(number) { fail error.not_found() }
+    check_unbilled(state, number)
+    if state.residents.all().values().any(home => home.apartment == number) {
+      fail error.conflict("{number} has residents", code: "has_residents")
     }
 
-    http.json_of(200, view(number, apartment))
+    state.apartments.remove(number)
+    edit_open_round(edit state, number, (round, id) => round.forget(id))
+    http.empty(204)
   })
 }

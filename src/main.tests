@@ -325,3 +325,20 @@ test "a resident can look up the rates" with scenarios {
     expect rates.int_at("periods.0.rates.water.base") == 1_000
   })
 }
+
+test "an apartment that was registered by mistake can be removed until it's billed" with scenarios {
+  with_server(() => {
+    tower = open_office([(101, 100), (102, 700)])
+    _ = add_resident(tower.manager, "ann", 101)
+    _ = tower.upload("2026-01", [(101, 712), (102, 118)])
+    _ = tower.decide("2026-01", [(101, swap_with_102)])
+    expect tower.manager.delete("/apartments/101").contains("has_residents")
+    expect tower.manager.delete("/apartments/102").status() == 204
+    expect tower.manager.delete("/apartments/102").status() == 404
+    expect tower.review("2026-01").int_at("findings.0.suggestions.size") == 0
+
+    tower.bill_month("2026-01", [(101, 112)])
+    expect tower.bill(102, "2026-01").status() == 404
+    expect tower.manager.delete("/apartments/101").contains("has been billed")
+  })
+}

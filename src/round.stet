@@ -101,6 +101,12 @@ pub fn Round.adjust(edit self, id: MeterId, take adjustment: Adjustment) {
   }
 }
 
+// Removes all mention of a meter that's no longer registered.
+pub fn Round.forget(edit self, id: MeterId) {
+  @adjust(id, Adjustment {})
+  _ = @readings.swap_remove(id)
+}
+
 // Returns the meter as this month's reading is measured from.
 pub fn Round.adjusted(self, id: MeterId, take meter: Meter) -> Meter {
   adjustment = @adjustments.get(id) else return meter
