@@ -1,6 +1,10 @@
 // These tests run the real server on a simulated network, disk and clock. It starts on 2027-03-01.
+import json
+import tasks
+import server/access_test { Customer }
+import server/request_search
 import server/scenarios { anonymous }
-import ./office { add_reader, add_resident, apartment_at, log_in, open_office, usual_rates }
+import ./office { Office, add_reader, add_resident, apartment_at, log_in, open_office, usual_rates }
 
 fn with_server(scene: fn()) {
   scenarios.run(main, settings: office.manager_settings, scene)
@@ -340,5 +344,132 @@ test "an apartment that was registered by mistake can be removed until it's bill
     tower.bill_month("2026-01", [(101, 112)])
     expect tower.bill(102, "2026-01").status() == 404
     expect tower.manager.delete("/apartments/101").contains("has been billed")
+  })
+}
+
+test "when two acceptances race with an upload, what's billed is what was reviewed, once"
+    with scenarios {
+  with_server(() => {
+    tower = open_office([(101, 100)])
+    revision = tower.upload("2026-01", [(101, 112)]).int_at("revision")
+    statuses = simulate(only: [], () => tasks.map_index(3, i => {
+      if i == 1 { return tower.upload("2026-01", [(101, 130)]).status() }
+      tower.accept_revision("2026-01", revision).status()
+    }))
+
+    if statuses[1] == 200 {
+      expect statuses == [409, 200, 409] and tower.bill(101, "2026-01").status() == 404
+    } else {
+      expect statuses.sorted() == [204, 409, 409]
+      expect tower.bill(101, "2026-01").int_at("water.usage") == 12
+    }
+  })
+}
+
+test "two readers who upload at once both have their readings kept" with scenarios {
+  with_server(() => {
+    tower = open_office([(101, 100), (102, 100)])
+    _ = simulate(only: [], () => tasks.map_index(2, i => tower.upload("2026-01", [(101 + i, 112)])))
+    expect tower.reader.get("/rounds/2026-01").int_at("meters.size") == 2
+  })
+}
+
+// This runs many times, with a crash, a power loss or a disk fault at each write and sync in turn.
+test "whatever fails, a round bills every apartment or none, and a retry bills nobody twice"
+    with scenarios {
+  with_server(() => {
+    tower = open_office([(101, 100), (102, 100)])
+    tower.bill_month("2026-01", [])
+    revision = tower.upload("2026-02", [(101, 120), (102, 120)]).int_at("revision")
+    reply = simulate(() => tower.accept_revision("2026-02", revision))
+
+    is_billed = tower.bill(101, "2026-02").status() == 200
+    expect (tower.bill(102, "2026-02").status() == 200) == is_billed
+    if reply.end is :status(204) { expect is_billed }
+
+    expect tower.accept_revision("2026-02", revision).status() == if is_billed { 409 } else { 204 }
+    for number in [101, 102] {
+      expect tower.bill(number, "2026-02").int_at("total") == 1_500
+    }
+  })
+}
+
+// The next two tests find each route by themselves. Their households share this tower.
+fn with_tower(scene: fn()) {
+  with_server(() => {
+    tower = open_office([(1101, 100), (1102, 700), (1103, 9_990), (1104, 9_990)])
+    tower.bill_month("2026-01", [(1101, 112), (1103, 9_995)])
+    scene()
+  })
+}
+
+// Leaves February open with a swap, a rollover and an adjustment. It accepts no round, since that
+// would rightly change the other household's bills.
+fn work_on_round(tower: Office) {
+  open = "2026-02"
+  expect tower.upload(open, []).status() == 200
+  expect tower.manager.delete("/rounds/{open}").status() == 204
+  expect tower.upload(open, [(1101, 730), (1102, 145), (1104, 20)]).status() == 200
+  adjustment = `{"apartment":1103,"utility":"water","retract_last_reading":true,"replacements":[{"old_reading":9,"old_movement":"rollover","new_digits":4,"new_reading":0}]}`
+  expect tower.manager.post("/rounds/{open}/adjustments", adjustment).status() == 200
+  decisions: List<(Int, Str)> = [
+    (1101, `{"type":"swap","apartment":1102}`),
+    (1104, `{"type":"correct","reading":21,"movement":"rollover"}`),
+  ]
+  expect tower.decide(open, decisions).status() == 200
+}
+
+fn set_up_household(name: Str) -> Customer {
+  manager = log_in("manager")
+  number = if name == access_test.names[0] { 1101 } else { 1102 }
+  tower = Office { manager, reader: add_reader(manager, "reader-{number}") }
+  work_on_round(tower)
+  expect manager.put("/apartments/{number + 100}", apartment_at(0)).status() == 200
+  temporary = manager.post("/readers", `{"name":"temporary","password":"a long password"}`)
+  expect manager.delete("/users/{temporary.text_at("id")}").status() == 204
+
+  resident = add_resident(manager, name, number)
+  expect resident.get("/apartments/{number}/bills").int_at("bills.size") == 1
+  expect resident.get("/apartments/{number}/bills/2026-01").status() == 200
+  spare = log_in(name)
+  Customer {
+    people: [resident],
+    staff: [manager, tower.reader],
+    staff_only: [
+      "/rounds/*", "/users/*", "/readers", "/residents", "/apartments", "/apartments/:number",
+      "PUT /rates/:month",
+    ],
+    refused: [
+      (tower.reader, "POST PUT DELETE /* except /rounds/:month/readings /login /logout /password"),
+    ],
+    leavers: [(spare, spare.new_request("POST", "/logout", ""))],
+  }
+}
+
+test "each route keeps households apart, and the office's routes from residents" with scenarios {
+  set_time_limit(5m)
+  access_test.run(with_tower, set_up_household, [
+    :shared("GET /rates"),
+    :untested("POST /rounds/:month/accept"),  // See "only the manager can accept a round".
+  ])
+}
+
+// This sends generated requests, and fails if one breaks a rule in state.stet, panics or gets
+// a 500.
+test "no sequence of requests breaks a rule" (seed: request_search.Seed) with scenarios {
+  // The search can't follow a review's revision, so it seldom gets these two to save.
+  needs_revision: List<Str> = ["POST /rounds/:month/decisions", "POST /rounds/:month/accept"]
+  request_search.run(with_tower, seed, set_up_household, except: needs_revision, requests: 200)
+}
+
+test "only the manager can accept a round" with scenarios {
+  with_server(() => {
+    tower = open_office([(101, 100)])
+    body = json.object().put("revision", tower.upload("2026-01", []).int_at("revision")).finish()
+    for client in [tower.reader, add_resident(tower.manager, "ann", 101)] {
+      expect client.post("/rounds/2026-01/accept", body).status() == 403
+    }
+
+    expect tower.manager.post("/rounds/2026-01/accept", body).status() == 204
   })
 }
