@@ -4,6 +4,7 @@ import tasks
 import server/access_test { Customer }
 import server/request_search
 import server/scenarios { anonymous }
+import ./model
 import ./office { Office, add_reader, add_resident, apartment_at, log_in, open_office, usual_rates }
 
 fn with_server(scene: fn()) {
@@ -472,4 +473,12 @@ test "only the manager can accept a round" with scenarios {
 
     expect tower.manager.post("/rounds/2026-01/accept", body).status() == 204
   })
+}
+
+test "the bills add up to what two real meters measured" (
+  is_heating: Bool,
+  starts: [model.Start; 2],
+  months: model.Months,
+) with scenarios {
+  with_server(() => model.play(is_heating, starts, months))
 }

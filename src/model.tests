@@ -1,0 +1,176 @@
+// A plain model of two neighbors' real meters, written from SPEC.md. It talks to the server as the
+// office would, and calls none of the server's code.
+import json
+import server/scenarios { Reply }
+import ./office { Office }
+
+// Fourteen months of this stay under one turn of a three-digit dial.
+pub type Used = Int where 0 <= it <= 60
+pub type Start = Int where 0 <= it <= 999
+
+// `garbled` is corrected before it's billed. `misread` is billed, and retracted the next month.
+pub type Visit = missed | right | garbled | misread
+
+pub data HomeMonth { used: Used, visit: Visit, new_meter: Start? }
+pub data Month { homes: [HomeMonth; 2], is_swapped: Bool, upper_price: Used }
+pub type Months = List<Month> where it.size <= 14
+
+data Home {
+  number: Int,
+  dial: Int,
+  known: Int,              // the dial at its last real reading, or as it was installed
+  unread: List<Int> = [],  // what was really used in each month since that reading
+  was_misread: Bool = false,
+  usage: List<Int> = [],  // each month's usage, as the bills so far have it
+  paid: Int = 0,
+}
+
+fn month_name(index: Int) -> Text {
+  "{2025 + (index + 9) / 12}-{((index + 9) % 12 + 1).zero_pad(2)}"
+}
+
+fn charge(usage: Int, month: Month) -> Int {
+  var won = 500
+  for unit in 1..=usage {
+    won += if unit <= 20 { 7 } else { month.upper_price }
+  }
+
+  won
+}
+
+fn Home.movement_to(self, reading: Int) -> Str {
+  if reading < @known { "rollover" } else { "forward" }
+}
+
+fn Home.row(self, utility: Str, name: Str, value: Str) -> Text {
+  "\{\"apartment\":{@number},\"utility\":\"{utility}\",\"{name}\":{value}}"
+}
+
+// Runs the month's usage through the meter, and returns the adjustment that the manager records. A
+// replacement comes halfway.
+fn Home.live(edit self, month: HomeMonth, utility: Str) -> Text {
+  var replacement = ""
+  @dial = (@dial + month.used / 2) % 1_000
+  if month.new_meter is some(start) {
+    replacement = json.object()
+      .put("old_reading", @dial)
+      .put("old_movement", @movement_to(@dial))
+      .put("new_digits", 3)
+      .put("new_reading", start)
+      .finish()
+    @dial = start
+    @known = start
+  }
+
+  @dial = (@dial + month.used - month.used / 2) % 1_000
+  @unread.push(month.used)
+  @row(utility, "replacements", "[{replacement}],\"retract_last_reading\":{@was_misread}")
+}
+
+// The reading that the manager takes to be this meter's.
+fn Home.believed(self, visit: Visit) -> Int {
+  if visit is :misread { (@dial + 7) % 1_000 } else { @dial }
+}
+
+fn Home.written(self, visit: Visit) -> Int {
+  if visit is :garbled { @dial * 10 + 1 } else { @believed(visit) }
+}
+
+// Returns the decision that puts the upload right, where it needs one.
+fn Home.decision(self, visit: Visit, uploaded: Int, is_reported: Bool) -> Text? {
+  reading = @believed(visit)
+  if uploaded != reading {
+    return json.object()
+      .put("type", "correct")
+      .put("reading", reading)
+      .put("movement", @movement_to(reading))
+      .finish()
+  }
+
+  if not is_reported { return none }
+  if reading < @known { `{"type":"rollover"}` } else { `{"type":"confirm"}` }
+}
+
+fn Home.check_bill(edit self, bill: Reply, utility: Str, visit: Visit, months: [Month]) {
+  @usage.push(bill.int_at("{utility}.usage"))
+  @paid += bill.int_at("total")
+  for i in 0..bill.int_at("{utility}.corrections.size") {
+    name = bill.text_at("{utility}.corrections.{i}.month")
+    index = List.filled_by(@usage.size, month_name).find(name) else panic("that month was billed")
+    expect bill.int_at("{utility}.corrections.{i}.billed_usage") == @usage[index]
+    @usage[index] = bill.int_at("{utility}.corrections.{i}.usage")
+  }
+
+  // All that has been paid is what each month costs, at its own rates.
+  expect @paid == List.filled_by(@usage.size, i => charge(@usage[i], months[i])).sum()
+
+  @was_misread = visit is :misread
+  if visit is :right | :garbled {
+    billed = @usage.last_items(@unread.size)
+    expect billed.sum() == @unread.sum()
+    expect billed.all(one => billed.all(other => one - other <= 1))
+    @unread = []
+    @known = @dial
+  }
+}
+
+fn read_meters(tower: Office, name: Str, utility: Str, homes: [Home], month: Month) {
+  visited = [0, 1].filter(i => month.homes[i].visit is not :missed)
+  is_swapped = month.is_swapped and visited.size == 2
+  written = [0, 1].map(i => homes[i].written(month.homes[i].visit))
+  uploaded = if is_swapped { written.reversed() } else { written }
+  rows = visited.map(i => homes[i].row(utility, "reading", "{uploaded[i]}"))
+  review = tower.reader.post("/rounds/{name}/readings", "\{\"readings\":[{rows.join(",")}]}")
+  reported =
+    List.filled_by(review.int_at("findings.size"), i => review.int_at("findings.{i}.apartment"))
+
+  is_plain_swap =
+    is_swapped and [0, 1].all(i => month.homes[i].visit is :right and written[i] >= homes[i].known)
+  decisions = [0, 1].filter_map(i => {
+    is_reported = reported.has(homes[i].number)
+    decision: Text = if is_plain_swap {
+      json.object().put("type", "swap").put("apartment", homes[1 - i].number).finish()
+    } else if visited.has(i) {
+      try homes[i].decision(month.homes[i].visit, uploaded[i], is_reported)
+    } else if is_reported {
+      `{"type":"estimate"}`
+    } else {
+      return none
+    }
+
+    homes[i].row(utility, "decision", decision)
+  })
+
+  body = "\{\"revision\":{review.int_at("revision")},\"decisions\":[{decisions.join(",")}]}"
+  expect tower.manager.post("/rounds/{name}/decisions", body).int_at("findings.size") == 0
+}
+
+// Plays these months from 2025-10 on, for one utility. The other is free.
+pub fn play(is_heating: Bool, starts: [Start; 2], months: [Month]) {
+  (utility, other) = if is_heating { ("heating", "water") } else { ("water", "heating") }
+  tower = office.open_office([])
+  var homes = [0, 1].map(i => Home { number: 101 + i, dial: starts[i], known: starts[i] })
+  for home in homes {
+    meter = "\{\"digits\":3,\"reading\":{home.dial},\"history\":[25]}"
+    body = "\{\"water\":{meter},\"heating\":{meter}}"
+    expect tower.manager.put("/apartments/{home.number}", body).status() == 200
+  }
+
+  for index, month in months {
+    name = month_name(index)
+    tiered = `{"base":500,"tiers":[{"above":0,"price":7},{"above":20,"price":PRICE}]}`
+    free = `{"base":0,"tiers":[{"above":0,"price":0}]}`
+    rates = "\{\"{utility}\":{tiered.replace("PRICE", "{month.upper_price}")},\"{other}\":{free}}"
+    expect tower.manager.put("/rates/{name}", rates).status() == 200
+    for i, edit home in homes {
+      adjustment = home.live(month.homes[i], utility)
+      expect tower.manager.post("/rounds/{name}/adjustments", adjustment).status() == 200
+    }
+
+    read_meters(tower, name, utility, homes, month)
+    expect tower.accept(name).status() == 204
+    for i, edit home in homes {
+      home.check_bill(tower.bill(home.number, name), utility, month.homes[i].visit, months)
+    }
+  }
+}
