@@ -1,20 +1,148 @@
-// Runs the built server, for what a simulation can't show: real sockets, files and speed.
+// Runs the largest tower through the built server, for what a simulation can't show: real sockets,
+// files and speed. Every meter goes unread for two years, and then every reading is swapped.
 import exec
+import json { Json }
 import settings
 import web
+
+const apartments = 2_000
+const unread_months = 24
+const utilities: [Str] = ["water", "heating"]
+
+data Login is Json { name: Text, password: Text }
+data Session is Json { token: Text }
 
 // Starts the server, and waits until it says that it's ready.
 fn start() -> exec.Child {
   program = settings.program("PROGRAM") else panic("PROGRAM isn't set")
-  options = exec.Start { output: :pipe, error: :inherit, overrides: exec.any_environment() }
+  options = exec.Start {
+    output: :pipe,
+    overrides: exec.any_environment(),
+    settings: [
+      exec.EnvVar { name: "MANAGER_NAME", value: "manager" },
+      exec.EnvVar { name: "MANAGER_PASSWORD", value: "a long password" },
+    ],
+  }
+
   :started(server) = exec.start(program, options) else panic("the server didn't start")
   if Exec.stream(server, :output)?.next() is none { panic("the server didn't start") }
   server
 }
 
+fn send(api: web.Client, method: Str, path: Url, body: Str = "") -> Text {
+  began = Clock.monotonic()
+  request = web.Request {
+    method,
+    body: if body == "" { :empty } else { :bytes("application/json", body) },
+  }
+
+  reply = api.request(path, request).text()
+  if Clock.monotonic() - began > 100ms {
+    Console.print("{method} {Str(path)}: {Clock.monotonic() - began}")
+  }
+
+  reply
+}
+
+fn int_at(reply: Str, name: Str) -> Int { json.parse(reply).at(name).int() }
+
+fn count(reply: Str, name: Str) -> Int { json.parse(reply).at(name).items().count() }
+
+// Floors are as wide as they can be, so that each apartment has the most neighbors.
+fn number(index: Int) -> Int { (index / 98 + 1) * 100 + index % 98 + 1 }
+
+fn first_reading(index: Int) -> Int {
+  if index % 2 == 0 { 10_000_000 } else { 90_000_000 }
+}
+
+fn month(index: Int) -> Text { "{2000 + index / 12}-{(index % 12 + 1).zero_pad(2)}" }
+
+// Returns a JSON list with a row for every meter, in which `name` has the apartment's `value`.
+fn each_meter(name: Str, value: fn(Int) -> Text) -> Text {
+  var rows = List<Text>()
+  for i in 0..apartments {
+    for utility in utilities {
+      rows.push("\{\"apartment\":{number(i)},\"utility\":\"{utility}\",\"{name}\":{value(i)}}")
+    }
+  }
+
+  "[{rows.join(",")}]"
+}
+
+fn set_up(api: web.Client) {
+  tiers = List.filled_by(10, i => json.object().put("above", i * 100).put("price", 1 + i).finish())
+  tariff = "\{\"base\":0,\"tiers\":[{tiers.join(",")}]}"
+  _ = send(api, "PUT", "/rates/{month(0)}", "\{\"water\":{tariff},\"heating\":{tariff}}")
+  for i in 0..apartments {
+    meter = json.object()
+      .put("digits", 8)
+      .put("reading", first_reading(i))
+      .put("history", List.filled(12, 15))
+      .finish()
+    _ = send(api, "PUT", "/apartments/{number(i)}", "\{\"water\":{meter},\"heating\":{meter}}")
+  }
+
+  one_more = `{"water":{"digits":3,"reading":0,"history":[0]},"heating":{"digits":3,"reading":0,"history":[0]}}`
+  sent = api.send("/apartments/9901", web.Request {
+    method: "PUT",
+    body: :bytes("application/json", one_more),
+  })
+
+  if not (sent is :response(reply) and reply.status == 409) {
+    panic("one apartment too many wasn't refused")
+  }
+}
+
+fn accept(api: web.Client, name: Str, review: Str) {
+  _ = send(
+    api,
+    "POST",
+    "/rounds/{name}/accept",
+    json.object().put("revision", int_at(review, "revision")).finish(),
+  )
+}
+
 fn main() {
   url = settings.url("URL") else panic("URL isn't set")
+  var api = web.Client { site: web.site(url) }, server = start()
+  login = Login { name: "manager", password: "a long password" }
+  api.auth = web.bearer_from_secret(api.post_json<Session>("/login", json.encode(login)).token, url)
+  set_up(api)
+  for i in 0..unread_months {
+    accept(api, month(i), send(api, "POST", "/rounds/{month(i)}/readings", `{"readings":[]}`))
+  }
+
+  // Each meter has really used 20 a month, and not the 15 that was estimated.
+  (last, used) = (month(unread_months), 20 * (unread_months + 1))
+  readings = each_meter("reading", i => "{first_reading(i ^ 1) + used}")
+  _ = send(api, "POST", "/rounds/{last}/readings", "\{\"readings\":{readings}}")
+  review = send(api, "GET", "/rounds/{last}/review")
+  if count(review, "findings") != 2 * apartments { panic("a swap wasn't reported") }
+
+  swaps = each_meter(
+    "decision",
+    i => json.object().put("type", "swap").put("apartment", number(i ^ 1)).finish(),
+  )
+  decisions = "\{\"revision\":{int_at(review, "revision")},\"decisions\":{swaps}}"
+  accept(api, last, send(api, "POST", "/rounds/{last}/decisions", decisions))
+
+  // The bills are really on the disk.
+  _ = exec.stop(server, :kill, 0s)
   server = start()
-  _ = web.Client { site: web.site(url) }.get("/healthz")
+  if count(send(api, "GET", "/apartments"), "apartments") != apartments {
+    panic("an apartment is lost")
+  }
+
+  if count(send(api, "GET", "/rounds/{last}"), "meters") != 2 * apartments {
+    panic("a reading is lost")
+  }
+
+  for i in [0, apartments - 1] {
+    bills = json.parse(send(api, "GET", "/apartments/{number(i)}/bills"))
+    var paid = 0
+    for bill in bills.at("bills").items() { paid += bill.at("total").int() }
+    if paid != 2 * used { panic("the bills don't add up to what was used") }
+  }
+
   if exec.stop(server, :term, 10s) is not :exited(0) { panic("the server didn't stop cleanly") }
 }
