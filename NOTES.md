@@ -12,3 +12,19 @@
 4. A reading that looks wrong isn't billed until the manager has decided about it.
 5. I get one bill for each month, only once the manager accepts the round, and it never changes afterward.
 6. Only my household and the manager can see my bills.
+
+## Other rules
+- One round is open at a time. After the first, it's for the month after the last accepted one, and never for a month that hasn't begun in Seoul. To pass a month with no readings, upload an empty list and accept it.
+- An estimate is the mean of the last three real months, rounded. Heating goes by the same month last year once twelve months are known.
+- Usage is reported if it's over twice what's expected plus a slack, or under half of it less that slack. The slack is 5 m³ or 300 kWh.
+- A swap is suggested with the rest of the floor and the apartments just above and below, if it makes both readings usual. The manager may swap any two.
+- The digit slips that are suggested are two adjacent digits that changed places, one digit too many, and a missing last digit, which is taken as 0. A finding has at most three of those, and three swaps.
+- A decision lapses if its reading or its meter changes. For a swap, that's either side's.
+- A dial has 3 to 8 digits, and is taken to make less than one full turn between real readings.
+- A replaced meter's usage is billed with the new meter's first real reading.
+- Only the last real reading can be retracted, and not after a replacement in a later accepted round.
+- Units that don't divide evenly in a catch-up go to the earliest months.
+- Fractions of a won are dropped from each meter's charge for each month. A bill's total is negative if its refunds are the larger part. Payment is outside this service.
+- An apartment that's registered while a round is open is billed in that round.
+- Readers see readings and reviews, but no bills. A resident sees bills from their `since` month until the manager removes their account.
+- The manager chooses a person's first password. If someone forgets theirs, the manager removes the account and adds it again.

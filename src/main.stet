@@ -1,4 +1,12 @@
 // A service that checks a tower's monthly meter readings and issues its bills.
+//
+// What must never happen, and what stops it:
+// - A resident is billed for more or less than their meter measured, or catch-up usage pushes them
+//   into a higher tier. The claims in meter.stet and promise.stet rule that out.
+// - A reading is swapped or changed, or an odd one is billed, without the manager's approval.
+//   billing.stet's claims tie a bill to the round's decisions, and `State.rules` guards those.
+// - A bill is issued twice, or changes. `State.rules` refuses that, whichever route tries.
+// - Someone reads another household's bill. The claims below and in access.stet rule that out.
 
 import cores
 import settings
