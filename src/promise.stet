@@ -28,6 +28,8 @@ pub fn bills_what_was_measured(
   spec var billed = 0
   spec var measured = 0
   for event in between {
+    // The account always knows how far the bills are ahead of the dials, and a reading settles
+    // that.
     invariant meter.billed_ahead() == billed - measured
 
     match event {

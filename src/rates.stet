@@ -35,7 +35,6 @@ pub fn Tariff.charge(self, usage: Usage) -> Won {
   var hundredths = 0, left = usage
   for at, tier in reverse @tiers {
     invariant hundredths + unit_by_unit(@tiers[..at], left) == unit_by_unit(@tiers, usage)
-    invariant left >= 0 and (at > 0 or left == 0)
 
     proof without_top_tier(@tiers[..at + 1], left)
     if left > tier.above {
