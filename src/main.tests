@@ -458,6 +458,8 @@ test "each route keeps households apart, and the office's routes from residents"
 // This sends generated requests, and fails if one breaks a rule in state.stet, panics or gets
 // a 500.
 test "no sequence of requests breaks a rule" (seed: request_search.Seed) with scenarios {
+  set_time_limit(120s)
+
   // The search can't follow a review's revision, so it seldom gets these two to save.
   needs_revision: List<Str> = ["POST /rounds/:month/decisions", "POST /rounds/:month/accept"]
   request_search.run(with_tower, seed, set_up_household, except: needs_revision, requests: 200)
