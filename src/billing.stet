@@ -33,6 +33,24 @@ fn bill_meter(
     line.reading is not none and line.reading == round.readings.get(id.at(partner.apartment))
   }
 
+  // So is each of the other decisions, and a dial is only taken to have passed zero if one says so.
+  claim if result is some(line) { round.calls_for(id, line.observation(old meter.dial)) }
+
+  // The manager can always settle a finding, since a reading that the dial can have reached is
+  // billed once it's approved, and so is an estimate. A usual reading needs no approval.
+  claim every seen: Observation {
+    if round.calls_for(id, seen)
+        and (old meter).measured(seen) is not none
+        and (round.decisions.has(id) or verdict.problem_with(old meter, id.utility, seen) is none) {
+      result is not none
+    }
+  }
+
+  claim if round.calls_for(id, none)
+      and (round.decisions.has(id) or not round.adjustments.has(id)) {
+    result is not none
+  }
+
   match verdict.of(meter, id, round) {
     :estimated => meter.bill_estimate(month, tariff, outlook.estimate(meter, id.utility))
     :observed(seen) => meter.bill_reading(month, tariff, seen)

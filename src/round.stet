@@ -3,7 +3,7 @@
 import json { Json }
 import server/store
 import ./dial { Movement, Reading }
-import ./meter { Meter, Replacement }
+import ./meter { Meter, Observation, Replacement }
 import ./tower { MeterId, Number }
 
 pub data Corrected { reading: Reading, movement: Movement = :forward }
@@ -48,6 +48,22 @@ pub type Round {
 pub Round is store.Row
 
 pub fn Round.new() -> Round { Round {} }
+
+// Whether a bill may go by `seen` for this meter, or by an estimate if that's none. Only the
+// manager's decision allows anything but the meter's own uploaded reading.
+pub spec fn Round.calls_for(self, id: MeterId, seen: Observation?) -> Bool {
+  own = @readings.get(id)
+  decision = @decisions.get(id) else return seen?.reading == own and seen?.movement != :rollover
+  Observation { reading, movement } = seen else return decision is :estimate
+  match decision {
+    :confirm => own == reading and movement is :forward
+    :rollover => own == reading and movement is :rollover
+    :correct(corrected) => corrected.reading == reading and corrected.movement == movement
+    :swap(partner) => movement is :forward
+      and @readings.get(MeterId { apartment: partner.apartment, utility: id.utility }) == reading
+    :estimate => false
+  }
+}
 
 // Whether every decision here was already made in `earlier`, about the same reading and meter.
 pub fn Round.decides_nothing_new(self, earlier: Round) -> Bool {

@@ -23,6 +23,12 @@ pub fn problem_with(meter: Meter, utility: Utility, seen: Observation) -> Proble
 
 // `meter` has had the round's adjustments.
 pub fn of(meter: Meter, id: MeterId, round: Round) -> Verdict {
+  claim match result {
+    :estimated => round.calls_for(id, none)
+    :observed(seen) => round.calls_for(id, seen)
+    :held(_) => true
+  }
+
   uploaded = round.readings.get(id)
   decision = round.decisions.get(id) else return undecided(meter, id, round)
   match decision {
