@@ -3,6 +3,7 @@ import error
 import time { YearMonth }
 import server/private_rows { Private }
 import ./bill { Bill, Line }
+import ./books { Entry }
 import ./meter { Meter, Observation }
 import ./outlook
 import ./rates { Tariff }
@@ -36,6 +37,10 @@ fn bill_meter(
   // So is each of the other decisions, and a dial is only taken to have passed zero if one says so.
   claim if result is some(line) { round.calls_for(id, line.observation(old meter.dial)) }
 
+  claim if result is some(line) {
+    books.of(old meter).lead_to(Entry { month, tariff, line }, books.of(meter))
+  }
+
   // The manager can always settle a finding, since a reading that the dial can have reached is
   // billed once it's approved, and so is an estimate. A usual reading needs no approval.
   claim every seen: Observation {
@@ -65,6 +70,10 @@ fn close_month(
   month: YearMonth,
   tariff: Tariff,
 ) -> Line {
+  claim if succeeds {
+    books.is_billed(old meter, id, round, Entry { month, tariff, line: result }, meter)
+  }
+
   meter = round.adjusted(id, meter)
   bill_meter(edit meter, id, round, month, tariff) else fail error.conflict(
     "{id.apartment}'s {id.utility} needs a decision",

@@ -2,6 +2,7 @@
 import time { YearMonth }
 import server/store
 import ./bill { Correction, Line }
+import ./books { Books, Entry }
 import ./dial { Dial, Movement, Reading }
 import ./rates { Tariff, Usage, Won }
 
@@ -46,6 +47,8 @@ pub fn Meter.bill_estimate(edit self, month: YearMonth, tariff: Tariff, usage: U
   claim result.net_usage() == usage and result.charge == tariff.charge(usage)
   claim @billed_ahead() == (old self).billed_ahead() + result.net_usage() and @dial == old @dial
   claim @estimated == old @estimated + [BilledMonth { month, tariff, usage, charge: result.charge }]
+  claim result.reading is none
+    and books.of(old self).lead_to(Entry { month, tariff, line: result }, books.of(self))
 
   charge = tariff.charge(usage)
   @estimated.push(BilledMonth { month, tariff, usage, charge })
@@ -69,6 +72,7 @@ pub fn Meter.replace(edit self, replacement: Replacement) -> Bool {
   }
 
   claim @estimated == old @estimated
+  claim if result { @unread is none }
 
   @carried = @measured(replacement.removed) else return false
   @dial = replacement.installed
@@ -99,6 +103,10 @@ pub fn Meter.bill_reading(edit self, month: YearMonth, tariff: Tariff, seen: Obs
     and unread.dial == old @dial
     and unread.billed_ahead() == (old self).billed_ahead() + result.net_usage()
 
+  // It would also reopen each of those months as it was last billed, with its own tariff.
+  claim result.observation(old @dial) == seen
+    and books.of(old self).lead_to(Entry { month, tariff, line: result }, books.of(self))
+
   measured = @measured(seen) else panic("the caller has checked the reading")
   Spread { corrections, rebilled, share: usage } = spread(measured, @estimated)
   charge = tariff.charge(usage)
@@ -123,16 +131,20 @@ pub fn Meter.retract_reading(edit self) -> Bool {
     none => not result and self == old self
   }
 
+  claim if result {
+    books.of(self).now == books.of(old self).if_retracted and @unread is none
+  }
+
   Unread { dial, history, estimated, carried } = @unread.take() else return false
   self = Meter { dial, history, estimated: estimated + @estimated, carried }
   true
 }
 
-spec fn corrects(correction: Correction, billed: BilledMonth) -> Bool {
+pub spec fn corrects(correction: Correction, billed: BilledMonth) -> Bool {
   correction.month == billed.month
     and correction.billed_usage == billed.usage
     and correction.billed_charge == billed.charge
-    and correction.charge == billed.tariff.charge(correction.usage)
+    and correction.charge == billed.tariff.price(correction.usage)
 }
 
 // `rebilled` is the earlier months as corrected, and `share` is the present month's usage.
@@ -151,11 +163,20 @@ fn spread(measured: Usage, earlier: [BilledMonth]) -> Spread {
       + result.corrections.sum(correction => correction.usage - correction.billed_usage)
     == measured
   claim result.rebilled.sum(month => month.usage) + result.share == measured
+  claim result.corrections.sum(correction => correction.usage) + result.share == measured
+  claim result.rebilled == books.corrected(earlier, result.corrections)
 
   share = measured / (earlier.size + 1)
   leftover = measured % (earlier.size + 1)
   var corrections = List<Correction>(), rebilled = List<BilledMonth>()
   for i, billed in earlier {
+    invariant corrections.size == i and rebilled.size == i
+    invariant every j in 0..i {
+      rebilled[j]
+        == BilledMonth { ..earlier[j], usage: corrections[j].usage, charge: corrections[j].charge }
+    }
+
+    invariant corrections.sum(correction => correction.usage) == rebilled.sum(month => month.usage)
     invariant rebilled.sum(month => month.usage) == i * share + min(i, leftover)
     invariant earlier[..i].sum(month => month.usage)
         + corrections.sum(correction => correction.usage - correction.billed_usage)

@@ -28,9 +28,14 @@ pub Rates is Json
 pub type Usage = Int where it >= 0
 pub type Won = Int
 
-// Returns what a month's usage costs. Fractions of a won are dropped once, from the total.
+// What a month's usage costs. Fractions of a won are dropped once, from the total.
+pub spec fn Tariff.price(self, usage: Int) -> Int {
+  opaque
+  @base + unit_by_unit(@tiers, usage) / 100
+}
+
 pub fn Tariff.charge(self, usage: Usage) -> Won {
-  claim result == @base + unit_by_unit(@tiers, usage) / 100
+  claim result == @price(usage)
 
   var hundredths = 0, left = usage
   for at, tier in reverse @tiers {

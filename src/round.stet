@@ -2,6 +2,7 @@
 // never overwrites a reading, so the round keeps both.
 import json { Json }
 import server/store
+import ./books
 import ./dial { Movement, Reading }
 import ./meter { Meter, Observation, Replacement }
 import ./tower { MeterId, Number }
@@ -25,8 +26,13 @@ pub Adjustment is Json
 pub type Misfit = nothing_to_retract | impossible_removal
 
 pub fn Adjustment.applied_to(self, take meter: Meter) -> Meter {
+  claim if succeeds { books.of(old meter).adjusted(self) == books.of(result) }
+
   if @retract_last_reading and not meter.retract_reading() { fail Misfit.nothing_to_retract }
-  for replacement in @replacements {
+  spec first = books.of(meter)
+  for i, replacement in @replacements {
+    invariant first.replaced(@replacements[..i]) == books.of(meter)
+
     if not meter.replace(replacement) { fail Misfit.impossible_removal }
   }
 
@@ -123,8 +129,14 @@ pub fn Round.forget(edit self, id: MeterId) {
   _ = @readings.swap_remove(id)
 }
 
+pub spec fn Round.adjustment(self, id: MeterId) -> Adjustment {
+  @adjustments.get(id) else Adjustment {}
+}
+
 // Returns the meter as this month's reading is measured from.
 pub fn Round.adjusted(self, id: MeterId, take meter: Meter) -> Meter {
+  claim books.of(old meter).adjusted(@adjustment(id)) == books.of(result)
+
   adjustment = @adjustments.get(id) else return meter
   adjustment.applied_to(meter) catch _ { panic("an adjustment is checked when it's recorded") }
 }

@@ -1,0 +1,98 @@
+// What it means to bill a meter's month rightly, in terms that only proofs use. `State.rules` holds
+// every new bill to this, and promise.stet shows what follows from that over any run of months.
+import time { YearMonth }
+import ./bill { Correction, Line }
+import ./dial { Dial }
+import ./meter { BilledMonth, Meter, Replacement }
+import ./rates { Tariff }
+import ./round { Adjustment, Round }
+import ./tower { MeterId }
+
+// What the next real reading is measured from, and the `open` months that it will correct.
+// `carried` is what replaced meters have measured in those months.
+pub spec data Standing { dial: Dial, open: List<BilledMonth>, carried: Int }
+
+// `if_retracted` is how things would stand without the last real reading, if it can be retracted.
+pub spec data Books { now: Standing, if_retracted: Standing? }
+
+pub spec fn of(meter: Meter) -> Books {
+  now = Standing { dial: meter.dial, open: meter.estimated, carried: meter.carried }
+  unread = meter.unread else return Books { now, if_retracted: none }
+  open = unread.estimated + meter.estimated
+  Books { now, if_retracted: Standing { dial: unread.dial, open, carried: unread.carried } }
+}
+
+// Returns none if a removed meter's dial can't have moved that way.
+pub spec fn Books.replaced(self, replacements: [Replacement]) -> Books? {
+  Replacement { removed, installed } = replacements.last() else return self
+  Standing { dial, open, carried } = (try @replaced(replacements[..replacements.size - 1])).now
+  units = try dial.units_to(removed.reading, removed.movement)
+  Books { now: Standing { dial: installed, open, carried: carried + units }, if_retracted: none }
+}
+
+// Returns none if the adjustment doesn't fit.
+pub spec fn Books.adjusted(self, adjustment: Adjustment) -> Books? {
+  if not adjustment.retract_last_reading { return @replaced(adjustment.replacements) }
+  Books { now: try @if_retracted, if_retracted: none }.replaced(adjustment.replacements)
+}
+
+// One meter's part of a bill, with the month that it's for and that month's tariff.
+pub spec data Entry { month: YearMonth, tariff: Tariff, line: Line }
+
+pub spec fn Entry.own_month(self) -> BilledMonth {
+  BilledMonth { month: @month, tariff: @tariff, usage: @line.usage, charge: @line.charge }
+}
+
+// An estimate corrects nothing. A real reading spreads exactly what was measured over its own month
+// and the open ones, and each is priced by its own tariff.
+pub spec fn Standing.allows(self, entry: Entry) -> Bool {
+  line = entry.line
+  if line.charge != entry.tariff.price(line.usage) { return false }
+  seen = line.observation(@dial) else return line.corrections.is_empty()
+
+  @dial.units_to(seen.reading, seen.movement) is some(units)
+    and line.usage + line.corrections.sum(correction => correction.usage) == @carried + units
+    and line.corrections.size == @open.size
+    and every i, correction in line.corrections {
+      meter.corrects(correction, @open[i]) and 0 <= correction.usage - line.usage <= 1
+    }
+}
+
+pub spec fn corrected(open: [BilledMonth], corrections: [Correction]) -> [BilledMonth] {
+  range_list(0, min(open.size, corrections.size)).map(i => {
+    BilledMonth { ..open[i], usage: corrections[i].usage, charge: corrections[i].charge }
+  })
+}
+
+spec fn Standing.plus(self, entry: Entry) -> Standing {
+  Standing { ..self, open: @open + [entry.own_month()] }
+}
+
+// Whether the entry is right for these books, and `after` is what it leaves.
+pub spec fn Books.lead_to(self, entry: Entry, after: Books) -> Bool {
+  if not @now.allows(entry) { return false }
+  reading = entry.line.reading
+    else return after.now == @now.plus(entry)
+      and after.if_retracted == @if_retracted.map(standing => standing.plus(entry))
+
+  rebilled = Standing { ..@now, open: corrected(@now.open, entry.line.corrections) }
+  after.now.dial.digits == @now.dial.digits
+    and after.now.dial.reading == reading
+    and after.now.open.is_empty()
+    and after.now.carried == 0
+    and after.if_retracted == rebilled.plus(entry)
+}
+
+// Whether this is the entry that the round calls for, and the meter has moved on with it.
+pub spec fn is_billed(
+  before: Meter,
+  id: MeterId,
+  round: Round,
+  entry: Entry,
+  after: Meter,
+) -> Bool {
+  opaque
+  of(before).adjusted(round.adjustment(id)) is some(books)
+    and round.calls_for(id, entry.line.observation(books.now.dial))
+    and books.lead_to(entry, of(after))
+}
