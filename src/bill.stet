@@ -35,11 +35,22 @@ pub spec fn Line.net_usage(self) -> Int {
   @usage + @corrections.sum(correction => correction.usage - correction.billed_usage)
 }
 
+// The same for the money that has been charged so far.
+pub spec fn Line.net_won(self) -> Int {
+  @charge + @corrections.sum(correction => correction.charge - correction.billed_charge)
+}
+
 fn Line.net_charge(self) -> Won {
+  claim result == @net_won()
+
   @charge + @corrections.sum(correction => correction.charge - correction.billed_charge)
 }
 
 pub data Bill { water: Line, heating: Line }
 
 // This is negative if more is refunded than charged.
-pub fn Bill.total(self) -> Won { @water.net_charge() + @heating.net_charge() }
+pub fn Bill.total(self) -> Won {
+  claim result == @water.net_won() + @heating.net_won()
+
+  @water.net_charge() + @heating.net_charge()
+}

@@ -25,6 +25,7 @@ import ./promise
 import ./rate_routes
 import ./record_routes
 import ./round_routes
+import ./statement
 import ./state { database }
 
 // No route can show a bill except through `access.read_bill`.

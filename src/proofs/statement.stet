@@ -1,0 +1,148 @@
+// The two inductions behind statement.stet's claims.
+part of statement
+
+// Whether the standing is at this dial, and knows how far the bills are ahead of the dials.
+spec fn agrees(standing: Standing, seen: Trail, billed: Int) -> Bool {
+  standing.dial == seen.dial
+    and standing.open.sum(month => month.usage) - standing.carried == billed - seen.units
+}
+
+proof fn replacements_agree(books: Books, replacements: [Replacement], seen: Trail, billed: Int) {
+  require agrees(books.now, seen, billed)
+
+  claim if books.replaced(replacements) is some(after) {
+    agrees(after.now, seen.through(replacements), billed)
+      and after.now.open == books.now.open
+      and (if replacements.is_empty() { after == books } else { after.if_retracted is none })
+  }
+
+  if replacements.size > 0 {
+    replacements_agree(books, replacements[..replacements.size - 1], seen, billed)
+  }
+}
+
+// A real reading takes back what the open months were billed, and bills them as corrected.
+proof fn entry_nets_out(before: Books, entry: Entry, after: Books) {
+  require before.lead_to(entry, after)
+
+  spec line = entry.line
+  spec open = before.now.open
+  claim if line.reading is not none {
+    line.corrections.sum(it => it.usage - it.billed_usage)
+        == line.corrections.sum(it => it.usage) - open.sum(it => it.usage)
+      and line.corrections.sum(it => it.charge - it.billed_charge)
+        == line.corrections.sum(it => it.charge) - open.sum(it => it.charge)
+      and books.corrected(open, line.corrections).sum(it => it.usage)
+        == line.corrections.sum(it => it.usage)
+      and books.corrected(open, line.corrections).sum(it => it.charge)
+        == line.corrections.sum(it => it.charge)
+  }
+}
+
+// The meter agrees with the dials, both as it stands and as a retraction would leave it.
+proof fn follows_the_dials(first: Meter, id: MeterId, steps: [Step]) {
+  require is_history(first, id, steps)
+
+  spec billed = steps.sum(step => step.entry.line.net_usage())
+  spec kept = books.of(meter_after(first, steps))
+  claim agrees(kept.now, trail(first.dial, id, steps, false), billed)
+  claim if kept.if_retracted is some(standing) {
+    agrees(standing, trail(first.dial, id, steps, true), billed)
+  }
+
+  last = steps.last() else return
+  earlier = all_but_last(steps)
+  follows_the_dials(first, id, earlier)
+  before = books.of(meter_after(first, earlier))
+  adjustment = last.round.adjustment(id)
+  billed_before = earlier.sum(step => step.entry.line.net_usage())
+  prove billed == billed_before + last.entry.line.net_usage()
+  adjusted = before.adjusted(adjustment) else return
+  if adjustment.retract_last_reading {
+    standing = before.if_retracted else return
+    replacements_agree(
+      Books { now: standing, if_retracted: none },
+      adjustment.replacements,
+      trail(first.dial, id, earlier, true),
+      billed_before,
+    )
+  } else {
+    replacements_agree(
+      before,
+      adjustment.replacements,
+      trail(first.dial, id, earlier, false),
+      billed_before,
+    )
+  }
+
+  entry_nets_out(adjusted, last.entry, kept)
+}
+
+spec fn ends_with(months: [BilledMonth], open: [BilledMonth]) -> Bool {
+  open.size <= months.size
+    and every i, month in open { month == months[months.size - open.size + i] }
+}
+
+spec fn in_order(months: [BilledMonth]) -> Bool {
+  every j in 0..months.size {
+    every i in 0..j { months[i].month < months[j].month }
+  }
+}
+
+proof fn replacements_keep_months(books: Books, replacements: [Replacement]) {
+  claim if books.replaced(replacements) is some(after) {
+    after.now.open == books.now.open and (after == books or after.if_retracted is none)
+  }
+}
+
+// No two months have the same name, so each correction lands on its own open month.
+proof fn only_open_months_change(months: [BilledMonth], standing: Standing, entry: Entry) {
+  require in_order(months), ends_with(months, standing.open), standing.allows(entry)
+
+  spec settled = months.size - standing.open.size
+  claim months.map(month => amended(month, entry.line))
+    == if entry.line.reading is none {
+      months
+    } else {
+      months[..settled] + books.corrected(standing.open, entry.line.corrections)
+    }
+
+  if entry.line.reading is none { return }
+  corrections = entry.line.corrections
+  prove every j, it in corrections { it.month == months[settled + j].month }
+  prove every i in 0..settled { amended(months[i], entry.line) == months[i] }
+  prove every j, it in corrections {
+    amended(months[settled + j], entry.line)
+      == BilledMonth { ..months[settled + j], usage: it.usage, charge: it.charge }
+  }
+}
+
+// The months that the meter may still correct are the last of the resident's, as last billed.
+proof fn follows_the_months(first: Meter, id: MeterId, steps: [Step]) {
+  require is_history(first, id, steps)
+
+  spec months = final_months(steps)
+  spec kept = books.of(meter_after(first, steps))
+  claim in_order(months) and ends_with(months, kept.now.open)
+  claim if kept.if_retracted is some(standing) { ends_with(months, standing.open) }
+  claim every month in months { month.charge == month.tariff.price(month.usage) }
+  claim steps.sum(step => step.entry.line.net_won()) == months.sum(month => month.charge)
+  claim steps.sum(step => step.entry.line.net_usage()) == months.sum(month => month.usage)
+
+  last = steps.last() else return
+  earlier = all_but_last(steps)
+  follows_the_months(first, id, earlier)
+  before = books.of(meter_after(first, earlier))
+  adjustment = last.round.adjustment(id)
+  adjusted = before.adjusted(adjustment) else return
+  replacements_keep_months(before, adjustment.replacements)
+  if before.if_retracted is some(standing) {
+    replacements_keep_months(Books { now: standing, if_retracted: none }, adjustment.replacements)
+  }
+
+  was = final_months(earlier)
+  prove ends_with(was, adjusted.now.open)
+  only_open_months_change(was, adjusted.now, last.entry)
+  entry_nets_out(adjusted, last.entry, kept)
+  prove was == was[..was.size - adjusted.now.open.size] + adjusted.now.open
+}
