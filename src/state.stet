@@ -35,11 +35,38 @@ pub State is store.Tables
 
 pub const database = saved_state.Database<State>.new()
 
+// Whether these are the rates that were set for the latest month up to this one.
+pub spec fn State.charges_by(self, rates: Rates, month: YearMonth) -> Bool {
+  any from: YearMonth {
+    from <= month and @rates.row(from) == rates and every later: YearMonth {
+      if from < later <= month { @rates.row(later) is none }
+    }
+  }
+}
+
 pub fn State.rates_in(self, month: YearMonth) -> Rates? {
-  @rates.all().through(month).reversed().limit(1).values().first()
+  claim match result {
+    some(rates) => @charges_by(rates, month)
+    none => every from: YearMonth {
+      if from <= month { @rates.row(from) is none }
+    }
+  }
+
+  latest = try @rates.all().keys().filter(from => from <= month).max()
+  prove latest <= month and @rates.row(latest) is not none
+  prove every later: YearMonth {
+    if latest < later <= month { @rates.row(later) is none }
+  }
+
+  @rates.get(latest)
 }
 
 pub fn State.last_billed_month(self) -> YearMonth? {
+  claim if result is some(last) { @accepted_rounds.row(last) is not none }
+  claim every month: YearMonth {
+    if @accepted_rounds.row(month) is not none { result is some(last) and month <= last }
+  }
+
   @accepted_rounds.all().reversed().limit(1).keys().first()
 }
 
