@@ -4,12 +4,13 @@ import time { YearMonth }
 import server/private_rows { Private }
 import ./bill { Bill, Line }
 import ./books { Entry }
+import ./calendar
 import ./meter { Meter, Observation }
 import ./outlook
 import ./rates { Tariff }
 import ./round { Round }
 import ./state { AcceptedRound, State }
-import ./tower { MeterId }
+import ./tower { MeterId, Number }
 import ./verdict
 
 // Returns none, and bills nothing, if the meter is held for the manager.
@@ -83,10 +84,32 @@ fn close_month(
 
 // This may fail partway, so call it in a change, which then saves nothing.
 pub fn accept(edit state: State, month: YearMonth, manager_id: Str, now: Moment) {
+  claim if succeeds {
+    every number: Number, billed: YearMonth {
+      if billed == month and (old state).apartments.row(number) is not none {
+        (old state).bills.row((number, billed)) is none
+          and state.bills.row((number, billed)) is not none
+      } else {
+        identical(state.bills.row((number, billed)), (old state).bills.row((number, billed)))
+      }
+    }
+  }
+
   round = error.found(state.open_rounds.get(month))
+  calendar.check_is_next(state, month)
   rates =
     state.rates_in(month) else fail error.conflict("that month has no rates", code: "no_rates")
-  for number in state.apartments.all().keys() {
+  numbers = state.apartments.all().keys()
+  for done, number in numbers {
+    invariant every other: Number, billed: YearMonth {
+      if billed == month and numbers[..done].has(other) {
+        (old state).bills.row((other, billed)) is none
+          and state.bills.row((other, billed)) is not none
+      } else {
+        identical(state.bills.row((other, billed)), (old state).bills.row((other, billed)))
+      }
+    }
+
     var apartment = state.apartments.get(number) else panic("the key was just listed")
     water_id = MeterId { apartment: number, utility: :water }
     heating_id = MeterId { apartment: number, utility: :heating }

@@ -10,6 +10,13 @@ fn month_in_seoul(now: Moment) -> YearMonth {
   YearMonth { year: today.year, month: today.month }
 }
 
+// The first round may be for any month.
+pub fn check_is_next(state: State, month: YearMonth) {
+  if state.last_billed_month() is some(last) and last.months_until(month) != 1 {
+    fail error.conflict("a round is for the month after the last accepted one", code: "wrong_month")
+  }
+}
+
 // Returns the month's open round, or an empty one if it may be begun.
 pub fn round_to_edit(state: State, month: YearMonth, now: Moment) -> Round {
   if state.open_rounds.get(month) is some(open) { return open }
@@ -17,10 +24,7 @@ pub fn round_to_edit(state: State, month: YearMonth, now: Moment) -> Round {
     fail error.conflict("another month's round is still open", code: "wrong_month")
   }
 
-  if state.last_billed_month() is some(last) and last.months_until(month) != 1 {
-    fail error.conflict("a round is for the month after the last accepted one", code: "wrong_month")
-  }
-
+  check_is_next(state, month)
   if month > month_in_seoul(now) {
     fail error.conflict("that month hasn't begun", code: "wrong_month")
   }

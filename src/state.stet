@@ -131,13 +131,29 @@ pub State is saved_state.Stored {
 
     history_is_fixed = bills.all_old_rows(before.bills, _ => false)
       and accepted_rounds.all_old_rows(before.accepted_rounds, _ => false)
-    tx.guard_rule("bills and accepted rounds never change", history_is_fixed)
+    kept_history = tx.keeps_rule("bills and accepted rounds never change", history_is_fixed)
+    proved require kept_history
 
     billed_on_acceptance = bills.all_changes(before.bills, ((_, month), _, _) => {
       by_manager and accepted_rounds.has(month) and not before.accepted_rounds.has(month)
     })
 
     tx.guard_rule("a bill is issued only as the manager accepts its round", billed_on_acceptance)
+
+    months_in_order = accepted_rounds.all_changes(before.accepted_rounds, (month, _, _) => {
+      accepted_rounds.size() == before.accepted_rounds.size() + 1
+        and (before.last_billed_month()?.months_until(month) else 1) == 1
+    })
+
+    kept_order = tx.keeps_rule("months are billed one by one, and none is skipped", months_in_order)
+    proved require kept_order
+
+    everyone_is_billed = accepted_rounds.all_changes(before.accepted_rounds, (month, _, _) => {
+      before.apartments.all().keys().all(number => bills.has((number, month)))
+    })
+
+    kept_everyone = tx.keeps_rule("accepting a round bills every apartment", everyone_is_billed)
+    proved require kept_everyone
 
     // Otherwise a meter could move on without its usage being billed.
     meters_move_with_bills = apartments.all_changes(before.apartments, (number, _, _) => {
@@ -148,6 +164,7 @@ pub State is saved_state.Stored {
 
     past_rates_are_fixed =
       rates.all_changes(before.rates, (month, _, _) => not before.is_billed(month))
-    tx.guard_rule("a billed month's rates never change", past_rates_are_fixed)
+    kept_rates = tx.keeps_rule("a billed month's rates never change", past_rates_are_fixed)
+    proved require kept_rates
   }
 }

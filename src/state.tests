@@ -122,3 +122,24 @@ test "a billed apartment's meters and a billed month's rates are fixed" {
 
   expect broken.contains("only with a new bill")
 }
+
+// Accepts a round for each of these months, with a bill for each of these apartments.
+fn broken_by_accepting(months: [YearMonth], billed: [Number]) -> Text {
+  broken_by(manager, state => {
+    for month in months {
+      accepted = AcceptedRound { round: Round(), by: "someone", at: Moment.epoch() }
+      state.accepted_rounds.insert(month, accepted)
+      for number in billed { state.bills.insert((number, month), free_bill()) }
+    }
+  })
+}
+
+test "accepting a round bills every apartment, for just the next month" {
+  december = YearMonth { year: 2025, month: 12 }
+  expect broken_by_accepting([february], [101, 102]) == ""
+  expect broken_by_accepting([february], [each(101, 102)]).contains("every apartment")
+  out_of_order: [[YearMonth]] = [[march], [december], [february, march]]
+  for months in out_of_order {
+    expect broken_by_accepting(months, [101, 102]).contains("none is skipped")
+  }
+}
