@@ -7,10 +7,10 @@ import ./books { Entry }
 import ./calendar
 import ./meter { Meter, Observation }
 import ./outlook
-import ./rates { Tariff }
+import ./rates { Rates, Tariff }
 import ./round { Round }
 import ./state { AcceptedRound, State }
-import ./tower { MeterId, Number }
+import ./tower { Apartment, MeterId, Number }
 import ./verdict
 
 // Returns none, and bills nothing, if the meter is held for the manager.
@@ -82,6 +82,24 @@ fn close_month(
   )
 }
 
+fn bill_apartment(
+  edit apartment: Apartment,
+  number: Number,
+  round: Round,
+  month: YearMonth,
+  rates: Rates,
+) -> Private<Bill> {
+  claim if succeeds {
+    books.is_issued(result, number, month, round, rates, old apartment, apartment)
+  }
+
+  water_id = MeterId { apartment: number, utility: :water }
+  heating_id = MeterId { apartment: number, utility: :heating }
+  water = close_month(edit apartment.water, water_id, round, month, rates.water)
+  heating = close_month(edit apartment.heating, heating_id, round, month, rates.heating)
+  Private("{number}", Bill { water, heating })
+}
+
 // This may fail partway, so call it in a change, which then saves nothing.
 pub fn accept(edit state: State, month: YearMonth, manager_id: Str, now: Moment) {
   claim if succeeds {
@@ -91,6 +109,17 @@ pub fn accept(edit state: State, month: YearMonth, manager_id: Str, now: Moment)
           and state.bills.row((number, billed)) is not none
       } else {
         identical(state.bills.row((number, billed)), (old state).bills.row((number, billed)))
+      }
+    }
+  }
+
+  claim if succeeds {
+    every number: Number {
+      if (old state).apartments.row(number) is none {
+        state.apartments.row(number) is none
+      } else {
+        state.has_issued(number, month, old state)
+          and state.bills.count_in(:under(number)) > (old state).bills.count_in(:under(number))
       }
     }
   }
@@ -110,13 +139,27 @@ pub fn accept(edit state: State, month: YearMonth, manager_id: Str, now: Moment)
       }
     }
 
+    invariant every other: Number {
+      if numbers[..done].has(other) {
+        (old state).apartments.row(other) is some(was)
+          and state.apartments.row(other) is some(left)
+          and state.bills.row((other, month)) is some(stored)
+          and books.is_issued(stored, other, month, round, rates, was, left)
+      } else {
+        identical(state.apartments.row(other), (old state).apartments.row(other))
+      }
+    }
+
+    invariant every other: Number {
+      state.bills.count_in(:under(other))
+        == (old state).bills.count_in(:under(other))
+          + if numbers[..done].has(other) { 1 } else { 0 }
+    }
+
     var apartment = state.apartments.get(number) else panic("the key was just listed")
-    water_id = MeterId { apartment: number, utility: :water }
-    heating_id = MeterId { apartment: number, utility: :heating }
-    water = close_month(edit apartment.water, water_id, round, month, rates.water)
-    heating = close_month(edit apartment.heating, heating_id, round, month, rates.heating)
+    issued = bill_apartment(edit apartment, number, round, month, rates)
     state.apartments.put(number, apartment)
-    state.bills.insert((number, month), Private("{number}", Bill { water, heating }))
+    state.bills.insert((number, month), issued)
   }
 
   state.accepted_rounds.insert(month, AcceptedRound { round, by: manager_id, at: now })

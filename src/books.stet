@@ -1,12 +1,13 @@
 // What it means to bill a meter's month rightly, in terms that only proofs use. `State.rules` holds
 // every new bill to this, and promise.stet shows what follows from that over any run of months.
 import time { YearMonth }
-import ./bill { Correction, Line }
+import server/private_rows { Private }
+import ./bill { Bill, Correction, Line }
 import ./dial { Dial }
 import ./meter { BilledMonth, Meter, Replacement }
-import ./rates { Tariff }
+import ./rates { Rates, Tariff }
 import ./round { Adjustment, Round }
-import ./tower { MeterId }
+import ./tower { Apartment, MeterId, Number }
 
 // What the next real reading is measured from, and the `open` months that it will correct.
 // `carried` is what replaced meters have measured in those months.
@@ -95,4 +96,28 @@ pub spec fn is_billed(
   of(before).adjusted(round.adjustment(id)) is some(books)
     and round.calls_for(id, entry.line.observation(books.now.dial))
     and books.lead_to(entry, of(after))
+}
+
+// Whether this is the apartment's own bill, with the right line for each of its meters.
+pub spec fn is_issued(
+  stored: Private<Bill>,
+  number: Number,
+  month: YearMonth,
+  round: Round,
+  rates: Rates,
+  before: Apartment,
+  after: Apartment,
+) -> Bool {
+  opaque
+  issued = stored.read(private_rows.read_as("{number}")) else return false
+  water = Entry { month, tariff: rates.water, line: issued.water }
+  heating = Entry { month, tariff: rates.heating, line: issued.heating }
+  is_billed(before.water, MeterId { apartment: number, utility: :water }, round, water, after.water)
+    and is_billed(
+      before.heating,
+      MeterId { apartment: number, utility: :heating },
+      round,
+      heating,
+      after.heating,
+    )
 }

@@ -34,9 +34,13 @@ pub type Meter {
 pub Meter is store.Row
 
 pub fn Meter.new(dial: Dial, take history: History) -> Meter {
-  claim result.billed_ahead() == 0
+  claim result.billed_ahead() == 0 and result.is_unbilled()
 
   Meter { dial, history }
+}
+
+pub spec fn Meter.is_unbilled(self) -> Bool {
+  @estimated.is_empty() and @carried == 0 and @unread is none
 }
 
 // How much more has been billed than the meter is known to have measured.

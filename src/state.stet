@@ -6,6 +6,7 @@ import server/saved_state { Tx }
 import server/store
 import ./access
 import ./bill { Bill }
+import ./books
 import ./meter { Meter }
 import ./rates { Rates }
 import ./round { Round }
@@ -75,6 +76,20 @@ pub fn State.is_billed(self, month: YearMonth) -> Bool {
 }
 
 pub fn State.has_bills(self, apartment: Number) -> Bool { @bills.count_under(apartment) > 0 }
+
+// Whether the change from `before` accepted the month's round as it stood, billed the apartment by
+// that round and that month's rates, and moved its meters on by just what it billed.
+pub spec fn State.has_issued(self, number: Number, month: YearMonth, before: State) -> Bool {
+  before.open_rounds.row(month) is some(round)
+    and identical(@accepted_rounds.row(month)?.round, round)
+    and before.apartments.row(number) is some(was)
+    and @apartments.row(number) is some(left)
+    and @bills.row((number, month)) is some(stored)
+    and any rates: Rates {
+      before.charges_by(rates, month)
+        and books.is_issued(stored, number, month, round, rates, was, left)
+    }
+}
 
 // Every meter, after the round's adjustments.
 pub fn State.meters(self, round: Round) -> Map<MeterId, Meter> {
@@ -160,11 +175,32 @@ pub State is saved_state.Stored {
       not before.has_bills(number) or bills.count_under(number) > before.bills.count_under(number)
     })
 
-    tx.guard_rule("a billed apartment's meters change only with a new bill", meters_move_with_bills)
+    kept_meters = tx.keeps_rule(
+      "a billed apartment's meters change only with a new bill",
+      meters_move_with_bills,
+    )
+    proved require kept_meters
 
     past_rates_are_fixed =
       rates.all_changes(before.rates, (month, _, _) => not before.is_billed(month))
     kept_rates = tx.keeps_rule("a billed month's rates never change", past_rates_are_fixed)
     proved require kept_rates
+
+    // These are proved and never run, so accepting a round doesn't work each bill out twice.
+    // They're what statement.stet starts from. Only a test can skip a proof (package.stet).
+    if not tx.skips_proof {
+      proved require every number: Number, month: YearMonth {
+        if bills.row((number, month)) is not none and before.bills.row((number, month)) is none {
+          after.has_issued(number, month, before)
+        }
+      }
+
+      proved require every number: Number {
+        if apartments.row(number) is some(apartment) and bills.count_in(:under(number)) == 0 {
+          identical(before.apartments.row(number), apartment)
+            or (apartment.water.is_unbilled() and apartment.heating.is_unbilled())
+        }
+      }
+    }
   }
 }

@@ -18,8 +18,7 @@ spec fn meter_after(first: Meter, steps: [Step]) -> Meter { steps.last()?.after 
 
 // Whether a newly registered meter can have had these bills.
 pub spec fn is_history(first: Meter, id: MeterId, steps: [Step]) -> Bool {
-  last = steps.last()
-    else return first.estimated.is_empty() and first.carried == 0 and first.unread is none
+  last = steps.last() else return first.is_unbilled()
   earlier = all_but_last(steps)
   is_history(first, id, earlier)
     and every step in earlier { step.entry.month < last.entry.month }
