@@ -39,7 +39,8 @@ fn bill_meter(
   claim if result is some(line) { round.calls_for(id, line.observation(old meter.dial)) }
 
   claim if result is some(line) {
-    books.of(old meter).lead_to(Entry { month, tariff, line }, books.of(meter))
+    books.of(old meter).now.goes_by(round, id, line)
+      and books.of(old meter).lead_to(Entry { month, tariff, line }, books.of(meter))
   }
 
   // The manager can always settle a finding, since a reading that the dial can have reached is

@@ -4,37 +4,65 @@ import time { YearMonth }
 import server/private_rows { Private }
 import ./bill { Bill, Correction, Line }
 import ./dial { Dial }
-import ./meter { BilledMonth, Meter, Replacement }
+import ./meter { BilledMonth, Meter, Replacement, Unread }
 import ./rates { Rates, Tariff }
 import ./round { Adjustment, Round }
-import ./tower { Apartment, MeterId, Number }
+import ./tower { Apartment, MeterId, Number, Utility }
 
 // What the next real reading is measured from, and the `open` months that it will correct.
-// `carried` is what replaced meters have measured in those months.
-pub spec data Standing { dial: Dial, open: List<BilledMonth>, carried: Int }
+// `carried` is what replaced meters have measured in those months, and `history` is the usage of
+// the months before them.
+pub spec data Standing { dial: Dial, open: List<BilledMonth>, carried: Int, history: List<Int> }
 
 // `if_retracted` is how things would stand without the last real reading, if it can be retracted.
 pub spec data Books { now: Standing, if_retracted: Standing? }
 
 pub spec fn of(meter: Meter) -> Books {
-  now = Standing { dial: meter.dial, open: meter.estimated, carried: meter.carried }
+  now = Standing {
+    dial: meter.dial,
+    open: meter.estimated,
+    carried: meter.carried,
+    history: meter.history,
+  }
+
   unread = meter.unread else return Books { now, if_retracted: none }
-  open = unread.estimated + meter.estimated
-  Books { now, if_retracted: Standing { dial: unread.dial, open, carried: unread.carried } }
+  Unread { dial, history, estimated, carried } = unread
+  open = estimated + meter.estimated
+  Books { now, if_retracted: Standing { dial, open, carried, history } }
 }
 
 // Returns none if a removed meter's dial can't have moved that way.
 pub spec fn Books.replaced(self, replacements: [Replacement]) -> Books? {
   Replacement { removed, installed } = replacements.last() else return self
-  Standing { dial, open, carried } = (try @replaced(replacements[..replacements.size - 1])).now
-  units = try dial.units_to(removed.reading, removed.movement)
-  Books { now: Standing { dial: installed, open, carried: carried + units }, if_retracted: none }
+  before = (try @replaced(replacements[..replacements.size - 1])).now
+  carried = before.carried + try before.dial.units_to(removed.reading, removed.movement)
+  Books { now: Standing { ..before, dial: installed, carried }, if_retracted: none }
 }
 
 // Returns none if the adjustment doesn't fit.
 pub spec fn Books.adjusted(self, adjustment: Adjustment) -> Books? {
   if not adjustment.retract_last_reading { return @replaced(adjustment.replacements) }
   Books { now: try @if_retracted, if_retracted: none }.replaced(adjustment.replacements)
+}
+
+spec fn last_months(usages: [Int], count: Int) -> [Int] {
+  usages[max(usages.size - max(count, 0), 0)..]
+}
+
+// Heating goes by the same month last year where that's known. Anything else is the mean of the
+// last three real months, rounded.
+pub spec fn Standing.estimate(self, utility: Utility) -> Int {
+  year = last_months(@history + @open.map(month => month.usage), 12)
+  if utility is :heating and year.size == 12 { return year[0] }
+  recent = last_months(@history, 3)
+  if recent.is_empty() { 0 } else { (2 * recent.sum() + recent.size) / (2 * recent.size) }
+}
+
+// Whether this much usage since the last real reading needs no review.
+pub spec fn Standing.is_usual(self, utility: Utility, usage: Int) -> Bool {
+  expected = @open.sum(month => month.usage) + @estimate(utility)
+  slack = if utility is :water { 5 } else { 300 }
+  expected / 2 - slack <= usage <= 2 * expected + slack
 }
 
 // One meter's part of a bill, with the month that it's for and that month's tariff.
@@ -77,11 +105,22 @@ pub spec fn Books.lead_to(self, entry: Entry, after: Books) -> Bool {
       and after.if_retracted == @if_retracted.map(standing => standing.plus(entry))
 
   rebilled = Standing { ..@now, open: corrected(@now.open, entry.line.corrections) }
+  usages = entry.line.corrections.map(correction => correction.usage) + [entry.line.usage]
   after.now.dial.digits == @now.dial.digits
     and after.now.dial.reading == reading
     and after.now.open.is_empty()
     and after.now.carried == 0
+    and after.now.history == last_months(@now.history + usages, 12)
     and after.if_retracted == rebilled.plus(entry)
+}
+
+// Whether the line has the reading that the round calls for, or else the right estimate. A reading
+// that looks wrong needs a decision.
+pub spec fn Standing.goes_by(self, round: Round, id: MeterId, line: Line) -> Bool {
+  if not round.calls_for(id, line.observation(@dial)) { return false }
+  if line.reading is none { return line.usage == @estimate(id.utility) }
+  usage = line.usage + line.corrections.sum(correction => correction.usage)
+  round.decisions.has(id) or @is_usual(id.utility, usage)
 }
 
 // Whether this is the entry that the round calls for, and the meter has moved on with it.
@@ -94,7 +133,7 @@ pub spec fn is_billed(
 ) -> Bool {
   opaque
   of(before).adjusted(round.adjustment(id)) is some(books)
-    and round.calls_for(id, entry.line.observation(books.now.dial))
+    and books.now.goes_by(round, id, entry.line)
     and books.lead_to(entry, of(after))
 }
 

@@ -76,7 +76,7 @@ pub fn Meter.replace(edit self, replacement: Replacement) -> Bool {
   }
 
   claim @estimated == old @estimated
-  claim if result { @unread is none }
+  claim if result { @unread is none and @history == old @history }
 
   @carried = @measured(replacement.removed) else return false
   @dial = replacement.installed

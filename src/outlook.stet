@@ -1,4 +1,5 @@
 // What a meter's history says about the month that's being read.
+import ./books
 import ./meter { Meter }
 import ./rates { Usage }
 import ./tower { Utility }
@@ -7,6 +8,8 @@ import ./tower { Utility }
 // the same month last year where that's known. Otherwise it's the mean of the last three real
 // months.
 pub fn estimate(meter: Meter, utility: Utility) -> Usage {
+  claim result == books.of(meter).now.estimate(utility)
+
   months = meter.history + meter.estimated.map(month => month.usage)
   if utility is :heating and months.size >= 12 { return months[months.size - 12] }
 
@@ -25,6 +28,10 @@ table slack(utility: Utility) -> Int {
 }
 
 pub fn of(meter: Meter, utility: Utility) -> Outlook {
+  claim every usage: Usage {
+    result.allows(usage) == books.of(meter).now.is_usual(utility, usage)
+  }
+
   expected = meter.estimated.sum(month => month.usage) + estimate(meter, utility)
   Outlook {
     expected,
