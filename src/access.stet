@@ -30,6 +30,18 @@ pub fn read_bill(
       and month >= home.since
   }
 
+  // A household does get its own bill, as it was stored, and so does the manager.
+  claim if caller.role >= manager_role
+      or (state.residents.row(caller.id) is some(home)
+        and home.apartment == apartment
+        and month >= home.since) {
+    if state.bills.row((apartment, month)) is some(stored) {
+      result == stored.read(private_rows.read_as("{apartment}"))
+    } else {
+      result is none
+    }
+  }
+
   if not is_manager(caller.role) {
     home = try state.residents.get(caller.id)
     if home.apartment != apartment or month < home.since { return none }

@@ -21,6 +21,8 @@ import ./access
 import ./accounts
 import ./apartment_routes
 import ./bill_routes
+import ./bill_views
+import ./privacy
 import ./promise
 import ./rate_routes
 import ./record_routes
@@ -30,6 +32,9 @@ import ./state { database }
 
 // No route can show a bill except through `access.read_bill`.
 claim never uses private_rows.read_as except [access.read_bill]
+
+// Only the replies that privacy.stet covers call that.
+claim never uses access.read_bill except [bill_views.one, bill_views.all]
 
 fn add_routes(edit router: http.Router<Text>) {
   accounts.add_routes(edit router)

@@ -4,6 +4,7 @@ import tasks
 import server/access_test { Customer }
 import server/request_search
 import server/scenarios { anonymous }
+import server/two_worlds
 import ./model
 import ./office { Office, add_reader, add_resident, apartment_at, log_in, open_office, usual_rates }
 
@@ -168,6 +169,67 @@ test "a resident sees only their own apartment's bills, from when they moved in"
     expect ann.get("/apartments/102/bills/2026-02").status() == 404
     expect ann.get("/apartments/102/bills").int_at("bills.size") == 0
     expect tower.reader.get("/apartments/101/bills/2026-02").status() == 404
+  })
+}
+
+test "nothing that a resident is sent depends on a neighbor's bills" with scenarios {
+  two_worlds.run(with_server, worlds => {
+    tower = open_office([(101, 100), (102, 100)])
+    (ann, bo) = (add_resident(tower.manager, "ann", 101), add_resident(tower.manager, "bo", 102))
+    _ = worlds.secretly_either(
+      owner: bo,
+      outsiders: [ann, anonymous()],
+      () => tower.upload("2026-01", [(101, 112), (102, 130)]),
+      () => tower.upload("2026-01", [(101, 112)]),
+    )
+    expect tower.accept("2026-01").status() == 204
+    tower.bill_month("2026-02", [(102, 150)])
+    worlds.also_get(["/apartments/102/bills", "/apartments/102/bills/2026-02"])
+  })
+}
+
+test "after a move with real readings, a newcomer learns nothing of earlier bills" with scenarios {
+  two_worlds.run(with_server, worlds => {
+    tower = open_office([(101, 100)])
+    newcomer = add_resident(tower.manager, "ann", 101, since: "2026-02")
+    _ = worlds.secretly_either(
+      owner: tower.manager,
+      outsiders: [newcomer],
+      () => tower.upload("2026-01", [(101, 115)]),
+      () => tower.upload("2026-01", [(101, 120)]),
+    )
+    expect tower.accept("2026-01").status() == 204
+
+    // The newcomer uses 15 in either world.
+    moved_in_at = tower.bill(101, "2026-01").int_at("water.reading")
+    _ = tower.replace("2026-02", 101, [(moved_in_at, 0)])
+    tower.bill_month("2026-02", [(101, 15)])
+    _ = newcomer.delete("/apartments/101")
+    _ = newcomer.post("/rounds/2026-01/decisions", office.water_decisions(0, [(101, "null")]))
+    worlds.also_get(["/apartments/101/bills", "/apartments/101/bills/2026-01"])
+  })
+}
+
+// This is where rule 6 stops. README.md says so, and NOTES.md asks the owner about it.
+test "a newcomer sees the months that their bill corrects, and a leaver sees it until removed"
+    with scenarios {
+  with_server(() => {
+    tower = open_office([(101, 100)])
+    leaver = add_resident(tower.manager, "bo", 101)
+    newcomer = add_resident(tower.manager, "ann", 101, since: "2026-02")
+    tower.bill_month("2026-01", [])
+    tower.bill_month("2026-02", [(101, 140)])
+    path = "/apartments/101/bills/2026-02"
+    expect newcomer.get("/apartments/101/bills/2026-01").status() == 404
+    expect newcomer.get(path).json_at("water.corrections.0")
+      == `{"month":"2026-01","billed_usage":15,"billed_charge":2500,"usage":20,"charge":3000}`
+
+    expect leaver.get(path).status() == 200
+    users = tower.manager.get("/users")
+    at = List.filled_by(4, i => users.text_at("users.{i}.name")).find("bo")
+      else panic("bo is listed")
+    expect tower.manager.delete("/users/{users.text_at("users.{at}.id")}").status() == 204
+    expect leaver.get(path).status() == 401
   })
 }
 

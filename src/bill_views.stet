@@ -1,0 +1,59 @@
+// What the bill routes reply, as functions of the stored data and the caller. privacy.stet proves
+// that neither depends on another household's bills.
+import error
+import json { Json }
+import time { YearMonth }
+import server/http { SignedIn }
+import ./access
+import ./bill { Line }
+import ./rates { Won }
+import ./state { State }
+import ./tower { Number }
+
+pub data BillView is Json {
+  apartment: Number,
+  month: YearMonth,
+  water: Line,
+  heating: Line,
+  total: Won,
+}
+
+pub fn one(state: State, caller: SignedIn<Text>, number: Number, month: YearMonth) -> BillView {
+  claim match access.read_bill(state, caller, number, month) {
+    some(found) => succeeds
+      and result.apartment == number
+      and result.month == month
+      and result.water == found.water
+      and result.heating == found.heating
+      and result.total == found.water.net_won() + found.heating.net_won()
+    none => fails
+  }
+
+  found = error.found(access.read_bill(state, caller, number, month))
+  BillView {
+    apartment: number,
+    month,
+    water: found.water,
+    heating: found.heating,
+    total: found.total(),
+  }
+}
+
+pub data Summary { month: YearMonth, total: Won }
+pub data BillList is Json { bills: List<Summary> }
+
+// Lists the bills that the caller may see, newest first. It walks the accepted months and not the
+// bills, so as never to touch one that's hidden.
+pub fn all(state: State, caller: SignedIn<Text>, number: Number) -> BillList {
+  months = state.accepted_rounds.all().reversed().keys()
+  summaries = months.map(month => summary(state, caller, number, month))
+  BillList { bills: summaries.filter_map(it => it) }
+}
+
+fn summary(state: State, caller: SignedIn<Text>, number: Number, month: YearMonth) -> Summary? {
+  claim result?.total == access.read_bill(state, caller, number, month)
+    .map(found => found.water.net_won() + found.heating.net_won())
+
+  found = try access.read_bill(state, caller, number, month)
+  Summary { month, total: found.total() }
+}
