@@ -457,42 +457,55 @@ test "whatever fails, a round bills every apartment or none, and a retry bills n
   })
 }
 
-// The next two tests find each route by themselves. Their households share this tower.
+// The next three tests find each route by themselves. Their households share this tower.
+fn open_tower() {
+  tower = open_office([(1101, 100), (1102, 700), (1103, 9_990), (1104, 9_990)])
+  tower.bill_month("2026-01", [(1101, 112), (1103, 9_995)])
+}
+
 fn with_tower(scene: fn()) {
   with_server(() => {
-    tower = open_office([(1101, 100), (1102, 700), (1103, 9_990), (1104, 9_990)])
-    tower.bill_month("2026-01", [(1101, 112), (1103, 9_995)])
+    open_tower()
     scene()
   })
 }
 
-// Leaves February open with a swap, a rollover and an adjustment. It accepts no round, since that
-// would rightly change the other household's bills.
-fn work_on_round(tower: Office) {
-  open = "2026-02"
+// Leaves the month open with each kind of decision and adjustment.
+fn work_on_round(tower: Office, open: Str) {
   expect tower.upload(open, []).status() == 200
   expect tower.manager.delete("/rounds/{open}").status() == 204
   expect tower.upload(open, [(1101, 730), (1102, 145), (1104, 20)]).status() == 200
-  adjustment = `{"apartment":1103,"utility":"water","retract_last_reading":true,"replacements":[{"old_reading":9,"old_movement":"rollover","new_digits":4,"new_reading":0}]}`
-  expect tower.manager.post("/rounds/{open}/adjustments", adjustment).status() == 200
+  adjustments: List<Str> = [
+    `{"apartment":1103,"utility":"water","retract_last_reading":true,"replacements":[{"old_reading":9,"old_movement":"rollover","new_digits":4,"new_reading":0}]}`,
+    `{"apartment":1103,"utility":"heating","retract_last_reading":false,"replacements":[{"old_reading":3,"old_movement":"forward","new_digits":5,"new_reading":0}]}`,
+  ]
+  for adjustment in adjustments {
+    expect tower.manager.post("/rounds/{open}/adjustments", adjustment).status() == 200
+  }
+
   decisions: List<(Int, Str)> = [
+    (1101, `{"type":"confirm"}`),
+    (1104, `{"type":"rollover"}`),
+    (1102, `{"type":"estimate"}`),
     (1101, `{"type":"swap","apartment":1102}`),
     (1104, `{"type":"correct","reading":21,"movement":"rollover"}`),
   ]
-  expect tower.decide(open, decisions).status() == 200
+  for decision in decisions { expect tower.decide(open, [decision]).status() == 200 }
 }
 
 fn set_up_household(name: Str) -> Customer {
   manager = log_in("manager")
   number = if name == access_test.names[0] { 1101 } else { 1102 }
   tower = Office { manager, reader: add_reader(manager, "reader-{number}") }
-  work_on_round(tower)
+  billed = manager.get("/rounds").int_at("accepted.size")
+  work_on_round(tower, "2026-0{billed + 1}")
+  expect manager.put("/rates/2026-09", usual_rates).status() == 200
   expect manager.put("/apartments/{number + 100}", apartment_at(0)).status() == 200
   temporary = manager.post("/readers", `{"name":"temporary","password":"a long password"}`)
   expect manager.delete("/users/{temporary.text_at("id")}").status() == 204
 
   resident = add_resident(manager, name, number)
-  expect resident.get("/apartments/{number}/bills").int_at("bills.size") == 1
+  expect resident.get("/apartments/{number}/bills").int_at("bills.size") == billed
   expect resident.get("/apartments/{number}/bills/2026-01").status() == 200
   spare = log_in(name)
   Customer {
@@ -509,11 +522,32 @@ fn set_up_household(name: Str) -> Customer {
   }
 }
 
+// This goes on to accept that month as estimates, and leaves the next one open.
+fn set_up_billed_household(name: Str) -> Customer {
+  household = set_up_household(name)
+  manager = household.staff[0]
+  tower = Office { manager, reader: manager }
+  month = manager.get("/rounds").int_at("accepted.size") + 1
+  expect manager.delete("/rounds/2026-0{month}").status() == 204
+  tower.bill_month("2026-0{month}", [])
+  expect tower.upload("2026-0{month + 1}", [(1101, 150)]).status() == 200
+  household
+}
+
 test "each route keeps households apart, and the office's routes from residents" with scenarios {
   set_time_limit(5m)
   access_test.run(with_tower, set_up_household, [
     :shared("GET /rates"),
-    :untested("POST /rounds/:month/accept"),  // See "only the manager can accept a round".
+    :untested("POST /rounds/:month/accept"),  // The next test has this.
+  ])
+}
+
+// This is a test of its own, since accepting a round for one household rightly adds a bill to the
+// other's list.
+test "no resident or reader gets anywhere with accepting a round" with scenarios {
+  set_time_limit(5m)
+  access_test.run(with_tower, set_up_billed_household, [
+    :untested("/* except /rounds/:month/accept /apartments/:number/bills/:month"),
   ])
 }
 
