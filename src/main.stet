@@ -36,7 +36,7 @@ claim never uses private_rows.read_as except [access.read_bill]
 // Only the replies that privacy.stet covers call that.
 claim never uses access.read_bill except [bill_views.one, bill_views.all]
 
-fn add_routes(edit router: http.Router<Text>) {
+pub fn add_routes(edit router: http.Router<Text>) {
   accounts.add_routes(edit router)
   apartment_routes.add_routes(edit router)
   rate_routes.add_routes(edit router)
@@ -46,19 +46,20 @@ fn add_routes(edit router: http.Router<Text>) {
   router.health("/healthz", () => true)
 }
 
-fn sign_in(request: http.SignInRequest) -> auth.SignIn<Text> {
+pub fn sign_in(request: http.SignInRequest) -> auth.SignIn<Text> {
   members.identify_caller(request, database.members())
+}
+
+pub const http_config = http.Config {
+  max_body: 65_536,
+  staff_role: access.manager_role,
+  logged_params: ["month", "number", "id"],
 }
 
 fn main() {
   system.private_file_modes()  // so that this machine's other users can't read what it saves
   host = settings.host("HOST") else "127.0.0.1"
   port = settings.port("PORT") else 8080
-  http_config = http.Config {
-    max_body: 65_536,
-    staff_role: access.manager_role,
-    logged_params: ["month", "number", "id"],
-  }
 
   // Check the settings first, since opening the data may upgrade it, and that can't be undone.
   http_config.validate(host)

@@ -7,6 +7,7 @@ import server/scenarios { anonymous }
 import server/two_worlds
 import ./model
 import ./office { Office, add_reader, add_resident, apartment_at, log_in, open_office, usual_rates }
+import ./search_server
 
 fn with_server(scene: fn()) {
   scenarios.run(main, settings: office.manager_settings, scene)
@@ -457,7 +458,8 @@ test "whatever fails, a round bills every apartment or none, and a retry bills n
   })
 }
 
-// The next three tests find each route by themselves. Their households share this tower.
+// The access tests and the request search find each route by themselves. Their households share
+// this tower.
 fn open_tower() {
   tower = open_office([(1101, 100), (1102, 700), (1103, 9_990), (1104, 9_990)])
   tower.bill_month("2026-01", [(1101, 112), (1103, 9_995)])
@@ -551,14 +553,41 @@ test "no resident or reader gets anywhere with accepting a round" with scenarios
   ])
 }
 
+fn with_searched_tower(scene: fn()) {
+  scenarios.run(search_server.main, settings: office.manager_settings, () => {
+    open_tower()
+    scene()
+  })
+}
+
+fn set_up_for_search(name: Str) -> Customer {
+  household = set_up_billed_household(name)
+  manager = household.staff[0]
+  month = manager.get("/rounds").text_at("open")
+  expect manager.put("/apartments/1301", apartment_at(0)).status() == 200
+  expect manager.delete("/apartments/1301").status() == 204
+  expect Office { manager, reader: manager }.replace(month, 1102, [(750, 0)]).status() == 200
+  body = `{"decisions":[{"apartment":1101,"utility":"water","decision":DECISION}]}`
+  for decision in [`{"type":"confirm"}`, `{"type":"correct","reading":151}`] {
+    reply = manager.post("/rounds/{month}/decide-latest", body.replace("DECISION", decision))
+    expect reply.status() == 200
+  }
+
+  household
+}
+
 // This sends generated requests, and fails if one breaks a rule in state.stet, panics or gets
 // a 500.
 test "no sequence of requests breaks a rule" (seed: request_search.Seed) with scenarios {
   set_time_limit(120s)
-
-  // The search can't follow a review's revision, so it seldom gets these two to save.
-  needs_revision: List<Str> = ["POST /rounds/:month/decisions", "POST /rounds/:month/accept"]
-  request_search.run(with_tower, seed, set_up_household, except: needs_revision, requests: 200)
+  stood_in_for: List<Str> = ["POST /rounds/:month/decisions", "POST /rounds/:month/accept"]
+  request_search.run(
+    with_searched_tower,
+    seed,
+    set_up_for_search,
+    except: stood_in_for,
+    requests: 200,
+  )
 }
 
 test "only the manager can accept a round" with scenarios {

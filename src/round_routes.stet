@@ -137,12 +137,17 @@ fn check_revision(state: State, month: YearMonth, revision: Int) {
 }
 
 // Leaving `decision` out withdraws an earlier one.
-data MeterDecision { apartment: Number, utility: Utility, decision: Decision? }
-data Decisions is Json { revision: Int, decisions: List<MeterDecision> }
+pub data MeterDecision { apartment: Number, utility: Utility, decision: Decision? }
+pub data Decisions is Json { revision: Int, decisions: List<MeterDecision> }
 
 fn MeterDecision.id(self) -> MeterId { MeterId { apartment: @apartment, utility: @utility } }
 
-fn decide(manager: Staff<Text>, request: Request, month: YearMonth, sent: Decisions) -> Response {
+pub fn decide(
+  manager: Staff<Text>,
+  request: Request,
+  month: YearMonth,
+  sent: Decisions,
+) -> Response {
   database.write(request, manager, (state, _) => {
     check_revision(state, month, sent.revision)
     check_meters(state, sent.decisions.map(row => row.id()))
@@ -186,9 +191,14 @@ fn check_possible(state: State, round: Round, id: MeterId) {
   )
 }
 
-data Acceptance is Json { revision: Int }
+pub data Acceptance is Json { revision: Int }
 
-fn accept(manager: Staff<Text>, request: Request, month: YearMonth, sent: Acceptance) -> Response {
+pub fn accept(
+  manager: Staff<Text>,
+  request: Request,
+  month: YearMonth,
+  sent: Acceptance,
+) -> Response {
   database.write(request, manager, (state, tx) => {
     check_revision(state, month, sent.revision)
     billing.accept(edit state, month, tx.user_id, tx.now)
