@@ -609,3 +609,27 @@ test "the bills add up to what two real meters measured" (
 ) with scenarios {
   with_server(() => model.play(is_heating, starts, months))
 }
+
+test "a reading that's retracted after further estimates is corrected along with them"
+    with scenarios {
+  new_meter: model.Start? = each(none, 990)
+  visits: [model.Visit] = [
+    :missed,
+    :misread,
+    :overlooked,
+    :overlooked,
+    each(:missed, :right, :misread),
+    :right,
+  ]
+  months = List.filled_by(visits.size, i => {
+    home = model.HomeMonth {
+      used: 13 + 9 * i,
+      visit: visits[i],
+      new_meter: if i == 4 { new_meter } else { none },
+    }
+
+    model.Month { homes: [home, home], is_swapped: false, upper_price: 10 + i }
+  })
+
+  with_server(() => model.play(false, [0, 950], months))
+}

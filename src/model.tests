@@ -8,8 +8,10 @@ import ./office { Office }
 pub type Used = Int where 0 <= it <= 60
 pub type Start = Int where 0 <= it <= 999
 
-// `garbled` is corrected before it's billed. `misread` is billed, and retracted the next month.
-pub type Visit = missed | right | garbled | misread
+// `garbled` is corrected before it's billed. `misread` is billed, and retracted in the next month
+// that isn't `overlooked`. That's like `missed`, but nobody looks at the last reading either,
+// unless the meter is replaced.
+pub type Visit = missed | right | garbled | misread | overlooked
 
 pub data HomeMonth { used: Used, visit: Visit, new_meter: Start? }
 pub data Month { homes: [HomeMonth; 2], is_swapped: Bool, upper_price: Used }
@@ -64,7 +66,9 @@ fn Home.live(edit self, month: HomeMonth, utility: Str) -> Text {
 
   @dial = (@dial + month.used - month.used / 2) % 1_000
   @unread.push(month.used)
-  @row(utility, "replacements", "[{replacement}],\"retract_last_reading\":{@was_misread}")
+  retracts = @was_misread and (month.visit is not :overlooked or month.new_meter is not none)
+  if retracts { @was_misread = false }
+  @row(utility, "replacements", "[{replacement}],\"retract_last_reading\":{retracts}")
 }
 
 // The reading that the manager takes to be this meter's.
@@ -104,7 +108,7 @@ fn Home.check_bill(edit self, bill: Reply, utility: Str, visit: Visit, months: [
   // All that has been paid is what each month costs, at its own rates.
   expect @paid == List.filled_by(@usage.size, i => charge(@usage[i], months[i])).sum()
 
-  @was_misread = visit is :misread
+  if visit is :misread { @was_misread = true }
   if visit is :right | :garbled {
     billed = @usage.last_items(@unread.size)
     expect billed.sum() == @unread.sum()
@@ -115,7 +119,7 @@ fn Home.check_bill(edit self, bill: Reply, utility: Str, visit: Visit, months: [
 }
 
 fn read_meters(tower: Office, name: Str, utility: Str, homes: [Home], month: Month) {
-  visited = [0, 1].filter(i => month.homes[i].visit is not :missed)
+  visited = [0, 1].filter(i => month.homes[i].visit is :right | :garbled | :misread)
   is_swapped = month.is_swapped and visited.size == 2
   written = [0, 1].map(i => homes[i].written(month.homes[i].visit))
   uploaded = if is_swapped { written.reversed() } else { written }
