@@ -2,7 +2,7 @@
 // server bills each month as `books.is_billed` says, and this proves where any run of those ends.
 part proofs/statement
 
-import ./bill { Line }
+import ./bill { Correction, Line }
 import ./books { Books, Entry, Standing }
 import ./dial { Dial }
 import ./meter { BilledMonth, Meter, Replacement }

@@ -21,21 +21,20 @@ proof fn replacements_agree(books: Books, replacements: [Replacement], seen: Tra
   }
 }
 
-// A real reading takes back what the open months were billed, and bills them as corrected.
-proof fn entry_nets_out(before: Books, entry: Entry, after: Books) {
-  require before.lead_to(entry, after)
+// Corrections take back what the open months were billed, and bill them as corrected.
+proof fn corrections_net_out(open: [BilledMonth], corrections: [Correction]) {
+  require open.size == corrections.size
+  require every i, it in corrections { meter.corrects(it, open[i]) }
 
-  spec line = entry.line
-  spec open = before.now.open
-  claim if line.reading is not none {
-    line.corrections.sum(it => it.usage - it.billed_usage)
-        == line.corrections.sum(it => it.usage) - open.sum(it => it.usage)
-      and line.corrections.sum(it => it.charge - it.billed_charge)
-        == line.corrections.sum(it => it.charge) - open.sum(it => it.charge)
-      and books.corrected(open, line.corrections).sum(it => it.usage)
-        == line.corrections.sum(it => it.usage)
-      and books.corrected(open, line.corrections).sum(it => it.charge)
-        == line.corrections.sum(it => it.charge)
+  claim corrections.sum(it => it.usage - it.billed_usage)
+    == corrections.sum(it => it.usage) - open.sum(it => it.usage)
+  claim corrections.sum(it => it.charge - it.billed_charge)
+    == corrections.sum(it => it.charge) - open.sum(it => it.charge)
+  claim books.corrected(open, corrections).sum(it => it.usage) == corrections.sum(it => it.usage)
+  claim books.corrected(open, corrections).sum(it => it.charge) == corrections.sum(it => it.charge)
+
+  if open.size > 0 {
+    corrections_net_out(open[..open.size - 1], corrections[..open.size - 1])
   }
 }
 
@@ -75,7 +74,8 @@ proof fn follows_the_dials(first: Meter, id: MeterId, steps: [Step]) {
     )
   }
 
-  entry_nets_out(adjusted, last.entry, kept)
+  line = last.entry.line
+  if line.reading is not none { corrections_net_out(adjusted.now.open, line.corrections) }
 }
 
 spec fn ends_with(months: [BilledMonth], open: [BilledMonth]) -> Bool {
@@ -143,6 +143,7 @@ proof fn follows_the_months(first: Meter, id: MeterId, steps: [Step]) {
   was = final_months(earlier)
   prove ends_with(was, adjusted.now.open)
   only_open_months_change(was, adjusted.now, last.entry)
-  entry_nets_out(adjusted, last.entry, kept)
+  line = last.entry.line
+  if line.reading is not none { corrections_net_out(adjusted.now.open, line.corrections) }
   prove was == was[..was.size - adjusted.now.open.size] + adjusted.now.open
 }
