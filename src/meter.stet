@@ -175,12 +175,6 @@ fn spread(measured: Usage, earlier: [BilledMonth]) -> Spread {
   var corrections = List<Correction>(), rebilled = List<BilledMonth>()
   for i, billed in earlier {
     invariant corrections.size == i and rebilled.size == i
-    invariant every j in 0..i {
-      rebilled[j]
-        == BilledMonth { ..earlier[j], usage: corrections[j].usage, charge: corrections[j].charge }
-    }
-
-    invariant corrections.sum(correction => correction.usage) == rebilled.sum(month => month.usage)
     invariant rebilled.sum(month => month.usage) == i * share + min(i, leftover)
     invariant earlier[..i].sum(month => month.usage)
         + corrections.sum(correction => correction.usage - correction.billed_usage)

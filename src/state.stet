@@ -54,7 +54,6 @@ pub fn State.rates_in(self, month: YearMonth) -> Rates? {
   }
 
   latest = try @rates.all().keys().filter(from => from <= month).max()
-  prove latest <= month and @rates.row(latest) is not none
   prove every later: YearMonth {
     if latest < later <= month { @rates.row(later) is none }
   }

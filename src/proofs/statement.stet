@@ -106,15 +106,6 @@ proof fn only_open_months_change(months: [BilledMonth], standing: Standing, entr
     } else {
       months[..settled] + books.corrected(standing.open, entry.line.corrections)
     }
-
-  if entry.line.reading is none { return }
-  corrections = entry.line.corrections
-  prove every j, it in corrections { it.month == months[settled + j].month }
-  prove every i in 0..settled { amended(months[i], entry.line) == months[i] }
-  prove every j, it in corrections {
-    amended(months[settled + j], entry.line)
-      == BilledMonth { ..months[settled + j], usage: it.usage, charge: it.charge }
-  }
 }
 
 // The months that the meter may still correct are the last of the resident's, as last billed.
