@@ -3,6 +3,7 @@
 ## Open questions for the owner
 - **Does the month of the real reading share in the catch-up?** Here it does, since nobody knows that month's own usage either. What the meter measured is split evenly over the estimated months and that month. Heating isn't weighted by season.
 - **Who pays for a correction after a move?** Bills belong to the apartment, so a correction lands on its next bill, whoever lives there. The office should get a real reading when someone moves out.
+- **May a newcomer see the last household's corrected months, and a leaver the newcomer's bills?** Both do today, which falls short of rule 6. A bill lists what it corrects so that its total can be checked, and a residence has no end date. The office should remove a leaver's account before it accepts the next round.
 - **What if a dead meter has no final reading?** A replacement needs one, so the manager enters the last figure that the office will stand by.
 
 ## Rules that must always hold

@@ -1,12 +1,14 @@
 // A service that checks a tower's monthly meter readings and issues its bills.
 //
 // What must never happen, and what stops it:
-// - A resident is billed for more or less than their meter measured, or catch-up usage pushes them
-//   into a higher tier. The claims in meter.stet and promise.stet rule that out.
-// - A reading is swapped or changed, or an odd one is billed, without the manager's approval.
-//   billing.stet's claims tie a bill to the round's decisions, and `State.rules` guards those.
-// - A bill is issued twice, or changes. `State.rules` refuses that, whichever route tries.
-// - Someone reads another household's bill. The claims below and in access.stet rule that out.
+// - A resident is billed for more or less than their meter measured, or at the wrong rates, or
+//   catch-up usage pushes them into a higher tier. `State.rules` proves that every new bill is as
+//   books.stet says, and statement.stet that such bills add up.
+// - A reading is swapped or changed, or an odd one is billed, without the manager's approval. The
+//   same rule ties a bill to the round's decisions, and `State.rules` guards those.
+// - A bill is left out, is issued twice, or changes. `State.rules` proves that no route does that.
+// - Someone learns about another apartment's bill. The claims below, in access.stet and in
+//   privacy.stet rule that out. README.md says what a move gives away.
 
 import cores
 import settings

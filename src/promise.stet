@@ -1,4 +1,5 @@
-// The office's main promise, proved for any run of months. The server never calls this.
+// The office's main promise, proved of Meter's own methods. The server never calls this.
+// statement.stet proves it of the bills that the server stores.
 import time { YearMonth }
 import ./meter { Meter, Observation, Replacement }
 import ./rates { Tariff, Usage }
