@@ -80,6 +80,7 @@ pub fn State.has_bills(self, apartment: Number) -> Bool { @bills.count_under(apa
 // that round and that month's rates, and moved its meters on by just what it billed.
 pub spec fn State.has_issued(self, number: Number, month: YearMonth, before: State) -> Bool {
   before.open_rounds.row(month) is some(round)
+    and before.accepted_rounds.row(month) is none
     and identical(@accepted_rounds.row(month)?.round, round)
     and before.apartments.row(number) is some(was)
     and @apartments.row(number) is some(left)
