@@ -367,6 +367,27 @@ test "an accepted reading that was too high is refunded once it's retracted" wit
   })
 }
 
+test "a retracted reading isn't what the next one is judged by" with scenarios {
+  with_server(() => {
+    tower = open_office([(101, 100), (102, 100)])
+    _ = tower.upload("2026-01", [(101, 1_150), (102, 1_150)])
+    _ = tower.decide("2026-01", [(101, `{"type":"confirm"}`), (102, `{"type":"confirm"}`)])
+    expect tower.accept("2026-01").status() == 204
+    for number in ["101", "102"] {
+      retraction = `{"apartment":NUMBER,"utility":"water","retract_last_reading":true}`
+      reply =
+        tower.manager.post("/rounds/2026-02/adjustments", retraction.replace("NUMBER", number))
+      expect reply.status() == 200
+    }
+
+    // Both dials are at 130, and the reader repeats January's slip for 102.
+    review = tower.upload("2026-02", [(101, 130), (102, 1_300)])
+    expect review.int_at("findings.size") == 1 and review.int_at("findings.0.apartment") == 102
+    expect review.int_at("findings.0.expected") == 30
+    expect review.int_at("findings.0.suggestions.0.decision.reading") == 130
+  })
+}
+
 test "an accepted round keeps what the reader wrote beside what the manager decided"
     with scenarios {
   with_server(() => {
