@@ -41,3 +41,12 @@ pub fn of(meter: Meter, utility: Utility) -> Outlook {
 }
 
 pub fn Outlook.allows(self, usage: Usage) -> Bool { @low <= usage <= @high }
+
+// Only the readings that stand say what to expect. What the months since then were billed makes no
+// difference, so a retracted reading can't bring on a wrong estimate or let another slip through.
+pub proof fn goes_by_real_usage(one: Meter, other: Meter, utility: Utility) {
+  require one.history == other.history and one.estimated.size == other.estimated.size
+
+  claim estimate(one, utility) == estimate(other, utility)
+  claim of(one, utility) == of(other, utility)
+}
