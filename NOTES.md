@@ -17,6 +17,7 @@
 ## Other rules
 - One round is open at a time. After the first, it's for the month after the last accepted one, and never for a month that hasn't begun in Seoul. To pass a month with no readings, upload an empty list and accept it.
 - An estimate is the mean of the last three real months, rounded. Heating goes by the same month last year once twelve months are known.
+- What's expected since the last real reading is each month's estimate, added up. A retracted reading counts for nothing in either.
 - Usage is reported if it's over twice what's expected plus a slack, or under half of it less that slack. The slack is 5 m³ or 300 kWh.
 - A swap is suggested with the rest of the floor and the apartments just above and below, if it makes both readings usual. The manager may swap any two.
 - The digit slips that are suggested are two adjacent digits that changed places, one digit too many, and a missing last digit, which is taken as 0. A finding has at most three of those, and three swaps.

@@ -49,18 +49,31 @@ spec fn last_months(usages: [Int], count: Int) -> [Int] {
   usages[max(usages.size - max(count, 0), 0)..]
 }
 
-// Heating goes by the same month last year where that's known. Anything else is the mean of the
-// last three real months, rounded.
-pub spec fn Standing.estimate(self, utility: Utility) -> Int {
-  year = last_months(@history + @open.map(month => month.usage), 12)
-  if utility is :heating and year.size == 12 { return year[0] }
-  recent = last_months(@history, 3)
+// The likely usage of the month that follows `between` open ones. Heating goes by the same month of
+// the year where the history has it. Anything else is the mean of the last three real months,
+// rounded.
+pub spec fn forecast(history: [Int], utility: Utility, between: Int) -> Int {
+  if utility is :heating and history.get((history.size + between) % 12) is some(usage) {
+    return usage
+  }
+
+  recent = last_months(history, 3)
   if recent.is_empty() { 0 } else { (2 * recent.sum() + recent.size) / (2 * recent.size) }
+}
+
+pub spec fn Standing.estimate(self, utility: Utility) -> Int {
+  forecast(@history, utility, @open.size)
+}
+
+// The likely usage of that many months after the last real reading.
+pub spec fn expected_over(history: [Int], utility: Utility, months: Int) -> Int {
+  if months <= 0 { return 0 }
+  expected_over(history, utility, months - 1) + forecast(history, utility, months - 1)
 }
 
 // Whether this much usage since the last real reading needs no review.
 pub spec fn Standing.is_usual(self, utility: Utility, usage: Int) -> Bool {
-  expected = @open.sum(month => month.usage) + @estimate(utility)
+  expected = expected_over(@history, utility, @open.size + 1)
   slack = if utility is :water { 5 } else { 300 }
   expected / 2 - slack <= usage <= 2 * expected + slack
 }

@@ -4,17 +4,24 @@ import ./meter { Meter }
 import ./rates { Usage }
 import ./tower { Utility }
 
-// The usage that's billed if the month has no reading. Heating follows the seasons, so it goes by
-// the same month last year where that's known. Otherwise it's the mean of the last three real
-// months.
-pub fn estimate(meter: Meter, utility: Utility) -> Usage {
-  claim result == books.of(meter).now.estimate(utility)
+// The likely usage of a month, which has `between` others between it and the last real reading.
+// Heating follows the seasons, so it goes by the same month of the year where that's known.
+// Otherwise it's the mean of the last three real months.
+fn forecast(meter: Meter, utility: Utility, between: Size) -> Usage {
+  claim result == books.forecast(meter.history, utility, between)
 
-  months = meter.history + meter.estimated.map(month => month.usage)
-  if utility is :heating and months.size >= 12 { return months[months.size - 12] }
+  same_month = (meter.history.size + between) % 12
+  if utility is :heating and same_month < meter.history.size { return meter.history[same_month] }
 
   recent = meter.history.last_items(3)
   (recent.sum() + recent.size / 2) / recent.size
+}
+
+// The usage that's billed if the month has no reading.
+pub fn estimate(meter: Meter, utility: Utility) -> Usage {
+  claim result == books.of(meter).now.estimate(utility)
+
+  forecast(meter, utility, meter.estimated.size)
 }
 
 // The usage that's expected since the last real reading, and the range that needs no review.
@@ -28,11 +35,23 @@ table slack(utility: Utility) -> Int {
 }
 
 pub fn of(meter: Meter, utility: Utility) -> Outlook {
+  claim result == around(result.expected, utility)
+  claim result.expected == books.expected_over(meter.history, utility, meter.estimated.size + 1)
   claim every usage: Usage {
     result.allows(usage) == books.of(meter).now.is_usual(utility, usage)
   }
 
-  expected = meter.estimated.sum(month => month.usage) + estimate(meter, utility)
+  var expected = 0
+  for between in 0..meter.estimated.size + 1 {
+    invariant expected == books.expected_over(meter.history, utility, between)
+
+    expected += forecast(meter, utility, between)
+  }
+
+  around(expected, utility)
+}
+
+fn around(expected: Usage, utility: Utility) -> Outlook {
   Outlook {
     expected,
     low: max(expected / 2 - slack(utility), 0),
