@@ -313,6 +313,28 @@ test "an approval ends when it's withdrawn, or what it was about changes" with s
   })
 }
 
+test "a dial that went right round between readings is reported, and billed in full"
+    with scenarios {
+  with_server(() => {
+    tower = open_office([])
+    heavy = apartment_at(100).replace(`"digits":4`, `"digits":3`).replace("[15]", "[350]")
+    expect tower.manager.put("/apartments/101", heavy).status() == 200
+    for month in ["2026-01", "2026-02", "2026-03"] { tower.bill_month(month, []) }
+
+    // It has measured 1,750, and 750 would be usual too.
+    review = tower.upload("2026-04", [(101, 850)])
+    expect review.int_at("findings.size") == 1
+    expect review.text_at("findings.0.problem") == "ambiguous"
+    expect review.text_at("findings.0.suggestions.0.cause") == "rollover"
+    decision = review.json_at("findings.0.suggestions.0.decision")
+    expect tower.decide("2026-04", [(101, decision)]).int_at("decided.0.usage") == 1_750
+    expect tower.accept("2026-04").status() == 204
+
+    april = tower.bill(101, "2026-04")
+    expect april.int_at("water.usage") == 437 and april.int_at("water.corrections.0.usage") == 438
+  })
+}
+
 test "a month with two replacements is billed for all three meters" with scenarios {
   with_server(() => {
     tower = open_office([(101, 5_000)])
