@@ -71,7 +71,7 @@ pub spec fn expected_over(history: [Int], utility: Utility, months: Int) -> Int 
   expected_over(history, utility, months - 1) + forecast(history, utility, months - 1)
 }
 
-// Whether this much usage since the last real reading needs no review.
+// Whether this much usage since the last real reading is in the usual range.
 pub spec fn Standing.is_usual(self, utility: Utility, usage: Int) -> Bool {
   expected = expected_over(@history, utility, @open.size + 1)
   slack = if utility is :water { 5 } else { 300 }
@@ -128,12 +128,15 @@ pub spec fn Books.lead_to(self, entry: Entry, after: Books) -> Bool {
 }
 
 // Whether the line has the reading that the round calls for, or else the right estimate. A reading
-// that looks wrong needs a decision.
+// that looks wrong needs a decision, and so does one that would look right with another full turn
+// of the dial.
 pub spec fn Standing.goes_by(self, round: Round, id: MeterId, line: Line) -> Bool {
   if not round.calls_for(id, line.observation(@dial)) { return false }
   if line.reading is none { return line.usage == @estimate(id.utility) }
   usage = line.usage + line.corrections.sum(correction => correction.usage)
-  round.decisions.has(id) or @is_usual(id.utility, usage)
+  round.decisions.has(id)
+    or (@is_usual(id.utility, usage)
+      and not @is_usual(id.utility, usage + dial.full_turn(@dial.digits)))
 }
 
 // Whether this is the entry that the round calls for, and the meter has moved on with it.

@@ -653,6 +653,14 @@ test "the bills add up to what two real meters measured" (
   with_server(() => model.play(is_heating, starts, months))
 }
 
+test "the bills add up however often the dials go round" (
+  is_heating: Bool,
+  starts: [model.Start; 2],
+  months: model.Months,
+) with scenarios {
+  with_server(() => model.play(is_heating, starts, months, scale: 37))
+}
+
 test "a reading that's retracted after further estimates is corrected along with them"
     with scenarios {
   new_meter: model.Start? = each(none, 990)

@@ -4,7 +4,6 @@ import json
 import server/scenarios { Reply }
 import ./office { Office }
 
-// Fourteen months of this stay under one turn of a three-digit dial.
 pub type Used = Int where 0 <= it <= 60
 pub type Start = Int where 0 <= it <= 999
 
@@ -21,6 +20,7 @@ data Home {
   number: Int,
   dial: Int,
   known: Int,              // the dial at its last real reading, or as it was installed
+  turned: Int = 0,         // the units that have passed through it since then
   unread: List<Int> = [],  // what was really used in each month since that reading
   was_misread: Bool = false,
   usage: List<Int> = [],  // each month's usage, as the bills so far have it
@@ -40,8 +40,18 @@ fn charge(usage: Int, month: Month) -> Int {
   won
 }
 
-fn Home.movement_to(self, reading: Int) -> Str {
-  if reading < @known { "rollover" } else { "forward" }
+// How the dial moved, in JSON, if this many units have passed since it was last known.
+fn Home.movement(self, units: Int) -> Text {
+  if units >= 1_000 {
+    return json.object().put("full_turns", units / 1_000).finish()
+  }
+
+  json.quote(if @known + units >= 1_000 { "rollover" } else { "forward" })
+}
+
+fn Home.use_up(edit self, units: Int) {
+  @dial = (@dial + units) % 1_000
+  @turned += units
 }
 
 fn Home.row(self, utility: Str, name: Str, value: Str) -> Text {
@@ -50,22 +60,20 @@ fn Home.row(self, utility: Str, name: Str, value: Str) -> Text {
 
 // Runs the month's usage through the meter, and returns the adjustment that the manager records. A
 // replacement comes halfway.
-fn Home.live(edit self, month: HomeMonth, utility: Str) -> Text {
+fn Home.live(edit self, month: HomeMonth, scale: Int, utility: Str) -> Text {
   var replacement = ""
-  @dial = (@dial + month.used / 2) % 1_000
+  used = month.used * scale
+  @use_up(used / 2)
   if month.new_meter is some(start) {
-    replacement = json.object()
-      .put("old_reading", @dial)
-      .put("old_movement", @movement_to(@dial))
-      .put("new_digits", 3)
-      .put("new_reading", start)
-      .finish()
+    removed = "\"old_reading\":{@dial},\"old_movement\":{@movement(@turned)}"
+    replacement = "\{{removed},\"new_digits\":3,\"new_reading\":{start}}"
     @dial = start
     @known = start
+    @turned = 0
   }
 
-  @dial = (@dial + month.used - month.used / 2) % 1_000
-  @unread.push(month.used)
+  @use_up(used - used / 2)
+  @unread.push(used)
   retracts = @was_misread and (month.visit is not :overlooked or month.new_meter is not none)
   if retracts { @was_misread = false }
   @row(utility, "replacements", "[{replacement}],\"retract_last_reading\":{retracts}")
@@ -83,12 +91,9 @@ fn Home.written(self, visit: Visit) -> Int {
 // Returns the decision that puts the upload right, where it needs one.
 fn Home.decision(self, visit: Visit, uploaded: Int, is_reported: Bool) -> Text? {
   reading = @believed(visit)
-  if uploaded != reading {
-    return json.object()
-      .put("type", "correct")
-      .put("reading", reading)
-      .put("movement", @movement_to(reading))
-      .finish()
+  units = @turned + if visit is :misread { 7 } else { 0 }
+  if uploaded != reading or units >= 1_000 {
+    return "\{\"type\":\"correct\",\"reading\":{reading},\"movement\":{@movement(units)}}"
   }
 
   if not is_reported { return none }
@@ -115,6 +120,7 @@ fn Home.check_bill(edit self, bill: Reply, utility: Str, visit: Visit, months: [
     expect billed.all(one => billed.all(other => one - other <= 1))
     @unread = []
     @known = @dial
+    @turned = 0
   }
 }
 
@@ -128,8 +134,8 @@ fn read_meters(tower: Office, name: Str, utility: Str, homes: [Home], month: Mon
   reported =
     List.filled_by(review.int_at("findings.size"), i => review.int_at("findings.{i}.apartment"))
 
-  is_plain_swap =
-    is_swapped and [0, 1].all(i => month.homes[i].visit is :right and written[i] >= homes[i].known)
+  is_plain_swap = is_swapped
+    and [0, 1].all(i => month.homes[i].visit is :right and homes[i].known + homes[i].turned < 1_000)
   decisions = [0, 1].filter_map(i => {
     is_reported = reported.has(homes[i].number)
     decision: Text = if is_plain_swap {
@@ -149,13 +155,14 @@ fn read_meters(tower: Office, name: Str, utility: Str, homes: [Home], month: Mon
   expect tower.manager.post("/rounds/{name}/decisions", body).int_at("findings.size") == 0
 }
 
-// Plays these months from 2025-10 on, for one utility. The other is free.
-pub fn play(is_heating: Bool, starts: [Start; 2], months: [Month]) {
+// Plays these months from 2025-10 on, for one utility. The other is free. Each month's usage is
+// multiplied by `scale`.
+pub fn play(is_heating: Bool, starts: [Start; 2], months: [Month], scale: Int = 1) {
   (utility, other) = if is_heating { ("heating", "water") } else { ("water", "heating") }
   tower = office.open_office([])
   var homes = [0, 1].map(i => Home { number: 101 + i, dial: starts[i], known: starts[i] })
   for home in homes {
-    meter = "\{\"digits\":3,\"reading\":{home.dial},\"history\":[25]}"
+    meter = "\{\"digits\":3,\"reading\":{home.dial},\"history\":[{25 * scale}]}"
     body = "\{\"water\":{meter},\"heating\":{meter}}"
     expect tower.manager.put("/apartments/{home.number}", body).status() == 200
   }
@@ -167,7 +174,7 @@ pub fn play(is_heating: Bool, starts: [Start; 2], months: [Month]) {
     rates = "\{\"{utility}\":{tiered.replace("PRICE", "{month.upper_price}")},\"{other}\":{free}}"
     expect tower.manager.put("/rates/{name}", rates).status() == 200
     for i, edit home in homes {
-      adjustment = home.live(month.homes[i], utility)
+      adjustment = home.live(month.homes[i], scale, utility)
       expect tower.manager.post("/rounds/{name}/adjustments", adjustment).status() == 200
     }
 
