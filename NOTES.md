@@ -20,9 +20,9 @@
 - What's expected since the last real reading is each month's estimate, added up. A retracted reading counts for nothing in either.
 - Usage is reported if it's over twice what's expected plus a slack, or under half of it less that slack. The slack is 5 m³ or 300 kWh.
 - A swap is suggested with the rest of the floor and the apartments just above and below, if it makes both readings usual. The manager may swap any two.
-- The digit slips that are suggested are two adjacent digits that changed places, one digit too many, and a missing last digit, which is taken as 0. A finding has at most three of those, and three swaps.
+- The digit slips that are suggested are two adjacent digits that changed places, one digit too many, and a missing last digit, which is taken as 0. A finding has at most three of those, three rollovers and three swaps.
 - A decision lapses if its reading or its meter changes. For a swap, that's either side's.
-- A dial has 3 to 8 digits, and is taken to make less than one full turn between real readings.
+- A dial has 3 to 8 digits. It's taken to make less than one full turn between real readings, unless the manager records up to 99. A usual reading is reported as `ambiguous` if it would be usual with another turn too.
 - A replaced meter's usage is billed with the new meter's first real reading.
 - Only the last real reading can be retracted, and not after a replacement in a later accepted round.
 - Units that don't divide evenly in a catch-up go to the earliest months.

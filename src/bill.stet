@@ -1,8 +1,7 @@
 // What a resident is billed.
 import json { Json }
 import time { YearMonth }
-import ./dial { Dial, Reading }
-import ./meter { Observation }
+import ./dial { Reading }
 import ./rates { Usage, Won }
 
 // An earlier month, as it was billed and as it's now known to have been.
@@ -23,12 +22,6 @@ pub data Line {
 }
 
 pub Line is Json { writes_null = true }
-
-// The line's reading, and how a dial that stood at `from` got there.
-pub spec fn Line.observation(self, from: Dial) -> Observation? {
-  reading = try @reading
-  Observation { reading, movement: if reading < from.reading { :rollover } else { :forward } }
-}
 
 // What the line adds to the usage that has been billed so far. It's negative for a net refund.
 pub spec fn Line.net_usage(self) -> Int {

@@ -3,7 +3,7 @@ import error
 import time { YearMonth }
 import server/private_rows { Private }
 import ./bill { Bill, Line }
-import ./books { Entry }
+import ./books
 import ./calendar
 import ./meter { Meter, Observation }
 import ./outlook
@@ -36,11 +36,14 @@ fn bill_meter(
   }
 
   // So is each of the other decisions, and a dial is only taken to have passed zero if one says so.
-  claim if result is some(line) { round.calls_for(id, line.observation(old meter.dial)) }
+  claim if result is some(line) {
+    round.calls_for(id, books.entry_in(round, id, month, tariff, line).observation())
+  }
 
   claim if result is some(line) {
-    books.of(old meter).now.goes_by(round, id, line)
-      and books.of(old meter).lead_to(Entry { month, tariff, line }, books.of(meter))
+    entry = books.entry_in(round, id, month, tariff, line)
+    books.of(old meter).now.goes_by(round, id, entry)
+      and books.of(old meter).lead_to(entry, books.of(meter))
   }
 
   // The manager can always settle a finding, since a reading that the dial can have reached is
@@ -73,7 +76,7 @@ fn close_month(
   tariff: Tariff,
 ) -> Line {
   claim if succeeds {
-    books.is_billed(old meter, id, round, Entry { month, tariff, line: result }, meter)
+    books.is_billed(old meter, id, round, books.entry_in(round, id, month, tariff, result), meter)
   }
 
   meter = round.adjusted(id, meter)

@@ -3,8 +3,8 @@
 import time { YearMonth }
 import server/private_rows { Private }
 import ./bill { Bill, Correction, Line }
-import ./dial { Dial }
-import ./meter { BilledMonth, Meter, Replacement, Unread }
+import ./dial { Dial, Movement }
+import ./meter { BilledMonth, Meter, Observation, Replacement, Unread }
 import ./rates { Rates, Tariff }
 import ./round { Adjustment, Round }
 import ./tower { Apartment, MeterId, Number, Utility }
@@ -78,8 +78,13 @@ pub spec fn Standing.is_usual(self, utility: Utility, usage: Int) -> Bool {
   expected / 2 - slack <= usage <= 2 * expected + slack
 }
 
-// One meter's part of a bill, with the month that it's for and that month's tariff.
-pub spec data Entry { month: YearMonth, tariff: Tariff, line: Line }
+// One meter's part of a bill, with the month that it's for, that month's tariff, and how the dial
+// got to the line's reading.
+pub spec data Entry { month: YearMonth, tariff: Tariff, line: Line, movement: Movement = :forward }
+
+pub spec fn Entry.observation(self) -> Observation? {
+  Observation { reading: try @line.reading, movement: @movement }
+}
 
 pub spec fn Entry.own_month(self) -> BilledMonth {
   BilledMonth { month: @month, tariff: @tariff, usage: @line.usage, charge: @line.charge }
@@ -90,7 +95,7 @@ pub spec fn Entry.own_month(self) -> BilledMonth {
 pub spec fn Standing.allows(self, entry: Entry) -> Bool {
   line = entry.line
   if line.charge != entry.tariff.price(line.usage) { return false }
-  seen = line.observation(@dial) else return line.corrections.is_empty()
+  seen = entry.observation() else return line.corrections.is_empty()
 
   @dial.units_to(seen.reading, seen.movement) is some(units)
     and line.usage + line.corrections.sum(correction => correction.usage) == @carried + units
@@ -130,13 +135,24 @@ pub spec fn Books.lead_to(self, entry: Entry, after: Books) -> Bool {
 // Whether the line has the reading that the round calls for, or else the right estimate. A reading
 // that looks wrong needs a decision, and so does one that would look right with another full turn
 // of the dial.
-pub spec fn Standing.goes_by(self, round: Round, id: MeterId, line: Line) -> Bool {
-  if not round.calls_for(id, line.observation(@dial)) { return false }
+pub spec fn Standing.goes_by(self, round: Round, id: MeterId, entry: Entry) -> Bool {
+  line = entry.line
+  if not round.calls_for(id, entry.observation()) { return false }
   if line.reading is none { return line.usage == @estimate(id.utility) }
   usage = line.usage + line.corrections.sum(correction => correction.usage)
   round.decisions.has(id)
-    or (@is_usual(id.utility, usage)
-      and not @is_usual(id.utility, usage + dial.full_turn(@dial.digits)))
+    or (@is_usual(id.utility, usage) and not @is_usual(id.utility, usage + @dial.turn()))
+}
+
+// The entry for a line, with the movement that the round has for its meter.
+pub spec fn entry_in(
+  round: Round,
+  id: MeterId,
+  month: YearMonth,
+  tariff: Tariff,
+  line: Line,
+) -> Entry {
+  Entry { month, tariff, line, movement: round.movement(id) }
 }
 
 // Whether this is the entry that the round calls for, and the meter has moved on with it.
@@ -149,7 +165,7 @@ pub spec fn is_billed(
 ) -> Bool {
   opaque
   of(before).adjusted(round.adjustment(id)) is some(books)
-    and books.now.goes_by(round, id, entry.line)
+    and books.now.goes_by(round, id, entry)
     and books.lead_to(entry, of(after))
 }
 
@@ -165,14 +181,10 @@ pub spec fn is_issued(
 ) -> Bool {
   opaque
   issued = stored.read(private_rows.read_as("{number}")) else return false
-  water = Entry { month, tariff: rates.water, line: issued.water }
-  heating = Entry { month, tariff: rates.heating, line: issued.heating }
-  is_billed(before.water, MeterId { apartment: number, utility: :water }, round, water, after.water)
-    and is_billed(
-      before.heating,
-      MeterId { apartment: number, utility: :heating },
-      round,
-      heating,
-      after.heating,
-    )
+  water_id = MeterId { apartment: number, utility: :water }
+  heating_id = MeterId { apartment: number, utility: :heating }
+  water = entry_in(round, water_id, month, rates.water, issued.water)
+  heating = entry_in(round, heating_id, month, rates.heating, issued.heating)
+  is_billed(before.water, water_id, round, water, after.water)
+    and is_billed(before.heating, heating_id, round, heating, after.heating)
 }

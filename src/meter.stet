@@ -108,8 +108,9 @@ pub fn Meter.bill_reading(edit self, month: YearMonth, tariff: Tariff, seen: Obs
     and unread.billed_ahead() == (old self).billed_ahead() + result.net_usage()
 
   // It would also reopen each of those months as it was last billed, with its own tariff.
-  claim result.observation(old @dial) == seen
-    and books.of(old self).lead_to(Entry { month, tariff, line: result }, books.of(self))
+  claim result.reading == seen.reading
+    and books.of(old self)
+      .lead_to(Entry { month, tariff, line: result, movement: seen.movement }, books.of(self))
 
   measured = @measured(seen) else panic("the caller has checked the reading")
   Spread { corrections, rebilled, share: usage } = spread(measured, @estimated)

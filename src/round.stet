@@ -59,7 +59,7 @@ pub fn Round.new() -> Round { Round {} }
 // manager's decision allows anything but the meter's own uploaded reading.
 pub spec fn Round.calls_for(self, id: MeterId, seen: Observation?) -> Bool {
   own = @readings.get(id)
-  decision = @decisions.get(id) else return seen?.reading == own and seen?.movement != :rollover
+  decision = @decisions.get(id) else return seen == own.map(reading => Observation { reading })
   Observation { reading, movement } = seen else return decision is :estimate
   match decision {
     :confirm => own == reading and movement is :forward
@@ -68,6 +68,15 @@ pub spec fn Round.calls_for(self, id: MeterId, seen: Observation?) -> Bool {
     :swap(partner) => movement is :forward
       and @readings.get(MeterId { apartment: partner.apartment, utility: id.utility }) == reading
     :estimate => false
+  }
+}
+
+// A dial is taken to have passed zero, or gone right round, only if the manager says so.
+pub spec fn Round.movement(self, id: MeterId) -> Movement {
+  match @decisions.get(id) {
+    some(:rollover) => :rollover
+    some(:correct(corrected)) => corrected.movement
+    else => :forward
   }
 }
 

@@ -4,7 +4,7 @@ part proofs/statement
 
 import ./bill { Correction, Line }
 import ./books { Books, Entry, Standing }
-import ./dial { Dial }
+import ./dial { Dial, Movement, Reading }
 import ./meter { BilledMonth, Meter, Replacement }
 import ./round { Adjustment, Round }
 import ./tower { MeterId }
@@ -47,17 +47,18 @@ pub spec fn final_months(steps: [Step]) -> [BilledMonth] {
 // Where the present dial was last seen, and how far all of the dials had turned by then.
 pub spec data Trail { dial: Dial, units: Int }
 
-spec fn Trail.read_at(self, reading: Int) -> Trail {
-  turn = dial.full_turn(@dial.digits)
+spec fn Trail.read_at(self, reading: Int, movement: Movement) -> Trail {
+  turn = @dial.turn()
   Trail {
     dial: Dial { ..@dial, reading: reading.floor_mod(turn) },
-    units: @units + (reading - @dial.reading).floor_mod(turn),
+    units: @units + movement.turns() * turn + (reading - @dial.reading).floor_mod(turn),
   }
 }
 
 spec fn Trail.through(self, replacements: [Replacement]) -> Trail {
   last = replacements.last() else return self
-  removed = @through(replacements[..replacements.size - 1]).read_at(last.removed.reading)
+  removed = @through(replacements[..replacements.size - 1])
+    .read_at(last.removed.reading, last.removed.movement)
   Trail { dial: last.installed, units: removed.units }
 }
 
@@ -70,7 +71,11 @@ pub spec fn trail(first: Dial, id: MeterId, steps: [Step], is_retracted: Bool) -
   reading = last.entry.line.reading
   skips_earlier = adjustment.retract_last_reading or (is_retracted and reading is none)
   before = trail(first, id, all_but_last(steps), skips_earlier).through(adjustment.replacements)
-  if reading is some(it) and not is_retracted { before.read_at(it) } else { before }
+  if reading is some(it) and not is_retracted {
+    before.read_at(it, last.entry.movement)
+  } else {
+    before
+  }
 }
 
 // At each real reading, the bills' net usage is all that the dials have measured. So that's also

@@ -21,10 +21,7 @@ pub fn for_meter(id: MeterId, meters: Map<MeterId, Meter>, round: Round) -> List
   usual = outlook.of(meter, id.utility)
 
   var found = closest(swaps(id, reading, usual, meters, round), usual)
-  if usual_usage(meter, usual, Observation { reading, movement: :rollover }) is some(usage) {
-    found.push(Suggestion { cause: :rollover, decision: :rollover, usage })
-  }
-
+  found.append(closest(rollovers(meter, reading, usual), usual))
   found.append(closest(digit_slips(meter, reading, usual), usual))
 
   // A new meter starts near zero, so it shows no more than the usage since it was installed.
@@ -62,11 +59,26 @@ fn swaps(
     other = id.at(apartment)
     usage = try usual_usage(meter, usual, Observation { reading: try round.readings.get(other) })
     if round.decisions.has(other) { return none }
-    if verdict.problem_with(meters[other], id.utility, Observation { reading }) is not none {
-      return none
-    }
+    problem = verdict.problem_with(meters[other], id.utility, Observation { reading })
+    if problem is not none and problem != :ambiguous { return none }
 
     Candidate { cause: :swap, decision: :swap(Partner { apartment }), usage }
+  })
+}
+
+// The dial may have passed zero, or gone right round any number of times.
+fn rollovers(meter: Meter, reading: Reading, usual: Outlook) -> List<Candidate> {
+  most_turns = min(usual.high / meter.dial.turn(), dial.max_turns)
+  movements = [Movement.rollover] + List.filled_by(most_turns, i => Movement.full_turns(i + 1))
+  movements.filter_map(movement => {
+    usage = try usual_usage(meter, usual, Observation { reading, movement })
+    decision: Decision = if movement is :rollover {
+      :rollover
+    } else {
+      :correct(Corrected { reading, movement })
+    }
+
+    Candidate { cause: :rollover, decision, usage }
   })
 }
 

@@ -66,3 +66,11 @@ test "no swap is suggested with a meter that the manager has decided about" {
   round.decide(water(504), :estimate)
   expect for_meter(water(503), meters, round).all(it => it.cause is not :swap)
 }
+
+test "the number of turns that's nearest to the usual usage comes first" {
+  var (meters, round) = round_of([(503, 900, 100)])
+  meters[water(503)] = Meter(Dial { digits: 3, reading: 900 }, [2_100])
+  rollovers = for_meter(water(503), meters, round).filter(it => it.cause is :rollover)
+  expect rollovers.filter_map(it => it.usage) == [2_200, 1_200, 3_200]
+  expect rollovers[0].decision == :correct(Corrected { reading: 100, movement: :full_turns(2) })
+}

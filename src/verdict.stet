@@ -5,7 +5,8 @@ import ./outlook
 import ./round { Round }
 import ./tower { MeterId, Utility }
 
-pub type Problem = off_dial | backwards | too_high | too_low | impossible
+// An `ambiguous` reading is usual, but would also be if the dial had gone right round once more.
+pub type Problem = off_dial | backwards | too_high | too_low | ambiguous | impossible
 
 // A meter that's held keeps the round from being accepted.
 pub type Verdict = estimated | observed(Observation) | held(Problem)
@@ -13,12 +14,16 @@ pub type Verdict = estimated | observed(Observation) | held(Problem)
 // Returns what's wrong with taking this as the meter's reading, if anything.
 pub fn problem_with(meter: Meter, utility: Utility, seen: Observation) -> Problem? {
   claim (result is none)
-    == (meter.measured(seen) is some(usage) and outlook.of(meter, utility).allows(usage))
+    == (meter.measured(seen) is some(usage)
+      and outlook.of(meter, utility).allows(usage)
+      and usage + meter.dial.turn() > outlook.of(meter, utility).high)
 
-  if seen.reading >= dial.full_turn(meter.dial.digits) { return :off_dial }
+  if seen.reading >= meter.dial.turn() { return :off_dial }
   usage = meter.measured(seen) else return :backwards
   usual = outlook.of(meter, utility)
-  if usage > usual.high { :too_high } else if usage < usual.low { :too_low } else { none }
+  if usage > usual.high { return :too_high }
+  if usage < usual.low { return :too_low }
+  if usual.allows(usage + meter.dial.turn()) { :ambiguous } else { none }
 }
 
 // `meter` has had the round's adjustments.

@@ -7,6 +7,14 @@ spec fn agrees(standing: Standing, seen: Trail, billed: Int) -> Bool {
     and standing.open.sum(month => month.usage) - standing.carried == billed - seen.units
 }
 
+// The trail counts the same units to a reading as the dial does.
+proof fn reading_agrees(seen: Trail, reading: Reading, movement: Movement) {
+  claim if seen.dial.units_to(reading, movement) is some(units) {
+    seen.read_at(reading, movement)
+      == Trail { dial: Dial { ..seen.dial, reading }, units: seen.units + units }
+  }
+}
+
 proof fn replacements_agree(books: Books, replacements: [Replacement], seen: Trail, billed: Int) {
   require agrees(books.now, seen, billed)
 
@@ -75,7 +83,13 @@ proof fn follows_the_dials(first: Meter, id: MeterId, steps: [Step]) {
   }
 
   line = last.entry.line
-  if line.reading is not none { corrections_net_out(adjusted.now.open, line.corrections) }
+  if line.reading is some(reading) {
+    corrections_net_out(adjusted.now.open, line.corrections)
+    from = trail(first.dial, id, earlier, adjustment.retract_last_reading)
+      .through(adjustment.replacements)
+    prove agrees(adjusted.now, from, billed_before)
+    reading_agrees(from, reading, last.entry.movement)
+  }
 }
 
 spec fn ends_with(months: [BilledMonth], open: [BilledMonth]) -> Bool {
