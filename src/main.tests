@@ -3,7 +3,7 @@ import json
 import tasks
 import server/access_test { Customer }
 import server/request_search
-import server/scenarios { anonymous }
+import server/scenarios { anonymous, start }
 import server/two_worlds
 import ./model
 import ./office { Office, add_reader, add_resident, apartment_at, log_in, open_office, usual_rates }
@@ -53,6 +53,16 @@ test "only the manager adds and removes accounts" with scenarios {
     expect manager.delete("/users/{id}").status() == 204
     expect ann.get("/users").status() == 401
     expect manager.delete("/users/{id}").status() == 404
+  })
+}
+
+test "a new manager can shut out the one who left" with scenarios {
+  with_server(() => {
+    former = log_in("manager")
+    start(["MANAGER_NAME=next", "MANAGER_PASSWORD=next password"])
+    next = log_in("next")
+    expect next.delete("/users/{next.get("/users").text_at("users.0.id")}").status() == 204
+    expect former.get("/apartments").status() == 401
   })
 }
 
