@@ -66,6 +66,42 @@ test "a new manager can shut out the one who left" with scenarios {
   })
 }
 
+// The server is started under one of these names, and whoever has it may try to remove another.
+type Manager = first | second | third
+data Term { manager: Manager, removes: Manager? }
+type Terms = List<Term> where it.size <= 6
+
+test "a manager can remove just the earlier ones, and keeps the office until removed" (terms: Terms)
+    with scenarios {
+  with_server(() => {
+    var ids = Map<Manager, Text>(), removed = Set<Manager>()  // in the order that they were added
+    for Term { manager, removes } in terms {
+      name = manager.name
+      start(["MANAGER_NAME={name}", "MANAGER_PASSWORD={name} password"])
+      if removed.has(manager) {
+        expect anonymous().post("/login", "name={name}&password={name}+password", :form).status()
+          == 401
+        continue
+      }
+
+      client = log_in(name)
+      expect client.put("/rates/2026-01", usual_rates).status() == 200
+      users = client.get("/users")
+      if not ids.has(manager) {
+        ids[manager] = users.text_at("users.{users.int_at("users.size") - 1}.id")
+      }
+
+      other = removes else continue
+      id = ids.get(other) else continue
+      is_earlier = (ids.keys().find(other) else panic("it has an id"))
+        < (ids.keys().find(manager) else panic("it has an id"))
+      expected = if removed.has(other) { 404 } else if is_earlier { 204 } else { 403 }
+      expect client.delete("/users/{id}").status() == expected
+      if expected == 204 { removed.add(other) }
+    }
+  })
+}
+
 test "a resident replaces the password that the office gave them" with scenarios {
   with_server(() => {
     manager = log_in("manager")
