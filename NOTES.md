@@ -30,3 +30,4 @@
 - An apartment that's registered while a round is open is billed in that round.
 - Readers see readings and reviews, but no bills. A resident sees bills from their `since` month until the manager removes their account.
 - The manager chooses a person's first password. If someone forgets theirs, the manager removes the account and adds it again.
+- A manager can remove earlier managers, but not later ones or themselves. A manager's `role` is 2 or more, and their name can't be used for a manager again.

@@ -7,7 +7,8 @@ import ./bill { Bill }
 import ./state { State }
 import ./tower { Number }
 
-// Residents have role 0. A higher role includes the lower ones.
+// Residents have role 0. A higher role includes the lower ones, and later managers have higher
+// ones.
 pub const reader_role = 1
 pub const manager_role = 2
 

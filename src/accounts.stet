@@ -1,6 +1,7 @@
 // Logging in, and the accounts that the manager gives to readers and residents.
 import error
 import json { Json }
+import settings
 import time { YearMonth }
 import server/account { Password }
 import server/http { Anyone, NoLimit, Request, Response, SignedIn, Staff }
@@ -22,6 +23,17 @@ pub fn add_routes(edit router: http.Router<Text>) {
     group.write("POST /readers", add_reader)
     group.write("POST /residents", add_resident)
   })
+}
+
+// Staff can only remove a lower role, so each new manager gets a higher one than those before.
+pub fn add_manager_from_env() {
+  known = database.members()
+  highest = known.list().items.map(member => member.role).max() else 0
+
+  // The library warns if a name that it already has is below this role.
+  is_new = settings.text("MANAGER_NAME") is some(name) and known.any_by_name(name) is none
+  role = if is_new { max(highest + 1, access.manager_role) } else { access.manager_role }
+  members.add_admin_from_env("MANAGER_NAME", "MANAGER_PASSWORD", database, role)
 }
 
 // server/members limits the rate of these itself.

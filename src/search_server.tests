@@ -3,10 +3,9 @@
 import json { Json }
 import time { YearMonth }
 import server/http { Request, Response, Staff }
-import server/members
 import server/saved_state
 import server/verbs { Verbs }
-import ./access
+import ./accounts
 import ./main as service
 import ./round_routes { Acceptance, Decisions, MeterDecision }
 import ./state { database }
@@ -36,7 +35,7 @@ fn add_routes(edit router: http.Router<Text>) {
 
 pub fn main() {
   with saved_state.Store = database.open() {
-    members.add_admin_from_env("MANAGER_NAME", "MANAGER_PASSWORD", database, access.manager_role)
+    accounts.add_manager_from_env()
     http.serve(
       "127.0.0.1",
       8090,
