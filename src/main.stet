@@ -28,6 +28,7 @@ import ./privacy
 import ./promise
 import ./rate_routes
 import ./record_routes
+import ./round
 import ./round_routes
 import ./statement
 import ./state { database }
@@ -37,6 +38,10 @@ claim never uses private_rows.read_as except [access.read_bill]
 
 // Only the replies that privacy.stet covers call that.
 claim never uses access.read_bill except [bill_views.one, bill_views.all]
+
+// The stored rules let any of the manager's requests add a decision. This keeps an upload or an
+// acceptance from making one for them, such as a suggested swap.
+claim never uses round.Round.decide except [round_routes.decide]
 
 pub fn add_routes(edit router: http.Router<Text>) {
   accounts.add_routes(edit router)
