@@ -1,5 +1,5 @@
 // What it means to bill a meter's month rightly, in terms that only proofs use. `State.rules` holds
-// every new bill to this, and promise.stet shows what follows from that over any run of months.
+// every new bill to this, and statement.stet shows what follows from that over any run of months.
 import time { YearMonth }
 import server/private_rows { Private }
 import ./bill { Bill, Correction, Line }
