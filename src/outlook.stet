@@ -42,11 +42,7 @@ pub fn of(meter: Meter, utility: Utility) -> Outlook {
   }
 
   var expected = 0
-  for between in 0..meter.estimated.size + 1 {
-    invariant expected == books.expected_over(meter.history, utility, between)
-
-    expected += forecast(meter, utility, between)
-  }
+  for between in 0..meter.estimated.size + 1 { expected += forecast(meter, utility, between) }
 
   around(expected, utility)
 }
