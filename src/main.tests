@@ -6,7 +6,9 @@ import server/request_search
 import server/scenarios { anonymous, start }
 import server/two_worlds
 import ./model
-import ./office { Office, add_reader, add_resident, apartment_at, log_in, open_office, usual_rates }
+import ./office {
+  Office, add_reader, add_resident, apartment_at, log_in, open_office, taken_out_at, usual_rates,
+}
 import ./search_server
 
 fn with_server(scene: fn()) {
@@ -405,6 +407,23 @@ test "a slip in a replacement is reported even without a reading, and can be und
     tower.bill_month("2026-02", [(101, 23)])
     february = tower.bill(101, "2026-02")
     expect february.int_at("water.corrections.0.usage") + february.int_at("water.usage") == 9 + 23
+  })
+}
+
+test "an odd replacement is refused until it's confirmed" with scenarios {
+  with_server(() => {
+    tower = open_office([(1203, 1_240)])
+    before = tower.upload("2026-01", [(1203, 80)])
+    refusal = tower.adjust("2026-01", 1203, taken_out_at(1_427))
+    expect refusal.status() == 409 and refusal.text_at("error") == "odd_replacement"
+    expect refusal.text_at("message").contains(" 187 ")
+      and refusal.text_at("message").contains(" 15 ")
+    expect tower.adjust("2026-01", 1203, taken_out_at(1_276)).status() == 409
+    expect tower.review("2026-01").body == before.body
+
+    expect tower.adjust("2026-01", 1203, taken_out_at(1_275)).status() == 200
+    confirmed = tower.adjust("2026-01", 1203, taken_out_at(1_427) + `,"confirm":true`)
+    expect confirmed.text_at("findings.0.problem") == "too_high"
   })
 }
 

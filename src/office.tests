@@ -116,3 +116,17 @@ pub fn Office.replace(self, month: Str, apartment: Int, readings: [(Int, Int)]) 
   body = "\{\"apartment\":{apartment},\"utility\":\"water\",\"replacements\":[{rows.join(",")}]}"
   @manager.post("/rounds/{month}/adjustments", body)
 }
+
+// Sends an adjustment of an apartment's water meter, which has these further fields.
+pub fn Office.adjust(self, month: Str, apartment: Int, fields: Str) -> Reply {
+  body = "\{\"apartment\":{apartment},\"utility\":\"water\",{fields}}"
+  @manager.post("/rounds/{month}/adjustments", body)
+}
+
+// The field for one replacement, whose new meter has five digits and starts at 0.
+pub fn taken_out_at(old_reading: Int) -> Text {
+  `"replacements":[{"old_reading":LAST,"new_digits":5,"new_reading":0}]`.replace(
+    "LAST",
+    "{old_reading}",
+  )
+}
