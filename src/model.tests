@@ -12,12 +12,14 @@ pub type Start = Int where 0 <= it <= 999
 // unless the meter is replaced.
 pub type Visit = missed | right | garbled | misread | overlooked
 
-pub data HomeMonth { used: Used, visit: Visit, new_meter: Start? }
+// If there's a new meter, the old one's last reading is first typed too high by `slip`.
+pub data HomeMonth { used: Used, visit: Visit, new_meter: Start?, slip: Used = 0 }
 pub data Month { homes: [HomeMonth; 2], is_swapped: Bool, upper_price: Used }
 pub type Months = List<Month> where it.size <= 14
 
 data Home {
   number: Int,
+  registered_usage: Int,
   dial: Int,
   known: Int,              // the dial at its last real reading, or as it was installed
   turned: Int = 0,         // the units that have passed through it since then
@@ -58,25 +60,64 @@ fn Home.row(self, utility: Str, name: Str, value: Str) -> Text {
   "\{\"apartment\":{@number},\"utility\":\"{utility}\",\"{name}\":{value}}"
 }
 
-// Runs the month's usage through the meter, and returns the adjustment that the manager records. A
-// replacement comes halfway.
-fn Home.live(edit self, month: HomeMonth, scale: Int, utility: Str) -> Text {
-  var replacement = ""
-  used = month.used * scale
-  @use_up(used / 2)
-  if month.new_meter is some(start) {
-    removed = "\"old_reading\":{@dial},\"old_movement\":{@movement(@turned)}"
-    replacement = "\{{removed},\"new_digits\":3,\"new_reading\":{start}}"
-    @dial = start
-    @known = start
-    @turned = 0
+// The estimate for each month since the last real reading. This month isn't billed yet.
+fn Home.estimates(self, utility: Str) -> List<Int> {
+  var months = [@registered_usage] + @usage[..@usage.size + 1 - @unread.size]
+  recent = months.last_items(3)
+  mean = (2 * recent.sum() + recent.size) / (2 * recent.size)
+  for _ in @unread {
+    months.push(
+      if utility == "heating" and months.size >= 12 { months[months.size - 12] } else { mean }
+    )
   }
 
-  @use_up(used - used / 2)
+  copy months.last_items(@unread.size)
+}
+
+// The meter's replacement in JSON, with its last reading too high by `slip`.
+fn Home.replacement(self, start: Start, slip: Int) -> Text {
+  removed = "\"old_reading\":{(@dial + slip) % 1_000},\"old_movement\":{@movement(@turned + slip)}"
+  "\{{removed},\"new_digits\":3,\"new_reading\":{start}}"
+}
+
+// Records an adjustment, by which removed meters have measured this much since the last real
+// reading. It has to be refused until it's confirmed, if and only if that's above the usual range.
+fn Home.adjust(self, tower: Office, utility: Str, fields: Str, removed: Int) {
+  path = "/rounds/{month_name(@usage.size)}/adjustments"
+  body = "\{\"apartment\":{@number},\"utility\":\"{utility}\",{fields}"
+  reply = tower.manager.post(path, body + "}")
+  if removed > 2 * @estimates(utility).sum() + if utility == "water" { 5 } else { 300 } {
+    expect reply.status() == 409 and reply.text_at("error") == "odd_replacement"
+    expect tower.manager.post(path, body + `,"confirm":true}`).status() == 200
+  } else {
+    expect reply.status() == 200
+  }
+}
+
+// Runs the month's usage through the meter, and has the manager record what happened to it. A
+// replacement comes halfway.
+fn Home.live(edit self, tower: Office, month: HomeMonth, scale: Int, utility: Str) {
+  used = month.used * scale
+  @use_up(used / 2)
+  measured = @unread.sum() + used / 2
   @unread.push(used)
   retracts = @was_misread and (month.visit is not :overlooked or month.new_meter is not none)
   if retracts { @was_misread = false }
-  @row(utility, "replacements", "[{replacement}],\"retract_last_reading\":{retracts}")
+  retraction = "\"retract_last_reading\":{retracts}"
+  if month.new_meter is some(start) {
+    for slip in [month.slip * scale, 0] {
+      fields = "{retraction},\"replacements\":[{@replacement(start, slip)}]"
+      @adjust(tower, utility, fields, measured + slip)
+    }
+
+    @dial = start
+    @known = start
+    @turned = 0
+  } else {
+    @adjust(tower, utility, retraction, 0)
+  }
+
+  @use_up(used - used / 2)
 }
 
 // The reading that the manager takes to be this meter's.
@@ -160,9 +201,15 @@ fn read_meters(tower: Office, name: Str, utility: Str, homes: [Home], month: Mon
 pub fn play(is_heating: Bool, starts: [Start; 2], months: [Month], scale: Int = 1) {
   (utility, other) = if is_heating { ("heating", "water") } else { ("water", "heating") }
   tower = office.open_office([])
-  var homes = [0, 1].map(i => Home { number: 101 + i, dial: starts[i], known: starts[i] })
+  var homes = [0, 1].map(i => Home {
+    number: 101 + i,
+    registered_usage: 25 * scale,
+    dial: starts[i],
+    known: starts[i],
+  })
+
   for home in homes {
-    meter = "\{\"digits\":3,\"reading\":{home.dial},\"history\":[{25 * scale}]}"
+    meter = "\{\"digits\":3,\"reading\":{home.dial},\"history\":[{home.registered_usage}]}"
     body = "\{\"water\":{meter},\"heating\":{meter}}"
     expect tower.manager.put("/apartments/{home.number}", body).status() == 200
   }
@@ -173,10 +220,7 @@ pub fn play(is_heating: Bool, starts: [Start; 2], months: [Month], scale: Int = 
     free = `{"base":0,"tiers":[{"above":0,"price":0}]}`
     rates = "\{\"{utility}\":{tiered.replace("PRICE", "{month.upper_price}")},\"{other}\":{free}}"
     expect tower.manager.put("/rates/{name}", rates).status() == 200
-    for i, edit home in homes {
-      adjustment = home.live(month.homes[i], scale, utility)
-      expect tower.manager.post("/rounds/{name}/adjustments", adjustment).status() == 200
-    }
+    for i, edit home in homes { home.live(tower, month.homes[i], scale, utility) }
 
     read_meters(tower, name, utility, homes, month)
     expect tower.accept(name).status() == 204
