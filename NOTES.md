@@ -4,7 +4,7 @@
 - **Does the month of the real reading share in the catch-up?** Here it does, since nobody knows that month's own usage either. What the meter measured is split evenly over the estimated months and that month. Heating isn't weighted by season.
 - **Who pays for a correction after a move?** Bills belong to the apartment, so a correction lands on its next bill, whoever lives there. The office should get a real reading when someone moves out.
 - **May a newcomer see the last household's corrected months, and a leaver the newcomer's bills?** Both do today, which falls short of rule 6. A bill lists what it corrects so that its total can be checked, and a residence has no end date. The office should remove a leaver's account before it accepts the next round. The alternative is an end month for each residence, and a closing bill for each household.
-- **Should the manager be able to reopen more than the last reading?** Today a wrong reading stands once a second is accepted after it, and a replacement stands once its round is accepted, so neither can be refunded here. A slip in a removed meter's last reading is easy to miss if that month's reading is garbled too, since the finding shows only the reading. The alternative is to let the manager reopen any past month, whose bills would then be corrected like estimates.
+- **Should the manager be able to reopen more than the last reading?** Today a wrong reading stands once a second is accepted after it, and a replacement stands once its round is accepted, so neither can be refunded here. The alternative is to let the manager reopen any past month, whose bills would then be corrected like estimates.
 - **May a reader see every reading and the rates?** They do, so they could work out anyone's bill. The alternative is to show a reader only the open round.
 - **What if a dead meter has no final reading?** A replacement needs one, so the manager enters the last figure that the office will stand by.
 
@@ -12,7 +12,7 @@
 1. Between two real readings, I'm billed for exactly what my meter measured, even if it rolled over or was replaced.
 2. A late reading doesn't push me into a higher tier: catch-up usage is spread over the estimated months first, and each month is priced at its own rates.
 3. My reading is never swapped with a neighbor's, or changed in any other way, unless the manager approved that.
-4. A reading that looks wrong isn't billed until the manager has decided about it.
+4. A reading that looks wrong isn't billed until the manager has decided about it, and a removed meter's that looks too high isn't recorded until they confirm it.
 5. I get one bill for each month, only once the manager accepts the round, and it never changes afterward.
 6. Only my household and the manager can see my bills.
 

@@ -71,11 +71,18 @@ pub spec fn expected_over(history: [Int], utility: Utility, months: Int) -> Int 
   expected_over(history, utility, months - 1) + forecast(history, utility, months - 1)
 }
 
+spec fn slack(utility: Utility) -> Int {
+  if utility is :water { 5 } else { 300 }
+}
+
+pub spec fn Standing.usual_high(self, utility: Utility) -> Int {
+  2 * expected_over(@history, utility, @open.size + 1) + slack(utility)
+}
+
 // Whether this much usage since the last real reading is in the usual range.
 pub spec fn Standing.is_usual(self, utility: Utility, usage: Int) -> Bool {
   expected = expected_over(@history, utility, @open.size + 1)
-  slack = if utility is :water { 5 } else { 300 }
-  expected / 2 - slack <= usage <= 2 * expected + slack
+  expected / 2 - slack(utility) <= usage <= @usual_high(utility)
 }
 
 // One meter's part of a bill, with the month that it's for, that month's tariff, and how the dial

@@ -399,7 +399,8 @@ test "a slip in a replacement is reported even without a reading, and can be und
     with scenarios {
   with_server(() => {
     tower = open_office([(101, 500)])
-    expect tower.replace("2026-01", 101, [(5_090, 0)]).text_at("findings.0.problem") == "too_high"
+    slip = tower.adjust("2026-01", 101, taken_out_at(5_090) + `,"confirm":true`)
+    expect slip.text_at("findings.0.problem") == "too_high"
     expect tower.replace("2026-01", 101, []).int_at("findings.size") == 0
     expect tower.replace("2026-01", 101, [(509, 0)]).int_at("findings.size") == 0
     expect tower.accept("2026-01").status() == 204
@@ -587,7 +588,7 @@ fn work_on_round(tower: Office, open: Str) {
   expect tower.upload(open, [(1101, 730), (1102, 145), (1104, 20)]).status() == 200
   adjustments: List<Str> = [
     `{"apartment":1103,"utility":"water","retract_last_reading":true,"replacements":[{"old_reading":9,"old_movement":"rollover","new_digits":4,"new_reading":0}]}`,
-    `{"apartment":1103,"utility":"heating","retract_last_reading":false,"replacements":[{"old_reading":3,"old_movement":"forward","new_digits":5,"new_reading":0}]}`,
+    `{"apartment":1103,"utility":"heating","retract_last_reading":false,"replacements":[{"old_reading":3,"old_movement":"forward","new_digits":5,"new_reading":0}],"confirm":true}`,
   ]
   for adjustment in adjustments {
     expect tower.manager.post("/rounds/{open}/adjustments", adjustment).status() == 200

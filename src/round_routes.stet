@@ -6,9 +6,11 @@ import server/http { Request, Response, Staff }
 import server/verbs { Verbs }
 import ./access { ReaderOrManager }
 import ./billing
+import ./books
 import ./calendar
 import ./dial { Dial, Digits, Movement, Reading }
 import ./meter { Meter, Observation, Replacement }
+import ./outlook
 import ./review { Review }
 import ./round { Adjustment, Decision, Misfit, Round }
 import ./state { database, State }
@@ -90,6 +92,7 @@ data MeterAdjustment is Json {
   utility: Utility,
   retract_last_reading: Bool = false,
   replacements: MeterChanges = [],
+  confirm: Bool = false,  // The replacements are right, however odd.
 }
 
 fn adjust(
@@ -107,14 +110,32 @@ fn adjust(
   database.write(request, manager, (state, tx) => {
     var round = calendar.round_to_edit(state, month, tx.now)
     meter = registered_meter(state, id)
-    _ = adjustment.applied_to(meter) catch misfit {
+    adjusted = adjustment.applied_to(meter) catch misfit {
       fail error.bad_request(explain(misfit), code: "impossible")
+    }
+
+    if not sent.replacements.is_empty() and not sent.confirm {
+      check_removed_usage(adjusted, id.utility)
     }
 
     round.adjust(id, adjustment)
     state.save_round(month, round)
     http.json_of(200, review_of(state, month))
   })
+}
+
+// A finding shows only the new meter's reading, so a slip in a removed one's has to be caught here.
+fn check_removed_usage(meter: Meter, utility: Utility) {
+  spec standing = books.of(meter).now
+  claim fails == (standing.carried > standing.usual_high(utility))
+
+  usual = outlook.of(meter, utility)
+  if meter.carried > usual.high {
+    fail error.conflict(
+      "the removed meters measured {meter.carried} since the last real reading, where {usual.expected} was expected",
+      code: "odd_replacement",
+    )
+  }
 }
 
 fn explain(misfit: Misfit) -> error.Sentence {

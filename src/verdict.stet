@@ -47,7 +47,7 @@ pub fn of(meter: Meter, id: MeterId, round: Round) -> Verdict {
 
 fn undecided(meter: Meter, id: MeterId, round: Round) -> Verdict {
   reading = round.readings.get(id) else {
-    // A slip in a removed meter's last reading can't be mended once this round is accepted.
+    // An odd replacement is held like an odd reading, even though the manager has confirmed it.
     is_suspect = round.adjustments.has(id) and meter.carried > outlook.of(meter, id.utility).high
     return if is_suspect { :held(:too_high) } else { :estimated }
   }
