@@ -428,6 +428,50 @@ test "an odd replacement is refused until it's confirmed" with scenarios {
   })
 }
 
+const confirm = `{"type":"confirm"}`
+const retract_replacements = `"retract_replacements":true`
+
+// 1203's water meter is taken out in January at 1247, which is billed as 1427.
+fn bill_mistyped_replacement() -> Office {
+  tower = office.open_readme_office()
+  expect tower.adjust("2026-01", 1203, taken_out_at(1_427) + `,"confirm":true`).status() == 200
+  _ = tower.upload("2026-01", [(1203, 8)])
+  _ = tower.decide("2026-01", [(1203, confirm)])
+  expect tower.accept("2026-01").status() == 204
+  expect tower.bill(1203, "2026-01").json_at("water")
+    == `{"reading":8,"usage":195,"charge":148830,"corrections":[]}`
+  tower
+}
+
+test "a mistyped replacement is refunded once it's retracted" with scenarios {
+  also = each("", `"retract_last_reading":true,`)
+  with_server(() => {
+    tower = bill_mistyped_replacement()
+    january = tower.bill(1203, "2026-01")
+    mended = "{also}{retract_replacements},{taken_out_at(1_247)}"
+    expect tower.adjust("2026-02", 1203, mended).status() == 200
+    tower.bill_month("2026-02", [(1203, 23)])
+    expect tower.bill(1203, "2026-02").json_at("water")
+      == `{"reading":23,"usage":15,"charge":9780,"corrections":[{"month":"2026-01","billed_usage":195,"billed_charge":148830,"usage":15,"charge":9780}]}`
+    expect tower.bill(1203, "2026-01").body == january.body
+  })
+}
+
+test "a retracted replacement's refund waits for the next real reading" with scenarios {
+  with_server(() => {
+    tower = bill_mistyped_replacement()
+    mended = "{retract_replacements},{taken_out_at(1_247)}"
+    expect tower.adjust("2026-02", 1203, mended).status() == 200
+    tower.bill_month("2026-02", [])
+    expect tower.bill(1203, "2026-02").json_at("water")
+      == `{"reading":null,"usage":15,"charge":9780,"corrections":[]}`
+
+    tower.bill_month("2026-03", [(1203, 38)])
+    expect tower.bill(1203, "2026-03").json_at("water")
+      == `{"reading":38,"usage":15,"charge":9780,"corrections":[{"month":"2026-01","billed_usage":195,"billed_charge":148830,"usage":15,"charge":9780},{"month":"2026-02","billed_usage":15,"billed_charge":9780,"usage":15,"charge":9780}]}`
+  })
+}
+
 test "registering an apartment again drops replacements that may no longer fit" with scenarios {
   with_server(() => {
     tower = open_office([(101, 500)])

@@ -130,3 +130,15 @@ pub fn taken_out_at(old_reading: Int) -> Text {
     "{old_reading}",
   )
 }
+
+// The rates of README.md's first month.
+const readme_rates = `{"water":{"base":1080,"tiers":[{"above":0,"price":580},{"above":30,"price":790}]},"heating":{"base":4400,"tiers":[{"above":0,"price":96.58}]}}`
+
+// Sets those from 2026-01, and registers 1203 with its water at 1240 and this history of heating.
+pub fn open_readme_office(heating: [Int] = [0]) -> Office {
+  tower = open_office([])
+  expect tower.manager.put("/rates/2026-01", readme_rates).status() == 200
+  apartment = apartment_at(1_240).replace("[0]", json.encode(heating))
+  expect tower.manager.put("/apartments/1203", apartment).status() == 200
+  tower
+}
