@@ -794,3 +794,30 @@ test "a reading that's retracted after further estimates is corrected along with
 
   with_server(() => model.play(false, [0, 950], months))
 }
+
+test "a slip in either of two replacements is refunded, whatever was read around them"
+    with scenarios {
+  set_time_limit(120s)
+  slips_at = each(1, 2)
+  visits: [model.Visit] = [
+    :right,
+    each(:missed, :right, :misread),
+    each(:missed, :right, :misread),
+    :overlooked,
+    each(:missed, :right),
+    :right,
+  ]
+  months = List.filled_by(visits.size, i => {
+    home = model.HomeMonth {
+      used: 13 + 9 * i,
+      visit: visits[i],
+      new_meter: if i is 1..=2 { 990 } else { none },
+      slip: 60,
+      keeps_slip: i == slips_at,
+    }
+
+    model.Month { homes: [home, home], is_swapped: false, upper_price: 10 + i }
+  })
+
+  with_server(() => model.play(false, [0, 950], months))
+}

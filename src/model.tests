@@ -12,8 +12,16 @@ pub type Start = Int where 0 <= it <= 999
 // unless the meter is replaced.
 pub type Visit = missed | right | garbled | misread | overlooked
 
-// If there's a new meter, the old one's last reading is first typed too high by `slip`.
-pub data HomeMonth { used: Used, visit: Visit, new_meter: Start?, slip: Used = 0 }
+// If there's a new meter, the old one's last reading is first typed too high by `slip`. That's put
+// right at once, unless `keeps_slip` has it billed, and then retracted when a misreading would be.
+pub data HomeMonth {
+  used: Used,
+  visit: Visit,
+  new_meter: Start?,
+  slip: Used = 0,
+  keeps_slip: Bool = false,
+}
+
 pub data Month { homes: [HomeMonth; 2], is_swapped: Bool, upper_price: Used }
 pub type Months = List<Month> where it.size <= 14
 
@@ -21,10 +29,13 @@ data Home {
   number: Int,
   registered_usage: Int,
   dial: Int,
-  known: Int,              // the dial at its last real reading, or as it was installed
-  turned: Int = 0,         // the units that have passed through it since then
-  unread: List<Int> = [],  // what was really used in each month since that reading
+  known: Int,                     // the dial at its last real reading, or as it was installed
+  turned: Int = 0,                // the units that have passed through it since then
+  unread: List<Int> = [],         // what was really used in each month since that reading
+  replacements: List<Text> = [],  // those since that reading, as they really were
+  removed: Int = 0,               // what their meters measured
   was_misread: Bool = false,
+  was_mistyped: Bool = false,
   usage: List<Int> = [],  // each month's usage, as the bills so far have it
   paid: Int = 0,
 }
@@ -82,11 +93,20 @@ fn Home.replacement(self, start: Start, slip: Int) -> Text {
 
 // Records an adjustment, by which removed meters have measured this much since the last real
 // reading. It has to be refused until it's confirmed, if and only if that's above the usual range.
-fn Home.adjust(self, tower: Office, utility: Str, fields: Str, removed: Int) {
+fn Home.adjust(
+  self,
+  tower: Office,
+  utility: Str,
+  retractions: Str,
+  replacements: [Text],
+  removed: Int,
+) {
   path = "/rounds/{month_name(@usage.size)}/adjustments"
+  fields = "{retractions},\"replacements\":[{replacements.join(",")}]"
   body = "\{\"apartment\":{@number},\"utility\":\"{utility}\",{fields}"
   reply = tower.manager.post(path, body + "}")
-  if removed > 2 * @estimates(utility).sum() + if utility == "water" { 5 } else { 300 } {
+  high = 2 * @estimates(utility).sum() + if utility == "water" { 5 } else { 300 }
+  if not replacements.is_empty() and removed > high {
     expect reply.status() == 409 and reply.text_at("error") == "odd_replacement"
     expect tower.manager.post(path, body + `,"confirm":true}`).status() == 200
   } else {
@@ -101,20 +121,32 @@ fn Home.live(edit self, tower: Office, month: HomeMonth, scale: Int, utility: St
   @use_up(used / 2)
   measured = @unread.sum() + used / 2
   @unread.push(used)
-  retracts = @was_misread and (month.visit is not :overlooked or month.new_meter is not none)
-  if retracts { @was_misread = false }
-  retraction = "\"retract_last_reading\":{retracts}"
+  is_looked_at = month.visit is not :overlooked or month.new_meter is not none
+  mends = is_looked_at and @was_mistyped
+  retractions =
+    "\"retract_last_reading\":{is_looked_at and @was_misread},\"retract_replacements\":{mends}"
+  if is_looked_at {
+    @was_misread = false
+    @was_mistyped = false
+  }
+
+  restated: List<Text> = if mends { @replacements } else { [] }
   if month.new_meter is some(start) {
-    for slip in [month.slip * scale, 0] {
-      fields = "{retraction},\"replacements\":[{@replacement(start, slip)}]"
-      @adjust(tower, utility, fields, measured + slip)
+    // One adjustment has room to restate ten replacements.
+    @was_mistyped = month.keeps_slip and @replacements.size < 9
+    slip = month.slip * scale
+    @adjust(tower, utility, retractions, restated + [@replacement(start, slip)], measured + slip)
+    if not @was_mistyped {
+      @adjust(tower, utility, retractions, restated + [@replacement(start, 0)], measured)
     }
 
+    @replacements.push(@replacement(start, 0))
+    @removed = measured
     @dial = start
     @known = start
     @turned = 0
   } else {
-    @adjust(tower, utility, retraction, 0)
+    @adjust(tower, utility, retractions, restated, @removed)
   }
 
   @use_up(used - used / 2)
@@ -155,11 +187,13 @@ fn Home.check_bill(edit self, bill: Reply, utility: Str, visit: Visit, months: [
   expect @paid == List.filled_by(@usage.size, i => charge(@usage[i], months[i])).sum()
 
   if visit is :misread { @was_misread = true }
-  if visit is :right | :garbled {
+  if visit is :right | :garbled and not @was_mistyped {
     billed = @usage.last_items(@unread.size)
     expect billed.sum() == @unread.sum()
     expect billed.all(one => billed.all(other => one - other <= 1))
     @unread = []
+    @replacements = []
+    @removed = 0
     @known = @dial
     @turned = 0
   }
