@@ -4,12 +4,11 @@
 - **Does the month of the real reading share in the catch-up?** Here it does, since nobody knows that month's own usage either. What the meter measured is split evenly over the estimated months and that month. Heating isn't weighted by season.
 - **Who pays for a correction after a move?** Bills belong to the apartment, so a correction lands on its next bill, whoever lives there. The office should get a real reading when someone moves out.
 - **May a newcomer see the last household's corrected months, and a leaver the newcomer's bills?** Both do today, which falls short of rule 6. A bill lists what it corrects so that its total can be checked, and a residence has no end date. The office should remove a leaver's account before it accepts the next round. The alternative is an end month for each residence, and a closing bill for each household.
-- **Should the manager be able to reopen more than the last reading?** Today a wrong reading stands once a second is accepted after it, and a replacement stands once its round is accepted, so neither can be refunded here. The alternative is to let the manager reopen any past month, whose bills would then be corrected like estimates.
 - **May a reader see every reading and the rates?** They do, so they could work out anyone's bill. The alternative is to show a reader only the open round.
 - **What if a dead meter has no final reading?** A replacement needs one, so the manager enters the last figure that the office will stand by.
 
 ## Rules that must always hold
-1. Between two real readings, I'm billed for exactly what my meter measured, even if it rolled over or was replaced.
+1. Between two real readings that stand, I'm billed for exactly what my meters measured, even if one rolled over or was replaced, or a replacement was retracted.
 2. A late reading doesn't push me into a higher tier: catch-up usage is spread over the estimated months first, and each month is priced at its own rates.
 3. My reading is never swapped with a neighbor's, or changed in any other way, unless the manager approved that.
 4. A reading that looks wrong isn't billed until the manager has decided about it, and a removed meter's that looks too high isn't recorded until they confirm it.
@@ -26,7 +25,8 @@
 - A decision lapses if its reading or its meter changes. For a swap, that's either side's.
 - A dial has 3 to 8 digits. It's taken to make less than one full turn between real readings, unless the manager records up to 99. A usual reading is reported as `ambiguous` if it would be usual with another turn too.
 - A replaced meter's usage is billed with the new meter's first real reading.
-- Only the last real reading can be retracted, and not after a replacement in a later accepted round.
+- Only the last real reading can be retracted, and not after a replacement in a later accepted round, even once that's retracted.
+- A replacement can't be retracted once a second real reading has been accepted after it, even if that one is later retracted, since the first reading then stands.
 - Units that don't divide evenly in a catch-up go to the earliest months.
 - Fractions of a won are dropped from each meter's charge for each month. A bill's total is negative if its refunds are the larger part. Payment is outside this service.
 - An apartment that's registered while a round is open is billed in that round.

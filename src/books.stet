@@ -11,8 +11,15 @@ import ./tower { Apartment, MeterId, Number, Utility }
 
 // What the next real reading is measured from, and the `open` months that it will correct.
 // `carried` is what replaced meters have measured in those months, and `history` is the usage of
-// the months before them.
-pub spec data Standing { dial: Dial, open: List<BilledMonth>, carried: Int, history: List<Int> }
+// the months before them. `replaced_dial` is the dial at the last real reading, if it's been taken
+// out.
+pub spec data Standing {
+  dial: Dial,
+  open: List<BilledMonth>,
+  carried: Int,
+  history: List<Int>,
+  replaced_dial: Dial?,
+}
 
 // `if_retracted` is how things would stand without the last real reading, if it can be retracted.
 pub spec data Books { now: Standing, if_retracted: Standing? }
@@ -23,12 +30,13 @@ pub spec fn of(meter: Meter) -> Books {
     open: meter.estimated,
     carried: meter.carried,
     history: meter.history,
+    replaced_dial: meter.replaced_dial,
   }
 
   unread = meter.unread else return Books { now, if_retracted: none }
-  Unread { dial, history, estimated, carried } = unread
+  Unread { dial, history, estimated, carried, replaced_dial } = unread
   open = estimated + meter.estimated
-  Books { now, if_retracted: Standing { dial, open, carried, history } }
+  Books { now, if_retracted: Standing { dial, open, carried, history, replaced_dial } }
 }
 
 // Returns none if a removed meter's dial can't have moved that way.
@@ -36,13 +44,31 @@ pub spec fn Books.replaced(self, replacements: [Replacement]) -> Books? {
   Replacement { removed, installed } = replacements.last() else return self
   before = (try @replaced(replacements[..replacements.size - 1])).now
   carried = before.carried + try before.dial.units_to(removed.reading, removed.movement)
-  Books { now: Standing { ..before, dial: installed, carried }, if_retracted: none }
+  replaced_dial = before.replaced_dial else before.dial
+  Books { now: Standing { ..before, dial: installed, carried, replaced_dial }, if_retracted: none }
+}
+
+// How things would stand at the last real reading before the latest replacement, if they can be
+// taken back that far.
+pub spec fn Books.without_replacements(self) -> Standing? {
+  replaced = if @now.replaced_dial is none { try @if_retracted } else { @now }
+  Standing { ..replaced, dial: try replaced.replaced_dial, carried: 0, replaced_dial: none }
+}
+
+// The books after the adjustment's retraction, or none if there's nothing for it to take back.
+pub spec fn Books.retracted(self, adjustment: Adjustment) -> Books? {
+  if adjustment.retract_replacements {
+    Books { now: try @without_replacements(), if_retracted: none }
+  } else if adjustment.retract_last_reading {
+    Books { now: try @if_retracted, if_retracted: none }
+  } else {
+    self
+  }
 }
 
 // Returns none if the adjustment doesn't fit.
 pub spec fn Books.adjusted(self, adjustment: Adjustment) -> Books? {
-  if not adjustment.retract_last_reading { return @replaced(adjustment.replacements) }
-  Books { now: try @if_retracted, if_retracted: none }.replaced(adjustment.replacements)
+  (try @retracted(adjustment)).replaced(adjustment.replacements)
 }
 
 spec fn last_months(usages: [Int], count: Int) -> [Int] {
@@ -135,6 +161,7 @@ pub spec fn Books.lead_to(self, entry: Entry, after: Books) -> Bool {
     and after.now.dial.reading == reading
     and after.now.open.is_empty()
     and after.now.carried == 0
+    and after.now.replaced_dial is none
     and after.now.history == last_months(@now.history + usages, 12)
     and after.if_retracted == rebilled.plus(entry)
 }

@@ -7,7 +7,7 @@
 // - A reading is swapped or changed, or an odd one is billed, without the manager's approval. The
 //   same rule ties a bill to the round's decisions, and `State.rules` guards those.
 // - A removed meter's last reading is far too high, and nobody is asked. round_routes.stet refuses
-//   it until it's confirmed.
+//   it until it's confirmed, and statement.stet proves that retracting it refunds the slip.
 // - A retracted reading sets what's expected, or a dial's full turn is lost in a usual reading.
 //   outlook.stet proves that the first can't happen, and books.stet that such a reading is held.
 // - A bill is left out, is issued twice, or changes. `State.rules` proves that no route does that.

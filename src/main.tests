@@ -472,6 +472,62 @@ test "a retracted replacement's refund waits for the next real reading" with sce
   })
 }
 
+test "replacements stand once a second reading has been accepted after them" with scenarios {
+  with_server(() => {
+    tower = bill_mistyped_replacement()
+    _ = tower.upload("2026-02", [(1203, 23)])
+    _ = tower.decide("2026-02", [(1203, confirm)])
+    expect tower.accept("2026-02").status() == 204
+    retraction = `"retract_last_reading":true`
+    for fields in [retract_replacements, "{retraction},{retract_replacements}"] {
+      expect tower.adjust("2026-03", 1203, fields).status() == 400
+    }
+
+    expect tower.adjust("2026-03", 1203, retraction).status() == 200
+    expect tower.accept("2026-03").status() == 204
+    expect tower.adjust("2026-04", 1203, retract_replacements).status() == 400
+  })
+}
+
+test "a replacement is still retracted after the reading that followed it was taken again"
+    with scenarios {
+  with_server(() => {
+    tower = bill_mistyped_replacement()
+    expect tower.adjust("2026-02", 1203, `"retract_last_reading":true`).status() == 200
+    _ = tower.upload("2026-02", [(1203, 23)])
+    _ = tower.decide("2026-02", [(1203, confirm)])
+    expect tower.accept("2026-02").status() == 204
+
+    expect tower.adjust("2026-03", 1203, "{retract_replacements},{taken_out_at(1_247)}").status()
+      == 200
+    tower.bill_month("2026-03", [(1203, 38)])
+    expect ["01", "02", "03"].sum(month => tower.bill(1203, "2026-{month}").int_at("total"))
+      == 3 * (9_780 + 4_400)
+  })
+}
+
+test "only an accepted replacement is retracted, and that goes back one step" with scenarios {
+  with_server(() => {
+    tower = open_office([(101, 100)])
+    expect tower.adjust("2026-01", 101, retract_replacements).status() == 400
+    expect tower.replace("2026-01", 101, [(107, 0)]).status() == 200
+    expect tower.adjust("2026-01", 101, retract_replacements).status() == 400
+    tower.bill_month("2026-01", [(101, 8)])
+
+    // This one never happened.
+    expect tower.replace("2026-02", 101, [(28, 500)]).status() == 200
+    tower.bill_month("2026-02", [])
+    expect tower.adjust("2026-03", 101, retract_replacements).status() == 200
+    tower.bill_month("2026-03", [])
+    for fields in [retract_replacements, `"retract_last_reading":true`] {
+      expect tower.adjust("2026-04", 101, fields).status() == 400
+    }
+
+    tower.bill_month("2026-04", [(101, 53)])
+    expect tower.bill(101, "2026-04").int_at("total") == 2_500
+  })
+}
+
 test "registering an apartment again drops replacements that may no longer fit" with scenarios {
   with_server(() => {
     tower = open_office([(101, 500)])
@@ -615,6 +671,8 @@ test "whatever fails, a round bills every apartment or none, and a retry bills n
 // this tower.
 fn open_tower() {
   tower = open_office([(1101, 100), (1102, 700), (1103, 9_990), (1104, 9_990)])
+  replacement = `{"apartment":1104,"utility":"heating",` + taken_out_at(0) + "}"
+  expect tower.manager.post("/rounds/2026-01/adjustments", replacement).status() == 200
   tower.bill_month("2026-01", [(1101, 112), (1103, 9_995)])
 }
 
@@ -631,7 +689,8 @@ fn work_on_round(tower: Office, open: Str) {
   expect tower.manager.delete("/rounds/{open}").status() == 204
   expect tower.upload(open, [(1101, 730), (1102, 145), (1104, 20)]).status() == 200
   adjustments: List<Str> = [
-    `{"apartment":1103,"utility":"water","retract_last_reading":true,"replacements":[{"old_reading":9,"old_movement":"rollover","new_digits":4,"new_reading":0}]}`,
+    `{"apartment":1103,"utility":"water","retract_last_reading":true,"retract_replacements":false,"replacements":[{"old_reading":9,"old_movement":"rollover","new_digits":4,"new_reading":0}],"confirm":false}`,
+    `{"apartment":1104,"utility":"heating","retract_replacements":true}`,
     `{"apartment":1103,"utility":"heating","retract_last_reading":false,"replacements":[{"old_reading":3,"old_movement":"forward","new_digits":5,"new_reading":0}],"confirm":true}`,
   ]
   for adjustment in adjustments {

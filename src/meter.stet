@@ -19,7 +19,13 @@ pub data Observation { reading: Reading, movement: Movement = :forward }
 pub data Replacement { removed: Observation, installed: Dial }
 
 // How the account would stand if its last real reading had been only an estimate.
-pub data Unread { dial: Dial, history: History, estimated: List<BilledMonth>, carried: Usage }
+pub data Unread {
+  dial: Dial,
+  history: History,
+  estimated: List<BilledMonth>,
+  carried: Usage,
+  replaced_dial: Dial? = none,
+}
 
 pub spec fn Unread.billed_ahead(self) -> Int { @estimated.sum(month => month.usage) - @carried }
 
@@ -28,6 +34,7 @@ pub type Meter {
   pub readonly history: History,  // each month's usage up to the last real reading, oldest first
   pub readonly estimated: List<BilledMonth> = [],  // the months since that reading
   pub readonly carried: Usage = 0,  // what replaced meters have measured since that reading
+  pub readonly replaced_dial: Dial? = none,  // the dial at that reading, if it's been taken out
   pub readonly unread: Unread? = none,  // none if that reading can't be retracted
 }
 
@@ -40,7 +47,7 @@ pub fn Meter.new(dial: Dial, take history: History) -> Meter {
 }
 
 pub spec fn Meter.is_unbilled(self) -> Bool {
-  @estimated.is_empty() and @carried == 0 and @unread is none
+  @estimated.is_empty() and @carried == 0 and @replaced_dial is none and @unread is none
 }
 
 // How much more has been billed than the meter is known to have measured.
@@ -77,8 +84,10 @@ pub fn Meter.replace(edit self, replacement: Replacement) -> Bool {
 
   claim @estimated == old @estimated
   claim if result { @unread is none and @history == old @history }
+  claim if result { @replaced_dial == (old @replaced_dial else old @dial) }
 
   @carried = @measured(replacement.removed) else return false
+  if @replaced_dial is none { @replaced_dial = @dial }
   @dial = replacement.installed
   @unread = none
   true
@@ -116,13 +125,20 @@ pub fn Meter.bill_reading(edit self, month: YearMonth, tariff: Tariff, seen: Obs
   Spread { corrections, rebilled, share: usage } = spread(measured, @estimated)
   charge = tariff.charge(usage)
   estimated = rebilled + [BilledMonth { month, tariff, usage, charge }]
-  @unread = Unread { dial: @dial, history: @history, estimated, carried: @carried }
+  @unread = Unread {
+    dial: @dial,
+    history: @history,
+    estimated,
+    carried: @carried,
+    replaced_dial: @replaced_dial,
+  }
 
   months = @history + corrections.map(correction => correction.usage) + [usage]
   @history = copy months.last_items(12)
   @dial = Dial { digits: @dial.digits, reading: seen.reading }
   @estimated = []
   @carried = 0
+  @replaced_dial = none
   Line { reading: seen.reading, usage, charge, corrections }
 }
 
@@ -140,8 +156,25 @@ pub fn Meter.retract_reading(edit self) -> Bool {
     books.of(self).now == books.of(old self).if_retracted and @unread is none
   }
 
-  Unread { dial, history, estimated, carried } = @unread.take() else return false
-  self = Meter { dial, history, estimated: estimated + @estimated, carried }
+  Unread { dial, history, estimated, carried, replaced_dial } = @unread.take() else return false
+  self = Meter { dial, history, estimated: estimated + @estimated, carried, replaced_dial }
+  true
+}
+
+// Goes back to the last real reading before the latest replacement, so that the next one corrects
+// the months since like any other estimates. Returns false if there's no replacement, or it's
+// behind a reading that can't be retracted.
+pub fn Meter.retract_replacements(edit self) -> Bool {
+  claim match books.of(old self).without_replacements() {
+    some(standing) => result and books.of(self) == Books { now: standing, if_retracted: none }
+    none => not result and self == old self
+  }
+
+  if @replaced_dial is none and @unread?.replaced_dial is not none { _ = @retract_reading() }
+  @dial = @replaced_dial else return false
+  @carried = 0
+  @replaced_dial = none
+  @unread = none
   true
 }
 

@@ -20,15 +20,25 @@ pub type Decision =
 pub Decision is Json { tag = :member("type") }
 
 // What happened to a meter before this month's reading. Its replacements are in the order made.
-pub data Adjustment { retract_last_reading: Bool = false, replacements: List<Replacement> = [] }
+pub data Adjustment {
+  retract_last_reading: Bool = false,
+  retract_replacements: Bool = false,
+  replacements: List<Replacement> = [],
+}
+
 pub Adjustment is Json
 
-pub type Misfit = nothing_to_retract | impossible_removal
+pub type Misfit = no_reading | no_replacement | impossible_removal
 
 pub fn Adjustment.applied_to(self, take meter: Meter) -> Meter {
   claim if succeeds { books.of(old meter).adjusted(self) == books.of(result) }
 
-  if @retract_last_reading and not meter.retract_reading() { fail Misfit.nothing_to_retract }
+  if @retract_replacements {
+    if not meter.retract_replacements() { fail Misfit.no_replacement }
+  } else if @retract_last_reading and not meter.retract_reading() {
+    fail Misfit.no_reading
+  }
+
   spec first = books.of(meter)
   for i, replacement in @replacements {
     invariant first.replaced(@replacements[..i]) == books.of(meter)

@@ -91,6 +91,7 @@ data MeterAdjustment is Json {
   apartment: Number,
   utility: Utility,
   retract_last_reading: Bool = false,
+  retract_replacements: Bool = false,
   replacements: MeterChanges = [],
   confirm: Bool = false,  // The replacements are right, however odd.
 }
@@ -104,6 +105,7 @@ fn adjust(
   id = MeterId { apartment: sent.apartment, utility: sent.utility }
   adjustment = Adjustment {
     retract_last_reading: sent.retract_last_reading,
+    retract_replacements: sent.retract_replacements,
     replacements: sent.replacements.map(change => change.to_replacement()),
   }
 
@@ -140,7 +142,8 @@ fn check_removed_usage(meter: Meter, utility: Utility) {
 
 fn explain(misfit: Misfit) -> error.Sentence {
   match misfit {
-    :nothing_to_retract => "that meter has no reading to retract"
+    :no_reading => "that meter has no reading to retract"
+    :no_replacement => "that meter has no replacement that can be retracted"
     :impossible_removal => "the old dial can't have moved like that"
   }
 }

@@ -5,7 +5,7 @@ part proofs/statement
 import ./bill { Correction, Line }
 import ./books { Books, Entry, Standing }
 import ./dial { Dial, Movement, Reading }
-import ./meter { BilledMonth, Meter, Replacement }
+import ./meter { BilledMonth, Meter, Observation, Replacement }
 import ./round { Adjustment, Round }
 import ./tower { MeterId }
 
@@ -55,27 +55,50 @@ spec fn Trail.read_at(self, reading: Int, movement: Movement) -> Trail {
   }
 }
 
-spec fn Trail.through(self, replacements: [Replacement]) -> Trail {
-  last = replacements.last() else return self
-  removed = @through(replacements[..replacements.size - 1])
-    .read_at(last.removed.reading, last.removed.movement)
-  Trail { dial: last.installed, units: removed.units }
+// The readings and replacements that stand, each with all that came before it.
+pub spec type Past = registered(Dial) | reading(Past, Observation) | replacement(Past, Replacement)
+
+spec fn Past.trail(self) -> Trail {
+  match self {
+    :registered(dial) => Trail { dial, units: 0 }
+    :reading(earlier, seen) => earlier.trail().read_at(seen.reading, seen.movement)
+    :replacement(earlier, made) => Trail {
+      dial: made.installed,
+      units: earlier.trail().read_at(made.removed.reading, made.removed.movement).units,
+    }
+  }
 }
 
-// Follows the dials through the bills' readings and the rounds' replacements, as if a retracted
-// reading had never been made. `is_retracted` says that the last reading in `steps` is one of
-// those.
-pub spec fn trail(first: Dial, id: MeterId, steps: [Step], is_retracted: Bool) -> Trail {
-  last = steps.last() else return Trail { dial: first, units: 0 }
+spec fn Past.up_to_last_reading(self) -> Past {
+  claim result is not :replacement(_, _)
+
+  if self is :replacement(earlier, _) { earlier.up_to_last_reading() } else { self }
+}
+
+// Drops everything since the last real reading before the latest replacement.
+spec fn Past.without_replacements(self) -> Past {
+  if self is :reading(earlier, _) { earlier.without_replacements() } else { @up_to_last_reading() }
+}
+
+spec fn Past.retracted(self, adjustment: Adjustment) -> Past {
+  if adjustment.retract_replacements { return @without_replacements() }
+  if adjustment.retract_last_reading and self is :reading(earlier, _) { earlier } else { self }
+}
+
+spec fn Past.replaced(self, replacements: [Replacement]) -> Past {
+  last = replacements.last() else return self
+  :replacement(@replaced(replacements[..replacements.size - 1]), last)
+}
+
+// The bills' readings and the rounds' replacements, as if those that were retracted had never been
+// made.
+pub spec fn what_stands(first: Dial, id: MeterId, steps: [Step]) -> Past {
+  last = steps.last() else return :registered(first)
   adjustment = last.round.adjustment(id)
-  reading = last.entry.line.reading
-  skips_earlier = adjustment.retract_last_reading or (is_retracted and reading is none)
-  before = trail(first, id, all_but_last(steps), skips_earlier).through(adjustment.replacements)
-  if reading is some(it) and not is_retracted {
-    before.read_at(it, last.entry.movement)
-  } else {
-    before
-  }
+  before = what_stands(first, id, all_but_last(steps))
+    .retracted(adjustment)
+    .replaced(adjustment.replacements)
+  if last.entry.observation() is some(seen) { :reading(before, seen) } else { before }
 }
 
 // At each real reading, the bills' net usage is all that the dials have measured. So that's also
@@ -84,7 +107,8 @@ pub proof fn usage_is_what_was_measured(first: Meter, id: MeterId, steps: [Step]
   require is_history(first, id, steps)
   require steps.last()?.entry.line.reading is not none
 
-  claim steps.sum(step => step.entry.line.net_usage()) == trail(first.dial, id, steps, false).units
+  claim steps.sum(step => step.entry.line.net_usage())
+    == what_stands(first.dial, id, steps).trail().units
 
   follows_the_dials(first, id, steps)
 }

@@ -1,10 +1,24 @@
 // The two inductions behind statement.stet's claims.
 part of statement
 
-// Whether the standing is at this dial, and knows how far the bills are ahead of the dials.
-spec fn agrees(standing: Standing, seen: Trail, billed: Int) -> Bool {
+// Whether the standing is at this past's dial, knows how far the bills are ahead of the dials, and
+// can go back to its last real reading.
+spec fn agrees(standing: Standing, past: Past, billed: Int) -> Bool {
+  seen = past.trail()
+  last_read = past.up_to_last_reading().trail()
   standing.dial == seen.dial
     and standing.open.sum(month => month.usage) - standing.carried == billed - seen.units
+    and standing.carried == seen.units - last_read.units
+    and standing.replaced_dial
+      == if past is :replacement(_, _) { some(last_read.dial) } else { none }
+}
+
+// The books agree both as they stand and as retracting the last reading would leave them.
+spec fn books_agree(kept: Books, past: Past, billed: Int) -> Bool {
+  agrees(kept.now, past, billed)
+    and if kept.if_retracted is some(standing) {
+      past is :reading(earlier, _) and agrees(standing, earlier, billed)
+    }
 }
 
 // The trail counts the same units to a reading as the dial does.
@@ -15,18 +29,25 @@ proof fn reading_agrees(seen: Trail, reading: Reading, movement: Movement) {
   }
 }
 
-proof fn replacements_agree(books: Books, replacements: [Replacement], seen: Trail, billed: Int) {
-  require agrees(books.now, seen, billed)
+proof fn retraction_agrees(kept: Books, adjustment: Adjustment, past: Past, billed: Int) {
+  require books_agree(kept, past, billed)
 
-  claim if books.replaced(replacements) is some(after) {
-    agrees(after.now, seen.through(replacements), billed)
-      and after.now.open == books.now.open
-      and (if replacements.is_empty() { after == books } else { after.if_retracted is none })
+  claim if kept.retracted(adjustment) is some(after) {
+    books_agree(after, past.retracted(adjustment), billed)
+  }
+}
+
+proof fn replacements_agree(kept: Books, replacements: [Replacement], past: Past, billed: Int) {
+  require books_agree(kept, past, billed)
+
+  claim if kept.replaced(replacements) is some(after) {
+    books_agree(after, past.replaced(replacements), billed)
   }
 
-  if replacements.size > 0 {
-    replacements_agree(books, replacements[..replacements.size - 1], seen, billed)
-  }
+  last = replacements.last() else return
+  earlier = replacements[..replacements.size - 1]
+  replacements_agree(kept, earlier, past, billed)
+  reading_agrees(past.replaced(earlier).trail(), last.removed.reading, last.removed.movement)
 }
 
 // Corrections take back what the open months were billed, and bill them as corrected.
@@ -46,50 +67,41 @@ proof fn corrections_net_out(open: [BilledMonth], corrections: [Correction]) {
   }
 }
 
-// The meter agrees with the dials, both as it stands and as a retraction would leave it.
+proof fn entry_agrees(kept: Books, entry: Entry, after: Books, past: Past, billed: Int) {
+  require books_agree(kept, past, billed), kept.lead_to(entry, after)
+
+  claim books_agree(
+    after,
+    if entry.observation() is some(seen) { :reading(past, seen) } else { past },
+    billed + entry.line.net_usage(),
+  )
+
+  if entry.line.reading is some(reading) {
+    corrections_net_out(kept.now.open, entry.line.corrections)
+    reading_agrees(past.trail(), reading, entry.movement)
+  }
+}
+
 proof fn follows_the_dials(first: Meter, id: MeterId, steps: [Step]) {
   require is_history(first, id, steps)
 
   spec billed = steps.sum(step => step.entry.line.net_usage())
-  spec kept = books.of(meter_after(first, steps))
-  claim agrees(kept.now, trail(first.dial, id, steps, false), billed)
-  claim if kept.if_retracted is some(standing) {
-    agrees(standing, trail(first.dial, id, steps, true), billed)
-  }
+  claim books_agree(books.of(meter_after(first, steps)), what_stands(first.dial, id, steps), billed)
 
   last = steps.last() else return
   earlier = all_but_last(steps)
   follows_the_dials(first, id, earlier)
   before = books.of(meter_after(first, earlier))
+  past = what_stands(first.dial, id, earlier)
   adjustment = last.round.adjustment(id)
   billed_before = earlier.sum(step => step.entry.line.net_usage())
   prove billed == billed_before + last.entry.line.net_usage()
+  retracted = before.retracted(adjustment) else return
   adjusted = before.adjusted(adjustment) else return
-  if adjustment.retract_last_reading {
-    standing = before.if_retracted else return
-    replacements_agree(
-      Books { now: standing, if_retracted: none },
-      adjustment.replacements,
-      trail(first.dial, id, earlier, true),
-      billed_before,
-    )
-  } else {
-    replacements_agree(
-      before,
-      adjustment.replacements,
-      trail(first.dial, id, earlier, false),
-      billed_before,
-    )
-  }
-
-  line = last.entry.line
-  if line.reading is some(reading) {
-    corrections_net_out(adjusted.now.open, line.corrections)
-    from = trail(first.dial, id, earlier, adjustment.retract_last_reading)
-      .through(adjustment.replacements)
-    prove agrees(adjusted.now, from, billed_before)
-    reading_agrees(from, reading, last.entry.movement)
-  }
+  retraction_agrees(before, adjustment, past, billed_before)
+  replacements_agree(retracted, adjustment.replacements, past.retracted(adjustment), billed_before)
+  adjusted_past = past.retracted(adjustment).replaced(adjustment.replacements)
+  entry_agrees(adjusted, last.entry, books.of(last.after), adjusted_past, billed_before)
 }
 
 spec fn ends_with(months: [BilledMonth], open: [BilledMonth]) -> Bool {
@@ -140,11 +152,8 @@ proof fn follows_the_months(first: Meter, id: MeterId, steps: [Step]) {
   before = books.of(meter_after(first, earlier))
   adjustment = last.round.adjustment(id)
   adjusted = before.adjusted(adjustment) else return
-  replacements_keep_months(before, adjustment.replacements)
-  if before.if_retracted is some(standing) {
-    replacements_keep_months(Books { now: standing, if_retracted: none }, adjustment.replacements)
-  }
-
+  retracted = before.retracted(adjustment) else return
+  replacements_keep_months(retracted, adjustment.replacements)
   was = final_months(earlier)
   prove ends_with(was, adjusted.now.open)
   only_open_months_change(was, adjusted.now, last.entry)
