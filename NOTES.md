@@ -27,6 +27,7 @@
 - A replaced meter's usage is billed with the new meter's first real reading.
 - Only the last real reading can be retracted, and not after a replacement in a later accepted round, even once that's retracted.
 - A replacement can't be retracted once a second real reading has been accepted after it, even if that one is later retracted, since the first reading then stands.
+- A retraction of replacements gets 400 if it would take back one that was accepted before `retract_replacements` existed.
 - Units that don't divide evenly in a catch-up go to the earliest months.
 - Fractions of a won are dropped from each meter's charge for each month. A bill's total is negative if its refunds are the larger part. Payment is outside this service.
 - An apartment that's registered while a round is open is billed in that round.

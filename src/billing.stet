@@ -166,7 +166,8 @@ pub fn accept(edit state: State, month: YearMonth, manager_id: Str, now: Moment)
     state.bills.insert((number, month), issued)
   }
 
-  state.accepted_rounds.insert(month, AcceptedRound { round, by: manager_id, at: now })
+  accepted = AcceptedRound { round, by: manager_id, at: now, kept_replaced_dials: true }
+  state.accepted_rounds.insert(month, accepted)
   state.open_rounds.remove(month)
   state.revision += 1
 }

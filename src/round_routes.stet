@@ -116,6 +116,10 @@ fn adjust(
       fail error.bad_request(explain(misfit), code: "impossible")
     }
 
+    if sent.retract_replacements and state.has_lost_dial(id, adjusted) {
+      fail error.bad_request(explain(:no_replacement), code: "impossible")
+    }
+
     if not sent.replacements.is_empty() and not sent.confirm {
       check_removed_usage(adjusted, id.utility)
     }

@@ -16,8 +16,12 @@ import ./tower { Apartment, MeterId, Number, Utility }
 pub data Residence { apartment: Number, since: YearMonth }
 pub Residence is Json
 
-// `by` is the manager's member id.
-pub data AcceptedRound { round: Round, by: Text, at: Moment }
+pub data AcceptedRound {
+  round: Round,
+  by: Text,  // the manager's member id
+  at: Moment,
+  kept_replaced_dials: Bool = false,  // false if it was accepted before meters kept those
+}
 
 pub type State {
   pub rates: store.Table<YearMonth, Rates> = store.Table(),  // by the first month they apply to
@@ -75,6 +79,17 @@ pub fn State.is_billed(self, month: YearMonth) -> Bool {
 }
 
 pub fn State.has_bills(self, apartment: Number) -> Bool { @bills.count_under(apartment) > 0 }
+
+// Whether the meter was replaced since its last real reading, by a round that didn't keep the dial
+// of that reading. A retraction can't then get back to it.
+pub fn State.has_lost_dial(self, id: MeterId, meter: Meter) -> Bool {
+  meter.estimated.any(billed => {
+    accepted = @accepted_rounds.get(billed.month) else panic("a billed month's round is accepted")
+    not accepted.kept_replaced_dials
+      and accepted.round.adjustments.get(id) is some(adjustment)
+      and not adjustment.replacements.is_empty()
+  })
+}
 
 // Whether the change from `before` accepted the month's round as it stood, billed the apartment by
 // that round and that month's rates, and moved its meters on by just what it billed.

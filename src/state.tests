@@ -3,6 +3,7 @@
 import ./bill { Line }
 import ./billing
 import ./dial { Dial }
+import ./meter { Observation, Replacement }
 import ./rates { Tariff, Tier }
 import ./round { Adjustment, Decision, Partner }
 
@@ -142,4 +143,25 @@ test "accepting a round bills every apartment, for just the next month" {
   for months in out_of_order {
     expect broken_by_accepting(months, [101, 102]).contains("none is skipped")
   }
+}
+
+test "a dial is lost just by an earlier version's replacement since the last real reading" {
+  (is_earlier_version, is_read) = (each(false, true), each(false, true))
+  var state = sample(), round = Round()
+  dead = Replacement {
+    removed: Observation { reading: 0 },
+    installed: Dial { digits: 4, reading: 7 },
+  }
+
+  round.adjust(water(101), Adjustment { replacements: [dead] })
+  if is_read { round.upload(water(101), 37) }
+  state.save_round(february, round)
+  billing.accept(edit state, february, "someone", Moment.epoch())
+  if is_earlier_version {
+    state.accepted_rounds.put(february, AcceptedRound { round, by: "someone", at: Moment.epoch() })
+  }
+
+  lost = state.meters(Round())
+    .filter_map((id, meter) => if state.has_lost_dial(id, meter) { some(id) } else { none })
+  expect lost == if is_earlier_version and not is_read { [water(101)] } else { [] }
 }
