@@ -142,3 +142,18 @@ pub fn open_readme_office(heating: [Int] = [0]) -> Office {
   expect tower.manager.put("/apartments/1203", apartment).status() == 200
   tower
 }
+
+// Uploads 1203's heating reading, and accepts the round, which has to have no findings.
+pub fn Office.bill_heating(self, month: Str, reading: Int) {
+  body = water_readings([(1203, reading)]).replace("water", "heating")
+  expect @reader.post("/rounds/{month}/readings", body).int_at("findings.size") == 0
+  expect @accept(month).status() == 204
+}
+
+// The heating usage of each month that 1203's bill corrects, and then of its own.
+pub fn Office.heating_months(self, month: Str) -> List<Int> {
+  bill = @bill(1203, month)
+  count = bill.int_at("heating.corrections.size")
+  List.filled_by(count, i => bill.int_at("heating.corrections.{i}.usage"))
+    + [bill.int_at("heating.usage")]
+}
