@@ -97,6 +97,41 @@ pub spec fn expected_over(history: [Int], utility: Utility, months: Int) -> Int 
   expected_over(history, utility, months - 1) + forecast(history, utility, months - 1)
 }
 
+// The estimate of each open month, and then of the present one.
+pub spec fn Standing.estimates(self, utility: Utility) -> [Int] {
+  range_list(0, @open.size + 1).map(between => forecast(@history, utility, between))
+}
+
+// One month's part of what was measured over months with these estimates. If that's at least their
+// sum, it's the month's estimate and an even share of the rest. Otherwise it's in proportion to the
+// estimate. Units that are left go to the earliest months, but in the second case to none whose
+// estimate is 0.
+pub spec fn share(estimates: [Int], measured: Int, month: Int) -> Int {
+  estimate = estimates.get(month) else return 0
+  expected = estimates.sum()
+  if measured >= expected {
+    rest = measured - expected
+    return estimate + rest / estimates.size + if month < rest % estimates.size { 1 } else { 0 }
+  }
+
+  left = measured - estimates.sum(it => in_proportion(it, measured, expected))
+  gets_one = estimate != 0 and estimates[..month].count(it => it != 0) < left
+  in_proportion(estimate, measured, expected) + if gets_one { 1 } else { 0 }
+}
+
+pub spec fn in_proportion(estimate: Int, measured: Int, expected: Int) -> Int {
+  if expected > 0 { estimate * measured / expected } else { 0 }
+}
+
+// Whether the line gives each open month, and its own, that month's share of what was measured.
+pub spec fn Standing.is_spread(self, utility: Utility, line: Line) -> Bool {
+  estimates = @estimates(utility)
+  measured = line.usage + line.corrections.sum(correction => correction.usage)
+  line.usage == share(estimates, measured, @open.size) and every i, correction in line.corrections {
+    correction.usage == share(estimates, measured, i)
+  }
+}
+
 spec fn slack(utility: Utility) -> Int {
   if utility is :water { 5 } else { 300 }
 }
@@ -133,9 +168,7 @@ pub spec fn Standing.allows(self, entry: Entry) -> Bool {
   @dial.units_to(seen.reading, seen.movement) is some(units)
     and line.usage + line.corrections.sum(correction => correction.usage) == @carried + units
     and line.corrections.size == @open.size
-    and every i, correction in line.corrections {
-      meter.corrects(correction, @open[i]) and 0 <= correction.usage - line.usage <= 1
-    }
+    and every i, correction in line.corrections { meter.corrects(correction, @open[i]) }
 }
 
 pub spec fn corrected(open: [BilledMonth], corrections: [Correction]) -> [BilledMonth] {
@@ -166,13 +199,14 @@ pub spec fn Books.lead_to(self, entry: Entry, after: Books) -> Bool {
     and after.if_retracted == rebilled.plus(entry)
 }
 
-// Whether the line has the reading that the round calls for, or else the right estimate. A reading
-// that looks wrong needs a decision, and so does one that would look right with another full turn
-// of the dial.
+// Whether the line has the reading that the round calls for, rightly spread, or else the right
+// estimate. A reading that looks wrong needs a decision, and so does one that would look right with
+// another full turn of the dial.
 pub spec fn Standing.goes_by(self, round: Round, id: MeterId, entry: Entry) -> Bool {
   line = entry.line
   if not round.calls_for(id, entry.observation()) { return false }
   if line.reading is none { return line.usage == @estimate(id.utility) }
+  if not @is_spread(id.utility, line) { return false }
   usage = line.usage + line.corrections.sum(correction => correction.usage)
   round.decisions.has(id)
     or (@is_usual(id.utility, usage) and not @is_usual(id.utility, usage + @dial.turn()))

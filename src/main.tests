@@ -879,6 +879,14 @@ test "the bills add up however often the dials go round" (
   with_server(() => model.play(is_heating, starts, months, scale: 37))
 }
 
+test "the bills follow heating's seasons" (
+  year: [model.Used; 12],
+  starts: [model.Start; 2],
+  months: model.Months,
+) with scenarios {
+  with_server(() => model.play(true, starts, months, scale: 11, past: year))
+}
+
 test "a reading that's retracted after further estimates is corrected along with them"
     with scenarios {
   new_meter: model.Start? = each(none, 990)

@@ -27,7 +27,8 @@ pub type Months = List<Month> where it.size <= 14
 
 data Home {
   number: Int,
-  registered_usage: Int,
+  history: List<Int>,  // as it was registered
+  month: Int = 0,      // the one that's being played, from 0
   dial: Int,
   known: Int,                     // the dial at its last real reading, or as it was installed
   turned: Int = 0,                // the units that have passed through it since then
@@ -53,6 +54,17 @@ fn charge(usage: Int, month: Month) -> Int {
   won
 }
 
+// What each month comes to once a reading has measured this much, dealt out a unit at a time.
+fn catch_up(estimates: [Int], measured: Int) -> List<Int> {
+  expected = estimates.sum()
+  is_short = measured < expected
+  var months = estimates.map(it => if is_short { it * measured / expected } else { it })
+  takers = List.filled_by(months.size, i => i).filter(i => not is_short or estimates[i] != 0)
+  for unit in 0..measured - months.sum() { months[takers[unit % takers.size]] += 1 }
+
+  months
+}
+
 // How the dial moved, in JSON, if this many units have passed since it was last known.
 fn Home.movement(self, units: Int) -> Text {
   if units >= 1_000 {
@@ -71,9 +83,9 @@ fn Home.row(self, utility: Str, name: Str, value: Str) -> Text {
   "\{\"apartment\":{@number},\"utility\":\"{utility}\",\"{name}\":{value}}"
 }
 
-// The estimate for each month since the last real reading. This month isn't billed yet.
+// The estimate for each month since the last real reading.
 fn Home.estimates(self, utility: Str) -> List<Int> {
-  var months = [@registered_usage] + @usage[..@usage.size + 1 - @unread.size]
+  var months = @history + @usage[..@month - (@unread.size - 1)]
   recent = months.last_items(3)
   mean = (2 * recent.sum() + recent.size) / (2 * recent.size)
   for _ in @unread {
@@ -101,7 +113,7 @@ fn Home.adjust(
   replacements: [Text],
   removed: Int,
 ) {
-  path = "/rounds/{month_name(@usage.size)}/adjustments"
+  path = "/rounds/{month_name(@month)}/adjustments"
   fields = "{retractions},\"replacements\":[{replacements.join(",")}]"
   body = "\{\"apartment\":{@number},\"utility\":\"{utility}\",{fields}"
   reply = tower.manager.post(path, body + "}")
@@ -190,13 +202,19 @@ fn Home.check_bill(edit self, bill: Reply, utility: Str, visit: Visit, months: [
   if visit is :right | :garbled and not @was_mistyped {
     billed = @usage.last_items(@unread.size)
     expect billed.sum() == @unread.sum()
-    expect billed.all(one => billed.all(other => one - other <= 1))
+    expect billed == catch_up(@estimates(utility), @unread.sum())
+    if utility == "water" {
+      expect billed.all(one => billed.all(other => one - other <= 1))
+    }
+
     @unread = []
     @replacements = []
     @removed = 0
     @known = @dial
     @turned = 0
   }
+
+  @month += 1
 }
 
 fn read_meters(tower: Office, name: Str, utility: Str, homes: [Home], month: Month) {
@@ -231,19 +249,25 @@ fn read_meters(tower: Office, name: Str, utility: Str, homes: [Home], month: Mon
 }
 
 // Plays these months from 2025-10 on, for one utility. The other is free. Each month's usage is
-// multiplied by `scale`.
-pub fn play(is_heating: Bool, starts: [Start; 2], months: [Month], scale: Int = 1) {
+// multiplied by `scale`, and so is the `past` that the meters are registered with.
+pub fn play(
+  is_heating: Bool,
+  starts: [Start; 2],
+  months: [Month],
+  scale: Int = 1,
+  past: [Used] = [25],
+) {
   (utility, other) = if is_heating { ("heating", "water") } else { ("water", "heating") }
   tower = office.open_office([])
   var homes = [0, 1].map(i => Home {
     number: 101 + i,
-    registered_usage: 25 * scale,
+    history: past.map(used => used * scale),
     dial: starts[i],
     known: starts[i],
   })
 
   for home in homes {
-    meter = "\{\"digits\":3,\"reading\":{home.dial},\"history\":[{home.registered_usage}]}"
+    meter = "\{\"digits\":3,\"reading\":{home.dial},\"history\":{json.encode(home.history)}}"
     body = "\{\"water\":{meter},\"heating\":{meter}}"
     expect tower.manager.put("/apartments/{home.number}", body).status() == 200
   }

@@ -125,3 +125,55 @@ pub proof fn charges_are_each_months_price(first: Meter, id: MeterId, steps: [St
 
   follows_the_months(first, id, steps)
 }
+
+spec fn Step.retracts(self, id: MeterId) -> Bool {
+  adjustment = @round.adjustment(id)
+  adjustment.retract_last_reading or adjustment.retract_replacements
+}
+
+// Whether the months since the last real reading were just estimated, and none was reopened.
+spec fn are_only_estimates(id: MeterId, steps: [Step]) -> Bool {
+  last = steps.last() else return true
+  last.entry.line.reading is not none
+    or (not last.retracts(id) and are_only_estimates(id, all_but_last(steps)))
+}
+
+// If the estimates were right, so that a late reading adds just its own month's estimate to what
+// they billed, then it changes none of them.
+pub proof fn right_estimates_stand(first: Meter, id: MeterId, steps: [Step], late: Step) {
+  require is_history(first, id, steps), are_only_estimates(id, steps), not late.retracts(id)
+  require books.is_billed(meter_after(first, steps), id, late.round, late.entry, late.after)
+  require late.entry.line.net_usage()
+    == books.of(meter_after(first, steps)).now.estimate(id.utility)
+
+  claim every it in late.entry.line.corrections {
+    it.usage == it.billed_usage and it.charge == it.billed_charge
+  }
+
+  open_months_are_estimates(first, id, steps)
+  before = books.of(meter_after(first, steps))
+  adjustment = late.round.adjustment(id)
+  adjusted = before.adjusted(adjustment) else return
+  replacements_keep_months(before, adjustment.replacements)
+  if late.entry.line.reading is none { return }
+  corrections_net_out(adjusted.now.open, late.entry.line.corrections)
+  estimates = adjusted.now.estimates(id.utility)
+  prove estimates == before.now.open.map(month => month.usage) + [before.now.estimate(id.utility)]
+}
+
+// Water has no seasons, so its months differ by at most one unit, and the earliest have the more.
+pub proof fn water_is_spread_evenly(standing: Standing, measured: Int, month: Int) {
+  require measured >= 0, 0 <= month <= standing.open.size
+  require every usage in standing.history { usage >= 0 }
+
+  spec count = standing.open.size + 1
+  claim books.share(standing.estimates(:water), measured, month)
+    == measured / count + if month < measured % count { 1 } else { 0 }
+
+  equal_estimates_share_evenly(
+    standing.estimates(:water),
+    standing.estimate(:water),
+    measured,
+    month,
+  )
+}

@@ -1,4 +1,4 @@
-// The two inductions behind statement.stet's claims.
+// The inductions behind statement.stet's claims.
 part of statement
 
 // Whether the standing is at this past's dial, knows how far the bills are ahead of the dials, and
@@ -117,7 +117,9 @@ spec fn in_order(months: [BilledMonth]) -> Bool {
 
 proof fn replacements_keep_months(books: Books, replacements: [Replacement]) {
   claim if books.replaced(replacements) is some(after) {
-    after.now.open == books.now.open and (after == books or after.if_retracted is none)
+    after.now.open == books.now.open
+      and after.now.history == books.now.history
+      and (after == books or after.if_retracted is none)
   }
 }
 
@@ -160,4 +162,44 @@ proof fn follows_the_months(first: Meter, id: MeterId, steps: [Step]) {
   line = last.entry.line
   if line.reading is not none { corrections_net_out(adjusted.now.open, line.corrections) }
   prove was == was[..was.size - adjusted.now.open.size] + adjusted.now.open
+}
+
+proof fn open_months_are_estimates(first: Meter, id: MeterId, steps: [Step]) {
+  require is_history(first, id, steps), are_only_estimates(id, steps)
+
+  spec now = books.of(meter_after(first, steps)).now
+  claim every i, month in now.open {
+    month.usage == books.forecast(now.history, id.utility, i)
+      and month.charge == month.tariff.price(month.usage)
+  }
+
+  last = steps.last() else return
+  if last.entry.line.reading is not none { return }
+  earlier = all_but_last(steps)
+  open_months_are_estimates(first, id, earlier)
+  replacements_keep_months(
+    books.of(meter_after(first, earlier)),
+    last.round.adjustment(id).replacements,
+  )
+}
+
+proof fn equal_estimates_share_evenly(estimates: [Int], estimate: Int, measured: Int, month: Int) {
+  require estimate >= 0, measured >= 0, 0 <= month < estimates.size
+  require every it in estimates { it == estimate }
+
+  spec count = estimates.size
+  claim books.share(estimates, measured, month)
+    == measured / count + if month < measured % count { 1 } else { 0 }
+
+  expected = estimates.sum()
+  prove expected == count * estimate
+  if measured >= expected {
+    prove (measured - expected) / count == measured / count - estimate
+    prove (measured - expected) % count == measured % count
+  } else {
+    prove books.in_proportion(estimate, measured, expected) == measured / count
+    prove estimates.sum(it => books.in_proportion(it, measured, expected))
+      == count * (measured / count)
+    prove estimates[..month].count(it => it != 0) == month
+  }
 }
