@@ -1,7 +1,6 @@
 # Notes
 
 ## Open questions for the owner
-- **Does the month of the real reading share in the catch-up?** Here it does, since nobody knows that month's own usage either. What the meter measured is split evenly over the estimated months and that month. Heating isn't weighted by season.
 - **Who pays for a correction after a move?** Bills belong to the apartment, so a correction lands on its next bill, whoever lives there. The office should get a real reading when someone moves out.
 - **May a newcomer see the last household's corrected months, and a leaver the newcomer's bills?** Both do today, which falls short of rule 6. A bill lists what it corrects so that its total can be checked, and a residence has no end date. The office should remove a leaver's account before it accepts the next round. The alternative is an end month for each residence, and a closing bill for each household.
 - **May a reader see every reading and the rates?** They do, so they could work out anyone's bill. The alternative is to show a reader only the open round.
@@ -14,6 +13,7 @@
 4. A reading that looks wrong isn't billed until the manager has decided about it, and a removed meter's that looks too high isn't recorded until they confirm it.
 5. I get one bill for each month, only once the manager accepts the round, and it never changes afterward.
 6. Only my household and the manager can see my bills.
+7. If my estimates were right, a late reading changes none of them.
 
 ## Other rules
 - One round is open at a time. After the first, it's for the month after the last accepted one, and never for a month that hasn't begun in Seoul. To pass a month with no readings, upload an empty list and accept it.
@@ -28,7 +28,6 @@
 - Only the last real reading can be retracted, and not after a replacement in a later accepted round, even once that's retracted.
 - A replacement can't be retracted once a second real reading has been accepted after it, even if that one is later retracted, since the first reading then stands.
 - A retraction of replacements gets 400 if it would take back one that was accepted before `retract_replacements` existed.
-- Units that don't divide evenly in a catch-up go to the earliest months.
 - Fractions of a won are dropped from each meter's charge for each month. A bill's total is negative if its refunds are the larger part. Payment is outside this service.
 - An apartment that's registered while a round is open is billed in that round.
 - Readers see readings and reviews, but no bills. A resident sees bills from their `since` month until the manager removes their account.

@@ -63,7 +63,7 @@ fn bill_meter(
 
   match verdict.of(meter, id, round) {
     :estimated => meter.bill_estimate(month, tariff, outlook.estimate(meter, id.utility))
-    :observed(seen) => meter.bill_reading(month, tariff, seen)
+    :observed(seen) => meter.bill_reading(id.utility, month, tariff, seen)
     :held(_) => none
   }
 }

@@ -4,6 +4,7 @@
 // - A resident is billed for more or less than their meter measured, or at the wrong rates, or
 //   catch-up usage pushes them into a higher tier. `State.rules` proves that every new bill is as
 //   books.stet says, and statement.stet that such bills add up.
+// - A late reading changes estimates that were right. statement.stet proves that it doesn't.
 // - A reading is swapped or changed, or an odd one is billed, without the manager's approval. The
 //   same rule ties a bill to the round's decisions, and `State.rules` guards those.
 // - A removed meter's last reading is far too high, and nobody is asked. round_routes.stet refuses

@@ -3,8 +3,11 @@ import time { YearMonth }
 import server/store
 import ./bill { Correction, Line }
 import ./books { Books, Entry }
+import ./catch_up
 import ./dial { Dial, Movement, Reading }
+import ./outlook
 import ./rates { Tariff, Usage, Won }
+import ./tower { Utility }
 
 pub type History = List<Usage> where 1 <= it.size <= 12, "must have 1 to 12 months"
 
@@ -94,7 +97,13 @@ pub fn Meter.replace(edit self, replacement: Replacement) -> Bool {
 }
 
 // Bills a month that has a real reading, and corrects the estimates since the last one.
-pub fn Meter.bill_reading(edit self, month: YearMonth, tariff: Tariff, seen: Observation) -> Line {
+pub fn Meter.bill_reading(
+  edit self,
+  utility: Utility,
+  month: YearMonth,
+  tariff: Tariff,
+  seen: Observation,
+) -> Line {
   require @measured(seen) is not none
 
   // This line and the estimates before it add up to what was measured, and nothing is left over.
@@ -102,12 +111,11 @@ pub fn Meter.bill_reading(edit self, month: YearMonth, tariff: Tariff, seen: Obs
     and (old self).billed_ahead() + result.net_usage() == units
   claim @billed_ahead() == 0 and @dial.reading == seen.reading and @dial.digits == old @dial.digits
 
-  // No month bears more than its share, and each is priced by its own tariff.
+  // Each month bears just its share, and is priced by its own tariff.
+  claim books.of(old self).now.is_spread(utility, result)
   claim result.charge == tariff.charge(result.usage)
   claim result.corrections.size == (old @estimated).size
-  claim every i, correction in result.corrections {
-    corrects(correction, (old @estimated)[i]) and 0 <= correction.usage - result.usage <= 1
-  }
+  claim every i, correction in result.corrections { corrects(correction, (old @estimated)[i]) }
 
   // Retracting the reading would go back to the old dial, and forget nothing that has been billed.
   claim @estimated.is_empty()
@@ -122,7 +130,9 @@ pub fn Meter.bill_reading(edit self, month: YearMonth, tariff: Tariff, seen: Obs
       .lead_to(Entry { month, tariff, line: result, movement: seen.movement }, books.of(self))
 
   measured = @measured(seen) else panic("the caller has checked the reading")
-  Spread { corrections, rebilled, share: usage } = spread(measured, @estimated)
+  usages = catch_up.shares(measured, outlook.estimates(self, utility))
+  Rebilling { corrections, rebilled } = rebill(@estimated, usages[..@estimated.size])
+  usage = usages[@estimated.size]
   charge = tariff.charge(usage)
   estimated = rebilled + [BilledMonth { month, tariff, usage, charge }]
   @unread = Unread {
@@ -185,36 +195,34 @@ pub spec fn corrects(correction: Correction, billed: BilledMonth) -> Bool {
     and correction.charge == billed.tariff.price(correction.usage)
 }
 
-// `rebilled` is the earlier months as corrected, and `share` is the present month's usage.
-data Spread { corrections: List<Correction>, rebilled: List<BilledMonth>, share: Usage }
+// `rebilled` is the months as corrected.
+data Rebilling { corrections: List<Correction>, rebilled: List<BilledMonth> }
 
-// Splits `measured` evenly over the `earlier` months and the present one. Units that don't divide
-// go to the earliest months.
-fn spread(measured: Usage, earlier: [BilledMonth]) -> Spread {
+// Prices each of the `earlier` months again, for its usage in `usages`.
+fn rebill(earlier: [BilledMonth], usages: [Usage]) -> Rebilling {
+  require usages.size == earlier.size
+
   claim result.corrections.size == earlier.size
   claim every i, correction in result.corrections {
-    corrects(correction, earlier[i]) and 0 <= correction.usage - result.share <= 1
+    corrects(correction, earlier[i]) and correction.usage == usages[i]
   }
 
   claim earlier.sum(month => month.usage)
-      + result.share
       + result.corrections.sum(correction => correction.usage - correction.billed_usage)
-    == measured
-  claim result.rebilled.sum(month => month.usage) + result.share == measured
-  claim result.corrections.sum(correction => correction.usage) + result.share == measured
+    == usages.sum()
+  claim result.rebilled.sum(month => month.usage) == usages.sum()
+  claim result.corrections.sum(correction => correction.usage) == usages.sum()
   claim result.rebilled == books.corrected(earlier, result.corrections)
 
-  share = measured / (earlier.size + 1)
-  leftover = measured % (earlier.size + 1)
   var corrections = List<Correction>(), rebilled = List<BilledMonth>()
   for i, billed in earlier {
     invariant corrections.size == i and rebilled.size == i
-    invariant rebilled.sum(month => month.usage) == i * share + min(i, leftover)
+    invariant rebilled.sum(month => month.usage) == usages[..i].sum()
     invariant earlier[..i].sum(month => month.usage)
         + corrections.sum(correction => correction.usage - correction.billed_usage)
       == rebilled.sum(month => month.usage)
 
-    usage = if i < leftover { share + 1 } else { share }
+    usage = usages[i]
     charge = billed.tariff.charge(usage)
     rebilled.push(BilledMonth { ..billed, usage, charge })
     corrections.push(Correction {
@@ -226,5 +234,5 @@ fn spread(measured: Usage, earlier: [BilledMonth]) -> Spread {
     })
   }
 
-  Spread { corrections, rebilled, share }
+  Rebilling { corrections, rebilled }
 }

@@ -19,7 +19,7 @@ test "catch-up usage is spread before the tiers apply" {
   }
 
   // Billed in one month, the 39 units that weren't estimated would reach the second tier.
-  line = meter.bill_reading(month(3), tiered, Observation { reading: 159 })
+  line = meter.bill_reading(:water, month(3), tiered, Observation { reading: 159 })
   expect (line.usage, line.charge) == (19, 1_900)
   expect line.corrections.map(it => (it.month, it.billed_usage, it.usage, it.charge))
     == [(month(1), 10, 20, 2_000), (month(2), 10, 20, 2_000)]
@@ -29,7 +29,8 @@ test "catch-up usage is spread before the tiers apply" {
 test "an estimate that was too high is refunded at its own month's rates" {
   var meter = meter_at(9_998)
   _ = meter.bill_estimate(month(1), tiered, 30)
-  line = meter.bill_reading(month(2), dearer, Observation { reading: 2, movement: :rollover })
+  line =
+    meter.bill_reading(:water, month(2), dearer, Observation { reading: 2, movement: :rollover })
   expect (line.usage, line.charge) == (2, 1_000)
   expect line.corrections == [
     Correction { month: month(1), billed_usage: 30, billed_charge: 5_000, usage: 2, charge: 200 },
@@ -39,7 +40,7 @@ test "an estimate that was too high is refunded at its own month's rates" {
 test "the history keeps the last twelve months" {
   var meter = meter_at(0)
   for number in 1..=12 {
-    _ = meter.bill_reading(month(number), tiered, Observation { reading: number })
+    _ = meter.bill_reading(:water, month(number), tiered, Observation { reading: number })
   }
 
   expect meter.history == List.filled(12, Usage(1))
@@ -51,9 +52,9 @@ test "what a replaced meter measured is billed with the next real reading" {
   expect meter.replace(Replacement { removed, installed: Dial { digits: 5, reading: 2 } })
   _ = meter.bill_estimate(month(1), tiered, 10)
 
-  line = meter.bill_reading(month(2), tiered, Observation { reading: 24 })
+  line = meter.bill_reading(:water, month(2), tiered, Observation { reading: 24 })
   expect (line.corrections[0].usage, line.usage) == (15, 15)  // 8 on the old meter, 22 on the new
-  expect meter.bill_reading(month(3), tiered, Observation { reading: 25 }).usage == 1
+  expect meter.bill_reading(:water, month(3), tiered, Observation { reading: 25 }).usage == 1
 }
 
 test "a removed meter can't have run backwards" {
@@ -65,11 +66,11 @@ test "a removed meter can't have run backwards" {
 test "a retracted reading's months are corrected again, from what they were last billed" {
   var meter = meter_at(100)
   _ = meter.bill_estimate(month(1), tiered, 10)
-  _ = meter.bill_reading(month(2), tiered, Observation { reading: 160 })
+  _ = meter.bill_reading(:water, month(2), tiered, Observation { reading: 160 })
   _ = meter.bill_estimate(month(3), tiered, 25)
   expect meter.retract_reading() and not meter.retract_reading()
 
-  line = meter.bill_reading(month(4), tiered, Observation { reading: 140 })
+  line = meter.bill_reading(:water, month(4), tiered, Observation { reading: 140 })
   expect line.corrections.map(it => (it.billed_usage, it.billed_charge, it.usage))
     == [(30, 5_000, 10), (30, 5_000, 10), (25, 3_500, 10)]
   expect meter.history == [10, 10, 10, 10, 10]

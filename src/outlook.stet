@@ -24,6 +24,13 @@ pub fn estimate(meter: Meter, utility: Utility) -> Usage {
   forecast(meter, utility, meter.estimated.size)
 }
 
+// The estimate of each month since the last real reading, and then of this one.
+pub fn estimates(meter: Meter, utility: Utility) -> List<Usage> {
+  claim result == books.of(meter).now.estimates(utility)
+
+  List.filled_by(meter.estimated.size + 1, between => forecast(meter, utility, between))
+}
+
 // The usage that's expected since the last real reading, and the range that needs no review.
 pub data Outlook { expected: Usage, low: Usage, high: Usage }
 

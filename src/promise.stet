@@ -3,6 +3,7 @@
 import time { YearMonth }
 import ./meter { Meter, Observation, Replacement }
 import ./rates { Tariff, Usage }
+import ./tower { Utility }
 
 // What can happen to a meter between two real readings.
 pub type Event =
@@ -17,6 +18,7 @@ pub data RealReading { month: YearMonth, tariff: Tariff, seen: Observation }
 // way.
 pub fn bills_what_was_measured(
   take meter: Meter,
+  utility: Utility,
   first: RealReading,
   between: [Event],
   second: RealReading,
@@ -24,7 +26,7 @@ pub fn bills_what_was_measured(
   claim if result is some(holds) { holds }
 
   _ = try meter.measured(first.seen)
-  _ = meter.bill_reading(first.month, first.tariff, first.seen)
+  _ = meter.bill_reading(utility, first.month, first.tariff, first.seen)
 
   spec var billed = 0
   spec var measured = 0
@@ -45,7 +47,7 @@ pub fn bills_what_was_measured(
       }
       :misread(month, tariff, seen) => {
         _ = try meter.measured(seen)
-        line = meter.bill_reading(month, tariff, seen)
+        line = meter.bill_reading(utility, month, tariff, seen)
         _ = meter.retract_reading()
         spec billed += line.net_usage()
       }
@@ -53,6 +55,6 @@ pub fn bills_what_was_measured(
   }
 
   last_units = try meter.dial.units_to(second.seen.reading, second.seen.movement)
-  last_line = meter.bill_reading(second.month, second.tariff, second.seen)
+  last_line = meter.bill_reading(utility, second.month, second.tariff, second.seen)
   proof_only(billed + last_line.net_usage() == measured + last_units)
 }
