@@ -270,6 +270,33 @@ test "a resident sees only their own apartment's bills, from when they moved in"
   })
 }
 
+test "a leaver keeps their own bills, and sees none after their last month" with scenarios {
+  with_server(() => {
+    tower = office.open_readme_office()
+    ann = add_resident(tower.manager, "ann", 1203)
+    for month in ["2026-01", "2026-02", "2026-03"] { tower.bill_month(month, []) }
+    id = office.user_id(tower.manager, "ann")
+    residence = `{"apartment":1203,"since":"2026-01","until":"2026-02"}`
+    user = tower.manager.put("/residents/{id}/until", office.until("2026-02"))
+    expect user.status() == 200
+    expect user.body
+      == `{"id":"ID","name":"ann","role":0,"residence":`.replace("ID", id) + residence + "}"
+
+    for restarts in [false, true] {
+      if restarts { start([]) }
+      expect tower.manager.get("/users").body.contains(residence)
+      expect ann.get("/apartments/1203/bills").body
+        == `{"bills":[{"month":"2026-02","total":14180},{"month":"2026-01","total":14180}]}`
+      expect ann.get("/apartments/1203/bills/2026-03").status() == 404
+      expect tower.bill(1203, "2026-03").status() == 200
+    }
+
+    cleared = tower.manager.put("/residents/{id}/until", office.until(none))
+    expect cleared.json_at("residence") == `{"apartment":1203,"since":"2026-01"}`
+    expect ann.get("/apartments/1203/bills/2026-03").status() == 200
+  })
+}
+
 test "nothing that a resident is sent depends on a neighbor's bills" with scenarios {
   two_worlds.run(with_server, worlds => {
     tower = open_office([(101, 100), (102, 100)])

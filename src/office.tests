@@ -157,3 +157,13 @@ pub fn Office.heating_months(self, month: Str) -> List<Int> {
   List.filled_by(count, i => bill.int_at("heating.corrections.{i}.usage"))
     + [bill.int_at("heating.usage")]
 }
+
+pub fn user_id(manager: TestClient, name: Str) -> Text {
+  users = manager.get("/users")
+  at = List.filled_by(users.int_at("users.size"), i => users.text_at("users.{i}.name")).find(name)
+    else panic("that user is listed")
+  users.text_at("users.{at}.id")
+}
+
+// The body that sets a residence's last month, or clears it.
+pub fn until(month: Str?) -> Text { "\{\"until\":{month.map(it => json.quote(it)) else "null"}}" }
