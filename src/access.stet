@@ -28,14 +28,14 @@ pub fn read_bill(
   claim if result is not none and caller.role < manager_role {
     state.residents.row(caller.id) is some(home)
       and home.apartment == apartment
-      and month >= home.since
+      and home.since <= month <= (home.until else month)
   }
 
   // A household does get its own bill, as it was stored, and so does the manager.
   claim if caller.role >= manager_role
       or (state.residents.row(caller.id) is some(home)
         and home.apartment == apartment
-        and month >= home.since) {
+        and home.since <= month <= (home.until else month)) {
     if state.bills.row((apartment, month)) is some(stored) {
       result == stored.read(private_rows.read_as("{apartment}"))
     } else {

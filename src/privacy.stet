@@ -25,7 +25,7 @@ fn outcome_of(state: State, caller: SignedIn<Text>, get: Get) -> Outcome {
 }
 
 // Adding, changing or removing a bill, and changing its apartment's meters, makes no difference to
-// any reply or refusal, unless the caller is the manager or had moved in by that bill's month.
+// any reply or refusal, unless the caller is the manager or lived there in that bill's month.
 pub fn hidden_bill_changes_no_reply(
   edit state: State,
   caller: SignedIn<Text>,
@@ -40,7 +40,7 @@ pub fn hidden_bill_changes_no_reply(
   // This doesn't ask access.stet's functions, or a slip there would change the rule too.
   is_theirs = state.residents.get(caller.id) is some(home)
     and home.apartment == number
-    and home.since <= month
+    and home.since <= month <= (home.until else month)
   if is_theirs or caller.role >= access.manager_role { return proof_only(true) }
 
   before = outcome_of(state, caller, get)

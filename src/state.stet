@@ -12,8 +12,8 @@ import ./rates { Rates }
 import ./round { Round }
 import ./tower { Apartment, MeterId, Number, Utility }
 
-// A resident's apartment, and the first month whose bill is theirs.
-pub data Residence { apartment: Number, since: YearMonth }
+// A resident's apartment, and the first and last months whose bills are theirs.
+pub data Residence { apartment: Number, since: YearMonth, until: YearMonth? = none }
 pub Residence is Json
 
 pub data AcceptedRound {
