@@ -12,7 +12,7 @@
 3. My reading is never swapped with a neighbor's, or changed in any other way, unless the manager approved that.
 4. A reading that looks wrong isn't billed until the manager has decided about it, and a removed meter's that looks too high isn't recorded until they confirm it.
 5. I get one bill for each month, only once the manager accepts the round, and it never changes afterward.
-6. Only my household and the manager can see my bills.
+6. Only my household and the manager can see my bills, and I see none for a month after my last.
 7. If my estimates were right, a late reading changes none of them.
 
 ## Other rules
@@ -30,6 +30,7 @@
 - A retraction of replacements gets 400 if it would take back one that was accepted before `retract_replacements` existed.
 - Fractions of a won are dropped from each meter's charge for each month. A bill's total is negative if its refunds are the larger part. Payment is outside this service.
 - An apartment that's registered while a round is open is billed in that round.
-- Readers see readings and reviews, but no bills. A resident sees bills from their `since` month until the manager removes their account.
+- Readers see readings and reviews, but no bills.
+- Setting a last month gets 400 if the body leaves `until` out. A residence with no last month is shown without `until`. A leaver can still sign in and see the rates.
 - The manager chooses a person's first password. If someone forgets theirs, the manager removes the account and adds it again.
 - A manager can remove earlier managers, but not later ones or themselves. A manager's `role` is 2 or more, and their name can't be used for a manager again.

@@ -46,6 +46,7 @@ pub fn read_bill(
   if not is_manager(caller.role) {
     home = try state.residents.get(caller.id)
     if home.apartment != apartment or month < home.since { return none }
+    if home.until is some(last) and month > last { return none }
   }
 
   stored = try state.bills.get((apartment, month))

@@ -15,6 +15,7 @@ pub fn add_routes(edit router: http.Router<Text>) {
   router.write("POST /logout", log_out)
   router.read("GET /users", list)
   router.write("DELETE /users/:id", remove)
+  router.write("PUT /residents/:id/until", set_last_month)
 
   // These hash a password, so they get a longer time limit.
   router.with(members.slow, group => {
@@ -83,6 +84,23 @@ fn add_resident(manager: Staff<Text>, request: Request, new: NewResident) -> Res
     residence = Residence { apartment: new.apartment, since: new.since }
     state.residents.insert(member.id, residence)
     http.json_of(201, UserView { id: member.id, name: new.name, role: member.role, residence })
+  })
+}
+
+// `until` has to be sent, so that an empty body doesn't give a leaver their access back.
+data LastMonth is Json { until: YearMonth?? }
+
+fn set_last_month(manager: Staff<Text>, request: Request, id: Str, sent: LastMonth) -> Response {
+  until = error.check_field("until", sent.until, "is needed")
+  member = error.found(database.members().get(id))
+  database.write(request, manager, (state, _) => {
+    residence = Residence { ..error.found(state.residents.get(id)), until }
+    if until is some(last) and last < residence.since {
+      fail error.bad_request("the last month can't be before the first", code: "before_since")
+    }
+
+    state.residents.put(id, residence)
+    http.json_of(200, UserView { id, name: member.name, role: member.role, residence })
   })
 }
 

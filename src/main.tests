@@ -297,6 +297,47 @@ test "a leaver keeps their own bills, and sees none after their last month" with
   })
 }
 
+test "only the manager sets a last month, for a resident, and not before their first"
+    with scenarios {
+  with_server(() => {
+    tower = open_office([(101, 100)])
+    ann = add_resident(tower.manager, "ann", 101)
+    path = "/residents/{office.user_id(tower.manager, "ann")}/until"
+    expect tower.manager.put(path, office.until("2026-01")).status() == 200
+    expect tower.manager.put(path, office.until("2025-12")).status() == 400
+    expect tower.manager.put(path, "\{}").status() == 400
+    for client in [ann, tower.reader] {
+      expect client.put(path, office.until(none)).status() == 403
+    }
+
+    expect tower.manager.get("/users").body.contains(`"until":"2026-01"`)
+
+    for id in [office.user_id(tower.manager, "reader"), "nobody"] {
+      expect tower.manager.put("/residents/{id}/until", office.until("2026-02")).status() == 404
+    }
+  })
+}
+
+test "nothing that a leaver is sent depends on the next household's bills" with scenarios {
+  two_worlds.run(with_server, worlds => {
+    tower = open_office([(101, 100)])
+    leaver = add_resident(tower.manager, "bo", 101)
+    path = "/residents/{office.user_id(tower.manager, "bo")}/until"
+    expect tower.manager.put(path, office.until("2026-01")).status() == 200
+    tower.bill_month("2026-01", [])
+    _ = worlds.secretly_either(
+      owner: add_resident(tower.manager, "ann", 101, since: "2026-02"),
+      outsiders: [leaver],
+      () => tower.upload("2026-02", [(101, 125)]),
+      () => tower.upload("2026-02", [(101, 140)]),
+    )
+    expect tower.accept("2026-02").status() == 204
+    worlds.also_get([
+      "/apartments/101/bills", "/apartments/101/bills/2026-01", "/apartments/101/bills/2026-02",
+    ])
+  })
+}
+
 test "nothing that a resident is sent depends on a neighbor's bills" with scenarios {
   two_worlds.run(with_server, worlds => {
     tower = open_office([(101, 100), (102, 100)])
@@ -335,8 +376,8 @@ test "after a move with real readings, a newcomer learns nothing of earlier bill
   })
 }
 
-// This is where rule 6 stops. README.md says so, and NOTES.md asks the owner about it.
-test "a newcomer sees the months that their bill corrects, and a leaver sees it until removed"
+// This is where rule 6 stops. README.md says so.
+test "a newcomer sees the months that their bill corrects, as does a leaver with no last month"
     with scenarios {
   with_server(() => {
     tower = open_office([(101, 100)])
@@ -350,10 +391,7 @@ test "a newcomer sees the months that their bill corrects, and a leaver sees it 
       == `{"month":"2026-01","billed_usage":15,"billed_charge":2500,"usage":20,"charge":3000}`
 
     expect leaver.get(path).status() == 200
-    users = tower.manager.get("/users")
-    at = List.filled_by(4, i => users.text_at("users.{i}.name")).find("bo")
-      else panic("bo is listed")
-    expect tower.manager.delete("/users/{users.text_at("users.{at}.id")}").status() == 204
+    expect tower.manager.delete("/users/{office.user_id(tower.manager, "bo")}").status() == 204
     expect leaver.get(path).status() == 401
   })
 }
@@ -795,6 +833,8 @@ fn set_up_household(name: Str) -> Customer {
   expect manager.delete("/users/{temporary.text_at("id")}").status() == 204
 
   resident = add_resident(manager, name, number)
+  last_month = "/residents/{office.user_id(manager, name)}/until"
+  expect manager.put(last_month, office.until("2026-12")).status() == 200
   expect resident.get("/apartments/{number}/bills").int_at("bills.size") == billed
   expect resident.get("/apartments/{number}/bills/2026-01").status() == 200
   spare = log_in(name)
@@ -802,8 +842,8 @@ fn set_up_household(name: Str) -> Customer {
     people: [resident],
     staff: [manager, tower.reader],
     staff_only: [
-      "/rounds/*", "/users/*", "/readers", "/residents", "/apartments", "/apartments/:number",
-      "PUT /rates/:month",
+      "/rounds/*", "/users/*", "/readers", "/residents", "/residents/:id/until", "/apartments",
+      "/apartments/:number", "PUT /rates/:month",
     ],
     refused: [
       (tower.reader, "POST PUT DELETE /* except /rounds/:month/readings /login /logout /password"),
