@@ -833,8 +833,8 @@ fn set_up_household(name: Str) -> Customer {
   expect manager.delete("/users/{temporary.text_at("id")}").status() == 204
 
   resident = add_resident(manager, name, number)
-  last_month = "/residents/{office.user_id(manager, name)}/until"
-  expect manager.put(last_month, office.until("2026-12")).status() == 200
+  id = anonymous().post("/login", "name={name}&password={name}+password", :form).text_at("id")
+  expect manager.put("/residents/{id}/until", office.until("2026-12")).status() == 200
   expect resident.get("/apartments/{number}/bills").int_at("bills.size") == billed
   expect resident.get("/apartments/{number}/bills/2026-01").status() == 200
   spare = log_in(name)
