@@ -1,10 +1,7 @@
 # Notes
 
 ## Open questions for the owner
-- **Who pays for a correction after a move?** Bills belong to the apartment, so a correction lands on its next bill, whoever lives there. The office should get a real reading when someone moves out.
-- **May a newcomer see the last household's corrected months, and a leaver the newcomer's bills?** Both do today, which falls short of rule 6. A bill lists what it corrects so that its total can be checked, and a residence has no end date. The office should remove a leaver's account before it accepts the next round. The alternative is an end month for each residence, and a closing bill for each household.
-- **May a reader see every reading and the rates?** They do, so they could work out anyone's bill. The alternative is to show a reader only the open round.
-- **What if a dead meter has no final reading?** A replacement needs one, so the manager enters the last figure that the office will stand by.
+- **May a replacement be retracted after the second of two readings since it has been?** Here it may not. The first reading stands once a second is accepted after it, and a retraction goes back one step only. The alternative is to count only the readings that haven't been retracted.
 
 ## Rules that must always hold
 1. Between two real readings that stand, I'm billed for exactly what my meters measured, even if one rolled over or was replaced, or a replacement was retracted.
@@ -18,7 +15,7 @@
 ## Other rules
 - One round is open at a time. After the first, it's for the month after the last accepted one, and never for a month that hasn't begun in Seoul. To pass a month with no readings, upload an empty list and accept it.
 - An estimate is the mean of the last three real months, rounded. Heating goes by the same month last year once twelve months are known.
-- What's expected since the last real reading is each month's estimate, added up. A retracted reading counts for nothing in either.
+- What's expected since the last real reading is each month's estimate, added up. A retracted reading or replacement counts for nothing in either.
 - Usage is reported if it's over twice what's expected plus a slack, or under half of it less that slack. The slack is 5 m³ or 300 kWh.
 - A swap is suggested with the rest of the floor and the apartments just above and below, if it makes both readings usual. The manager may swap any two.
 - The digit slips that are suggested are two adjacent digits that changed places, one digit too many, and a missing last digit, which is taken as 0. A finding has at most three of those, three rollovers and three swaps.
@@ -26,11 +23,9 @@
 - A dial has 3 to 8 digits. It's taken to make less than one full turn between real readings, unless the manager records up to 99. A usual reading is reported as `ambiguous` if it would be usual with another turn too.
 - A replaced meter's usage is billed with the new meter's first real reading.
 - Only the last real reading can be retracted, and not after a replacement in a later accepted round, even once that's retracted.
-- A replacement can't be retracted once a second real reading has been accepted after it, even if that one is later retracted, since the first reading then stands.
 - A retraction of replacements gets 400 if it would take back one that was accepted before `retract_replacements` existed.
 - Fractions of a won are dropped from each meter's charge for each month. A bill's total is negative if its refunds are the larger part. Payment is outside this service.
 - An apartment that's registered while a round is open is billed in that round.
-- Readers see readings and reviews, but no bills.
 - Setting a last month gets 400 if the body leaves `until` out. A residence with no last month is shown without `until`. A leaver can still sign in and see the rates.
 - The manager chooses a person's first password. If someone forgets theirs, the manager removes the account and adds it again.
 - A manager can remove earlier managers, but not later ones or themselves. A manager's `role` is 2 or more, and their name can't be used for a manager again.
