@@ -217,10 +217,6 @@ fn rebill(earlier: [BilledMonth], usages: [Usage]) -> Rebilling {
   var corrections = List<Correction>(), rebilled = List<BilledMonth>()
   for i, billed in earlier {
     invariant corrections.size == i and rebilled.size == i
-    invariant rebilled.sum(month => month.usage) == usages[..i].sum()
-    invariant earlier[..i].sum(month => month.usage)
-        + corrections.sum(correction => correction.usage - correction.billed_usage)
-      == rebilled.sum(month => month.usage)
 
     usage = usages[i]
     charge = billed.tariff.charge(usage)

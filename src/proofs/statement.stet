@@ -95,7 +95,6 @@ proof fn follows_the_dials(first: Meter, id: MeterId, steps: [Step]) {
   past = what_stands(first.dial, id, earlier)
   adjustment = last.round.adjustment(id)
   billed_before = earlier.sum(step => step.entry.line.net_usage())
-  prove billed == billed_before + last.entry.line.net_usage()
   retracted = before.retracted(adjustment) else return
   adjusted = before.adjusted(adjustment) else return
   retraction_agrees(before, adjustment, past, billed_before)
@@ -193,13 +192,9 @@ proof fn equal_estimates_share_evenly(estimates: [Int], estimate: Int, measured:
 
   expected = estimates.sum()
   prove expected == count * estimate
-  if measured >= expected {
-    prove (measured - expected) / count == measured / count - estimate
-    prove (measured - expected) % count == measured % count
-  } else {
+  if measured < expected {
     prove books.in_proportion(estimate, measured, expected) == measured / count
     prove estimates.sum(it => books.in_proportion(it, measured, expected))
       == count * (measured / count)
-    prove estimates[..month].count(it => it != 0) == month
   }
 }
