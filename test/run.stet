@@ -1,5 +1,6 @@
 // Runs the largest tower through the built server, for what a simulation can't show: real sockets,
-// files and speed. Every meter goes unread for two years, and then every reading is swapped.
+// files and speed. Every meter goes unread for two years, and then every reading is swapped. One
+// meter's ten replacements are retracted from that far back.
 import exec
 import json { Json }
 import settings
@@ -102,18 +103,31 @@ fn accept(api: web.Client, name: Str, review: Str) {
   )
 }
 
+// Sends an adjustment of the first apartment's water meter, which has these further fields.
+fn adjust(api: web.Client, name: Str, fields: Str) {
+  body = "\{\"apartment\":{number(0)},\"utility\":\"water\",{fields}}"
+  _ = send(api, "POST", "/rounds/{name}/adjustments", body)
+}
+
 fn main() {
   url = settings.url("URL") else panic("URL isn't set")
   var api = web.Client { site: web.site(url) }, server = start()
   login = Login { name: "manager", password: "a long password" }
   api.auth = web.bearer_from_secret(api.post_json<Session>("/login", json.encode(login)).token, url)
   set_up(api)
+  mistake = json.object()
+    .put("old_reading", first_reading(0) + 1)
+    .put("new_digits", 8)
+    .put("new_reading", first_reading(0))
+    .finish()
+  adjust(api, month(0), "\"replacements\":[{List.filled(10, mistake).join(",")}]")
   for i in 0..unread_months {
     accept(api, month(i), send(api, "POST", "/rounds/{month(i)}/readings", `{"readings":[]}`))
   }
 
   // Each meter has really used 20 a month, and not the 15 that was estimated.
   (last, used) = (month(unread_months), 20 * (unread_months + 1))
+  adjust(api, last, `"retract_replacements":true`)
   readings = each_meter("reading", i => "{first_reading(i ^ 1) + used}")
   _ = send(api, "POST", "/rounds/{last}/readings", "\{\"readings\":{readings}}")
   review = send(api, "GET", "/rounds/{last}/review")
