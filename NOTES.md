@@ -1,16 +1,20 @@
 # Notes
 
 ## Open questions for the owner
-- **May a replacement be retracted after the second of two readings since it has been?** Here it may not. The first reading stands once a second is accepted after it, and a retraction goes back one step only. The alternative is to count only the readings that haven't been retracted.
+- **Should a newcomer whose part has no days get any of a catch-up?** After a move on a month's last day, their part counts as 1 day and is the earliest, so it takes a leftover unit. Its tiers all begin at 0, so that unit costs the top price. This follows the ticket, but sits badly with rule 2. The alternative is to give such a part nothing unless it's the only month.
+- **What should a household see if it leaves in its `since` month?** By the ticket's rule that move isn't its own, so it's taken for the newcomer: it sees that month's ordinary bill, and not the closing bill. That can only happen if its arrival wasn't recorded as a move in its `since` month. To keep rule 8, the manager has to remove its account and hand it the closing bill.
 
 ## Rules that must always hold
 1. Between two real readings that stand, I'm billed for exactly what my meters measured, even if one rolled over or was replaced, or a replacement was retracted.
 2. A late reading doesn't push me into a higher tier: catch-up usage is spread over the estimated months first, and each month is priced at its own rates.
 3. My reading is never swapped with a neighbor's, or changed in any other way, unless the manager approved that.
 4. A reading that looks wrong isn't billed until the manager has decided about it, and a removed meter's that looks too high isn't recorded until they confirm it.
-5. I get one bill for each month, only once the manager accepts the round, and it never changes afterward.
+5. I get one bill for each month, only once the manager accepts the round or records my move, and it never changes afterward.
 6. Only my household and the manager can see my bills, and I see none for a month after my last.
 7. If my estimates were right, a late reading changes none of them.
+8. Across a move, I never pay for the other household's days, or see a bill or correction for them.
+9. Across a move, the two households together are billed exactly what the meters measured, and the month's base exactly once.
+10. My closing bill never changes.
 
 ## Other rules
 - One round is open at a time. After the first, it's for the month after the last accepted one, and never for a month that hasn't begun in Seoul. To pass a month with no readings, upload an empty list and accept it.
@@ -23,8 +27,13 @@
 - A dial has 3 to 8 digits. It's taken to make less than one full turn between real readings, unless the manager records up to 99. A usual reading is reported as `ambiguous` if it would be usual with another turn too.
 - A replaced meter's usage is billed with the new meter's first real reading.
 - Only the last real reading can be retracted, and not after a replacement in a later accepted round, even once that's retracted.
+- A replacement can't be retracted once two readings have been accepted after it, even if the second is then retracted.
 - A retraction of replacements gets 400 if it would take back one that was accepted before `retract_replacements` existed.
 - Fractions of a won are dropped from each meter's charge for each month. A bill's total is negative if its refunds are the larger part. Payment is outside this service.
+- If a part month's rounding makes several tiers begin at the same usage, the highest of them applies.
+- A leaver whose last day is the 31st has a part of 31 days in a catch-up, and not a whole month's 30.
+- A move whose body can't be read gets 400 before any other refusal. A preview is refused just as the move would be. If both meters are odd, `odd_reading` names water.
+- A move takes all of the open round's adjustments for its apartment, since they have no dates. One for the newcomer's days has to be sent after the move.
 - An apartment that's registered while a round is open is billed in that round.
 - Setting a last month gets 400 if the body leaves `until` out. A residence with no last month is shown without `until`. A leaver can still sign in and see the rates.
 - The manager chooses a person's first password. If someone forgets theirs, the manager removes the account and adds it again.
