@@ -162,7 +162,7 @@ pub spec fn Entry.own_month(self) -> BilledMonth {
 // and the open ones, and each is priced by its own tariff.
 pub spec fn Standing.allows(self, entry: Entry) -> Bool {
   line = entry.line
-  if line.charge != entry.tariff.price(line.usage) { return false }
+  if line.charge != entry.tariff.price(line.usage, :whole) { return false }
   seen = entry.observation() else return line.corrections.is_empty()
 
   @dial.units_to(seen.reading, seen.movement) is some(units)

@@ -192,7 +192,7 @@ pub spec fn corrects(correction: Correction, billed: BilledMonth) -> Bool {
   correction.month == billed.month
     and correction.billed_usage == billed.usage
     and correction.billed_charge == billed.charge
-    and correction.charge == billed.tariff.price(correction.usage)
+    and correction.charge == billed.tariff.price(correction.usage, :whole)
 }
 
 // `rebilled` is the months as corrected.

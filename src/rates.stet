@@ -1,5 +1,6 @@
 // The office's tiered rates.
 import json { Json }
+import ./month_part { Part }
 
 // Won for one unit on a meter's dial, such as 112.32.
 pub type Hundredths = Decimal(2)
@@ -28,56 +29,65 @@ pub Rates is Json
 pub type Usage = Int where it >= 0
 pub type Won = Int
 
-// What a month's usage costs. Fractions of a won are dropped once, from the total.
-pub spec fn Tariff.price(self, usage: Int) -> Int {
+// What the usage in a month, or in part of one, costs. A part has its share of the base and of each
+// tier's `above`. Fractions of a won are dropped once, from the total.
+pub spec fn Tariff.price(self, usage: Int, part: Part) -> Int {
   opaque
-  @base + unit_by_unit(@tiers, usage) / 100
+  part.share_of(@base) + unit_by_unit(@tiers, usage, part) / 100
 }
 
-pub fn Tariff.charge(self, usage: Usage) -> Won {
-  claim result == @price(usage)
+pub fn Tariff.charge(self, usage: Usage, part: Part = :whole) -> Won {
+  claim result == @price(usage, part)
 
   var hundredths = 0, left = usage
   for at, tier in reverse @tiers {
-    invariant hundredths + unit_by_unit(@tiers[..at], left) == unit_by_unit(@tiers, usage)
+    invariant hundredths + unit_by_unit(@tiers[..at], left, part)
+      == unit_by_unit(@tiers, usage, part)
 
-    proof without_top_tier(@tiers[..at + 1], left)
-    if left > tier.above {
-      hundredths += (left - tier.above) * tier.price.units
-      left = tier.above
+    proof without_top_tier(@tiers[..at + 1], left, part)
+    above = part.of(tier.above)
+    if left > above {
+      hundredths += (left - above) * tier.price.units
+      left = above
     }
   }
 
-  @base + hundredths / 100
+  part.of(@base) + hundredths / 100
 }
 
 // The price of a month's `n`th unit, in hundredths of a won: that of the highest tier it reaches.
-spec fn unit_price(tiers: [Tier], n: Int) -> Int {
+spec fn unit_price(tiers: [Tier], n: Int, part: Part) -> Int {
   claim result >= 0
 
   top = tiers.last() else return 0
-  if n > top.above { top.price.units } else { unit_price(tiers[..tiers.size - 1], n) }
+  if n > part.share_of(top.above) { return top.price.units }
+  unit_price(tiers[..tiers.size - 1], n, part)
 }
 
-spec fn unit_by_unit(tiers: [Tier], usage: Int) -> Int {
+spec fn unit_by_unit(tiers: [Tier], usage: Int, part: Part) -> Int {
   claim result >= 0
 
-  if usage <= 0 { 0 } else { unit_by_unit(tiers, usage - 1) + unit_price(tiers, usage) }
+  if usage <= 0 {
+    0
+  } else {
+    unit_by_unit(tiers, usage - 1, part) + unit_price(tiers, usage, part)
+  }
 }
 
-proof fn without_top_tier(tiers: [Tier], usage: Int) {
+proof fn without_top_tier(tiers: [Tier], usage: Int, part: Part) {
   require tiers.size > 0
 
   spec top = tiers[tiers.size - 1]
-  claim unit_by_unit(tiers, usage)
-    == unit_by_unit(tiers[..tiers.size - 1], min(usage, top.above))
-      + max(usage - top.above, 0) * top.price.units
+  spec above = part.share_of(top.above)
+  claim unit_by_unit(tiers, usage, part)
+    == unit_by_unit(tiers[..tiers.size - 1], min(usage, above), part)
+      + max(usage - above, 0) * top.price.units
 
-  if usage > 0 { without_top_tier(tiers, usage - 1) }
+  if usage > 0 { without_top_tier(tiers, usage - 1, part) }
 }
 
 // Using more never costs less.
-pub proof fn more_never_costs_less(tariff: Tariff, less: Usage, more: Usage) {
+pub proof fn more_never_costs_less(tariff: Tariff, less: Usage, more: Usage, part: Part) {
   require less <= more
-  claim tariff.charge(less) <= tariff.charge(more)
+  claim tariff.charge(less, part) <= tariff.charge(more, part)
 }

@@ -1,3 +1,5 @@
+import time { Date }
+
 const three_tiers = Tariff {
   base: 1_080,
   tiers: [
@@ -20,3 +22,13 @@ test "fractions of a won are dropped from the total, and not from each tier" {
 
   expect tariff.charge(2) == 2
 }
+
+fn march(day: Int) -> Date { Date { year: 2026, month: 3, day } }
+
+// The leaver's tiers begin above 0, 9 and 16, and the newcomer's above 0, 21 and 34.
+expect three_tiers.charge(17, :leaver(march(10))) == 348 + 9 * 360 + 7 * 550 + 790
+expect three_tiers.charge(35, :newcomer(march(10))) == 732 + 21 * 360 + 13 * 550 + 790
+
+// A tier that's rounded down to nothing has no units.
+expect three_tiers.charge(2, :leaver(march(1))) == 34 + 550 + 790
+expect three_tiers.charge(2, :newcomer(march(31))) == 2 * 790

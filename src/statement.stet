@@ -119,7 +119,7 @@ pub proof fn charges_are_each_months_price(first: Meter, id: MeterId, steps: [St
   require is_history(first, id, steps)
 
   claim steps.sum(step => step.entry.line.net_won())
-    == final_months(steps).sum(month => month.tariff.price(month.usage))
+    == final_months(steps).sum(month => month.tariff.price(month.usage, :whole))
   claim steps.sum(step => step.entry.line.net_usage())
     == final_months(steps).sum(month => month.usage)
 
