@@ -102,34 +102,42 @@ pub spec fn Standing.estimates(self, utility: Utility) -> [Int] {
   range_list(0, @open.size + 1).map(between => forecast(@history, utility, between))
 }
 
-// One month's part of what was measured over months with these estimates. If that's at least their
-// sum, it's the month's estimate and an even share of the rest. Otherwise it's in proportion to the
-// estimate. Units that are left go to the earliest months, but in the second case to none whose
-// estimate is 0.
-pub spec fn share(estimates: [Int], measured: Int, month: Int) -> Int {
+// One month's share of what was measured over months with these estimates and days. If that's at
+// least the estimates' sum, it's the month's estimate and its days' portion of the rest. Otherwise
+// it's in proportion to the estimate.
+pub spec fn share(estimates: [Int], days: [Int], measured: Int, month: Int) -> Int {
   estimate = estimates.get(month) else return 0
-  expected = estimates.sum()
-  if measured >= expected {
-    rest = measured - expected
-    return estimate + rest / estimates.size + if month < rest % estimates.size { 1 } else { 0 }
+  surplus = measured - estimates.sum()
+  if surplus >= 0 {
+    estimate + portion(days, surplus, month)
+  } else {
+    portion(estimates, measured, month)
   }
-
-  left = measured - estimates.sum(it => in_proportion(it, measured, expected))
-  gets_one = estimate != 0 and estimates[..month].count(it => it != 0) < left
-  in_proportion(estimate, measured, expected) + if gets_one { 1 } else { 0 }
 }
 
-pub spec fn in_proportion(estimate: Int, measured: Int, expected: Int) -> Int {
-  if expected > 0 { estimate * measured / expected } else { 0 }
+// One month's units, in proportion to its weight and rounded down. Units that are left go to the
+// earliest months, but to none whose weight is 0.
+pub spec fn portion(weights: [Int], units: Int, month: Int) -> Int {
+  weight = weights.get(month) else return 0
+  total = weights.sum()
+  left = units - weights.sum(it => in_proportion(it, units, total))
+  gets_one = weight != 0 and weights[..month].count(it => it != 0) < left
+  in_proportion(weight, units, total) + if gets_one { 1 } else { 0 }
+}
+
+pub spec fn in_proportion(weight: Int, units: Int, total: Int) -> Int {
+  if total > 0 { weight * units / total } else { 0 }
 }
 
 // Whether the line gives each open month, and its own, that month's share of what was measured.
 pub spec fn Standing.is_spread(self, utility: Utility, line: Line) -> Bool {
   estimates = @estimates(utility)
+  days = estimates.map(_ => 30)
   measured = line.usage + line.corrections.sum(correction => correction.usage)
-  line.usage == share(estimates, measured, @open.size) and every i, correction in line.corrections {
-    correction.usage == share(estimates, measured, i)
-  }
+  line.usage == share(estimates, days, measured, @open.size)
+    and every i, correction in line.corrections {
+      correction.usage == share(estimates, days, measured, i)
+    }
 }
 
 spec fn slack(utility: Utility) -> Int {

@@ -2,64 +2,53 @@
 import ./books
 import ./rates { Usage }
 
-// Returns each month's usage, given each month's estimate.
-pub fn shares(measured: Usage, estimates: [Usage]) -> List<Usage> {
-  require not estimates.is_empty()
+// Returns each month's usage, given each month's estimate and the days that it counts as. A surplus
+// is shared by days, and a shortfall in proportion to the estimates.
+pub fn shares(measured: Usage, estimates: [Usage], days: [Weight]) -> List<Usage> {
+  require days.size == estimates.size, days.sum() > 0
 
   claim result.size == estimates.size and result.sum() == measured
-  claim every i, usage in result { usage == books.share(estimates, measured, i) }
+  claim every i, usage in result { usage == books.share(estimates, days, measured, i) }
 
-  if measured >= estimates.sum() {
-    topped_up(measured, estimates)
-  } else {
-    scaled_down(measured, estimates)
-  }
-}
+  if measured < estimates.sum() { return apportion(measured, estimates) }
 
-// Each month gets its estimate and an even share of the rest. Units that don't divide go to the
-// earliest months.
-fn topped_up(measured: Usage, estimates: [Usage]) -> List<Usage> {
-  require not estimates.is_empty(), measured >= estimates.sum()
-
-  claim result.size == estimates.size and result.sum() == measured
-  claim every i, usage in result { usage == books.share(estimates, measured, i) }
-
-  rest = measured - estimates.sum()
-  (extra, leftover) = (rest / estimates.size, rest % estimates.size)
+  extras = apportion(measured - estimates.sum(), days)
   var months = List<Usage>()
   for i, estimate in estimates {
-    invariant months.sum() == estimates[..i].sum() + i * extra + min(i, leftover)
+    invariant months.sum() == estimates[..i].sum() + extras[..i].sum()
 
-    months.push(estimate + extra + if i < leftover { 1 } else { 0 })
+    months.push(estimate + extras[i])
   }
 
   months
 }
 
-// Each month gets its estimate in proportion, rounded down. The units that are left go one each to
-// the earliest months whose estimate isn't 0.
-fn scaled_down(measured: Usage, estimates: [Usage]) -> List<Usage> {
-  require measured < estimates.sum()
+pub type Weight = Usage
 
-  claim result.size == estimates.size and result.sum() == measured
-  claim every i, usage in result { usage == books.share(estimates, measured, i) }
+// Each month gets units in proportion to its weight, rounded down. Those that are left go one each
+// to the earliest months whose weight isn't 0.
+fn apportion(units: Usage, weights: [Weight]) -> List<Usage> {
+  require weights.sum() > 0
 
-  expected = estimates.sum()
-  rounded = estimates.map(estimate => in_proportion(estimate, measured, expected))
-  var months = List<Usage>(), left = measured - rounded.sum()
+  claim result.size == weights.size and result.sum() == units
+  claim every i, usage in result { usage == books.portion(weights, units, i) }
+
+  total = weights.sum()
+  rounded = weights.map(weight => in_proportion(weight, units, total))
+  var months = List<Usage>(), left = units - rounded.sum()
   spec leftover = left
-  prove rounded.sum() == estimates.sum(it => books.in_proportion(it, measured, expected))
-  prove 0 <= leftover <= estimates.count(it => it != 0) by {
-    rounding_loses_little(estimates, measured, expected)
+  prove rounded.sum() == weights.sum(it => books.in_proportion(it, units, total))
+  prove 0 <= leftover <= weights.count(it => it != 0) by {
+    rounding_loses_little(weights, units, total)
   }
 
-  for i, estimate in estimates {
+  for i, weight in weights {
     invariant months.size == i and months.sum() + left == rounded[..i].sum() + leftover
-    invariant left == max(leftover - estimates[..i].count(it => it != 0), 0)
-    invariant every j, usage in months { usage == books.share(estimates, measured, j) }
+    invariant left == max(leftover - weights[..i].count(it => it != 0), 0)
+    invariant every j, usage in months { usage == books.portion(weights, units, j) }
 
-    extra = if estimate != 0 and left > 0 { 1 } else { 0 }
-    prove rounded[i] + extra == books.share(estimates, measured, i)
+    extra = if weight != 0 and left > 0 { 1 } else { 0 }
+    prove rounded[i] + extra == books.portion(weights, units, i)
     months.push(rounded[i] + extra)
     left -= extra
   }
@@ -68,24 +57,22 @@ fn scaled_down(measured: Usage, estimates: [Usage]) -> List<Usage> {
 }
 
 // The product may not fit in an Int.
-fn in_proportion(estimate: Usage, measured: Usage, expected: Usage) -> Usage {
-  require measured < expected
+fn in_proportion(weight: Weight, units: Usage, total: Weight) -> Usage {
+  require weight <= total, total > 0
 
-  claim result == books.in_proportion(estimate, measured, expected)
+  claim result == books.in_proportion(weight, units, total)
 
-  estimate.mul_div(measured, expected, :floor) else never
+  weight.mul_div(units, total, :floor) else never
 }
 
-// Rounding down loses less than a unit of each month, and none of one whose estimate is 0.
-proof fn rounding_loses_little(estimates: [Usage], measured: Int, expected: Int) {
-  require 0 <= measured < expected
+// Rounding down loses less than a unit of each month, and none of one whose weight is 0.
+proof fn rounding_loses_little(weights: [Weight], units: Int, total: Int) {
+  require units >= 0, total > 0
 
-  spec kept = estimates.sum(it => books.in_proportion(it, measured, expected))
-  claim 0
-    <= estimates.sum() * measured - kept * expected
-    <= estimates.count(it => it != 0) * expected
+  spec kept = weights.sum(it => books.in_proportion(it, units, total))
+  claim 0 <= weights.sum() * units - kept * total <= weights.count(it => it != 0) * total
 
-  if estimates.size > 0 {
-    rounding_loses_little(estimates[..estimates.size - 1], measured, expected)
+  if weights.size > 0 {
+    rounding_loses_little(weights[..weights.size - 1], units, total)
   }
 }

@@ -5,6 +5,7 @@ import ./bill { Correction, Line }
 import ./books { Books, Entry }
 import ./catch_up
 import ./dial { Dial, Movement, Reading }
+import ./month_part { Part }
 import ./outlook
 import ./rates { Tariff, Usage, Won }
 import ./tower { Utility }
@@ -130,7 +131,8 @@ pub fn Meter.bill_reading(
       .lead_to(Entry { month, tariff, line: result, movement: seen.movement }, books.of(self))
 
   measured = @measured(seen) else panic("the caller has checked the reading")
-  usages = catch_up.shares(measured, outlook.estimates(self, utility))
+  estimates = outlook.estimates(self, utility)
+  usages = catch_up.shares(measured, estimates, estimates.map(_ => Part.whole.days()))
   Rebilling { corrections, rebilled } = rebill(@estimated, usages[..@estimated.size])
   usage = usages[@estimated.size]
   charge = tariff.charge(usage)

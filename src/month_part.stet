@@ -31,4 +31,15 @@ pub fn Part.of(self, figure: Figure) -> Figure {
   }
 }
 
+// How much the part counts for when a catch-up's surplus is shared.
+pub fn Part.days(self) -> Figure {
+  claim 1 <= result <= 31
+
+  match self {
+    :whole => 30
+    :leaver(date) => date.day
+    :newcomer(date) => max(month_length(date) - date.day, 1)
+  }
+}
+
 fn month_length(date: Date) -> Int { time.days_in_month(date.year, date.month) }

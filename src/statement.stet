@@ -167,11 +167,13 @@ pub proof fn water_is_spread_evenly(standing: Standing, measured: Int, month: In
   require every usage in standing.history { usage >= 0 }
 
   spec count = standing.open.size + 1
-  claim books.share(standing.estimates(:water), measured, month)
+  spec days = range_list(0, count).map(_ => 30)
+  claim books.share(standing.estimates(:water), days, measured, month)
     == measured / count + if month < measured % count { 1 } else { 0 }
 
   equal_estimates_share_evenly(
     standing.estimates(:water),
+    days,
     standing.estimate(:water),
     measured,
     month,

@@ -182,19 +182,40 @@ proof fn open_months_are_estimates(first: Meter, id: MeterId, steps: [Step]) {
   )
 }
 
-proof fn equal_estimates_share_evenly(estimates: [Int], estimate: Int, measured: Int, month: Int) {
-  require estimate >= 0, measured >= 0, 0 <= month < estimates.size
+proof fn equal_estimates_share_evenly(
+  estimates: [Int],
+  days: [Int],
+  estimate: Int,
+  measured: Int,
+  month: Int,
+) {
+  require estimate >= 0, measured >= 0, 0 <= month < estimates.size, days.size == estimates.size
   require every it in estimates { it == estimate }
+  require every it in days { it == 30 }
 
   spec count = estimates.size
-  claim books.share(estimates, measured, month)
+  claim books.share(estimates, days, measured, month)
     == measured / count + if month < measured % count { 1 } else { 0 }
 
   expected = estimates.sum()
   prove expected == count * estimate
   if measured < expected {
-    prove books.in_proportion(estimate, measured, expected) == measured / count
-    prove estimates.sum(it => books.in_proportion(it, measured, expected))
-      == count * (measured / count)
+    equal_weights_share_evenly(estimates, estimate, measured, month)
+  } else {
+    equal_weights_share_evenly(days, 30, measured - expected, month)
   }
+}
+
+proof fn equal_weights_share_evenly(weights: [Int], weight: Int, units: Int, month: Int) {
+  require weight > 0, units >= 0, 0 <= month < weights.size
+  require every it in weights { it == weight }
+
+  spec count = weights.size
+  claim books.portion(weights, units, month)
+    == units / count + if month < units % count { 1 } else { 0 }
+
+  total = weights.sum()
+  prove total == count * weight
+  prove books.in_proportion(weight, units, total) == units / count
+  prove weights.sum(it => books.in_proportion(it, units, total)) == count * (units / count)
 }
