@@ -36,12 +36,13 @@ fn bill_meter(
   }
 
   // So is each of the other decisions, and a dial is only taken to have passed zero if one says so.
+  spec part = books.of(old meter).now.part_to_bill(none)
   claim if result is some(line) {
-    round.calls_for(id, books.entry_in(round, id, month, tariff, line).observation())
+    round.calls_for(id, books.entry_in(round, id, month, part, tariff, line).observation())
   }
 
   claim if result is some(line) {
-    entry = books.entry_in(round, id, month, tariff, line)
+    entry = books.entry_in(round, id, month, part, tariff, line)
     books.of(old meter).now.goes_by(round, id, entry)
       and books.of(old meter).lead_to(entry, books.of(meter))
   }
@@ -75,8 +76,15 @@ fn close_month(
   month: YearMonth,
   tariff: Tariff,
 ) -> Line {
+  spec part = books.part_in(round, id, old meter)
   claim if succeeds {
-    books.is_billed(old meter, id, round, books.entry_in(round, id, month, tariff, result), meter)
+    books.is_billed(
+      old meter,
+      id,
+      round,
+      books.entry_in(round, id, month, part, tariff, result),
+      meter,
+    )
   }
 
   meter = round.adjusted(id, meter)

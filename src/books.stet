@@ -1,10 +1,11 @@
 // What it means to bill a meter's month rightly, in terms that only proofs use. `State.rules` holds
 // every new bill to this, and statement.stet shows what follows from that over any run of months.
-import time { YearMonth }
+import time { Date, YearMonth }
 import server/private_rows { Private }
 import ./bill { Bill, Correction, Line }
 import ./dial { Dial, Movement }
-import ./meter { BilledMonth, Meter, Observation, Replacement, Unread }
+import ./meter { BilledMonth, Handover, Meter, Observation, Replacement, Unread }
+import ./month_part { Part }
 import ./rates { Rates, Tariff }
 import ./round { Adjustment, Round }
 import ./tower { Apartment, MeterId, Number, Utility }
@@ -12,13 +13,14 @@ import ./tower { Apartment, MeterId, Number, Utility }
 // What the next real reading is measured from, and the `open` months that it will correct.
 // `carried` is what replaced meters have measured in those months, and `history` is the usage of
 // the months before them. `replaced_dial` is the dial at the last real reading, if it's been taken
-// out.
+// out, and there's a `handover` if that was a closing reading.
 pub spec data Standing {
   dial: Dial,
   open: List<BilledMonth>,
   carried: Int,
   history: List<Int>,
   replaced_dial: Dial?,
+  handover: Handover?,
 }
 
 // `if_retracted` is how things would stand without the last real reading, if it can be retracted.
@@ -31,12 +33,13 @@ pub spec fn of(meter: Meter) -> Books {
     carried: meter.carried,
     history: meter.history,
     replaced_dial: meter.replaced_dial,
+    handover: meter.handover,
   }
 
   unread = meter.unread else return Books { now, if_retracted: none }
-  Unread { dial, history, estimated, carried, replaced_dial } = unread
+  Unread { dial, history, estimated, carried, replaced_dial, handover } = unread
   open = estimated + meter.estimated
-  Books { now, if_retracted: Standing { dial, open, carried, history, replaced_dial } }
+  Books { now, if_retracted: Standing { dial, open, carried, history, replaced_dial, handover } }
 }
 
 // Returns none if a removed meter's dial can't have moved that way.
@@ -87,19 +90,39 @@ pub spec fn forecast(history: [Int], utility: Utility, between: Int) -> Int {
   if recent.is_empty() { 0 } else { (2 * recent.sum() + recent.size) / (2 * recent.size) }
 }
 
-pub spec fn Standing.estimate(self, utility: Utility) -> Int {
-  forecast(@history, utility, @open.size)
+// A closing bill is for the days up to the leaver's last, and the next bill is for the rest of that
+// month.
+pub spec fn Standing.part_to_bill(self, last_day: Date?) -> Part {
+  match (last_day, @handover) {
+    (some(date), _) => :leaver(date)
+    (none, some(moved)) if @open.is_empty() => :newcomer(moved.date)
+    else => :whole
+  }
 }
 
-// The likely usage of that many months after the last real reading.
-pub spec fn expected_over(history: [Int], utility: Utility, months: Int) -> Int {
-  if months <= 0 { return 0 }
-  expected_over(history, utility, months - 1) + forecast(history, utility, months - 1)
+// Here and below, `own` is the part of the present month that's being billed.
+pub spec fn Standing.estimate(self, utility: Utility, own: Part) -> Int {
+  own.share_of(forecast(@history, utility, @open.size))
 }
 
 // The estimate of each open month, and then of the present one.
-pub spec fn Standing.estimates(self, utility: Utility) -> [Int] {
-  range_list(0, @open.size + 1).map(between => forecast(@history, utility, between))
+pub spec fn Standing.estimates(self, utility: Utility, own: Part) -> [Int] {
+  range_list(0, @open.size + 1).map(between => {
+    (@open.get(between)?.part else own).share_of(forecast(@history, utility, between))
+  })
+}
+
+// The days that each of those months counts as.
+pub spec fn Standing.days(self, own: Part) -> [Int] {
+  @open.map(month => days_of(month.part)) + [days_of(own)]
+}
+
+pub spec fn days_of(part: Part) -> Int {
+  match part {
+    :whole => 30
+    :leaver(date) => date.day
+    :newcomer(date) => max(time.days_in_month(date.year, date.month) - date.day, 1)
+  }
 }
 
 // One month's share of what was measured over months with these estimates and days. If that's at
@@ -130,9 +153,9 @@ pub spec fn in_proportion(weight: Int, units: Int, total: Int) -> Int {
 }
 
 // Whether the line gives each open month, and its own, that month's share of what was measured.
-pub spec fn Standing.is_spread(self, utility: Utility, line: Line) -> Bool {
-  estimates = @estimates(utility)
-  days = estimates.map(_ => 30)
+pub spec fn Standing.is_spread(self, utility: Utility, own: Part, line: Line) -> Bool {
+  estimates = @estimates(utility, own)
+  days = @days(own)
   measured = line.usage + line.corrections.sum(correction => correction.usage)
   line.usage == share(estimates, days, measured, @open.size)
     and every i, correction in line.corrections {
@@ -144,33 +167,45 @@ spec fn slack(utility: Utility) -> Int {
   if utility is :water { 5 } else { 300 }
 }
 
-pub spec fn Standing.usual_high(self, utility: Utility) -> Int {
-  2 * expected_over(@history, utility, @open.size + 1) + slack(utility)
+pub spec fn Standing.usual_high(self, utility: Utility, own: Part) -> Int {
+  2 * @estimates(utility, own).sum() + slack(utility)
 }
 
 // Whether this much usage since the last real reading is in the usual range.
-pub spec fn Standing.is_usual(self, utility: Utility, usage: Int) -> Bool {
-  expected = expected_over(@history, utility, @open.size + 1)
-  expected / 2 - slack(utility) <= usage <= @usual_high(utility)
+pub spec fn Standing.is_usual(self, utility: Utility, own: Part, usage: Int) -> Bool {
+  @estimates(utility, own).sum() / 2 - slack(utility) <= usage <= @usual_high(utility, own)
 }
 
-// One meter's part of a bill, with the month that it's for, that month's tariff, and how the dial
-// got to the line's reading.
-pub spec data Entry { month: YearMonth, tariff: Tariff, line: Line, movement: Movement = :forward }
+// One meter's line of a bill, with the month and the part of it that it's for, that month's tariff,
+// and how the dial got to the line's reading.
+pub spec data Entry {
+  month: YearMonth,
+  part: Part,
+  tariff: Tariff,
+  line: Line,
+  movement: Movement = :forward,
+}
 
 pub spec fn Entry.observation(self) -> Observation? {
   Observation { reading: try @line.reading, movement: @movement }
 }
 
 pub spec fn Entry.own_month(self) -> BilledMonth {
-  BilledMonth { month: @month, tariff: @tariff, usage: @line.usage, charge: @line.charge }
+  BilledMonth {
+    month: @month,
+    tariff: @tariff,
+    usage: @line.usage,
+    charge: @line.charge,
+    part: @part,
+  }
 }
 
 // An estimate corrects nothing. A real reading spreads exactly what was measured over its own month
-// and the open ones, and each is priced by its own tariff.
+// and the open ones, and each is priced by its own tariff and part.
 pub spec fn Standing.allows(self, entry: Entry) -> Bool {
   line = entry.line
-  if line.charge != entry.tariff.price(line.usage, :whole) { return false }
+  if entry.part is not :leaver(_) and entry.part != @part_to_bill(none) { return false }
+  if line.charge != entry.tariff.price(line.usage, entry.part) { return false }
   seen = entry.observation() else return line.corrections.is_empty()
 
   @dial.units_to(seen.reading, seen.movement) is some(units)
@@ -189,7 +224,17 @@ spec fn Standing.plus(self, entry: Entry) -> Standing {
   Standing { ..self, open: @open + [entry.own_month()] }
 }
 
-// Whether the entry is right for these books, and `after` is what it leaves.
+// The usage of each month that a real reading covers. A move's month has both households'.
+spec fn Standing.real_months(self, line: Line) -> [Int] {
+  claim result.size == line.corrections.size + 1
+
+  usages = line.corrections.map(correction => correction.usage) + [line.usage]
+  moved = @handover else return usages
+  [usages[0] + moved.usage] + usages[1..]
+}
+
+// Whether the entry is right for these books, and `after` is what it leaves. A closing reading
+// can't be retracted, and its own month stays out of the history until the next real reading.
 pub spec fn Books.lead_to(self, entry: Entry, after: Books) -> Bool {
   if not @now.allows(entry) { return false }
   reading = entry.line.reading
@@ -197,14 +242,23 @@ pub spec fn Books.lead_to(self, entry: Entry, after: Books) -> Bool {
       and after.if_retracted == @if_retracted.map(standing => standing.plus(entry))
 
   rebilled = Standing { ..@now, open: corrected(@now.open, entry.line.corrections) }
-  usages = entry.line.corrections.map(correction => correction.usage) + [entry.line.usage]
+  usages = @now.real_months(entry.line)
   after.now.dial.digits == @now.dial.digits
     and after.now.dial.reading == reading
     and after.now.open.is_empty()
     and after.now.carried == 0
     and after.now.replaced_dial is none
-    and after.now.history == last_months(@now.history + usages, 12)
-    and after.if_retracted == rebilled.plus(entry)
+    and if entry.part is :leaver(date) {
+      after.now.history == last_months(@now.history + usages[..usages.size - 1], 12)
+        and after.now.handover is some(moved)
+        and moved.date == date
+        and moved.usage == usages[usages.size - 1]
+        and after.if_retracted is none
+    } else {
+      after.now.history == last_months(@now.history + usages, 12)
+        and after.now.handover is none
+        and after.if_retracted == rebilled.plus(entry)
+    }
 }
 
 // Whether the line has the reading that the round calls for, rightly spread, or else the right
@@ -213,11 +267,20 @@ pub spec fn Books.lead_to(self, entry: Entry, after: Books) -> Bool {
 pub spec fn Standing.goes_by(self, round: Round, id: MeterId, entry: Entry) -> Bool {
   line = entry.line
   if not round.calls_for(id, entry.observation()) { return false }
-  if line.reading is none { return line.usage == @estimate(id.utility) }
-  if not @is_spread(id.utility, line) { return false }
-  usage = line.usage + line.corrections.sum(correction => correction.usage)
-  round.decisions.has(id)
-    or (@is_usual(id.utility, usage) and not @is_usual(id.utility, usage + @dial.turn()))
+  if line.reading is none { return line.usage == @estimate(id.utility, entry.part) }
+  @is_spread(id.utility, entry.part, line)
+    and (round.decisions.has(id) or @looks_right(id.utility, entry))
+}
+
+spec fn Standing.looks_right(self, utility: Utility, entry: Entry) -> Bool {
+  usage = entry.line.usage + entry.line.corrections.sum(correction => correction.usage)
+  @is_usual(utility, entry.part, usage) and not @is_usual(utility, entry.part, usage + @dial.turn())
+}
+
+// The part of its month that a round bills this meter for.
+pub spec fn part_in(round: Round, id: MeterId, before: Meter) -> Part {
+  adjusted = of(before).adjusted(round.adjustment(id)) else of(before)
+  adjusted.now.part_to_bill(none)
 }
 
 // The entry for a line, with the movement that the round has for its meter.
@@ -225,10 +288,11 @@ pub spec fn entry_in(
   round: Round,
   id: MeterId,
   month: YearMonth,
+  part: Part,
   tariff: Tariff,
   line: Line,
 ) -> Entry {
-  Entry { month, tariff, line, movement: round.movement(id) }
+  Entry { month, part, tariff, line, movement: round.movement(id) }
 }
 
 // Whether this is the entry that the round calls for, and the meter has moved on with it.
@@ -259,8 +323,10 @@ pub spec fn is_issued(
   issued = stored.read(private_rows.read_as("{number}")) else return false
   water_id = MeterId { apartment: number, utility: :water }
   heating_id = MeterId { apartment: number, utility: :heating }
-  water = entry_in(round, water_id, month, rates.water, issued.water)
-  heating = entry_in(round, heating_id, month, rates.heating, issued.heating)
+  water_part = part_in(round, water_id, before.water)
+  heating_part = part_in(round, heating_id, before.heating)
+  water = entry_in(round, water_id, month, water_part, rates.water, issued.water)
+  heating = entry_in(round, heating_id, month, heating_part, rates.heating, issued.heating)
   is_billed(before.water, water_id, round, water, after.water)
     and is_billed(before.heating, heating_id, round, heating, after.heating)
 }

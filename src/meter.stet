@@ -1,5 +1,5 @@
 // One apartment's account for water or for heating. All billed usage comes from this module.
-import time { YearMonth }
+import time { Date, YearMonth }
 import server/store
 import ./bill { Correction, Line }
 import ./books { Books, Entry }
@@ -14,7 +14,17 @@ pub type History = List<Usage> where 1 <= it.size <= 12, "must have 1 to 12 mont
 
 // A month that a later reading may correct. It keeps its tariff, since the rates may have changed
 // by then.
-pub data BilledMonth { month: YearMonth, tariff: Tariff, usage: Usage, charge: Won }
+pub data BilledMonth {
+  month: YearMonth,
+  tariff: Tariff,
+  usage: Usage,
+  charge: Won,
+  part: Part = :whole,
+}
+
+// A move whose month isn't in the history yet, and the leaver's usage in that month. The rest of it
+// is the first month that the next real reading covers.
+pub data Handover { date: Date, usage: Usage }
 
 // A real reading, and how the dial got there.
 pub data Observation { reading: Reading, movement: Movement = :forward }
@@ -29,16 +39,18 @@ pub data Unread {
   estimated: List<BilledMonth>,
   carried: Usage,
   replaced_dial: Dial? = none,
+  handover: Handover? = none,
 }
 
 pub spec fn Unread.billed_ahead(self) -> Int { @estimated.sum(month => month.usage) - @carried }
 
 pub type Meter {
   pub readonly dial: Dial,  // as it was last really read, or installed
-  pub readonly history: History,  // each month's usage up to the last real reading, oldest first
+  pub readonly history: History,  // each whole month's usage up to that reading, oldest first
   pub readonly estimated: List<BilledMonth> = [],  // the months since that reading
   pub readonly carried: Usage = 0,  // what replaced meters have measured since that reading
   pub readonly replaced_dial: Dial? = none,  // the dial at that reading, if it's been taken out
+  pub readonly handover: Handover? = none,  // none unless that was a closing reading
   pub readonly unread: Unread? = none,  // none if that reading can't be retracted
 }
 
@@ -50,23 +62,40 @@ pub fn Meter.new(dial: Dial, take history: History) -> Meter {
   Meter { dial, history }
 }
 
-pub spec fn Meter.is_unbilled(self) -> Bool {
+pub spec fn Meter.is_unbilled(self) -> Bool { @is_settled() and @handover is none }
+
+// Whether nothing so far is left to bill, or can be corrected or retracted.
+pub spec fn Meter.is_settled(self) -> Bool {
   @estimated.is_empty() and @carried == 0 and @replaced_dial is none and @unread is none
 }
 
 // How much more has been billed than the meter is known to have measured.
 pub spec fn Meter.billed_ahead(self) -> Int { @estimated.sum(month => month.usage) - @carried }
 
+// The part of the present month that the next bill is for. `last_day` is the leaver's, if that's a
+// closing bill.
+pub fn Meter.part_to_bill(self, last_day: Date? = none) -> Part {
+  claim result == books.of(self).now.part_to_bill(last_day)
+
+  if last_day is some(date) { return :leaver(date) }
+  if @handover is some(moved) and @estimated.is_empty() { :newcomer(moved.date) } else { :whole }
+}
+
 // Bills a month that has no reading.
 pub fn Meter.bill_estimate(edit self, month: YearMonth, tariff: Tariff, usage: Usage) -> Line {
-  claim result.net_usage() == usage and result.charge == tariff.charge(usage)
+  spec own_part = books.of(old self).now.part_to_bill(none)
+  claim result.net_usage() == usage and result.charge == tariff.charge(usage, own_part)
   claim @billed_ahead() == (old self).billed_ahead() + result.net_usage() and @dial == old @dial
-  claim @estimated == old @estimated + [BilledMonth { month, tariff, usage, charge: result.charge }]
+  claim @estimated
+    == old @estimated
+      + [BilledMonth { month, tariff, usage, charge: result.charge, part: own_part }]
   claim result.reading is none
-    and books.of(old self).lead_to(Entry { month, tariff, line: result }, books.of(self))
+    and books.of(old self)
+      .lead_to(Entry { month, part: own_part, tariff, line: result }, books.of(self))
 
-  charge = tariff.charge(usage)
-  @estimated.push(BilledMonth { month, tariff, usage, charge })
+  part = @part_to_bill()
+  charge = tariff.charge(usage, part)
+  @estimated.push(BilledMonth { month, tariff, usage, charge, part })
   Line { reading: none, usage, charge }
 }
 
@@ -97,15 +126,19 @@ pub fn Meter.replace(edit self, replacement: Replacement) -> Bool {
   true
 }
 
-// Bills a month that has a real reading, and corrects the estimates since the last one.
+// Bills a month that has a real reading, and corrects the estimates since the last one. With a
+// leaver's `last_day`, it bills just their part of the month, and the reading is final.
 pub fn Meter.bill_reading(
   edit self,
   utility: Utility,
   month: YearMonth,
   tariff: Tariff,
   seen: Observation,
+  last_day: Date? = none,
 ) -> Line {
   require @measured(seen) is not none
+
+  spec own_part = books.of(old self).now.part_to_bill(last_day)
 
   // This line and the estimates before it add up to what was measured, and nothing is left over.
   claim (old @dial).units_to(seen.reading, seen.movement) is some(units)
@@ -113,40 +146,56 @@ pub fn Meter.bill_reading(
   claim @billed_ahead() == 0 and @dial.reading == seen.reading and @dial.digits == old @dial.digits
 
   // Each month bears just its share, and is priced by its own tariff.
-  claim books.of(old self).now.is_spread(utility, result)
-  claim result.charge == tariff.charge(result.usage)
+  claim books.of(old self).now.is_spread(utility, own_part, result)
+  claim result.charge == tariff.charge(result.usage, own_part)
   claim result.corrections.size == (old @estimated).size
   claim every i, correction in result.corrections { corrects(correction, (old @estimated)[i]) }
 
   // Retracting the reading would go back to the old dial, and forget nothing that has been billed.
-  claim @estimated.is_empty()
-    and @carried == 0
-    and @unread is some(unread)
-    and unread.dial == old @dial
-    and unread.billed_ahead() == (old self).billed_ahead() + result.net_usage()
+  claim @estimated.is_empty() and @carried == 0
+  claim if last_day is none {
+    @unread is some(unread)
+      and unread.dial == old @dial
+      and unread.billed_ahead() == (old self).billed_ahead() + result.net_usage()
+  } else {
+    @is_settled()
+  }
 
   // It would also reopen each of those months as it was last billed, with its own tariff.
   claim result.reading == seen.reading
-    and books.of(old self)
-      .lead_to(Entry { month, tariff, line: result, movement: seen.movement }, books.of(self))
+    and books.of(old self).lead_to(
+      Entry { month, part: own_part, tariff, line: result, movement: seen.movement },
+      books.of(self),
+    )
 
   measured = @measured(seen) else panic("the caller has checked the reading")
-  estimates = outlook.estimates(self, utility)
-  usages = catch_up.shares(measured, estimates, estimates.map(_ => Part.whole.days()))
+  part = @part_to_bill(last_day)
+  days = @estimated.map(billed => billed.part.days()) + [part.days()]
+  usages = catch_up.shares(measured, outlook.estimates(self, utility, last_day), days)
   Rebilling { corrections, rebilled } = rebill(@estimated, usages[..@estimated.size])
   usage = usages[@estimated.size]
-  charge = tariff.charge(usage)
-  estimated = rebilled + [BilledMonth { month, tariff, usage, charge }]
-  @unread = Unread {
-    dial: @dial,
-    history: @history,
-    estimated,
-    carried: @carried,
-    replaced_dial: @replaced_dial,
+  charge = tariff.charge(usage, part)
+
+  var months = corrections.map(correction => correction.usage) + [usage]
+  if @handover is some(moved) { months[0] += moved.usage }
+  if last_day is some(date) {
+    @unread = none
+    @handover = Handover { date, usage: months.pop() else never }
+  } else {
+    @unread = Unread {
+      dial: @dial,
+      history: @history,
+      estimated: rebilled + [BilledMonth { month, tariff, usage, charge, part }],
+      carried: @carried,
+      replaced_dial: @replaced_dial,
+      handover: @handover,
+    }
+
+    @handover = none
   }
 
-  months = @history + corrections.map(correction => correction.usage) + [usage]
-  @history = copy months.last_items(12)
+  history = @history + months
+  @history = copy history.last_items(12)
   @dial = Dial { digits: @dial.digits, reading: seen.reading }
   @estimated = []
   @carried = 0
@@ -168,8 +217,17 @@ pub fn Meter.retract_reading(edit self) -> Bool {
     books.of(self).now == books.of(old self).if_retracted and @unread is none
   }
 
-  Unread { dial, history, estimated, carried, replaced_dial } = @unread.take() else return false
-  self = Meter { dial, history, estimated: estimated + @estimated, carried, replaced_dial }
+  Unread { dial, history, estimated, carried, replaced_dial, handover } =
+    @unread.take() else return false
+  self = Meter {
+    dial,
+    history,
+    estimated: estimated + @estimated,
+    carried,
+    replaced_dial,
+    handover,
+  }
+
   true
 }
 
@@ -194,7 +252,7 @@ pub spec fn corrects(correction: Correction, billed: BilledMonth) -> Bool {
   correction.month == billed.month
     and correction.billed_usage == billed.usage
     and correction.billed_charge == billed.charge
-    and correction.charge == billed.tariff.price(correction.usage, :whole)
+    and correction.charge == billed.tariff.price(correction.usage, billed.part)
 }
 
 // `rebilled` is the months as corrected.
@@ -221,7 +279,7 @@ fn rebill(earlier: [BilledMonth], usages: [Usage]) -> Rebilling {
     invariant corrections.size == i and rebilled.size == i
 
     usage = usages[i]
-    charge = billed.tariff.charge(usage)
+    charge = billed.tariff.charge(usage, billed.part)
     rebilled.push(BilledMonth { ..billed, usage, charge })
     corrections.push(Correction {
       month: billed.month,

@@ -75,3 +75,35 @@ test "a retracted reading's months are corrected again, from what they were last
     == [(30, 5_000, 10), (30, 5_000, 10), (25, 3_500, 10)]
   expect meter.history == [10, 10, 10, 10, 10]
 }
+
+const april_10 = Date { year: 2026, month: 4, day: 10 }
+
+// March is estimated at 10, and the leaver turns out to have used 18 in it and 5 in April.
+fn handed_over() -> Meter {
+  var meter = meter_at(100)
+  _ = meter.bill_estimate(month(3), tiered, 10)
+  line = meter.bill_reading(:water, month(4), tiered, Observation { reading: 123 }, april_10)
+  expect (line.corrections[0].usage, line.usage) == (18, 5)
+  meter
+}
+
+test "a move's month joins the history as both parts, at the next real reading" {
+  var meter = handed_over()
+  expect meter.history == [10, 18] and outlook.estimate(meter, :water) == 14 - 4
+
+  // The newcomer's second tier begins above 14.
+  line = meter.bill_reading(:water, month(4), tiered, Observation { reading: 138 })
+  expect line == Line { reading: 138, usage: 15, charge: 1_700 }
+  expect meter.history == [10, 18, 20] and outlook.estimate(meter, :water) == 16
+}
+
+test "a retraction stops at a closing reading, and reopens just the newcomer's part" {
+  var meter = handed_over()
+  expect not meter.retract_reading()
+  _ = meter.bill_reading(:water, month(4), tiered, Observation { reading: 900 })
+  expect meter.retract_reading() and not meter.retract_reading()
+
+  line = meter.bill_reading(:water, month(5), tiered, Observation { reading: 162 })
+  expect line.corrections.map(it => (it.month, it.usage, it.charge)) == [(month(4), 16, 2_000)]
+  expect meter.history == [10, 18, 21, 23]
+}

@@ -1,6 +1,9 @@
-// What a meter's history says about the month that's being read.
+// What a meter's history says about the month that's being read. A `last_day` is a leaver's, and
+// cuts that month short.
+import time { Date }
 import ./books
 import ./meter { Meter }
+import ./month_part { Part }
 import ./rates { Usage }
 import ./tower { Utility }
 
@@ -17,18 +20,29 @@ fn forecast(meter: Meter, utility: Utility, between: Size) -> Usage {
   (recent.sum() + recent.size / 2) / recent.size
 }
 
+// The household's part of that. `own` is its part of the present month.
+fn estimate_at(meter: Meter, utility: Utility, between: Size, own: Part) -> Usage {
+  require between <= meter.estimated.size
+
+  claim result == books.of(meter).now.estimates(utility, own)[between]
+
+  part = meter.estimated.get(between)?.part else own
+  part.of(forecast(meter, utility, between))
+}
+
 // The usage that's billed if the month has no reading.
 pub fn estimate(meter: Meter, utility: Utility) -> Usage {
-  claim result == books.of(meter).now.estimate(utility)
+  claim result == books.of(meter).now.estimate(utility, meter.part_to_bill())
 
-  forecast(meter, utility, meter.estimated.size)
+  estimate_at(meter, utility, meter.estimated.size, meter.part_to_bill())
 }
 
 // The estimate of each month since the last real reading, and then of this one.
-pub fn estimates(meter: Meter, utility: Utility) -> List<Usage> {
-  claim result == books.of(meter).now.estimates(utility)
+pub fn estimates(meter: Meter, utility: Utility, last_day: Date?) -> List<Usage> {
+  claim result == books.of(meter).now.estimates(utility, meter.part_to_bill(last_day))
 
-  List.filled_by(meter.estimated.size + 1, between => forecast(meter, utility, between))
+  own = meter.part_to_bill(last_day)
+  List.filled_by(meter.estimated.size + 1, between => estimate_at(meter, utility, between, own))
 }
 
 // The usage that's expected since the last real reading, and the range that needs no review.
@@ -41,15 +55,22 @@ table slack(utility: Utility) -> Int {
   :heating => 300
 }
 
-pub fn of(meter: Meter, utility: Utility) -> Outlook {
+pub fn of(meter: Meter, utility: Utility, last_day: Date? = none) -> Outlook {
+  spec standing = books.of(meter).now
+  spec part = standing.part_to_bill(last_day)
   claim result == around(result.expected, utility)
-  claim result.expected == books.expected_over(meter.history, utility, meter.estimated.size + 1)
+  claim result.expected == standing.estimates(utility, part).sum()
   claim every usage: Usage {
-    result.allows(usage) == books.of(meter).now.is_usual(utility, usage)
+    result.allows(usage) == standing.is_usual(utility, part, usage)
   }
 
+  own = meter.part_to_bill(last_day)
   var expected = 0
-  for between in 0..meter.estimated.size + 1 { expected += forecast(meter, utility, between) }
+  for between in 0..meter.estimated.size + 1 {
+    invariant expected == standing.estimates(utility, part)[..between].sum()
+
+    expected += estimate_at(meter, utility, between, own)
+  }
 
   around(expected, utility)
 }
@@ -64,10 +85,13 @@ fn around(expected: Usage, utility: Utility) -> Outlook {
 
 pub fn Outlook.allows(self, usage: Usage) -> Bool { @low <= usage <= @high }
 
-// Only the readings that stand say what to expect. What the months since then were billed makes no
-// difference, so a retracted reading can't bring on a wrong estimate or let another slip through.
+// Only the readings that stand, and the day of a move, say what to expect. What the months since
+// then were billed makes no difference, so a retracted reading can't bring on a wrong estimate or
+// let another slip through.
 pub proof fn goes_by_real_usage(one: Meter, other: Meter, utility: Utility) {
   require one.history == other.history and one.estimated.size == other.estimated.size
+  require one.part_to_bill() == other.part_to_bill()
+  require every i, month in one.estimated { month.part == other.estimated[i].part }
 
   claim estimate(one, utility) == estimate(other, utility)
   claim of(one, utility) == of(other, utility)

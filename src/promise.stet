@@ -1,6 +1,6 @@
 // The office's main promise, proved of Meter's own methods. The server never calls this.
 // statement.stet proves it of the bills that the server stores.
-import time { YearMonth }
+import time { Date, YearMonth }
 import ./meter { Meter, Observation, Replacement }
 import ./rates { Tariff, Usage }
 import ./tower { Utility }
@@ -10,12 +10,13 @@ pub type Event =
   | estimated(YearMonth, Tariff, Usage)
   | replaced(Replacement)
   | misread(YearMonth, Tariff, Observation)  // billed, and then retracted
+  | moved(Date, Tariff, Observation)
 
 pub data RealReading { month: YearMonth, tariff: Tariff, seen: Observation }
 
 // Between two real readings, net billed usage equals what the dials measured, whatever was
-// estimated and however often the meter was replaced. It's none if a dial can't have moved that
-// way.
+// estimated and however often the meter was replaced or changed hands. It's none if a dial can't
+// have moved that way.
 pub fn bills_what_was_measured(
   take meter: Meter,
   utility: Utility,
@@ -50,6 +51,12 @@ pub fn bills_what_was_measured(
         line = meter.bill_reading(utility, month, tariff, seen)
         _ = meter.retract_reading()
         spec billed += line.net_usage()
+      }
+      :moved(date, tariff, seen) => {
+        units = try meter.dial.units_to(seen.reading, seen.movement)
+        line = meter.bill_reading(utility, date.year_month(), tariff, seen, date)
+        spec billed += line.net_usage()
+        spec measured += units
       }
     }
   }

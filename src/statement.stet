@@ -6,6 +6,7 @@ import ./bill { Correction, Line }
 import ./books { Books, Entry, Standing }
 import ./dial { Dial, Movement, Reading }
 import ./meter { BilledMonth, Meter, Observation, Replacement }
+import ./month_part { Part }
 import ./round { Adjustment, Round }
 import ./tower { MeterId }
 
@@ -119,7 +120,7 @@ pub proof fn charges_are_each_months_price(first: Meter, id: MeterId, steps: [St
   require is_history(first, id, steps)
 
   claim steps.sum(step => step.entry.line.net_won())
-    == final_months(steps).sum(month => month.tariff.price(month.usage, :whole))
+    == final_months(steps).sum(month => month.tariff.price(month.usage, month.part))
   claim steps.sum(step => step.entry.line.net_usage())
     == final_months(steps).sum(month => month.usage)
 
@@ -144,7 +145,7 @@ pub proof fn right_estimates_stand(first: Meter, id: MeterId, steps: [Step], lat
   require is_history(first, id, steps), are_only_estimates(id, steps), not late.retracts(id)
   require books.is_billed(meter_after(first, steps), id, late.round, late.entry, late.after)
   require late.entry.line.net_usage()
-    == books.of(meter_after(first, steps)).now.estimate(id.utility)
+    == books.of(meter_after(first, steps)).now.estimate(id.utility, late.entry.part)
 
   claim every it in late.entry.line.corrections {
     it.usage == it.billed_usage and it.charge == it.billed_charge
@@ -157,24 +158,27 @@ pub proof fn right_estimates_stand(first: Meter, id: MeterId, steps: [Step], lat
   replacements_keep_months(before, adjustment.replacements)
   if late.entry.line.reading is none { return }
   corrections_net_out(adjusted.now.open, late.entry.line.corrections)
-  estimates = adjusted.now.estimates(id.utility)
-  prove estimates == before.now.open.map(month => month.usage) + [before.now.estimate(id.utility)]
+  estimates = adjusted.now.estimates(id.utility, late.entry.part)
+  prove estimates
+    == before.now.open.map(month => month.usage)
+      + [before.now.estimate(id.utility, late.entry.part)]
 }
 
-// Water has no seasons, so its months differ by at most one unit, and the earliest have the more.
+// Water has no seasons, so whole months differ by at most one unit, and the earliest have the more.
 pub proof fn water_is_spread_evenly(standing: Standing, measured: Int, month: Int) {
   require measured >= 0, 0 <= month <= standing.open.size
   require every usage in standing.history { usage >= 0 }
+  require every billed in standing.open { billed.part is :whole }
 
   spec count = standing.open.size + 1
-  spec days = range_list(0, count).map(_ => 30)
-  claim books.share(standing.estimates(:water), days, measured, month)
+  spec days = standing.days(:whole)
+  claim books.share(standing.estimates(:water, :whole), days, measured, month)
     == measured / count + if month < measured % count { 1 } else { 0 }
 
   equal_estimates_share_evenly(
-    standing.estimates(:water),
+    standing.estimates(:water, :whole),
     days,
-    standing.estimate(:water),
+    standing.estimate(:water, :whole),
     measured,
     month,
   )

@@ -1,4 +1,5 @@
 // Decides what a round means for one meter. Both the review and the bills go by this.
+import time { Date }
 import ./dial { Movement, Reading }
 import ./meter { Meter, Observation }
 import ./outlook
@@ -11,16 +12,22 @@ pub type Problem = off_dial | backwards | too_high | too_low | ambiguous | impos
 // A meter that's held keeps the round from being accepted.
 pub type Verdict = estimated | observed(Observation) | held(Problem)
 
-// Returns what's wrong with taking this as the meter's reading, if anything.
-pub fn problem_with(meter: Meter, utility: Utility, seen: Observation) -> Problem? {
+// Returns what's wrong with taking this as the meter's reading, if anything. A closing reading has
+// the leaver's `last_day`.
+pub fn problem_with(
+  meter: Meter,
+  utility: Utility,
+  seen: Observation,
+  last_day: Date? = none,
+) -> Problem? {
   claim (result is none)
     == (meter.measured(seen) is some(usage)
-      and outlook.of(meter, utility).allows(usage)
-      and usage + meter.dial.turn() > outlook.of(meter, utility).high)
+      and outlook.of(meter, utility, last_day).allows(usage)
+      and usage + meter.dial.turn() > outlook.of(meter, utility, last_day).high)
 
   if seen.reading >= meter.dial.turn() { return :off_dial }
   usage = meter.measured(seen) else return :backwards
-  usual = outlook.of(meter, utility)
+  usual = outlook.of(meter, utility, last_day)
   if usage > usual.high { return :too_high }
   if usage < usual.low { return :too_low }
   if usual.allows(usage + meter.dial.turn()) { :ambiguous } else { none }
