@@ -2,10 +2,11 @@
 // that neither depends on another household's bills.
 import error
 import json { Json }
-import time { YearMonth }
+import time { Date, YearMonth }
 import server/http { SignedIn }
 import ./access
 import ./bill { Line }
+import ./move { Applied, ClosingBill }
 import ./rates { Won }
 import ./state { State }
 import ./tower { Number }
@@ -56,4 +57,30 @@ fn summary(state: State, caller: SignedIn<Text>, number: Number, month: YearMont
 
   found = try access.read_bill(state, caller, number, month)
   Summary { month, total: found.total() }
+}
+
+pub data ClosingView is Json {
+  apartment: Number,
+  month: YearMonth,
+  date: Date,
+  water: Line,
+  heating: Line,
+  total: Won,
+  adjustments: List<Applied>,
+}
+
+pub fn closing_view(number: Number, closing: ClosingBill) -> ClosingView {
+  claim result.water == closing.bill.water
+    and result.heating == closing.bill.heating
+    and result.total == result.water.net_won() + result.heating.net_won()
+
+  ClosingView {
+    apartment: number,
+    month: closing.move.date.year_month(),
+    date: closing.move.date,
+    water: closing.bill.water,
+    heating: closing.bill.heating,
+    total: closing.bill.total(),
+    adjustments: closing.adjustments,
+  }
 }

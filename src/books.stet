@@ -6,6 +6,7 @@ import ./bill { Bill, Correction, Line }
 import ./dial { Dial, Movement }
 import ./meter { BilledMonth, Handover, Meter, Observation, Replacement, Unread }
 import ./month_part { Part }
+import ./move { ClosingBill, ClosingReading, Move }
 import ./rates { Rates, Tariff }
 import ./round { Adjustment, Round }
 import ./tower { Apartment, MeterId, Number, Utility }
@@ -184,6 +185,7 @@ pub spec data Entry {
   tariff: Tariff,
   line: Line,
   movement: Movement = :forward,
+  is_confirmed: Bool = false,  // whether the manager vouched for a closing reading
 }
 
 pub spec fn Entry.observation(self) -> Observation? {
@@ -263,9 +265,15 @@ pub spec fn Books.lead_to(self, entry: Entry, after: Books) -> Bool {
 
 // Whether the line has the reading that the round calls for, rightly spread, or else the right
 // estimate. A reading that looks wrong needs a decision, and so does one that would look right with
-// another full turn of the dial.
+// another full turn of the dial. A closing reading isn't the round's, and is confirmed instead.
 pub spec fn Standing.goes_by(self, round: Round, id: MeterId, entry: Entry) -> Bool {
   line = entry.line
+  if entry.part is :leaver(_) {
+    return line.reading is not none
+      and @is_spread(id.utility, entry.part, line)
+      and (entry.is_confirmed or @looks_right(id.utility, entry))
+  }
+
   if not round.calls_for(id, entry.observation()) { return false }
   if line.reading is none { return line.usage == @estimate(id.utility, entry.part) }
   @is_spread(id.utility, entry.part, line)
@@ -329,4 +337,47 @@ pub spec fn is_issued(
   heating = entry_in(round, heating_id, month, heating_part, rates.heating, issued.heating)
   is_billed(before.water, water_id, round, water, after.water)
     and is_billed(before.heating, heating_id, round, heating, after.heating)
+}
+
+// Whether the line bills the leaver up to the reading that was sent, after the round's adjustments.
+pub spec fn is_closed(
+  before: Meter,
+  id: MeterId,
+  round: Round,
+  date: Date,
+  tariff: Tariff,
+  sent: ClosingReading,
+  line: Line,
+  after: Meter,
+) -> Bool {
+  entry = Entry {
+    month: date.year_month(),
+    part: :leaver(date),
+    tariff,
+    line,
+    movement: sent.movement,
+    is_confirmed: sent.confirm,
+  }
+
+  line.reading == sent.reading and is_billed(before, id, round, entry, after)
+}
+
+// Whether the closing bill has the right line for each of the apartment's meters.
+pub spec fn settles(
+  closing: ClosingBill,
+  number: Number,
+  round: Round,
+  rates: Rates,
+  before: Apartment,
+  after: Apartment,
+) -> Bool {
+  opaque
+  Move { date, water, heating } = closing.move
+  water_id = MeterId { apartment: number, utility: :water }
+  heating_id = MeterId { apartment: number, utility: :heating }
+  lines = closing.bill
+  is_closed(before.water, water_id, round, date, rates.water, water, lines.water, after.water)
+    and is_closed(
+      before.heating, heating_id, round, date, rates.heating, heating, lines.heating, after.heating,
+    )
 }

@@ -1,14 +1,14 @@
 // Which month the office may work on.
 import error
-import time { YearMonth }
+import time { Date, YearMonth }
 import ./round { Round }
 import ./state { State }
+import ./tower { Number }
 
 // Korea is nine hours ahead of UTC all year.
-fn month_in_seoul(now: Moment) -> YearMonth {
-  today = time.date(now + 9h)
-  YearMonth { year: today.year, month: today.month }
-}
+fn today_in_seoul(now: Moment) -> Date { time.date(now + 9h) }
+
+fn month_in_seoul(now: Moment) -> YearMonth { today_in_seoul(now).year_month() }
 
 // The first round may be for any month.
 pub fn check_is_next(state: State, month: YearMonth) {
@@ -30,6 +30,19 @@ pub fn round_to_edit(state: State, month: YearMonth, now: Moment) -> Round {
   }
 
   Round()
+}
+
+pub fn check_moving_day(state: State, apartment: Number, date: Date, now: Moment) {
+  if not state.is_next_to_bill(apartment, date.year_month()) {
+    fail error.conflict(
+      "a move is in the month after the apartment's latest bill",
+      code: "wrong_month",
+    )
+  }
+
+  if date > today_in_seoul(now) {
+    fail error.conflict("that day hasn't begun", code: "wrong_month")
+  }
 }
 
 test "a month begins at midnight in Seoul" {

@@ -30,6 +30,7 @@ import ./accounts
 import ./apartment_routes
 import ./bill_routes
 import ./bill_views
+import ./move_routes
 import ./privacy
 import ./promise
 import ./rate_routes
@@ -55,6 +56,7 @@ pub fn add_routes(edit router: http.Router<Text>) {
   rate_routes.add_routes(edit router)
   round_routes.add_routes(edit router)
   record_routes.add_routes(edit router)
+  move_routes.add_routes(edit router)
   bill_routes.add_routes(edit router)
   router.health("/healthz", () => true)
 }
@@ -69,7 +71,7 @@ pub const http_config = http.Config {
   logged_params: ["month", "number", "id"],
 }
 
-fn main() {
+pub fn main() {
   system.private_file_modes()  // so that this machine's other users can't read what it saves
   host = settings.host("HOST") else "127.0.0.1"
   port = settings.port("PORT") else 8080

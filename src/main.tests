@@ -7,7 +7,8 @@ import server/scenarios { anonymous, start }
 import server/two_worlds
 import ./model
 import ./office {
-  Office, add_reader, add_resident, apartment_at, log_in, open_office, taken_out_at, usual_rates,
+  Office, add_reader, add_resident, apartment_at, log_in, open_office, seasons, taken_out_at,
+  usual_rates,
 }
 import ./search_server
 
@@ -174,8 +175,6 @@ test "a real reading corrects the estimates before it, each at its own rates" wi
     expect tower.bill(101, "2026-01").body == january.body
   })
 }
-
-const seasons: List<Int> = [1_500, 1_250, 800, 350, 80, 10, 0, 0, 20, 250, 750, 1_350]
 
 fn unread_until_july() -> Office {
   tower = office.open_readme_office(heating: seasons)

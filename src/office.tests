@@ -134,7 +134,11 @@ pub fn taken_out_at(old_reading: Int) -> Text {
 // The rates of README.md's first month.
 const readme_rates = `{"water":{"base":1080,"tiers":[{"above":0,"price":580},{"above":30,"price":790}]},"heating":{"base":4400,"tiers":[{"above":0,"price":96.58}]}}`
 
-// Sets those from 2026-01, and registers 1203 with its water at 1240 and this history of heating.
+// A year of heating, from January.
+pub const seasons: List<Int> = [1_500, 1_250, 800, 350, 80, 10, 0, 0, 20, 250, 750, 1_350]
+
+// Sets those rates from 2026-01, and registers 1203 with its water at 1240 and this history of
+// heating.
 pub fn open_readme_office(heating: [Int] = [0]) -> Office {
   tower = open_office([])
   expect tower.manager.put("/rates/2026-01", readme_rates).status() == 200
@@ -150,12 +154,15 @@ pub fn Office.bill_heating(self, month: Str, reading: Int) {
   expect @accept(month).status() == 204
 }
 
-// The heating usage of each month that 1203's bill corrects, and then of its own.
+// The usage of each month that a bill corrects, and then of its own.
+pub fn months(bill: Reply, utility: Str) -> List<Int> {
+  count = bill.int_at("{utility}.corrections.size")
+  List.filled_by(count, i => bill.int_at("{utility}.corrections.{i}.usage"))
+    + [bill.int_at("{utility}.usage")]
+}
+
 pub fn Office.heating_months(self, month: Str) -> List<Int> {
-  bill = @bill(1203, month)
-  count = bill.int_at("heating.corrections.size")
-  List.filled_by(count, i => bill.int_at("heating.corrections.{i}.usage"))
-    + [bill.int_at("heating.usage")]
+  months(@bill(1203, month), "heating")
 }
 
 pub fn user_id(manager: TestClient, name: Str) -> Text {
@@ -167,3 +174,14 @@ pub fn user_id(manager: TestClient, name: Str) -> Text {
 
 // The body that sets a residence's last month, or clears it.
 pub fn until(month: Str?) -> Text { "\{\"until\":{month.map(it => json.quote(it)) else "null"}}" }
+
+// The body of a move with these closing readings.
+pub fn move_on(date: Str, water: Int, heating: Int) -> Text {
+  "\{\"date\":\"{date}\",\"water\":\{\"reading\":{water}},\"heating\":\{\"reading\":{heating}}}"
+}
+
+pub fn previewed(move: Str) -> Text { move.replace(`"date"`, `"preview":true,"date"`) }
+
+pub fn Office.move(self, body: Str, apartment: Int = 1203) -> Reply {
+  @manager.post("/apartments/{apartment}/moves", body)
+}

@@ -8,6 +8,7 @@ import ./access
 import ./bill { Bill }
 import ./books
 import ./meter { Meter }
+import ./move { ClosingBill }
 import ./rates { Rates }
 import ./round { Round }
 import ./tower { Apartment, MeterId, Number, Utility }
@@ -30,6 +31,7 @@ pub type State {
   pub open_rounds: store.Table<YearMonth, Round> = store.Table(),  // at most one
   pub accepted_rounds: store.Table<YearMonth, AcceptedRound> = store.Table(),
   pub bills: store.Table<(Number, YearMonth), Private<Bill>> = store.Table(),
+  pub moves: store.Table<(Number, YearMonth), Private<ClosingBill>> = store.Table(),
 
   // This goes up with each change to what a review shows. The manager sends it back, so as never to
   // approve something that they haven't seen.
@@ -80,6 +82,11 @@ pub fn State.is_billed(self, month: YearMonth) -> Bool {
 
 pub fn State.has_bills(self, apartment: Number) -> Bool { @bills.count_under(apartment) > 0 }
 
+// Whether the apartment's latest monthly bill is for the month before this one.
+pub fn State.is_next_to_bill(self, apartment: Number, month: YearMonth) -> Bool {
+  @has_bills(apartment) and @last_billed_month()?.months_until(month) == 1
+}
+
 // Whether the meter was replaced since its last real reading, by a round that didn't keep the dial
 // of that reading. A retraction can't then get back to it.
 pub fn State.has_lost_dial(self, id: MeterId, meter: Meter) -> Bool {
@@ -103,6 +110,25 @@ pub spec fn State.has_issued(self, number: Number, month: YearMonth, before: Sta
     and any rates: Rates {
       before.charges_by(rates, month)
         and books.is_issued(stored, number, month, round, rates, was, left)
+    }
+}
+
+// Whether the change from `before` issued the apartment's closing bill by that month's rates, moved
+// its meters on by just what it billed, and left the open round nothing to adjust a second time.
+pub spec fn State.has_settled(self, number: Number, month: YearMonth, before: State) -> Bool {
+  round = before.open_rounds.row(month) else Round()
+  before.apartments.row(number) is some(was)
+    and @apartments.row(number) is some(left)
+    and @moves.row((number, month)) is some(stored)
+    and stored.read(private_rows.read_as("{number}")) is some(closing)
+    and closing.move.date.year_month() == month
+    and any rates: Rates {
+      before.charges_by(rates, month) and books.settles(closing, number, round, rates, was, left)
+    }
+    and if @open_rounds.row(month) is some(open) {
+      every utility: Utility {
+        not open.adjustments.has(MeterId { apartment: number, utility })
+      }
     }
 }
 
@@ -130,7 +156,8 @@ pub State is saved_state.Stored {
   // The routes refuse these things themselves. This is for the day that one of them has a bug.
   fn rules(before: State, after: State, edit tx: Tx) {
     // A new table won't compile until it's listed here.
-    State { rates, apartments, residents, open_rounds, accepted_rounds, bills, revision } = after
+    State { rates, apartments, residents, open_rounds, accepted_rounds, bills, moves, revision } =
+      after
     by_manager = access.is_manager(tx.role)
 
     records_by_manager = rates.all_changes(before.rates, (_, _, _) => by_manager)
@@ -160,6 +187,7 @@ pub State is saved_state.Stored {
     )
 
     history_is_fixed = bills.all_old_rows(before.bills, _ => false)
+      and moves.all_old_rows(before.moves, _ => false)
       and accepted_rounds.all_old_rows(before.accepted_rounds, _ => false)
     kept_history = tx.keeps_rule("bills and accepted rounds never change", history_is_fixed)
     proved require kept_history
@@ -169,6 +197,17 @@ pub State is saved_state.Stored {
     })
 
     tx.guard_rule("a bill is issued only as the manager accepts its round", billed_on_acceptance)
+
+    moves_by_manager = moves.all_changes(before.moves, (_, _, _) => by_manager)
+    tx.guard_rule("only the manager issues a closing bill", moves_by_manager)
+
+    moves_in_turn = moves.all_changes(before.moves, ((number, month), _, _) => {
+      before.is_next_to_bill(number, month)
+    })
+
+    kept_turn =
+      tx.keeps_rule("a move is in the month after its apartment's latest bill", moves_in_turn)
+    proved require kept_turn
 
     months_in_order = accepted_rounds.all_changes(before.accepted_rounds, (month, _, _) => {
       accepted_rounds.size() == before.accepted_rounds.size() + 1
@@ -187,7 +226,9 @@ pub State is saved_state.Stored {
 
     // Otherwise a meter could move on without its usage being billed.
     meters_move_with_bills = apartments.all_changes(before.apartments, (number, _, _) => {
-      not before.has_bills(number) or bills.count_under(number) > before.bills.count_under(number)
+      not before.has_bills(number)
+        or bills.count_under(number) > before.bills.count_under(number)
+        or moves.count_under(number) > before.moves.count_under(number)
     })
 
     kept_meters = tx.keeps_rule(

@@ -4,8 +4,10 @@ import ./bill { Line }
 import ./billing
 import ./dial { Dial }
 import ./meter { Observation, Replacement }
+import ./move { ClosingReading, Move }
 import ./rates { Tariff, Tier }
 import ./round { Adjustment, Decision, Partner }
+import ./settling
 
 const january = YearMonth { year: 2026, month: 1 }
 const february = YearMonth { year: 2026, month: 2 }
@@ -37,7 +39,10 @@ fn sample() -> State {
 
 // Returns the name of the rule that this edit of the sample breaks, or "" if it's allowed.
 fn broken_by(role: Int, make_edit: fn(edit State)) -> Text {
-  before = sample()
+  broken_from(sample(), role, make_edit)
+}
+
+fn broken_from(before: State, role: Int, make_edit: fn(edit State)) -> Text {
   var after = copy before, tx = saved_state.fake_tx("someone", Moment.epoch(), role)
   make_edit(edit after)
   saved_state.run_rules(before, after, edit tx)
@@ -164,4 +169,37 @@ test "a dial is lost just by an earlier version's replacement since the last rea
   lost = state.meters(Round())
     .filter_map((id, meter) => if state.has_lost_dial(id, meter) { some(id) } else { none })
   expect lost == if is_earlier_version and not is_read { [water(101)] } else { [] }
+}
+
+fn record_move(edit state: State) {
+  (date, sent) = (february.last_day(), ClosingReading { reading: 30 })
+  _ = settling.record(
+    edit state,
+    101,
+    Move { date, water: sent, heating: sent },
+    date.start_of_day(),
+  )
+}
+
+// 101's household has left at the end of February.
+fn moved_sample() -> State {
+  var state = sample()
+  record_move(edit state)
+  state
+}
+
+test "a closing bill is the manager's to issue, for the next month to bill, and never changes" {
+  closing = moved_sample().moves.get((101, february)) else panic("101 has moved")
+  expect broken_by(manager, state => record_move(edit state)) == ""
+  expect broken_by(reader, state => state.moves.put((101, february), closing))
+    .contains("only the manager issues")
+  for month in [january, march] {
+    expect broken_by(manager, state => state.moves.put((101, month), closing))
+      .contains("latest bill")
+  }
+
+  expect broken_by(manager, state => state.moves.put((103, february), closing))
+    .contains("latest bill")
+  expect broken_from(moved_sample(), manager, state => state.moves.remove((101, february)))
+    .contains("never change")
 }

@@ -1,0 +1,223 @@
+// Scenes with a move, on the real server. Its clock starts on 2027-03-01.
+import server/scenarios { Reply }
+import ./main as service
+import ./office { Office, months, move_on, taken_out_at }
+
+// Runs the scene once 1203's January and February have been estimated.
+fn with_tower(scene: fn(Office)) {
+  scenarios.run(service.main, settings: office.manager_settings, () => {
+    tower = office.open_readme_office(heating: office.seasons)
+    for month in ["2026-01", "2026-02"] { tower.bill_month(month, []) }
+    scene(tower)
+  })
+}
+
+const the_move: Text = move_on("2026-03-10", 1_288, 3_008)
+const second_move: Text = move_on("2026-04-15", 1_320, 3_725)
+
+// Adds a field to one of a move's readings.
+fn amend(move: Str, utility: Str, field: Str = `"confirm":true`) -> Text {
+  move.replace("\"{utility}\":\{", "\"{utility}\":\{{field},")
+}
+
+// The usage and the charge of a bill's line, or of a correction.
+fn billed(bill: Reply, path: Str) -> (Int, Int) {
+  (bill.int_at("{path}.usage"), bill.int_at("{path}.charge"))
+}
+
+fn refusal(reply: Reply) -> Text { "{reply.status()} {reply.text_at("error")}" }
+
+test "a move splits its month, and the closing bill has the leaver's corrections" with scenarios {
+  with_tower(tower => {
+    preview = tower.move(office.previewed(the_move))
+    closing = tower.move(the_move)
+    expect preview.status() == 200 and closing.status() == 201 and closing.body == preview.body
+    expect closing.int_at("apartment") == 1203 and closing.text_at("month") == "2026-03"
+    expect closing.text_at("date") == "2026-03-10" and closing.json_at("adjustments") == "[]"
+    expect closing.json_at("water")
+      == `{"reading":1288,"usage":6,"charge":3828,"corrections":[{"month":"2026-01","billed_usage":15,"billed_charge":9780,"usage":21,"charge":13260},{"month":"2026-02","billed_usage":15,"billed_charge":9780,"usage":21,"charge":13260}]}`
+    expect months(closing, "heating") == [1_500, 1_250, 258]
+    expect closing.int_at("heating.charge") == 26_336 and closing.int_at("total") == 37_124
+
+    _ = tower.upload("2026-03", [(1203, 1_312)])
+    tower.bill_heating("2026-03", 3_550)
+    expect tower.bill(1203, "2026-03").body
+      == `{"apartment":1203,"month":"2026-03","water":{"reading":1312,"usage":24,"charge":15282,"corrections":[]},"heating":{"reading":3550,"usage":542,"charge":55327,"corrections":[]},"total":70609}`
+
+    tower.bill_month("2026-04", [])
+    april = tower.bill(1203, "2026-04")
+    expect months(april, "water") == [24] and months(april, "heating") == [350]
+  })
+}
+
+test "an odd closing reading needs confirming, and an impossible one is refused first"
+    with scenarios {
+  with_tower(tower => {
+    expect tower.move(office.previewed(move_on("2026-03-10", 1_313, 3_008))).status() == 200
+    high = move_on("2026-03-10", 1_314, 3_008)
+    for body in [high, office.previewed(high), amend(high, "heating")] {
+      odd = tower.move(body)
+      expect refusal(odd) == "409 odd_reading"
+      expect [" water ", " 74 ", " 34 "].all(word => odd.text_at("message").contains(word))
+    }
+
+    expect tower.move(move_on("2026-03-10", 1_288, 1_203)).contains("heating meter measured 1203 ")
+    for body in [
+      amend(move_on("2026-03-10", 1_239, 3_008), "water"),
+      move_on("2026-03-10", 1_314, 100_000),
+    ] {
+      expect refusal(tower.move(body)) == "400 impossible"
+    }
+
+    closing = tower.move(amend(move_on("2026-03-10", 1_330, 3_008), "water"))
+    expect billed(closing, "water") == (12, 7_938) and closing.int_at("total") == 65_894
+    for i in 0..2 {
+      expect billed(closing, "water.corrections.{i}") == (39, 25_590)
+    }
+  })
+}
+
+test "a closing reading that may hide a full turn needs confirming" with scenarios {
+  with_tower(tower => {
+    heavy = office.apartment_at(100).replace(`"digits":4`, `"digits":3`).replace("[15]", "[700]")
+    expect tower.manager.put("/apartments/101", heavy).status() == 200
+    tower.bill_month("2026-03", [])
+
+    // It has measured 1,750, and 750 would be usual too.
+    body = move_on("2026-04-30", 850, 0)
+    expect refusal(tower.move(body, 101)) == "409 odd_reading"
+    turned = amend(body, "water", `"confirm":true,"movement":{"full_turns":1}`)
+    expect months(tower.move(turned, 101), "water") == [875, 875]
+  })
+}
+
+test "a leaver who used less than was estimated is refunded" with scenarios {
+  with_tower(tower => {
+    closing = tower.move(move_on("2026-03-10", 1_257, 1_504))
+    expect months(closing, "water") == [8, 7, 2] and months(closing, "heating") == [750, 625, 129]
+    expect closing.int_at("total") == -126_113
+  })
+}
+
+test "a second move corrects just the second household's part of the first's month" with scenarios {
+  with_tower(tower => {
+    expect tower.move(the_move).status() == 201
+    tower.bill_month("2026-03", [])
+    march = tower.bill(1203, "2026-03")
+    expect billed(march, "water") == (13, 8_272) and billed(march, "heating") == (542, 55_327)
+
+    closing = tower.move(second_move)
+    expect closing.json_at("water")
+      == `{"reading":1320,"usage":13,"charge":8080,"corrections":[{"month":"2026-03","billed_usage":13,"billed_charge":8272,"usage":19,"charge":11752}]}`
+    expect billed(closing, "heating") == (175, 19_101) and closing.int_at("total") == 30_661
+
+    tower.bill_month("2026-04", [])
+    april = tower.bill(1203, "2026-04")
+    expect billed(april, "water") == (11, 6_920) and billed(april, "heating") == (175, 19_101)
+  })
+}
+
+test "a move on a month's last day leaves the newcomer nothing to pay" with scenarios {
+  with_tower(tower => {
+    closing = tower.move(move_on("2026-03-31", 1_285, 3_550))
+    expect billed(closing, "water") == (15, 9_780) and billed(closing, "heating") == (800, 81_664)
+    expect closing.int_at("total") == 91_444
+
+    tower.bill_month("2026-03", [])
+    march = tower.bill(1203, "2026-03")
+    expect billed(march, "water") == (0, 0) and billed(march, "heating") == (0, 0)
+    expect march.int_at("total") == 0
+  })
+}
+
+test "a move takes the round's adjustments, ends its decisions and leaves its readings"
+    with scenarios {
+  with_tower(tower => {
+    expect tower.adjust("2026-03", 1203, taken_out_at(1_270)).status() == 200
+    upload = office.water_readings([(1203, 2_900)]).replace("water", "heating")
+    uploaded = tower.reader.post("/rounds/2026-03/readings", upload).int_at("revision")
+    decision = office.water_decisions(uploaded, [(1203, `{"type":"confirm"}`)])
+    before = tower.manager.post("/rounds/2026-03/decisions", decision.replace("water", "heating"))
+    body = move_on("2026-03-10", 18, 3_008)
+    expect tower.move(office.previewed(body)).status() == 200
+    expect tower.move(move_on("2026-03-10", 18, 9_000)).status() == 409
+    expect tower.review("2026-03").body == before.body
+
+    closing = tower.move(body)
+    expect months(closing, "water") == [21, 21, 6] and closing.int_at("total") == 37_124
+    expect months(closing, "heating") == [1_500, 1_250, 258]
+    expect closing.int_at("adjustments.size") == 1
+      and closing.text_at("adjustments.0.utility") == "water"
+    expect closing.int_at("adjustments.0.adjustment.replacements.0.removed.reading") == 1_270
+
+    expect tower.manager.get("/rounds/2026-03").json_at("meters")
+      == `[{"apartment":1203,"utility":"heating","reading":2900}]`
+    expect refusal(tower.accept_revision("2026-03", before.int_at("revision")))
+      == "409 stale_review"
+    expect tower.adjust("2026-03", 1203, `"retract_replacements":true`).status() == 400
+
+    review = tower.upload("2026-03", [(1203, 30)])
+    expect review.int_at("findings.size") == 1
+      and review.text_at("findings.0.problem") == "backwards"
+    estimate = office.water_decisions(review.int_at("revision"), [(1203, `{"type":"estimate"}`)])
+    _ = tower.manager.post("/rounds/2026-03/decisions", estimate.replace("water", "heating"))
+    expect tower.accept("2026-03").status() == 204
+    march = tower.bill(1203, "2026-03")
+    expect billed(march, "water") == (12, 7_692) and march.int_at("total") == 63_019
+  })
+}
+
+test "a move ends both halves of a swap" with scenarios {
+  with_tower(tower => {
+    expect tower.manager.put("/apartments/1204", office.apartment_at(700)).status() == 200
+    _ = tower.upload("2026-03", [(1203, 715), (1204, 1_300)])
+    swapped = tower.decide("2026-03", [(1203, `{"type":"swap","apartment":1204}`)])
+    expect swapped.int_at("decided.size") == 2
+    expect tower.move(the_move).status() == 201
+    expect tower.review("2026-03").int_at("decided.size") == 0
+  })
+}
+
+test "the newcomer's reading can be retracted, and the closing one can't" with scenarios {
+  with_tower(tower => {
+    retraction = `"retract_last_reading":true`
+    expect tower.move(the_move).status() == 201
+    expect tower.adjust("2026-03", 1203, retraction).status() == 400
+    tower.bill_month("2026-03", [(1203, 1_312)])
+    expect tower.adjust("2026-04", 1203, retraction).status() == 200
+    tower.bill_month("2026-04", [(1203, 1_317)])
+    expect tower.bill(1203, "2026-04").json_at("water")
+      == `{"reading":1317,"usage":17,"charge":10940,"corrections":[{"month":"2026-03","billed_usage":24,"billed_charge":15282,"usage":12,"charge":7692}]}`
+  })
+}
+
+test "an apartment has one move, in the month after its latest bill" with scenarios {
+  with_tower(tower => {
+    expect tower.move(move_on("2026-04-01", 0, 0), 1204).status() == 404
+    expect tower.manager.put("/apartments/1204", office.apartment_at(1_280)).status() == 200
+    expect refusal(tower.move(the_move, 1204)) == "409 wrong_month"
+    for date in ["2026-02-28", "2026-04-01", "2025-03-10", "9999-12-31"] {
+      expect refusal(tower.move(move_on(date, 0, 0))) == "409 wrong_month"
+    }
+
+    expect tower.move(move_on("2026-03-32", 1_288, 3_008)).status() == 400
+    expect tower.move(`{"date":"2026-03-10","water":{"reading":1288}}`).status() == 400
+
+    expect tower.move(the_move).status() == 201
+    expect refusal(tower.move(move_on("2026-03-20", 0, 0))) == "409 moved"
+    tower.bill_month("2026-03", [])
+    expect refusal(tower.move(the_move)) == "409 wrong_month"
+  })
+}
+
+test "a move can't be dated after today in Seoul" with scenarios {
+  scenarios.run(service.main, settings: office.manager_settings, () => {
+    tower = office.open_readme_office()
+    tower.bill_month("2027-02", [])
+    body = move_on("2027-03-02", 1_256, 0)
+    scenarios.wait(5h)
+    expect refusal(tower.move(body)) == "409 wrong_month"
+    scenarios.wait(1h)
+    expect tower.move(body).status() == 201
+  })
+}

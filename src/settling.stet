@@ -1,0 +1,108 @@
+// Settling a move, which issues the leaver's closing bill and hands the meters to the newcomer.
+import error
+import time { Date }
+import server/private_rows { Private }
+import ./bill { Bill, Line }
+import ./books
+import ./calendar
+import ./meter { Meter }
+import ./move { Applied, ClosingBill, ClosingReading, Move }
+import ./outlook
+import ./rates { Rates, Tariff }
+import ./round { Adjustment, Round }
+import ./state { State }
+import ./tower { Apartment, MeterId, Number, Utility }
+import ./verdict
+
+fn check_possible(meter: Meter, id: MeterId, round: Round, sent: ClosingReading) {
+  is_possible = round.adjusted(id, meter).measured(sent.seen()) is not none
+  error.check(is_possible, "the {id.utility} dial can't have moved like that", "impossible")
+}
+
+fn close_meter(
+  edit meter: Meter,
+  id: MeterId,
+  round: Round,
+  date: Date,
+  tariff: Tariff,
+  sent: ClosingReading,
+) -> Line {
+  claim if succeeds {
+    books.is_closed(old meter, id, round, date, tariff, sent, result, meter)
+  }
+
+  meter = round.adjusted(id, meter)
+  usage = meter.measured(sent.seen()) else panic("the caller has checked the reading")
+  if not sent.confirm and verdict.problem_with(meter, id.utility, sent.seen(), date) is not none {
+    expected = outlook.of(meter, id.utility, date).expected
+    fail error.conflict(
+      "the {id.utility} meter measured {usage} since the last real reading, where {expected} was expected",
+      code: "odd_reading",
+    )
+  }
+
+  meter.bill_reading(id.utility, date.year_month(), tariff, sent.seen(), date)
+}
+
+fn close_apartment(
+  edit apartment: Apartment,
+  number: Number,
+  round: Round,
+  rates: Rates,
+  move: Move,
+) -> ClosingBill {
+  claim if succeeds {
+    result.move == move and books.settles(result, number, round, rates, old apartment, apartment)
+  }
+
+  water_id = MeterId { apartment: number, utility: :water }
+  heating_id = MeterId { apartment: number, utility: :heating }
+
+  // An impossible reading of either meter is reported before an odd one.
+  check_possible(apartment.water, water_id, round, move.water)
+  check_possible(apartment.heating, heating_id, round, move.heating)
+  water = close_meter(edit apartment.water, water_id, round, move.date, rates.water, move.water)
+  heating =
+    close_meter(edit apartment.heating, heating_id, round, move.date, rates.heating, move.heating)
+  adjustments = [water_id, heating_id].filter_map(id => {
+    Applied { utility: id.utility, adjustment: try round.adjustments.get(id) }
+  })
+
+  ClosingBill { move, bill: Bill { water, heating }, adjustments }
+}
+
+// `apartment` has the meters as the newcomer gets them.
+pub data Settlement { closing: ClosingBill, apartment: Apartment }
+
+// Works out what the move comes to, or refuses it.
+pub fn preview(state: State, number: Number, move: Move, now: Moment) -> Settlement {
+  month = move.date.year_month()
+  var apartment = error.found(state.apartments.get(number))
+  calendar.check_moving_day(state, number, move.date, now)
+  if state.moves.has((number, month)) {
+    fail error.conflict("{number} already has a move that month", code: "moved")
+  }
+
+  round = state.open_rounds.get(month) else Round()
+  rates = state.rates_in(month) else panic("the month before was billed by some rates")
+  closing = close_apartment(edit apartment, number, round, rates, move)
+  Settlement { closing, apartment }
+}
+
+pub fn record(edit state: State, number: Number, move: Move, now: Moment) -> ClosingBill {
+  claim if succeeds { state.has_settled(number, move.date.year_month(), old state) }
+
+  month = move.date.year_month()
+  Settlement { closing, apartment } = preview(state, number, move, now)
+  state.apartments.put(number, apartment)
+  state.moves.insert((number, month), Private("{number}", closing))
+
+  // Its adjustments have been made, and its decisions were about the leaver's meters.
+  _ = state.open_rounds.update(month, round => {
+    round.adjust(MeterId { apartment: number, utility: :water }, Adjustment {})
+    round.adjust(MeterId { apartment: number, utility: :heating }, Adjustment {})
+  })
+
+  state.revision += 1
+  closing
+}
