@@ -221,3 +221,13 @@ test "a move can't be dated after today in Seoul" with scenarios {
     expect tower.move(body).status() == 201
   })
 }
+
+test "a month's rates can't be set once it has a closing bill" with scenarios {
+  with_tower(tower => {
+    expect tower.move(office.previewed(the_move)).status() == 200
+    expect tower.manager.put("/rates/2026-03", office.usual_rates).status() == 200
+    expect billed(tower.move(the_move), "water") == (6, 322 + 600)
+    expect refusal(tower.manager.put("/rates/2026-03", office.usual_rates)) == "409 billed"
+    expect tower.manager.put("/rates/2026-04", office.usual_rates).status() == 200
+  })
+}

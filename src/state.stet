@@ -76,8 +76,15 @@ pub fn State.last_billed_month(self) -> YearMonth? {
   @accepted_rounds.all().reversed().limit(1).keys().first()
 }
 
+// Whether this month or a later one has any bill, even just a closing one.
 pub fn State.is_billed(self, month: YearMonth) -> Bool {
-  @last_billed_month() is some(last) and month <= last
+  claim result == any billed: YearMonth, number: Number {
+    month <= billed
+      and (@accepted_rounds.row(billed) is not none or @moves.row((number, billed)) is not none)
+  }
+
+  (@last_billed_month() is some(last) and month <= last)
+    or @moves.all().keys().any(((_, moved)) => month <= moved)
 }
 
 pub fn State.has_bills(self, apartment: Number) -> Bool { @bills.count_under(apartment) > 0 }

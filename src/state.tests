@@ -203,3 +203,10 @@ test "a closing bill is the manager's to issue, for the next month to bill, and 
   expect broken_from(moved_sample(), manager, state => state.moves.remove((101, february)))
     .contains("never change")
 }
+
+test "a closing bill fixes its month's rates" {
+  rates = Rates { water: flat, heating: flat }
+  expect broken_by(manager, state => state.rates.put(february, rates)) == ""
+  expect broken_from(moved_sample(), manager, state => state.rates.put(february, rates))
+    .contains("billed month")
+}
