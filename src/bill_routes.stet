@@ -2,13 +2,14 @@
 import time { YearMonth }
 import server/http { Request, SignedIn }
 import server/verbs { Verbs }
-import ./bill_views { BillList, BillView }
+import ./bill_views { BillList, BillView, MoveList }
 import ./state { database }
 import ./tower { Number }
 
 pub fn add_routes(edit router: http.Router<Text>) {
   router.read("GET /apartments/:number/bills", list)
   router.read("GET /apartments/:number/bills/:month", show)
+  router.read("GET /apartments/:number/moves", list_moves)
 }
 
 fn show(caller: SignedIn<Text>, request: Request, number: Number, month: YearMonth) -> BillView {
@@ -17,4 +18,8 @@ fn show(caller: SignedIn<Text>, request: Request, number: Number, month: YearMon
 
 fn list(caller: SignedIn<Text>, request: Request, number: Number) -> BillList {
   database.read(request, state => bill_views.all(state, caller, number))
+}
+
+fn list_moves(caller: SignedIn<Text>, request: Request, number: Number) -> MoveList {
+  database.read(request, state => bill_views.moves(state, caller, number))
 }

@@ -1,5 +1,5 @@
 // What the bill routes reply, as functions of the stored data and the caller. privacy.stet proves
-// that neither depends on another household's bills.
+// that none depends on another household's bills.
 import error
 import json { Json }
 import time { Date, YearMonth }
@@ -83,4 +83,11 @@ pub fn closing_view(number: Number, closing: ClosingBill) -> ClosingView {
     total: closing.bill.total(),
     adjustments: closing.adjustments,
   }
+}
+
+pub data MoveList is Json { moves: List<ClosingView> }
+
+pub fn moves(state: State, caller: SignedIn<Text>, number: Number) -> MoveList {
+  closings = access.read_closing_bills(state, caller, number)
+  MoveList { moves: closings.map(closing => closing_view(number, closing)) }
 }

@@ -13,7 +13,8 @@ import ./rates { Rates }
 import ./round { Round }
 import ./tower { Apartment, MeterId, Number, Utility }
 
-// A resident's apartment, and the first and last months whose bills are theirs.
+// A resident's apartment, and the first and last months whose bills are theirs. Their own move
+// may end that sooner.
 pub data Residence { apartment: Number, since: YearMonth, until: YearMonth? = none }
 pub Residence is Json
 
@@ -92,6 +93,30 @@ pub fn State.has_bills(self, apartment: Number) -> Bool { @bills.count_under(apa
 // Whether the apartment's latest monthly bill is for the month before this one.
 pub fn State.is_next_to_bill(self, apartment: Number, month: YearMonth) -> Bool {
   @has_bills(apartment) and @last_billed_month()?.months_until(month) == 1
+}
+
+// The months in which the apartment has a move, oldest first.
+pub fn State.move_months(self, apartment: Number) -> List<YearMonth> {
+  claim every month: YearMonth {
+    result.has(month) == (@moves.row((apartment, month)) is not none)
+  }
+
+  @moves.keys_in(:under(apartment)).map(((_, month)) => month)
+}
+
+// The month in which the household moved out, which is the apartment's first move after `since`.
+pub fn State.own_move(self, home: Residence) -> YearMonth? {
+  claim if result is some(own) {
+    home.since < own and @moves.row((home.apartment, own)) is not none
+  }
+
+  claim every month: YearMonth {
+    if home.since < month and @moves.row((home.apartment, month)) is not none {
+      result is some(own) and own <= month
+    }
+  }
+
+  @move_months(home.apartment).filter(month => month > home.since).min()
 }
 
 // Whether the meter was replaced since its last real reading, by a round that didn't keep the dial
