@@ -953,6 +953,47 @@ test "the bills follow heating's seasons" (
   with_server(() => model.play(true, starts, months, scale: 11, past: year))
 }
 
+test "across any moves, each household is billed for just what it used" (
+  is_heating: Bool,
+  is_heavy: Bool,
+  year: [model.Used; 12],
+  starts: [model.Start; 2],
+  months: model.Months,
+  moves: [model.Move; 5],
+) with scenarios {
+  scale = if is_heavy { 37 } else { 1 }
+  with_server(() => model.play(is_heating, starts, months, scale, year, moves))
+}
+
+test "a newcomer's slips are put right within their own days" with scenarios {
+  set_time_limit(120s)
+  visits: [model.Visit] = [
+    :misread,
+    each(:missed, :right, :misread),
+    each(:overlooked, :right),
+    :missed,
+    :right,
+  ]
+  new_meter: model.Start? = each(none, 990)
+  months = List.filled_by(visits.size, i => {
+    home = model.HomeMonth {
+      used: 13 + 9 * i,
+      visit: visits[i],
+      new_meter: if i is 1..=2 { new_meter } else { none },
+      slip: 60,
+      keeps_slip: true,
+    }
+
+    model.Month { homes: [home, home], is_swapped: false, upper_price: 10 + i }
+  })
+
+  moves = [
+    model.Move { month: 1, day: 12, used: 30 },
+    model.Move { month: each(3, 4), day: 1, used: 9 },
+  ]
+  with_server(() => model.play(false, [0, 950], months, moves: moves))
+}
+
 test "a reading that's retracted after further estimates is corrected along with them"
     with scenarios {
   new_meter: model.Start? = each(none, 990)

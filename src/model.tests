@@ -25,6 +25,26 @@ pub data HomeMonth {
 pub data Month { homes: [HomeMonth; 2], is_swapped: Bool, upper_price: Used }
 pub type Months = List<Month> where it.size <= 14
 
+pub type MonthIndex = Int where 1 <= it <= 13  // A move needs an earlier bill.
+pub type Day = Int where 1 <= it <= 31
+
+// The first home changes hands, after that month's usage and any replacement. The newcomer then
+// uses `used` more.
+pub data Move { month: MonthIndex, day: Day, used: Used }
+
+// The days of a month that one bill is for, which are those after `after`, up to `last`.
+data Span { month: Int, after: Int = 0, last: Int, is_part: Bool = false }
+
+fn month_length(index: Int) -> Int { [31, 30, 31, 31, 28, 31, 30, 31, 30, 31, 31, 30][index % 12] }
+
+fn Span.share(self, figure: Int) -> Int {
+  figure * @last / month_length(@month) - figure * @after / month_length(@month)
+}
+
+fn Span.days(self) -> Int {
+  if @is_part { max(@last - @after, 1) } else { 30 }
+}
+
 data Home {
   number: Int,
   history: List<Int>,  // as it was registered
@@ -32,12 +52,14 @@ data Home {
   dial: Int,
   known: Int,                     // the dial at its last real reading, or as it was installed
   turned: Int = 0,                // the units that have passed through it since then
-  unread: List<Int> = [],         // what was really used in each month since that reading
+  unread: List<Int> = [],         // what was really used in each span since that reading
   replacements: List<Text> = [],  // those since that reading, as they really were
   removed: Int = 0,               // what their meters measured
   was_misread: Bool = false,
   was_mistyped: Bool = false,
-  usage: List<Int> = [],  // each month's usage, as the bills so far have it
+  spans: List<Span> = [],
+  moved_in: Int = 0,      // the present household's first span
+  usage: List<Int> = [],  // each span's usage, as the bills so far have it
   paid: Int = 0,
 }
 
@@ -45,20 +67,28 @@ fn month_name(index: Int) -> Text {
   "{2025 + (index + 9) / 12}-{((index + 9) % 12 + 1).zero_pad(2)}"
 }
 
-fn charge(usage: Int, month: Month) -> Int {
-  var won = 500
+fn charge(usage: Int, span: Span, month: Month) -> Int {
+  var won = span.share(500)
   for unit in 1..=usage {
-    won += if unit <= 20 { 7 } else { month.upper_price }
+    won += if unit <= span.share(20) { 7 } else { month.upper_price }
   }
 
   won
 }
 
+fn slack(utility: Str) -> Int {
+  if utility == "water" { 5 } else { 300 }
+}
+
 // What each month comes to once a reading has measured this much, dealt out a unit at a time.
-fn catch_up(estimates: [Int], measured: Int) -> List<Int> {
+fn catch_up(estimates: [Int], days: [Int], measured: Int) -> List<Int> {
   expected = estimates.sum()
   is_short = measured < expected
-  var months = estimates.map(it => if is_short { it * measured / expected } else { it })
+  var months = List.filled_by(estimates.size, i => {
+    if is_short { return estimates[i] * measured / expected }
+    estimates[i] + (measured - expected) * days[i] / days.sum()
+  })
+
   takers = List.filled_by(months.size, i => i).filter(i => not is_short or estimates[i] != 0)
   for unit in 0..measured - months.sum() { months[takers[unit % takers.size]] += 1 }
 
@@ -83,9 +113,15 @@ fn Home.row(self, utility: Str, name: Str, value: Str) -> Text {
   "\{\"apartment\":{@number},\"utility\":\"{utility}\",\"{name}\":{value}}"
 }
 
-// The estimate for each month since the last real reading.
+// The estimate for each span since the last real reading.
 fn Home.estimates(self, utility: Str) -> List<Int> {
-  var months = @history + @usage[..@month - (@unread.size - 1)]
+  open = @spans.last_items(@unread.size)
+  var real = List.filled(open[0].month, 0)
+  for i, span in @spans {
+    if span.month < real.size { real[span.month] += @usage[i] }
+  }
+
+  var months = @history + real
   recent = months.last_items(3)
   mean = (2 * recent.sum() + recent.size) / (2 * recent.size)
   for _ in @unread {
@@ -94,7 +130,7 @@ fn Home.estimates(self, utility: Str) -> List<Int> {
     )
   }
 
-  copy months.last_items(@unread.size)
+  List.filled_by(open.size, i => open[i].share(months.last_items(open.size)[i]))
 }
 
 // The meter's replacement in JSON, with its last reading too high by `slip`.
@@ -117,7 +153,7 @@ fn Home.adjust(
   fields = "{retractions},\"replacements\":[{replacements.join(",")}]"
   body = "\{\"apartment\":{@number},\"utility\":\"{utility}\",{fields}"
   reply = tower.manager.post(path, body + "}")
-  high = 2 * @estimates(utility).sum() + if utility == "water" { 5 } else { 300 }
+  high = 2 * @estimates(utility).sum() + slack(utility)
   if not replacements.is_empty() and removed > high {
     expect reply.status() == 409 and reply.text_at("error") == "odd_replacement"
     expect tower.manager.post(path, body + `,"confirm":true}`).status() == 200
@@ -128,12 +164,20 @@ fn Home.adjust(
 
 // Runs the month's usage through the meter, and has the manager record what happened to it. A
 // replacement comes halfway.
-fn Home.live(edit self, tower: Office, month: HomeMonth, scale: Int, utility: Str) {
+fn Home.live(
+  edit self,
+  tower: Office,
+  month: HomeMonth,
+  scale: Int,
+  utility: Str,
+  is_moving: Bool,
+) {
   used = month.used * scale
   @use_up(used / 2)
   measured = @unread.sum() + used / 2
   @unread.push(used)
-  is_looked_at = month.visit is not :overlooked or month.new_meter is not none
+  @spans.push(Span { month: @month, last: month_length(@month) })
+  is_looked_at = is_moving or month.visit is not :overlooked or month.new_meter is not none
   mends = is_looked_at and @was_mistyped
   retractions =
     "\"retract_last_reading\":{is_looked_at and @was_misread},\"retract_replacements\":{mends}"
@@ -144,8 +188,8 @@ fn Home.live(edit self, tower: Office, month: HomeMonth, scale: Int, utility: St
 
   restated: List<Text> = if mends { @replacements } else { [] }
   if month.new_meter is some(start) {
-    // One adjustment has room to restate ten replacements.
-    @was_mistyped = month.keeps_slip and @replacements.size < 9
+    // One adjustment has room to restate ten replacements, and a closing bill is final.
+    @was_mistyped = month.keeps_slip and @replacements.size < 9 and not is_moving
     slip = month.slip * scale
     @adjust(tower, utility, retractions, restated + [@replacement(start, slip)], measured + slip)
     if not @was_mistyped {
@@ -190,20 +234,28 @@ fn Home.check_bill(edit self, bill: Reply, utility: Str, visit: Visit, months: [
   @paid += bill.int_at("total")
   for i in 0..bill.int_at("{utility}.corrections.size") {
     name = bill.text_at("{utility}.corrections.{i}.month")
-    index = List.filled_by(@usage.size, month_name).find(name) else panic("that month was billed")
+    own = @spans[@moved_in..].map(span => month_name(span.month))
+    index = @moved_in + (own.find(name) else panic("this household was billed for that month"))
     expect bill.int_at("{utility}.corrections.{i}.billed_usage") == @usage[index]
     @usage[index] = bill.int_at("{utility}.corrections.{i}.usage")
   }
 
   // All that has been paid is what each month costs, at its own rates.
-  expect @paid == List.filled_by(@usage.size, i => charge(@usage[i], months[i])).sum()
+  expect @paid
+    == List.filled_by(@usage.size, i => charge(@usage[i], @spans[i], months[@spans[i].month])).sum()
+
+  // Until a slip is retracted, the server's estimates go by it.
+  if visit is :missed | :overlooked and not @was_misread and not @was_mistyped {
+    expect @usage.last() == @estimates(utility).last()
+  }
 
   if visit is :misread { @was_misread = true }
   if visit is :right | :garbled and not @was_mistyped {
     billed = @usage.last_items(@unread.size)
     expect billed.sum() == @unread.sum()
-    expect billed == catch_up(@estimates(utility), @unread.sum())
-    if utility == "water" {
+    spans = @spans.last_items(@unread.size)
+    expect billed == catch_up(@estimates(utility), spans.map(span => span.days()), @unread.sum())
+    if utility == "water" and not spans.any(span => span.is_part) {
       expect billed.all(one => billed.all(other => one - other <= 1))
     }
 
@@ -213,8 +265,27 @@ fn Home.check_bill(edit self, bill: Reply, utility: Str, visit: Visit, months: [
     @known = @dial
     @turned = 0
   }
+}
 
-  @month += 1
+// Settles with the leaver. The reading has to be refused until it's confirmed, if and only if it's
+// unusual or ambiguous. `other` is the field for the other utility.
+fn Home.hand_over(edit self, tower: Office, utility: Str, other: Str, day: Int, months: [Month]) {
+  @spans[@spans.size - 1] = Span { month: @month, last: day, is_part: true }
+  path = "/apartments/{@number}/moves"
+  reading = "\"reading\":{@dial},\"movement\":{@movement(@turned)}"
+  body = "\{\"date\":\"{month_name(@month)}-{day.zero_pad(2)}\",{other},\"{utility}\":\{{reading}"
+  var reply = tower.manager.post(path, body + "}}")
+  (expected, measured) = (@estimates(utility).sum(), @unread.sum())
+  high = 2 * expected + slack(utility)
+  if measured < expected / 2 - slack(utility) or measured > high or measured + 1_000 <= high {
+    expect reply.status() == 409 and reply.text_at("error") == "odd_reading"
+    reply = tower.manager.post(path, body + `,"confirm":true}}`)
+  }
+
+  expect reply.status() == 201
+  @check_bill(reply, utility, :right, months)
+  @moved_in = @spans.size
+  @spans.push(Span { month: @month, after: day, last: month_length(@month), is_part: true })
 }
 
 fn read_meters(tower: Office, name: Str, utility: Str, homes: [Home], month: Month) {
@@ -256,6 +327,7 @@ pub fn play(
   months: [Month],
   scale: Int = 1,
   past: [Used] = [25],
+  moves: [Move] = [],
 ) {
   (utility, other) = if is_heating { ("heating", "water") } else { ("water", "heating") }
   tower = office.open_office([])
@@ -278,12 +350,23 @@ pub fn play(
     free = `{"base":0,"tiers":[{"above":0,"price":0}]}`
     rates = "\{\"{utility}\":{tiered.replace("PRICE", "{month.upper_price}")},\"{other}\":{free}}"
     expect tower.manager.put("/rates/{name}", rates).status() == 200
-    for i, edit home in homes { home.live(tower, month.homes[i], scale, utility) }
+    move = moves.first_where(it => it.month == index)
+    for i, edit home in homes {
+      home.live(tower, month.homes[i], scale, utility, i == 0 and move is not none)
+    }
+
+    if move is some(it) {
+      unused = "\"{other}\":\{\"reading\":{starts[0]},\"confirm\":true}"
+      homes[0].hand_over(tower, utility, unused, min(it.day, month_length(index)), months)
+      homes[0].use_up(it.used * scale)
+      homes[0].unread.push(it.used * scale)
+    }
 
     read_meters(tower, name, utility, homes, month)
     expect tower.accept(name).status() == 204
     for i, edit home in homes {
       home.check_bill(tower.bill(home.number, name), utility, month.homes[i].visit, months)
+      home.month += 1
     }
   }
 }
