@@ -53,6 +53,10 @@ test "only the manager adds and removes accounts" with scenarios {
     ann = log_in("ann")
     expect manager.get("/users").int_at("users.size") == 3
     expect ann.get("/users").status() == 403
+    for client in [ann, log_in("rex")] {
+      expect client.post("/readers", `{"name":"cy","password":"a long password"}`).status() == 403
+    }
+
     expect manager.delete("/users/{id}").status() == 204
     expect ann.get("/users").status() == 401
     expect manager.delete("/users/{id}").status() == 404
@@ -337,6 +341,29 @@ test "nothing that a leaver is sent depends on the next household's bills" with 
   })
 }
 
+test "after a move, nothing that the leaver is sent depends on the newcomer's usage"
+    with scenarios {
+  two_worlds.run(with_server, worlds => {
+    tower = open_office([(101, 100)])
+    leaver = add_resident(tower.manager, "bo", 101)
+    tower.bill_month("2026-01", [])
+    expect tower.move(office.move_on("2026-02-10", 120, 0), 101).status() == 201
+    _ = worlds.secretly_either(
+      owner: add_resident(tower.manager, "ann", 101, since: "2026-02"),
+      outsiders: [leaver],
+      () => tower.upload("2026-02", [(101, 125)]),
+      () => tower.upload("2026-02", [(101, 140)]),
+    )
+    expect tower.accept("2026-02").status() == 204
+    next_move = office.move_on("2026-03-20", 145, 0)
+    _ = leaver.post("/apartments/101/moves", office.previewed(next_move))
+    expect tower.move(next_move, 101).status() == 201
+    worlds.also_get([
+      "/apartments/101/bills", "/apartments/101/bills/2026-02", "/apartments/101/moves",
+    ])
+  })
+}
+
 test "nothing that a resident is sent depends on a neighbor's bills" with scenarios {
   two_worlds.run(with_server, worlds => {
     tower = open_office([(101, 100), (102, 100)])
@@ -369,13 +396,17 @@ test "after a move with real readings, a newcomer learns nothing of earlier bill
     moved_in_at = tower.bill(101, "2026-01").int_at("water.reading")
     _ = tower.replace("2026-02", 101, [(moved_in_at, 0)])
     tower.bill_month("2026-02", [(101, 15)])
+    _ = newcomer.post(
+      "/apartments/101/moves",
+      office.previewed(office.move_on("2026-03-10", 20, 0)),
+    )
     _ = newcomer.delete("/apartments/101")
     _ = newcomer.post("/rounds/2026-01/decisions", office.water_decisions(0, [(101, "null")]))
     worlds.also_get(["/apartments/101/bills", "/apartments/101/bills/2026-01"])
   })
 }
 
-// This is where rule 6 stops. README.md says so.
+// This is where rule 6 stops, if no move is recorded. README.md says so.
 test "a newcomer sees the months that their bill corrects, as does a leaver with no last month"
     with scenarios {
   with_server(() => {
@@ -820,11 +851,24 @@ fn work_on_round(tower: Office, open: Str) {
   for decision in decisions { expect tower.decide(open, [decision]).status() == 200 }
 }
 
+// A move on the month's tenth day, with every field.
+fn full_move(month: Str, water: Int, is_preview: Bool) -> Text {
+  `{"date":"MONTH-10","water":{"reading":WATER,"movement":{"full_turns":1},"confirm":true},"heating":{"reading":0,"movement":"forward","confirm":true},"preview":PREVIEW}`
+    .replace("MONTH", month)
+    .replace("WATER", "{water}")
+    .replace("PREVIEW", "{is_preview}")
+}
+
 fn set_up_household(name: Str) -> Customer {
   manager = log_in("manager")
   number = if name == access_test.names[0] { 1101 } else { 1102 }
   tower = Office { manager, reader: add_reader(manager, "reader-{number}") }
   billed = manager.get("/rounds").int_at("accepted.size")
+  expect tower.move(full_move("2026-0{billed + 1}", 5, true), 1104).status() == 200
+  expect tower.move(
+    full_move("2026-0{billed + 1}", if number == 1101 { 117 } else { 123 }, false),
+    number,
+  ).status() == 201
   work_on_round(tower, "2026-0{billed + 1}")
   expect manager.put("/rates/2026-09", usual_rates).status() == 200
   expect manager.put("/apartments/{number + 100}", apartment_at(0)).status() == 200
@@ -836,13 +880,21 @@ fn set_up_household(name: Str) -> Customer {
   expect manager.put("/residents/{id}/until", office.until("2026-12")).status() == 200
   expect resident.get("/apartments/{number}/bills").int_at("bills.size") == billed
   expect resident.get("/apartments/{number}/bills/2026-01").status() == 200
+  expect resident.get("/apartments/{number}/moves").int_at("moves.size") == 1
   spare = log_in(name)
   Customer {
     people: [resident],
     staff: [manager, tower.reader],
     staff_only: [
-      "/rounds/*", "/users/*", "/readers", "/residents", "/residents/:id/until", "/apartments",
-      "/apartments/:number", "PUT /rates/:month",
+      "/rounds/*",
+      "/users/*",
+      "/readers",
+      "/residents",
+      "/residents/:id/until",
+      "/apartments",
+      "/apartments/:number",
+      "PUT /rates/:month",
+      "POST /apartments/:number/moves",
     ],
     refused: [
       (tower.reader, "POST PUT DELETE /* except /rounds/:month/readings /login /logout /password"),
@@ -894,6 +946,8 @@ fn set_up_for_search(name: Str) -> Customer {
   expect manager.put("/apartments/1301", apartment_at(0)).status() == 200
   expect manager.delete("/apartments/1301").status() == 204
   expect Office { manager, reader: manager }.replace(month, 1102, [(750, 0)]).status() == 200
+  leaving = if name == access_test.names[0] { 1201 } else { 1202 }
+  expect manager.post("/apartments/{leaving}/move-next", full_move(month, 5, false)).status() == 201
   body = `{"decisions":[{"apartment":1101,"utility":"water","decision":DECISION}]}`
   for decision in [`{"type":"confirm"}`, `{"type":"correct","reading":151}`] {
     reply = manager.post("/rounds/{month}/decide-latest", body.replace("DECISION", decision))
@@ -907,7 +961,11 @@ fn set_up_for_search(name: Str) -> Customer {
 // a 500.
 test "no sequence of requests breaks a rule" (seed: request_search.Seed) with scenarios {
   set_time_limit(120s)
-  stood_in_for: List<Str> = ["POST /rounds/:month/decisions", "POST /rounds/:month/accept"]
+  stood_in_for: List<Str> = [
+    "POST /rounds/:month/decisions",
+    "POST /rounds/:month/accept",
+    "POST /apartments/:number/moves",
+  ]
   request_search.run(
     with_searched_tower,
     seed,

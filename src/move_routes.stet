@@ -13,14 +13,14 @@ pub fn add_routes(edit router: http.Router<Text>) {
   router.write("POST /apartments/:number/moves", settle)
 }
 
-data NewMove is Json {
+pub data NewMove is Json {
   date: Date,
   water: ClosingReading,
   heating: ClosingReading,
   preview: Bool = false,
 }
 
-fn settle(manager: Staff<Text>, request: Request, number: Number, sent: NewMove) -> Response {
+pub fn settle(manager: Staff<Text>, request: Request, number: Number, sent: NewMove) -> Response {
   move = Move { date: sent.date, water: sent.water, heating: sent.heating }
   database.write(request, manager, (state, tx) => {
     if sent.preview {

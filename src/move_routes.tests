@@ -1,4 +1,5 @@
 // Scenes with a move, on the real server. Its clock starts on 2027-03-01.
+import tasks
 import server/scenarios { Reply, TestClient }
 import ./main as service
 import ./office { Office, add_resident, months, move_on, taken_out_at }
@@ -294,5 +295,39 @@ test "only the manager sends a move, and a neighbor or a reader sees none" with 
     expect tower.move(second_move).status() == 201
     expect tower.move(move_on("2026-04-15", 22, 0), 1204).status() == 201
     for client in [neighbor, tower.reader] { expect client.get(moves_path).body == no_moves }
+  })
+}
+
+test "when two moves race with an acceptance, just one of the three is made" with scenarios {
+  with_tower(tower => {
+    revision = tower.upload("2026-03", []).int_at("revision")
+    statuses = simulate(only: [], () => tasks.map_index(3, i => {
+      if i == 1 { return tower.accept_revision("2026-03", revision).status() }
+      tower.move(the_move).status()
+    }))
+
+    is_accepted = statuses[1] == 204
+    expect statuses.sorted() == [if is_accepted { 204 } else { 201 }, 409, 409]
+    expect listed(tower.manager, "moves").is_empty() == is_accepted
+    expect listed(tower.manager, "bills").has("2026-03") == is_accepted
+  })
+}
+
+// This runs many times, with a crash, a power loss or a disk fault at each write and sync in turn.
+test "whatever fails, a move is saved whole or not at all, and a retry bills nobody twice"
+    with scenarios {
+  with_tower(tower => {
+    expect tower.adjust("2026-03", 1203, taken_out_at(1_270)).status() == 200
+    body = move_on("2026-03-10", 18, 3_008)
+    reply = simulate(() => tower.move(body))
+
+    is_saved = not listed(tower.manager, "moves").is_empty()
+    if reply.end is :status(201) { expect is_saved }
+    expect tower.manager.get("/rounds/2026-03").contains("adjustment") == not is_saved
+    expect tower.move(body).status() == if is_saved { 409 } else { 201 }
+    expect tower.manager.get(moves_path).int_at("moves.0.total") == 37_124
+
+    tower.bill_month("2026-03", [(1203, 30)])
+    expect tower.bill(1203, "2026-03").int_at("total") == 63_019
   })
 }
