@@ -171,6 +171,7 @@ pub fn Meter.bill_reading(
   measured = @measured(seen) else panic("the caller has checked the reading")
   part = @part_to_bill(last_day)
   days = @estimated.map(billed => billed.part.days()) + [part.days()]
+  prove days == books.of(self).now.days(part)
   usages = catch_up.shares(measured, outlook.estimates(self, utility, last_day), days)
   Rebilling { corrections, rebilled } = rebill(@estimated, usages[..@estimated.size])
   usage = usages[@estimated.size]

@@ -1,5 +1,6 @@
 // The part of a month that one household is billed for.
 import time { Date }
+import ./books
 import ./catch_up { Weight }
 
 // The date is the leaver's last day.
@@ -34,7 +35,7 @@ pub fn Part.of(self, figure: Figure) -> Figure {
 
 // How much the part counts for when a catch-up's surplus is shared.
 pub fn Part.days(self) -> Weight {
-  claim 1 <= result <= 31
+  claim result == books.days_of(self) and 1 <= result <= 31
 
   match self {
     :whole => 30

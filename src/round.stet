@@ -134,6 +134,11 @@ pub fn Round.decide(edit self, id: MeterId, decision: Decision) {
 
 // Records what the manager knows about one meter this month. A decision about its reading lapses.
 pub fn Round.adjust(edit self, id: MeterId, take adjustment: Adjustment) {
+  claim @adjustments.has(id) == (old adjustment != Adjustment {})
+  claim every other: MeterId {
+    other == id or @adjustments.get(other) == (old @adjustments).get(other)
+  }
+
   @withdraw(id)
   if adjustment == Adjustment {} {
     _ = @adjustments.swap_remove(id)

@@ -76,6 +76,25 @@ pub data Settlement { closing: ClosingBill, apartment: Apartment }
 
 // Works out what the move comes to, or refuses it.
 pub fn preview(state: State, number: Number, move: Move, now: Moment) -> Settlement {
+  spec moved = move.date.year_month()
+  claim if succeeds {
+    result.closing.move == move
+      and state.is_next_to_bill(number, moved)
+      and state.moves.row((number, moved)) is none
+      and state.apartments.row(number) is some(was)
+      and any rates: Rates {
+        state.charges_by(rates, moved)
+          and books.settles(
+            result.closing,
+            number,
+            state.open_rounds.row(moved) else Round(),
+            rates,
+            was,
+            result.apartment,
+          )
+      }
+  }
+
   month = move.date.year_month()
   var apartment = error.found(state.apartments.get(number))
   calendar.check_moving_day(state, number, move.date, now)

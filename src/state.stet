@@ -79,10 +79,9 @@ pub fn State.last_billed_month(self) -> YearMonth? {
 
 // Whether this month or a later one has any bill, even just a closing one.
 pub fn State.is_billed(self, month: YearMonth) -> Bool {
-  claim result == any billed: YearMonth, number: Number {
-    month <= billed
-      and (@accepted_rounds.row(billed) is not none or @moves.row((number, billed)) is not none)
-  }
+  claim result
+    == ((@last_billed_month() is some(last) and month <= last)
+      or any key: (Number, YearMonth) { month <= key.1 and @moves.row(key) is not none })
 
   (@last_billed_month() is some(last) and month <= last)
     or @moves.all().keys().any(((_, moved)) => month <= moved)
@@ -101,7 +100,9 @@ pub fn State.move_months(self, apartment: Number) -> List<YearMonth> {
     result.has(month) == (@moves.row((apartment, month)) is not none)
   }
 
-  @moves.keys_in(:under(apartment)).map(((_, month)) => month)
+  keys = @moves.keys_in(:under(apartment))
+  prove every key in keys { key.0 == apartment and @moves.row(key) is not none }
+  keys.map(((_, month)) => month)
 }
 
 // The month in which the household moved out, which is the apartment's first move after `since`.

@@ -2,6 +2,7 @@
 // server bills each month as `books.is_billed` says, and this proves where any run of those ends.
 part proofs/statement
 
+import time { Date }
 import ./bill { Correction, Line }
 import ./books { Books, Entry, Standing }
 import ./dial { Dial, Movement, Reading }
@@ -10,16 +11,16 @@ import ./month_part { Part }
 import ./round { Adjustment, Round }
 import ./tower { MeterId }
 
-// An accepted round, the meter's entry on its bill, and the meter as that left it.
+// A round, the meter's entry on a monthly or closing bill, and the meter as that left it.
 pub spec data Step { round: Round, entry: Entry, after: Meter }
 
 spec fn all_but_last(steps: [Step]) -> [Step] { steps[..max(steps.size - 1, 0)] }
 
 spec fn meter_after(first: Meter, steps: [Step]) -> Meter { steps.last()?.after else first }
 
-// Whether a newly registered meter can have had these bills.
+// Whether one household can have had these bills, since the meter was registered or handed to them.
 pub spec fn is_history(first: Meter, id: MeterId, steps: [Step]) -> Bool {
-  last = steps.last() else return first.is_unbilled()
+  last = steps.last() else return first.is_settled()
   earlier = all_but_last(steps)
   is_history(first, id, earlier)
     and every step in earlier { step.entry.month < last.entry.month }
@@ -32,12 +33,14 @@ spec fn amended(billed: BilledMonth, line: Line) -> BilledMonth {
   BilledMonth { ..billed, usage: correction.usage, charge: correction.charge }
 }
 
-// Each month with the tariff that it was first billed by, and its usage on the latest bill that
-// names it.
+// Each month with the tariff and part that it was first billed by, and its usage on the latest bill
+// that names it.
 pub spec fn final_months(steps: [Step]) -> [BilledMonth] {
   claim result.size == steps.size
   claim every i, month in result {
-    month.month == steps[i].entry.month and month.tariff == steps[i].entry.tariff
+    month.month == steps[i].entry.month
+      and month.tariff == steps[i].entry.tariff
+      and month.part == steps[i].entry.part
   }
 
   last = steps.last() else return []
@@ -127,6 +130,80 @@ pub proof fn charges_are_each_months_price(first: Meter, id: MeterId, steps: [St
   follows_the_months(first, id, steps)
 }
 
+// A bill corrects only months that the same household was billed for, and goes by its own part of
+// each.
+pub proof fn corrections_are_the_households_own(
+  first: Meter,
+  id: MeterId,
+  steps: [Step],
+  next: Step,
+) {
+  require is_history(first, id, steps)
+  require books.is_billed(meter_after(first, steps), id, next.round, next.entry, next.after)
+
+  spec corrections = next.entry.line.corrections
+  claim corrections.size <= steps.size and every i, it in corrections {
+    meter.corrects(it, final_months(steps)[steps.size - corrections.size + i])
+  }
+
+  follows_the_months(first, id, steps)
+  adjustment = next.round.adjustment(id)
+  retracted = books.of(meter_after(first, steps)).retracted(adjustment) else return
+  replacements_keep_months(retracted, adjustment.replacements)
+}
+
+// A closing bill leaves nothing to correct or retract, so the newcomer's bills are a run of their
+// own, which starts at the closing reading.
+pub proof fn closing_bill_is_final(before: Meter, id: MeterId, closing: Step) {
+  require books.is_billed(before, id, closing.round, closing.entry, closing.after)
+  require closing.entry.part is :leaver(_)
+
+  claim is_history(closing.after, id, [])
+    and closing.entry.line.reading == closing.after.dial.reading
+}
+
+// The two households together are billed for just what the dials measured, the leaver up to the
+// closing reading and the newcomer from there.
+pub proof fn households_share_what_was_measured(
+  first: Meter,
+  id: MeterId,
+  leavers: [Step],
+  newcomers: [Step],
+) {
+  require is_history(first, id, leavers), leavers.last()?.entry.part is some(:leaver(_))
+  require is_history(meter_after(first, leavers), id, newcomers)
+  require newcomers.last()?.entry.line.reading is not none
+
+  spec closed = what_stands(first.dial, id, leavers).trail()
+  claim leavers.sum(step => step.entry.line.net_usage()) == closed.units
+  claim newcomers.sum(step => step.entry.line.net_usage())
+    == what_stands(closed.dial, id, newcomers).trail().units
+
+  follows_the_dials(first, id, leavers)
+  usage_is_what_was_measured(first, id, leavers)
+  usage_is_what_was_measured(meter_after(first, leavers), id, newcomers)
+}
+
+// The monthly bill after a closing one is for the rest of that month, so by one tariff the two have
+// its base exactly once.
+pub proof fn base_is_billed_once(
+  before: Meter,
+  id: MeterId,
+  date: Date,
+  closing: Step,
+  next: Step,
+) {
+  require books.is_billed(before, id, closing.round, closing.entry, closing.after)
+  require books.is_billed(closing.after, id, next.round, next.entry, next.after)
+  require closing.entry.part == :leaver(date), next.entry.part is not :leaver(_)
+
+  spec tariff = closing.entry.tariff
+  claim next.entry.part == :newcomer(date) and next.entry.line.corrections.is_empty()
+  claim tariff.price(0, closing.entry.part) + tariff.price(0, next.entry.part) == tariff.base
+
+  replacements_keep_months(books.of(closing.after), next.round.adjustment(id).replacements)
+}
+
 spec fn Step.retracts(self, id: MeterId) -> Bool {
   adjustment = @round.adjustment(id)
   adjustment.retract_last_reading or adjustment.retract_replacements
@@ -162,6 +239,9 @@ pub proof fn right_estimates_stand(first: Meter, id: MeterId, steps: [Step], lat
   prove estimates
     == before.now.open.map(month => month.usage)
       + [before.now.estimate(id.utility, late.entry.part)]
+  line = late.entry.line
+  prove line.usage + line.corrections.sum(it => it.usage) == estimates.sum()
+  no_surplus_changes_nothing(estimates, adjusted.now.days(late.entry.part))
 }
 
 // Water has no seasons, so whole months differ by at most one unit, and the earliest have the more.

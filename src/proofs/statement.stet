@@ -183,6 +183,15 @@ proof fn open_months_are_estimates(first: Meter, id: MeterId, steps: [Step]) {
   )
 }
 
+proof fn no_surplus_changes_nothing(estimates: [Int], days: [Int]) {
+  claim every i, estimate in estimates {
+    books.share(estimates, days, estimates.sum(), i) == estimate
+  }
+
+  total = days.sum()
+  prove days.sum(it => books.in_proportion(it, 0, total)) == 0
+}
+
 proof fn equal_estimates_share_evenly(
   estimates: [Int],
   days: [Int],
