@@ -1,6 +1,6 @@
 // Runs the largest tower through the built server, for what a simulation can't show: real sockets,
 // files and speed. Every meter goes unread for two years, and then every reading is swapped. One
-// meter's ten replacements are retracted from that far back.
+// meter's ten replacements are retracted from that far back. Then every household moves out.
 import exec
 import json { Json }
 import settings
@@ -109,6 +109,29 @@ fn adjust(api: web.Client, name: Str, fields: Str) {
   _ = send(api, "POST", "/rounds/{name}/adjustments", body)
 }
 
+// The body of a move on the month's 14th day.
+fn move_at(name: Str, reading: Int, is_preview: Bool) -> Text {
+  json.object()
+    .put("date", "{name}-14")
+    .object("water", json.object().put("reading", reading))
+    .object("heating", json.object().put("reading", reading))
+    .put("preview", is_preview)
+    .finish()
+}
+
+// With the whole round uploaded, each leaver and each newcomer uses 10 more on each meter.
+fn move_everyone(api: web.Client, name: Str, used: Int) {
+  readings = each_meter("reading", i => "{first_reading(i) + used + 20}")
+  _ = send(api, "POST", "/rounds/{name}/readings", "\{\"readings\":{readings}}")
+  for i in 0..apartments {
+    body = move_at(name, first_reading(i) + used + 10, false)
+    closing = send(api, "POST", "/apartments/{number(i)}/moves", body)
+    if int_at(closing, "total") != 2 * 10 { panic("a closing bill is wrong") }
+  }
+
+  accept(api, name, send(api, "GET", "/rounds/{name}/review"))
+}
+
 fn main() {
   url = settings.url("URL") else panic("URL isn't set")
   var api = web.Client { site: web.site(url) }, server = start()
@@ -133,12 +156,17 @@ fn main() {
   review = send(api, "GET", "/rounds/{last}/review")
   if count(review, "findings") != 2 * apartments { panic("a swap wasn't reported") }
 
+  move = move_at(last, first_reading(0) + used, true)
+  preview = send(api, "POST", "/apartments/{number(0)}/moves", move)
+  if int_at(preview, "total") != 2 * (used - 15 * unread_months) { panic("a preview is wrong") }
+
   swaps = each_meter(
     "decision",
     i => json.object().put("type", "swap").put("apartment", number(i ^ 1)).finish(),
   )
   decisions = "\{\"revision\":{int_at(review, "revision")},\"decisions\":{swaps}}"
   accept(api, last, send(api, "POST", "/rounds/{last}/decisions", decisions))
+  move_everyone(api, month(unread_months + 1), used)
 
   // The bills are really on the disk.
   _ = exec.stop(server, :kill, 0s)
@@ -153,9 +181,10 @@ fn main() {
 
   for i in [0, apartments - 1] {
     bills = json.parse(send(api, "GET", "/apartments/{number(i)}/bills"))
-    var paid = 0
+    moves = json.parse(send(api, "GET", "/apartments/{number(i)}/moves"))
+    var paid = moves.at("moves").item(0).at("total").int()
     for bill in bills.at("bills").items() { paid += bill.at("total").int() }
-    if paid != 2 * used { panic("the bills don't add up to what was used") }
+    if paid != 2 * (used + 20) { panic("the bills don't add up to what was used") }
   }
 
   if exec.stop(server, :term, 10s) is not :exited(0) { panic("the server didn't stop cleanly") }
