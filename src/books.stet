@@ -109,13 +109,13 @@ pub spec fn Standing.estimate(self, utility: Utility, own: Part) -> Int {
 // The estimate of each open month, and then of the present one.
 pub spec fn Standing.estimates(self, utility: Utility, own: Part) -> [Int] {
   range_list(0, @open.size + 1).map(between => {
-    (@open.get(between)?.part else own).share_of(forecast(@history, utility, between))
+    (@open.get(between)?.part() else own).share_of(forecast(@history, utility, between))
   })
 }
 
 // The days that each of those months counts as.
 pub spec fn Standing.days(self, own: Part) -> [Int] {
-  @open.map(month => days_of(month.part)) + [days_of(own)]
+  @open.map(month => days_of(month.part())) + [days_of(own)]
 }
 
 pub spec fn days_of(part: Part) -> Int {
@@ -198,7 +198,7 @@ pub spec fn Entry.own_month(self) -> BilledMonth {
     tariff: @tariff,
     usage: @line.usage,
     charge: @line.charge,
-    part: @part,
+    split: @part.unless_whole(),
   }
 }
 

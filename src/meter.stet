@@ -19,8 +19,10 @@ pub data BilledMonth {
   tariff: Tariff,
   usage: Usage,
   charge: Won,
-  part: Part = :whole,
+  split: Part? = none,  // A whole month is none, which is smaller to save than `:whole`.
 }
+
+pub fn BilledMonth.part(self) -> Part { @split else :whole }
 
 // A move whose month isn't in the history yet, and the leaver's usage in that month. The rest of it
 // is the first month that the next real reading covers.
@@ -87,15 +89,16 @@ pub fn Meter.bill_estimate(edit self, month: YearMonth, tariff: Tariff, usage: U
   claim result.net_usage() == usage and result.charge == tariff.charge(usage, own_part)
   claim @billed_ahead() == (old self).billed_ahead() + result.net_usage() and @dial == old @dial
   claim @estimated
-    == old @estimated
-      + [BilledMonth { month, tariff, usage, charge: result.charge, part: own_part }]
+    == old @estimated + [
+      BilledMonth { month, tariff, usage, charge: result.charge, split: own_part.unless_whole() },
+    ]
   claim result.reading is none
     and books.of(old self)
       .lead_to(Entry { month, part: own_part, tariff, line: result }, books.of(self))
 
   part = @part_to_bill()
   charge = tariff.charge(usage, part)
-  @estimated.push(BilledMonth { month, tariff, usage, charge, part })
+  @estimated.push(BilledMonth { month, tariff, usage, charge, split: part.unless_whole() })
   Line { reading: none, usage, charge }
 }
 
@@ -170,7 +173,7 @@ pub fn Meter.bill_reading(
 
   measured = @measured(seen) else panic("the caller has checked the reading")
   part = @part_to_bill(last_day)
-  days = @estimated.map(billed => billed.part.days()) + [part.days()]
+  days = @estimated.map(billed => billed.part().days()) + [part.days()]
   prove days == books.of(self).now.days(part)
   usages = catch_up.shares(measured, outlook.estimates(self, utility, last_day), days)
   Rebilling { corrections, rebilled } = rebill(@estimated, usages[..@estimated.size])
@@ -186,7 +189,8 @@ pub fn Meter.bill_reading(
     @unread = Unread {
       dial: @dial,
       history: @history,
-      estimated: rebilled + [BilledMonth { month, tariff, usage, charge, part }],
+      estimated: rebilled
+        + [BilledMonth { month, tariff, usage, charge, split: part.unless_whole() }],
       carried: @carried,
       replaced_dial: @replaced_dial,
       handover: @handover,
@@ -253,7 +257,7 @@ pub spec fn corrects(correction: Correction, billed: BilledMonth) -> Bool {
   correction.month == billed.month
     and correction.billed_usage == billed.usage
     and correction.billed_charge == billed.charge
-    and correction.charge == billed.tariff.price(correction.usage, billed.part)
+    and correction.charge == billed.tariff.price(correction.usage, billed.part())
 }
 
 // `rebilled` is the months as corrected.
@@ -280,7 +284,7 @@ fn rebill(earlier: [BilledMonth], usages: [Usage]) -> Rebilling {
     invariant corrections.size == i and rebilled.size == i
 
     usage = usages[i]
-    charge = billed.tariff.charge(usage, billed.part)
+    charge = billed.tariff.charge(usage, billed.part())
     rebilled.push(BilledMonth { ..billed, usage, charge })
     corrections.push(Correction {
       month: billed.month,

@@ -6,6 +6,10 @@ import ./catch_up { Weight }
 // The date is the leaver's last day.
 pub type Part = whole | leaver(Date) | newcomer(Date)
 
+pub fn Part.unless_whole(self) -> Part? {
+  if self is :whole { none } else { self }
+}
+
 type Figure = Int where it >= 0
 
 spec fn leavers_share(date: Date, figure: Int) -> Int {

@@ -26,7 +26,7 @@ fn estimate_at(meter: Meter, utility: Utility, between: Size, own: Part) -> Usag
 
   claim result == books.of(meter).now.estimates(utility, own)[between]
 
-  part = meter.estimated.get(between)?.part else own
+  part = meter.estimated.get(between)?.part() else own
   part.of(forecast(meter, utility, between))
 }
 
@@ -91,7 +91,7 @@ pub fn Outlook.allows(self, usage: Usage) -> Bool { @low <= usage <= @high }
 pub proof fn goes_by_real_usage(one: Meter, other: Meter, utility: Utility) {
   require one.history == other.history and one.estimated.size == other.estimated.size
   require one.part_to_bill() == other.part_to_bill()
-  require every i, month in one.estimated { month.part == other.estimated[i].part }
+  require every i, month in one.estimated { month.part() == other.estimated[i].part() }
 
   claim estimate(one, utility) == estimate(other, utility)
   claim of(one, utility) == of(other, utility)

@@ -22,7 +22,7 @@ pub fn add_routes(edit router: http.Router<Text>) {
   router.write("DELETE /rounds/:month", discard)
 
   // These have room and time for every meter of the largest tower.
-  router.with(http.Options { max_body: 1 << 20, cpu: 5s }, group => {
+  router.with(http.Options { max_body: 1 << 20, cpu: 5s, memory: 512 << 20 }, group => {
     group.write("POST /rounds/:month/readings", upload)
     group.write("POST /rounds/:month/adjustments", adjust)
     group.write("POST /rounds/:month/decisions", decide)

@@ -40,7 +40,7 @@ pub spec fn final_months(steps: [Step]) -> [BilledMonth] {
   claim every i, month in result {
     month.month == steps[i].entry.month
       and month.tariff == steps[i].entry.tariff
-      and month.part == steps[i].entry.part
+      and month.part() == steps[i].entry.part
   }
 
   last = steps.last() else return []
@@ -123,7 +123,7 @@ pub proof fn charges_are_each_months_price(first: Meter, id: MeterId, steps: [St
   require is_history(first, id, steps)
 
   claim steps.sum(step => step.entry.line.net_won())
-    == final_months(steps).sum(month => month.tariff.price(month.usage, month.part))
+    == final_months(steps).sum(month => month.tariff.price(month.usage, month.part()))
   claim steps.sum(step => step.entry.line.net_usage())
     == final_months(steps).sum(month => month.usage)
 
@@ -248,7 +248,7 @@ pub proof fn right_estimates_stand(first: Meter, id: MeterId, steps: [Step], lat
 pub proof fn water_is_spread_evenly(standing: Standing, measured: Int, month: Int) {
   require measured >= 0, 0 <= month <= standing.open.size
   require every usage in standing.history { usage >= 0 }
-  require every billed in standing.open { billed.part is :whole }
+  require every billed in standing.open { billed.part() is :whole }
 
   spec count = standing.open.size + 1
   spec days = standing.days(:whole)

@@ -144,7 +144,10 @@ proof fn follows_the_months(first: Meter, id: MeterId, steps: [Step]) {
   spec kept = books.of(meter_after(first, steps))
   claim in_order(months) and ends_with(months, kept.now.open)
   claim if kept.if_retracted is some(standing) { ends_with(months, standing.open) }
-  claim every month in months { month.charge == month.tariff.price(month.usage, month.part) }
+  claim every month in months {
+    month.charge == month.tariff.price(month.usage, month.part())
+  }
+
   claim steps.sum(step => step.entry.line.net_won()) == months.sum(month => month.charge)
   claim steps.sum(step => step.entry.line.net_usage()) == months.sum(month => month.usage)
 
@@ -169,8 +172,8 @@ proof fn open_months_are_estimates(first: Meter, id: MeterId, steps: [Step]) {
 
   spec now = books.of(meter_after(first, steps)).now
   claim every i, month in now.open {
-    month.usage == month.part.share_of(books.forecast(now.history, id.utility, i))
-      and month.charge == month.tariff.price(month.usage, month.part)
+    month.usage == month.part().share_of(books.forecast(now.history, id.utility, i))
+      and month.charge == month.tariff.price(month.usage, month.part())
   }
 
   last = steps.last() else return
