@@ -12,6 +12,9 @@
 // - A retracted reading sets what's expected, or a dial's full turn is lost in a usual reading.
 //   outlook.stet proves that the first can't happen, and books.stet that such a reading is held.
 // - A bill is left out, is issued twice, or changes. `State.rules` proves that no route does that.
+// - A household pays for the other's days in a move, or the two don't pay the base exactly once.
+//   `State.rules` holds closing bills to books.stet too, and statement.stet proves what follows.
+// - A closing bill changes, or its month's rates do. `State.rules` proves that no route does that.
 // - Someone learns about another apartment's bill, or one from outside their stay. The claims
 //   below, in access.stet and in privacy.stet rule that out. README.md says what a move gives away.
 // - A former manager can't be shut out. Each new one outranks the others (accounts.stet).
