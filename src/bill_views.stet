@@ -70,6 +70,9 @@ pub data ClosingView is Json {
 }
 
 pub fn closing_view(number: Number, closing: ClosingBill) -> ClosingView {
+  claim result.apartment == number
+    and result.date == closing.move.date
+    and result.month == result.date.year_month()
   claim result.water == closing.bill.water
     and result.heating == closing.bill.heating
     and result.total == result.water.net_won() + result.heating.net_won()
@@ -88,6 +91,10 @@ pub fn closing_view(number: Number, closing: ClosingBill) -> ClosingView {
 pub data MoveList is Json { moves: List<ClosingView> }
 
 pub fn moves(state: State, caller: SignedIn<Text>, number: Number) -> MoveList {
+  spec found = access.read_closing_bills(state, caller, number)
+  claim result.moves.size == found.size
+  claim every i, view in result.moves { view == closing_view(number, found[i]) }
+
   closings = access.read_closing_bills(state, caller, number)
   MoveList { moves: closings.map(closing => closing_view(number, closing)) }
 }
