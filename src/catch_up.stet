@@ -14,11 +14,7 @@ pub fn shares(measured: Usage, estimates: [Usage], days: [Weight]) -> List<Usage
 
   extras = apportion(measured - estimates.sum(), days)
   var months = List<Usage>()
-  for i, estimate in estimates {
-    invariant months.sum() == estimates[..i].sum() + extras[..i].sum()
-
-    months.push(estimate + extras[i])
-  }
+  for i, estimate in estimates { months.push(estimate + extras[i]) }
 
   months
 }

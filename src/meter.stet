@@ -48,7 +48,7 @@ pub spec fn Unread.billed_ahead(self) -> Int { @estimated.sum(month => month.usa
 
 pub type Meter {
   pub readonly dial: Dial,  // as it was last really read, or installed
-  pub readonly history: History,  // each whole month's usage up to that reading, oldest first
+  pub readonly history: History,  // whole months' usage up to the last real reading, oldest first
   pub readonly estimated: List<BilledMonth> = [],  // the months since that reading
   pub readonly carried: Usage = 0,  // what replaced meters have measured since that reading
   pub readonly replaced_dial: Dial? = none,  // the dial at that reading, if it's been taken out

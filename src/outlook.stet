@@ -67,8 +67,6 @@ pub fn of(meter: Meter, utility: Utility, last_day: Date? = none) -> Outlook {
   own = meter.part_to_bill(last_day)
   var expected = 0
   for between in 0..meter.estimated.size + 1 {
-    invariant expected == standing.estimates(utility, part)[..between].sum()
-
     expected += estimate_at(meter, utility, between, own)
   }
 

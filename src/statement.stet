@@ -179,6 +179,7 @@ pub proof fn households_share_what_was_measured(
   claim newcomers.sum(step => step.entry.line.net_usage())
     == what_stands(closed.dial, id, newcomers).trail().units
 
+  // The leaver's run ends at the dial that the newcomer's starts from, and each adds up by itself.
   follows_the_dials(first, id, leavers)
   usage_is_what_was_measured(first, id, leavers)
   usage_is_what_was_measured(meter_after(first, leavers), id, newcomers)

@@ -190,9 +190,6 @@ proof fn no_surplus_changes_nothing(estimates: [Int], days: [Int]) {
   claim every i, estimate in estimates {
     books.share(estimates, days, estimates.sum(), i) == estimate
   }
-
-  total = days.sum()
-  prove days.sum(it => books.in_proportion(it, 0, total)) == 0
 }
 
 proof fn equal_estimates_share_evenly(
@@ -211,7 +208,6 @@ proof fn equal_estimates_share_evenly(
     == measured / count + if month < measured % count { 1 } else { 0 }
 
   expected = estimates.sum()
-  prove expected == count * estimate
   if measured < expected {
     equal_weights_share_evenly(estimates, estimate, measured, month)
   } else {
@@ -229,6 +225,5 @@ proof fn equal_weights_share_evenly(weights: [Int], weight: Int, units: Int, mon
 
   total = weights.sum()
   prove total == count * weight
-  prove books.in_proportion(weight, units, total) == units / count
   prove weights.sum(it => books.in_proportion(it, units, total)) == count * (units / count)
 }
