@@ -284,6 +284,12 @@ pub State is saved_state.Stored {
         }
       }
 
+      proved require every number: Number, month: YearMonth {
+        if moves.row((number, month)) is not none and before.moves.row((number, month)) is none {
+          after.has_settled(number, month, before)
+        }
+      }
+
       proved require every number: Number {
         if apartments.row(number) is some(apartment) and bills.count_in(:under(number)) == 0 {
           identical(before.apartments.row(number), apartment)
