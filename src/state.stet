@@ -91,6 +91,16 @@ pub fn State.has_bills(self, apartment: Number) -> Bool { @bills.count_under(apa
 
 // Whether the apartment's latest monthly bill is for the month before this one.
 pub fn State.is_next_to_bill(self, apartment: Number, month: YearMonth) -> Bool {
+  // The move route and `State.rules` both go by this, so a slip here would get past the rule.
+  claim result
+    == (@bills.count_in(:under(apartment)) > 0 and any last: YearMonth {
+      last.months_until(month) == 1
+        and @accepted_rounds.row(last) is not none
+        and every later: YearMonth {
+          if last < later { @accepted_rounds.row(later) is none }
+        }
+    })
+
   @has_bills(apartment) and @last_billed_month()?.months_until(month) == 1
 }
 
