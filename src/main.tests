@@ -812,9 +812,11 @@ test "whatever fails, a round bills every apartment or none, and a retry bills n
 }
 
 // The access tests and the request search find each route by themselves. Their households share
-// this tower.
+// this tower. Their readers are added here, since the access test can't have a reader try the
+// request that adds them.
 fn open_tower() {
   tower = open_office([(1101, 100), (1102, 700), (1103, 9_990), (1104, 9_990)])
+  for number in [1101, 1102] { _ = add_reader(tower.manager, "reader-{number}") }
   replacement = `{"apartment":1104,"utility":"heating",` + taken_out_at(0) + "}"
   expect tower.manager.post("/rounds/2026-01/adjustments", replacement).status() == 200
   tower.bill_month("2026-01", [(1101, 112), (1103, 9_995)])
@@ -862,7 +864,7 @@ fn full_move(month: Str, water: Int, is_preview: Bool) -> Text {
 fn set_up_household(name: Str) -> Customer {
   manager = log_in("manager")
   number = if name == access_test.names[0] { 1101 } else { 1102 }
-  tower = Office { manager, reader: add_reader(manager, "reader-{number}") }
+  tower = Office { manager, reader: log_in("reader-{number}") }
   billed = manager.get("/rounds").int_at("accepted.size")
   expect tower.move(full_move("2026-0{billed + 1}", 5, true), 1104).status() == 200
   expect tower.move(
@@ -872,8 +874,6 @@ fn set_up_household(name: Str) -> Customer {
   work_on_round(tower, "2026-0{billed + 1}")
   expect manager.put("/rates/2026-09", usual_rates).status() == 200
   expect manager.put("/apartments/{number + 100}", apartment_at(0)).status() == 200
-  temporary = manager.post("/readers", `{"name":"temporary","password":"a long password"}`)
-  expect manager.delete("/users/{temporary.text_at("id")}").status() == 204
 
   resident = add_resident(manager, name, number)
   id = anonymous().post("/login", "name={name}&password={name}+password", :form).text_at("id")
@@ -882,6 +882,10 @@ fn set_up_household(name: Str) -> Customer {
   expect resident.get("/apartments/{number}/bills/2026-01").status() == 200
   expect resident.get("/apartments/{number}/moves").int_at("moves.size") == 1
   spare = log_in(name)
+
+  // This only works once, so it comes last, when everyone who has to try it first can sign in.
+  temporary = manager.post("/readers", `{"name":"temporary","password":"a long password"}`)
+  expect manager.delete("/users/{temporary.text_at("id")}").status() == 204
   Customer {
     people: [resident],
     staff: [manager, tower.reader],
