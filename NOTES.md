@@ -1,8 +1,7 @@
 # Notes
 
 ## Open questions for the owner
-- **Should a newcomer whose part has no days get any of a catch-up?** After a move on a month's last day, their part counts as 1 day and is the earliest, so it takes a leftover unit. Its tiers all begin at 0, so that unit costs the top price. This follows the ticket, but sits badly with rule 2. The alternative is to give such a part nothing unless it's the only month.
-- **What should a household see if it leaves in its `since` month?** By the ticket's rule that move isn't its own, so it's taken for the newcomer: it sees that month's ordinary bill, and not the closing bill. That can only happen if its arrival wasn't recorded as a move in its `since` month. To keep rule 8, the manager has to remove its account and hand it the closing bill.
+- **Should a newcomer be shown the previous household's usage as `last_year`?** The ticket takes it from the apartment's bill, whoever lived there, but rules 6 and 8 keep that bill from them. So a resident gets null for a month before their `since`. The manager gets the figure on the same bill, and shouldn't pass it on.
 
 ## Rules that must always hold
 1. Between two real readings that stand, I'm billed for exactly what my meters measured, even if one rolled over or was replaced, or a replacement was retracted.
@@ -15,6 +14,8 @@
 8. Across a move, I never pay for the other household's days, or see a bill or correction for them.
 9. Across a move, the two households together are billed exactly what the meters measured, and the month's base exactly once.
 10. My closing bill never changes.
+11. Last year's figure is never one that had already been corrected to another when my bill was issued.
+12. The comparison with last year changes nothing that I pay.
 
 ## Other rules
 - One round is open at a time. After the first, it's for the month after the last accepted one, and never for a month that hasn't begun in Seoul. To pass a month with no readings, upload an empty list and accept it.
@@ -32,6 +33,9 @@
 - Fractions of a won are dropped from each meter's charge for each month. A bill's total is negative if its refunds are the larger part. Payment is outside this service.
 - If a part month's rounding makes several tiers begin at the same usage, the highest of them applies.
 - A leaver whose last day is the 31st has a part of 31 days in a catch-up, and not a whole month's 30.
+- A newcomer's part that has no days gets none of a catch-up, unless it's the only month. If an earlier version gave it a unit, that stands unless the reading is retracted.
+- A closing bill's corrections count toward `last_year`, from the monthly bill of the move's month on.
+- A year after a move, `last_year` is the newcomer's part of that month alone, since that's what its monthly bill has.
 - A move whose body can't be read gets 400 before any other refusal. A preview is refused just as the move would be. If both meters are odd, `odd_reading` names water.
 - A move takes all of the open round's adjustments for its apartment, since they have no dates. One for the newcomer's days has to be sent after the move.
 - An apartment that's registered while a round is open is billed in that round.
