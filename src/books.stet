@@ -113,8 +113,9 @@ pub spec fn Standing.estimates(self, utility: Utility, own: Part) -> [Int] {
   })
 }
 
-// The days that each of those months counts as.
+// The days that each of those months counts as. A part that has none counts only if it's alone.
 pub spec fn Standing.days(self, own: Part) -> [Int] {
+  if @open.is_empty() and days_of(own) == 0 { return [1] }
   @open.map(month => days_of(month.part())) + [days_of(own)]
 }
 
@@ -122,7 +123,7 @@ pub spec fn days_of(part: Part) -> Int {
   match part {
     :whole => 30
     :leaver(date) => date.day
-    :newcomer(date) => max(time.days_in_month(date.year, date.month) - date.day, 1)
+    :newcomer(date) => time.days_in_month(date.year, date.month) - date.day
   }
 }
 

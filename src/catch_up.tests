@@ -11,5 +11,8 @@ expect shares(48, [15, 15, 4], [30, 30, 10]) == [21, 21, 6]
 expect shares(32, [13, 9], [21, 15]) == [19, 13]
 expect shares(20, [0, 15], [1, 30]) == [1, 19]
 
+// A part that has no days gets not even that.
+expect shares(41, [0, 15, 15], [0, 30, 30]) == [0, 21, 20]
+
 // A shortfall goes by the estimates alone.
 expect shares(17, [15, 15, 4], [30, 30, 10]) == [8, 7, 2]

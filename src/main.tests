@@ -1050,7 +1050,7 @@ test "a newcomer's slips are put right within their own days" with scenarios {
   })
 
   moves = [
-    model.Move { month: 1, day: 12, used: 30 },
+    model.Move { month: 1, day: each(12, 30), used: 30 },  // That month has 30 days.
     model.Move { month: each(3, 4), day: 1, used: 9 },
   ]
   with_server(() => model.play(false, [0, 950], months, moves: moves))

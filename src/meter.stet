@@ -173,7 +173,9 @@ pub fn Meter.bill_reading(
 
   measured = @measured(seen) else panic("the caller has checked the reading")
   part = @part_to_bill(last_day)
-  days = @estimated.map(billed => billed.part().days()) + [part.days()]
+
+  // The present part can have no days only if it's the only month, and then it takes everything.
+  days = @estimated.map(billed => billed.part().days()) + [max(part.days(), 1)]
   prove days == books.of(self).now.days(part)
   usages = catch_up.shares(measured, outlook.estimates(self, utility, last_day), days)
   Rebilling { corrections, rebilled } = rebill(@estimated, usages[..@estimated.size])

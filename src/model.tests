@@ -42,7 +42,7 @@ fn Span.share(self, figure: Int) -> Int {
 }
 
 fn Span.days(self) -> Int {
-  if @is_part { max(@last - @after, 1) } else { 30 }
+  if @is_part { @last - @after } else { 30 }
 }
 
 data Home {
@@ -82,6 +82,8 @@ fn slack(utility: Str) -> Int {
 
 // What each month comes to once a reading has measured this much, dealt out a unit at a time.
 fn catch_up(estimates: [Int], days: [Int], measured: Int) -> List<Int> {
+  if estimates.size == 1 { return [measured] }
+
   expected = estimates.sum()
   is_short = measured < expected
   var months = List.filled_by(estimates.size, i => {
@@ -89,7 +91,9 @@ fn catch_up(estimates: [Int], days: [Int], measured: Int) -> List<Int> {
     estimates[i] + (measured - expected) * days[i] / days.sum()
   })
 
-  takers = List.filled_by(months.size, i => i).filter(i => not is_short or estimates[i] != 0)
+  takers = List
+    .filled_by(months.size, i => i)
+    .filter(i => days[i] != 0 and (not is_short or estimates[i] != 0))
   for unit in 0..measured - months.sum() { months[takers[unit % takers.size]] += 1 }
 
   months

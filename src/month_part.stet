@@ -39,12 +39,12 @@ pub fn Part.of(self, figure: Figure) -> Figure {
 
 // How much the part counts for when a catch-up's surplus is shared.
 pub fn Part.days(self) -> Weight {
-  claim result == books.days_of(self) and 1 <= result <= 31
+  claim result == books.days_of(self) and 0 <= result <= 31
 
   match self {
     :whole => 30
     :leaver(date) => date.day
-    :newcomer(date) => max(month_length(date) - date.day, 1)
+    :newcomer(date) => month_length(date) - date.day
   }
 }
 

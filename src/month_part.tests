@@ -10,4 +10,4 @@ expect Part.leaver(Date { year: 2026, month: 2, day: 28 }).of(290) == 290
 expect Part.leaver(Date { year: 2028, month: 2, day: 28 }).of(290) == 280
 
 expect Part.leaver(march_10).days() == 10 and Part.newcomer(march_10).days() == 21
-expect Part.leaver(march_31).days() == 31 and Part.newcomer(march_31).days() == 1
+expect Part.leaver(march_31).days() == 31 and Part.newcomer(march_31).days() == 0

@@ -139,6 +139,39 @@ test "a move on a month's last day leaves the newcomer nothing to pay" with scen
   })
 }
 
+test "a newcomer's part that has no days gets none of a catch-up" with scenarios {
+  with_tower(tower => {
+    expect tower.move(move_on("2026-03-31", 1_285, 3_550)).status() == 201
+    tower.bill_month("2026-03", [])
+    _ = tower.upload("2026-04", [(1203, 1_303)])
+    tower.bill_heating("2026-04", 3_950)
+    april = tower.bill(1203, "2026-04")
+    expect billed(april, "water") == (18, 11_520) and billed(april, "heating") == (400, 43_032)
+    expect april.int_at("total") == 54_552
+    for utility in ["water", "heating"] {
+      expect april.json_at("{utility}.corrections")
+        == `[{"month":"2026-03","billed_usage":0,"billed_charge":0,"usage":0,"charge":0}]`
+    }
+  })
+}
+
+test "a part that has no days is billed a reading of its own, until that's retracted"
+    with scenarios {
+  with_tower(tower => {
+    expect tower.move(move_on("2026-03-31", 1_285, 3_550)).status() == 201
+    _ = tower.upload("2026-03", [(1203, 1_287)])
+    tower.bill_heating("2026-03", 3_550)
+    march = tower.bill(1203, "2026-03")
+    expect billed(march, "water") == (2, 1_580) and billed(march, "heating") == (0, 0)
+    expect march.int_at("total") == 1_580
+
+    expect tower.adjust("2026-04", 1203, `"retract_last_reading":true`).status() == 200
+    tower.bill_month("2026-04", [(1203, 1_303)])
+    april = tower.bill(1203, "2026-04")
+    expect months(april, "water") == [0, 18] and billed(april, "water.corrections.0") == (0, 0)
+  })
+}
+
 test "a move takes the round's adjustments, ends its decisions and leaves its readings"
     with scenarios {
   with_tower(tower => {
