@@ -312,6 +312,21 @@ test "each of three households sees just its own bills, whenever its account was
   })
 }
 
+// This is where rule 8 needs the manager's help. README.md says so.
+test "a household that leaves in its first month is taken for the newcomer until it's removed"
+    with scenarios {
+  with_tower(tower => {
+    ann = add_resident(tower.manager, "ann", 1203, since: "2026-03")
+    expect tower.move(the_move).status() == 201
+    tower.bill_month("2026-03", [])
+    expect listed(ann, "bills") == ["2026-03"] and listed(ann, "moves").is_empty()
+
+    expect tower.manager.delete("/users/{office.user_id(tower.manager, "ann")}").status() == 204
+    expect ann.get("/apartments/1203/bills/2026-03").status() == 401
+    expect listed(tower.manager, "moves") == ["2026-03"]
+  })
+}
+
 test "only the manager sends a move, and a neighbor or a reader sees none" with scenarios {
   with_tower(tower => {
     expect tower.manager.put("/apartments/1204", office.apartment_at(0)).status() == 200
