@@ -3,6 +3,7 @@ import json { Json }
 import time { YearMonth }
 import ./dial { Reading }
 import ./rates { Usage, Won }
+import ./tower { Utility }
 
 // An earlier month, as it was billed and as it's now known to have been.
 pub data Correction {
@@ -39,7 +40,19 @@ fn Line.net_charge(self) -> Won {
   @charge + @corrections.sum(correction => correction.charge - correction.billed_charge)
 }
 
+// The usage that the line corrects an earlier month to, or none if it doesn't name that month.
+pub fn Line.corrected_usage(self, month: YearMonth) -> Usage? {
+  @corrections.first_where(correction => correction.month == month)?.usage
+}
+
 pub data Bill { water: Line, heating: Line }
+
+pub fn Bill.line(self, utility: Utility) -> read Line {
+  match utility {
+    :water => @water
+    :heating => @heating
+  }
+}
 
 // This is negative if more is refunded than charged.
 pub fn Bill.total(self) -> Won {

@@ -1,21 +1,27 @@
 // What the bill routes reply, as functions of the stored data and the caller. privacy.stet proves
 // that none depends on another household's bills.
 import error
+import format { Flat }
 import json { Json }
 import time { Date, YearMonth }
 import server/http { SignedIn }
 import ./access
 import ./bill { Line }
+import ./last_year
 import ./move { Applied, ClosingBill }
-import ./rates { Won }
+import ./rates { Usage, Won }
 import ./state { State }
 import ./tower { Number }
+
+// A monthly bill's line, whose fields are written beside `last_year`.
+pub data LineView { line: Flat<Line>, last_year: Usage? }
+pub LineView is Json { writes_null = true }
 
 pub data BillView is Json {
   apartment: Number,
   month: YearMonth,
-  water: Line,
-  heating: Line,
+  water: LineView,
+  heating: LineView,
   total: Won,
 }
 
@@ -24,8 +30,8 @@ pub fn one(state: State, caller: SignedIn<Text>, number: Number, month: YearMont
     some(found) => succeeds
       and result.apartment == number
       and result.month == month
-      and result.water == found.water
-      and result.heating == found.heating
+      and result.water.line.value == found.water
+      and result.heating.line.value == found.heating
       and result.total == found.water.net_won() + found.heating.net_won()
     none => fails
   }
@@ -34,8 +40,14 @@ pub fn one(state: State, caller: SignedIn<Text>, number: Number, month: YearMont
   BillView {
     apartment: number,
     month,
-    water: found.water,
-    heating: found.heating,
+    water: LineView {
+      line: Flat(found.water),
+      last_year: last_year.usage(state, caller, number, month, :water),
+    },
+    heating: LineView {
+      line: Flat(found.heating),
+      last_year: last_year.usage(state, caller, number, month, :heating),
+    },
     total: found.total(),
   }
 }

@@ -168,7 +168,8 @@ test "a real reading corrects the estimates before it, each at its own rates" wi
     tower.bill_month("2026-01", [])
     tower.bill_month("2026-02", [])
     january = tower.bill(101, "2026-01")
-    expect january.json_at("water") == `{"reading":null,"usage":15,"charge":2500,"corrections":[]}`
+    expect january.json_at("water")
+      == `{"reading":null,"usage":15,"charge":2500,"corrections":[],"last_year":null}`
 
     tower.bill_month("2026-03", [(101, 164)])
     march = tower.bill(101, "2026-03")
@@ -583,7 +584,7 @@ fn bill_mistyped_replacement() -> Office {
   _ = tower.decide("2026-01", [(1203, confirm)])
   expect tower.accept("2026-01").status() == 204
   expect tower.bill(1203, "2026-01").json_at("water")
-    == `{"reading":8,"usage":195,"charge":148830,"corrections":[]}`
+    == `{"reading":8,"usage":195,"charge":148830,"corrections":[],"last_year":null}`
   tower
 }
 
@@ -596,7 +597,7 @@ test "a mistyped replacement is refunded once it's retracted" with scenarios {
     expect tower.adjust("2026-02", 1203, mended).status() == 200
     tower.bill_month("2026-02", [(1203, 23)])
     expect tower.bill(1203, "2026-02").json_at("water")
-      == `{"reading":23,"usage":15,"charge":9780,"corrections":[{"month":"2026-01","billed_usage":195,"billed_charge":148830,"usage":15,"charge":9780}]}`
+      == `{"reading":23,"usage":15,"charge":9780,"corrections":[{"month":"2026-01","billed_usage":195,"billed_charge":148830,"usage":15,"charge":9780}],"last_year":null}`
     expect tower.bill(1203, "2026-01").body == january.body
   })
 }
@@ -608,11 +609,11 @@ test "a retracted replacement's refund waits for the next real reading" with sce
     expect tower.adjust("2026-02", 1203, mended).status() == 200
     tower.bill_month("2026-02", [])
     expect tower.bill(1203, "2026-02").json_at("water")
-      == `{"reading":null,"usage":15,"charge":9780,"corrections":[]}`
+      == `{"reading":null,"usage":15,"charge":9780,"corrections":[],"last_year":null}`
 
     tower.bill_month("2026-03", [(1203, 38)])
     expect tower.bill(1203, "2026-03").json_at("water")
-      == `{"reading":38,"usage":15,"charge":9780,"corrections":[{"month":"2026-01","billed_usage":195,"billed_charge":148830,"usage":15,"charge":9780},{"month":"2026-02","billed_usage":15,"billed_charge":9780,"usage":15,"charge":9780}]}`
+      == `{"reading":38,"usage":15,"charge":9780,"corrections":[{"month":"2026-01","billed_usage":195,"billed_charge":148830,"usage":15,"charge":9780},{"month":"2026-02","billed_usage":15,"billed_charge":9780,"usage":15,"charge":9780}],"last_year":null}`
   })
 }
 

@@ -46,7 +46,7 @@ test "a move splits its month, and the closing bill has the leaver's corrections
     _ = tower.upload("2026-03", [(1203, 1_312)])
     tower.bill_heating("2026-03", 3_550)
     expect tower.bill(1203, "2026-03").body
-      == `{"apartment":1203,"month":"2026-03","water":{"reading":1312,"usage":24,"charge":15282,"corrections":[]},"heating":{"reading":3550,"usage":542,"charge":55327,"corrections":[]},"total":70609}`
+      == `{"apartment":1203,"month":"2026-03","water":{"reading":1312,"usage":24,"charge":15282,"corrections":[],"last_year":null},"heating":{"reading":3550,"usage":542,"charge":55327,"corrections":[],"last_year":null},"total":70609}`
 
     tower.bill_month("2026-04", [])
     april = tower.bill(1203, "2026-04")
@@ -229,7 +229,7 @@ test "the newcomer's reading can be retracted, and the closing one can't" with s
     expect tower.adjust("2026-04", 1203, retraction).status() == 200
     tower.bill_month("2026-04", [(1203, 1_317)])
     expect tower.bill(1203, "2026-04").json_at("water")
-      == `{"reading":1317,"usage":17,"charge":10940,"corrections":[{"month":"2026-03","billed_usage":24,"billed_charge":15282,"usage":12,"charge":7692}]}`
+      == `{"reading":1317,"usage":17,"charge":10940,"corrections":[{"month":"2026-03","billed_usage":24,"billed_charge":15282,"usage":12,"charge":7692}],"last_year":null}`
   })
 }
 

@@ -44,10 +44,14 @@ pub fn add_resident(
 
 pub data Office { manager: TestClient, reader: TestClient }
 
-// Sets the usual rates from 2026-01, and registers each apartment with that water reading.
-pub fn open_office(apartments: [(Int, Int)]) -> Office {
+// Sets the rates, and registers each apartment with that water reading.
+pub fn open_office(
+  apartments: [(Int, Int)],
+  rates: Str = usual_rates,
+  from: Str = "2026-01",
+) -> Office {
   manager = log_in("manager")
-  expect manager.put("/rates/2026-01", usual_rates).status() == 200
+  expect manager.put("/rates/{from}", rates).status() == 200
   for (number, water) in apartments {
     expect manager.put("/apartments/{number}", apartment_at(water)).status() == 200
   }
@@ -137,11 +141,9 @@ const readme_rates = `{"water":{"base":1080,"tiers":[{"above":0,"price":580},{"a
 // A year of heating, from January.
 pub const seasons: List<Int> = [1_500, 1_250, 800, 350, 80, 10, 0, 0, 20, 250, 750, 1_350]
 
-// Sets those rates from 2026-01, and registers 1203 with its water at 1240 and this history of
-// heating.
-pub fn open_readme_office(heating: [Int] = [0]) -> Office {
-  tower = open_office([])
-  expect tower.manager.put("/rates/2026-01", readme_rates).status() == 200
+// Sets those rates, and registers 1203 with its water at 1240 and this history of heating.
+pub fn open_readme_office(heating: [Int] = [0], from: Str = "2026-01") -> Office {
+  tower = open_office([], readme_rates, from)
   apartment = apartment_at(1_240).replace("[0]", json.encode(heating))
   expect tower.manager.put("/apartments/1203", apartment).status() == 200
   tower

@@ -1,0 +1,131 @@
+// Scenes that compare a bill with last year's, on the real server.
+import server/scenarios { Reply, TestClient }
+import ./main as service
+import ./office { Office, add_resident, move_on }
+
+// The month that's this many after January 2025.
+fn month(index: Int) -> Text { "{2025 + index / 12}-{(index % 12 + 1).zero_pad(2)}" }
+
+fn estimate_months(tower: Office, from: Int, through: Int) {
+  for index in from..=through { tower.bill_month(month(index), []) }
+}
+
+fn read_both(tower: Office, name: Str, water: Int, heating: Int) {
+  _ = tower.upload(name, [(1203, water)])
+  tower.bill_heating(name, heating)
+}
+
+// Runs the scene with 1203's resident, once the months up to February 2026 have been billed. Only
+// January and March 2025 were read.
+fn with_tower(scene: fn(Office, TestClient)) {
+  scenarios.run(service.main, settings: office.manager_settings, () => {
+    tower = office.open_readme_office(heating: office.seasons, from: "2025-01")
+    read_both(tower, "2025-01", 1_257, 1_600)
+    tower.bill_month("2025-02", [])
+    read_both(tower, "2025-03", 1_299, 3_700)
+    estimate_months(tower, 3, 13)
+    scene(tower, add_resident(tower.manager, "ann", 1203, since: "2025-01"))
+  })
+}
+
+fn bill(client: TestClient, name: Str) -> Reply { client.get("/apartments/1203/bills/{name}") }
+
+// The field's JSON for water, and then for heating.
+fn both(reply: Reply, field: Str) -> Text {
+  "{reply.json_at("water.{field}")} {reply.json_at("heating.{field}")}"
+}
+
+fn last_year(client: TestClient, name: Str) -> Text { both(bill(client, name), "last_year") }
+
+test "a bill shows last year's usage, except in the apartment's first year" with scenarios {
+  with_tower((tower, ann) => {
+    for client in [ann, tower.manager] {
+      for index in 0..12 { expect last_year(client, month(index)) == "null null" }
+
+      first = bill(client, "2025-01")
+      expect both(first, "usage") == "17 1600" and first.int_at("total") == 169_868
+      january = bill(client, "2026-01")
+      expect january.json_at("water")
+        == `{"reading":null,"usage":20,"charge":12680,"corrections":[],"last_year":17}`
+      expect both(january, "usage") == "20 1600" and both(january, "last_year") == "17 1600"
+      expect january.int_at("total") == 171_608
+    }
+  })
+}
+
+test "last year's figure goes by the corrections up to this bill, and no later ones"
+    with scenarios {
+  with_tower((tower, ann) => {
+    estimate_months(tower, 14, 15)
+    read_both(tower, "2026-05", 1_635, 10_260)
+    expect tower.adjust("2026-06", 1203, `"retract_last_reading":true`).status() == 200
+    tower.bill_month("2026-06", [(1203, 1_629)])
+    tower.bill_month("2026-07", [])
+
+    for restarts in [false, true] {
+      if restarts { scenarios.start([]) }
+      for client in [ann, tower.manager] {
+        expect both(bill(client, "2025-02"), "usage") == "16 1250"
+        expect last_year(client, "2026-02") == "21 1275"
+
+        // May's bill corrects April 2025, but April's was issued by then.
+        expect last_year(client, "2026-04") == "20 350"
+        may = bill(client, "2026-05")
+        expect both(may, "corrections.1.month") == `"2025-05" "2025-05"`
+        expect both(may, "corrections.1.billed_usage") == "20 80"
+        expect both(may, "corrections.1.usage") == "24 76" and both(may, "last_year") == "24 76"
+        expect both(may, "usage") == "24 75" and may.int_at("total") == 20_582
+
+        june = bill(client, "2026-06")
+        expect both(june, "last_year") == "22 10" and june.int_at("total") == 2_965
+        expect last_year(client, "2026-07") == "22 0"
+      }
+    }
+  })
+}
+
+const the_move: Text = move_on("2026-03-10", 1_525, 10_100)
+
+test "closing bills and the list of bills have no figure for last year" with scenarios {
+  with_tower((tower, ann) => {
+    preview = tower.move(office.previewed(the_move))
+    closing = tower.move(the_move)
+    expect preview.status() == 200 and closing.status() == 201
+    expect not preview.contains("last_year") and not closing.contains("last_year")
+
+    for client in [ann, tower.manager] {
+      expect client.get("/apartments/1203/moves").json_at("moves") == "[{closing.body}]"
+      expect last_year(client, "2026-02") == "21 1275"
+      summaries = List
+        .filled_by(14, i => month(13 - i))
+        .map(name => "\{\"month\":\"{name}\",\"total\":{bill(client, name).int_at("total")}}")
+      expect client.get("/apartments/1203/bills").json_at("bills") == "[{summaries.join(",")}]"
+    }
+  })
+}
+
+test "a resident gets no figure for a month before their first, and the manager does"
+    with scenarios {
+  with_tower((tower, _) => {
+    bo = add_resident(tower.manager, "bo", 1203, since: "2025-02")
+    expect last_year(bo, "2026-01") == "null null" and last_year(bo, "2026-02") == "21 1275"
+    expect last_year(tower.manager, "2026-01") == "17 1600"
+  })
+}
+
+test "an apartment that's registered later has a first year of its own" with scenarios {
+  with_tower((tower, _) => {
+    expect tower.manager.put("/apartments/1204", office.apartment_at(0)).status() == 200
+    estimate_months(tower, 14, 26)
+    expect both(tower.bill(1204, "2027-02"), "last_year") == "null null"
+    expect both(tower.bill(1204, "2027-03"), "last_year") == "15 0"
+  })
+}
+
+test "a bill in the calendar's first year has no figure" with scenarios {
+  scenarios.run(service.main, settings: office.manager_settings, () => {
+    tower = office.open_readme_office(from: "0000-01")
+    tower.bill_month("0000-01", [])
+    expect last_year(tower.manager, "0000-01") == "null null"
+  })
+}
