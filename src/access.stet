@@ -57,8 +57,22 @@ pub fn read_bill(
   stored.read(private_rows.read_as("{apartment}"))
 }
 
-// This is the only way to look inside a closing bill. It returns the apartment's that the caller
-// may see, newest first.
+// This is the only way to look inside a closing bill. One that isn't the caller's is none too.
+pub fn read_closing_bill(
+  state: State,
+  caller: SignedIn<Text>,
+  apartment: Number,
+  month: YearMonth,
+) -> ClosingBill? {
+  if not is_manager(caller.role) and not closing_months(state, caller, apartment).has(month) {
+    return none
+  }
+
+  stored = try state.moves.get((apartment, month))
+  stored.read(private_rows.read_as("{apartment}"))
+}
+
+// Returns the apartment's closing bills that the caller may see, newest first.
 pub fn read_closing_bills(
   state: State,
   caller: SignedIn<Text>,
@@ -84,10 +98,8 @@ pub fn read_closing_bills(
     }
   }
 
-  closing_months(state, caller, apartment).filter_map(month => {
-    stored = try state.moves.get((apartment, month))
-    copy stored.read(private_rows.read_as("{apartment}"))
-  })
+  closing_months(state, caller, apartment)
+    .filter_map(month => read_closing_bill(state, caller, apartment, month))
 }
 
 spec fn stored_closing_bill(state: State, apartment: Number, month: YearMonth) -> ClosingBill? {

@@ -21,6 +21,12 @@ pub fn usage(
   var latest = original.line(utility).usage
   for months_on in 1..13 {
     later = year_ago.plus_months(months_on) else panic("that's no later than `month`")
+
+    // A month's closing bill is issued before its monthly one.
+    if access.read_closing_bill(state, caller, number, later) is some(closing) {
+      latest = closing.bill.line(utility).corrected_usage(year_ago) else latest
+    }
+
     if access.read_bill(state, caller, number, later) is some(monthly) {
       latest = monthly.line(utility).corrected_usage(year_ago) else latest
     }

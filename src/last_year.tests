@@ -104,6 +104,35 @@ test "closing bills and the list of bills have no figure for last year" with sce
   })
 }
 
+test "a closing bill's corrections count from its own month's bill on, for the manager alone"
+    with scenarios {
+  with_tower((tower, _) => {
+    estimate_months(tower, 14, 15)
+    closing = tower.move(move_on("2026-05-31", 1_635, 10_260))
+    expect both(closing, "corrections.0.usage") == "24 331"
+    expect both(closing, "corrections.1.month") == `"2025-05" "2025-05"`
+    expect both(closing, "corrections.1.usage") == "24 76"
+    estimate_months(tower, 16, 17)
+    expect last_year(tower.manager, "2026-04") == "20 350"
+    expect last_year(tower.manager, "2026-05") == "24 76"
+    expect last_year(tower.manager, "2026-06") == "24 10"
+
+    bo = add_resident(tower.manager, "bo", 1203, since: "2026-05")
+    for name in ["2026-05", "2026-06"] { expect last_year(bo, name) == "null null" }
+  })
+}
+
+test "a newcomer's first figure is their own part of the move's month" with scenarios {
+  with_tower((tower, _) => {
+    expect tower.move(the_move).status() == 201
+    read_both(tower, "2026-03", 1_539, 10_600)
+    estimate_months(tower, 15, 26)
+    bo = add_resident(tower.manager, "bo", 1203, since: "2026-03")
+    for index in 14..26 { expect last_year(bo, month(index)) == "null null" }
+    for client in [bo, tower.manager] { expect last_year(client, "2027-03") == "14 500" }
+  })
+}
+
 test "a resident gets no figure for a month before their first, and the manager does"
     with scenarios {
   with_tower((tower, _) => {

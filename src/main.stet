@@ -44,11 +44,11 @@ import ./statement
 import ./state { database }
 
 // No route can show a stored bill except through access.stet.
-claim never uses private_rows.read_as except [access.read_bill, access.read_closing_bills]
+claim never uses private_rows.read_as except [access.read_bill, access.read_closing_bill]
 
 // Only the replies that privacy.stet covers call those.
 claim never uses access.read_bill except [bill_views.one, bill_views.all]
-claim never uses access.read_closing_bills except [bill_views.moves]
+claim never uses access.read_closing_bill except [bill_views.one, bill_views.moves]
 
 // The stored rules let any of the manager's requests add a decision. This keeps an upload or an
 // acceptance from making one for them, such as a suggested swap.

@@ -407,6 +407,30 @@ test "after a move with real readings, a newcomer learns nothing of earlier bill
   })
 }
 
+test "last year's figure tells a newcomer nothing of the previous household" with scenarios {
+  two_worlds.run(with_server, worlds => {
+    tower = open_office([(101, 100)])
+    newcomer = add_resident(tower.manager, "ann", 101, since: "2027-01")
+    _ = worlds.secretly_either(
+      owner: tower.manager,
+      outsiders: [newcomer],
+      () => tower.upload("2026-01", [(101, 115)]),
+      () => tower.upload("2026-01", [(101, 120)]),
+    )
+    expect tower.accept("2026-01").status() == 204
+    for month in 2..=12 { tower.bill_month("2026-{month.zero_pad(2)}", []) }
+
+    // The closing bill corrects February by a different figure in each world.
+    expect tower.move(office.move_on("2027-01-10", 292, 0), 101).status() == 201
+    tower.bill_month("2027-01", [(101, 302)])
+    tower.bill_month("2027-02", [(101, 317)])
+    _ = newcomer.delete("/apartments/101")
+    _ = newcomer.post("/rounds/2026-01/decisions", office.water_decisions(0, [(101, "null")]))
+    _ = Office { manager: newcomer, reader: newcomer }.replace("2027-03", 101, [(320, 0)])
+    worlds.also_get(["/apartments/101/bills/2027-01", "/apartments/101/bills/2027-02"])
+  })
+}
+
 // This is where rule 6 stops, if no move is recorded. README.md says so.
 test "a newcomer sees the months that their bill corrects, as does a leaver with no last month"
     with scenarios {
