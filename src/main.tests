@@ -1052,6 +1052,28 @@ test "across any moves, each household is billed for just what it used" (
   with_server(() => model.play(is_heating, starts, months, scale, year, moves))
 }
 
+// Eighteen months reach the server's present one. The first home may go unread for its first year,
+// so that a correction reaches back that far.
+test "each bill of a second year has last year's usage as it then stood" (
+  is_heating: Bool,
+  is_long_unread: Bool,
+  year: [model.Used; 12],
+  drawn: [model.Month; 18],
+  move: model.Move?,
+) with scenarios {
+  set_time_limit(120s)
+  var months = copy drawn
+  if is_long_unread {
+    for i in 0..12 {
+      months[i].homes[0].visit = :missed
+      months[i].homes[0].new_meter = none
+    }
+  }
+
+  moves: List<model.Move> = if move is some(it) { [it] } else { [] }
+  with_server(() => model.play(is_heating, [0, 950], months, past: year, moves: moves))
+}
+
 test "a newcomer's slips are put right within their own days" with scenarios {
   set_time_limit(120s)
   visits: [model.Visit] = [

@@ -61,6 +61,7 @@ data Home {
   moved_in: Int = 0,      // the present household's first span
   usage: List<Int> = [],  // each span's usage, as the bills so far have it
   paid: Int = 0,
+  issued: List<Text> = [],  // each monthly bill, as it was first fetched
 }
 
 fn month_name(index: Int) -> Text {
@@ -271,6 +272,22 @@ fn Home.check_bill(edit self, bill: Reply, utility: Str, visit: Visit, months: [
   }
 }
 
+// Last year's figure is that month's usage as the bills so far have it, and after a move it's the
+// newcomer's part. The household gets it only if it was billed for that itself.
+fn Home.check_last_year(self, tower: Office, bill: Reply, utility: Str) {
+  field = "{utility}.last_year"
+  index = @spans.find_last_where(span => span.month == @month - 12) else {
+    expect bill.json_at(field) == "null"
+    return
+  }
+
+  expect bill.int_at(field) == @usage[index]
+  since = month_name(@spans[@moved_in].month)
+  resident = office.add_resident(tower.manager, "r{@number}-{@month}", @number, since)
+  expect resident.get("/apartments/{@number}/bills/{month_name(@month)}").json_at(field)
+    == if index >= @moved_in { "{@usage[index]}" } else { "null" }
+}
+
 // Settles with the leaver. The reading has to be refused until it's confirmed, if and only if it's
 // unusual or ambiguous. `other` is the field for the other utility.
 fn Home.hand_over(edit self, tower: Office, utility: Str, other: Str, day: Int, months: [Month]) {
@@ -369,8 +386,18 @@ pub fn play(
     read_meters(tower, name, utility, homes, month)
     expect tower.accept(name).status() == 204
     for i, edit home in homes {
-      home.check_bill(tower.bill(home.number, name), utility, month.homes[i].visit, months)
+      bill = tower.bill(home.number, name)
+      home.check_bill(bill, utility, month.homes[i].visit, months)
+      home.check_last_year(tower, bill, utility)
+      home.issued.push(bill.body)
       home.month += 1
+    }
+  }
+
+  // Nothing that came later has changed what a bill shows.
+  for home in homes {
+    for index, body in home.issued {
+      expect tower.bill(home.number, month_name(index)).body == body
     }
   }
 }
