@@ -36,6 +36,11 @@ pub fn one(state: State, caller: SignedIn<Text>, number: Number, month: YearMont
     none => fails
   }
 
+  claim if succeeds {
+    result.water.last_year == last_year.usage(state, caller, number, month, :water)
+      and result.heating.last_year == last_year.usage(state, caller, number, month, :heating)
+  }
+
   found = error.found(access.read_bill(state, caller, number, month))
   BillView {
     apartment: number,

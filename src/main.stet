@@ -15,6 +15,8 @@
 // - A household pays for the other's days in a move, or the two don't pay the base exactly once.
 //   `State.rules` holds closing bills to books.stet too, and statement.stet proves what follows.
 // - A closing bill changes, or its month's rates do. `State.rules` proves that no route does that.
+// - Last year's figure is one that had already been corrected, or changes what's paid.
+//   last_year.stet proves that it's the latest, and bill_views.stet that the total is as stored.
 // - Someone learns about another apartment's bill, or one from outside their stay. The claims
 //   below, in access.stet and in privacy.stet rule that out. README.md says what a move gives away.
 // - A former manager can't be shut out. Each new one outranks the others (accounts.stet).

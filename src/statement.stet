@@ -9,7 +9,7 @@ import ./dial { Dial, Movement, Reading }
 import ./meter { BilledMonth, Meter, Observation, Replacement }
 import ./month_part { Part }
 import ./round { Adjustment, Round }
-import ./tower { MeterId }
+import ./tower { MeterId, Utility }
 
 // A round, the meter's entry on a monthly or closing bill, and the meter as that left it.
 pub spec data Step { round: Round, entry: Entry, after: Meter }
@@ -203,6 +203,22 @@ pub proof fn base_is_billed_once(
   claim tariff.price(0, closing.entry.part) + tariff.price(0, next.entry.part) == tariff.base
 
   replacements_keep_months(books.of(closing.after), next.round.adjustment(id).replacements)
+}
+
+// A part that has no days gets none of a catch-up that covers any other month.
+pub proof fn no_days_get_no_usage(
+  standing: Standing,
+  utility: Utility,
+  own: Part,
+  line: Line,
+  date: Date,
+) {
+  require standing.is_spread(utility, own, line), line.corrections.size == standing.open.size
+  require date.day == time.days_in_month(date.year, date.month)
+
+  claim every i, billed in standing.open {
+    if billed.part() == :newcomer(date) { line.corrections[i].usage == 0 }
+  }
 }
 
 spec fn Step.retracts(self, id: MeterId) -> Bool {
