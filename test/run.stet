@@ -185,6 +185,15 @@ fn main() {
     var paid = moves.at("moves").item(0).at("total").int()
     for bill in bills.at("bills").items() { paid += bill.at("total").int() }
     if paid != 2 * (used + 20) { panic("the bills don't add up to what was used") }
+
+    // The late reading corrected every month from 15 to 20, and the bill before it knows nothing of
+    // that.
+    for (index, usage) in [(unread_months - 1, 15), (unread_months, 20), (unread_months + 1, 20)] {
+      bill = json.parse(send(api, "GET", "/apartments/{number(i)}/bills/{month(index)}"))
+      if utilities.any(utility => bill.at(utility).at("last_year").int() != usage) {
+        panic("last year's figure is wrong")
+      }
+    }
   }
 
   if exec.stop(server, :term, 10s) is not :exited(0) { panic("the server didn't stop cleanly") }
