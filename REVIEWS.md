@@ -1,5 +1,44 @@
 # Reviews
 
+## 2027-01-07, of a33651b
+**One bug found,** which needs an apartment that hasn't had its first bill. This review looked where the one below didn't.
+
+In the cases here, the rates are those of README.md's first month, and dates are in 2025. 1203's water is registered with 4 digits at 1240 and history [15]. Its heating has 5 digits at 0 and history [1500, 1250, 800, 350, 80, 10, 0, 0, 20, 250, 750, 1350].
+
+### Bug
+**Registering an apartment again silently erases the replacements and decisions of a meter that it doesn't change, and the bill is then wrong.**
+
+Input, with January as the first round:
+1. `POST /rounds/2025-01/adjustments` with `{"apartment": 1203, "utility": "heating", "replacements": [{"old_reading": 600, "new_digits": 5, "new_reading": 0}]}` gets 200.
+2. Upload water 1255 and heating 900.
+3. Send `PUT /apartments/1203` again, with the very same body. Mending only water's history, to [16], does the same.
+4. Fetch the review, and accept it.
+
+The right answer is 1,500 kWh and 149,270 won for heating, which is what's billed without step 3. The two meters measured 600 and 900, and NOTES.md's rule 1 bills exactly that across a replacement. Nothing about the heating meter changed, and neither README.md nor NOTES.md says that registering removes an adjustment. Dropping one is fair where its own meter is registered differently, since it may no longer fit.
+
+The program billed 900 kWh and 91,322 won. The `PUT` got 200 with no warning, the replacement was gone from `GET /rounds/2025-01`, and the review had no finding. February's reading of 2150 didn't bring the 600 kWh back.
+
+A decision is lost in the same way, and that reaches a neighbor. With 1204 registered like 1203, upload water 1268 for 1203 and 1252 for 1204, approve their swap, and repeat 1203's `PUT` unchanged. 1204 should be billed 28 m³, since NOTES.md has a decision lapse if its reading or its meter changes, and neither did. It was billed 12, with no finding.
+
+### What else was tried
+All of it went through the built server, and found nothing wrong.
+- 60 random towers over 36 months, against a new model: 12,960 bills and 853 moves. About 1,200 requests with `retract_replacements` were taken and 4,700 refused, each as the model said, and so was each `odd_replacement`.
+- Data from earlier versions. 40 of those towers went through builds of 2f1c594, d4f8e05, 46b620c and 3d01d81, with 136 upgrades, some with a round open. Old bills stayed as they were and counted toward `last_year`. Ten kills in the first half second of a 2,000-apartment upgrade lost nothing. Two older builds refused the newer data, and left it whole.
+- Over 200 accounts, paging while removing them, a succession of managers, `MANAGER_NAME` set to a removed or taken name, and sessions after an upgrade, a new password or a removal.
+- A data folder reached through a link, and one replaced while in use, which gets 503 for writes. Repeats with an `Idempotency-Key`, and malformed previews.
+- 2,000 apartments for 27 years, the first ten unread. The slowest request that was timed took 0.7 s, and a restart 1.9 s.
+
+### For the owner to decide
+These break no rule in README.md or NOTES.md, but could hurt someone. Worst first.
+
+1. **A slip in the rates can never be refunded, and nothing shows it beforehand.** February's heating price is set to 9658 for 96.58, after the manager has fetched the review. A review shows no money, and its revision is still accepted. 1,250 kWh is billed 12,076,900 won. Setting the rates again gets 409 `billed`, and retracting the reading prices February the same. It would hit every apartment. Should a round's bills have a preview, as a move's does?
+2. **A stopped water meter in a small household is never reported.** With 11 m³ expected, a usage of 0 is in the usual range. With history [11], the same reading was taken for twelve months with no finding, and December's water was the base alone.
+3. **Repeating an adjustment ends the meter's decision, though nothing changed.** Water is replaced at 1247, and the reader's 21 is corrected to 12. The same adjustment is sent again. The round is accepted with no finding, and bills 28 m³ for 19. Item 1 of the review below is the same gap, reached by a move.
+4. **`retract_replacements` also takes back an earlier replacement that was right, without saying so.** Heating is replaced at 600 in January, and in February at 1090, which is typed as 1900. Both months are unread. March's retraction gives just the 1090, and the reading is 1860. That bills 2,950 kWh for 3,550, with no finding.
+5. **A second adjustment in a round silently drops the first.** January's 1275 is retracted in February. A replacement at 1275 is then sent alone, and the new meter reads 14. The months are billed 35 and 14 m³ and not 25 and 24, which costs 1,050 won more.
+6. **`?preview=true` in a move's URL is ignored,** so the final closing bill is issued. A misspelled `preview` in the body gets 400.
+7. **An apartment that's registered by mistake can't be taken out once it's billed.** Removing it gets 409 `billed`, and it goes on getting estimated bills.
+
 ## 2027-01-07, of d48c85e
 **No bug found.** The cases under "For the owner to decide" follow README.md or NOTES.md, but could hurt someone.
 
