@@ -1,8 +1,8 @@
 // Scenes with a move, on the real server. Its clock starts on 2027-03-01.
 import tasks
-import server/scenarios { Reply, TestClient }
+import server/scenarios { TestClient }
 import ./main as service
-import ./office { Office, add_resident, months, move_on, taken_out_at }
+import ./office { Office, add_resident, billed, months, move_on, refusal, taken_out_at }
 
 // Runs the scene once 1203's January and February have been estimated.
 fn with_tower(scene: fn(Office)) {
@@ -22,13 +22,6 @@ const second_move: Text = move_on("2026-04-15", 1_320, 3_725)
 fn amend(move: Str, utility: Str, field: Str = `"confirm":true`) -> Text {
   move.replace("\"{utility}\":\{", "\"{utility}\":\{{field},")
 }
-
-// The usage and the charge of a bill's line, or of a correction.
-fn billed(bill: Reply, path: Str) -> (Int, Int) {
-  (bill.int_at("{path}.usage"), bill.int_at("{path}.charge"))
-}
-
-fn refusal(reply: Reply) -> Text { "{reply.status()} {reply.text_at("error")}" }
 
 test "a move splits its month, and the closing bill has the leaver's corrections" with scenarios {
   with_tower(tower => {

@@ -136,7 +136,7 @@ pub fn taken_out_at(old_reading: Int) -> Text {
 }
 
 // The rates of README.md's first month.
-const readme_rates = `{"water":{"base":1080,"tiers":[{"above":0,"price":580},{"above":30,"price":790}]},"heating":{"base":4400,"tiers":[{"above":0,"price":96.58}]}}`
+pub const readme_rates = `{"water":{"base":1080,"tiers":[{"above":0,"price":580},{"above":30,"price":790}]},"heating":{"base":4400,"tiers":[{"above":0,"price":96.58}]}}`
 
 // A year of heating, from January.
 pub const seasons: List<Int> = [1_500, 1_250, 800, 350, 80, 10, 0, 0, 20, 250, 750, 1_350]
@@ -187,3 +187,40 @@ pub fn previewed(move: Str) -> Text { move.replace(`"date"`, `"preview":true,"da
 pub fn Office.move(self, body: Str, apartment: Int = 1203) -> Reply {
   @manager.post("/apartments/{apartment}/moves", body)
 }
+
+// An apartment with that water reading, whose heating follows the seasons from 0.
+pub fn seasonal_at(water: Int) -> Text { apartment_at(water).replace("[0]", json.encode(seasons)) }
+
+// Sets README.md's rates from 2025-01, and registers 1203 and 1204 alike.
+pub fn open_pair() -> Office {
+  tower = open_office([], readme_rates, "2025-01")
+  for number in [1203, 1204] {
+    expect tower.register(number, seasonal_at(1_240)).status() == 200
+  }
+
+  tower
+}
+
+pub fn Office.register(self, apartment: Int, body: Str) -> Reply {
+  @manager.put("/apartments/{apartment}", body)
+}
+
+pub fn Office.upload_heating(self, month: Str, readings: [(Int, Int)]) -> Reply {
+  @reader.post("/rounds/{month}/readings", water_readings(readings).replace("water", "heating"))
+}
+
+pub const swap_with_1204 = `{"type":"swap","apartment":1204}`
+
+// Each of a review's findings, as in "1203 water too_low".
+pub fn findings(review: Reply) -> List<Text> {
+  List.filled_by(review.int_at("findings.size"), i => {
+    ["apartment", "utility", "problem"].map(name => review.text_at("findings.{i}.{name}")).join(" ")
+  })
+}
+
+// The usage and the charge of a bill's line, or of a correction.
+pub fn billed(bill: Reply, path: Str) -> (Int, Int) {
+  (bill.int_at("{path}.usage"), bill.int_at("{path}.charge"))
+}
+
+pub fn refusal(reply: Reply) -> Text { "{reply.status()} {reply.text_at("error")}" }
