@@ -84,7 +84,7 @@ fn register(manager: Staff<Text>, request: Request, number: Number, new: NewApar
   })
 }
 
-fn remove(manager: Staff<Text>, request: Request, number: Number) -> Response {
+pub fn remove(manager: Staff<Text>, request: Request, number: Number) -> Response {
   database.write(request, manager, (state, _) => {
     if not state.apartments.has(number) { fail error.not_found() }
     check_unbilled(state, number)

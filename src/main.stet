@@ -42,6 +42,7 @@ import ./rate_routes
 import ./record_routes
 import ./round
 import ./round_routes
+import ./settling
 import ./statement
 import ./state { database }
 
@@ -55,6 +56,12 @@ claim never uses access.read_closing_bill except [bill_views.one, bill_views.mov
 // The stored rules let any of the manager's requests add a decision. This keeps an upload or an
 // acceptance from making one for them, such as a suggested swap.
 claim never uses round.Round.decide except [round_routes.decide]
+
+// An adjustment stays in its round until the manager sends another, a move bills it or its
+// apartment is removed. Round claims that none of its other methods touches one.
+claim never uses round.Round.adjust
+  except [round_routes.adjust, settling.record, apartment_routes.remove]
+claim never uses round.Round.forget except [apartment_routes.remove]
 
 pub fn add_routes(edit router: http.Router<Text>) {
   accounts.add_routes(edit router)

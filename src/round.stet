@@ -61,6 +61,8 @@ pub type Round {
     }
   }
 
+  claim every method except [adjust, forget] { identical(@adjustments, old @adjustments) }
+
 pub Round is store.Row
 
 pub fn Round.new() -> Round { Round {} }

@@ -87,7 +87,7 @@ fn MeterChange.to_replacement(self) -> Replacement {
 type MeterChanges = List<MeterChange> where it.size <= 10, "must have at most 10 replacements"
 
 // This takes the place of any that was sent for that meter and month, so an empty one undoes it.
-data MeterAdjustment is Json {
+pub data MeterAdjustment is Json {
   apartment: Number,
   utility: Utility,
   retract_last_reading: Bool = false,
@@ -96,7 +96,7 @@ data MeterAdjustment is Json {
   confirm: Bool = false,  // The replacements are right, however odd.
 }
 
-fn adjust(
+pub fn adjust(
   manager: Staff<Text>,
   request: Request,
   month: YearMonth,
