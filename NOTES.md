@@ -16,6 +16,7 @@
 10. My closing bill never changes.
 11. Last year's figure is never one that had already been corrected to another when my bill was issued.
 12. The comparison with last year changes nothing that I pay.
+13. Registering an apartment again never loses an adjustment.
 
 ## Other rules
 - One round is open at a time. After the first, it's for the month after the last accepted one, and never for a month that hasn't begun in Seoul. To pass a month with no readings, upload an empty list and accept it.

@@ -6,7 +6,7 @@ import server/verbs { Verbs }
 import ./dial { Dial, Digits, Reading }
 import ./meter { Meter }
 import ./rates { Usage }
-import ./round { Adjustment, Round }
+import ./round { Round }
 import ./state { database, State }
 import ./tower { Apartment, MeterId, Number, Utility }
 
@@ -68,6 +68,24 @@ fn edit_open_round(edit state: State, number: Number, change: fn(edit Round, Met
   state.revision += 1
 }
 
+// The apartment's meters that would get other digits or another reading.
+fn changed_dials(state: State, number: Number, apartment: Apartment) -> List<MeterId> {
+  was = state.apartments.get(number) else return []
+  Utility.all
+    .filter(utility => was.meter(utility).dial != apartment.meter(utility).dial)
+    .map(utility => MeterId { apartment: number, utility })
+}
+
+// An adjustment may not fit another dial, and only the manager can say what becomes of it.
+fn check_unadjusted(state: State, id: MeterId) {
+  if state.open_rounds.all().values().any(round => round.adjustments.has(id)) {
+    fail error.conflict(
+      "{id.apartment}'s {id.utility} has an adjustment in the open round",
+      code: "has_adjustment",
+    )
+  }
+}
+
 fn register(manager: Staff<Text>, request: Request, number: Number, new: NewApartment) -> Response {
   database.write(request, manager, (state, _) => {
     check_unbilled(state, number)
@@ -76,10 +94,10 @@ fn register(manager: Staff<Text>, request: Request, number: Number, new: NewApar
     }
 
     apartment = Apartment { water: new.water.to_meter(), heating: new.heating.to_meter() }
+    changed = changed_dials(state, number, apartment)
+    for id in changed { check_unadjusted(state, id) }
     state.apartments.put(number, apartment)
-
-    // Its adjustments and decisions were about the meters as they were registered before.
-    edit_open_round(edit state, number, (round, id) => round.adjust(id, Adjustment {}))
+    edit_open_round(edit state, number, (round, id) => if changed.has(id) { round.withdraw(id) })
     http.json_of(200, view(number, apartment))
   })
 }

@@ -9,6 +9,7 @@
 //   same rule ties a bill to the round's decisions, and `State.rules` guards those.
 // - A removed meter's last reading is far too high, and nobody is asked. round_routes.stet refuses
 //   it until it's confirmed, and statement.stet proves that retracting it refunds the slip.
+// - Registering an apartment again loses an adjustment. The claims below say what may remove one.
 // - A retracted reading sets what's expected, or a dial's full turn is lost in a usual reading.
 //   outlook.stet proves that the first can't happen, and books.stet that such a reading is held.
 // - A bill is left out, is issued twice, or changes. `State.rules` proves that no route does that.
@@ -59,8 +60,12 @@ claim never uses round.Round.decide except [round_routes.decide]
 
 // An adjustment stays in its round until the manager sends another, a move bills it or its
 // apartment is removed. Round claims that none of its other methods touches one.
-claim never uses round.Round.adjust
-  except [round_routes.adjust, settling.record, apartment_routes.remove]
+claim never uses round.Round.adjust except [
+  round_routes.adjust,
+  settling.record,
+  apartment_routes.remove,
+]
+
 claim never uses round.Round.forget except [apartment_routes.remove]
 
 pub fn add_routes(edit router: http.Router<Text>) {

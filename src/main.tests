@@ -697,10 +697,12 @@ test "only an accepted replacement is retracted, and that goes back one step" wi
   })
 }
 
-test "registering an apartment again drops replacements that may no longer fit" with scenarios {
+test "a meter is registered with another dial once its replacement is undone" with scenarios {
   with_server(() => {
     tower = open_office([(101, 500)])
     expect tower.replace("2026-01", 101, [(509, 0)]).status() == 200
+    expect tower.manager.put("/apartments/101", apartment_at(600)).contains("has_adjustment")
+    expect tower.replace("2026-01", 101, []).status() == 200
     expect tower.manager.put("/apartments/101", apartment_at(600)).status() == 200
     tower.bill_month("2026-01", [(101, 612)])
     expect tower.bill(101, "2026-01").int_at("water.usage") == 12
