@@ -2,6 +2,7 @@
 import server/scenarios
 import ./main as service
 import ./office { Office, billed, findings, refusal, seasonal_at, swap_with_1204, taken_out_at }
+import ./round_model
 
 fn with_pair(scene: fn(Office)) {
   scenarios.run(service.main, settings: office.manager_settings, () => scene(office.open_pair()))
@@ -118,5 +119,15 @@ test "withdrawing a swap holds neither side, even beside a new decision" with sc
     expect findings(tower.decide("2025-01", batch)).is_empty()
     expect tower.accept("2025-01").status() == 204
     expect tower.bill(1203, "2025-01").int_at("water.usage") == 28
+  })
+}
+
+test "whatever happens to a round, a decided meter is billed as decided, or held" (
+  rulings: [round_model.Ruling; 3],
+  steps: round_model.Steps,
+) with scenarios {
+  set_time_limit(120s)
+  scenarios.run(service.main, settings: office.manager_settings, () => {
+    round_model.play(rulings, steps)
   })
 }
