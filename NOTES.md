@@ -17,6 +17,7 @@
 11. Last year's figure is never one that had already been corrected to another when my bill was issued.
 12. The comparison with last year changes nothing that I pay.
 13. Registering an apartment again never loses an adjustment.
+14. Once the manager has decided about a meter, its round bills it by that decision, or holds it until they decide again or withdraw.
 
 ## Other rules
 - One round is open at a time. After the first, it's for the month after the last accepted one, and never for a month that hasn't begun in Seoul. To pass a month with no readings, upload an empty list and accept it.
@@ -25,7 +26,7 @@
 - Usage is reported if it's over twice what's expected plus a slack, or under half of it less that slack. The slack is 5 m³ or 300 kWh.
 - A swap is suggested with the rest of the floor and the apartments just above and below, if it makes both readings usual. The manager may swap any two.
 - The digit slips that are suggested are two adjacent digits that changed places, one digit too many, and a missing last digit, which is taken as 0. A finding has at most three of those, three rollovers and three swaps.
-- A decision lapses if its reading or its meter changes. For a swap, that's either side's.
+- Removing an apartment removes its own readings, adjustments, decisions and holds from the open round. If it's then registered again, it starts afresh.
 - A dial has 3 to 8 digits. It's taken to make less than one full turn between real readings, unless the manager records up to 99. A usual reading is reported as `ambiguous` if it would be usual with another turn too.
 - A replaced meter's usage is billed with the new meter's first real reading.
 - Only the last real reading can be retracted, and not after a replacement in a later accepted round, even once that's retracted.

@@ -97,7 +97,7 @@ fn register(manager: Staff<Text>, request: Request, number: Number, new: NewApar
     changed = changed_dials(state, number, apartment)
     for id in changed { check_unadjusted(state, id) }
     state.apartments.put(number, apartment)
-    edit_open_round(edit state, number, (round, id) => if changed.has(id) { round.withdraw(id) })
+    edit_open_round(edit state, number, (round, id) => if changed.has(id) { round.lapse(id) })
     http.json_of(200, view(number, apartment))
   })
 }

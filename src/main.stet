@@ -7,6 +7,8 @@
 // - A late reading changes estimates that were right. statement.stet proves that it doesn't.
 // - A reading is swapped or changed, or an odd one is billed, without the manager's approval. The
 //   same rule ties a bill to the round's decisions, and `State.rules` guards those.
+// - A decision ends, and the reading that it overruled is billed. Round claims that the meter is
+//   then held, and that same rule bills no meter that's held.
 // - A removed meter's last reading is far too high, and nobody is asked. round_routes.stet refuses
 //   it until it's confirmed, and statement.stet proves that retracting it refunds the slip.
 // - Registering an apartment again loses an adjustment. The claims below say what may remove one.
@@ -57,6 +59,10 @@ claim never uses access.read_closing_bill except [bill_views.one, bill_views.mov
 // The stored rules let any of the manager's requests add a decision. This keeps an upload or an
 // acceptance from making one for them, such as a suggested swap.
 claim never uses round.Round.decide except [round_routes.decide]
+
+// Nor can anything else withdraw one. Round claims that a decision which ends in any other way
+// leaves its meter held, unless the apartment is removed.
+claim never uses round.Round.withdraw except [round_routes.decide]
 
 // An adjustment stays in its round until the manager sends another, a move bills it or its
 // apartment is removed. Round claims that none of its other methods touches one.

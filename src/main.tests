@@ -785,7 +785,9 @@ test "an apartment that was registered by mistake can be removed until it's bill
     expect tower.manager.delete("/apartments/102").status() == 404
     expect tower.review("2026-01").int_at("findings.0.suggestions.size") == 0
 
-    tower.bill_month("2026-01", [(101, 112)])
+    expect office.findings(tower.upload("2026-01", [(101, 112)])) == ["101 water lapsed"]
+    _ = tower.decide("2026-01", [(101, "null")])
+    expect tower.accept("2026-01").status() == 204
     expect tower.bill(102, "2026-01").status() == 404
     expect tower.manager.delete("/apartments/101").contains("has been billed")
   })

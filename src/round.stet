@@ -53,6 +53,7 @@ pub type Round {
   pub readonly readings: Map<MeterId, Reading> = Map(),
   pub readonly decisions: Map<MeterId, Decision> = Map(),
   pub readonly adjustments: Map<MeterId, Adjustment> = Map(),
+  pub readonly lapsed: Set<MeterId> = Set(),  // held, since their decisions have lapsed
 }
   // A swap is never half made, which would bill one reading twice.
   claim every id, decision in @decisions {
@@ -61,15 +62,29 @@ pub type Round {
     }
   }
 
-  claim every method except [adjust, forget] { identical(@adjustments, old @adjustments) }
+  claim every id in @lapsed { not @decisions.has(id) }
+  claim every method except [adjust, start_over, forget] {
+    identical(@adjustments, old @adjustments)
+  }
+
+  // A reading that the manager has overruled is never billed just because their decision ended.
+  claim every method except [withdraw, forget] {
+    every id: MeterId {
+      if (old self).is_decided_or_held(id) { @is_decided_or_held(id) }
+    }
+  }
 
 pub Round is store.Row
 
 pub fn Round.new() -> Round { Round {} }
 
+fn Round.is_decided_or_held(self, id: MeterId) -> Bool { @decisions.has(id) or @lapsed.has(id) }
+
 // Whether a bill may go by `seen` for this meter, or by an estimate if that's none. Only the
-// manager's decision allows anything but the meter's own uploaded reading.
+// manager's decision allows anything but the meter's own uploaded reading, and one that has lapsed
+// allows nothing.
 pub spec fn Round.calls_for(self, id: MeterId, seen: Observation?) -> Bool {
+  if @lapsed.has(id) { return false }
   own = @readings.get(id)
   decision = @decisions.get(id) else return seen == own.map(reading => Observation { reading })
   Observation { reading, movement } = seen else return decision is :estimate
@@ -92,11 +107,15 @@ pub spec fn Round.movement(self, id: MeterId) -> Movement {
   }
 }
 
-// Whether every decision here was already made in `earlier`, about the same reading and meter.
+// Whether every decision here was already made in `earlier`, about the same reading and meter, and
+// none has been withdrawn.
 pub fn Round.decides_nothing_new(self, earlier: Round) -> Bool {
-  @adjustments == earlier.adjustments and @decisions.all((id, decision) => {
-    earlier.decisions.get(id) == decision and earlier.readings.get(id) == @readings.get(id)
-  })
+  @adjustments == earlier.adjustments
+    and earlier.decisions.all((id, _) => @is_decided_or_held(id))
+    and @lapsed.has_all(earlier.lapsed)
+    and @decisions.all((id, decision) => {
+      earlier.decisions.get(id) == decision and earlier.readings.get(id) == @readings.get(id)
+    })
 }
 
 // Records a reader's figure, in place of any earlier one for that meter. A decision about a
@@ -110,38 +129,69 @@ pub fn Round.upload(edit self, id: MeterId, reading: Reading) {
   claim @decides_nothing_new(old self)
 
   if @readings.get(id) == reading { return }
-  @withdraw(id)
+  @lapse(id)
   @readings[id] = reading
 }
 
-// Withdraws the decision about this meter, and the other half of a swap.
+// Ends any decision about this meter, and holds the meter until the manager says what to do. For a
+// swap, that's both sides.
+pub fn Round.lapse(edit self, id: MeterId) {
+  claim not @decisions.has(id)
+
+  decision = @decisions.swap_remove(id) else return
+  @lapsed.add(id)
+  if decision is :swap(partner) {
+    _ = @decisions.swap_remove(id.at(partner.apartment))
+    @lapsed.add(id.at(partner.apartment))
+  }
+}
+
+// Withdraws the decision about this meter, even one that has lapsed. The other half of a swap goes
+// too, if it still stands.
 pub fn Round.withdraw(edit self, id: MeterId) {
+  claim every other: MeterId {
+    is_partner =
+      (old @decisions).get(id) is some(:swap(partner)) and other == id.at(partner.apartment)
+    @is_decided_or_held(other)
+      == ((old self).is_decided_or_held(other) and other != id and not is_partner)
+  }
+
+  @lapsed.swap_remove(id)
   if @decisions.swap_remove(id) is some(:swap(partner)) {
     _ = @decisions.swap_remove(id.at(partner.apartment))
   }
 }
 
-// Records a decision in place of any earlier one. A swap decides both of its meters.
+// Records a decision in place of any earlier one. A swap decides both of its meters, and the
+// partner in a swap that it replaces is held.
 pub fn Round.decide(edit self, id: MeterId, decision: Decision) {
   claim @decisions.get(id) == decision and identical(@readings, old @readings)
 
-  @withdraw(id)
+  @lapse(id)
   if decision is :swap(partner) {
-    @withdraw(id.at(partner.apartment))
-    @decisions[id.at(partner.apartment)] = :swap(Partner { apartment: id.apartment })
+    other = id.at(partner.apartment)
+    @lapse(other)
+    @lapsed.swap_remove(other)
+    @decisions[other] = :swap(Partner { apartment: id.apartment })
   }
 
+  @lapsed.swap_remove(id)
   @decisions[id] = decision
 }
 
-// Records what the manager knows about one meter this month. A decision about its reading lapses.
+// Records what the manager knows about one meter this month. If that's new, a decision about its
+// reading lapses.
 pub fn Round.adjust(edit self, id: MeterId, take adjustment: Adjustment) {
   claim @adjustments.has(id) == (old adjustment != Adjustment {})
   claim every other: MeterId {
     other == id or @adjustments.get(other) == (old @adjustments).get(other)
   }
 
-  @withdraw(id)
+  claim if (old self).adjustment(id) == old adjustment {
+    identical(@decisions, old @decisions) and identical(@lapsed, old @lapsed)
+  }
+
+  if adjustment != (@adjustments.get(id) else Adjustment {}) { @lapse(id) }
   if adjustment == Adjustment {} {
     _ = @adjustments.swap_remove(id)
   } else {
@@ -149,9 +199,20 @@ pub fn Round.adjust(edit self, id: MeterId, take adjustment: Adjustment) {
   }
 }
 
-// Removes all mention of a meter that's no longer registered.
-pub fn Round.forget(edit self, id: MeterId) {
+// Drops the meter's adjustment, and has any decision about it lapse.
+pub fn Round.start_over(edit self, id: MeterId) {
   @adjust(id, Adjustment {})
+  @lapse(id)
+}
+
+// Removes all mention of a meter that's no longer registered. Its partner in a swap is held.
+pub fn Round.forget(edit self, id: MeterId) {
+  claim every other: MeterId {
+    @is_decided_or_held(other) == ((old self).is_decided_or_held(other) and other != id)
+  }
+
+  @start_over(id)
+  @lapsed.swap_remove(id)
   _ = @readings.swap_remove(id)
 }
 

@@ -16,8 +16,9 @@ test "a swap lapses when either reading changes, but not when it's sent again" {
   expect round.decisions.is_empty()
 }
 
-test "a new swap frees the old partner" {
+test "a new swap holds the old partner" {
   var round = swapped_round()
   round.decide(water(103), :swap(Partner { apartment: 102 }))
   expect round.decisions.size == 2 and not round.decisions.has(water(101))
+  expect round.lapsed.keys() == [water(101)]
 }

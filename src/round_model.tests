@@ -47,7 +47,9 @@ fn corrected(choice: Choice) -> Int { 1_264 + choice }
 fn Ruling.to_json(self) -> Text {
   match self {
     :confirm => `{"type":"confirm"}`
-    :correct(choice) => "\{\"type\":\"correct\",\"reading\":{corrected(choice)}}"
+    :correct(choice) => {
+      "\{\"type\":\"correct\",\"reading\":{corrected(choice)},\"movement\":\"forward\"}"
+    }
     :swap(other) => "\{\"type\":\"swap\",\"apartment\":{number(other)}}"
     :estimate => `{"type":"estimate"}`
   }
@@ -164,7 +166,9 @@ fn Model.billed_reading(self, home: Home) -> Int? {
 pub fn play(rulings: [Ruling; 3], steps: [Step]) {
   tower = office.open_office([(number(0), 1_225)])
   tower.bill_month("2026-01", [(number(0), 1_240)])
-  for home in homes[1..] { expect tower.register(number(home), apartment_at(1_240)).status() == 200 }
+  for home in homes[1..] {
+    expect tower.register(number(home), apartment_at(1_240)).status() == 200
+  }
 
   var model = Model { meters: [Water {}, Water {}, Water {}] }
   for home in homes { model.take_step(tower, :upload(home, 0)) }

@@ -9,7 +9,7 @@ import ./meter { Meter }
 import ./move { Applied, ClosingBill, ClosingReading, Move }
 import ./outlook
 import ./rates { Rates, Tariff }
-import ./round { Adjustment, Round }
+import ./round { Round }
 import ./state { State }
 import ./tower { Apartment, MeterId, Number, Utility }
 import ./verdict
@@ -118,8 +118,8 @@ pub fn record(edit state: State, number: Number, move: Move, now: Moment) -> Clo
 
   // Its adjustments have been made, and its decisions were about the leaver's meters.
   _ = state.open_rounds.update(month, round => {
-    round.adjust(MeterId { apartment: number, utility: :water }, Adjustment {})
-    round.adjust(MeterId { apartment: number, utility: :heating }, Adjustment {})
+    round.start_over(MeterId { apartment: number, utility: :water })
+    round.start_over(MeterId { apartment: number, utility: :heating })
   })
 
   state.revision += 1

@@ -100,6 +100,22 @@ test "a reader can't slip another reading under an approval" {
   expect broken.contains("approves")
 }
 
+test "a reader can't withdraw a decision, even one that has lapsed" {
+  var before = sample()
+  if each(false, true) {
+    _ = before.open_rounds.update(february, round => round.lapse(water(101)))
+  }
+
+  for role in [reader, manager] {
+    broken = broken_from(before, role, state => {
+      _ = state.open_rounds.update(february, round => round.withdraw(water(101)))
+      state.revision += 1
+    })
+
+    expect broken.contains("approves") == (role == reader)
+  }
+}
+
 test "one round is open at a time, and each change to it gets a new revision" {
   expect broken_by(manager, state => state.save_round(march, Round())).contains("one round")
   expect broken_by(manager, state => state.open_rounds.put(february, Round())).contains("revision")

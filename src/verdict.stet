@@ -6,8 +6,9 @@ import ./outlook
 import ./round { Round }
 import ./tower { MeterId, Utility }
 
-// An `ambiguous` reading is usual, but would also be if the dial had gone right round once more.
-pub type Problem = off_dial | backwards | too_high | too_low | ambiguous | impossible
+// An `ambiguous` reading is usual, but would also be if the dial had gone right round once more. A
+// meter is `lapsed` if its decision has, and nothing else is wrong.
+pub type Problem = off_dial | backwards | too_high | too_low | ambiguous | impossible | lapsed
 
 // A meter that's held keeps the round from being accepted.
 pub type Verdict = estimated | observed(Observation) | held(Problem)
@@ -42,7 +43,11 @@ pub fn of(meter: Meter, id: MeterId, round: Round) -> Verdict {
   }
 
   uploaded = round.readings.get(id)
-  decision = round.decisions.get(id) else return undecided(meter, id, round)
+  decision = round.decisions.get(id) else {
+    outcome = undecided(meter, id, round)
+    return if round.lapsed.has(id) and outcome is not :held(_) { :held(:lapsed) } else { outcome }
+  }
+
   match decision {
     :confirm => approved(meter, uploaded, :forward)
     :rollover => approved(meter, uploaded, :rollover)
