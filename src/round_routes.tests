@@ -131,3 +131,24 @@ test "whatever happens to a round, a decided meter is billed as decided, or held
     round_model.play(rulings, steps)
   })
 }
+
+// January is accepted unread, and February is open with 1203's heating. Returns its revision.
+fn review_february(tower: Office) -> Int {
+  tower.bill_month("2025-01", [])
+  _ = tower.upload_heating("2025-02", [(1203, 2_750)])
+  tower.review("2025-02").int_at("revision")
+}
+
+fn set_heating_price(tower: Office, price: Str, from: Str = "2025-02") {
+  rates = office.readme_rates.replace("96.58", price)
+  expect tower.manager.put("/rates/{from}", rates).status() == 200
+}
+
+test "setting any rates makes the open round's review stale" with scenarios {
+  with_pair(tower => {
+    reviewed = review_february(tower)
+    set_heating_price(tower, each("9658", "96.58"), from: each("2025-02", "2025-09"))
+    expect tower.accept_revision("2025-02", reviewed).contains("stale_review")
+    expect tower.accept("2025-02").status() == 204
+  })
+}
