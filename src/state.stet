@@ -34,8 +34,8 @@ pub type State {
   pub bills: store.Table<(Number, YearMonth), Private<Bill>> = store.Table(),
   pub moves: store.Table<(Number, YearMonth), Private<ClosingBill>> = store.Table(),
 
-  // This goes up with each change to what a review shows. The manager sends it back, so as never to
-  // approve something that they haven't seen.
+  // This goes up with each change to what the open round shows or would bill. The manager sends it
+  // back, so as never to approve something that they haven't seen.
   pub revision: Int = 0,
 }
 
@@ -222,12 +222,15 @@ pub State is saved_state.Stored {
     )
     tx.guard_rule("one round is open at a time", open_rounds.size() <= 1)
 
+    // A round's bills go by just the round, the meters and the rates.
     is_as_reviewed = open_rounds.all_changes(before.open_rounds, (_, _, round) => round is none)
       and apartments.all_changes(before.apartments, (_, _, _) => false)
-    tx.guard_rule(
-      "a change to a review gets a new revision",
-      is_as_reviewed or revision > before.revision,
+      and rates.all_changes(before.rates, (_, _, _) => open_rounds.size() == 0)
+    kept_revision = tx.keeps_rule(
+      "a change to a review, or to what it would bill, gets a new revision",
+      revision > before.revision or (is_as_reviewed and revision == before.revision),
     )
+    proved require kept_revision
 
     history_is_fixed = bills.all_old_rows(before.bills, _ => false)
       and moves.all_old_rows(before.moves, _ => false)

@@ -123,6 +123,24 @@ test "one round is open at a time, and each change to it gets a new revision" {
     .contains("revision")
 }
 
+// Edits the rates, and gives the open round the new revision that this calls for.
+fn broken_by_rates(before: State, make_edit: fn(edit State)) -> Text {
+  broken_from(before, manager, state => {
+    make_edit(edit state)
+    state.revision += 1
+  })
+}
+
+test "new rates need a new revision while a round is open, and none is used again" {
+  rates = Rates { water: flat, heating: flat }
+  expect broken_by(manager, state => state.rates.put(march, rates)).contains("revision")
+  expect broken_by(manager, state => state.revision -= 1).contains("revision")
+
+  var closed = sample()
+  closed.open_rounds.remove(february)
+  expect broken_from(closed, manager, state => state.rates.put(march, rates)) == ""
+}
+
 test "a bill is issued only by accepting its round, and never changes" {
   expect broken_by(
     manager,
@@ -136,7 +154,7 @@ test "a bill is issued only by accepting its round, and never changes" {
 }
 
 test "a billed apartment's meters and a billed month's rates are fixed" {
-  expect broken_by(manager, state => state.rates.remove(january)).contains("billed month")
+  expect broken_by_rates(sample(), state => state.rates.remove(january)).contains("billed month")
   broken = broken_by(manager, state => {
     state.apartments.put(101, apartment_at(5))
     state.revision += 1
@@ -222,7 +240,7 @@ test "a closing bill is the manager's to issue, for the next month to bill, and 
 
 test "a closing bill fixes its month's rates" {
   rates = Rates { water: flat, heating: flat }
-  expect broken_by(manager, state => state.rates.put(february, rates)) == ""
-  expect broken_from(moved_sample(), manager, state => state.rates.put(february, rates))
+  expect broken_by_rates(sample(), state => state.rates.put(february, rates)) == ""
+  expect broken_by_rates(moved_sample(), state => state.rates.put(february, rates))
     .contains("billed month")
 }
