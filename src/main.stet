@@ -14,6 +14,8 @@
 // - Registering an apartment again loses an adjustment. The claims below say what may remove one.
 // - A retracted reading sets what's expected, or a dial's full turn is lost in a usual reading.
 //   outlook.stet proves that the first can't happen, and books.stet that such a reading is held.
+// - A round is accepted by rates that were set after its review. `State.rules` proves that those
+//   get a new revision.
 // - A bill is left out, is issued twice, or changes. `State.rules` proves that no route does that.
 // - A household pays for the other's days in a move, or the two don't pay the base exactly once.
 //   `State.rules` holds closing bills to books.stet too, and statement.stet proves what follows.
