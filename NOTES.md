@@ -18,6 +18,7 @@
 12. The comparison with last year changes nothing that I pay.
 13. Registering an apartment again never loses an adjustment.
 14. Once the manager has decided about a meter, its round bills it by that decision, or holds it until they decide again or withdraw.
+15. A preview saves nothing, and accepting the same revision bills exactly the totals that it showed.
 
 ## Other rules
 - One round is open at a time. After the first, it's for the month after the last accepted one, and never for a month that hasn't begun in Seoul. To pass a month with no readings, upload an empty list and accept it.

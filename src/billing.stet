@@ -1,5 +1,6 @@
-// Accepting a round, which issues every apartment's bill for its month.
+// Accepting a round, which issues every apartment's bill for its month, and previewing that.
 import error
+import json { Json }
 import time { YearMonth }
 import server/private_rows { Private }
 import ./bill { Bill, Line }
@@ -7,7 +8,7 @@ import ./books
 import ./calendar
 import ./meter { Meter, Observation }
 import ./outlook
-import ./rates { Rates, Tariff }
+import ./rates { Rates, Tariff, Won }
 import ./round { Round }
 import ./state { AcceptedRound, State }
 import ./tower { Apartment, MeterId, Number }
@@ -94,22 +95,55 @@ fn close_month(
   )
 }
 
-fn bill_apartment(
-  edit apartment: Apartment,
+// A bill that hasn't been issued, and the meters as it would leave them.
+data Draft { bill: Bill, apartment: Apartment }
+
+fn draft_bill(
+  take apartment: Apartment,
   number: Number,
   round: Round,
   month: YearMonth,
   rates: Rates,
-) -> Private<Bill> {
+) -> Draft {
   claim if succeeds {
-    books.is_issued(result, number, month, round, rates, old apartment, apartment)
+    stored = Private("{number}", result.bill)
+    books.is_issued(stored, number, month, round, rates, old apartment, result.apartment)
   }
 
   water_id = MeterId { apartment: number, utility: :water }
   heating_id = MeterId { apartment: number, utility: :heating }
   water = close_month(edit apartment.water, water_id, round, month, rates.water)
   heating = close_month(edit apartment.heating, heating_id, round, month, rates.heating)
-  Private("{number}", Bill { water, heating })
+  Draft { bill: Bill { water, heating }, apartment }
+}
+
+// What a month's bills go by.
+data Terms { round: Round, rates: Rates }
+
+// Fails unless the month's round is open, is the next to bill and has rates.
+fn terms_for(state: State, month: YearMonth) -> Terms {
+  round = error.found(state.open_rounds.get(month))
+  calendar.check_is_next(state, month)
+  rates =
+    state.rates_in(month) else fail error.conflict("that month has no rates", code: "no_rates")
+  Terms { round, rates }
+}
+
+pub data Total { apartment: Number, total: Won }
+pub data Preview is Json { bills: List<Total>, total: Won }
+
+// Works out what `accept` would bill, or refuses as it would.
+pub fn preview(state: State, month: YearMonth) -> Preview {
+  Terms { round, rates } = terms_for(state, month)
+  var bills = List<Total>()
+  for number in state.apartments.all().keys() {
+    apartment = state.apartments.get(number) else panic("the key was just listed")
+    draft = draft_bill(apartment, number, round, month, rates)
+    bills.push(Total { apartment: number, total: draft.bill.total() })
+  }
+
+  total = bills.sum(row => row.total)
+  Preview { bills, total }
 }
 
 // This may fail partway, so call it in a change, which then saves nothing.
@@ -136,10 +170,7 @@ pub fn accept(edit state: State, month: YearMonth, manager_id: Str, now: Moment)
     }
   }
 
-  round = error.found(state.open_rounds.get(month))
-  calendar.check_is_next(state, month)
-  rates =
-    state.rates_in(month) else fail error.conflict("that month has no rates", code: "no_rates")
+  Terms { round, rates } = terms_for(state, month)
   numbers = state.apartments.all().keys()
   for done, number in numbers {
     invariant every other: Number, billed: YearMonth {
@@ -168,10 +199,10 @@ pub fn accept(edit state: State, month: YearMonth, manager_id: Str, now: Moment)
           + if numbers[..done].has(other) { 1 } else { 0 }
     }
 
-    var apartment = state.apartments.get(number) else panic("the key was just listed")
-    issued = bill_apartment(edit apartment, number, round, month, rates)
+    registered = state.apartments.get(number) else panic("the key was just listed")
+    Draft { bill: issued, apartment } = draft_bill(registered, number, round, month, rates)
     state.apartments.put(number, apartment)
-    state.bills.insert((number, month), issued)
+    state.bills.insert((number, month), Private("{number}", issued))
   }
 
   accepted = AcceptedRound { round, by: manager_id, at: now, kept_replaced_dials: true }

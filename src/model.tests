@@ -384,7 +384,11 @@ pub fn play(
     }
 
     read_meters(tower, name, utility, homes, month)
+    preview = tower.preview(name)
     expect tower.accept(name).status() == 204
+    totals = homes.map(home => tower.bill(home.number, name).int_at("total"))
+    expect [0, 1].map(i => preview.int_at("bills.{i}.total")) == totals
+    expect preview.int_at("total") == totals.sum()
     for i, edit home in homes {
       bill = tower.bill(home.number, name)
       home.check_bill(bill, utility, month.homes[i].visit, months)

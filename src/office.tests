@@ -86,6 +86,15 @@ pub fn Office.accept(self, month: Str) -> Reply {
   @accept_revision(month, @review(month).int_at("revision"))
 }
 
+pub fn Office.preview_revision(self, month: Str, revision: Int) -> Reply {
+  body = json.object().put("revision", revision).put("preview", true).finish()
+  @manager.post("/rounds/{month}/accept", body)
+}
+
+pub fn Office.preview(self, month: Str) -> Reply {
+  @preview_revision(month, @review(month).int_at("revision"))
+}
+
 // Uploads a round that has no findings, and accepts it.
 pub fn Office.bill_month(self, month: Str, readings: [(Int, Int)]) {
   expect @accept_revision(month, @upload(month, readings).int_at("revision")).status() == 204

@@ -219,7 +219,7 @@ fn check_possible(state: State, round: Round, id: MeterId) {
   )
 }
 
-pub data Acceptance is Json { revision: Int }
+pub data Acceptance is Json { revision: Int, preview: Bool = false }
 
 pub fn accept(
   manager: Staff<Text>,
@@ -227,6 +227,13 @@ pub fn accept(
   month: YearMonth,
   sent: Acceptance,
 ) -> Response {
+  if sent.preview {
+    return database.read(request, state => {
+      check_revision(state, month, sent.revision)
+      http.json_of(200, billing.preview(state, month))
+    })
+  }
+
   database.write(request, manager, (state, tx) => {
     check_revision(state, month, sent.revision)
     billing.accept(edit state, month, tx.user_id, tx.now)

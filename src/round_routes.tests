@@ -1,4 +1,5 @@
 // Scenes in which the open round changes after the manager has looked at it.
+import tasks
 import server/scenarios
 import ./main as service
 import ./office { Office, billed, findings, refusal, seasonal_at, swap_with_1204, taken_out_at }
@@ -83,6 +84,7 @@ test "another dial holds both sides of a swap, and each is released by itself" w
     expect tower.register(1203, seasonal_at(1_241)).status() == 200
     expect findings(tower.review("2025-01")) == both_lapsed
     expect refusal(tower.accept("2025-01")) == "409 open_findings"
+    expect refusal(tower.preview("2025-01")) == "409 open_findings"
     expect findings(tower.decide("2025-01", [(1203, "null")])) == ["1204 water lapsed"]
     expect findings(tower.decide("2025-01", [(1204, "null")])).is_empty()
     expect tower.accept("2025-01").status() == 204
@@ -150,5 +152,90 @@ test "setting any rates makes the open round's review stale" with scenarios {
     set_heating_price(tower, each("9658", "96.58"), from: each("2025-02", "2025-09"))
     expect tower.accept_revision("2025-02", reviewed).contains("stale_review")
     expect tower.accept("2025-02").status() == 204
+  })
+}
+
+test "a preview shows a slip in the rates, and its revision then bills just that" with scenarios {
+  with_pair(tower => {
+    reviewed = review_february(tower)
+    set_heating_price(tower, "9658")
+    expect refusal(tower.preview_revision("2025-02", reviewed)) == "409 stale_review"
+    expect tower.preview("2025-02").body
+      == `{"bills":[{"apartment":1203,"total":12086680},{"apartment":1204,"total":12086680}],"total":24173360}`
+
+    set_heating_price(tower, "96.58")
+    before = (tower.manager.get("/apartments").body, tower.review("2025-02").body)
+    revision = tower.review("2025-02").int_at("revision")
+    preview = tower.preview_revision("2025-02", revision)
+    expect preview.status() == 200
+    expect preview.body
+      == `{"bills":[{"apartment":1203,"total":134905},{"apartment":1204,"total":134905}],"total":269810}`
+    expect tower.bill(1203, "2025-02").status() == 404
+    expect (tower.manager.get("/apartments").body, tower.review("2025-02").body) == before
+
+    for client in [tower.reader, office.add_resident(tower.manager, "ann", 1203)] {
+      expect Office { ..tower, manager: client }.preview_revision("2025-02", revision).status()
+        == 403
+    }
+
+    expect tower.accept_revision("2025-02", revision).status() == 204
+    for number in [1203, 1204] {
+      expect tower.bill(number, "2025-02").int_at("total") == 134_905
+    }
+  })
+}
+
+fn expect_both_refused(tower: Office, month: Str, revision: Int, status: Int, words: Str) {
+  preview = tower.preview_revision(month, revision)
+  expect preview.status() == status and preview.contains(words)
+  acceptance = tower.accept_revision(month, revision)
+  expect refusal(acceptance) == refusal(preview)
+  expect acceptance.text_at("message") == preview.text_at("message")
+}
+
+test "a preview is refused just as accepting is" with scenarios {
+  with_pair(tower => {
+    expect_both_refused(tower, "2025-01", 0, 404, "not_found")
+    early = tower.upload("2024-12", [(1204, 9_000)]).int_at("revision")
+    expect_both_refused(tower, "2024-12", early, 409, "no_rates")
+    expect tower.manager.delete("/rounds/2024-12").status() == 204
+
+    odd = tower.upload("2025-01", [(1204, 9_000)]).int_at("revision")
+    expect_both_refused(tower, "2025-01", early, 409, "stale_review")
+    expect_both_refused(tower, "2025-01", odd, 409, "1204's water needs a decision")
+    tower.bill_month("2025-01", [(1204, 1_255)])
+    expect_both_refused(tower, "2025-01", odd, 409, "billed")
+  })
+}
+
+test "a preview goes by number, and doesn't use up an idempotency key" with scenarios {
+  with_pair(tower => {
+    expect tower.register(901, office.apartment_at(0)).status() == 200
+    _ = tower.upload("2025-01", [])
+    keyed = Office { ..tower, manager: tower.manager.with_header("idempotency-key", "january") }
+    preview = keyed.preview("2025-01")
+    expect List.filled_by(3, i => preview.int_at("bills.{i}.apartment")) == [901, 1203, 1204]
+    expect keyed.accept("2025-01").status() == 204
+  })
+}
+
+test "when new rates race with a preview and its acceptance, only what was shown is billed"
+    with scenarios {
+  with_pair(tower => {
+    revision = review_february(tower)
+    slip = office.readme_rates.replace("96.58", "9658")
+    replies = simulate(only: [], () => tasks.map_index(3, i => match i {
+      0 => tower.preview_revision("2025-02", revision)
+      1 => tower.manager.put("/rates/2025-02", slip)
+      else => tower.accept_revision("2025-02", revision)
+    }))
+
+    expect replies[0].status() == 409 or replies[0].int_at("total") == 269_810
+    if replies[1].status() == 200 {
+      expect refusal(replies[2]) == "409 stale_review"
+    } else {
+      expect refusal(replies[1]) == "409 billed"
+      expect tower.bill(1203, "2025-02").int_at("total") == 134_905
+    }
   })
 }
