@@ -372,3 +372,27 @@ test "whatever fails, a move is saved whole or not at all, and a retry bills nob
     expect tower.bill(1203, "2026-03").int_at("total") == 63_019
   })
 }
+
+// Runs the scene once 1203 has read 1255 and 1500 in January 2025.
+fn with_january_read(scene: fn(Office)) {
+  scenarios.run(service.main, settings: office.manager_settings, () => {
+    tower = office.open_pair()
+    _ = tower.upload("2025-01", [(1203, 1_255)])
+    tower.bill_heating("2025-01", 1_500)
+    scene(tower)
+  })
+}
+
+test "a leaver's stopped water meter needs confirming, once 3 m³ is expected" with scenarios {
+  with_january_read(tower => {
+    if each(false, true) {
+      expect tower.move(move_on("2025-02-05", 1_255, 1_720)).int_at("total") == 22_224
+      return
+    }
+
+    stopped = move_on("2025-02-10", 1_255, 1_920)
+    odd = tower.move(stopped)
+    expect odd.status() == 409 and odd.contains("odd_reading") and odd.contains("where 5 was")
+    expect tower.move(amend(stopped, "water")).int_at("total") == 42_519
+  })
+}
