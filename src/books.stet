@@ -173,9 +173,12 @@ pub spec fn Standing.usual_high(self, utility: Utility, own: Part) -> Int {
   2 * @estimates(utility, own).sum() + slack(utility)
 }
 
-// Whether this much usage since the last real reading is in the usual range.
+// Whether this much usage since the last real reading is in the usual range. A water meter that
+// has stopped isn't, unless next to nothing was expected.
 pub spec fn Standing.is_usual(self, utility: Utility, own: Part, usage: Int) -> Bool {
-  @estimates(utility, own).sum() / 2 - slack(utility) <= usage <= @usual_high(utility, own)
+  expected = @estimates(utility, own).sum()
+  if utility is :water and usage == 0 and expected >= 3 { return false }
+  expected / 2 - slack(utility) <= usage <= @usual_high(utility, own)
 }
 
 // One meter's line of a bill, with the month and the part of it that it's for, that month's tariff,

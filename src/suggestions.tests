@@ -74,3 +74,22 @@ test "the number of turns that's nearest to the usual usage comes first" {
   expect rollovers.filter_map(it => it.usage) == [2_200, 1_200, 3_200]
   expect rollovers[0].decision == :correct(Corrected { reading: 100, movement: :full_turns(2) })
 }
+
+type Little = Int where 0 <= it <= 14
+
+// Each way that the first meter's reading could be explained as no usage at all, or the second's.
+const leads_to_nothing: List<List<(Number, Reading, Reading)>> = [
+  [(503, 1_240, 1_420)],
+  [(503, 1_240, 12_407)],
+  [(503, 1_240, 124)],
+  [(503, 100, 702), (504, 700, 100)],
+  [(503, 100, 700), (504, 700, 102)],
+]
+
+test "a suggestion leads to no water being used only where under 3 m³ is expected" (usual: Little) {
+  rows = leads_to_nothing[each(0..leads_to_nothing.size)]
+  var (meters, round) = round_of(rows)
+  for _, edit meter in meters { meter = Meter(meter.dial, [usual]) }
+  found = for_meter(water(503), meters, round)
+  expect found.any(it => it.usage == 0 or it.cause is :swap) == (usual < 3)
+}
