@@ -24,7 +24,8 @@
 - One round is open at a time. After the first, it's for the month after the last accepted one, and never for a month that hasn't begun in Seoul. To pass a month with no readings, upload an empty list and accept it.
 - An estimate is the mean of the last three real months, rounded. Heating goes by the same month last year once twelve months are known.
 - What's expected since the last real reading is each month's estimate, added up. A retracted reading or replacement counts for nothing in either.
-- Usage is reported if it's over twice what's expected plus a slack, or under half of it less that slack. The slack is 5 m³ or 300 kWh.
+- Usage is reported if it's over twice what's expected plus a slack, or under half of it less that slack. The half is rounded down, and the slack is 5 m³ or 300 kWh.
+- A water usage of 0 since the last real reading is also unusual wherever 3 m³ or more is expected. It's `too_low` in a round and `odd_reading` in a move, and no suggestion leads to it. The manager can confirm it for an empty apartment.
 - A swap is suggested with the rest of the floor and the apartments just above and below, if it makes both readings usual. The manager may swap any two.
 - The digit slips that are suggested are two adjacent digits that changed places, one digit too many, and a missing last digit, which is taken as 0. A finding has at most three of those, three rollovers and three swaps.
 - Removing an apartment removes its own readings, adjustments, decisions and holds from the open round. If it's then registered again, it starts afresh.

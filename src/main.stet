@@ -17,6 +17,7 @@
 // - A round is accepted by rates that were set after its review. `State.rules` proves that those
 //   get a new revision.
 // - A bill is left out, is issued twice, or changes. `State.rules` proves that no route does that.
+// - A stopped water meter passes for a small household's. books.stet has that held too.
 // - A household pays for the other's days in a move, or the two don't pay the base exactly once.
 //   `State.rules` holds closing bills to books.stet too, and statement.stet proves what follows.
 // - A closing bill changes, or its month's rates do. `State.rules` proves that no route does that.

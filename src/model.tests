@@ -299,7 +299,10 @@ fn Home.hand_over(edit self, tower: Office, utility: Str, other: Str, day: Int, 
   (expected, measured) = (@estimates(utility).sum(), @unread.sum())
   high = 2 * expected + slack(utility)
   has_stopped = utility == "water" and measured == 0 and expected >= 3
-  if has_stopped or measured < expected / 2 - slack(utility) or measured > high or measured + 1_000 <= high {
+  if has_stopped
+      or measured < expected / 2 - slack(utility)
+      or measured > high
+      or measured + 1_000 <= high {
     expect reply.status() == 409 and reply.text_at("error") == "odd_reading"
     reply = tower.manager.post(path, body + `,"confirm":true}}`)
   }

@@ -74,9 +74,11 @@ pub fn of(meter: Meter, utility: Utility, last_day: Date? = none) -> Outlook {
 }
 
 fn around(expected: Usage, utility: Utility) -> Outlook {
+  // The slack would otherwise hide a small household's stopped water meter.
+  least = if utility is :water and expected >= 3 { 1 } else { 0 }
   Outlook {
     expected,
-    low: max(expected / 2 - slack(utility), 0),
+    low: max(expected / 2 - slack(utility), least),
     high: expected * 2 + slack(utility),
   }
 }
