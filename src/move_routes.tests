@@ -396,3 +396,18 @@ test "a leaver's stopped water meter needs confirming, once 3 m³ is expected" w
     expect tower.move(amend(stopped, "water")).int_at("total") == 42_519
   })
 }
+
+test "a preview that's asked for in the URL is refused, and issues nothing" with scenarios {
+  with_january_read(tower => {
+    move = move_on("2025-02-10", 1_260, 1_920)
+    expect tower.manager.post("{moves_path}?preview=true", move).status() == 400
+    expect tower.manager.get(moves_path).body == no_moves
+    closing = tower.move(move)
+    expect closing.status() == 201 and closing.int_at("total") == 45_419
+
+    review = tower.upload("2025-02", [])
+    acceptance = "\{\"revision\":{review.int_at("revision")}}"
+    expect tower.manager.post("/rounds/2025-02/accept?preview=true", acceptance).status() == 400
+    expect tower.review("2025-02").body == review.body
+  })
+}
