@@ -411,3 +411,36 @@ test "a preview that's asked for in the URL is refused, and issues nothing" with
     expect tower.review("2025-02").body == review.body
   })
 }
+
+type Word = Text where it.size <= 12
+data Parameter { name: Word, value: Word? } where not name.is_empty() or value is not none
+type Parameters = List<Parameter> where 1 <= it.size <= 3
+
+fn Parameter.encoded(self) -> Text {
+  @name.percent_encode() + (@value.map(value => "={value.percent_encode()}") else "")
+}
+
+test "no bill of either kind is issued or previewed by a URL that has any query parameter" (
+  parameters: Parameters,
+  is_preview: Bool,
+) with scenarios {
+  query = parameters.map(parameter => parameter.encoded()).join("&")
+  with_january_read(tower => {
+    review = tower.upload("2025-02", [])
+    move = move_on("2025-02-10", 1_260, 1_920)
+    requests: List<(Text, Text)> = [
+      (moves_path, if is_preview { office.previewed(move) } else { move }),
+      (
+        "/rounds/2025-02/accept",
+        "\{\"revision\":{review.int_at("revision")},\"preview\":{is_preview}}",
+      ),
+    ]
+    for (path, body) in requests {
+      expect tower.manager.post("{path}?{query}", body).status() == 400
+      expect tower.reader.post("{path}?{query}", body).status() == 403
+    }
+
+    expect tower.manager.get(moves_path).body == no_moves
+    expect tower.review("2025-02").body == review.body
+  })
+}
