@@ -40,7 +40,8 @@
 - A newcomer's part that has no days gets none of a catch-up, unless it's the only month. If an earlier version gave it a unit, that stands unless the reading is retracted.
 - A closing bill's corrections count toward `last_year`, from the monthly bill of the move's month on.
 - A year after a move, `last_year` is the newcomer's part of that month alone, since that's what its monthly bill has.
-- A move whose body can't be read gets 400 before any other refusal. A preview is refused just as the move would be. If both meters are odd, `odd_reading` names water.
+- A manager's move or acceptance gets 400 before any other refusal if its body can't be read or its URL has a query parameter. A bare `?` isn't one.
+- A move's preview is refused just as the move would be. If both meters are odd, `odd_reading` names water.
 - A move takes all of the open round's adjustments for its apartment, since they have no dates. One for the newcomer's days has to be sent after the move.
 - An apartment that's registered while a round is open is billed in that round.
 - Setting a last month gets 400 if the body leaves `until` out. A residence with no last month is shown without `until`. A leaver can still sign in and see the rates.

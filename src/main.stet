@@ -20,6 +20,7 @@
 // - A stopped water meter passes for a small household's. books.stet has that held too.
 // - A household pays for the other's days in a move, or the two don't pay the base exactly once.
 //   `State.rules` holds closing bills to books.stet too, and statement.stet proves what follows.
+// - A bill is issued when a preview was asked for in the URL. query.stet refuses any query there.
 // - A closing bill changes, or its month's rates do. `State.rules` proves that no route does that.
 // - Last year's figure is one that had already been corrected, or changes what's paid.
 //   last_year.stet proves that it's the latest, and bill_views.stet that the total is as stored.

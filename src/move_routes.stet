@@ -5,6 +5,7 @@ import server/http { Request, Response, Staff }
 import server/verbs { Verbs }
 import ./bill_views
 import ./move { ClosingReading, Move }
+import ./query
 import ./settling
 import ./state { database }
 import ./tower { Number }
@@ -21,6 +22,7 @@ pub data NewMove is Json {
 }
 
 pub fn settle(manager: Staff<Text>, request: Request, number: Number, sent: NewMove) -> Response {
+  query.check_absent(request)
   move = Move { date: sent.date, water: sent.water, heating: sent.heating }
   database.write(request, manager, (state, tx) => {
     if sent.preview {

@@ -402,6 +402,7 @@ test "a preview that's asked for in the URL is refused, and issues nothing" with
     move = move_on("2025-02-10", 1_260, 1_920)
     expect tower.manager.post("{moves_path}?preview=true", move).status() == 400
     expect tower.manager.get(moves_path).body == no_moves
+    expect tower.manager.post("{moves_path}?", office.previewed(move)).status() == 200
     closing = tower.move(move)
     expect closing.status() == 201 and closing.int_at("total") == 45_419
 

@@ -11,6 +11,7 @@ import ./calendar
 import ./dial { Dial, Digits, Movement, Reading }
 import ./meter { Meter, Observation, Replacement }
 import ./outlook
+import ./query
 import ./review { Review }
 import ./round { Adjustment, Decision, Misfit, Round }
 import ./state { database, State }
@@ -227,6 +228,7 @@ pub fn accept(
   month: YearMonth,
   sent: Acceptance,
 ) -> Response {
+  query.check_absent(request)
   if sent.preview {
     return database.read(request, state => {
       check_revision(state, month, sent.revision)
