@@ -16,6 +16,7 @@
 //   outlook.stet proves that the first can't happen, and books.stet that such a reading is held.
 // - A round is accepted by rates that were set after its review. `State.rules` proves that those
 //   get a new revision.
+// - A round is billed other totals than its preview showed. one_bill.stet proves that it can't be.
 // - A bill is left out, is issued twice, or changes. `State.rules` proves that no route does that.
 // - A stopped water meter passes for a small household's. books.stet has that held too.
 // - A household pays for the other's days in a move, or the two don't pay the base exactly once.

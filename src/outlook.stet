@@ -60,6 +60,7 @@ pub fn of(meter: Meter, utility: Utility, last_day: Date? = none) -> Outlook {
   spec part = standing.part_to_bill(last_day)
   claim result == around(result.expected, utility)
   claim result.expected == standing.estimates(utility, part).sum()
+  claim result.high == standing.usual_high(utility, part)
   claim every usage: Usage {
     result.allows(usage) == standing.is_usual(utility, part, usage)
   }

@@ -201,6 +201,11 @@ pub fn Round.adjust(edit self, id: MeterId, take adjustment: Adjustment) {
 
 // Drops the meter's adjustment, and has any decision about it lapse.
 pub fn Round.start_over(edit self, id: MeterId) {
+  claim not @adjustments.has(id) and not @decisions.has(id)
+  claim every other: MeterId {
+    other == id or @adjustments.get(other) == (old @adjustments).get(other)
+  }
+
   @adjust(id, Adjustment {})
   @lapse(id)
 }

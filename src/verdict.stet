@@ -1,5 +1,6 @@
 // Decides what a round means for one meter. Both the review and the bills go by this.
 import time { Date }
+import ./books
 import ./dial { Movement, Reading }
 import ./meter { Meter, Observation }
 import ./outlook
@@ -25,6 +26,13 @@ pub fn problem_with(
     == (meter.measured(seen) is some(usage)
       and outlook.of(meter, utility, last_day).allows(usage)
       and usage + meter.dial.turn() > outlook.of(meter, utility, last_day).high)
+
+  spec standing = books.of(meter).now
+  spec part = standing.part_to_bill(last_day)
+  claim if result is none and meter.measured(seen) is some(usage) {
+    standing.is_usual(utility, part, usage)
+      and usage + meter.dial.turn() > standing.usual_high(utility, part)
+  }
 
   if seen.reading >= meter.dial.turn() { return :off_dial }
   usage = meter.measured(seen) else return :backwards
