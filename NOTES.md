@@ -1,11 +1,11 @@
 # Notes
 
 ## Open questions for the owner
-- **Should a newcomer be shown the previous household's usage as `last_year`?** The ticket takes it from the apartment's bill, whoever lived there, but rules 6 and 8 keep that bill from them. So a resident gets null for a month before their `since`. The manager gets the figure on the same bill, and shouldn't pass it on.
+None.
 
 ## Rules that must always hold
 1. Between two real readings that stand, I'm billed for exactly what my meters measured, even if one rolled over or was replaced, or a replacement was retracted.
-2. A late reading doesn't push me into a higher tier: catch-up usage is spread over the estimated months first, and each month is priced at its own rates.
+2. A late reading doesn't push me into a higher tier: catch-up usage is spread over the estimated months first, and each month is priced at its own rates. Only a unit that's left over from rounding the shares can reach a higher tier.
 3. My reading is never swapped with a neighbor's, or changed in any other way, unless the manager approved that.
 4. A reading that looks wrong isn't billed until the manager has decided about it, and a removed meter's that looks too high isn't recorded until they confirm it.
 5. I get one bill for each month, only once the manager accepts the round or records my move, and it never changes afterward.
@@ -39,6 +39,7 @@
 - A leaver whose last day is the 31st has a part of 31 days in a catch-up, and not a whole month's 30.
 - A newcomer's part that has no days gets none of a catch-up, unless it's the only month. If an earlier version gave it a unit, that stands unless the reading is retracted.
 - A closing bill's corrections count toward `last_year`, from the monthly bill of the move's month on.
+- A resident's `last_year` is null for a month before their `since`, since rules 6 and 8 keep that bill from them. The manager gets the figure.
 - A year after a move, `last_year` is the newcomer's part of that month alone, since that's what its monthly bill has.
 - A manager's move or acceptance gets 400 before any other refusal if its body can't be read or its URL has a query parameter. A bare `?` isn't one.
 - A move's preview is refused just as the move would be. If both meters are odd, `odd_reading` names water.
