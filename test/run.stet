@@ -1,6 +1,7 @@
 // Runs the largest tower through the built server, for what a simulation can't show: real sockets,
-// files and speed. Every meter goes unread for two years, and then every reading is swapped. One
-// meter's ten replacements are retracted from that far back. Then every household moves out.
+// files and speed. Every meter goes unread for two years, and then every reading is swapped. Every
+// swap lapses, and is approved again. One meter's ten replacements are retracted from that far
+// back. Then every household moves out. Each round is previewed before it's accepted.
 import exec
 import json { Json }
 import settings
@@ -94,13 +95,32 @@ fn set_up(api: web.Client) {
   }
 }
 
-fn accept(api: web.Client, name: Str, review: Str) {
-  _ = send(
-    api,
-    "POST",
-    "/rounds/{name}/accept",
-    json.object().put("revision", int_at(review, "revision")).finish(),
+// Accepts the round, whose preview has to bill each of its meters this much.
+fn accept(api: web.Client, name: Str, review: Str, won: Int) {
+  path: Url = "/rounds/{name}/accept"
+  revision = int_at(review, "revision")
+  preview = send(api, "POST", path, "\{\"revision\":{revision},\"preview\":true}")
+  if count(preview, "bills") != apartments or int_at(preview, "total") != 2 * apartments * won {
+    panic("a round's preview is wrong")
+  }
+
+  _ = send(api, "POST", path, "\{\"revision\":{revision}}")
+}
+
+// Approves a swap for every meter, and returns the review.
+fn swap_all(api: web.Client, name: Str, review: Str) -> Text {
+  swaps = each_meter(
+    "decision",
+    i => json.object().put("type", "swap").put("apartment", number(i ^ 1)).finish(),
   )
+  decisions = "\{\"revision\":{int_at(review, "revision")},\"decisions\":{swaps}}"
+  send(api, "POST", "/rounds/{name}/decisions", decisions)
+}
+
+// Uploads this reading for both of each apartment's meters, and returns the review.
+fn upload_all(api: web.Client, name: Str, reading: fn(Int) -> Int) -> Text {
+  readings = each_meter("reading", i => "{reading(i)}")
+  send(api, "POST", "/rounds/{name}/readings", "\{\"readings\":{readings}}")
 }
 
 // Sends an adjustment of the first apartment's water meter, which has these further fields.
@@ -121,15 +141,14 @@ fn move_at(name: Str, reading: Int, is_preview: Bool) -> Text {
 
 // With the whole round uploaded, each leaver and each newcomer uses 10 more on each meter.
 fn move_everyone(api: web.Client, name: Str, used: Int) {
-  readings = each_meter("reading", i => "{first_reading(i) + used + 20}")
-  _ = send(api, "POST", "/rounds/{name}/readings", "\{\"readings\":{readings}}")
+  _ = upload_all(api, name, i => first_reading(i) + used + 20)
   for i in 0..apartments {
     body = move_at(name, first_reading(i) + used + 10, false)
     closing = send(api, "POST", "/apartments/{number(i)}/moves", body)
     if int_at(closing, "total") != 2 * 10 { panic("a closing bill is wrong") }
   }
 
-  accept(api, name, send(api, "GET", "/rounds/{name}/review"))
+  accept(api, name, send(api, "GET", "/rounds/{name}/review"), 10)
 }
 
 fn main() {
@@ -145,14 +164,13 @@ fn main() {
     .finish()
   adjust(api, month(0), "\"replacements\":[{List.filled(10, mistake).join(",")}]")
   for i in 0..unread_months {
-    accept(api, month(i), send(api, "POST", "/rounds/{month(i)}/readings", `{"readings":[]}`))
+    accept(api, month(i), send(api, "POST", "/rounds/{month(i)}/readings", `{"readings":[]}`), 15)
   }
 
   // Each meter has really used 20 a month, and not the 15 that was estimated.
   (last, used) = (month(unread_months), 20 * (unread_months + 1))
   adjust(api, last, `"retract_replacements":true`)
-  readings = each_meter("reading", i => "{first_reading(i ^ 1) + used}")
-  _ = send(api, "POST", "/rounds/{last}/readings", "\{\"readings\":{readings}}")
+  _ = upload_all(api, last, i => first_reading(i ^ 1) + used)
   review = send(api, "GET", "/rounds/{last}/review")
   if count(review, "findings") != 2 * apartments { panic("a swap wasn't reported") }
 
@@ -160,12 +178,15 @@ fn main() {
   preview = send(api, "POST", "/apartments/{number(0)}/moves", move)
   if int_at(preview, "total") != 2 * (used - 15 * unread_months) { panic("a preview is wrong") }
 
-  swaps = each_meter(
-    "decision",
-    i => json.object().put("type", "swap").put("apartment", number(i ^ 1)).finish(),
-  )
-  decisions = "\{\"revision\":{int_at(review, "revision")},\"decisions\":{swaps}}"
-  accept(api, last, send(api, "POST", "/rounds/{last}/decisions", decisions))
+  _ = swap_all(api, last, review)
+  lapsed = json.parse(upload_all(api, last, i => first_reading(i) + used))
+  if lapsed.at("findings").items().filter(it => it.at("problem").text() == "lapsed").size
+      != 2 * apartments {
+    panic("a lapsed swap wasn't reported")
+  }
+
+  swapped = swap_all(api, last, upload_all(api, last, i => first_reading(i ^ 1) + used))
+  accept(api, last, swapped, used - 15 * unread_months)
   move_everyone(api, month(unread_months + 1), used)
 
   // The bills are really on the disk.
