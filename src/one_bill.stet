@@ -41,10 +41,6 @@ pub proof fn right_bill_is_due(
 
   claim is_due(before, number, month, draft.water.net_won() + draft.heating.net_won())
 
-  prove every other: Rates {
-    if before.charges_by(other, month) { other == rates }
-  }
-
   prove every stored: Private<Bill>, other_left: Apartment {
     if books.is_issued(stored, number, month, round, rates, was, other_left) {
       total_of(stored, number) == draft.water.net_won() + draft.heating.net_won()
