@@ -5,7 +5,7 @@ None.
 
 ## Rules that must always hold
 1. Between two real readings that stand, I'm billed for exactly what my meters measured, even if one rolled over or was replaced, or a replacement was retracted.
-2. A late reading doesn't push me into a higher tier: catch-up usage is spread over the estimated months first, and each month is priced at its own rates. Only a unit that's left over from rounding the shares can reach a higher tier.
+2. A late reading doesn't push me into a higher tier: catch-up usage is spread over the estimated months first, and each month is priced at its own rates. A unit that's left over from rounding the shares can still reach a higher tier.
 3. My reading is never swapped with a neighbor's, or changed in any other way, unless the manager approved that.
 4. A reading that looks wrong isn't billed until the manager has decided about it, and a removed meter's that looks too high isn't recorded until they confirm it.
 5. I get one bill for each month, only once the manager accepts the round or records my move, and it never changes afterward.
