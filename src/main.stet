@@ -1,33 +1,39 @@
 // A service that checks a tower's monthly meter readings and issues its bills.
 //
-// What must never happen, and what stops it:
-// - A resident is billed for more or less than their meter measured, or at the wrong rates, or
-//   catch-up usage pushes them into a higher tier. `State.rules` proves that every new bill is as
-//   books.stet says, and statement.stet that such bills add up.
-// - A late reading changes estimates that were right. statement.stet proves that it doesn't.
-// - A reading is swapped or changed, or an odd one is billed, without the manager's approval. The
-//   same rule ties a bill to the round's decisions, and `State.rules` guards those.
-// - A decision ends, and the reading that it overruled is billed. Round claims that the meter is
-//   then held, and that same rule bills no meter that's held.
-// - A removed meter's last reading is far too high, and nobody is asked. round_routes.stet refuses
-//   it until it's confirmed, and statement.stet proves that retracting it refunds the slip.
-// - Registering an apartment again loses an adjustment. The claims below say what may remove one.
-// - A retracted reading sets what's expected, or a dial's full turn is lost in a usual reading.
-//   outlook.stet proves that the first can't happen, and books.stet that such a reading is held.
-// - A round is accepted by rates that were set after its review. `State.rules` proves that those
-//   get a new revision.
-// - A round is billed other totals than its preview showed. one_bill.stet proves that it can't be.
-// - A bill is left out, is issued twice, or changes. `State.rules` proves that no route does that.
-// - A stopped water meter passes for a small household's. books.stet has that held too.
-// - A household pays for the other's days in a move, or the two don't pay the base exactly once.
-//   `State.rules` holds closing bills to books.stet too, and statement.stet proves what follows.
-// - A bill is issued when a preview was asked for in the URL. query.stet refuses any query there.
-// - A closing bill changes, or its month's rates do. `State.rules` proves that no route does that.
-// - Last year's figure is one that had already been corrected, or changes what's paid.
-//   last_year.stet proves that it's the latest, and bill_views.stet that the total is as stored.
-// - Someone learns about another apartment's bill, or one from outside their stay. The claims
-//   below, in access.stet and in privacy.stet rule that out. README.md says what a move gives away.
-// - A former manager can't be shut out. Each new one outranks the others (accounts.stet).
+// What must never happen, and what stops it. The numbers are those of the rules in NOTES.md.
+//
+// A wrong amount is billed. `State.rules` proves that every new bill is as books.stet says, and
+// statement.stet proves what follows from that:
+// 1. A resident is billed for more or less than their meter measured. It proves that the bills add
+//    up to that, even after a retraction.
+// 2. A late reading changes estimates that were right, or is billed all in one month or at the
+//    wrong rates. It proves that right estimates stand, and that each month has its own price.
+// 3. A household pays for the other's days in a move, or the two don't pay the base exactly once.
+//    It proves that each has a run of bills of its own, and that the two parts make up the whole.
+//
+// The manager is bypassed:
+// 4. A reading is swapped or changed without their decision, or is billed once the decision that
+//    overruled it has ended. `State.rules` lets only them decide. Round claims that a meter whose
+//    decision lapses is held, and books.stet bills by the decision, and bills no meter that's held.
+// 5. An odd reading is billed unasked. books.stet needs a decision for one that's unusual, such as
+//    a stopped water meter's, or that may hide a full turn. outlook.stet proves that a retracted
+//    reading doesn't set what's usual. round_routes.stet refuses a removed meter's last reading
+//    that's far too high, until it's confirmed.
+// 6. Registering an apartment again loses an adjustment. The claims below say what may remove one.
+//
+// A bill isn't final, or isn't what was shown:
+// 7. A bill is left out or issued twice, or it changes, or its month's rates do. `State.rules`
+//    proves that no route does that.
+// 8. A round is billed other totals than its preview showed, or a preview issues a bill.
+//    one_bill.stet proves that the same round, meters and rates allow one total, and `State.rules`
+//    that a change to those gets a new revision. query.stet refuses a preview in the URL.
+// 9. Last year's figure is one that had already been corrected, or changes what's paid.
+//    last_year.stet proves that it's the latest, and bill_views.stet that the total is as stored.
+//
+// The wrong person gets in:
+// 10. Someone learns about another apartment's bill, or one from outside their stay. The claims
+//     below, in access.stet and in privacy.stet rule that out. README.md says what a move gives
+//     away. A former manager can be shut out, since each new one outranks them (accounts.stet).
 
 import cores
 import settings

@@ -431,7 +431,7 @@ test "last year's figure tells a newcomer nothing of the previous household" wit
   })
 }
 
-// This is where rule 6 stops, if no move is recorded. README.md says so.
+// This is where rule 10 in NOTES.md stops, if no move is recorded. README.md says so.
 test "a newcomer sees the months that their bill corrects, as does a leaver with no last month"
     with scenarios {
   with_server(() => {

@@ -305,7 +305,7 @@ test "each of three households sees just its own bills, whenever its account was
   })
 }
 
-// This is where rule 8 needs the manager's help. README.md says so.
+// This is where rule 10 in NOTES.md needs the manager's help. README.md says so.
 test "a household that leaves in its first month is taken for the newcomer until it's removed"
     with scenarios {
   with_tower(tower => {
