@@ -1,10 +1,7 @@
 // Scenes in which an apartment is registered again while its first round is open.
 import server/scenarios
-import ./main as service
-import ./office { Office, billed, findings, refusal, seasonal_at, swap_with_1204, taken_out_at }
-
-fn with_pair(scene: fn(Office)) {
-  scenarios.run(service.main, settings: office.manager_settings, () => scene(office.open_pair()))
+import ./scenes/office {
+  Office, billed, findings, refusal, seasonal_at, swap_with_1204, taken_out_at, with_pair,
 }
 
 test "registering again keeps a replacement, and can't change the meter that has it"

@@ -1,7 +1,6 @@
 // Scenes that compare a bill with last year's, on the real server.
 import server/scenarios { Reply, TestClient }
-import ./main as service
-import ./office { Office, add_resident, move_on }
+import ./scenes/office { Office, add_resident, move_on, with_server }
 
 // The month that's this many after January 2025.
 fn month(index: Int) -> Text { "{2025 + index / 12}-{(index % 12 + 1).zero_pad(2)}" }
@@ -17,8 +16,8 @@ fn read_both(tower: Office, name: Str, water: Int, heating: Int) {
 
 // Runs the scene with 1203's resident, once the months up to February 2026 have been billed. Only
 // January and March 2025 were read.
-fn with_tower(scene: fn(Office, TestClient)) {
-  scenarios.run(service.main, settings: office.manager_settings, () => {
+fn with_fourteen_months_billed(scene: fn(Office, TestClient)) {
+  with_server(() => {
     tower = office.open_readme_office(heating: office.seasons, from: "2025-01")
     read_both(tower, "2025-01", 1_257, 1_600)
     tower.bill_month("2025-02", [])
@@ -38,7 +37,7 @@ fn both(reply: Reply, field: Str) -> Text {
 fn last_year(client: TestClient, name: Str) -> Text { both(bill(client, name), "last_year") }
 
 test "a bill shows last year's usage, except in the apartment's first year" with scenarios {
-  with_tower((tower, ann) => {
+  with_fourteen_months_billed((tower, ann) => {
     for client in [ann, tower.manager] {
       for index in 0..12 { expect last_year(client, month(index)) == "null null" }
 
@@ -55,7 +54,7 @@ test "a bill shows last year's usage, except in the apartment's first year" with
 
 test "last year's figure goes by the corrections up to this bill, and no later ones"
     with scenarios {
-  with_tower((tower, ann) => {
+  with_fourteen_months_billed((tower, ann) => {
     estimate_months(tower, 14, 15)
     read_both(tower, "2026-05", 1_635, 10_260)
     expect tower.adjust("2026-06", 1203, `"retract_last_reading":true`).status() == 200
@@ -87,7 +86,7 @@ test "last year's figure goes by the corrections up to this bill, and no later o
 const the_move: Text = move_on("2026-03-10", 1_525, 10_100)
 
 test "closing bills and the list of bills have no figure for last year" with scenarios {
-  with_tower((tower, ann) => {
+  with_fourteen_months_billed((tower, ann) => {
     preview = tower.move(office.previewed(the_move))
     closing = tower.move(the_move)
     expect preview.status() == 200 and closing.status() == 201
@@ -106,7 +105,7 @@ test "closing bills and the list of bills have no figure for last year" with sce
 
 test "a closing bill's corrections count from its own month's bill on, for the manager alone"
     with scenarios {
-  with_tower((tower, _) => {
+  with_fourteen_months_billed((tower, _) => {
     estimate_months(tower, 14, 15)
     closing = tower.move(move_on("2026-05-31", 1_635, 10_260))
     expect both(closing, "corrections.0.usage") == "24 331"
@@ -123,7 +122,7 @@ test "a closing bill's corrections count from its own month's bill on, for the m
 }
 
 test "a newcomer's first figure is their own part of the move's month" with scenarios {
-  with_tower((tower, _) => {
+  with_fourteen_months_billed((tower, _) => {
     expect tower.move(the_move).status() == 201
     read_both(tower, "2026-03", 1_539, 10_600)
     estimate_months(tower, 15, 26)
@@ -135,7 +134,7 @@ test "a newcomer's first figure is their own part of the move's month" with scen
 
 test "a resident gets no figure for a month before their first, and the manager does"
     with scenarios {
-  with_tower((tower, _) => {
+  with_fourteen_months_billed((tower, _) => {
     bo = add_resident(tower.manager, "bo", 1203, since: "2025-02")
     expect last_year(bo, "2026-01") == "null null" and last_year(bo, "2026-02") == "21 1275"
     expect last_year(tower.manager, "2026-01") == "17 1600"
@@ -143,7 +142,7 @@ test "a resident gets no figure for a month before their first, and the manager 
 }
 
 test "an apartment that's registered later has a first year of its own" with scenarios {
-  with_tower((tower, _) => {
+  with_fourteen_months_billed((tower, _) => {
     expect tower.manager.put("/apartments/1204", office.apartment_at(0)).status() == 200
     estimate_months(tower, 14, 26)
     expect both(tower.bill(1204, "2027-02"), "last_year") == "null null"
@@ -152,7 +151,7 @@ test "an apartment that's registered later has a first year of its own" with sce
 }
 
 test "a bill in the calendar's first year has no figure" with scenarios {
-  scenarios.run(service.main, settings: office.manager_settings, () => {
+  with_server(() => {
     tower = office.open_readme_office(from: "0000-01")
     tower.bill_month("0000-01", [])
     expect last_year(tower.manager, "0000-01") == "null null"

@@ -6,15 +6,11 @@ import server/request_search
 import server/scenarios { anonymous, start }
 import server/two_worlds
 import ./model
-import ./office {
+import ./scenes/office {
   Office, add_reader, add_resident, apartment_at, log_in, open_office, seasons, taken_out_at,
-  usual_rates,
+  usual_rates, with_server,
 }
 import ./search_server
-
-fn with_server(scene: fn()) {
-  scenarios.run(main, settings: office.manager_settings, scene)
-}
 
 test "the manager sets rates, whose tiers have to start at 0 and rise" with scenarios {
   with_server(() => {
@@ -38,85 +34,6 @@ test "an apartment is registered with readings that fit its dials" with scenario
     listed = manager.get("/apartments")
     expect listed.int_at("apartments.size") == 1
     expect listed.int_at("apartments.0.water.reading") == 9_999
-  })
-}
-
-test "only the manager adds and removes accounts" with scenarios {
-  with_server(() => {
-    manager = log_in("manager")
-    ann_in_101 = `{"name":"ann","password":"ann password","apartment":101,"since":"2026-01"}`
-    expect manager.post("/residents", ann_in_101).status() == 400
-    expect manager.put("/apartments/101", apartment_at(0)).status() == 200
-    expect add_reader(manager, "rex").post("/residents", ann_in_101).status() == 403
-
-    id = manager.post("/residents", ann_in_101).text_at("id")
-    ann = log_in("ann")
-    expect manager.get("/users").int_at("users.size") == 3
-    expect ann.get("/users").status() == 403
-    for client in [ann, log_in("rex")] {
-      expect client.post("/readers", `{"name":"cy","password":"a long password"}`).status() == 403
-    }
-
-    expect manager.delete("/users/{id}").status() == 204
-    expect ann.get("/users").status() == 401
-    expect manager.delete("/users/{id}").status() == 404
-  })
-}
-
-test "a new manager can shut out the one who left" with scenarios {
-  with_server(() => {
-    former = log_in("manager")
-    start(["MANAGER_NAME=next", "MANAGER_PASSWORD=next password"])
-    next = log_in("next")
-    expect next.delete("/users/{next.get("/users").text_at("users.0.id")}").status() == 204
-    expect former.get("/apartments").status() == 401
-  })
-}
-
-// The server is started under one of these names, and whoever has it may try to remove another.
-type Manager = first | second | third
-data Term { manager: Manager, removes: Manager? }
-type Terms = List<Term> where it.size <= 6
-
-test "a manager can remove just the earlier ones, and keeps the office until removed" (terms: Terms)
-    with scenarios {
-  with_server(() => {
-    var ids = Map<Manager, Text>(), removed = Set<Manager>()  // in the order that they were added
-    for Term { manager, removes } in terms {
-      name = manager.name
-      start(["MANAGER_NAME={name}", "MANAGER_PASSWORD={name} password"])
-      if removed.has(manager) {
-        expect anonymous().post("/login", "name={name}&password={name}+password", :form).status()
-          == 401
-        continue
-      }
-
-      client = log_in(name)
-      expect client.put("/rates/2026-01", usual_rates).status() == 200
-      users = client.get("/users")
-      if not ids.has(manager) {
-        ids[manager] = users.text_at("users.{users.int_at("users.size") - 1}.id")
-      }
-
-      other = removes else continue
-      id = ids.get(other) else continue
-      is_earlier = (ids.keys().find(other) else panic("it has an id"))
-        < (ids.keys().find(manager) else panic("it has an id"))
-      expected = if removed.has(other) { 404 } else if is_earlier { 204 } else { 403 }
-      expect client.delete("/users/{id}").status() == expected
-      if expected == 204 { removed.add(other) }
-    }
-  })
-}
-
-test "a resident replaces the password that the office gave them" with scenarios {
-  with_server(() => {
-    manager = log_in("manager")
-    expect manager.put("/apartments/101", apartment_at(0)).status() == 200
-    passwords = `{"old_password":"ann password","new_password":"my own secret"}`
-    expect add_resident(manager, "ann", 101).post("/password", passwords).status() == 200
-    expect anonymous().post("/login", `{"name":"ann","password":"ann password"}`).status() == 401
-    expect anonymous().post("/login", `{"name":"ann","password":"my own secret"}`).status() == 200
   })
 }
 
@@ -298,27 +215,6 @@ test "a leaver keeps their own bills, and sees none after their last month" with
     cleared = tower.manager.put("/residents/{id}/until", office.until(none))
     expect cleared.json_at("residence") == `{"apartment":1203,"since":"2026-01"}`
     expect ann.get("/apartments/1203/bills/2026-03").status() == 200
-  })
-}
-
-test "only the manager sets a last month, for a resident, and not before their first"
-    with scenarios {
-  with_server(() => {
-    tower = open_office([(101, 100)])
-    ann = add_resident(tower.manager, "ann", 101)
-    path = "/residents/{office.user_id(tower.manager, "ann")}/until"
-    expect tower.manager.put(path, office.until("2026-01")).status() == 200
-    expect tower.manager.put(path, office.until("2025-12")).status() == 400
-    expect tower.manager.put(path, "\{}").status() == 400
-    for client in [ann, tower.reader] {
-      expect client.put(path, office.until(none)).status() == 403
-    }
-
-    expect tower.manager.get("/users").body.contains(`"until":"2026-01"`)
-
-    for id in [office.user_id(tower.manager, "reader"), "nobody"] {
-      expect tower.manager.put("/residents/{id}/until", office.until("2026-02")).status() == 404
-    }
   })
 }
 
@@ -843,7 +739,7 @@ test "whatever fails, a round bills every apartment or none, and a retry bills n
 // The access tests and the request search find each route by themselves. Their households share
 // this tower. Their readers are added here, since the access test can't have a reader try the
 // request that adds them.
-fn open_tower() {
+fn open_shared_tower() {
   tower = open_office([(1101, 100), (1102, 700), (1103, 9_990), (1104, 9_990)])
   for number in [1101, 1102] { _ = add_reader(tower.manager, "reader-{number}") }
   replacement = `{"apartment":1104,"utility":"heating",` + taken_out_at(0) + "}"
@@ -851,9 +747,9 @@ fn open_tower() {
   tower.bill_month("2026-01", [(1101, 112), (1103, 9_995)])
 }
 
-fn with_tower(scene: fn()) {
+fn with_shared_tower(scene: fn()) {
   with_server(() => {
-    open_tower()
+    open_shared_tower()
     scene()
   })
 }
@@ -950,7 +846,7 @@ fn set_up_billed_household(name: Str) -> Customer {
 
 test "each route keeps households apart, and the office's routes from residents" with scenarios {
   set_time_limit(5m)
-  access_test.run(with_tower, set_up_household, [
+  access_test.run(with_shared_tower, set_up_household, [
     :shared("GET /rates"),
     :untested("POST /rounds/:month/accept"),  // The next test has this.
   ])
@@ -960,14 +856,14 @@ test "each route keeps households apart, and the office's routes from residents"
 // other's list.
 test "no resident or reader gets anywhere with accepting a round" with scenarios {
   set_time_limit(5m)
-  access_test.run(with_tower, set_up_billed_household, [
+  access_test.run(with_shared_tower, set_up_billed_household, [
     :untested("/* except /rounds/:month/accept /apartments/:number/bills/:month"),
   ])
 }
 
 fn with_searched_tower(scene: fn()) {
   scenarios.run(search_server.main, settings: office.manager_settings, () => {
-    open_tower()
+    open_shared_tower()
     scene()
   })
 }

@@ -2,7 +2,7 @@
 // office would, and calls none of the server's code.
 import json
 import server/scenarios { Reply }
-import ./office { Office }
+import ./scenes/office { Office }
 
 pub type Used = Int where 0 <= it <= 60
 pub type Start = Int where 0 <= it <= 999

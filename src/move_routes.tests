@@ -1,12 +1,13 @@
 // Scenes with a move, on the real server. Its clock starts on 2027-03-01.
 import tasks
 import server/scenarios { TestClient }
-import ./main as service
-import ./office { Office, add_resident, billed, months, move_on, refusal, taken_out_at }
+import ./scenes/office {
+  Office, add_resident, billed, months, move_on, refusal, taken_out_at, with_pair, with_server,
+}
 
 // Runs the scene once 1203's January and February have been estimated.
-fn with_tower(scene: fn(Office)) {
-  scenarios.run(service.main, settings: office.manager_settings, () => {
+fn with_two_months_estimated(scene: fn(Office)) {
+  with_server(() => {
     tower = office.open_readme_office(heating: office.seasons)
     for month in ["2026-01", "2026-02"] { tower.bill_month(month, []) }
     scene(tower)
@@ -24,7 +25,7 @@ fn amend(move: Str, utility: Str, field: Str = `"confirm":true`) -> Text {
 }
 
 test "a move splits its month, and the closing bill has the leaver's corrections" with scenarios {
-  with_tower(tower => {
+  with_two_months_estimated(tower => {
     preview = tower.move(office.previewed(the_move))
     expect tower.manager.get(moves_path).body == no_moves
     closing = tower.move(the_move)
@@ -54,7 +55,7 @@ test "a move splits its month, and the closing bill has the leaver's corrections
 
 test "an odd closing reading needs confirming, and an impossible one is refused first"
     with scenarios {
-  with_tower(tower => {
+  with_two_months_estimated(tower => {
     expect tower.move(office.previewed(move_on("2026-03-10", 1_313, 3_008))).status() == 200
     high = move_on("2026-03-10", 1_314, 3_008)
     for body in [high, office.previewed(high), amend(high, "heating")] {
@@ -80,7 +81,7 @@ test "an odd closing reading needs confirming, and an impossible one is refused 
 }
 
 test "a closing reading that may hide a full turn needs confirming" with scenarios {
-  with_tower(tower => {
+  with_two_months_estimated(tower => {
     heavy = office.apartment_at(100).replace(`"digits":4`, `"digits":3`).replace("[15]", "[700]")
     expect tower.manager.put("/apartments/101", heavy).status() == 200
     tower.bill_month("2026-03", [])
@@ -94,7 +95,7 @@ test "a closing reading that may hide a full turn needs confirming" with scenari
 }
 
 test "a leaver who used less than was estimated is refunded" with scenarios {
-  with_tower(tower => {
+  with_two_months_estimated(tower => {
     closing = tower.move(move_on("2026-03-10", 1_257, 1_504))
     expect months(closing, "water") == [8, 7, 2] and months(closing, "heating") == [750, 625, 129]
     expect closing.int_at("total") == -126_113
@@ -102,7 +103,7 @@ test "a leaver who used less than was estimated is refunded" with scenarios {
 }
 
 test "a second move corrects just the second household's part of the first's month" with scenarios {
-  with_tower(tower => {
+  with_two_months_estimated(tower => {
     expect tower.move(the_move).status() == 201
     tower.bill_month("2026-03", [])
     march = tower.bill(1203, "2026-03")
@@ -120,7 +121,7 @@ test "a second move corrects just the second household's part of the first's mon
 }
 
 test "a move on a month's last day leaves the newcomer nothing to pay" with scenarios {
-  with_tower(tower => {
+  with_two_months_estimated(tower => {
     closing = tower.move(move_on("2026-03-31", 1_285, 3_550))
     expect billed(closing, "water") == (15, 9_780) and billed(closing, "heating") == (800, 81_664)
     expect closing.int_at("total") == 91_444
@@ -133,7 +134,7 @@ test "a move on a month's last day leaves the newcomer nothing to pay" with scen
 }
 
 test "a newcomer's part that has no days gets none of a catch-up" with scenarios {
-  with_tower(tower => {
+  with_two_months_estimated(tower => {
     expect tower.move(move_on("2026-03-31", 1_285, 3_550)).status() == 201
     tower.bill_month("2026-03", [])
     _ = tower.upload("2026-04", [(1203, 1_303)])
@@ -150,7 +151,7 @@ test "a newcomer's part that has no days gets none of a catch-up" with scenarios
 
 test "a part that has no days is billed a reading of its own, until that's retracted"
     with scenarios {
-  with_tower(tower => {
+  with_two_months_estimated(tower => {
     expect tower.move(move_on("2026-03-31", 1_285, 3_550)).status() == 201
     _ = tower.upload("2026-03", [(1203, 1_287)])
     tower.bill_heating("2026-03", 3_550)
@@ -167,7 +168,7 @@ test "a part that has no days is billed a reading of its own, until that's retra
 
 test "a move takes the round's adjustments, ends its decisions and leaves its readings"
     with scenarios {
-  with_tower(tower => {
+  with_two_months_estimated(tower => {
     expect tower.adjust("2026-03", 1203, taken_out_at(1_270)).status() == 200
     upload = office.water_readings([(1203, 2_900)]).replace("water", "heating")
     uploaded = tower.reader.post("/rounds/2026-03/readings", upload).int_at("revision")
@@ -203,7 +204,7 @@ test "a move takes the round's adjustments, ends its decisions and leaves its re
 }
 
 test "a move ends both halves of a swap" with scenarios {
-  with_tower(tower => {
+  with_two_months_estimated(tower => {
     expect tower.manager.put("/apartments/1204", office.apartment_at(700)).status() == 200
     _ = tower.upload("2026-03", [(1203, 715), (1204, 1_300)])
     swapped = tower.decide("2026-03", [(1203, `{"type":"swap","apartment":1204}`)])
@@ -214,7 +215,7 @@ test "a move ends both halves of a swap" with scenarios {
 }
 
 test "the newcomer's reading can be retracted, and the closing one can't" with scenarios {
-  with_tower(tower => {
+  with_two_months_estimated(tower => {
     retraction = `"retract_last_reading":true`
     expect tower.move(the_move).status() == 201
     expect tower.adjust("2026-03", 1203, retraction).status() == 400
@@ -227,7 +228,7 @@ test "the newcomer's reading can be retracted, and the closing one can't" with s
 }
 
 test "an apartment has one move, in the month after its latest bill" with scenarios {
-  with_tower(tower => {
+  with_two_months_estimated(tower => {
     expect tower.move(move_on("2026-04-01", 0, 0), 1204).status() == 404
     expect tower.manager.put("/apartments/1204", office.apartment_at(1_280)).status() == 200
     expect refusal(tower.move(the_move, 1204)) == "409 wrong_month"
@@ -246,7 +247,7 @@ test "an apartment has one move, in the month after its latest bill" with scenar
 }
 
 test "a move can't be dated after today in Seoul" with scenarios {
-  scenarios.run(service.main, settings: office.manager_settings, () => {
+  with_server(() => {
     tower = office.open_readme_office()
     tower.bill_month("2027-02", [])
     body = move_on("2027-03-02", 1_256, 0)
@@ -258,7 +259,7 @@ test "a move can't be dated after today in Seoul" with scenarios {
 }
 
 test "a month's rates can't be set once it has a closing bill" with scenarios {
-  with_tower(tower => {
+  with_two_months_estimated(tower => {
     expect tower.move(office.previewed(the_move)).status() == 200
     expect tower.manager.put("/rates/2026-03", office.usual_rates).status() == 200
     expect billed(tower.move(the_move), "water") == (6, 322 + 600)
@@ -283,7 +284,7 @@ fn move_twice(tower: Office) {
 test "each of three households sees just its own bills, whenever its account was added"
     with scenarios {
   moves_first = each(false, true)
-  with_tower(tower => {
+  with_two_months_estimated(tower => {
     if moves_first { move_twice(tower) }
     ann = add_resident(tower.manager, "ann", 1203, since: "2026-01")
     bo = add_resident(tower.manager, "bo", 1203, since: "2026-03")
@@ -308,7 +309,7 @@ test "each of three households sees just its own bills, whenever its account was
 // This is where rule 10 in NOTES.md needs the manager's help. README.md says so.
 test "a household that leaves in its first month is taken for the newcomer until it's removed"
     with scenarios {
-  with_tower(tower => {
+  with_two_months_estimated(tower => {
     ann = add_resident(tower.manager, "ann", 1203, since: "2026-03")
     expect tower.move(the_move).status() == 201
     tower.bill_month("2026-03", [])
@@ -321,7 +322,7 @@ test "a household that leaves in its first month is taken for the newcomer until
 }
 
 test "only the manager sends a move, and a neighbor or a reader sees none" with scenarios {
-  with_tower(tower => {
+  with_two_months_estimated(tower => {
     expect tower.manager.put("/apartments/1204", office.apartment_at(0)).status() == 200
     neighbor = add_resident(tower.manager, "bo", 1204)
     for client in [add_resident(tower.manager, "ann", 1203), tower.reader] {
@@ -340,7 +341,7 @@ test "only the manager sends a move, and a neighbor or a reader sees none" with 
 }
 
 test "when two moves race with an acceptance, just one of the three is made" with scenarios {
-  with_tower(tower => {
+  with_two_months_estimated(tower => {
     revision = tower.upload("2026-03", []).int_at("revision")
     statuses = simulate(only: [], () => tasks.map_index(3, i => {
       if i == 1 { return tower.accept_revision("2026-03", revision).status() }
@@ -357,7 +358,7 @@ test "when two moves race with an acceptance, just one of the three is made" wit
 // This runs many times, with a crash, a power loss or a disk fault at each write and sync in turn.
 test "whatever fails, a move is saved whole or not at all, and a retry bills nobody twice"
     with scenarios {
-  with_tower(tower => {
+  with_two_months_estimated(tower => {
     expect tower.adjust("2026-03", 1203, taken_out_at(1_270)).status() == 200
     body = move_on("2026-03-10", 18, 3_008)
     reply = simulate(() => tower.move(body))
@@ -375,8 +376,7 @@ test "whatever fails, a move is saved whole or not at all, and a retry bills nob
 
 // Runs the scene once 1203 has read 1255 and 1500 in January 2025.
 fn with_january_read(scene: fn(Office)) {
-  scenarios.run(service.main, settings: office.manager_settings, () => {
-    tower = office.open_pair()
+  with_pair(tower => {
     _ = tower.upload("2025-01", [(1203, 1_255)])
     tower.bill_heating("2025-01", 1_500)
     scene(tower)

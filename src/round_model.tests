@@ -1,6 +1,6 @@
 // A plain model of what an open round has to remember, written from the office's rules. It calls
 // none of the server's code. Every reading here looks usual, so only a hold can be a finding.
-import ./office { Office, apartment_at, findings, refusal }
+import ./scenes/office { Office, apartment_at, findings, refusal }
 
 // The first home has been billed, and so can have a move. The others can be registered again.
 pub type Home = Int where 0 <= it <= 2

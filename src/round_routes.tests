@@ -1,13 +1,11 @@
 // Scenes in which the open round changes after the manager has looked at it.
 import tasks
 import server/scenarios
-import ./main as service
-import ./office { Office, billed, findings, refusal, seasonal_at, swap_with_1204, taken_out_at }
-import ./round_model
-
-fn with_pair(scene: fn(Office)) {
-  scenarios.run(service.main, settings: office.manager_settings, () => scene(office.open_pair()))
+import ./scenes/office {
+  Office, billed, findings, refusal, seasonal_at, swap_with_1204, taken_out_at, with_pair,
+  with_server,
 }
+import ./round_model
 
 const confirm = `{"type":"confirm"}`
 const both_lapsed: List<Text> = ["1203 water lapsed", "1204 water lapsed"]
@@ -129,9 +127,7 @@ test "whatever happens to a round, a decided meter is billed as decided, or held
   steps: round_model.Steps,
 ) with scenarios {
   set_time_limit(120s)
-  scenarios.run(service.main, settings: office.manager_settings, () => {
-    round_model.play(rulings, steps)
-  })
+  with_server(() => { round_model.play(rulings, steps) })
 }
 
 // January is accepted unread, and February is open with 1203's heating. Returns its revision.

@@ -1,8 +1,14 @@
-// Steps that the scenes in main.tests share.
+// Steps that the scenes share. A scene runs the real server on a simulated network, disk and clock,
+// which starts on 2027-03-01. Each file in this folder has the scenes on one subject.
 import json
 import server/scenarios { Reply, TestClient, anonymous, as_user }
+import ../main as service
 
 pub const manager_settings: [Str] = ["MANAGER_NAME=manager", "MANAGER_PASSWORD=manager password"]
+
+pub fn with_server(scene: fn()) {
+  scenarios.run(service.main, settings: manager_settings, scene)
+}
 
 pub fn log_in(name: Str) -> TestClient {
   as_user(name)
@@ -200,14 +206,16 @@ pub fn Office.move(self, body: Str, apartment: Int = 1203) -> Reply {
 // An apartment with that water reading, whose heating follows the seasons from 0.
 pub fn seasonal_at(water: Int) -> Text { apartment_at(water).replace("[0]", json.encode(seasons)) }
 
-// Sets README.md's rates from 2025-01, and registers 1203 and 1204 alike.
-pub fn open_pair() -> Office {
-  tower = open_office([], readme_rates, "2025-01")
-  for number in [1203, 1204] {
-    expect tower.register(number, seasonal_at(1_240)).status() == 200
-  }
+// Runs the scene with README.md's rates from 2025-01, and with 1203 and 1204 registered alike.
+pub fn with_pair(scene: fn(Office)) {
+  with_server(() => {
+    tower = open_office([], readme_rates, "2025-01")
+    for number in [1203, 1204] {
+      expect tower.register(number, seasonal_at(1_240)).status() == 200
+    }
 
-  tower
+    scene(tower)
+  })
 }
 
 pub fn Office.register(self, apartment: Int, body: Str) -> Reply {
