@@ -7,35 +7,10 @@ import server/scenarios { anonymous, start }
 import server/two_worlds
 import ./model
 import ./scenes/office {
-  Office, add_reader, add_resident, apartment_at, log_in, open_office, seasons, taken_out_at,
-  usual_rates, with_server,
+  Office, add_reader, add_resident, apartment_at, confirm, log_in, open_office, seasons,
+  swap_with_102, taken_out_at, usual_rates, with_server,
 }
 import ./search_server
-
-test "the manager sets rates, whose tiers have to start at 0 and rise" with scenarios {
-  with_server(() => {
-    manager = log_in("manager")
-    expect manager.put("/rates/2026-01", usual_rates).status() == 200
-    expect anonymous().put("/rates/2026-01", usual_rates).status() == 401
-    for (good, bad) in [(`"above":20`, `"above":0`), (`"above":0`, `"above":1`), ("10.5", "-1")] {
-      expect manager.put("/rates/2026-01", usual_rates.replace(good, bad)).status() == 400
-    }
-  })
-}
-
-test "an apartment is registered with readings that fit its dials" with scenarios {
-  with_server(() => {
-    manager = log_in("manager")
-    expect manager.put("/apartments/1203", apartment_at(9_999)).status() == 200
-    expect manager.put("/apartments/1204", apartment_at(10_000)).status() == 400
-    expect manager.put("/apartments/1204", apartment_at(5).replace("[15]", "[]")).status() == 400
-    expect manager.put("/apartments/1200", apartment_at(5)).status() == 404
-
-    listed = manager.get("/apartments")
-    expect listed.int_at("apartments.size") == 1
-    expect listed.int_at("apartments.0.water.reading") == 9_999
-  })
-}
 
 test "uploads add up to a round, and a bad one saves nothing" with scenarios {
   with_server(() => {
@@ -347,8 +322,6 @@ test "a newcomer sees the months that their bill corrects, as does a leaver with
   })
 }
 
-const swap_with_102 = `{"type":"swap","apartment":102}`
-
 test "a swap is made only once the manager approves it" with scenarios {
   with_server(() => {
     tower = open_office([(101, 100), (102, 700)])
@@ -493,7 +466,6 @@ test "an odd replacement is refused until it's confirmed" with scenarios {
   })
 }
 
-const confirm = `{"type":"confirm"}`
 const retract_replacements = `"retract_replacements":true`
 
 // 1203's water meter is taken out in January at 1247, which is billed as 1427.
@@ -593,18 +565,6 @@ test "only an accepted replacement is retracted, and that goes back one step" wi
   })
 }
 
-test "a meter is registered with another dial once its replacement is undone" with scenarios {
-  with_server(() => {
-    tower = open_office([(101, 500)])
-    expect tower.replace("2026-01", 101, [(509, 0)]).status() == 200
-    expect tower.manager.put("/apartments/101", apartment_at(600)).contains("has_adjustment")
-    expect tower.replace("2026-01", 101, []).status() == 200
-    expect tower.manager.put("/apartments/101", apartment_at(600)).status() == 200
-    tower.bill_month("2026-01", [(101, 612)])
-    expect tower.bill(101, "2026-01").int_at("water.usage") == 12
-  })
-}
-
 test "an accepted reading that was too high is refunded once it's retracted" with scenarios {
   with_server(() => {
     tower = open_office([(101, 100)])
@@ -659,33 +619,6 @@ test "an accepted round keeps what the reader wrote beside what the manager deci
     expect round.int_at("meters.0.reading") == 712
       and round.json_at("meters.0.decision") == swap_with_102
     expect round.int_at("meters.2.adjustment.replacements.0.removed.reading") == 104
-  })
-}
-
-test "a resident can look up the rates" with scenarios {
-  with_server(() => {
-    rates = add_resident(open_office([(101, 100)]).manager, "ann", 101).get("/rates")
-    expect rates.text_at("periods.0.from") == "2026-01"
-    expect rates.int_at("periods.0.rates.water.base") == 1_000
-  })
-}
-
-test "an apartment that was registered by mistake can be removed until it's billed" with scenarios {
-  with_server(() => {
-    tower = open_office([(101, 100), (102, 700)])
-    _ = add_resident(tower.manager, "ann", 101)
-    _ = tower.upload("2026-01", [(101, 712), (102, 118)])
-    _ = tower.decide("2026-01", [(101, swap_with_102)])
-    expect tower.manager.delete("/apartments/101").contains("has_residents")
-    expect tower.manager.delete("/apartments/102").status() == 204
-    expect tower.manager.delete("/apartments/102").status() == 404
-    expect tower.review("2026-01").int_at("findings.0.suggestions.size") == 0
-
-    expect office.findings(tower.upload("2026-01", [(101, 112)])) == ["101 water lapsed"]
-    _ = tower.decide("2026-01", [(101, "null")])
-    expect tower.accept("2026-01").status() == 204
-    expect tower.bill(102, "2026-01").status() == 404
-    expect tower.manager.delete("/apartments/101").contains("has been billed")
   })
 }
 

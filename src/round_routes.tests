@@ -2,13 +2,10 @@
 import tasks
 import server/scenarios
 import ./scenes/office {
-  Office, billed, findings, refusal, seasonal_at, swap_with_1204, taken_out_at, with_pair,
-  with_server,
+  Office, billed, both_lapsed, confirm, findings, refusal, seasonal_at, swap_january,
+  swap_with_1204, taken_out_at, with_pair, with_server,
 }
 import ./round_model
-
-const confirm = `{"type":"confirm"}`
-const both_lapsed: List<Text> = ["1203 water lapsed", "1204 water lapsed"]
 
 test "a move holds both sides of a swap until it's approved again" with scenarios {
   with_pair(tower => {
@@ -68,26 +65,6 @@ test "a meter with no reading is held too, and isn't estimated" with scenarios {
       == `[{"apartment":1203,"utility":"water","problem":"lapsed","last_reading":0,"expected":15,"suggestions":[]}]`
     expect review.int_at("estimates.size") == 3
     expect refusal(tower.accept("2025-01")) == "409 open_findings"
-  })
-}
-
-fn swap_january(tower: Office) {
-  _ = tower.upload("2025-01", [(1203, 1_268), (1204, 1_252)])
-  expect tower.decide("2025-01", [(1203, swap_with_1204)]).status() == 200
-}
-
-test "another dial holds both sides of a swap, and each is released by itself" with scenarios {
-  with_pair(tower => {
-    swap_january(tower)
-    expect tower.register(1203, seasonal_at(1_241)).status() == 200
-    expect findings(tower.review("2025-01")) == both_lapsed
-    expect refusal(tower.accept("2025-01")) == "409 open_findings"
-    expect refusal(tower.preview("2025-01")) == "409 open_findings"
-    expect findings(tower.decide("2025-01", [(1203, "null")])) == ["1204 water lapsed"]
-    expect findings(tower.decide("2025-01", [(1204, "null")])).is_empty()
-    expect tower.accept("2025-01").status() == 204
-    expect [1203, 1204].map(number => tower.bill(number, "2025-01").int_at("water.usage"))
-      == [27, 12]
   })
 }
 

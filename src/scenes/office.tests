@@ -241,3 +241,15 @@ pub fn billed(bill: Reply, path: Str) -> (Int, Int) {
 }
 
 pub fn refusal(reply: Reply) -> Text { "{reply.status()} {reply.text_at("error")}" }
+
+pub const confirm = `{"type":"confirm"}`
+
+pub const both_lapsed: List<Text> = ["1203 water lapsed", "1204 water lapsed"]
+
+pub const swap_with_102 = `{"type":"swap","apartment":102}`
+
+// Uploads two usual readings for January 2025, and approves their swap.
+pub fn swap_january(tower: Office) {
+  _ = tower.upload("2025-01", [(1203, 1_268), (1204, 1_252)])
+  expect tower.decide("2025-01", [(1203, swap_with_1204)]).int_at("decided.size") == 2
+}
