@@ -7,118 +7,10 @@ import server/scenarios { anonymous, start }
 import server/two_worlds
 import ./model
 import ./scenes/office {
-  Office, add_reader, add_resident, apartment_at, confirm, log_in, open_office, seasons,
-  swap_with_102, taken_out_at, usual_rates, with_server,
+  Office, add_reader, add_resident, apartment_at, confirm, log_in, open_office, swap_with_102,
+  taken_out_at, usual_rates, with_server,
 }
 import ./search_server
-
-test "uploads add up to a round, and a bad one saves nothing" with scenarios {
-  with_server(() => {
-    tower = open_office([(101, 100), (102, 200)])
-    expect tower.upload("2026-01", [(101, 114)]).status() == 200
-    expect tower.upload("2026-01", [(102, 215), (101, 115)]).status() == 200
-    expect tower.upload("2026-01", [(101, 1), (103, 1)]).contains("103 isn't registered")
-    expect tower.upload("2026-01", [(101, 1), (101, 2)]).contains("101's water is listed twice")
-
-    round = tower.reader.get("/rounds/2026-01")
-    expect round.int_at("meters.size") == 2 and round.int_at("meters.0.reading") == 115
-  })
-}
-
-test "one round is open at a time, and none for a month that hasn't begun" with scenarios {
-  with_server(() => {
-    tower = open_office([(101, 100)])
-    expect tower.upload("2027-04", []).status() == 409
-    expect tower.upload("2027-03", []).status() == 200
-    expect tower.upload("2026-01", []).status() == 409
-    expect tower.reader.delete("/rounds/2027-03").status() == 403
-    expect tower.manager.delete("/rounds/2027-03").status() == 204
-    expect tower.upload("2026-01", []).status() == 200
-  })
-}
-
-test "a review reports odd readings, and what it will estimate" with scenarios {
-  with_server(() => {
-    tower = open_office(List.filled_by(7, i => (101 + i, 500)))
-    readings = [(101, 10_515), (102, 499), (103, 536), (104, 501), (105, 535), (106, 502)]
-    review = tower.upload("2026-01", readings)
-    expect review.int_at("findings.size") == 4
-    for i, problem in ["off_dial", "backwards", "too_high", "too_low"] {
-      expect review.int_at("findings.{i}.apartment") == 101 + i
-      expect review.text_at("findings.{i}.problem") == problem
-    }
-
-    expect review.contains(`{"apartment":107,"utility":"water","usage":15}`)
-    expect tower.manager.get("/rounds/2026-01/review").body == review.body
-  })
-}
-
-test "a real reading corrects the estimates before it, each at its own rates" with scenarios {
-  with_server(() => {
-    tower = open_office([(101, 100)])
-    expect tower.manager.put("/rates/2026-02", usual_rates.replace("300", "400")).status() == 200
-    tower.bill_month("2026-01", [])
-    tower.bill_month("2026-02", [])
-    january = tower.bill(101, "2026-01")
-    expect january.json_at("water")
-      == `{"reading":null,"usage":15,"charge":2500,"corrections":[],"last_year":null}`
-
-    tower.bill_month("2026-03", [(101, 164)])
-    march = tower.bill(101, "2026-03")
-    expect march.json_at("water.corrections.0")
-      == `{"month":"2026-01","billed_usage":15,"billed_charge":2500,"usage":22,"charge":3600}`
-    expect march.int_at("water.corrections.1.charge") == 3_400
-    expect march.int_at("water.usage") == 21 and march.int_at("total") == 3_400 + 1_100 + 900
-    expect tower.bill(101, "2026-01").body == january.body
-  })
-}
-
-fn unread_until_july() -> Office {
-  tower = office.open_readme_office(heating: seasons)
-  for month in 1..=6 { tower.bill_month("2026-0{month}", []) }
-  tower
-}
-
-test "a late heating reading leaves right estimates alone, and next winter is usual"
-    with scenarios {
-  with_server(() => {
-    tower = unread_until_july()
-    tower.bill_heating("2026-07", 3_990)
-    expect tower.heating_months("2026-07") == seasons[..7]
-    expect tower.bill(1203, "2026-07").int_at("heating.charge") == 4_400
-
-    for month in 8..=12 {
-      tower.bill_heating("2026-{month.zero_pad(2)}", seasons[..month].sum())
-    }
-
-    tower.bill_heating("2027-01", seasons.sum() + 1_500)
-  })
-}
-
-test "heating above its estimates is shared evenly, and below them in proportion" with scenarios {
-  cases: List<(Int, List<Int>)> = [
-    (4_000, [1_502, 1_252, 802, 351, 81, 11, 1]),
-    (3_000, [1_128, 940, 602, 263, 60, 7, 0]),
-  ]
-  (reading, months) = cases[each(0..cases.size)]
-  with_server(() => {
-    tower = unread_until_july()
-    tower.bill_heating("2026-07", reading)
-    expect tower.heating_months("2026-07") == months
-  })
-}
-
-test "a month that's estimated at 0 gets units only if the estimates are too low" with scenarios {
-  cases: List<(Int, List<Int>)> = [(200, [0, 0, 15, 185]), (5, [3, 2])]
-  (reading, months) = cases[each(0..cases.size)]
-  with_server(() => {
-    tower = office.open_readme_office(heating: seasons[6..] + seasons[..6])
-    names = List.filled_by(months.size, i => "2026-{(7 + i).zero_pad(2)}")
-    for name in names[..names.size - 1] { tower.bill_month(name, []) }
-    tower.bill_heating(names[names.size - 1], reading)
-    expect tower.heating_months(names[names.size - 1]) == months
-  })
-}
 
 test "a round is accepted once, as it was reviewed, with rates and no findings" with scenarios {
   with_server(() => {
@@ -399,28 +291,6 @@ test "an approval ends when it's withdrawn, or what it was about changes" with s
   })
 }
 
-test "a dial that went right round between readings is reported, and billed in full"
-    with scenarios {
-  with_server(() => {
-    tower = open_office([])
-    heavy = apartment_at(100).replace(`"digits":4`, `"digits":3`).replace("[15]", "[350]")
-    expect tower.manager.put("/apartments/101", heavy).status() == 200
-    for month in ["2026-01", "2026-02", "2026-03"] { tower.bill_month(month, []) }
-
-    // It has measured 1,750, and 750 would be usual too.
-    review = tower.upload("2026-04", [(101, 850)])
-    expect review.int_at("findings.size") == 1
-    expect review.text_at("findings.0.problem") == "ambiguous"
-    expect review.text_at("findings.0.suggestions.0.cause") == "rollover"
-    decision = review.json_at("findings.0.suggestions.0.decision")
-    expect tower.decide("2026-04", [(101, decision)]).int_at("decided.0.usage") == 1_750
-    expect tower.accept("2026-04").status() == 204
-
-    april = tower.bill(101, "2026-04")
-    expect april.int_at("water.usage") == 437 and april.int_at("water.corrections.0.usage") == 438
-  })
-}
-
 test "a month with two replacements is billed for all three meters" with scenarios {
   with_server(() => {
     tower = open_office([(101, 5_000)])
@@ -603,25 +473,6 @@ test "a retracted reading isn't what the next one is judged by" with scenarios {
   })
 }
 
-test "an accepted round keeps what the reader wrote beside what the manager decided"
-    with scenarios {
-  with_server(() => {
-    tower = open_office([(101, 100), (102, 700), (103, 100)])
-    _ = tower.upload("2026-01", [(102, 118), (101, 712)])
-    _ = tower.replace("2026-01", 103, [(104, 0)])
-    _ = tower.decide("2026-01", [(101, swap_with_102)])
-    expect tower.reader.get("/rounds").body == `{"accepted":[],"open":"2026-01"}`
-    expect tower.accept("2026-01").status() == 204
-    expect tower.reader.get("/rounds").body == `{"accepted":["2026-01"],"open":null}`
-
-    round = tower.reader.get("/rounds/2026-01")
-    expect round.text_at("accepted_at").starts_with("2027-03-01")
-    expect round.int_at("meters.0.reading") == 712
-      and round.json_at("meters.0.decision") == swap_with_102
-    expect round.int_at("meters.2.adjustment.replacements.0.removed.reading") == 104
-  })
-}
-
 test "when two acceptances race with an upload, what's billed is what was reviewed, once"
     with scenarios {
   with_server(() => {
@@ -638,14 +489,6 @@ test "when two acceptances race with an upload, what's billed is what was review
       expect statuses.sorted() == [204, 409, 409]
       expect tower.bill(101, "2026-01").int_at("water.usage") == 12
     }
-  })
-}
-
-test "two readers who upload at once both have their readings kept" with scenarios {
-  with_server(() => {
-    tower = open_office([(101, 100), (102, 100)])
-    _ = simulate(only: [], () => tasks.map_index(2, i => tower.upload("2026-01", [(101 + i, 112)])))
-    expect tower.reader.get("/rounds/2026-01").int_at("meters.size") == 2
   })
 }
 

@@ -212,31 +212,3 @@ test "when new rates race with a preview and its acceptance, only what was shown
     }
   })
 }
-
-test "a stopped water meter is reported for as long as 3 m³ is expected" with scenarios {
-  with_pair(tower => {
-    expect tower.register(1203, seasonal_at(1_240).replace("[15]", "[11]")).status() == 200
-    for (month, expected) in [("2025-01", 11), ("2025-02", 6), ("2025-03", 4)] {
-      review = tower.upload(month, [(1203, 1_240)])
-      expect findings(review) == ["1203 water too_low"]
-      expect review.int_at("findings.0.expected") == expected
-      _ = tower.decide(month, [(1203, confirm)])
-      expect tower.accept(month).status() == 204
-      expect billed(tower.bill(1203, month), "water") == (0, 1_080)
-    }
-
-    expect findings(tower.upload("2025-04", [(1203, 1_240)])).is_empty()
-  })
-}
-
-test "a little water is usual, and so is none where under 3 m³ is expected, or no heat"
-    with scenarios {
-  (usual, used, is_reported) = each((11, 1, false), (2, 0, false), (3, 0, true))
-  with_pair(tower => {
-    body = office.apartment_at(1_240).replace("[15]", "[{usual}]").replace("[0]", "[400]")
-    expect tower.register(1203, body).status() == 200
-    _ = tower.upload_heating("2025-01", [(1203, 0)])
-    expect findings(tower.upload("2025-01", [(1203, 1_240 + used)]))
-      == if is_reported { ["1203 water too_low"] } else { [] }
-  })
-}

@@ -1,0 +1,56 @@
+// Opening a round, uploading its readings and looking back at it.
+import tasks
+import server/scenarios
+import ./office { open_office, swap_with_102, with_server }
+
+test "uploads add up to a round, and a bad one saves nothing" with scenarios {
+  with_server(() => {
+    tower = open_office([(101, 100), (102, 200)])
+    expect tower.upload("2026-01", [(101, 114)]).status() == 200
+    expect tower.upload("2026-01", [(102, 215), (101, 115)]).status() == 200
+    expect tower.upload("2026-01", [(101, 1), (103, 1)]).contains("103 isn't registered")
+    expect tower.upload("2026-01", [(101, 1), (101, 2)]).contains("101's water is listed twice")
+
+    round = tower.reader.get("/rounds/2026-01")
+    expect round.int_at("meters.size") == 2 and round.int_at("meters.0.reading") == 115
+  })
+}
+
+test "one round is open at a time, and none for a month that hasn't begun" with scenarios {
+  with_server(() => {
+    tower = open_office([(101, 100)])
+    expect tower.upload("2027-04", []).status() == 409
+    expect tower.upload("2027-03", []).status() == 200
+    expect tower.upload("2026-01", []).status() == 409
+    expect tower.reader.delete("/rounds/2027-03").status() == 403
+    expect tower.manager.delete("/rounds/2027-03").status() == 204
+    expect tower.upload("2026-01", []).status() == 200
+  })
+}
+
+test "an accepted round keeps what the reader wrote beside what the manager decided"
+    with scenarios {
+  with_server(() => {
+    tower = open_office([(101, 100), (102, 700), (103, 100)])
+    _ = tower.upload("2026-01", [(102, 118), (101, 712)])
+    _ = tower.replace("2026-01", 103, [(104, 0)])
+    _ = tower.decide("2026-01", [(101, swap_with_102)])
+    expect tower.reader.get("/rounds").body == `{"accepted":[],"open":"2026-01"}`
+    expect tower.accept("2026-01").status() == 204
+    expect tower.reader.get("/rounds").body == `{"accepted":["2026-01"],"open":null}`
+
+    round = tower.reader.get("/rounds/2026-01")
+    expect round.text_at("accepted_at").starts_with("2027-03-01")
+    expect round.int_at("meters.0.reading") == 712
+      and round.json_at("meters.0.decision") == swap_with_102
+    expect round.int_at("meters.2.adjustment.replacements.0.removed.reading") == 104
+  })
+}
+
+test "two readers who upload at once both have their readings kept" with scenarios {
+  with_server(() => {
+    tower = open_office([(101, 100), (102, 100)])
+    _ = simulate(only: [], () => tasks.map_index(2, i => tower.upload("2026-01", [(101 + i, 112)])))
+    expect tower.reader.get("/rounds/2026-01").int_at("meters.size") == 2
+  })
+}
