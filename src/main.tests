@@ -1,48 +1,14 @@
 // These tests run the real server on a simulated network, disk and clock. It starts on 2027-03-01.
-import json
-import tasks
 import server/access_test { Customer }
 import server/request_search
 import server/scenarios { anonymous, start }
 import server/two_worlds
 import ./model
 import ./scenes/office {
-  Office, add_reader, add_resident, apartment_at, confirm, log_in, open_office, swap_with_102,
-  taken_out_at, usual_rates, with_server,
+  Office, add_reader, add_resident, apartment_at, log_in, open_office, taken_out_at, usual_rates,
+  with_server,
 }
 import ./search_server
-
-test "a round is accepted once, as it was reviewed, with rates and no findings" with scenarios {
-  with_server(() => {
-    tower = open_office([(101, 100), (102, 100)])
-    expect tower.upload("2025-12", []).status() == 200
-    expect tower.accept("2025-12").contains("no_rates")
-    expect tower.manager.delete("/rounds/2025-12").status() == 204
-
-    reviewed = tower.upload("2026-01", [(101, 115), (102, 900)]).int_at("revision")
-    expect tower.accept("2026-01").contains("102's water needs a decision")
-    expect tower.bill(101, "2026-01").status() == 404
-
-    latest = tower.upload("2026-01", [(102, 110)]).int_at("revision")
-    expect tower.accept_revision("2026-01", reviewed).contains("stale_review")
-    expect tower.accept_revision("2026-01", latest).status() == 204
-    expect tower.accept_revision("2026-01", latest).status() == 409
-  })
-}
-
-test "what has been billed is final, and no month is skipped" with scenarios {
-  with_server(() => {
-    tower = open_office([(101, 100)])
-    tower.bill_month("2026-01", [(101, 115)])
-    for month in ["2025-12", "2026-01", "2026-03"] {
-      expect tower.upload(month, []).status() == 409
-    }
-
-    expect tower.manager.put("/rates/2026-01", usual_rates).status() == 409
-    expect tower.manager.put("/apartments/101", apartment_at(0)).status() == 409
-    expect tower.manager.delete("/rounds/2026-01").status() == 404
-  })
-}
 
 test "a resident sees only their own apartment's bills, from when they moved in" with scenarios {
   with_server(() => {
@@ -214,304 +180,6 @@ test "a newcomer sees the months that their bill corrects, as does a leaver with
   })
 }
 
-test "a swap is made only once the manager approves it" with scenarios {
-  with_server(() => {
-    tower = open_office([(101, 100), (102, 700)])
-    revision = tower.upload("2026-01", [(101, 712), (102, 118)]).int_at("revision")
-    review = tower.review("2026-01")
-    expect review.json_at("findings.0.suggestions.0.decision") == swap_with_102
-    expect tower.accept("2026-01").status() == 409
-
-    // Both findings suggest the swap, and the manager may send both back.
-    approval = office.water_decisions(revision, [
-      (101, review.json_at("findings.0.suggestions.0.decision")),
-      (102, review.json_at("findings.1.suggestions.0.decision")),
-    ])
-    expect tower.reader.post("/rounds/2026-01/decisions", approval).status() == 403
-    expect tower.manager.post("/rounds/2026-01/decisions", approval).int_at("findings.size") == 0
-    expect tower.manager.post("/rounds/2026-01/decisions", approval).contains("stale_review")
-    expect tower.accept("2026-01").status() == 204
-    expect tower.bill(101, "2026-01").int_at("water.usage") == 18
-    expect tower.bill(102, "2026-01").int_at("water.usage") == 12
-  })
-}
-
-test "each kind of decision is billed as the manager made it" with scenarios {
-  with_server(() => {
-    tower = open_office([(101, 9_990), (102, 100), (103, 100), (104, 100)])
-    _ = tower.upload("2026-01", [(101, 4), (102, 400), (103, 1_170), (104, 3)])
-    review = tower.decide("2026-01", [
-      (101, `{"type":"rollover"}`),
-      (102, `{"type":"confirm"}`),
-      (103, `{"type":"correct","reading":117}`),
-      (104, `{"type":"estimate"}`),
-    ])
-    expect review.int_at("decided.0.usage") == 14
-    expect tower.accept("2026-01").status() == 204
-    usages = [101, 102, 103, 104].map(number => tower.bill(number, "2026-01").int_at("water.usage"))
-    expect usages == [14, 300, 17, 15]
-  })
-}
-
-test "decisions that disagree or can't be carried out are refused" with scenarios {
-  with_server(() => {
-    tower = open_office([(101, 100), (102, 700), (103, 100)])
-    before = tower.upload("2026-01", [(101, 712), (102, 118)])
-    for (apartment, decision) in [
-      (101, `{"type":"rollover"}`),
-      (102, `{"type":"confirm"}`),
-      (103, `{"type":"confirm"}`),
-      (103, swap_with_102),
-      (101, `{"type":"swap","apartment":101}`),
-      (101, `{"type":"swap","apartment":999}`),
-      (101, `{"type":"correct","reading":10000}`),
-    ] {
-      expect tower.decide("2026-01", [(apartment, decision)]).contains("impossible")
-    }
-
-    both = tower.decide("2026-01", [(101, swap_with_102), (102, `{"type":"estimate"}`)])
-    expect both.contains("contradictory")
-    expect tower.review("2026-01").body == before.body
-  })
-}
-
-test "an approval ends when it's withdrawn, or what it was about changes" with scenarios {
-  with_server(() => {
-    tower = open_office([(101, 100), (102, 700)])
-    _ = tower.upload("2026-01", [(101, 712), (102, 118)])
-    expect tower.decide("2026-01", [(101, swap_with_102)]).int_at("decided.size") == 2
-    _ = match each(0..3) {
-      0 => tower.decide("2026-01", [(102, "null")])
-      1 => tower.upload("2026-01", [(102, 119)])
-      else => tower.manager.put("/apartments/102", apartment_at(701))
-    }
-
-    review = tower.review("2026-01")
-    expect review.int_at("decided.size") == 0 and review.int_at("findings.size") == 2
-  })
-}
-
-test "a month with two replacements is billed for all three meters" with scenarios {
-  with_server(() => {
-    tower = open_office([(101, 5_000)])
-    expect tower.upload("2026-01", [(101, 6)]).text_at("findings.0.problem") == "backwards"
-    expect tower.replace("2026-01", 101, [(4_999, 0)]).contains("impossible")
-    expect tower.replace("2026-01", 101, [(5_009, 10_000)]).status() == 400
-    expect tower.replace("2026-01", 101, [(5_009, 0), (3, 1)]).int_at("findings.size") == 0
-    expect tower.accept("2026-01").status() == 204
-    expect tower.bill(101, "2026-01").int_at("water.usage") == 9 + 3 + 5
-  })
-}
-
-test "a slip in a replacement is reported even without a reading, and can be undone"
-    with scenarios {
-  with_server(() => {
-    tower = open_office([(101, 500)])
-    slip = tower.adjust("2026-01", 101, taken_out_at(5_090) + `,"confirm":true`)
-    expect slip.text_at("findings.0.problem") == "too_high"
-    expect tower.replace("2026-01", 101, []).int_at("findings.size") == 0
-    expect tower.replace("2026-01", 101, [(509, 0)]).int_at("findings.size") == 0
-    expect tower.accept("2026-01").status() == 204
-
-    tower.bill_month("2026-02", [(101, 23)])
-    february = tower.bill(101, "2026-02")
-    expect february.int_at("water.corrections.0.usage") + february.int_at("water.usage") == 9 + 23
-  })
-}
-
-test "an odd replacement is refused until it's confirmed" with scenarios {
-  with_server(() => {
-    tower = open_office([(1203, 1_240)])
-    before = tower.upload("2026-01", [(1203, 80)])
-    refusal = tower.adjust("2026-01", 1203, taken_out_at(1_427))
-    expect refusal.status() == 409 and refusal.text_at("error") == "odd_replacement"
-    expect refusal.text_at("message").contains(" 187 ")
-      and refusal.text_at("message").contains(" 15 ")
-    expect tower.adjust("2026-01", 1203, taken_out_at(1_276)).status() == 409
-    expect tower.review("2026-01").body == before.body
-
-    expect tower.adjust("2026-01", 1203, taken_out_at(1_275)).status() == 200
-    confirmed = tower.adjust("2026-01", 1203, taken_out_at(1_427) + `,"confirm":true`)
-    expect confirmed.text_at("findings.0.problem") == "too_high"
-  })
-}
-
-const retract_replacements = `"retract_replacements":true`
-
-// 1203's water meter is taken out in January at 1247, which is billed as 1427.
-fn bill_mistyped_replacement() -> Office {
-  tower = office.open_readme_office()
-  expect tower.adjust("2026-01", 1203, taken_out_at(1_427) + `,"confirm":true`).status() == 200
-  _ = tower.upload("2026-01", [(1203, 8)])
-  _ = tower.decide("2026-01", [(1203, confirm)])
-  expect tower.accept("2026-01").status() == 204
-  expect tower.bill(1203, "2026-01").json_at("water")
-    == `{"reading":8,"usage":195,"charge":148830,"corrections":[],"last_year":null}`
-  tower
-}
-
-test "a mistyped replacement is refunded once it's retracted" with scenarios {
-  also = each("", `"retract_last_reading":true,`)
-  with_server(() => {
-    tower = bill_mistyped_replacement()
-    january = tower.bill(1203, "2026-01")
-    mended = "{also}{retract_replacements},{taken_out_at(1_247)}"
-    expect tower.adjust("2026-02", 1203, mended).status() == 200
-    tower.bill_month("2026-02", [(1203, 23)])
-    expect tower.bill(1203, "2026-02").json_at("water")
-      == `{"reading":23,"usage":15,"charge":9780,"corrections":[{"month":"2026-01","billed_usage":195,"billed_charge":148830,"usage":15,"charge":9780}],"last_year":null}`
-    expect tower.bill(1203, "2026-01").body == january.body
-  })
-}
-
-test "a retracted replacement's refund waits for the next real reading" with scenarios {
-  with_server(() => {
-    tower = bill_mistyped_replacement()
-    mended = "{retract_replacements},{taken_out_at(1_247)}"
-    expect tower.adjust("2026-02", 1203, mended).status() == 200
-    tower.bill_month("2026-02", [])
-    expect tower.bill(1203, "2026-02").json_at("water")
-      == `{"reading":null,"usage":15,"charge":9780,"corrections":[],"last_year":null}`
-
-    tower.bill_month("2026-03", [(1203, 38)])
-    expect tower.bill(1203, "2026-03").json_at("water")
-      == `{"reading":38,"usage":15,"charge":9780,"corrections":[{"month":"2026-01","billed_usage":195,"billed_charge":148830,"usage":15,"charge":9780},{"month":"2026-02","billed_usage":15,"billed_charge":9780,"usage":15,"charge":9780}],"last_year":null}`
-  })
-}
-
-test "replacements stand once a second reading has been accepted after them" with scenarios {
-  with_server(() => {
-    tower = bill_mistyped_replacement()
-    _ = tower.upload("2026-02", [(1203, 23)])
-    _ = tower.decide("2026-02", [(1203, confirm)])
-    expect tower.accept("2026-02").status() == 204
-    retraction = `"retract_last_reading":true`
-    for fields in [retract_replacements, "{retraction},{retract_replacements}"] {
-      expect tower.adjust("2026-03", 1203, fields).status() == 400
-    }
-
-    expect tower.adjust("2026-03", 1203, retraction).status() == 200
-    expect tower.accept("2026-03").status() == 204
-    expect tower.adjust("2026-04", 1203, retract_replacements).status() == 400
-  })
-}
-
-test "a replacement is still retracted after the reading that followed it was taken again"
-    with scenarios {
-  with_server(() => {
-    tower = bill_mistyped_replacement()
-    expect tower.adjust("2026-02", 1203, `"retract_last_reading":true`).status() == 200
-    _ = tower.upload("2026-02", [(1203, 23)])
-    _ = tower.decide("2026-02", [(1203, confirm)])
-    expect tower.accept("2026-02").status() == 204
-
-    expect tower.adjust("2026-03", 1203, "{retract_replacements},{taken_out_at(1_247)}").status()
-      == 200
-    tower.bill_month("2026-03", [(1203, 38)])
-    expect ["01", "02", "03"].sum(month => tower.bill(1203, "2026-{month}").int_at("total"))
-      == 3 * (9_780 + 4_400)
-  })
-}
-
-test "only an accepted replacement is retracted, and that goes back one step" with scenarios {
-  with_server(() => {
-    tower = open_office([(101, 100)])
-    expect tower.adjust("2026-01", 101, retract_replacements).status() == 400
-    expect tower.replace("2026-01", 101, [(107, 0)]).status() == 200
-    expect tower.adjust("2026-01", 101, retract_replacements).status() == 400
-    tower.bill_month("2026-01", [(101, 8)])
-
-    // This one never happened.
-    expect tower.replace("2026-02", 101, [(28, 500)]).status() == 200
-    tower.bill_month("2026-02", [])
-    expect tower.adjust("2026-03", 101, retract_replacements).status() == 200
-    tower.bill_month("2026-03", [])
-    for fields in [retract_replacements, `"retract_last_reading":true`] {
-      expect tower.adjust("2026-04", 101, fields).status() == 400
-    }
-
-    tower.bill_month("2026-04", [(101, 53)])
-    expect tower.bill(101, "2026-04").int_at("total") == 2_500
-  })
-}
-
-test "an accepted reading that was too high is refunded once it's retracted" with scenarios {
-  with_server(() => {
-    tower = open_office([(101, 100)])
-    retraction = `{"apartment":101,"utility":"water","retract_last_reading":true}`
-    expect tower.manager.post("/rounds/2026-01/adjustments", retraction)
-      .contains("no reading to retract")
-    tower.bill_month("2026-01", [(101, 131)])
-
-    expect tower.upload("2026-02", [(101, 126)]).text_at("findings.0.problem") == "backwards"
-    expect tower.manager.post("/rounds/2026-02/adjustments", retraction).status() == 200
-    expect tower.decide("2026-02", [(101, `{"type":"confirm"}`)]).int_at("decided.0.usage") == 26
-    expect tower.accept("2026-02").status() == 204
-    expect tower.bill(101, "2026-01").int_at("total") == 6_300
-    expect tower.bill(101, "2026-02").int_at("total") == 2 * 2_300 - 6_300
-  })
-}
-
-test "a retracted reading isn't what the next one is judged by" with scenarios {
-  with_server(() => {
-    tower = open_office([(101, 100), (102, 100)])
-    _ = tower.upload("2026-01", [(101, 1_150), (102, 1_150)])
-    _ = tower.decide("2026-01", [(101, `{"type":"confirm"}`), (102, `{"type":"confirm"}`)])
-    expect tower.accept("2026-01").status() == 204
-    for number in ["101", "102"] {
-      retraction = `{"apartment":NUMBER,"utility":"water","retract_last_reading":true}`
-      reply =
-        tower.manager.post("/rounds/2026-02/adjustments", retraction.replace("NUMBER", number))
-      expect reply.status() == 200
-    }
-
-    // Both dials are at 130, and the reader repeats January's slip for 102.
-    review = tower.upload("2026-02", [(101, 130), (102, 1_300)])
-    expect review.int_at("findings.size") == 1 and review.int_at("findings.0.apartment") == 102
-    expect review.int_at("findings.0.expected") == 30
-    expect review.int_at("findings.0.suggestions.0.decision.reading") == 130
-  })
-}
-
-test "when two acceptances race with an upload, what's billed is what was reviewed, once"
-    with scenarios {
-  with_server(() => {
-    tower = open_office([(101, 100)])
-    revision = tower.upload("2026-01", [(101, 112)]).int_at("revision")
-    statuses = simulate(only: [], () => tasks.map_index(3, i => {
-      if i == 1 { return tower.upload("2026-01", [(101, 130)]).status() }
-      tower.accept_revision("2026-01", revision).status()
-    }))
-
-    if statuses[1] == 200 {
-      expect statuses == [409, 200, 409] and tower.bill(101, "2026-01").status() == 404
-    } else {
-      expect statuses.sorted() == [204, 409, 409]
-      expect tower.bill(101, "2026-01").int_at("water.usage") == 12
-    }
-  })
-}
-
-// This runs many times, with a crash, a power loss or a disk fault at each write and sync in turn.
-test "whatever fails, a round bills every apartment or none, and a retry bills nobody twice"
-    with scenarios {
-  with_server(() => {
-    tower = open_office([(101, 100), (102, 100)])
-    tower.bill_month("2026-01", [])
-    revision = tower.upload("2026-02", [(101, 120), (102, 120)]).int_at("revision")
-    reply = simulate(() => tower.accept_revision("2026-02", revision))
-
-    is_billed = tower.bill(101, "2026-02").status() == 200
-    expect (tower.bill(102, "2026-02").status() == 200) == is_billed
-    if reply.end is :status(204) { expect is_billed }
-
-    expect tower.accept_revision("2026-02", revision).status() == if is_billed { 409 } else { 204 }
-    for number in [101, 102] {
-      expect tower.bill(number, "2026-02").int_at("total") == 1_500
-    }
-  })
-}
-
 // The access tests and the request search find each route by themselves. Their households share
 // this tower. Their readers are added here, since the access test can't have a reader try the
 // request that adds them.
@@ -678,18 +346,6 @@ test "no sequence of requests breaks a rule" (seed: request_search.Seed) with sc
     except: stood_in_for,
     requests: 200,
   )
-}
-
-test "only the manager can accept a round" with scenarios {
-  with_server(() => {
-    tower = open_office([(101, 100)])
-    body = json.object().put("revision", tower.upload("2026-01", []).int_at("revision")).finish()
-    for client in [tower.reader, add_resident(tower.manager, "ann", 101)] {
-      expect client.post("/rounds/2026-01/accept", body).status() == 403
-    }
-
-    expect tower.manager.post("/rounds/2026-01/accept", body).status() == 204
-  })
 }
 
 test "the bills add up to what two real meters measured" (

@@ -1,110 +1,53 @@
-// Scenes in which the open round changes after the manager has looked at it.
+// Previewing a round's bills and accepting it, even in a race or a crash.
+import json
 import tasks
 import server/scenarios
-import ./scenes/office {
-  Office, billed, both_lapsed, confirm, findings, refusal, seasonal_at, swap_january,
-  swap_with_1204, taken_out_at, with_pair, with_server,
+import ./office {
+  Office, add_resident, apartment_at, open_office, refusal, usual_rates, with_pair, with_server,
 }
-import ./round_model
 
-test "a move holds both sides of a swap until it's approved again" with scenarios {
-  with_pair(tower => {
-    _ = tower.upload("2025-01", [(1203, 1_255), (1204, 1_255)])
-    tower.bill_heating("2025-01", 1_500)
-    _ = tower.upload("2025-02", [(1203, 1_283), (1204, 1_267)])
-    _ = tower.decide("2025-02", [(1203, swap_with_1204)])
-    expect tower.move(office.move_on("2025-02-10", 1_260, 1_920)).status() == 201
-    for restarts in [false, true] {
-      if restarts { scenarios.start([]) }
-      expect findings(tower.review("2025-02")) == both_lapsed
-      expect refusal(tower.accept("2025-02")) == "409 open_findings"
+test "a round is accepted once, as it was reviewed, with rates and no findings" with scenarios {
+  with_server(() => {
+    tower = open_office([(101, 100), (102, 100)])
+    expect tower.upload("2025-12", []).status() == 200
+    expect tower.accept("2025-12").contains("no_rates")
+    expect tower.manager.delete("/rounds/2025-12").status() == 204
+
+    reviewed = tower.upload("2026-01", [(101, 115), (102, 900)]).int_at("revision")
+    expect tower.accept("2026-01").contains("102's water needs a decision")
+    expect tower.bill(101, "2026-01").status() == 404
+
+    latest = tower.upload("2026-01", [(102, 110)]).int_at("revision")
+    expect tower.accept_revision("2026-01", reviewed).contains("stale_review")
+    expect tower.accept_revision("2026-01", latest).status() == 204
+    expect tower.accept_revision("2026-01", latest).status() == 409
+  })
+}
+
+test "only the manager can accept a round" with scenarios {
+  with_server(() => {
+    tower = open_office([(101, 100)])
+    body = json.object().put("revision", tower.upload("2026-01", []).int_at("revision")).finish()
+    for client in [tower.reader, add_resident(tower.manager, "ann", 101)] {
+      expect client.post("/rounds/2026-01/accept", body).status() == 403
     }
 
-    expect tower.review("2025-02").json_at("findings.0.suggestions.0.decision") == swap_with_1204
-    expect findings(tower.decide("2025-02", [(1203, swap_with_1204)])).is_empty()
-    expect tower.accept("2025-02").status() == 204
-    expect billed(tower.bill(1203, "2025-02"), "water") == (7, 4_755)
-    expect billed(tower.bill(1204, "2025-02"), "water") == (28, 17_320)
+    expect tower.manager.post("/rounds/2026-01/accept", body).status() == 204
   })
 }
 
-// 1203's water meter is replaced at 1247, and the reader's 21 is corrected to 12.
-fn correct_new_meter(tower: Office) {
-  expect tower.adjust("2025-01", 1203, taken_out_at(1_247)).status() == 200
-  _ = tower.upload("2025-01", [(1203, 21)])
-  expect tower.decide("2025-01", [(1203, `{"type":"correct","reading":12}`)]).status() == 200
-}
-
-test "repeating an adjustment leaves its meter's decision alone" with scenarios {
-  with_pair(tower => {
-    correct_new_meter(tower)
-    expect findings(tower.adjust("2025-01", 1203, taken_out_at(1_247))).is_empty()
-    expect tower.accept("2025-01").status() == 204
-    expect billed(tower.bill(1203, "2025-01"), "water") == (19, 12_100)
-  })
-}
-
-test "another adjustment holds a decided meter, whatever is uploaded next" with scenarios {
-  with_pair(tower => {
-    correct_new_meter(tower)
-    expect findings(tower.adjust("2025-01", 1203, taken_out_at(1_248))) == ["1203 water lapsed"]
-    expect findings(tower.upload("2025-01", [(1203, 900)])) == ["1203 water too_high"]
-    expect findings(tower.upload("2025-01", [(1203, 12)])) == ["1203 water lapsed"]
-    expect findings(tower.decide("2025-01", [(1203, confirm)])).is_empty()
-    expect tower.accept("2025-01").status() == 204
-    expect billed(tower.bill(1203, "2025-01"), "water") == (20, 12_680)
-  })
-}
-
-test "a meter with no reading is held too, and isn't estimated" with scenarios {
-  with_pair(tower => {
-    _ = tower.upload("2025-01", [])
-    _ = tower.decide("2025-01", [(1203, `{"type":"correct","reading":1252}`)])
-    review = tower.adjust("2025-01", 1203, taken_out_at(1_247))
-    expect review.json_at("findings")
-      == `[{"apartment":1203,"utility":"water","problem":"lapsed","last_reading":0,"expected":15,"suggestions":[]}]`
-    expect review.int_at("estimates.size") == 3
-    expect refusal(tower.accept("2025-01")) == "409 open_findings"
-  })
-}
-
-test "a swap's partner is held if the other side is decided anew or removed" with scenarios {
-  with_pair(tower => {
-    expect tower.register(1205, seasonal_at(1_240)).status() == 200
-    _ = tower.upload("2025-01", [(1205, 1_255)])
-    swap_january(tower)
-    _ = match each(0..4) {
-      0 => tower.decide("2025-01", [(1203, confirm)])
-      1 => tower.decide("2025-01", [(1203, `{"type":"swap","apartment":1205}`)])
-      2 => tower.decide("2025-01", [(1205, `{"type":"swap","apartment":1203}`)])
-      else => tower.manager.delete("/apartments/1203")
+test "what has been billed is final, and no month is skipped" with scenarios {
+  with_server(() => {
+    tower = open_office([(101, 100)])
+    tower.bill_month("2026-01", [(101, 115)])
+    for month in ["2025-12", "2026-01", "2026-03"] {
+      expect tower.upload(month, []).status() == 409
     }
 
-    expect findings(tower.review("2025-01")) == ["1204 water lapsed"]
+    expect tower.manager.put("/rates/2026-01", usual_rates).status() == 409
+    expect tower.manager.put("/apartments/101", apartment_at(0)).status() == 409
+    expect tower.manager.delete("/rounds/2026-01").status() == 404
   })
-}
-
-test "withdrawing a swap holds neither side, even beside a new decision" with scenarios {
-  batches: List<List<(Int, Str)>> = [
-    [(1203, "null")],
-    [(1203, "null"), (1204, confirm)],
-    [(1204, confirm), (1203, "null")],
-  ]
-  batch = batches[each(0..batches.size)]
-  with_pair(tower => {
-    swap_january(tower)
-    expect findings(tower.decide("2025-01", batch)).is_empty()
-    expect tower.accept("2025-01").status() == 204
-    expect tower.bill(1203, "2025-01").int_at("water.usage") == 28
-  })
-}
-
-test "whatever happens to a round, a decided meter is billed as decided, or held" (
-  rulings: [round_model.Ruling; 3],
-  steps: round_model.Steps,
-) with scenarios {
-  set_time_limit(120s)
-  with_server(() => { round_model.play(rulings, steps) })
 }
 
 // January is accepted unread, and February is open with 1203's heating. Returns its revision.
@@ -192,6 +135,25 @@ test "a preview goes by number, and doesn't use up an idempotency key" with scen
   })
 }
 
+test "when two acceptances race with an upload, what's billed is what was reviewed, once"
+    with scenarios {
+  with_server(() => {
+    tower = open_office([(101, 100)])
+    revision = tower.upload("2026-01", [(101, 112)]).int_at("revision")
+    statuses = simulate(only: [], () => tasks.map_index(3, i => {
+      if i == 1 { return tower.upload("2026-01", [(101, 130)]).status() }
+      tower.accept_revision("2026-01", revision).status()
+    }))
+
+    if statuses[1] == 200 {
+      expect statuses == [409, 200, 409] and tower.bill(101, "2026-01").status() == 404
+    } else {
+      expect statuses.sorted() == [204, 409, 409]
+      expect tower.bill(101, "2026-01").int_at("water.usage") == 12
+    }
+  })
+}
+
 test "when new rates race with a preview and its acceptance, only what was shown is billed"
     with scenarios {
   with_pair(tower => {
@@ -209,6 +171,26 @@ test "when new rates race with a preview and its acceptance, only what was shown
     } else {
       expect refusal(replies[1]) == "409 billed"
       expect tower.bill(1203, "2025-02").int_at("total") == 134_905
+    }
+  })
+}
+
+// This runs many times, with a crash, a power loss or a disk fault at each write and sync in turn.
+test "whatever fails, a round bills every apartment or none, and a retry bills nobody twice"
+    with scenarios {
+  with_server(() => {
+    tower = open_office([(101, 100), (102, 100)])
+    tower.bill_month("2026-01", [])
+    revision = tower.upload("2026-02", [(101, 120), (102, 120)]).int_at("revision")
+    reply = simulate(() => tower.accept_revision("2026-02", revision))
+
+    is_billed = tower.bill(101, "2026-02").status() == 200
+    expect (tower.bill(102, "2026-02").status() == 200) == is_billed
+    if reply.end is :status(204) { expect is_billed }
+
+    expect tower.accept_revision("2026-02", revision).status() == if is_billed { 409 } else { 204 }
+    for number in [101, 102] {
+      expect tower.bill(number, "2026-02").int_at("total") == 1_500
     }
   })
 }

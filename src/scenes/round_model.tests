@@ -1,17 +1,18 @@
 // A plain model of what an open round has to remember, written from the office's rules. It calls
 // none of the server's code. Every reading here looks usual, so only a hold can be a finding.
-import ./scenes/office { Office, apartment_at, findings, refusal }
+import server/scenarios
+import ./office { Office, apartment_at, confirm, findings, refusal, with_server }
 
 // The first home has been billed, and so can have a move. The others can be registered again.
-pub type Home = Int where 0 <= it <= 2
-pub type NewHome = Int where 1 <= it <= 2
+type Home = Int where 0 <= it <= 2
+type NewHome = Int where 1 <= it <= 2
 
 // There are few figures to choose from, so that steps often repeat one.
-pub type Choice = Int where 0 <= it <= 2
+type Choice = Int where 0 <= it <= 2
 
-pub type Ruling = confirm | correct(Choice) | swap(Home) | estimate
+type Ruling = confirm | correct(Choice) | swap(Home) | estimate
 
-pub type Step =
+type Step =
   | upload(Home, Choice)
   | adjust(Home, Choice)
   | decide(Home, Ruling)
@@ -21,7 +22,7 @@ pub type Step =
   | move
   | discard
 
-pub type Steps = List<Step> where it.size <= 12
+type Steps = List<Step> where it.size <= 12
 
 const month = "2026-02"
 const homes: List<Home> = [0, 1, 2]
@@ -163,7 +164,7 @@ fn Model.billed_reading(self, home: Home) -> Int? {
 }
 
 // Uploads every reading and makes these rulings, takes the steps, and then bills the round.
-pub fn play(rulings: [Ruling; 3], steps: [Step]) {
+fn play(rulings: [Ruling; 3], steps: [Step]) {
   tower = office.open_office([(number(0), 1_225)])
   tower.bill_month("2026-01", [(number(0), 1_240)])
   for home in homes[1..] {
@@ -194,4 +195,12 @@ pub fn play(rulings: [Ruling; 3], steps: [Step]) {
       expect bill.json_at("water.reading") == "null"
     }
   }
+}
+
+test "whatever happens to a round, a decided meter is billed as decided, or held" (
+  rulings: [Ruling; 3],
+  steps: Steps,
+) with scenarios {
+  set_time_limit(120s)
+  with_server(() => { play(rulings, steps) })
 }

@@ -1,0 +1,185 @@
+// Replacing a meter, and retracting a reading or a replacement.
+import server/scenarios
+import ./office { Office, confirm, open_office, taken_out_at, with_server }
+
+test "a month with two replacements is billed for all three meters" with scenarios {
+  with_server(() => {
+    tower = open_office([(101, 5_000)])
+    expect tower.upload("2026-01", [(101, 6)]).text_at("findings.0.problem") == "backwards"
+    expect tower.replace("2026-01", 101, [(4_999, 0)]).contains("impossible")
+    expect tower.replace("2026-01", 101, [(5_009, 10_000)]).status() == 400
+    expect tower.replace("2026-01", 101, [(5_009, 0), (3, 1)]).int_at("findings.size") == 0
+    expect tower.accept("2026-01").status() == 204
+    expect tower.bill(101, "2026-01").int_at("water.usage") == 9 + 3 + 5
+  })
+}
+
+test "a slip in a replacement is reported even without a reading, and can be undone"
+    with scenarios {
+  with_server(() => {
+    tower = open_office([(101, 500)])
+    slip = tower.adjust("2026-01", 101, taken_out_at(5_090) + `,"confirm":true`)
+    expect slip.text_at("findings.0.problem") == "too_high"
+    expect tower.replace("2026-01", 101, []).int_at("findings.size") == 0
+    expect tower.replace("2026-01", 101, [(509, 0)]).int_at("findings.size") == 0
+    expect tower.accept("2026-01").status() == 204
+
+    tower.bill_month("2026-02", [(101, 23)])
+    february = tower.bill(101, "2026-02")
+    expect february.int_at("water.corrections.0.usage") + february.int_at("water.usage") == 9 + 23
+  })
+}
+
+test "an odd replacement is refused until it's confirmed" with scenarios {
+  with_server(() => {
+    tower = open_office([(1203, 1_240)])
+    before = tower.upload("2026-01", [(1203, 80)])
+    refusal = tower.adjust("2026-01", 1203, taken_out_at(1_427))
+    expect refusal.status() == 409 and refusal.text_at("error") == "odd_replacement"
+    expect refusal.text_at("message").contains(" 187 ")
+      and refusal.text_at("message").contains(" 15 ")
+    expect tower.adjust("2026-01", 1203, taken_out_at(1_276)).status() == 409
+    expect tower.review("2026-01").body == before.body
+
+    expect tower.adjust("2026-01", 1203, taken_out_at(1_275)).status() == 200
+    confirmed = tower.adjust("2026-01", 1203, taken_out_at(1_427) + `,"confirm":true`)
+    expect confirmed.text_at("findings.0.problem") == "too_high"
+  })
+}
+
+test "an accepted reading that was too high is refunded once it's retracted" with scenarios {
+  with_server(() => {
+    tower = open_office([(101, 100)])
+    retraction = `{"apartment":101,"utility":"water","retract_last_reading":true}`
+    expect tower.manager.post("/rounds/2026-01/adjustments", retraction)
+      .contains("no reading to retract")
+    tower.bill_month("2026-01", [(101, 131)])
+
+    expect tower.upload("2026-02", [(101, 126)]).text_at("findings.0.problem") == "backwards"
+    expect tower.manager.post("/rounds/2026-02/adjustments", retraction).status() == 200
+    expect tower.decide("2026-02", [(101, `{"type":"confirm"}`)]).int_at("decided.0.usage") == 26
+    expect tower.accept("2026-02").status() == 204
+    expect tower.bill(101, "2026-01").int_at("total") == 6_300
+    expect tower.bill(101, "2026-02").int_at("total") == 2 * 2_300 - 6_300
+  })
+}
+
+test "a retracted reading isn't what the next one is judged by" with scenarios {
+  with_server(() => {
+    tower = open_office([(101, 100), (102, 100)])
+    _ = tower.upload("2026-01", [(101, 1_150), (102, 1_150)])
+    _ = tower.decide("2026-01", [(101, `{"type":"confirm"}`), (102, `{"type":"confirm"}`)])
+    expect tower.accept("2026-01").status() == 204
+    for number in ["101", "102"] {
+      retraction = `{"apartment":NUMBER,"utility":"water","retract_last_reading":true}`
+      reply =
+        tower.manager.post("/rounds/2026-02/adjustments", retraction.replace("NUMBER", number))
+      expect reply.status() == 200
+    }
+
+    // Both dials are at 130, and the reader repeats January's slip for 102.
+    review = tower.upload("2026-02", [(101, 130), (102, 1_300)])
+    expect review.int_at("findings.size") == 1 and review.int_at("findings.0.apartment") == 102
+    expect review.int_at("findings.0.expected") == 30
+    expect review.int_at("findings.0.suggestions.0.decision.reading") == 130
+  })
+}
+
+const retract_replacements = `"retract_replacements":true`
+
+// 1203's water meter is taken out in January at 1247, which is billed as 1427.
+fn bill_mistyped_replacement() -> Office {
+  tower = office.open_readme_office()
+  expect tower.adjust("2026-01", 1203, taken_out_at(1_427) + `,"confirm":true`).status() == 200
+  _ = tower.upload("2026-01", [(1203, 8)])
+  _ = tower.decide("2026-01", [(1203, confirm)])
+  expect tower.accept("2026-01").status() == 204
+  expect tower.bill(1203, "2026-01").json_at("water")
+    == `{"reading":8,"usage":195,"charge":148830,"corrections":[],"last_year":null}`
+  tower
+}
+
+test "a mistyped replacement is refunded once it's retracted" with scenarios {
+  also = each("", `"retract_last_reading":true,`)
+  with_server(() => {
+    tower = bill_mistyped_replacement()
+    january = tower.bill(1203, "2026-01")
+    mended = "{also}{retract_replacements},{taken_out_at(1_247)}"
+    expect tower.adjust("2026-02", 1203, mended).status() == 200
+    tower.bill_month("2026-02", [(1203, 23)])
+    expect tower.bill(1203, "2026-02").json_at("water")
+      == `{"reading":23,"usage":15,"charge":9780,"corrections":[{"month":"2026-01","billed_usage":195,"billed_charge":148830,"usage":15,"charge":9780}],"last_year":null}`
+    expect tower.bill(1203, "2026-01").body == january.body
+  })
+}
+
+test "a retracted replacement's refund waits for the next real reading" with scenarios {
+  with_server(() => {
+    tower = bill_mistyped_replacement()
+    mended = "{retract_replacements},{taken_out_at(1_247)}"
+    expect tower.adjust("2026-02", 1203, mended).status() == 200
+    tower.bill_month("2026-02", [])
+    expect tower.bill(1203, "2026-02").json_at("water")
+      == `{"reading":null,"usage":15,"charge":9780,"corrections":[],"last_year":null}`
+
+    tower.bill_month("2026-03", [(1203, 38)])
+    expect tower.bill(1203, "2026-03").json_at("water")
+      == `{"reading":38,"usage":15,"charge":9780,"corrections":[{"month":"2026-01","billed_usage":195,"billed_charge":148830,"usage":15,"charge":9780},{"month":"2026-02","billed_usage":15,"billed_charge":9780,"usage":15,"charge":9780}],"last_year":null}`
+  })
+}
+
+test "replacements stand once a second reading has been accepted after them" with scenarios {
+  with_server(() => {
+    tower = bill_mistyped_replacement()
+    _ = tower.upload("2026-02", [(1203, 23)])
+    _ = tower.decide("2026-02", [(1203, confirm)])
+    expect tower.accept("2026-02").status() == 204
+    retraction = `"retract_last_reading":true`
+    for fields in [retract_replacements, "{retraction},{retract_replacements}"] {
+      expect tower.adjust("2026-03", 1203, fields).status() == 400
+    }
+
+    expect tower.adjust("2026-03", 1203, retraction).status() == 200
+    expect tower.accept("2026-03").status() == 204
+    expect tower.adjust("2026-04", 1203, retract_replacements).status() == 400
+  })
+}
+
+test "a replacement is still retracted after the reading that followed it was taken again"
+    with scenarios {
+  with_server(() => {
+    tower = bill_mistyped_replacement()
+    expect tower.adjust("2026-02", 1203, `"retract_last_reading":true`).status() == 200
+    _ = tower.upload("2026-02", [(1203, 23)])
+    _ = tower.decide("2026-02", [(1203, confirm)])
+    expect tower.accept("2026-02").status() == 204
+
+    expect tower.adjust("2026-03", 1203, "{retract_replacements},{taken_out_at(1_247)}").status()
+      == 200
+    tower.bill_month("2026-03", [(1203, 38)])
+    expect ["01", "02", "03"].sum(month => tower.bill(1203, "2026-{month}").int_at("total"))
+      == 3 * (9_780 + 4_400)
+  })
+}
+
+test "only an accepted replacement is retracted, and that goes back one step" with scenarios {
+  with_server(() => {
+    tower = open_office([(101, 100)])
+    expect tower.adjust("2026-01", 101, retract_replacements).status() == 400
+    expect tower.replace("2026-01", 101, [(107, 0)]).status() == 200
+    expect tower.adjust("2026-01", 101, retract_replacements).status() == 400
+    tower.bill_month("2026-01", [(101, 8)])
+
+    // This one never happened.
+    expect tower.replace("2026-02", 101, [(28, 500)]).status() == 200
+    tower.bill_month("2026-02", [])
+    expect tower.adjust("2026-03", 101, retract_replacements).status() == 200
+    tower.bill_month("2026-03", [])
+    for fields in [retract_replacements, `"retract_last_reading":true`] {
+      expect tower.adjust("2026-04", 101, fields).status() == 400
+    }
+
+    tower.bill_month("2026-04", [(101, 53)])
+    expect tower.bill(101, "2026-04").int_at("total") == 2_500
+  })
+}
