@@ -3,7 +3,6 @@ import server/access_test { Customer }
 import server/request_search
 import server/scenarios { anonymous, start }
 import server/two_worlds
-import ./model
 import ./scenes/office {
   Office, add_reader, add_resident, apartment_at, log_in, open_office, taken_out_at, usual_rates,
   with_server,
@@ -346,142 +345,4 @@ test "no sequence of requests breaks a rule" (seed: request_search.Seed) with sc
     except: stood_in_for,
     requests: 200,
   )
-}
-
-test "the bills add up to what two real meters measured" (
-  is_heating: Bool,
-  starts: [model.Start; 2],
-  months: model.Months,
-) with scenarios {
-  with_server(() => model.play(is_heating, starts, months))
-}
-
-test "the bills add up however often the dials go round" (
-  is_heating: Bool,
-  starts: [model.Start; 2],
-  months: model.Months,
-) with scenarios {
-  with_server(() => model.play(is_heating, starts, months, scale: 37))
-}
-
-test "the bills follow heating's seasons" (
-  year: [model.Used; 12],
-  starts: [model.Start; 2],
-  months: model.Months,
-) with scenarios {
-  with_server(() => model.play(true, starts, months, scale: 11, past: year))
-}
-
-test "across any moves, each household is billed for just what it used" (
-  is_heating: Bool,
-  is_heavy: Bool,
-  year: [model.Used; 12],
-  starts: [model.Start; 2],
-  months: model.Months,
-  moves: [model.Move; 5],
-) with scenarios {
-  scale = if is_heavy { 37 } else { 1 }
-  with_server(() => model.play(is_heating, starts, months, scale, year, moves))
-}
-
-// Eighteen months reach the server's present one. The first home may go unread for its first year,
-// so that a correction reaches back that far.
-test "each bill of a second year has last year's usage as it then stood" (
-  is_heating: Bool,
-  is_long_unread: Bool,
-  year: [model.Used; 12],
-  drawn: [model.Month; 18],
-  move: model.Move?,
-) with scenarios {
-  set_time_limit(120s)
-  var months = copy drawn
-  if is_long_unread {
-    for i in 0..12 {
-      months[i].homes[0].visit = :missed
-      months[i].homes[0].new_meter = none
-    }
-  }
-
-  moves: List<model.Move> = if move is some(it) { [it] } else { [] }
-  with_server(() => model.play(is_heating, [0, 950], months, past: year, moves: moves))
-}
-
-test "a newcomer's slips are put right within their own days" with scenarios {
-  set_time_limit(120s)
-  visits: [model.Visit] = [
-    :misread,
-    each(:missed, :right, :misread),
-    each(:overlooked, :right),
-    :missed,
-    :right,
-  ]
-  new_meter: model.Start? = each(none, 990)
-  months = List.filled_by(visits.size, i => {
-    home = model.HomeMonth {
-      used: 13 + 9 * i,
-      visit: visits[i],
-      new_meter: if i is 1..=2 { new_meter } else { none },
-      slip: 60,
-      keeps_slip: true,
-    }
-
-    model.Month { homes: [home, home], is_swapped: false, upper_price: 10 + i }
-  })
-
-  moves = [
-    model.Move { month: 1, day: each(12, 30), used: 30 },  // That month has 30 days.
-    model.Move { month: each(3, 4), day: 1, used: 9 },
-  ]
-  with_server(() => model.play(false, [0, 950], months, moves: moves))
-}
-
-test "a reading that's retracted after further estimates is corrected along with them"
-    with scenarios {
-  new_meter: model.Start? = each(none, 990)
-  visits: [model.Visit] = [
-    :missed,
-    :misread,
-    :overlooked,
-    :overlooked,
-    each(:missed, :right, :misread),
-    :right,
-  ]
-  months = List.filled_by(visits.size, i => {
-    home = model.HomeMonth {
-      used: 13 + 9 * i,
-      visit: visits[i],
-      new_meter: if i == 4 { new_meter } else { none },
-    }
-
-    model.Month { homes: [home, home], is_swapped: false, upper_price: 10 + i }
-  })
-
-  with_server(() => model.play(false, [0, 950], months))
-}
-
-test "a slip in either of two replacements is refunded, whatever was read around them"
-    with scenarios {
-  set_time_limit(120s)
-  slips_at = each(1, 2)
-  visits: [model.Visit] = [
-    :right,
-    each(:missed, :right, :misread),
-    each(:missed, :right, :misread),
-    :overlooked,
-    each(:missed, :right),
-    :right,
-  ]
-  months = List.filled_by(visits.size, i => {
-    home = model.HomeMonth {
-      used: 13 + 9 * i,
-      visit: visits[i],
-      new_meter: if i is 1..=2 { 990 } else { none },
-      slip: 60,
-      keeps_slip: i == slips_at,
-    }
-
-    model.Month { homes: [home, home], is_swapped: false, upper_price: 10 + i }
-  })
-
-  with_server(() => model.play(false, [0, 950], months))
 }

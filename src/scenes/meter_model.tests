@@ -2,19 +2,19 @@
 // office would, and calls none of the server's code.
 import json
 import server/scenarios { Reply }
-import ./scenes/office { Office }
+import ./office { Office, with_server }
 
-pub type Used = Int where 0 <= it <= 60
-pub type Start = Int where 0 <= it <= 999
+type Used = Int where 0 <= it <= 60
+type Start = Int where 0 <= it <= 999
 
 // `garbled` is corrected before it's billed. `misread` is billed, and retracted in the next month
 // that isn't `overlooked`. That's like `missed`, but nobody looks at the last reading either,
 // unless the meter is replaced.
-pub type Visit = missed | right | garbled | misread | overlooked
+type Visit = missed | right | garbled | misread | overlooked
 
 // If there's a new meter, the old one's last reading is first typed too high by `slip`. That's put
 // right at once, unless `keeps_slip` has it billed, and then retracted when a misreading would be.
-pub data HomeMonth {
+data HomeMonth {
   used: Used,
   visit: Visit,
   new_meter: Start?,
@@ -22,15 +22,15 @@ pub data HomeMonth {
   keeps_slip: Bool = false,
 }
 
-pub data Month { homes: [HomeMonth; 2], is_swapped: Bool, upper_price: Used }
-pub type Months = List<Month> where it.size <= 14
+data Month { homes: [HomeMonth; 2], is_swapped: Bool, upper_price: Used }
+type Months = List<Month> where it.size <= 14
 
-pub type MonthIndex = Int where 1 <= it <= 13  // A move needs an earlier bill.
-pub type Day = Int where 1 <= it <= 31
+type MonthIndex = Int where 1 <= it <= 13  // A move needs an earlier bill.
+type Day = Int where 1 <= it <= 31
 
 // The first home changes hands, after that month's usage and any replacement. The newcomer then
 // uses `used` more.
-pub data Move { month: MonthIndex, day: Day, used: Used }
+data Move { month: MonthIndex, day: Day, used: Used }
 
 // The days of a month that one bill is for, which are those after `after`, up to `last`.
 data Span { month: Int, after: Int = 0, last: Int, is_part: Bool = false }
@@ -346,7 +346,7 @@ fn read_meters(tower: Office, name: Str, utility: Str, homes: [Home], month: Mon
 
 // Plays these months from 2025-10 on, for one utility. The other is free. Each month's usage is
 // multiplied by `scale`, and so is the `past` that the meters are registered with.
-pub fn play(
+fn play(
   is_heating: Bool,
   starts: [Start; 2],
   months: [Month],
@@ -408,4 +408,139 @@ pub fn play(
       expect tower.bill(home.number, month_name(index)).body == body
     }
   }
+}
+
+test "the bills add up to what two real meters measured" (
+  is_heating: Bool,
+  starts: [Start; 2],
+  months: Months,
+) with scenarios {
+  with_server(() => play(is_heating, starts, months))
+}
+
+test "the bills add up however often the dials go round" (
+  is_heating: Bool,
+  starts: [Start; 2],
+  months: Months,
+) with scenarios {
+  with_server(() => play(is_heating, starts, months, scale: 37))
+}
+
+test "the bills follow heating's seasons" (year: [Used; 12], starts: [Start; 2], months: Months)
+    with scenarios {
+  with_server(() => play(true, starts, months, scale: 11, past: year))
+}
+
+test "across any moves, each household is billed for just what it used" (
+  is_heating: Bool,
+  is_heavy: Bool,
+  year: [Used; 12],
+  starts: [Start; 2],
+  months: Months,
+  moves: [Move; 5],
+) with scenarios {
+  scale = if is_heavy { 37 } else { 1 }
+  with_server(() => play(is_heating, starts, months, scale, year, moves))
+}
+
+// Eighteen months reach the server's present one. The first home may go unread for its first year,
+// so that a correction reaches back that far.
+test "each bill of a second year has last year's usage as it then stood" (
+  is_heating: Bool,
+  is_long_unread: Bool,
+  year: [Used; 12],
+  drawn: [Month; 18],
+  move: Move?,
+) with scenarios {
+  set_time_limit(120s)
+  var months = copy drawn
+  if is_long_unread {
+    for i in 0..12 {
+      months[i].homes[0].visit = :missed
+      months[i].homes[0].new_meter = none
+    }
+  }
+
+  moves: List<Move> = if move is some(it) { [it] } else { [] }
+  with_server(() => play(is_heating, [0, 950], months, past: year, moves: moves))
+}
+
+test "a newcomer's slips are put right within their own days" with scenarios {
+  set_time_limit(120s)
+  visits: [Visit] = [
+    :misread,
+    each(:missed, :right, :misread),
+    each(:overlooked, :right),
+    :missed,
+    :right,
+  ]
+  new_meter: Start? = each(none, 990)
+  months = List.filled_by(visits.size, i => {
+    home = HomeMonth {
+      used: 13 + 9 * i,
+      visit: visits[i],
+      new_meter: if i is 1..=2 { new_meter } else { none },
+      slip: 60,
+      keeps_slip: true,
+    }
+
+    Month { homes: [home, home], is_swapped: false, upper_price: 10 + i }
+  })
+
+  moves = [
+    Move { month: 1, day: each(12, 30), used: 30 },  // That month has 30 days.
+    Move { month: each(3, 4), day: 1, used: 9 },
+  ]
+  with_server(() => play(false, [0, 950], months, moves: moves))
+}
+
+test "a reading that's retracted after further estimates is corrected along with them"
+    with scenarios {
+  new_meter: Start? = each(none, 990)
+  visits: [Visit] = [
+    :missed,
+    :misread,
+    :overlooked,
+    :overlooked,
+    each(:missed, :right, :misread),
+    :right,
+  ]
+  months = List.filled_by(visits.size, i => {
+    home = HomeMonth {
+      used: 13 + 9 * i,
+      visit: visits[i],
+      new_meter: if i == 4 { new_meter } else { none },
+    }
+
+    Month { homes: [home, home], is_swapped: false, upper_price: 10 + i }
+  })
+
+  with_server(() => play(false, [0, 950], months))
+}
+
+test "a slip in either of two replacements is refunded, whatever was read around them"
+    with scenarios {
+  set_time_limit(120s)
+  slips_at = each(1, 2)
+  visits: [Visit] = [
+    :right,
+    each(:missed, :right, :misread),
+    each(:missed, :right, :misread),
+    :overlooked,
+    each(:missed, :right),
+    :right,
+  ]
+  months = List.filled_by(visits.size, i => {
+    home = HomeMonth {
+      used: 13 + 9 * i,
+      visit: visits[i],
+      new_meter: if i is 1..=2 { 990 } else { none },
+      slip: 60,
+      keeps_slip: i == slips_at,
+    }
+
+    Month { homes: [home, home], is_swapped: false, upper_price: 10 + i }
+  })
+
+  with_server(() => play(false, [0, 950], months))
 }
