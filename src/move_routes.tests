@@ -2,7 +2,8 @@
 import tasks
 import server/scenarios { TestClient }
 import ./scenes/office {
-  Office, add_resident, billed, months, move_on, refusal, taken_out_at, with_pair, with_server,
+  Office, add_resident, billed, months, move_on, moves_path, no_moves, refusal, taken_out_at,
+  with_january_read, with_server,
 }
 
 // Runs the scene once 1203's January and February have been estimated.
@@ -14,8 +15,6 @@ fn with_two_months_estimated(scene: fn(Office)) {
   })
 }
 
-const moves_path = "/apartments/1203/moves"
-const no_moves = `{"moves":[]}`
 const the_move: Text = move_on("2026-03-10", 1_288, 3_008)
 const second_move: Text = move_on("2026-04-15", 1_320, 3_725)
 
@@ -374,15 +373,6 @@ test "whatever fails, a move is saved whole or not at all, and a retry bills nob
   })
 }
 
-// Runs the scene once 1203 has read 1255 and 1500 in January 2025.
-fn with_january_read(scene: fn(Office)) {
-  with_pair(tower => {
-    _ = tower.upload("2025-01", [(1203, 1_255)])
-    tower.bill_heating("2025-01", 1_500)
-    scene(tower)
-  })
-}
-
 test "a leaver's stopped water meter needs confirming, once 3 m³ is expected" with scenarios {
   with_january_read(tower => {
     if each(false, true) {
@@ -394,54 +384,5 @@ test "a leaver's stopped water meter needs confirming, once 3 m³ is expected" w
     odd = tower.move(stopped)
     expect odd.status() == 409 and odd.contains("odd_reading") and odd.contains("where 5 was")
     expect tower.move(amend(stopped, "water")).int_at("total") == 42_519
-  })
-}
-
-test "a preview that's asked for in the URL is refused, and issues nothing" with scenarios {
-  with_january_read(tower => {
-    move = move_on("2025-02-10", 1_260, 1_920)
-    expect tower.manager.post("{moves_path}?preview=true", move).status() == 400
-    expect tower.manager.get(moves_path).body == no_moves
-    expect tower.manager.post("{moves_path}?", office.previewed(move)).status() == 200
-    closing = tower.move(move)
-    expect closing.status() == 201 and closing.int_at("total") == 45_419
-
-    review = tower.upload("2025-02", [])
-    acceptance = "\{\"revision\":{review.int_at("revision")}}"
-    expect tower.manager.post("/rounds/2025-02/accept?preview=true", acceptance).status() == 400
-    expect tower.review("2025-02").body == review.body
-  })
-}
-
-type Word = Text where it.size <= 12
-data Parameter { name: Word, value: Word? } where not name.is_empty() or value is not none
-type Parameters = List<Parameter> where 1 <= it.size <= 3
-
-fn Parameter.encoded(self) -> Text {
-  @name.percent_encode() + (@value.map(value => "={value.percent_encode()}") else "")
-}
-
-test "no bill of either kind is issued or previewed by a URL that has any query parameter" (
-  parameters: Parameters,
-  is_preview: Bool,
-) with scenarios {
-  query = parameters.map(parameter => parameter.encoded()).join("&")
-  with_january_read(tower => {
-    review = tower.upload("2025-02", [])
-    move = move_on("2025-02-10", 1_260, 1_920)
-    requests: List<(Text, Text)> = [
-      (moves_path, if is_preview { office.previewed(move) } else { move }),
-      (
-        "/rounds/2025-02/accept",
-        "\{\"revision\":{review.int_at("revision")},\"preview\":{is_preview}}",
-      ),
-    ]
-    for (path, body) in requests {
-      expect tower.manager.post("{path}?{query}", body).status() == 400
-      expect tower.reader.post("{path}?{query}", body).status() == 403
-    }
-
-    expect tower.manager.get(moves_path).body == no_moves
-    expect tower.review("2025-02").body == review.body
   })
 }

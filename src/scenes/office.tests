@@ -253,3 +253,15 @@ pub fn swap_january(tower: Office) {
   _ = tower.upload("2025-01", [(1203, 1_268), (1204, 1_252)])
   expect tower.decide("2025-01", [(1203, swap_with_1204)]).int_at("decided.size") == 2
 }
+
+// Runs the scene once 1203 has read 1255 and 1500 in January 2025.
+pub fn with_january_read(scene: fn(Office)) {
+  with_pair(tower => {
+    _ = tower.upload("2025-01", [(1203, 1_255)])
+    tower.bill_heating("2025-01", 1_500)
+    scene(tower)
+  })
+}
+
+pub const moves_path = "/apartments/1203/moves"
+pub const no_moves = `{"moves":[]}`

@@ -1,6 +1,6 @@
-// Scenes that compare a bill with last year's, on the real server.
+// Last year's usage on a monthly bill. privacy.tests has what it mustn't tell a newcomer.
 import server/scenarios { Reply, TestClient }
-import ./scenes/office { Office, add_resident, move_on, with_server }
+import ./office { Office, add_resident, move_on, with_server }
 
 // The month that's this many after January 2025.
 fn month(index: Int) -> Text { "{2025 + index / 12}-{(index % 12 + 1).zero_pad(2)}" }
