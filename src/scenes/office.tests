@@ -265,3 +265,21 @@ pub fn with_january_read(scene: fn(Office)) {
 
 pub const moves_path = "/apartments/1203/moves"
 pub const no_moves = `{"moves":[]}`
+
+// Runs the scene once 1203's January and February have been estimated.
+pub fn with_two_months_estimated(scene: fn(Office)) {
+  with_server(() => {
+    tower = open_readme_office(heating: seasons)
+    for month in ["2026-01", "2026-02"] { tower.bill_month(month, []) }
+    scene(tower)
+  })
+}
+
+pub const the_move: Text = move_on("2026-03-10", 1_288, 3_008)
+pub const second_move: Text = move_on("2026-04-15", 1_320, 3_725)
+
+// The months of 1203's "bills" or "moves" that are listed for the client.
+pub fn listed(client: TestClient, kind: Str) -> List<Text> {
+  reply = client.get("/apartments/1203/{kind}")
+  List.filled_by(reply.int_at("{kind}.size"), i => reply.text_at("{kind}.{i}.month"))
+}

@@ -1,22 +1,11 @@
-// Scenes with a move, on the real server. Its clock starts on 2027-03-01.
+// Settling a move. privacy.tests has who sees its bills, and decisions.tests the holds that it
+// leaves.
 import tasks
-import server/scenarios { TestClient }
-import ./scenes/office {
-  Office, add_resident, billed, months, move_on, moves_path, no_moves, refusal, taken_out_at,
-  with_january_read, with_server,
+import server/scenarios
+import ./office {
+  billed, listed, months, move_on, moves_path, no_moves, refusal, second_move, taken_out_at,
+  the_move, with_january_read, with_server, with_two_months_estimated,
 }
-
-// Runs the scene once 1203's January and February have been estimated.
-fn with_two_months_estimated(scene: fn(Office)) {
-  with_server(() => {
-    tower = office.open_readme_office(heating: office.seasons)
-    for month in ["2026-01", "2026-02"] { tower.bill_month(month, []) }
-    scene(tower)
-  })
-}
-
-const the_move: Text = move_on("2026-03-10", 1_288, 3_008)
-const second_move: Text = move_on("2026-04-15", 1_320, 3_725)
 
 // Adds a field to one of a move's readings.
 fn amend(move: Str, utility: Str, field: Str = `"confirm":true`) -> Text {
@@ -264,78 +253,6 @@ test "a month's rates can't be set once it has a closing bill" with scenarios {
     expect billed(tower.move(the_move), "water") == (6, 322 + 600)
     expect refusal(tower.manager.put("/rates/2026-03", office.usual_rates)) == "409 billed"
     expect tower.manager.put("/rates/2026-04", office.usual_rates).status() == 200
-  })
-}
-
-// The months of 1203's "bills" or "moves" that are listed for the client.
-fn listed(client: TestClient, kind: Str) -> List<Text> {
-  reply = client.get("/apartments/1203/{kind}")
-  List.filled_by(reply.int_at("{kind}.size"), i => reply.text_at("{kind}.{i}.month"))
-}
-
-fn move_twice(tower: Office) {
-  expect tower.move(the_move).status() == 201
-  tower.bill_month("2026-03", [])
-  expect tower.move(second_move).status() == 201
-  tower.bill_month("2026-04", [])
-}
-
-test "each of three households sees just its own bills, whenever its account was added"
-    with scenarios {
-  moves_first = each(false, true)
-  with_two_months_estimated(tower => {
-    if moves_first { move_twice(tower) }
-    ann = add_resident(tower.manager, "ann", 1203, since: "2026-01")
-    bo = add_resident(tower.manager, "bo", 1203, since: "2026-03")
-    cy = add_resident(tower.manager, "cy", 1203, since: "2026-04")
-    if not moves_first { move_twice(tower) }
-
-    expect listed(bo, "bills") == ["2026-03"] and listed(bo, "moves") == ["2026-04"]
-    expect listed(cy, "bills") == ["2026-04"] and listed(cy, "moves").is_empty()
-    expect listed(tower.manager, "moves") == ["2026-04", "2026-03"]
-
-    path = "/residents/{office.user_id(tower.manager, "ann")}/until"
-    last_months: List<Str?> = [none, "2026-04", "2026-03", "2026-02"]
-    for last in last_months {
-      expect tower.manager.put(path, office.until(last)).status() == 200
-      expect listed(ann, "bills") == ["2026-02", "2026-01"]
-      expect ann.get("/apartments/1203/bills/2026-03").status() == 404
-      expect listed(ann, "moves") == if last == "2026-02" { [] } else { ["2026-03"] }
-    }
-  })
-}
-
-// This is where rule 10 in NOTES.md needs the manager's help. README.md says so.
-test "a household that leaves in its first month is taken for the newcomer until it's removed"
-    with scenarios {
-  with_two_months_estimated(tower => {
-    ann = add_resident(tower.manager, "ann", 1203, since: "2026-03")
-    expect tower.move(the_move).status() == 201
-    tower.bill_month("2026-03", [])
-    expect listed(ann, "bills") == ["2026-03"] and listed(ann, "moves").is_empty()
-
-    expect tower.manager.delete("/users/{office.user_id(tower.manager, "ann")}").status() == 204
-    expect ann.get("/apartments/1203/bills/2026-03").status() == 401
-    expect listed(tower.manager, "moves") == ["2026-03"]
-  })
-}
-
-test "only the manager sends a move, and a neighbor or a reader sees none" with scenarios {
-  with_two_months_estimated(tower => {
-    expect tower.manager.put("/apartments/1204", office.apartment_at(0)).status() == 200
-    neighbor = add_resident(tower.manager, "bo", 1204)
-    for client in [add_resident(tower.manager, "ann", 1203), tower.reader] {
-      for body in [the_move, office.previewed(the_move)] {
-        expect client.post(moves_path, body).status() == 403
-      }
-    }
-
-    // The neighbor's own move is in the same month as one of 1203's.
-    expect tower.move(the_move).status() == 201
-    tower.bill_month("2026-03", [])
-    expect tower.move(second_move).status() == 201
-    expect tower.move(move_on("2026-04-15", 22, 0), 1204).status() == 201
-    for client in [neighbor, tower.reader] { expect client.get(moves_path).body == no_moves }
   })
 }
 

@@ -1,0 +1,177 @@
+// The tests that try every route: as each kind of caller, and with generated requests.
+import server/access_test { Customer }
+import server/request_search
+import server/scenarios { anonymous }
+import ./office {
+  Office, add_reader, add_resident, apartment_at, log_in, open_office, taken_out_at, usual_rates,
+  with_server,
+}
+import ./search_server
+
+// The access tests and the request search find each route by themselves. Their households share
+// this tower. Their readers are added here, since the access test can't have a reader try the
+// request that adds them.
+fn open_shared_tower() {
+  tower = open_office([(1101, 100), (1102, 700), (1103, 9_990), (1104, 9_990)])
+  for number in [1101, 1102] { _ = add_reader(tower.manager, "reader-{number}") }
+  replacement = `{"apartment":1104,"utility":"heating",` + taken_out_at(0) + "}"
+  expect tower.manager.post("/rounds/2026-01/adjustments", replacement).status() == 200
+  tower.bill_month("2026-01", [(1101, 112), (1103, 9_995)])
+}
+
+fn with_shared_tower(scene: fn()) {
+  with_server(() => {
+    open_shared_tower()
+    scene()
+  })
+}
+
+// Leaves the month open with each kind of decision and adjustment.
+fn work_on_round(tower: Office, open: Str) {
+  expect tower.upload(open, []).status() == 200
+  expect tower.manager.delete("/rounds/{open}").status() == 204
+  expect tower.upload(open, [(1101, 730), (1102, 145), (1104, 20)]).status() == 200
+  adjustments: List<Str> = [
+    `{"apartment":1103,"utility":"water","retract_last_reading":true,"retract_replacements":false,"replacements":[{"old_reading":9,"old_movement":"rollover","new_digits":4,"new_reading":0}],"confirm":false}`,
+    `{"apartment":1104,"utility":"heating","retract_replacements":true}`,
+    `{"apartment":1103,"utility":"heating","retract_last_reading":false,"replacements":[{"old_reading":3,"old_movement":"forward","new_digits":5,"new_reading":0}],"confirm":true}`,
+  ]
+  for adjustment in adjustments {
+    expect tower.manager.post("/rounds/{open}/adjustments", adjustment).status() == 200
+  }
+
+  decisions: List<(Int, Str)> = [
+    (1101, `{"type":"confirm"}`),
+    (1104, `{"type":"rollover"}`),
+    (1102, `{"type":"estimate"}`),
+    (1101, `{"type":"swap","apartment":1102}`),
+    (1104, `{"type":"correct","reading":21,"movement":"rollover"}`),
+  ]
+  for decision in decisions { expect tower.decide(open, [decision]).status() == 200 }
+}
+
+// A move on the month's tenth day, with every field.
+fn full_move(month: Str, water: Int, is_preview: Bool) -> Text {
+  `{"date":"MONTH-10","water":{"reading":WATER,"movement":{"full_turns":1},"confirm":true},"heating":{"reading":0,"movement":"forward","confirm":true},"preview":PREVIEW}`
+    .replace("MONTH", month)
+    .replace("WATER", "{water}")
+    .replace("PREVIEW", "{is_preview}")
+}
+
+fn set_up_household(name: Str) -> Customer {
+  manager = log_in("manager")
+  number = if name == access_test.names[0] { 1101 } else { 1102 }
+  tower = Office { manager, reader: log_in("reader-{number}") }
+  billed = manager.get("/rounds").int_at("accepted.size")
+  expect tower.move(full_move("2026-0{billed + 1}", 5, true), 1104).status() == 200
+  expect tower.move(
+    full_move("2026-0{billed + 1}", if number == 1101 { 117 } else { 123 }, false),
+    number,
+  ).status() == 201
+  work_on_round(tower, "2026-0{billed + 1}")
+  expect manager.put("/rates/2026-09", usual_rates).status() == 200
+  expect manager.put("/apartments/{number + 100}", apartment_at(0)).status() == 200
+
+  resident = add_resident(manager, name, number)
+  id = anonymous().post("/login", "name={name}&password={name}+password", :form).text_at("id")
+  expect manager.put("/residents/{id}/until", office.until("2026-12")).status() == 200
+  expect resident.get("/apartments/{number}/bills").int_at("bills.size") == billed
+  expect resident.get("/apartments/{number}/bills/2026-01").status() == 200
+  expect resident.get("/apartments/{number}/moves").int_at("moves.size") == 1
+  spare = log_in(name)
+
+  // This only works once, so it comes last, when everyone who has to try it first can sign in.
+  temporary = manager.post("/readers", `{"name":"temporary","password":"a long password"}`)
+  expect manager.delete("/users/{temporary.text_at("id")}").status() == 204
+  Customer {
+    people: [resident],
+    staff: [manager, tower.reader],
+    staff_only: [
+      "/rounds/*",
+      "/users/*",
+      "/readers",
+      "/residents",
+      "/residents/:id/until",
+      "/apartments",
+      "/apartments/:number",
+      "PUT /rates/:month",
+      "POST /apartments/:number/moves",
+    ],
+    refused: [
+      (tower.reader, "POST PUT DELETE /* except /rounds/:month/readings /login /logout /password"),
+    ],
+    leavers: [(spare, spare.new_request("POST", "/logout", ""))],
+  }
+}
+
+// This goes on to accept that month as estimates, and leaves the next one open.
+fn set_up_billed_household(name: Str) -> Customer {
+  household = set_up_household(name)
+  manager = household.staff[0]
+  tower = Office { manager, reader: manager }
+  month = manager.get("/rounds").int_at("accepted.size") + 1
+  expect manager.delete("/rounds/2026-0{month}").status() == 204
+  tower.bill_month("2026-0{month}", [])
+  expect tower.upload("2026-0{month + 1}", [(1101, 150)]).status() == 200
+  household
+}
+
+test "each route keeps households apart, and the office's routes from residents" with scenarios {
+  set_time_limit(5m)
+  access_test.run(with_shared_tower, set_up_household, [
+    :shared("GET /rates"),
+    :untested("POST /rounds/:month/accept"),  // The next test has this.
+  ])
+}
+
+// This is a test of its own, since accepting a round for one household rightly adds a bill to the
+// other's list.
+test "no resident or reader gets anywhere with accepting a round" with scenarios {
+  set_time_limit(5m)
+  access_test.run(with_shared_tower, set_up_billed_household, [
+    :untested("/* except /rounds/:month/accept /apartments/:number/bills/:month"),
+  ])
+}
+
+fn with_searched_tower(scene: fn()) {
+  scenarios.run(search_server.main, settings: office.manager_settings, () => {
+    open_shared_tower()
+    scene()
+  })
+}
+
+fn set_up_for_search(name: Str) -> Customer {
+  household = set_up_billed_household(name)
+  manager = household.staff[0]
+  month = manager.get("/rounds").text_at("open")
+  expect manager.put("/apartments/1301", apartment_at(0)).status() == 200
+  expect manager.delete("/apartments/1301").status() == 204
+  expect Office { manager, reader: manager }.replace(month, 1102, [(750, 0)]).status() == 200
+  leaving = if name == access_test.names[0] { 1201 } else { 1202 }
+  expect manager.post("/apartments/{leaving}/move-next", full_move(month, 5, false)).status() == 201
+  body = `{"decisions":[{"apartment":1101,"utility":"water","decision":DECISION}]}`
+  for decision in [`{"type":"confirm"}`, `{"type":"correct","reading":151}`] {
+    reply = manager.post("/rounds/{month}/decide-latest", body.replace("DECISION", decision))
+    expect reply.status() == 200
+  }
+
+  household
+}
+
+// This sends generated requests, and fails if one breaks a rule in state.stet, panics or gets
+// a 500.
+test "no sequence of requests breaks a rule" (seed: request_search.Seed) with scenarios {
+  set_time_limit(120s)
+  stood_in_for: List<Str> = [
+    "POST /rounds/:month/decisions",
+    "POST /rounds/:month/accept",
+    "POST /apartments/:number/moves",
+  ]
+  request_search.run(
+    with_searched_tower,
+    seed,
+    set_up_for_search,
+    except: stood_in_for,
+    requests: 200,
+  )
+}
