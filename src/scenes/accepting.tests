@@ -2,13 +2,12 @@
 import json
 import tasks
 import server/scenarios
-import ./office {
-  Office, add_resident, apartment_at, open_office, refusal, usual_rates, with_pair, with_server,
-}
+import ./bodies { apartment, readme_rates, usual_rates }
+import ./office { Office, add_resident, open_office, refusal, with_pair, with_server }
 
 test "a round is accepted once, as it was reviewed, with rates and no findings" with scenarios {
   with_server(() => {
-    tower = open_office([(101, 100), (102, 100)])
+    tower = open_office([apartment(101, 100), apartment(102, 100)])
     expect tower.upload("2025-12", []).status() == 200
     expect tower.accept("2025-12").contains("no_rates")
     expect tower.manager.delete("/rounds/2025-12").status() == 204
@@ -26,7 +25,7 @@ test "a round is accepted once, as it was reviewed, with rates and no findings" 
 
 test "only the manager can accept a round" with scenarios {
   with_server(() => {
-    tower = open_office([(101, 100)])
+    tower = open_office([apartment(101, 100)])
     body = json.object().put("revision", tower.upload("2026-01", []).int_at("revision")).finish()
     for client in [tower.reader, add_resident(tower.manager, "ann", 101)] {
       expect client.post("/rounds/2026-01/accept", body).status() == 403
@@ -38,14 +37,14 @@ test "only the manager can accept a round" with scenarios {
 
 test "what has been billed is final, and no month is skipped" with scenarios {
   with_server(() => {
-    tower = open_office([(101, 100)])
+    tower = open_office([apartment(101, 100)])
     tower.bill_month("2026-01", [(101, 115)])
     for month in ["2025-12", "2026-01", "2026-03"] {
       expect tower.upload(month, []).status() == 409
     }
 
-    expect tower.manager.put("/rates/2026-01", usual_rates).status() == 409
-    expect tower.manager.put("/apartments/101", apartment_at(0)).status() == 409
+    expect tower.set_rates("2026-01", usual_rates()).status() == 409
+    expect tower.register(apartment(101, 0)).status() == 409
     expect tower.manager.delete("/rounds/2026-01").status() == 404
   })
 }
@@ -57,15 +56,14 @@ fn review_february(tower: Office) -> Int {
   tower.review("2025-02").int_at("revision")
 }
 
-fn set_heating_price(tower: Office, price: Str, from: Str = "2025-02") {
-  rates = office.readme_rates.replace("96.58", price)
-  expect tower.manager.put("/rates/{from}", rates).status() == 200
+fn set_heating_price(tower: Office, price: F64, from: Str = "2025-02") {
+  expect tower.set_rates(from, readme_rates(heating_price: price)).status() == 200
 }
 
 test "setting any rates makes the open round's review stale" with scenarios {
   with_pair(tower => {
     reviewed = review_february(tower)
-    set_heating_price(tower, each("9658", "96.58"), from: each("2025-02", "2025-09"))
+    set_heating_price(tower, each(9_658.0, 96.58), from: each("2025-02", "2025-09"))
     expect tower.accept_revision("2025-02", reviewed).contains("stale_review")
     expect tower.accept("2025-02").status() == 204
   })
@@ -74,12 +72,12 @@ test "setting any rates makes the open round's review stale" with scenarios {
 test "a preview shows a slip in the rates, and its revision then bills just that" with scenarios {
   with_pair(tower => {
     reviewed = review_february(tower)
-    set_heating_price(tower, "9658")
+    set_heating_price(tower, 9_658)
     expect refusal(tower.preview_revision("2025-02", reviewed)) == "409 stale_review"
     expect tower.preview("2025-02").body
       == `{"bills":[{"apartment":1203,"total":12086680},{"apartment":1204,"total":12086680}],"total":24173360}`
 
-    set_heating_price(tower, "96.58")
+    set_heating_price(tower, 96.58)
     before = (tower.manager.get("/apartments").body, tower.review("2025-02").body)
     revision = tower.review("2025-02").int_at("revision")
     preview = tower.preview_revision("2025-02", revision)
@@ -89,7 +87,7 @@ test "a preview shows a slip in the rates, and its revision then bills just that
     expect tower.bill(1203, "2025-02").status() == 404
     expect (tower.manager.get("/apartments").body, tower.review("2025-02").body) == before
 
-    for client in [tower.reader, office.add_resident(tower.manager, "ann", 1203)] {
+    for client in [tower.reader, add_resident(tower.manager, "ann", 1203)] {
       expect Office { ..tower, manager: client }.preview_revision("2025-02", revision).status()
         == 403
     }
@@ -126,7 +124,7 @@ test "a preview is refused just as accepting is" with scenarios {
 
 test "a preview goes by number, and doesn't use up an idempotency key" with scenarios {
   with_pair(tower => {
-    expect tower.register(901, office.apartment_at(0)).status() == 200
+    expect tower.register(apartment(901, 0)).status() == 200
     _ = tower.upload("2025-01", [])
     keyed = Office { ..tower, manager: tower.manager.with_header("idempotency-key", "january") }
     preview = keyed.preview("2025-01")
@@ -138,7 +136,7 @@ test "a preview goes by number, and doesn't use up an idempotency key" with scen
 test "when two acceptances race with an upload, what's billed is what was reviewed, once"
     with scenarios {
   with_server(() => {
-    tower = open_office([(101, 100)])
+    tower = open_office([apartment(101, 100)])
     revision = tower.upload("2026-01", [(101, 112)]).int_at("revision")
     statuses = simulate(only: [], () => tasks.map_index(3, i => {
       if i == 1 { return tower.upload("2026-01", [(101, 130)]).status() }
@@ -158,10 +156,9 @@ test "when new rates race with a preview and its acceptance, only what was shown
     with scenarios {
   with_pair(tower => {
     revision = review_february(tower)
-    slip = office.readme_rates.replace("96.58", "9658")
     replies = simulate(only: [], () => tasks.map_index(3, i => match i {
       0 => tower.preview_revision("2025-02", revision)
-      1 => tower.manager.put("/rates/2025-02", slip)
+      1 => tower.set_rates("2025-02", readme_rates(heating_price: 9_658))
       else => tower.accept_revision("2025-02", revision)
     }))
 
@@ -179,7 +176,7 @@ test "when new rates race with a preview and its acceptance, only what was shown
 test "whatever fails, a round bills every apartment or none, and a retry bills nobody twice"
     with scenarios {
   with_server(() => {
-    tower = open_office([(101, 100), (102, 100)])
+    tower = open_office([apartment(101, 100), apartment(102, 100)])
     tower.bill_month("2026-01", [])
     revision = tower.upload("2026-02", [(101, 120), (102, 120)]).int_at("revision")
     reply = simulate(() => tower.accept_revision("2026-02", revision))

@@ -1,22 +1,25 @@
 // Accounts for managers, readers and residents. privacy.tests has which bills each one sees.
+import json
 import server/scenarios { anonymous, start }
+import ./bodies { apartment, usual_rates }
 import ./office {
-  add_reader, add_resident, apartment_at, log_in, open_office, usual_rates, with_server,
+  Office, add_reader, add_resident, log_in, open_office, until, user_id, with_server,
 }
 
 test "only the manager adds and removes accounts" with scenarios {
   with_server(() => {
     manager = log_in("manager")
+    tower = Office { manager, reader: add_reader(manager, "rex") }
     ann_in_101 = `{"name":"ann","password":"ann password","apartment":101,"since":"2026-01"}`
     expect manager.post("/residents", ann_in_101).status() == 400
-    expect manager.put("/apartments/101", apartment_at(0)).status() == 200
-    expect add_reader(manager, "rex").post("/residents", ann_in_101).status() == 403
+    expect tower.register(apartment(101, 0)).status() == 200
+    expect tower.reader.post("/residents", ann_in_101).status() == 403
 
     id = manager.post("/residents", ann_in_101).text_at("id")
     ann = log_in("ann")
     expect manager.get("/users").int_at("users.size") == 3
     expect ann.get("/users").status() == 403
-    for client in [ann, log_in("rex")] {
+    for client in [ann, tower.reader] {
       expect client.post("/readers", `{"name":"cy","password":"a long password"}`).status() == 403
     }
 
@@ -56,7 +59,7 @@ test "a manager can remove just the earlier ones, and keeps the office until rem
       }
 
       client = log_in(name)
-      expect client.put("/rates/2026-01", usual_rates).status() == 200
+      expect client.put("/rates/2026-01", json.encode(usual_rates())).status() == 200
       users = client.get("/users")
       if not ids.has(manager) {
         ids[manager] = users.text_at("users.{users.int_at("users.size") - 1}.id")
@@ -75,8 +78,7 @@ test "a manager can remove just the earlier ones, and keeps the office until rem
 
 test "a resident replaces the password that the office gave them" with scenarios {
   with_server(() => {
-    manager = log_in("manager")
-    expect manager.put("/apartments/101", apartment_at(0)).status() == 200
+    manager = open_office([apartment(101, 0)]).manager
     passwords = `{"old_password":"ann password","new_password":"my own secret"}`
     expect add_resident(manager, "ann", 101).post("/password", passwords).status() == 200
     expect anonymous().post("/login", `{"name":"ann","password":"ann password"}`).status() == 401
@@ -87,20 +89,18 @@ test "a resident replaces the password that the office gave them" with scenarios
 test "only the manager sets a last month, for a resident, and not before their first"
     with scenarios {
   with_server(() => {
-    tower = open_office([(101, 100)])
+    tower = open_office([apartment(101, 100)])
     ann = add_resident(tower.manager, "ann", 101)
-    path = "/residents/{office.user_id(tower.manager, "ann")}/until"
-    expect tower.manager.put(path, office.until("2026-01")).status() == 200
-    expect tower.manager.put(path, office.until("2025-12")).status() == 400
+    path = "/residents/{user_id(tower.manager, "ann")}/until"
+    expect tower.manager.put(path, until("2026-01")).status() == 200
+    expect tower.manager.put(path, until("2025-12")).status() == 400
     expect tower.manager.put(path, "\{}").status() == 400
-    for client in [ann, tower.reader] {
-      expect client.put(path, office.until(none)).status() == 403
-    }
+    for client in [ann, tower.reader] { expect client.put(path, until(none)).status() == 403 }
 
     expect tower.manager.get("/users").body.contains(`"until":"2026-01"`)
 
-    for id in [office.user_id(tower.manager, "reader"), "nobody"] {
-      expect tower.manager.put("/residents/{id}/until", office.until("2026-02")).status() == 404
+    for id in [user_id(tower.manager, "reader"), "nobody"] {
+      expect tower.manager.put("/residents/{id}/until", until("2026-02")).status() == 404
     }
   })
 }

@@ -1,10 +1,11 @@
 // Replacing a meter, and retracting a reading or a replacement.
 import server/scenarios
+import ./bodies { apartment, readme_rates }
 import ./office { Office, confirm, open_office, taken_out_at, with_server }
 
 test "a month with two replacements is billed for all three meters" with scenarios {
   with_server(() => {
-    tower = open_office([(101, 5_000)])
+    tower = open_office([apartment(101, 5_000)])
     expect tower.upload("2026-01", [(101, 6)]).text_at("findings.0.problem") == "backwards"
     expect tower.replace("2026-01", 101, [(4_999, 0)]).contains("impossible")
     expect tower.replace("2026-01", 101, [(5_009, 10_000)]).status() == 400
@@ -17,7 +18,7 @@ test "a month with two replacements is billed for all three meters" with scenari
 test "a slip in a replacement is reported even without a reading, and can be undone"
     with scenarios {
   with_server(() => {
-    tower = open_office([(101, 500)])
+    tower = open_office([apartment(101, 500)])
     slip = tower.adjust("2026-01", 101, taken_out_at(5_090) + `,"confirm":true`)
     expect slip.text_at("findings.0.problem") == "too_high"
     expect tower.replace("2026-01", 101, []).int_at("findings.size") == 0
@@ -32,7 +33,7 @@ test "a slip in a replacement is reported even without a reading, and can be und
 
 test "an odd replacement is refused until it's confirmed" with scenarios {
   with_server(() => {
-    tower = open_office([(1203, 1_240)])
+    tower = open_office([apartment(1203, 1_240)])
     before = tower.upload("2026-01", [(1203, 80)])
     refusal = tower.adjust("2026-01", 1203, taken_out_at(1_427))
     expect refusal.status() == 409 and refusal.text_at("error") == "odd_replacement"
@@ -49,7 +50,7 @@ test "an odd replacement is refused until it's confirmed" with scenarios {
 
 test "an accepted reading that was too high is refunded once it's retracted" with scenarios {
   with_server(() => {
-    tower = open_office([(101, 100)])
+    tower = open_office([apartment(101, 100)])
     retraction = `{"apartment":101,"utility":"water","retract_last_reading":true}`
     expect tower.manager.post("/rounds/2026-01/adjustments", retraction)
       .contains("no reading to retract")
@@ -66,7 +67,7 @@ test "an accepted reading that was too high is refunded once it's retracted" wit
 
 test "a retracted reading isn't what the next one is judged by" with scenarios {
   with_server(() => {
-    tower = open_office([(101, 100), (102, 100)])
+    tower = open_office([apartment(101, 100), apartment(102, 100)])
     _ = tower.upload("2026-01", [(101, 1_150), (102, 1_150)])
     _ = tower.decide("2026-01", [(101, `{"type":"confirm"}`), (102, `{"type":"confirm"}`)])
     expect tower.accept("2026-01").status() == 204
@@ -89,7 +90,7 @@ const retract_replacements = `"retract_replacements":true`
 
 // 1203's water meter is taken out in January at 1247, which is billed as 1427.
 fn bill_mistyped_replacement() -> Office {
-  tower = office.open_readme_office()
+  tower = open_office([apartment(1203, 1_240)], readme_rates())
   expect tower.adjust("2026-01", 1203, taken_out_at(1_427) + `,"confirm":true`).status() == 200
   _ = tower.upload("2026-01", [(1203, 8)])
   _ = tower.decide("2026-01", [(1203, confirm)])
@@ -164,7 +165,7 @@ test "a replacement is still retracted after the reading that followed it was ta
 
 test "only an accepted replacement is retracted, and that goes back one step" with scenarios {
   with_server(() => {
-    tower = open_office([(101, 100)])
+    tower = open_office([apartment(101, 100)])
     expect tower.adjust("2026-01", 101, retract_replacements).status() == 400
     expect tower.replace("2026-01", 101, [(107, 0)]).status() == 200
     expect tower.adjust("2026-01", 101, retract_replacements).status() == 400

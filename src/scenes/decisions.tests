@@ -1,21 +1,22 @@
 // The manager's decisions, and the holds that they leave when they lapse. apartments.tests has what
 // registering again does to them, and round_model.tests tries random sequences.
 import server/scenarios
+import ./bodies { apartment, seasons }
 import ./office {
-  Office, apartment_at, billed, both_lapsed, confirm, findings, open_office, refusal, seasonal_at,
-  swap_january, swap_with_102, swap_with_1204, taken_out_at, with_pair, with_server,
+  Office, billed, both_lapsed, confirm, findings, move_on, open_office, refusal, swap_january,
+  swap_with_102, swap_with_1204, taken_out_at, water_decisions, with_pair, with_server,
 }
 
 test "a swap is made only once the manager approves it" with scenarios {
   with_server(() => {
-    tower = open_office([(101, 100), (102, 700)])
+    tower = open_office([apartment(101, 100), apartment(102, 700)])
     revision = tower.upload("2026-01", [(101, 712), (102, 118)]).int_at("revision")
     review = tower.review("2026-01")
     expect review.json_at("findings.0.suggestions.0.decision") == swap_with_102
     expect tower.accept("2026-01").status() == 409
 
     // Both findings suggest the swap, and the manager may send both back.
-    approval = office.water_decisions(revision, [
+    approval = water_decisions(revision, [
       (101, review.json_at("findings.0.suggestions.0.decision")),
       (102, review.json_at("findings.1.suggestions.0.decision")),
     ])
@@ -30,7 +31,12 @@ test "a swap is made only once the manager approves it" with scenarios {
 
 test "each kind of decision is billed as the manager made it" with scenarios {
   with_server(() => {
-    tower = open_office([(101, 9_990), (102, 100), (103, 100), (104, 100)])
+    tower = open_office([
+      apartment(101, 9_990),
+      apartment(102, 100),
+      apartment(103, 100),
+      apartment(104, 100),
+    ])
     _ = tower.upload("2026-01", [(101, 4), (102, 400), (103, 1_170), (104, 3)])
     review = tower.decide("2026-01", [
       (101, `{"type":"rollover"}`),
@@ -47,9 +53,9 @@ test "each kind of decision is billed as the manager made it" with scenarios {
 
 test "decisions that disagree or can't be carried out are refused" with scenarios {
   with_server(() => {
-    tower = open_office([(101, 100), (102, 700), (103, 100)])
+    tower = open_office([apartment(101, 100), apartment(102, 700), apartment(103, 100)])
     before = tower.upload("2026-01", [(101, 712), (102, 118)])
-    for (apartment, decision) in [
+    for (number, decision) in [
       (101, `{"type":"rollover"}`),
       (102, `{"type":"confirm"}`),
       (103, `{"type":"confirm"}`),
@@ -58,7 +64,7 @@ test "decisions that disagree or can't be carried out are refused" with scenario
       (101, `{"type":"swap","apartment":999}`),
       (101, `{"type":"correct","reading":10000}`),
     ] {
-      expect tower.decide("2026-01", [(apartment, decision)]).contains("impossible")
+      expect tower.decide("2026-01", [(number, decision)]).contains("impossible")
     }
 
     both = tower.decide("2026-01", [(101, swap_with_102), (102, `{"type":"estimate"}`)])
@@ -69,13 +75,13 @@ test "decisions that disagree or can't be carried out are refused" with scenario
 
 test "an approval ends when it's withdrawn, or what it was about changes" with scenarios {
   with_server(() => {
-    tower = open_office([(101, 100), (102, 700)])
+    tower = open_office([apartment(101, 100), apartment(102, 700)])
     _ = tower.upload("2026-01", [(101, 712), (102, 118)])
     expect tower.decide("2026-01", [(101, swap_with_102)]).int_at("decided.size") == 2
     _ = match each(0..3) {
       0 => tower.decide("2026-01", [(102, "null")])
       1 => tower.upload("2026-01", [(102, 119)])
-      else => tower.manager.put("/apartments/102", apartment_at(701))
+      else => tower.register(apartment(102, 701))
     }
 
     review = tower.review("2026-01")
@@ -100,7 +106,7 @@ test "withdrawing a swap holds neither side, even beside a new decision" with sc
 
 test "a swap's partner is held if the other side is decided anew or removed" with scenarios {
   with_pair(tower => {
-    expect tower.register(1205, seasonal_at(1_240)).status() == 200
+    expect tower.register(apartment(1205, 1_240, heating: seasons)).status() == 200
     _ = tower.upload("2025-01", [(1205, 1_255)])
     swap_january(tower)
     _ = match each(0..4) {
@@ -160,7 +166,7 @@ test "a move holds both sides of a swap until it's approved again" with scenario
     tower.bill_heating("2025-01", 1_500)
     _ = tower.upload("2025-02", [(1203, 1_283), (1204, 1_267)])
     _ = tower.decide("2025-02", [(1203, swap_with_1204)])
-    expect tower.move(office.move_on("2025-02-10", 1_260, 1_920)).status() == 201
+    expect tower.move(move_on("2025-02-10", 1_260, 1_920)).status() == 201
     for restarts in [false, true] {
       if restarts { scenarios.start([]) }
       expect findings(tower.review("2025-02")) == both_lapsed

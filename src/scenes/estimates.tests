@@ -1,11 +1,12 @@
 // Estimating a month that has no reading, and correcting it once there's a real one.
 import server/scenarios
-import ./office { Office, open_office, seasons, usual_rates, with_server }
+import ./bodies { apartment, readme_rates, seasons, usual_rates }
+import ./office { Office, open_office, with_server }
 
 test "a real reading corrects the estimates before it, each at its own rates" with scenarios {
   with_server(() => {
-    tower = open_office([(101, 100)])
-    expect tower.manager.put("/rates/2026-02", usual_rates.replace("300", "400")).status() == 200
+    tower = open_office([apartment(101, 100)])
+    expect tower.set_rates("2026-02", usual_rates(upper_price: 400)).status() == 200
     tower.bill_month("2026-01", [])
     tower.bill_month("2026-02", [])
     january = tower.bill(101, "2026-01")
@@ -23,7 +24,7 @@ test "a real reading corrects the estimates before it, each at its own rates" wi
 }
 
 fn unread_until_july() -> Office {
-  tower = office.open_readme_office(heating: seasons)
+  tower = open_office([apartment(1203, 1_240, heating: seasons)], readme_rates())
   for month in 1..=6 { tower.bill_month("2026-0{month}", []) }
   tower
 }
@@ -61,7 +62,8 @@ test "a month that's estimated at 0 gets units only if the estimates are too low
   cases: List<(Int, List<Int>)> = [(200, [0, 0, 15, 185]), (5, [3, 2])]
   (reading, months) = cases[each(0..cases.size)]
   with_server(() => {
-    tower = office.open_readme_office(heating: seasons[6..] + seasons[..6])
+    tower =
+      open_office([apartment(1203, 1_240, heating: seasons[6..] + seasons[..6])], readme_rates())
     names = List.filled_by(months.size, i => "2026-{(7 + i).zero_pad(2)}")
     for name in names[..names.size - 1] { tower.bill_month(name, []) }
     tower.bill_heating(names[names.size - 1], reading)

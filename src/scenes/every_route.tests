@@ -2,8 +2,9 @@
 import server/access_test { Customer }
 import server/request_search
 import server/scenarios { anonymous }
+import ./bodies { apartment, usual_rates }
 import ./office {
-  Office, add_reader, add_resident, apartment_at, log_in, open_office, taken_out_at, usual_rates,
+  Office, add_reader, add_resident, log_in, manager_settings, open_office, taken_out_at, until,
   with_server,
 }
 import ./search_server
@@ -12,7 +13,12 @@ import ./search_server
 // this tower. Their readers are added here, since the access test can't have a reader try the
 // request that adds them.
 fn open_shared_tower() {
-  tower = open_office([(1101, 100), (1102, 700), (1103, 9_990), (1104, 9_990)])
+  tower = open_office([
+    apartment(1101, 100),
+    apartment(1102, 700),
+    apartment(1103, 9_990),
+    apartment(1104, 9_990),
+  ])
   for number in [1101, 1102] { _ = add_reader(tower.manager, "reader-{number}") }
   replacement = `{"apartment":1104,"utility":"heating",` + taken_out_at(0) + "}"
   expect tower.manager.post("/rounds/2026-01/adjustments", replacement).status() == 200
@@ -69,12 +75,12 @@ fn set_up_household(name: Str) -> Customer {
     number,
   ).status() == 201
   work_on_round(tower, "2026-0{billed + 1}")
-  expect manager.put("/rates/2026-09", usual_rates).status() == 200
-  expect manager.put("/apartments/{number + 100}", apartment_at(0)).status() == 200
+  expect tower.set_rates("2026-09", usual_rates()).status() == 200
+  expect tower.register(apartment(number + 100, 0)).status() == 200
 
   resident = add_resident(manager, name, number)
   id = anonymous().post("/login", "name={name}&password={name}+password", :form).text_at("id")
-  expect manager.put("/residents/{id}/until", office.until("2026-12")).status() == 200
+  expect manager.put("/residents/{id}/until", until("2026-12")).status() == 200
   expect resident.get("/apartments/{number}/bills").int_at("bills.size") == billed
   expect resident.get("/apartments/{number}/bills/2026-01").status() == 200
   expect resident.get("/apartments/{number}/moves").int_at("moves.size") == 1
@@ -134,7 +140,7 @@ test "no resident or reader gets anywhere with accepting a round" with scenarios
 }
 
 fn with_searched_tower(scene: fn()) {
-  scenarios.run(search_server.main, settings: office.manager_settings, () => {
+  scenarios.run(search_server.main, settings: manager_settings, () => {
     open_shared_tower()
     scene()
   })
@@ -144,9 +150,10 @@ fn set_up_for_search(name: Str) -> Customer {
   household = set_up_billed_household(name)
   manager = household.staff[0]
   month = manager.get("/rounds").text_at("open")
-  expect manager.put("/apartments/1301", apartment_at(0)).status() == 200
+  tower = Office { manager, reader: manager }
+  expect tower.register(apartment(1301, 0)).status() == 200
   expect manager.delete("/apartments/1301").status() == 204
-  expect Office { manager, reader: manager }.replace(month, 1102, [(750, 0)]).status() == 200
+  expect tower.replace(month, 1102, [(750, 0)]).status() == 200
   leaving = if name == access_test.names[0] { 1201 } else { 1202 }
   expect manager.post("/apartments/{leaving}/move-next", full_move(month, 5, false)).status() == 201
   body = `{"decisions":[{"apartment":1101,"utility":"water","decision":DECISION}]}`

@@ -1,12 +1,11 @@
 // Which readings a review reports.
 import server/scenarios
-import ./office {
-  apartment_at, billed, confirm, findings, open_office, seasonal_at, with_pair, with_server,
-}
+import ./bodies { apartment, seasons }
+import ./office { billed, confirm, findings, open_office, with_pair, with_server }
 
 test "a review reports odd readings, and what it will estimate" with scenarios {
   with_server(() => {
-    tower = open_office(List.filled_by(7, i => (101 + i, 500)))
+    tower = open_office(List.filled_by(7, i => apartment(101 + i, 500)))
     readings = [(101, 10_515), (102, 499), (103, 536), (104, 501), (105, 535), (106, 502)]
     review = tower.upload("2026-01", readings)
     expect review.int_at("findings.size") == 4
@@ -23,9 +22,7 @@ test "a review reports odd readings, and what it will estimate" with scenarios {
 test "a dial that went right round between readings is reported, and billed in full"
     with scenarios {
   with_server(() => {
-    tower = open_office([])
-    heavy = apartment_at(100).replace(`"digits":4`, `"digits":3`).replace("[15]", "[350]")
-    expect tower.manager.put("/apartments/101", heavy).status() == 200
+    tower = open_office([apartment(101, 100, history: [350], digits: 3)])
     for month in ["2026-01", "2026-02", "2026-03"] { tower.bill_month(month, []) }
 
     // It has measured 1,750, and 750 would be usual too.
@@ -44,7 +41,7 @@ test "a dial that went right round between readings is reported, and billed in f
 
 test "a stopped water meter is reported for as long as 3 m³ is expected" with scenarios {
   with_pair(tower => {
-    expect tower.register(1203, seasonal_at(1_240).replace("[15]", "[11]")).status() == 200
+    expect tower.register(apartment(1203, 1_240, history: [11], heating: seasons)).status() == 200
     for (month, expected) in [("2025-01", 11), ("2025-02", 6), ("2025-03", 4)] {
       review = tower.upload(month, [(1203, 1_240)])
       expect findings(review) == ["1203 water too_low"]
@@ -62,8 +59,7 @@ test "a little water is usual, and so is none where under 3 m³ is expected, or 
     with scenarios {
   (usual, used, is_reported) = each((11, 1, false), (2, 0, false), (3, 0, true))
   with_pair(tower => {
-    body = office.apartment_at(1_240).replace("[15]", "[{usual}]").replace("[0]", "[400]")
-    expect tower.register(1203, body).status() == 200
+    expect tower.register(apartment(1203, 1_240, history: [usual], heating: [400])).status() == 200
     _ = tower.upload_heating("2025-01", [(1203, 0)])
     expect findings(tower.upload("2025-01", [(1203, 1_240 + used)]))
       == if is_reported { ["1203 water too_low"] } else { [] }

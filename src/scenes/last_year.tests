@@ -1,6 +1,7 @@
 // Last year's usage on a monthly bill. privacy.tests has what it mustn't tell a newcomer.
 import server/scenarios { Reply, TestClient }
-import ./office { Office, add_resident, move_on, with_server }
+import ./bodies { apartment, readme_rates, seasons }
+import ./office { Office, add_resident, move_on, open_office, previewed, with_server }
 
 // The month that's this many after January 2025.
 fn month(index: Int) -> Text { "{2025 + index / 12}-{(index % 12 + 1).zero_pad(2)}" }
@@ -18,7 +19,7 @@ fn read_both(tower: Office, name: Str, water: Int, heating: Int) {
 // January and March 2025 were read.
 fn with_fourteen_months_billed(scene: fn(Office, TestClient)) {
   with_server(() => {
-    tower = office.open_readme_office(heating: office.seasons, from: "2025-01")
+    tower = open_office([apartment(1203, 1_240, heating: seasons)], readme_rates(), from: "2025-01")
     read_both(tower, "2025-01", 1_257, 1_600)
     tower.bill_month("2025-02", [])
     read_both(tower, "2025-03", 1_299, 3_700)
@@ -87,7 +88,7 @@ const the_move: Text = move_on("2026-03-10", 1_525, 10_100)
 
 test "closing bills and the list of bills have no figure for last year" with scenarios {
   with_fourteen_months_billed((tower, ann) => {
-    preview = tower.move(office.previewed(the_move))
+    preview = tower.move(previewed(the_move))
     closing = tower.move(the_move)
     expect preview.status() == 200 and closing.status() == 201
     expect not preview.contains("last_year") and not closing.contains("last_year")
@@ -143,7 +144,7 @@ test "a resident gets no figure for a month before their first, and the manager 
 
 test "an apartment that's registered later has a first year of its own" with scenarios {
   with_fourteen_months_billed((tower, _) => {
-    expect tower.manager.put("/apartments/1204", office.apartment_at(0)).status() == 200
+    expect tower.register(apartment(1204, 0)).status() == 200
     estimate_months(tower, 14, 26)
     expect both(tower.bill(1204, "2027-02"), "last_year") == "null null"
     expect both(tower.bill(1204, "2027-03"), "last_year") == "15 0"
@@ -152,7 +153,7 @@ test "an apartment that's registered later has a first year of its own" with sce
 
 test "a bill in the calendar's first year has no figure" with scenarios {
   with_server(() => {
-    tower = office.open_readme_office(from: "0000-01")
+    tower = open_office([apartment(1203, 1_240)], readme_rates(), from: "0000-01")
     tower.bill_month("0000-01", [])
     expect last_year(tower.manager, "0000-01") == "null null"
   })

@@ -2,7 +2,8 @@
 // office would, and calls none of the server's code.
 import json
 import server/scenarios { Reply }
-import ./office { Office, with_server }
+import ./bodies { Apartment, Meter, Rates, tariff }
+import ./office { Office, add_resident, open_office, with_server }
 
 type Used = Int where 0 <= it <= 60
 type Start = Int where 0 <= it <= 999
@@ -283,7 +284,7 @@ fn Home.check_last_year(self, tower: Office, bill: Reply, utility: Str) {
 
   expect bill.int_at(field) == @usage[index]
   since = month_name(@spans[@moved_in].month)
-  resident = office.add_resident(tower.manager, "r{@number}-{@month}", @number, since)
+  resident = add_resident(tower.manager, "r{@number}-{@month}", @number, since)
   expect resident.get("/apartments/{@number}/bills/{month_name(@month)}").json_at(field)
     == if index >= @moved_in { "{@usage[index]}" } else { "null" }
 }
@@ -355,7 +356,7 @@ fn play(
   moves: [Move] = [],
 ) {
   (utility, other) = if is_heating { ("heating", "water") } else { ("water", "heating") }
-  tower = office.open_office([])
+  tower = open_office([])
   var homes = [0, 1].map(i => Home {
     number: 101 + i,
     history: past.map(used => used * scale),
@@ -364,17 +365,20 @@ fn play(
   })
 
   for home in homes {
-    meter = "\{\"digits\":3,\"reading\":{home.dial},\"history\":{json.encode(home.history)}}"
-    body = "\{\"water\":{meter},\"heating\":{meter}}"
-    expect tower.manager.put("/apartments/{home.number}", body).status() == 200
+    meter = Meter { digits: 3, reading: home.dial, history: home.history }
+    expect tower.register(Apartment { number: home.number, water: meter, heating: meter }).status()
+      == 200
   }
 
   for index, month in months {
     name = month_name(index)
-    tiered = `{"base":500,"tiers":[{"above":0,"price":7},{"above":20,"price":PRICE}]}`
-    free = `{"base":0,"tiers":[{"above":0,"price":0}]}`
-    rates = "\{\"{utility}\":{tiered.replace("PRICE", "{month.upper_price}")},\"{other}\":{free}}"
-    expect tower.manager.put("/rates/{name}", rates).status() == 200
+    (tiered, free) = (tariff(500, [(0, 7), (20, F64(month.upper_price))]), tariff(0, [(0, 0)]))
+    rates = Rates {
+      water: if is_heating { free } else { tiered },
+      heating: if is_heating { tiered } else { free },
+    }
+
+    expect tower.set_rates(name, rates).status() == 200
     move = moves.first_where(it => it.month == index)
     for i, edit home in homes {
       home.live(tower, month.homes[i], scale, utility, i == 0 and move is not none)

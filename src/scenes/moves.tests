@@ -2,9 +2,11 @@
 // leaves.
 import tasks
 import server/scenarios
+import ./bodies { apartment, readme_rates, usual_rates }
 import ./office {
-  billed, listed, months, move_on, moves_path, no_moves, refusal, second_move, taken_out_at,
-  the_move, with_january_read, with_server, with_two_months_estimated,
+  billed, listed, months, move_on, moves_path, no_moves, open_office, previewed, refusal,
+  second_move, taken_out_at, the_move, water_decisions, water_readings, with_january_read,
+  with_server, with_two_months_estimated,
 }
 
 // Adds a field to one of a move's readings.
@@ -14,7 +16,7 @@ fn amend(move: Str, utility: Str, field: Str = `"confirm":true`) -> Text {
 
 test "a move splits its month, and the closing bill has the leaver's corrections" with scenarios {
   with_two_months_estimated(tower => {
-    preview = tower.move(office.previewed(the_move))
+    preview = tower.move(previewed(the_move))
     expect tower.manager.get(moves_path).body == no_moves
     closing = tower.move(the_move)
     expect preview.status() == 200 and closing.status() == 201 and closing.body == preview.body
@@ -44,9 +46,9 @@ test "a move splits its month, and the closing bill has the leaver's corrections
 test "an odd closing reading needs confirming, and an impossible one is refused first"
     with scenarios {
   with_two_months_estimated(tower => {
-    expect tower.move(office.previewed(move_on("2026-03-10", 1_313, 3_008))).status() == 200
+    expect tower.move(previewed(move_on("2026-03-10", 1_313, 3_008))).status() == 200
     high = move_on("2026-03-10", 1_314, 3_008)
-    for body in [high, office.previewed(high), amend(high, "heating")] {
+    for body in [high, previewed(high), amend(high, "heating")] {
       odd = tower.move(body)
       expect refusal(odd) == "409 odd_reading"
       expect [" water ", " 74 ", " 34 "].all(word => odd.text_at("message").contains(word))
@@ -70,8 +72,7 @@ test "an odd closing reading needs confirming, and an impossible one is refused 
 
 test "a closing reading that may hide a full turn needs confirming" with scenarios {
   with_two_months_estimated(tower => {
-    heavy = office.apartment_at(100).replace(`"digits":4`, `"digits":3`).replace("[15]", "[700]")
-    expect tower.manager.put("/apartments/101", heavy).status() == 200
+    expect tower.register(apartment(101, 100, history: [700], digits: 3)).status() == 200
     tower.bill_month("2026-03", [])
 
     // It has measured 1,750, and 750 would be usual too.
@@ -158,12 +159,12 @@ test "a move takes the round's adjustments, ends its decisions and leaves its re
     with scenarios {
   with_two_months_estimated(tower => {
     expect tower.adjust("2026-03", 1203, taken_out_at(1_270)).status() == 200
-    upload = office.water_readings([(1203, 2_900)]).replace("water", "heating")
+    upload = water_readings([(1203, 2_900)]).replace("water", "heating")
     uploaded = tower.reader.post("/rounds/2026-03/readings", upload).int_at("revision")
-    decision = office.water_decisions(uploaded, [(1203, `{"type":"confirm"}`)])
+    decision = water_decisions(uploaded, [(1203, `{"type":"confirm"}`)])
     before = tower.manager.post("/rounds/2026-03/decisions", decision.replace("water", "heating"))
     body = move_on("2026-03-10", 18, 3_008)
-    expect tower.move(office.previewed(body)).status() == 200
+    expect tower.move(previewed(body)).status() == 200
     expect tower.move(move_on("2026-03-10", 18, 9_000)).status() == 409
     expect tower.review("2026-03").body == before.body
 
@@ -183,7 +184,7 @@ test "a move takes the round's adjustments, ends its decisions and leaves its re
     review = tower.upload("2026-03", [(1203, 30)])
     expect review.int_at("findings.size") == 1
       and review.text_at("findings.0.problem") == "backwards"
-    estimate = office.water_decisions(review.int_at("revision"), [(1203, `{"type":"estimate"}`)])
+    estimate = water_decisions(review.int_at("revision"), [(1203, `{"type":"estimate"}`)])
     _ = tower.manager.post("/rounds/2026-03/decisions", estimate.replace("water", "heating"))
     expect tower.accept("2026-03").status() == 204
     march = tower.bill(1203, "2026-03")
@@ -193,7 +194,7 @@ test "a move takes the round's adjustments, ends its decisions and leaves its re
 
 test "a move ends both halves of a swap" with scenarios {
   with_two_months_estimated(tower => {
-    expect tower.manager.put("/apartments/1204", office.apartment_at(700)).status() == 200
+    expect tower.register(apartment(1204, 700)).status() == 200
     _ = tower.upload("2026-03", [(1203, 715), (1204, 1_300)])
     swapped = tower.decide("2026-03", [(1203, `{"type":"swap","apartment":1204}`)])
     expect swapped.int_at("decided.size") == 2
@@ -218,7 +219,7 @@ test "the newcomer's reading can be retracted, and the closing one can't" with s
 test "an apartment has one move, in the month after its latest bill" with scenarios {
   with_two_months_estimated(tower => {
     expect tower.move(move_on("2026-04-01", 0, 0), 1204).status() == 404
-    expect tower.manager.put("/apartments/1204", office.apartment_at(1_280)).status() == 200
+    expect tower.register(apartment(1204, 1_280)).status() == 200
     expect refusal(tower.move(the_move, 1204)) == "409 wrong_month"
     for date in ["2026-02-28", "2026-04-01", "2025-03-10", "9999-12-31"] {
       expect refusal(tower.move(move_on(date, 0, 0))) == "409 wrong_month"
@@ -236,7 +237,7 @@ test "an apartment has one move, in the month after its latest bill" with scenar
 
 test "a move can't be dated after today in Seoul" with scenarios {
   with_server(() => {
-    tower = office.open_readme_office()
+    tower = open_office([apartment(1203, 1_240)], readme_rates())
     tower.bill_month("2027-02", [])
     body = move_on("2027-03-02", 1_256, 0)
     scenarios.wait(5h)
@@ -248,11 +249,11 @@ test "a move can't be dated after today in Seoul" with scenarios {
 
 test "a month's rates can't be set once it has a closing bill" with scenarios {
   with_two_months_estimated(tower => {
-    expect tower.move(office.previewed(the_move)).status() == 200
-    expect tower.manager.put("/rates/2026-03", office.usual_rates).status() == 200
+    expect tower.move(previewed(the_move)).status() == 200
+    expect tower.set_rates("2026-03", usual_rates()).status() == 200
     expect billed(tower.move(the_move), "water") == (6, 322 + 600)
-    expect refusal(tower.manager.put("/rates/2026-03", office.usual_rates)) == "409 billed"
-    expect tower.manager.put("/rates/2026-04", office.usual_rates).status() == 200
+    expect refusal(tower.set_rates("2026-03", usual_rates())) == "409 billed"
+    expect tower.set_rates("2026-04", usual_rates()).status() == 200
   })
 }
 

@@ -3,6 +3,7 @@
 import json
 import server/scenarios { Reply, TestClient, anonymous, as_user }
 import ../main as service
+import ./bodies { Apartment, Rates, apartment, readme_rates, seasons, usual_rates }
 
 pub const manager_settings: [Str] = ["MANAGER_NAME=manager", "MANAGER_PASSWORD=manager password"]
 
@@ -15,17 +16,6 @@ pub fn log_in(name: Str) -> TestClient {
     .with_login(anonymous().post("/login", "name={name}&password={name}+password", :form))
 }
 
-// Water costs 1,000 won a month, and 100 won a unit up to 20 units and 300 after that.
-pub const usual_rates = `{"water":{"base":1000,"tiers":[{"above":0,"price":100},{"above":20,"price":300}]},"heating":{"base":0,"tiers":[{"above":0,"price":10.5}]}}`
-
-// The water meter has four digits and has used 15 a month. The heating meter stands unused at 0.
-pub fn apartment_at(water: Int) -> Text {
-  `{"water":{"digits":4,"reading":WATER,"history":[15]},"heating":{"digits":5,"reading":0,"history":[0]}}`.replace(
-    "WATER",
-    "{water}",
-  )
-}
-
 pub fn add_reader(manager: TestClient, name: Str) -> TestClient {
   body = json.object().put("name", name).put("password", "{name} password").finish()
   expect manager.post("/readers", body).status() == 201
@@ -35,13 +25,13 @@ pub fn add_reader(manager: TestClient, name: Str) -> TestClient {
 pub fn add_resident(
   manager: TestClient,
   name: Str,
-  apartment: Int,
+  number: Int,
   since: Str = "2026-01",
 ) -> TestClient {
   body = json.object()
     .put("name", name)
     .put("password", "{name} password")
-    .put("apartment", apartment)
+    .put("apartment", number)
     .put("since", since)
     .finish()
   expect manager.post("/residents", body).status() == 201
@@ -50,28 +40,38 @@ pub fn add_resident(
 
 pub data Office { manager: TestClient, reader: TestClient }
 
-// Sets the rates, and registers each apartment with that water reading.
+// Sets the rates, registers the apartments and adds a reader.
 pub fn open_office(
-  apartments: [(Int, Int)],
-  rates: Str = usual_rates,
+  apartments: [Apartment],
+  rates: Rates = usual_rates(),
   from: Str = "2026-01",
 ) -> Office {
   manager = log_in("manager")
-  expect manager.put("/rates/{from}", rates).status() == 200
-  for (number, water) in apartments {
-    expect manager.put("/apartments/{number}", apartment_at(water)).status() == 200
-  }
+  tower = Office { manager, reader: add_reader(manager, "reader") }
+  expect tower.set_rates(from, rates).status() == 200
+  for new in apartments { expect tower.register(new).status() == 200 }
 
-  Office { manager, reader: add_reader(manager, "reader") }
+  tower
+}
+
+// Runs the scene with README.md's rates from 2025-01, and with 1203 and 1204 registered alike.
+pub fn with_pair(scene: fn(Office)) {
+  pair = [apartment(1203, 1_240, heating: seasons), apartment(1204, 1_240, heating: seasons)]
+  with_server(() => scene(open_office(pair, readme_rates(), from: "2025-01")))
+}
+
+pub fn Office.set_rates(self, month: Str, rates: Rates) -> Reply {
+  @manager.put("/rates/{month}", json.encode(rates))
+}
+
+pub fn Office.register(self, new: Apartment) -> Reply {
+  body = json.object().put("water", new.water).put("heating", new.heating).finish()
+  @manager.put("/apartments/{new.number}", body)
 }
 
 pub fn water_readings(readings: [(Int, Int)]) -> Text {
-  rows = readings.map(((apartment, reading)) => {
-    json.object()
-      .put("apartment", apartment)
-      .put("utility", "water")
-      .put("reading", reading)
-      .finish()
+  rows = readings.map(((number, reading)) => {
+    json.object().put("apartment", number).put("utility", "water").put("reading", reading).finish()
   })
 
   "\{\"readings\":[{rows.join(",")}]}"
@@ -106,13 +106,13 @@ pub fn Office.bill_month(self, month: Str, readings: [(Int, Int)]) {
   expect @accept_revision(month, @upload(month, readings).int_at("revision")).status() == 204
 }
 
-pub fn Office.bill(self, apartment: Int, month: Str) -> Reply {
-  @manager.get("/apartments/{apartment}/bills/{month}")
+pub fn Office.bill(self, number: Int, month: Str) -> Reply {
+  @manager.get("/apartments/{number}/bills/{month}")
 }
 
 pub fn water_decisions(revision: Int, decisions: [(Int, Str)]) -> Text {
-  rows = decisions.map(((apartment, decision)) => {
-    `{"apartment":NUMBER,"utility":"water","decision":`.replace("NUMBER", "{apartment}")
+  rows = decisions.map(((number, decision)) => {
+    `{"apartment":NUMBER,"utility":"water","decision":`.replace("NUMBER", "{number}")
       + decision
       + "}"
   })
@@ -127,18 +127,18 @@ pub fn Office.decide(self, month: Str, decisions: [(Int, Str)]) -> Reply {
 }
 
 // Records the replacements of an apartment's water meter, each as its old and new readings.
-pub fn Office.replace(self, month: Str, apartment: Int, readings: [(Int, Int)]) -> Reply {
+pub fn Office.replace(self, month: Str, number: Int, readings: [(Int, Int)]) -> Reply {
   rows = readings.map(((last, first)) => {
     json.object().put("old_reading", last).put("new_digits", 4).put("new_reading", first).finish()
   })
 
-  body = "\{\"apartment\":{apartment},\"utility\":\"water\",\"replacements\":[{rows.join(",")}]}"
+  body = "\{\"apartment\":{number},\"utility\":\"water\",\"replacements\":[{rows.join(",")}]}"
   @manager.post("/rounds/{month}/adjustments", body)
 }
 
 // Sends an adjustment of an apartment's water meter, which has these further fields.
-pub fn Office.adjust(self, month: Str, apartment: Int, fields: Str) -> Reply {
-  body = "\{\"apartment\":{apartment},\"utility\":\"water\",{fields}}"
+pub fn Office.adjust(self, month: Str, number: Int, fields: Str) -> Reply {
+  body = "\{\"apartment\":{number},\"utility\":\"water\",{fields}}"
   @manager.post("/rounds/{month}/adjustments", body)
 }
 
@@ -148,20 +148,6 @@ pub fn taken_out_at(old_reading: Int) -> Text {
     "LAST",
     "{old_reading}",
   )
-}
-
-// The rates of README.md's first month.
-pub const readme_rates = `{"water":{"base":1080,"tiers":[{"above":0,"price":580},{"above":30,"price":790}]},"heating":{"base":4400,"tiers":[{"above":0,"price":96.58}]}}`
-
-// A year of heating, from January.
-pub const seasons: List<Int> = [1_500, 1_250, 800, 350, 80, 10, 0, 0, 20, 250, 750, 1_350]
-
-// Sets those rates, and registers 1203 with its water at 1240 and this history of heating.
-pub fn open_readme_office(heating: [Int] = [0], from: Str = "2026-01") -> Office {
-  tower = open_office([], readme_rates, from)
-  apartment = apartment_at(1_240).replace("[0]", json.encode(heating))
-  expect tower.manager.put("/apartments/1203", apartment).status() == 200
-  tower
 }
 
 // Uploads 1203's heating reading, and accepts the round, which has to have no findings.
@@ -199,27 +185,8 @@ pub fn move_on(date: Str, water: Int, heating: Int) -> Text {
 
 pub fn previewed(move: Str) -> Text { move.replace(`"date"`, `"preview":true,"date"`) }
 
-pub fn Office.move(self, body: Str, apartment: Int = 1203) -> Reply {
-  @manager.post("/apartments/{apartment}/moves", body)
-}
-
-// An apartment with that water reading, whose heating follows the seasons from 0.
-pub fn seasonal_at(water: Int) -> Text { apartment_at(water).replace("[0]", json.encode(seasons)) }
-
-// Runs the scene with README.md's rates from 2025-01, and with 1203 and 1204 registered alike.
-pub fn with_pair(scene: fn(Office)) {
-  with_server(() => {
-    tower = open_office([], readme_rates, "2025-01")
-    for number in [1203, 1204] {
-      expect tower.register(number, seasonal_at(1_240)).status() == 200
-    }
-
-    scene(tower)
-  })
-}
-
-pub fn Office.register(self, apartment: Int, body: Str) -> Reply {
-  @manager.put("/apartments/{apartment}", body)
+pub fn Office.move(self, body: Str, number: Int = 1203) -> Reply {
+  @manager.post("/apartments/{number}/moves", body)
 }
 
 pub fn Office.upload_heating(self, month: Str, readings: [(Int, Int)]) -> Reply {
@@ -269,7 +236,7 @@ pub const no_moves = `{"moves":[]}`
 // Runs the scene once 1203's January and February have been estimated.
 pub fn with_two_months_estimated(scene: fn(Office)) {
   with_server(() => {
-    tower = open_readme_office(heating: seasons)
+    tower = open_office([apartment(1203, 1_240, heating: seasons)], readme_rates())
     for month in ["2026-01", "2026-02"] { tower.bill_month(month, []) }
     scene(tower)
   })

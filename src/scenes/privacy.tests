@@ -1,14 +1,15 @@
 // Who sees which bills. every_route.tests tries each route as each kind of caller.
 import server/scenarios { anonymous, start }
 import server/two_worlds
+import ./bodies { apartment, readme_rates }
 import ./office {
-  Office, add_resident, listed, move_on, moves_path, no_moves, open_office, second_move, the_move,
-  with_server, with_two_months_estimated,
+  Office, add_resident, listed, move_on, moves_path, no_moves, open_office, previewed, second_move,
+  the_move, until, user_id, water_decisions, with_server, with_two_months_estimated,
 }
 
 test "a resident sees only their own apartment's bills, from when they moved in" with scenarios {
   with_server(() => {
-    tower = open_office([(101, 100), (102, 100)])
+    tower = open_office([apartment(101, 100), apartment(102, 100)])
     ann = add_resident(tower.manager, "ann", 101, since: "2026-02")
     for month in ["2026-01", "2026-02"] { tower.bill_month(month, []) }
     expect ann.get("/apartments/101/bills").body == `{"bills":[{"month":"2026-02","total":2500}]}`
@@ -22,12 +23,12 @@ test "a resident sees only their own apartment's bills, from when they moved in"
 
 test "a leaver keeps their own bills, and sees none after their last month" with scenarios {
   with_server(() => {
-    tower = office.open_readme_office()
+    tower = open_office([apartment(1203, 1_240)], readme_rates())
     ann = add_resident(tower.manager, "ann", 1203)
     for month in ["2026-01", "2026-02", "2026-03"] { tower.bill_month(month, []) }
-    id = office.user_id(tower.manager, "ann")
+    id = user_id(tower.manager, "ann")
     residence = `{"apartment":1203,"since":"2026-01","until":"2026-02"}`
-    user = tower.manager.put("/residents/{id}/until", office.until("2026-02"))
+    user = tower.manager.put("/residents/{id}/until", until("2026-02"))
     expect user.status() == 200
     expect user.body
       == `{"id":"ID","name":"ann","role":0,"residence":`.replace("ID", id) + residence + "}"
@@ -41,7 +42,7 @@ test "a leaver keeps their own bills, and sees none after their last month" with
       expect tower.bill(1203, "2026-03").status() == 200
     }
 
-    cleared = tower.manager.put("/residents/{id}/until", office.until(none))
+    cleared = tower.manager.put("/residents/{id}/until", until(none))
     expect cleared.json_at("residence") == `{"apartment":1203,"since":"2026-01"}`
     expect ann.get("/apartments/1203/bills/2026-03").status() == 200
   })
@@ -68,10 +69,10 @@ test "each of three households sees just its own bills, whenever its account was
     expect listed(cy, "bills") == ["2026-04"] and listed(cy, "moves").is_empty()
     expect listed(tower.manager, "moves") == ["2026-04", "2026-03"]
 
-    path = "/residents/{office.user_id(tower.manager, "ann")}/until"
+    path = "/residents/{user_id(tower.manager, "ann")}/until"
     last_months: List<Str?> = [none, "2026-04", "2026-03", "2026-02"]
     for last in last_months {
-      expect tower.manager.put(path, office.until(last)).status() == 200
+      expect tower.manager.put(path, until(last)).status() == 200
       expect listed(ann, "bills") == ["2026-02", "2026-01"]
       expect ann.get("/apartments/1203/bills/2026-03").status() == 404
       expect listed(ann, "moves") == if last == "2026-02" { [] } else { ["2026-03"] }
@@ -81,10 +82,10 @@ test "each of three households sees just its own bills, whenever its account was
 
 test "only the manager sends a move, and a neighbor or a reader sees none" with scenarios {
   with_two_months_estimated(tower => {
-    expect tower.manager.put("/apartments/1204", office.apartment_at(0)).status() == 200
+    expect tower.register(apartment(1204, 0)).status() == 200
     neighbor = add_resident(tower.manager, "bo", 1204)
     for client in [add_resident(tower.manager, "ann", 1203), tower.reader] {
-      for body in [the_move, office.previewed(the_move)] {
+      for body in [the_move, previewed(the_move)] {
         expect client.post(moves_path, body).status() == 403
       }
     }
@@ -100,7 +101,7 @@ test "only the manager sends a move, and a neighbor or a reader sees none" with 
 
 test "nothing that a resident is sent depends on a neighbor's bills" with scenarios {
   two_worlds.run(with_server, worlds => {
-    tower = open_office([(101, 100), (102, 100)])
+    tower = open_office([apartment(101, 100), apartment(102, 100)])
     (ann, bo) = (add_resident(tower.manager, "ann", 101), add_resident(tower.manager, "bo", 102))
     _ = worlds.secretly_either(
       owner: bo,
@@ -116,10 +117,10 @@ test "nothing that a resident is sent depends on a neighbor's bills" with scenar
 
 test "nothing that a leaver is sent depends on the next household's bills" with scenarios {
   two_worlds.run(with_server, worlds => {
-    tower = open_office([(101, 100)])
+    tower = open_office([apartment(101, 100)])
     leaver = add_resident(tower.manager, "bo", 101)
-    path = "/residents/{office.user_id(tower.manager, "bo")}/until"
-    expect tower.manager.put(path, office.until("2026-01")).status() == 200
+    path = "/residents/{user_id(tower.manager, "bo")}/until"
+    expect tower.manager.put(path, until("2026-01")).status() == 200
     tower.bill_month("2026-01", [])
     _ = worlds.secretly_either(
       owner: add_resident(tower.manager, "ann", 101, since: "2026-02"),
@@ -137,10 +138,10 @@ test "nothing that a leaver is sent depends on the next household's bills" with 
 test "after a move, nothing that the leaver is sent depends on the newcomer's usage"
     with scenarios {
   two_worlds.run(with_server, worlds => {
-    tower = open_office([(101, 100)])
+    tower = open_office([apartment(101, 100)])
     leaver = add_resident(tower.manager, "bo", 101)
     tower.bill_month("2026-01", [])
-    expect tower.move(office.move_on("2026-02-10", 120, 0), 101).status() == 201
+    expect tower.move(move_on("2026-02-10", 120, 0), 101).status() == 201
     _ = worlds.secretly_either(
       owner: add_resident(tower.manager, "ann", 101, since: "2026-02"),
       outsiders: [leaver],
@@ -148,8 +149,8 @@ test "after a move, nothing that the leaver is sent depends on the newcomer's us
       () => tower.upload("2026-02", [(101, 140)]),
     )
     expect tower.accept("2026-02").status() == 204
-    next_move = office.move_on("2026-03-20", 145, 0)
-    _ = leaver.post("/apartments/101/moves", office.previewed(next_move))
+    next_move = move_on("2026-03-20", 145, 0)
+    _ = leaver.post("/apartments/101/moves", previewed(next_move))
     expect tower.move(next_move, 101).status() == 201
     worlds.also_get([
       "/apartments/101/bills", "/apartments/101/bills/2026-02", "/apartments/101/moves",
@@ -159,7 +160,7 @@ test "after a move, nothing that the leaver is sent depends on the newcomer's us
 
 test "after a move with real readings, a newcomer learns nothing of earlier bills" with scenarios {
   two_worlds.run(with_server, worlds => {
-    tower = open_office([(101, 100)])
+    tower = open_office([apartment(101, 100)])
     newcomer = add_resident(tower.manager, "ann", 101, since: "2026-02")
     _ = worlds.secretly_either(
       owner: tower.manager,
@@ -173,19 +174,16 @@ test "after a move with real readings, a newcomer learns nothing of earlier bill
     moved_in_at = tower.bill(101, "2026-01").int_at("water.reading")
     _ = tower.replace("2026-02", 101, [(moved_in_at, 0)])
     tower.bill_month("2026-02", [(101, 15)])
-    _ = newcomer.post(
-      "/apartments/101/moves",
-      office.previewed(office.move_on("2026-03-10", 20, 0)),
-    )
+    _ = newcomer.post("/apartments/101/moves", previewed(move_on("2026-03-10", 20, 0)))
     _ = newcomer.delete("/apartments/101")
-    _ = newcomer.post("/rounds/2026-01/decisions", office.water_decisions(0, [(101, "null")]))
+    _ = newcomer.post("/rounds/2026-01/decisions", water_decisions(0, [(101, "null")]))
     worlds.also_get(["/apartments/101/bills", "/apartments/101/bills/2026-01"])
   })
 }
 
 test "last year's figure tells a newcomer nothing of the previous household" with scenarios {
   two_worlds.run(with_server, worlds => {
-    tower = open_office([(101, 100)])
+    tower = open_office([apartment(101, 100)])
     newcomer = add_resident(tower.manager, "ann", 101, since: "2027-01")
     _ = worlds.secretly_either(
       owner: tower.manager,
@@ -197,11 +195,11 @@ test "last year's figure tells a newcomer nothing of the previous household" wit
     for month in 2..=12 { tower.bill_month("2026-{month.zero_pad(2)}", []) }
 
     // The closing bill corrects February by a different figure in each world.
-    expect tower.move(office.move_on("2027-01-10", 292, 0), 101).status() == 201
+    expect tower.move(move_on("2027-01-10", 292, 0), 101).status() == 201
     tower.bill_month("2027-01", [(101, 302)])
     tower.bill_month("2027-02", [(101, 317)])
     _ = newcomer.delete("/apartments/101")
-    _ = newcomer.post("/rounds/2026-01/decisions", office.water_decisions(0, [(101, "null")]))
+    _ = newcomer.post("/rounds/2026-01/decisions", water_decisions(0, [(101, "null")]))
     _ = Office { manager: newcomer, reader: newcomer }.replace("2027-03", 101, [(320, 0)])
     worlds.also_get(["/apartments/101/bills/2027-01", "/apartments/101/bills/2027-02"])
   })
@@ -211,7 +209,7 @@ test "last year's figure tells a newcomer nothing of the previous household" wit
 test "a newcomer sees the months that their bill corrects, as does a leaver with no last month"
     with scenarios {
   with_server(() => {
-    tower = open_office([(101, 100)])
+    tower = open_office([apartment(101, 100)])
     leaver = add_resident(tower.manager, "bo", 101)
     newcomer = add_resident(tower.manager, "ann", 101, since: "2026-02")
     tower.bill_month("2026-01", [])
@@ -222,7 +220,7 @@ test "a newcomer sees the months that their bill corrects, as does a leaver with
       == `{"month":"2026-01","billed_usage":15,"billed_charge":2500,"usage":20,"charge":3000}`
 
     expect leaver.get(path).status() == 200
-    expect tower.manager.delete("/users/{office.user_id(tower.manager, "bo")}").status() == 204
+    expect tower.manager.delete("/users/{user_id(tower.manager, "bo")}").status() == 204
     expect leaver.get(path).status() == 401
   })
 }
@@ -236,7 +234,7 @@ test "a household that leaves in its first month is taken for the newcomer until
     tower.bill_month("2026-03", [])
     expect listed(ann, "bills") == ["2026-03"] and listed(ann, "moves").is_empty()
 
-    expect tower.manager.delete("/users/{office.user_id(tower.manager, "ann")}").status() == 204
+    expect tower.manager.delete("/users/{user_id(tower.manager, "ann")}").status() == 204
     expect ann.get("/apartments/1203/bills/2026-03").status() == 401
     expect listed(tower.manager, "moves") == ["2026-03"]
   })

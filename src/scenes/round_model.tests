@@ -1,7 +1,8 @@
 // A plain model of what an open round has to remember, written from the office's rules. It calls
 // none of the server's code. Every reading here looks usual, so only a hold can be a finding.
 import server/scenarios
-import ./office { Office, apartment_at, confirm, findings, refusal, with_server }
+import ./bodies { apartment }
+import ./office { Office, confirm, findings, move_on, open_office, refusal, with_server }
 
 // The first home has been billed, and so can have a move. The others can be registered again.
 type Home = Int where 0 <= it <= 2
@@ -108,7 +109,7 @@ fn Model.take_step(edit self, tower: Office, step: Step) {
     }
     :register(home, further, more) => {
       start = 1_240 + further
-      reply = tower.register(number(home), apartment_at(start).replace("[15]", "[{15 + more}]"))
+      reply = tower.register(apartment(number(home), start, history: [15 + more]))
       if start != @meters[home].start and @meters[home].extra != 0 {
         expect refusal(reply) == "409 has_adjustment"
         return
@@ -120,12 +121,12 @@ fn Model.take_step(edit self, tower: Office, step: Step) {
     }
     :remove(home) => {
       expect tower.manager.delete("/apartments/{number(home)}").status() == 204
-      expect tower.register(number(home), apartment_at(1_240)).status() == 200
+      expect tower.register(apartment(number(home), 1_240)).status() == 200
       @end_ruling(home, is_held: true)
       @meters[home] = Water {}
     }
     :move => {
-      status = tower.move(office.move_on("{month}-10", midway, 0), number(0)).status()
+      status = tower.move(move_on("{month}-10", midway, 0), number(0)).status()
       expect status == if @has_moved { 409 } else { 201 }
       if @has_moved { return }
       @has_moved = true
@@ -165,10 +166,10 @@ fn Model.billed_reading(self, home: Home) -> Int? {
 
 // Uploads every reading and makes these rulings, takes the steps, and then bills the round.
 fn play(rulings: [Ruling; 3], steps: [Step]) {
-  tower = office.open_office([(number(0), 1_225)])
+  tower = open_office([apartment(number(0), 1_225)])
   tower.bill_month("2026-01", [(number(0), 1_240)])
   for home in homes[1..] {
-    expect tower.register(number(home), apartment_at(1_240)).status() == 200
+    expect tower.register(apartment(number(home), 1_240)).status() == 200
   }
 
   var model = Model { meters: [Water {}, Water {}, Water {}] }

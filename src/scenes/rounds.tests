@@ -1,11 +1,12 @@
 // Opening a round, uploading its readings and looking back at it.
 import tasks
 import server/scenarios
+import ./bodies { apartment }
 import ./office { open_office, swap_with_102, with_server }
 
 test "uploads add up to a round, and a bad one saves nothing" with scenarios {
   with_server(() => {
-    tower = open_office([(101, 100), (102, 200)])
+    tower = open_office([apartment(101, 100), apartment(102, 200)])
     expect tower.upload("2026-01", [(101, 114)]).status() == 200
     expect tower.upload("2026-01", [(102, 215), (101, 115)]).status() == 200
     expect tower.upload("2026-01", [(101, 1), (103, 1)]).contains("103 isn't registered")
@@ -18,7 +19,7 @@ test "uploads add up to a round, and a bad one saves nothing" with scenarios {
 
 test "one round is open at a time, and none for a month that hasn't begun" with scenarios {
   with_server(() => {
-    tower = open_office([(101, 100)])
+    tower = open_office([apartment(101, 100)])
     expect tower.upload("2027-04", []).status() == 409
     expect tower.upload("2027-03", []).status() == 200
     expect tower.upload("2026-01", []).status() == 409
@@ -31,7 +32,7 @@ test "one round is open at a time, and none for a month that hasn't begun" with 
 test "an accepted round keeps what the reader wrote beside what the manager decided"
     with scenarios {
   with_server(() => {
-    tower = open_office([(101, 100), (102, 700), (103, 100)])
+    tower = open_office([apartment(101, 100), apartment(102, 700), apartment(103, 100)])
     _ = tower.upload("2026-01", [(102, 118), (101, 712)])
     _ = tower.replace("2026-01", 103, [(104, 0)])
     _ = tower.decide("2026-01", [(101, swap_with_102)])
@@ -49,7 +50,7 @@ test "an accepted round keeps what the reader wrote beside what the manager deci
 
 test "two readers who upload at once both have their readings kept" with scenarios {
   with_server(() => {
-    tower = open_office([(101, 100), (102, 100)])
+    tower = open_office([apartment(101, 100), apartment(102, 100)])
     _ = simulate(only: [], () => tasks.map_index(2, i => tower.upload("2026-01", [(101 + i, 112)])))
     expect tower.reader.get("/rounds/2026-01").int_at("meters.size") == 2
   })

@@ -1,0 +1,48 @@
+// What the scenes send. These types are the tests' own, so that a change to the server's can't
+// change both sides, and they have no bounds, so that a scene can send what has to be refused. A
+// field that's none is left out.
+import json { Json }
+
+pub data Tier { above: Int, price: F64 }
+pub data Tariff { base: Int, tiers: List<Tier> }
+pub data Rates is Json { water: Tariff, heating: Tariff }
+
+// Each tier is its `above` and its price.
+pub fn tariff(base: Int, tiers: [(Int, F64)]) -> Tariff {
+  Tariff { base, tiers: tiers.map(((above, price)) => Tier { above, price }) }
+}
+
+// Water costs 1,000 won a month, and 100 won a unit up to 20 units and `upper_price` after that.
+pub fn usual_rates(upper_price: F64 = 300) -> Rates {
+  Rates { water: tariff(1_000, [(0, 100), (20, upper_price)]), heating: tariff(0, [(0, 10.5)]) }
+}
+
+// The rates of README.md's first month.
+pub fn readme_rates(heating_price: F64 = 96.58) -> Rates {
+  Rates {
+    water: tariff(1_080, [(0, 580), (30, 790)]),
+    heating: tariff(4_400, [(0, heating_price)]),
+  }
+}
+
+pub data Meter is Json { digits: Int, reading: Int, history: List<Int> }
+pub data Apartment { number: Int, water: Meter, heating: Meter }
+
+// A year of heating, from January.
+pub const seasons: List<Int> = [1_500, 1_250, 800, 350, 80, 10, 0, 0, 20, 250, 750, 1_350]
+
+// `reading`, `history` and `digits` are the water meter's. The heating meter has five digits,
+// stands at 0 and has the history in `heating`.
+pub fn apartment(
+  number: Int,
+  reading: Int,
+  history: [Int] = [15],
+  digits: Int = 4,
+  heating: [Int] = [0],
+) -> Apartment {
+  Apartment {
+    number,
+    water: Meter { digits, reading, history },
+    heating: Meter { digits: 5, reading: 0, history: heating },
+  }
+}
