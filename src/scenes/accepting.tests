@@ -52,7 +52,7 @@ test "what has been billed is final, and no month is skipped" with scenarios {
 // January is accepted unread, and February is open with 1203's heating. Returns its revision.
 fn review_february(tower: Office) -> Int {
   tower.bill_month("2025-01", [])
-  _ = tower.upload_heating("2025-02", [(1203, 2_750)])
+  _ = tower.upload("2025-02", heating: [(1203, 2_750)])
   tower.review("2025-02").int_at("revision")
 }
 

@@ -1,7 +1,7 @@
 // Replacing a meter, and retracting a reading or a replacement.
 import server/scenarios
-import ./bodies { apartment, readme_rates }
-import ./office { Office, confirm, open_office, taken_out_at, with_server }
+import ./bodies { apartment, confirm, readme_rates }
+import ./office { Office, open_office, taken_out_at, with_server }
 
 test "a month with two replacements is billed for all three meters" with scenarios {
   with_server(() => {
@@ -58,7 +58,7 @@ test "an accepted reading that was too high is refunded once it's retracted" wit
 
     expect tower.upload("2026-02", [(101, 126)]).text_at("findings.0.problem") == "backwards"
     expect tower.manager.post("/rounds/2026-02/adjustments", retraction).status() == 200
-    expect tower.decide("2026-02", [(101, `{"type":"confirm"}`)]).int_at("decided.0.usage") == 26
+    expect tower.decide("2026-02", [(101, confirm)]).int_at("decided.0.usage") == 26
     expect tower.accept("2026-02").status() == 204
     expect tower.bill(101, "2026-01").int_at("total") == 6_300
     expect tower.bill(101, "2026-02").int_at("total") == 2 * 2_300 - 6_300
@@ -69,7 +69,7 @@ test "a retracted reading isn't what the next one is judged by" with scenarios {
   with_server(() => {
     tower = open_office([apartment(101, 100), apartment(102, 100)])
     _ = tower.upload("2026-01", [(101, 1_150), (102, 1_150)])
-    _ = tower.decide("2026-01", [(101, `{"type":"confirm"}`), (102, `{"type":"confirm"}`)])
+    _ = tower.decide("2026-01", [(101, confirm), (102, confirm)])
     expect tower.accept("2026-01").status() == 204
     for number in ["101", "102"] {
       retraction = `{"apartment":NUMBER,"utility":"water","retract_last_reading":true}`

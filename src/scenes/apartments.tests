@@ -1,9 +1,9 @@
 // Registering an apartment, registering it again and removing it.
 import server/scenarios
-import ./bodies { Apartment, Meter, apartment, seasons }
+import ./bodies { Apartment, Meter, apartment, seasons, swap_with }
 import ./office {
   Office, add_resident, billed, both_lapsed, findings, open_office, refusal, swap_january,
-  swap_with_102, taken_out_at, with_pair, with_server,
+  taken_out_at, with_pair, with_server,
 }
 
 test "an apartment is registered with readings that fit its dials" with scenarios {
@@ -26,7 +26,7 @@ test "registering again keeps a replacement, and can't change the meter that has
     replacement = `{"apartment":1203,"utility":"heating",` + taken_out_at(600) + "}"
     expect tower.manager.post("/rounds/2025-01/adjustments", replacement).status() == 200
     _ = tower.upload("2025-01", [(1203, 1_255)])
-    _ = tower.upload_heating("2025-01", [(1203, 900)])
+    _ = tower.upload("2025-01", heating: [(1203, 900)])
     expect tower.register(apartment(1203, 1_240, heating: seasons)).status() == 200
     for water in [1_240, 1_241] {
       expect tower.register(apartment(1203, water, history: [16], heating: seasons)).status() == 200
@@ -92,7 +92,7 @@ test "an apartment that was registered by mistake can be removed until it's bill
     tower = open_office([apartment(101, 100), apartment(102, 700)])
     _ = add_resident(tower.manager, "ann", 101)
     _ = tower.upload("2026-01", [(101, 712), (102, 118)])
-    _ = tower.decide("2026-01", [(101, swap_with_102)])
+    _ = tower.decide("2026-01", [(101, swap_with(102))])
     expect tower.manager.delete("/apartments/101").contains("has_residents")
     expect tower.manager.delete("/apartments/102").status() == 204
     expect tower.manager.delete("/apartments/102").status() == 404

@@ -46,3 +46,37 @@ pub fn apartment(
     heating: Meter { digits: 5, reading: 0, history: heating },
   }
 }
+
+pub type Utility = water | heating
+
+data MeterReading is Json { apartment: Int, utility: Utility, reading: Int }
+
+fn reading_rows(utility: Utility, readings: [(Int, Int)]) -> List<MeterReading> {
+  readings.map(((number, reading)) => MeterReading { apartment: number, utility, reading })
+}
+
+// Each reading comes after its apartment's number.
+pub fn upload_body(water: [(Int, Int)], heating: [(Int, Int)]) -> Text {
+  rows = reading_rows(:water, water) + reading_rows(:heating, heating)
+  json.object().put("readings", rows).finish()
+}
+
+// A decision is its JSON, so that one that was suggested can be sent back as it is.
+pub const confirm = `{"type":"confirm"}`
+
+pub fn swap_with(number: Int) -> Text {
+  json.object().put("type", "swap").put("apartment", number).finish()
+}
+
+// Each decision comes after its apartment's number.
+pub fn decisions_body(revision: Int, decisions: [(Int, Str)], utility: Utility = :water) -> Text {
+  rows = decisions.map(((number, decision)) => {
+    json.object()
+      .put("apartment", number)
+      .put("utility", utility.name)
+      .raw("decision", decision)
+      .finish()
+  })
+
+  json.object().put("revision", revision).raw_list("decisions", rows).finish()
+}

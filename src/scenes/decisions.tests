@@ -1,10 +1,10 @@
 // The manager's decisions, and the holds that they leave when they lapse. apartments.tests has what
 // registering again does to them, and round_model.tests tries random sequences.
 import server/scenarios
-import ./bodies { apartment, seasons }
+import ./bodies { apartment, confirm, decisions_body, seasons, swap_with }
 import ./office {
-  Office, billed, both_lapsed, confirm, findings, move_on, open_office, refusal, swap_january,
-  swap_with_102, swap_with_1204, taken_out_at, water_decisions, with_pair, with_server,
+  Office, billed, both_lapsed, findings, move_on, open_office, refusal, swap_january, taken_out_at,
+  with_pair, with_server,
 }
 
 test "a swap is made only once the manager approves it" with scenarios {
@@ -12,11 +12,11 @@ test "a swap is made only once the manager approves it" with scenarios {
     tower = open_office([apartment(101, 100), apartment(102, 700)])
     revision = tower.upload("2026-01", [(101, 712), (102, 118)]).int_at("revision")
     review = tower.review("2026-01")
-    expect review.json_at("findings.0.suggestions.0.decision") == swap_with_102
+    expect review.json_at("findings.0.suggestions.0.decision") == swap_with(102)
     expect tower.accept("2026-01").status() == 409
 
     // Both findings suggest the swap, and the manager may send both back.
-    approval = water_decisions(revision, [
+    approval = decisions_body(revision, [
       (101, review.json_at("findings.0.suggestions.0.decision")),
       (102, review.json_at("findings.1.suggestions.0.decision")),
     ])
@@ -40,7 +40,7 @@ test "each kind of decision is billed as the manager made it" with scenarios {
     _ = tower.upload("2026-01", [(101, 4), (102, 400), (103, 1_170), (104, 3)])
     review = tower.decide("2026-01", [
       (101, `{"type":"rollover"}`),
-      (102, `{"type":"confirm"}`),
+      (102, confirm),
       (103, `{"type":"correct","reading":117}`),
       (104, `{"type":"estimate"}`),
     ])
@@ -57,17 +57,17 @@ test "decisions that disagree or can't be carried out are refused" with scenario
     before = tower.upload("2026-01", [(101, 712), (102, 118)])
     for (number, decision) in [
       (101, `{"type":"rollover"}`),
-      (102, `{"type":"confirm"}`),
-      (103, `{"type":"confirm"}`),
-      (103, swap_with_102),
-      (101, `{"type":"swap","apartment":101}`),
-      (101, `{"type":"swap","apartment":999}`),
+      (102, confirm),
+      (103, confirm),
+      (103, swap_with(102)),
+      (101, swap_with(101)),
+      (101, swap_with(999)),
       (101, `{"type":"correct","reading":10000}`),
     ] {
       expect tower.decide("2026-01", [(number, decision)]).contains("impossible")
     }
 
-    both = tower.decide("2026-01", [(101, swap_with_102), (102, `{"type":"estimate"}`)])
+    both = tower.decide("2026-01", [(101, swap_with(102)), (102, `{"type":"estimate"}`)])
     expect both.contains("contradictory")
     expect tower.review("2026-01").body == before.body
   })
@@ -77,7 +77,7 @@ test "an approval ends when it's withdrawn, or what it was about changes" with s
   with_server(() => {
     tower = open_office([apartment(101, 100), apartment(102, 700)])
     _ = tower.upload("2026-01", [(101, 712), (102, 118)])
-    expect tower.decide("2026-01", [(101, swap_with_102)]).int_at("decided.size") == 2
+    expect tower.decide("2026-01", [(101, swap_with(102))]).int_at("decided.size") == 2
     _ = match each(0..3) {
       0 => tower.decide("2026-01", [(102, "null")])
       1 => tower.upload("2026-01", [(102, 119)])
@@ -111,8 +111,8 @@ test "a swap's partner is held if the other side is decided anew or removed" wit
     swap_january(tower)
     _ = match each(0..4) {
       0 => tower.decide("2025-01", [(1203, confirm)])
-      1 => tower.decide("2025-01", [(1203, `{"type":"swap","apartment":1205}`)])
-      2 => tower.decide("2025-01", [(1205, `{"type":"swap","apartment":1203}`)])
+      1 => tower.decide("2025-01", [(1203, swap_with(1205))])
+      2 => tower.decide("2025-01", [(1205, swap_with(1203))])
       else => tower.manager.delete("/apartments/1203")
     }
 
@@ -162,10 +162,9 @@ test "a meter with no reading is held too, and isn't estimated" with scenarios {
 
 test "a move holds both sides of a swap until it's approved again" with scenarios {
   with_pair(tower => {
-    _ = tower.upload("2025-01", [(1203, 1_255), (1204, 1_255)])
-    tower.bill_heating("2025-01", 1_500)
+    tower.bill_month("2025-01", [(1203, 1_255), (1204, 1_255)], heating: [(1203, 1_500)])
     _ = tower.upload("2025-02", [(1203, 1_283), (1204, 1_267)])
-    _ = tower.decide("2025-02", [(1203, swap_with_1204)])
+    _ = tower.decide("2025-02", [(1203, swap_with(1204))])
     expect tower.move(move_on("2025-02-10", 1_260, 1_920)).status() == 201
     for restarts in [false, true] {
       if restarts { scenarios.start([]) }
@@ -173,8 +172,8 @@ test "a move holds both sides of a swap until it's approved again" with scenario
       expect refusal(tower.accept("2025-02")) == "409 open_findings"
     }
 
-    expect tower.review("2025-02").json_at("findings.0.suggestions.0.decision") == swap_with_1204
-    expect findings(tower.decide("2025-02", [(1203, swap_with_1204)])).is_empty()
+    expect tower.review("2025-02").json_at("findings.0.suggestions.0.decision") == swap_with(1204)
+    expect findings(tower.decide("2025-02", [(1203, swap_with(1204))])).is_empty()
     expect tower.accept("2025-02").status() == 204
     expect billed(tower.bill(1203, "2025-02"), "water") == (7, 4_755)
     expect billed(tower.bill(1204, "2025-02"), "water") == (28, 17_320)

@@ -33,15 +33,15 @@ test "a late heating reading leaves right estimates alone, and next winter is us
     with scenarios {
   with_server(() => {
     tower = unread_until_july()
-    tower.bill_heating("2026-07", 3_990)
+    tower.bill_month("2026-07", heating: [(1203, 3_990)])
     expect tower.heating_months("2026-07") == seasons[..7]
     expect tower.bill(1203, "2026-07").int_at("heating.charge") == 4_400
 
     for month in 8..=12 {
-      tower.bill_heating("2026-{month.zero_pad(2)}", seasons[..month].sum())
+      tower.bill_month("2026-{month.zero_pad(2)}", heating: [(1203, seasons[..month].sum())])
     }
 
-    tower.bill_heating("2027-01", seasons.sum() + 1_500)
+    tower.bill_month("2027-01", heating: [(1203, seasons.sum() + 1_500)])
   })
 }
 
@@ -53,7 +53,7 @@ test "heating above its estimates is shared evenly, and below them in proportion
   (reading, months) = cases[each(0..cases.size)]
   with_server(() => {
     tower = unread_until_july()
-    tower.bill_heating("2026-07", reading)
+    tower.bill_month("2026-07", heating: [(1203, reading)])
     expect tower.heating_months("2026-07") == months
   })
 }
@@ -66,7 +66,7 @@ test "a month that's estimated at 0 gets units only if the estimates are too low
       open_office([apartment(1203, 1_240, heating: seasons[6..] + seasons[..6])], readme_rates())
     names = List.filled_by(months.size, i => "2026-{(7 + i).zero_pad(2)}")
     for name in names[..names.size - 1] { tower.bill_month(name, []) }
-    tower.bill_heating(names[names.size - 1], reading)
+    tower.bill_month(names[names.size - 1], heating: [(1203, reading)])
     expect tower.heating_months(names[names.size - 1]) == months
   })
 }

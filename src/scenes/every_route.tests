@@ -1,8 +1,9 @@
 // The tests that try every route: as each kind of caller, and with generated requests.
+import json
 import server/access_test { Customer }
 import server/request_search
 import server/scenarios { anonymous }
-import ./bodies { apartment, usual_rates }
+import ./bodies { apartment, confirm, swap_with, usual_rates }
 import ./office {
   Office, add_reader, add_resident, log_in, manager_settings, open_office, taken_out_at, until,
   with_server,
@@ -47,10 +48,10 @@ fn work_on_round(tower: Office, open: Str) {
   }
 
   decisions: List<(Int, Str)> = [
-    (1101, `{"type":"confirm"}`),
+    (1101, confirm),
     (1104, `{"type":"rollover"}`),
     (1102, `{"type":"estimate"}`),
-    (1101, `{"type":"swap","apartment":1102}`),
+    (1101, swap_with(1102)),
     (1104, `{"type":"correct","reading":21,"movement":"rollover"}`),
   ]
   for decision in decisions { expect tower.decide(open, [decision]).status() == 200 }
@@ -156,10 +157,10 @@ fn set_up_for_search(name: Str) -> Customer {
   expect tower.replace(month, 1102, [(750, 0)]).status() == 200
   leaving = if name == access_test.names[0] { 1201 } else { 1202 }
   expect manager.post("/apartments/{leaving}/move-next", full_move(month, 5, false)).status() == 201
-  body = `{"decisions":[{"apartment":1101,"utility":"water","decision":DECISION}]}`
-  for decision in [`{"type":"confirm"}`, `{"type":"correct","reading":151}`] {
-    reply = manager.post("/rounds/{month}/decide-latest", body.replace("DECISION", decision))
-    expect reply.status() == 200
+  for decision in [confirm, `{"type":"correct","reading":151}`] {
+    row = json.object().put("apartment", 1101).put("utility", "water").raw("decision", decision)
+    body = json.object().raw_list("decisions", [row.finish()]).finish()
+    expect manager.post("/rounds/{month}/decide-latest", body).status() == 200
   }
 
   household

@@ -1,7 +1,7 @@
 // Which readings a review reports.
 import server/scenarios
-import ./bodies { apartment, seasons }
-import ./office { billed, confirm, findings, open_office, with_pair, with_server }
+import ./bodies { apartment, confirm, seasons }
+import ./office { billed, findings, open_office, with_pair, with_server }
 
 test "a review reports odd readings, and what it will estimate" with scenarios {
   with_server(() => {
@@ -60,7 +60,7 @@ test "a little water is usual, and so is none where under 3 m³ is expected, or 
   (usual, used, is_reported) = each((11, 1, false), (2, 0, false), (3, 0, true))
   with_pair(tower => {
     expect tower.register(apartment(1203, 1_240, history: [usual], heating: [400])).status() == 200
-    _ = tower.upload_heating("2025-01", [(1203, 0)])
+    _ = tower.upload("2025-01", heating: [(1203, 0)])
     expect findings(tower.upload("2025-01", [(1203, 1_240 + used)]))
       == if is_reported { ["1203 water too_low"] } else { [] }
   })

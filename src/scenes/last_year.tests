@@ -10,19 +10,14 @@ fn estimate_months(tower: Office, from: Int, through: Int) {
   for index in from..=through { tower.bill_month(month(index), []) }
 }
 
-fn read_both(tower: Office, name: Str, water: Int, heating: Int) {
-  _ = tower.upload(name, [(1203, water)])
-  tower.bill_heating(name, heating)
-}
-
 // Runs the scene with 1203's resident, once the months up to February 2026 have been billed. Only
 // January and March 2025 were read.
 fn with_fourteen_months_billed(scene: fn(Office, TestClient)) {
   with_server(() => {
     tower = open_office([apartment(1203, 1_240, heating: seasons)], readme_rates(), from: "2025-01")
-    read_both(tower, "2025-01", 1_257, 1_600)
+    tower.bill_month("2025-01", [(1203, 1_257)], heating: [(1203, 1_600)])
     tower.bill_month("2025-02", [])
-    read_both(tower, "2025-03", 1_299, 3_700)
+    tower.bill_month("2025-03", [(1203, 1_299)], heating: [(1203, 3_700)])
     estimate_months(tower, 3, 13)
     scene(tower, add_resident(tower.manager, "ann", 1203, since: "2025-01"))
   })
@@ -57,7 +52,7 @@ test "last year's figure goes by the corrections up to this bill, and no later o
     with scenarios {
   with_fourteen_months_billed((tower, ann) => {
     estimate_months(tower, 14, 15)
-    read_both(tower, "2026-05", 1_635, 10_260)
+    tower.bill_month("2026-05", [(1203, 1_635)], heating: [(1203, 10_260)])
     expect tower.adjust("2026-06", 1203, `"retract_last_reading":true`).status() == 200
     tower.bill_month("2026-06", [(1203, 1_629)])
     tower.bill_month("2026-07", [])
@@ -125,7 +120,7 @@ test "a closing bill's corrections count from its own month's bill on, for the m
 test "a newcomer's first figure is their own part of the move's month" with scenarios {
   with_fourteen_months_billed((tower, _) => {
     expect tower.move(the_move).status() == 201
-    read_both(tower, "2026-03", 1_539, 10_600)
+    tower.bill_month("2026-03", [(1203, 1_539)], heating: [(1203, 10_600)])
     estimate_months(tower, 15, 26)
     bo = add_resident(tower.manager, "bo", 1203, since: "2026-03")
     for index in 14..26 { expect last_year(bo, month(index)) == "null null" }

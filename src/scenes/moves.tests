@@ -2,11 +2,10 @@
 // leaves.
 import tasks
 import server/scenarios
-import ./bodies { apartment, readme_rates, usual_rates }
+import ./bodies { apartment, confirm, readme_rates, swap_with, usual_rates }
 import ./office {
   billed, listed, months, move_on, moves_path, no_moves, open_office, previewed, refusal,
-  second_move, taken_out_at, the_move, water_decisions, water_readings, with_january_read,
-  with_server, with_two_months_estimated,
+  second_move, taken_out_at, the_move, with_january_read, with_server, with_two_months_estimated,
 }
 
 // Adds a field to one of a move's readings.
@@ -27,8 +26,7 @@ test "a move splits its month, and the closing bill has the leaver's corrections
     expect months(closing, "heating") == [1_500, 1_250, 258]
     expect closing.int_at("heating.charge") == 26_336 and closing.int_at("total") == 37_124
 
-    _ = tower.upload("2026-03", [(1203, 1_312)])
-    tower.bill_heating("2026-03", 3_550)
+    tower.bill_month("2026-03", [(1203, 1_312)], heating: [(1203, 3_550)])
     expect tower.bill(1203, "2026-03").body
       == `{"apartment":1203,"month":"2026-03","water":{"reading":1312,"usage":24,"charge":15282,"corrections":[],"last_year":null},"heating":{"reading":3550,"usage":542,"charge":55327,"corrections":[],"last_year":null},"total":70609}`
 
@@ -126,8 +124,7 @@ test "a newcomer's part that has no days gets none of a catch-up" with scenarios
   with_two_months_estimated(tower => {
     expect tower.move(move_on("2026-03-31", 1_285, 3_550)).status() == 201
     tower.bill_month("2026-03", [])
-    _ = tower.upload("2026-04", [(1203, 1_303)])
-    tower.bill_heating("2026-04", 3_950)
+    tower.bill_month("2026-04", [(1203, 1_303)], heating: [(1203, 3_950)])
     april = tower.bill(1203, "2026-04")
     expect billed(april, "water") == (18, 11_520) and billed(april, "heating") == (400, 43_032)
     expect april.int_at("total") == 54_552
@@ -142,8 +139,7 @@ test "a part that has no days is billed a reading of its own, until that's retra
     with scenarios {
   with_two_months_estimated(tower => {
     expect tower.move(move_on("2026-03-31", 1_285, 3_550)).status() == 201
-    _ = tower.upload("2026-03", [(1203, 1_287)])
-    tower.bill_heating("2026-03", 3_550)
+    tower.bill_month("2026-03", [(1203, 1_287)], heating: [(1203, 3_550)])
     march = tower.bill(1203, "2026-03")
     expect billed(march, "water") == (2, 1_580) and billed(march, "heating") == (0, 0)
     expect march.int_at("total") == 1_580
@@ -159,10 +155,8 @@ test "a move takes the round's adjustments, ends its decisions and leaves its re
     with scenarios {
   with_two_months_estimated(tower => {
     expect tower.adjust("2026-03", 1203, taken_out_at(1_270)).status() == 200
-    upload = water_readings([(1203, 2_900)]).replace("water", "heating")
-    uploaded = tower.reader.post("/rounds/2026-03/readings", upload).int_at("revision")
-    decision = water_decisions(uploaded, [(1203, `{"type":"confirm"}`)])
-    before = tower.manager.post("/rounds/2026-03/decisions", decision.replace("water", "heating"))
+    _ = tower.upload("2026-03", heating: [(1203, 2_900)])
+    before = tower.decide("2026-03", [(1203, confirm)], :heating)
     body = move_on("2026-03-10", 18, 3_008)
     expect tower.move(previewed(body)).status() == 200
     expect tower.move(move_on("2026-03-10", 18, 9_000)).status() == 409
@@ -184,8 +178,7 @@ test "a move takes the round's adjustments, ends its decisions and leaves its re
     review = tower.upload("2026-03", [(1203, 30)])
     expect review.int_at("findings.size") == 1
       and review.text_at("findings.0.problem") == "backwards"
-    estimate = water_decisions(review.int_at("revision"), [(1203, `{"type":"estimate"}`)])
-    _ = tower.manager.post("/rounds/2026-03/decisions", estimate.replace("water", "heating"))
+    _ = tower.decide("2026-03", [(1203, `{"type":"estimate"}`)], :heating)
     expect tower.accept("2026-03").status() == 204
     march = tower.bill(1203, "2026-03")
     expect billed(march, "water") == (12, 7_692) and march.int_at("total") == 63_019
@@ -196,7 +189,7 @@ test "a move ends both halves of a swap" with scenarios {
   with_two_months_estimated(tower => {
     expect tower.register(apartment(1204, 700)).status() == 200
     _ = tower.upload("2026-03", [(1203, 715), (1204, 1_300)])
-    swapped = tower.decide("2026-03", [(1203, `{"type":"swap","apartment":1204}`)])
+    swapped = tower.decide("2026-03", [(1203, swap_with(1204))])
     expect swapped.int_at("decided.size") == 2
     expect tower.move(the_move).status() == 201
     expect tower.review("2026-03").int_at("decided.size") == 0

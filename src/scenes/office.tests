@@ -3,7 +3,10 @@
 import json
 import server/scenarios { Reply, TestClient, anonymous, as_user }
 import ../main as service
-import ./bodies { Apartment, Rates, apartment, readme_rates, seasons, usual_rates }
+import ./bodies {
+  Apartment, Rates, Utility, apartment, decisions_body, readme_rates, seasons, swap_with,
+  upload_body, usual_rates,
+}
 
 pub const manager_settings: [Str] = ["MANAGER_NAME=manager", "MANAGER_PASSWORD=manager password"]
 
@@ -69,17 +72,14 @@ pub fn Office.register(self, new: Apartment) -> Reply {
   @manager.put("/apartments/{new.number}", body)
 }
 
-pub fn water_readings(readings: [(Int, Int)]) -> Text {
-  rows = readings.map(((number, reading)) => {
-    json.object().put("apartment", number).put("utility", "water").put("reading", reading).finish()
-  })
-
-  "\{\"readings\":[{rows.join(",")}]}"
-}
-
-// Uploads a water reading for each of these apartments.
-pub fn Office.upload(self, month: Str, readings: [(Int, Int)]) -> Reply {
-  @reader.post("/rounds/{month}/readings", water_readings(readings))
+// Each reading comes after its apartment's number.
+pub fn Office.upload(
+  self,
+  month: Str,
+  water: [(Int, Int)] = [],
+  heating: [(Int, Int)] = [],
+) -> Reply {
+  @reader.post("/rounds/{month}/readings", upload_body(water, heating))
 }
 
 pub fn Office.review(self, month: Str) -> Reply { @manager.get("/rounds/{month}/review") }
@@ -102,27 +102,24 @@ pub fn Office.preview(self, month: Str) -> Reply {
 }
 
 // Uploads a round that has no findings, and accepts it.
-pub fn Office.bill_month(self, month: Str, readings: [(Int, Int)]) {
-  expect @accept_revision(month, @upload(month, readings).int_at("revision")).status() == 204
+pub fn Office.bill_month(self, month: Str, water: [(Int, Int)] = [], heating: [(Int, Int)] = []) {
+  review = @upload(month, water, heating)
+  expect review.int_at("findings.size") == 0
+  expect @accept_revision(month, review.int_at("revision")).status() == 204
 }
 
 pub fn Office.bill(self, number: Int, month: Str) -> Reply {
   @manager.get("/apartments/{number}/bills/{month}")
 }
 
-pub fn water_decisions(revision: Int, decisions: [(Int, Str)]) -> Text {
-  rows = decisions.map(((number, decision)) => {
-    `{"apartment":NUMBER,"utility":"water","decision":`.replace("NUMBER", "{number}")
-      + decision
-      + "}"
-  })
-
-  "\{\"revision\":{revision},\"decisions\":[{rows.join(",")}]}"
-}
-
-// Sends a decision about each of these apartments' water.
-pub fn Office.decide(self, month: Str, decisions: [(Int, Str)]) -> Reply {
-  body = water_decisions(@review(month).int_at("revision"), decisions)
+// Sends a decision about each of these apartments' meters, with the latest revision.
+pub fn Office.decide(
+  self,
+  month: Str,
+  decisions: [(Int, Str)],
+  utility: Utility = :water,
+) -> Reply {
+  body = decisions_body(@review(month).int_at("revision"), decisions, utility)
   @manager.post("/rounds/{month}/decisions", body)
 }
 
@@ -148,13 +145,6 @@ pub fn taken_out_at(old_reading: Int) -> Text {
     "LAST",
     "{old_reading}",
   )
-}
-
-// Uploads 1203's heating reading, and accepts the round, which has to have no findings.
-pub fn Office.bill_heating(self, month: Str, reading: Int) {
-  body = water_readings([(1203, reading)]).replace("water", "heating")
-  expect @reader.post("/rounds/{month}/readings", body).int_at("findings.size") == 0
-  expect @accept(month).status() == 204
 }
 
 // The usage of each month that a bill corrects, and then of its own.
@@ -189,12 +179,6 @@ pub fn Office.move(self, body: Str, number: Int = 1203) -> Reply {
   @manager.post("/apartments/{number}/moves", body)
 }
 
-pub fn Office.upload_heating(self, month: Str, readings: [(Int, Int)]) -> Reply {
-  @reader.post("/rounds/{month}/readings", water_readings(readings).replace("water", "heating"))
-}
-
-pub const swap_with_1204 = `{"type":"swap","apartment":1204}`
-
 // Each of a review's findings, as in "1203 water too_low".
 pub fn findings(review: Reply) -> List<Text> {
   List.filled_by(review.int_at("findings.size"), i => {
@@ -209,23 +193,18 @@ pub fn billed(bill: Reply, path: Str) -> (Int, Int) {
 
 pub fn refusal(reply: Reply) -> Text { "{reply.status()} {reply.text_at("error")}" }
 
-pub const confirm = `{"type":"confirm"}`
-
 pub const both_lapsed: List<Text> = ["1203 water lapsed", "1204 water lapsed"]
-
-pub const swap_with_102 = `{"type":"swap","apartment":102}`
 
 // Uploads two usual readings for January 2025, and approves their swap.
 pub fn swap_january(tower: Office) {
   _ = tower.upload("2025-01", [(1203, 1_268), (1204, 1_252)])
-  expect tower.decide("2025-01", [(1203, swap_with_1204)]).int_at("decided.size") == 2
+  expect tower.decide("2025-01", [(1203, swap_with(1204))]).int_at("decided.size") == 2
 }
 
 // Runs the scene once 1203 has read 1255 and 1500 in January 2025.
 pub fn with_january_read(scene: fn(Office)) {
   with_pair(tower => {
-    _ = tower.upload("2025-01", [(1203, 1_255)])
-    tower.bill_heating("2025-01", 1_500)
+    tower.bill_month("2025-01", [(1203, 1_255)], heating: [(1203, 1_500)])
     scene(tower)
   })
 }

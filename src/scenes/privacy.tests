@@ -1,10 +1,10 @@
 // Who sees which bills. every_route.tests tries each route as each kind of caller.
 import server/scenarios { anonymous, start }
 import server/two_worlds
-import ./bodies { apartment, readme_rates }
+import ./bodies { apartment, decisions_body, readme_rates }
 import ./office {
   Office, add_resident, listed, move_on, moves_path, no_moves, open_office, previewed, second_move,
-  the_move, until, user_id, water_decisions, with_server, with_two_months_estimated,
+  the_move, until, user_id, with_server, with_two_months_estimated,
 }
 
 test "a resident sees only their own apartment's bills, from when they moved in" with scenarios {
@@ -176,7 +176,7 @@ test "after a move with real readings, a newcomer learns nothing of earlier bill
     tower.bill_month("2026-02", [(101, 15)])
     _ = newcomer.post("/apartments/101/moves", previewed(move_on("2026-03-10", 20, 0)))
     _ = newcomer.delete("/apartments/101")
-    _ = newcomer.post("/rounds/2026-01/decisions", water_decisions(0, [(101, "null")]))
+    _ = newcomer.post("/rounds/2026-01/decisions", decisions_body(0, [(101, "null")]))
     worlds.also_get(["/apartments/101/bills", "/apartments/101/bills/2026-01"])
   })
 }
@@ -199,7 +199,7 @@ test "last year's figure tells a newcomer nothing of the previous household" wit
     tower.bill_month("2027-01", [(101, 302)])
     tower.bill_month("2027-02", [(101, 317)])
     _ = newcomer.delete("/apartments/101")
-    _ = newcomer.post("/rounds/2026-01/decisions", water_decisions(0, [(101, "null")]))
+    _ = newcomer.post("/rounds/2026-01/decisions", decisions_body(0, [(101, "null")]))
     _ = Office { manager: newcomer, reader: newcomer }.replace("2027-03", 101, [(320, 0)])
     worlds.also_get(["/apartments/101/bills/2027-01", "/apartments/101/bills/2027-02"])
   })

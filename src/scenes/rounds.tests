@@ -1,8 +1,8 @@
 // Opening a round, uploading its readings and looking back at it.
 import tasks
 import server/scenarios
-import ./bodies { apartment }
-import ./office { open_office, swap_with_102, with_server }
+import ./bodies { apartment, swap_with }
+import ./office { open_office, with_server }
 
 test "uploads add up to a round, and a bad one saves nothing" with scenarios {
   with_server(() => {
@@ -35,7 +35,7 @@ test "an accepted round keeps what the reader wrote beside what the manager deci
     tower = open_office([apartment(101, 100), apartment(102, 700), apartment(103, 100)])
     _ = tower.upload("2026-01", [(102, 118), (101, 712)])
     _ = tower.replace("2026-01", 103, [(104, 0)])
-    _ = tower.decide("2026-01", [(101, swap_with_102)])
+    _ = tower.decide("2026-01", [(101, swap_with(102))])
     expect tower.reader.get("/rounds").body == `{"accepted":[],"open":"2026-01"}`
     expect tower.accept("2026-01").status() == 204
     expect tower.reader.get("/rounds").body == `{"accepted":["2026-01"],"open":null}`
@@ -43,7 +43,7 @@ test "an accepted round keeps what the reader wrote beside what the manager deci
     round = tower.reader.get("/rounds/2026-01")
     expect round.text_at("accepted_at").starts_with("2027-03-01")
     expect round.int_at("meters.0.reading") == 712
-      and round.json_at("meters.0.decision") == swap_with_102
+      and round.json_at("meters.0.decision") == swap_with(102)
     expect round.int_at("meters.2.adjustment.replacements.0.removed.reading") == 104
   })
 }
