@@ -1,15 +1,17 @@
 // Replacing a meter, and retracting a reading or a replacement.
 import server/scenarios
-import ./bodies { apartment, confirm, readme_rates }
-import ./office { Office, open_office, taken_out_at, with_server }
+import ./bodies { apartment, confirm, readme_rates, taken_out_at }
+import ./office { Office, open_office, with_server }
 
 test "a month with two replacements is billed for all three meters" with scenarios {
   with_server(() => {
     tower = open_office([apartment(101, 5_000)])
     expect tower.upload("2026-01", [(101, 6)]).text_at("findings.0.problem") == "backwards"
-    expect tower.replace("2026-01", 101, [(4_999, 0)]).contains("impossible")
-    expect tower.replace("2026-01", 101, [(5_009, 10_000)]).status() == 400
-    expect tower.replace("2026-01", 101, [(5_009, 0), (3, 1)]).int_at("findings.size") == 0
+    expect tower.adjust("2026-01", 101, [taken_out_at(4_999)]).contains("impossible")
+    off_dial = taken_out_at(5_009, new_reading: 10_000, new_digits: 4)
+    expect tower.adjust("2026-01", 101, [off_dial]).status() == 400
+    both = [taken_out_at(5_009, new_digits: 4), taken_out_at(3, new_reading: 1, new_digits: 4)]
+    expect tower.adjust("2026-01", 101, both).int_at("findings.size") == 0
     expect tower.accept("2026-01").status() == 204
     expect tower.bill(101, "2026-01").int_at("water.usage") == 9 + 3 + 5
   })
@@ -19,10 +21,10 @@ test "a slip in a replacement is reported even without a reading, and can be und
     with scenarios {
   with_server(() => {
     tower = open_office([apartment(101, 500)])
-    slip = tower.adjust("2026-01", 101, taken_out_at(5_090) + `,"confirm":true`)
+    slip = tower.adjust("2026-01", 101, [taken_out_at(5_090)], confirm: true)
     expect slip.text_at("findings.0.problem") == "too_high"
-    expect tower.replace("2026-01", 101, []).int_at("findings.size") == 0
-    expect tower.replace("2026-01", 101, [(509, 0)]).int_at("findings.size") == 0
+    expect tower.adjust("2026-01", 101, []).int_at("findings.size") == 0
+    expect tower.adjust("2026-01", 101, [taken_out_at(509)]).int_at("findings.size") == 0
     expect tower.accept("2026-01").status() == 204
 
     tower.bill_month("2026-02", [(101, 23)])
@@ -35,15 +37,15 @@ test "an odd replacement is refused until it's confirmed" with scenarios {
   with_server(() => {
     tower = open_office([apartment(1203, 1_240)])
     before = tower.upload("2026-01", [(1203, 80)])
-    refusal = tower.adjust("2026-01", 1203, taken_out_at(1_427))
+    refusal = tower.adjust("2026-01", 1203, [taken_out_at(1_427)])
     expect refusal.status() == 409 and refusal.text_at("error") == "odd_replacement"
     expect refusal.text_at("message").contains(" 187 ")
       and refusal.text_at("message").contains(" 15 ")
-    expect tower.adjust("2026-01", 1203, taken_out_at(1_276)).status() == 409
+    expect tower.adjust("2026-01", 1203, [taken_out_at(1_276)]).status() == 409
     expect tower.review("2026-01").body == before.body
 
-    expect tower.adjust("2026-01", 1203, taken_out_at(1_275)).status() == 200
-    confirmed = tower.adjust("2026-01", 1203, taken_out_at(1_427) + `,"confirm":true`)
+    expect tower.adjust("2026-01", 1203, [taken_out_at(1_275)]).status() == 200
+    confirmed = tower.adjust("2026-01", 1203, [taken_out_at(1_427)], confirm: true)
     expect confirmed.text_at("findings.0.problem") == "too_high"
   })
 }
@@ -51,13 +53,12 @@ test "an odd replacement is refused until it's confirmed" with scenarios {
 test "an accepted reading that was too high is refunded once it's retracted" with scenarios {
   with_server(() => {
     tower = open_office([apartment(101, 100)])
-    retraction = `{"apartment":101,"utility":"water","retract_last_reading":true}`
-    expect tower.manager.post("/rounds/2026-01/adjustments", retraction)
+    expect tower.adjust("2026-01", 101, retract_last_reading: true)
       .contains("no reading to retract")
     tower.bill_month("2026-01", [(101, 131)])
 
     expect tower.upload("2026-02", [(101, 126)]).text_at("findings.0.problem") == "backwards"
-    expect tower.manager.post("/rounds/2026-02/adjustments", retraction).status() == 200
+    expect tower.adjust("2026-02", 101, retract_last_reading: true).status() == 200
     expect tower.decide("2026-02", [(101, confirm)]).int_at("decided.0.usage") == 26
     expect tower.accept("2026-02").status() == 204
     expect tower.bill(101, "2026-01").int_at("total") == 6_300
@@ -71,11 +72,8 @@ test "a retracted reading isn't what the next one is judged by" with scenarios {
     _ = tower.upload("2026-01", [(101, 1_150), (102, 1_150)])
     _ = tower.decide("2026-01", [(101, confirm), (102, confirm)])
     expect tower.accept("2026-01").status() == 204
-    for number in ["101", "102"] {
-      retraction = `{"apartment":NUMBER,"utility":"water","retract_last_reading":true}`
-      reply =
-        tower.manager.post("/rounds/2026-02/adjustments", retraction.replace("NUMBER", number))
-      expect reply.status() == 200
+    for number in [101, 102] {
+      expect tower.adjust("2026-02", number, retract_last_reading: true).status() == 200
     }
 
     // Both dials are at 130, and the reader repeats January's slip for 102.
@@ -86,12 +84,10 @@ test "a retracted reading isn't what the next one is judged by" with scenarios {
   })
 }
 
-const retract_replacements = `"retract_replacements":true`
-
 // 1203's water meter is taken out in January at 1247, which is billed as 1427.
 fn bill_mistyped_replacement() -> Office {
   tower = open_office([apartment(1203, 1_240)], readme_rates())
-  expect tower.adjust("2026-01", 1203, taken_out_at(1_427) + `,"confirm":true`).status() == 200
+  expect tower.adjust("2026-01", 1203, [taken_out_at(1_427)], confirm: true).status() == 200
   _ = tower.upload("2026-01", [(1203, 8)])
   _ = tower.decide("2026-01", [(1203, confirm)])
   expect tower.accept("2026-01").status() == 204
@@ -101,12 +97,18 @@ fn bill_mistyped_replacement() -> Office {
 }
 
 test "a mistyped replacement is refunded once it's retracted" with scenarios {
-  also = each("", `"retract_last_reading":true,`)
+  also: Bool? = each(none, true)
   with_server(() => {
     tower = bill_mistyped_replacement()
     january = tower.bill(1203, "2026-01")
-    mended = "{also}{retract_replacements},{taken_out_at(1_247)}"
-    expect tower.adjust("2026-02", 1203, mended).status() == 200
+    mended = tower.adjust(
+      "2026-02",
+      1203,
+      [taken_out_at(1_247)],
+      retract_last_reading: also,
+      retract_replacements: true,
+    )
+    expect mended.status() == 200
     tower.bill_month("2026-02", [(1203, 23)])
     expect tower.bill(1203, "2026-02").json_at("water")
       == `{"reading":23,"usage":15,"charge":9780,"corrections":[{"month":"2026-01","billed_usage":195,"billed_charge":148830,"usage":15,"charge":9780}],"last_year":null}`
@@ -117,8 +119,8 @@ test "a mistyped replacement is refunded once it's retracted" with scenarios {
 test "a retracted replacement's refund waits for the next real reading" with scenarios {
   with_server(() => {
     tower = bill_mistyped_replacement()
-    mended = "{retract_replacements},{taken_out_at(1_247)}"
-    expect tower.adjust("2026-02", 1203, mended).status() == 200
+    mended = tower.adjust("2026-02", 1203, [taken_out_at(1_247)], retract_replacements: true)
+    expect mended.status() == 200
     tower.bill_month("2026-02", [])
     expect tower.bill(1203, "2026-02").json_at("water")
       == `{"reading":null,"usage":15,"charge":9780,"corrections":[],"last_year":null}`
@@ -135,14 +137,13 @@ test "replacements stand once a second reading has been accepted after them" wit
     _ = tower.upload("2026-02", [(1203, 23)])
     _ = tower.decide("2026-02", [(1203, confirm)])
     expect tower.accept("2026-02").status() == 204
-    retraction = `"retract_last_reading":true`
-    for fields in [retract_replacements, "{retraction},{retract_replacements}"] {
-      expect tower.adjust("2026-03", 1203, fields).status() == 400
-    }
+    expect tower.adjust("2026-03", 1203, retract_replacements: true).status() == 400
+    both = tower.adjust("2026-03", 1203, retract_last_reading: true, retract_replacements: true)
+    expect both.status() == 400
 
-    expect tower.adjust("2026-03", 1203, retraction).status() == 200
+    expect tower.adjust("2026-03", 1203, retract_last_reading: true).status() == 200
     expect tower.accept("2026-03").status() == 204
-    expect tower.adjust("2026-04", 1203, retract_replacements).status() == 400
+    expect tower.adjust("2026-04", 1203, retract_replacements: true).status() == 400
   })
 }
 
@@ -150,13 +151,13 @@ test "a replacement is still retracted after the reading that followed it was ta
     with scenarios {
   with_server(() => {
     tower = bill_mistyped_replacement()
-    expect tower.adjust("2026-02", 1203, `"retract_last_reading":true`).status() == 200
+    expect tower.adjust("2026-02", 1203, retract_last_reading: true).status() == 200
     _ = tower.upload("2026-02", [(1203, 23)])
     _ = tower.decide("2026-02", [(1203, confirm)])
     expect tower.accept("2026-02").status() == 204
 
-    expect tower.adjust("2026-03", 1203, "{retract_replacements},{taken_out_at(1_247)}").status()
-      == 200
+    mended = tower.adjust("2026-03", 1203, [taken_out_at(1_247)], retract_replacements: true)
+    expect mended.status() == 200
     tower.bill_month("2026-03", [(1203, 38)])
     expect ["01", "02", "03"].sum(month => tower.bill(1203, "2026-{month}").int_at("total"))
       == 3 * (9_780 + 4_400)
@@ -166,19 +167,18 @@ test "a replacement is still retracted after the reading that followed it was ta
 test "only an accepted replacement is retracted, and that goes back one step" with scenarios {
   with_server(() => {
     tower = open_office([apartment(101, 100)])
-    expect tower.adjust("2026-01", 101, retract_replacements).status() == 400
-    expect tower.replace("2026-01", 101, [(107, 0)]).status() == 200
-    expect tower.adjust("2026-01", 101, retract_replacements).status() == 400
+    expect tower.adjust("2026-01", 101, retract_replacements: true).status() == 400
+    expect tower.adjust("2026-01", 101, [taken_out_at(107)]).status() == 200
+    expect tower.adjust("2026-01", 101, retract_replacements: true).status() == 400
     tower.bill_month("2026-01", [(101, 8)])
 
     // This one never happened.
-    expect tower.replace("2026-02", 101, [(28, 500)]).status() == 200
+    expect tower.adjust("2026-02", 101, [taken_out_at(28, new_reading: 500)]).status() == 200
     tower.bill_month("2026-02", [])
-    expect tower.adjust("2026-03", 101, retract_replacements).status() == 200
+    expect tower.adjust("2026-03", 101, retract_replacements: true).status() == 200
     tower.bill_month("2026-03", [])
-    for fields in [retract_replacements, `"retract_last_reading":true`] {
-      expect tower.adjust("2026-04", 101, fields).status() == 400
-    }
+    expect tower.adjust("2026-04", 101, retract_replacements: true).status() == 400
+    expect tower.adjust("2026-04", 101, retract_last_reading: true).status() == 400
 
     tower.bill_month("2026-04", [(101, 53)])
     expect tower.bill(101, "2026-04").int_at("total") == 2_500

@@ -1,9 +1,9 @@
 // Registering an apartment, registering it again and removing it.
 import server/scenarios
-import ./bodies { Apartment, Meter, apartment, seasons, swap_with }
+import ./bodies { Apartment, Meter, apartment, seasons, swap_with, taken_out_at }
 import ./office {
   Office, add_resident, billed, both_lapsed, findings, open_office, refusal, swap_january,
-  taken_out_at, with_pair, with_server,
+  with_pair, with_server,
 }
 
 test "an apartment is registered with readings that fit its dials" with scenarios {
@@ -23,8 +23,7 @@ test "an apartment is registered with readings that fit its dials" with scenario
 test "registering again keeps a replacement, and can't change the meter that has it"
     with scenarios {
   with_pair(tower => {
-    replacement = `{"apartment":1203,"utility":"heating",` + taken_out_at(600) + "}"
-    expect tower.manager.post("/rounds/2025-01/adjustments", replacement).status() == 200
+    expect tower.adjust("2025-01", 1203, [taken_out_at(600)], :heating).status() == 200
     _ = tower.upload("2025-01", [(1203, 1_255)])
     _ = tower.upload("2025-01", heating: [(1203, 900)])
     expect tower.register(apartment(1203, 1_240, heating: seasons)).status() == 200
@@ -48,9 +47,9 @@ test "registering again keeps a replacement, and can't change the meter that has
 test "a meter is registered with another dial once its replacement is undone" with scenarios {
   with_server(() => {
     tower = open_office([apartment(101, 500)])
-    expect tower.replace("2026-01", 101, [(509, 0)]).status() == 200
+    expect tower.adjust("2026-01", 101, [taken_out_at(509)]).status() == 200
     expect tower.register(apartment(101, 600)).contains("has_adjustment")
-    expect tower.replace("2026-01", 101, []).status() == 200
+    expect tower.adjust("2026-01", 101, []).status() == 200
     expect tower.register(apartment(101, 600)).status() == 200
     tower.bill_month("2026-01", [(101, 612)])
     expect tower.bill(101, "2026-01").int_at("water.usage") == 12

@@ -80,3 +80,25 @@ pub fn decisions_body(revision: Int, decisions: [(Int, Str)], utility: Utility =
 
   json.object().put("revision", revision).raw_list("decisions", rows).finish()
 }
+
+pub type Movement = forward | rollover | full_turns(Int)
+
+pub data Replacement {
+  old_reading: Int,
+  old_movement: Movement? = none,
+  new_digits: Int,
+  new_reading: Int,
+}
+
+pub fn taken_out_at(old_reading: Int, new_reading: Int = 0, new_digits: Int = 5) -> Replacement {
+  Replacement { old_reading, new_digits, new_reading }
+}
+
+pub data Adjustment is Json {
+  apartment: Int,
+  utility: Utility,
+  retract_last_reading: Bool?,
+  retract_replacements: Bool?,
+  replacements: List<Replacement>?,
+  confirm: Bool?,
+}

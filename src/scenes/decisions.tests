@@ -1,10 +1,10 @@
 // The manager's decisions, and the holds that they leave when they lapse. apartments.tests has what
 // registering again does to them, and round_model.tests tries random sequences.
 import server/scenarios
-import ./bodies { apartment, confirm, decisions_body, seasons, swap_with }
+import ./bodies { apartment, confirm, decisions_body, seasons, swap_with, taken_out_at }
 import ./office {
-  Office, billed, both_lapsed, findings, move_on, open_office, refusal, swap_january, taken_out_at,
-  with_pair, with_server,
+  Office, billed, both_lapsed, findings, move_on, open_office, refusal, swap_january, with_pair,
+  with_server,
 }
 
 test "a swap is made only once the manager approves it" with scenarios {
@@ -122,7 +122,7 @@ test "a swap's partner is held if the other side is decided anew or removed" wit
 
 // 1203's water meter is replaced at 1247, and the reader's 21 is corrected to 12.
 fn correct_new_meter(tower: Office) {
-  expect tower.adjust("2025-01", 1203, taken_out_at(1_247)).status() == 200
+  expect tower.adjust("2025-01", 1203, [taken_out_at(1_247)]).status() == 200
   _ = tower.upload("2025-01", [(1203, 21)])
   expect tower.decide("2025-01", [(1203, `{"type":"correct","reading":12}`)]).status() == 200
 }
@@ -130,7 +130,7 @@ fn correct_new_meter(tower: Office) {
 test "repeating an adjustment leaves its meter's decision alone" with scenarios {
   with_pair(tower => {
     correct_new_meter(tower)
-    expect findings(tower.adjust("2025-01", 1203, taken_out_at(1_247))).is_empty()
+    expect findings(tower.adjust("2025-01", 1203, [taken_out_at(1_247)])).is_empty()
     expect tower.accept("2025-01").status() == 204
     expect billed(tower.bill(1203, "2025-01"), "water") == (19, 12_100)
   })
@@ -139,7 +139,7 @@ test "repeating an adjustment leaves its meter's decision alone" with scenarios 
 test "another adjustment holds a decided meter, whatever is uploaded next" with scenarios {
   with_pair(tower => {
     correct_new_meter(tower)
-    expect findings(tower.adjust("2025-01", 1203, taken_out_at(1_248))) == ["1203 water lapsed"]
+    expect findings(tower.adjust("2025-01", 1203, [taken_out_at(1_248)])) == ["1203 water lapsed"]
     expect findings(tower.upload("2025-01", [(1203, 900)])) == ["1203 water too_high"]
     expect findings(tower.upload("2025-01", [(1203, 12)])) == ["1203 water lapsed"]
     expect findings(tower.decide("2025-01", [(1203, confirm)])).is_empty()
@@ -152,7 +152,7 @@ test "a meter with no reading is held too, and isn't estimated" with scenarios {
   with_pair(tower => {
     _ = tower.upload("2025-01", [])
     _ = tower.decide("2025-01", [(1203, `{"type":"correct","reading":1252}`)])
-    review = tower.adjust("2025-01", 1203, taken_out_at(1_247))
+    review = tower.adjust("2025-01", 1203, [taken_out_at(1_247)])
     expect review.json_at("findings")
       == `[{"apartment":1203,"utility":"water","problem":"lapsed","last_reading":0,"expected":15,"suggestions":[]}]`
     expect review.int_at("estimates.size") == 3

@@ -3,10 +3,9 @@ import json
 import server/access_test { Customer }
 import server/request_search
 import server/scenarios { anonymous }
-import ./bodies { apartment, confirm, swap_with, usual_rates }
+import ./bodies { Replacement, apartment, confirm, swap_with, taken_out_at, usual_rates }
 import ./office {
-  Office, add_reader, add_resident, log_in, manager_settings, open_office, taken_out_at, until,
-  with_server,
+  Office, add_reader, add_resident, log_in, manager_settings, open_office, until, with_server,
 }
 import ./search_server
 
@@ -21,8 +20,7 @@ fn open_shared_tower() {
     apartment(1104, 9_990),
   ])
   for number in [1101, 1102] { _ = add_reader(tower.manager, "reader-{number}") }
-  replacement = `{"apartment":1104,"utility":"heating",` + taken_out_at(0) + "}"
-  expect tower.manager.post("/rounds/2026-01/adjustments", replacement).status() == 200
+  expect tower.adjust("2026-01", 1104, [taken_out_at(0)], :heating).status() == 200
   tower.bill_month("2026-01", [(1101, 112), (1103, 9_995)])
 }
 
@@ -38,14 +36,21 @@ fn work_on_round(tower: Office, open: Str) {
   expect tower.upload(open, []).status() == 200
   expect tower.manager.delete("/rounds/{open}").status() == 204
   expect tower.upload(open, [(1101, 730), (1102, 145), (1104, 20)]).status() == 200
-  adjustments: List<Str> = [
-    `{"apartment":1103,"utility":"water","retract_last_reading":true,"retract_replacements":false,"replacements":[{"old_reading":9,"old_movement":"rollover","new_digits":4,"new_reading":0}],"confirm":false}`,
-    `{"apartment":1104,"utility":"heating","retract_replacements":true}`,
-    `{"apartment":1103,"utility":"heating","retract_last_reading":false,"replacements":[{"old_reading":3,"old_movement":"forward","new_digits":5,"new_reading":0}],"confirm":true}`,
+  rolled_over = Replacement { ..taken_out_at(9, new_digits: 4), old_movement: :rollover }
+  went_forward = Replacement { ..taken_out_at(3), old_movement: :forward }
+  replies = [
+    tower.adjust(
+      open,
+      1103,
+      [rolled_over],
+      retract_last_reading: true,
+      retract_replacements: false,
+      confirm: false,
+    ),
+    tower.adjust(open, 1104, utility: :heating, retract_replacements: true),
+    tower.adjust(open, 1103, [went_forward], :heating, retract_last_reading: false, confirm: true),
   ]
-  for adjustment in adjustments {
-    expect tower.manager.post("/rounds/{open}/adjustments", adjustment).status() == 200
-  }
+  for reply in replies { expect reply.status() == 200 }
 
   decisions: List<(Int, Str)> = [
     (1101, confirm),
@@ -154,7 +159,7 @@ fn set_up_for_search(name: Str) -> Customer {
   tower = Office { manager, reader: manager }
   expect tower.register(apartment(1301, 0)).status() == 200
   expect manager.delete("/apartments/1301").status() == 204
-  expect tower.replace(month, 1102, [(750, 0)]).status() == 200
+  expect tower.adjust(month, 1102, [taken_out_at(750)]).status() == 200
   leaving = if name == access_test.names[0] { 1201 } else { 1202 }
   expect manager.post("/apartments/{leaving}/move-next", full_move(month, 5, false)).status() == 201
   for decision in [confirm, `{"type":"correct","reading":151}`] {

@@ -53,7 +53,7 @@ test "last year's figure goes by the corrections up to this bill, and no later o
   with_fourteen_months_billed((tower, ann) => {
     estimate_months(tower, 14, 15)
     tower.bill_month("2026-05", [(1203, 1_635)], heating: [(1203, 10_260)])
-    expect tower.adjust("2026-06", 1203, `"retract_last_reading":true`).status() == 200
+    expect tower.adjust("2026-06", 1203, retract_last_reading: true).status() == 200
     tower.bill_month("2026-06", [(1203, 1_629)])
     tower.bill_month("2026-07", [])
 

@@ -2,10 +2,10 @@
 // leaves.
 import tasks
 import server/scenarios
-import ./bodies { apartment, confirm, readme_rates, swap_with, usual_rates }
+import ./bodies { apartment, confirm, readme_rates, swap_with, taken_out_at, usual_rates }
 import ./office {
   billed, listed, months, move_on, moves_path, no_moves, open_office, previewed, refusal,
-  second_move, taken_out_at, the_move, with_january_read, with_server, with_two_months_estimated,
+  second_move, the_move, with_january_read, with_server, with_two_months_estimated,
 }
 
 // Adds a field to one of a move's readings.
@@ -144,7 +144,7 @@ test "a part that has no days is billed a reading of its own, until that's retra
     expect billed(march, "water") == (2, 1_580) and billed(march, "heating") == (0, 0)
     expect march.int_at("total") == 1_580
 
-    expect tower.adjust("2026-04", 1203, `"retract_last_reading":true`).status() == 200
+    expect tower.adjust("2026-04", 1203, retract_last_reading: true).status() == 200
     tower.bill_month("2026-04", [(1203, 1_303)])
     april = tower.bill(1203, "2026-04")
     expect months(april, "water") == [0, 18] and billed(april, "water.corrections.0") == (0, 0)
@@ -154,7 +154,7 @@ test "a part that has no days is billed a reading of its own, until that's retra
 test "a move takes the round's adjustments, ends its decisions and leaves its readings"
     with scenarios {
   with_two_months_estimated(tower => {
-    expect tower.adjust("2026-03", 1203, taken_out_at(1_270)).status() == 200
+    expect tower.adjust("2026-03", 1203, [taken_out_at(1_270)]).status() == 200
     _ = tower.upload("2026-03", heating: [(1203, 2_900)])
     before = tower.decide("2026-03", [(1203, confirm)], :heating)
     body = move_on("2026-03-10", 18, 3_008)
@@ -173,7 +173,7 @@ test "a move takes the round's adjustments, ends its decisions and leaves its re
       == `[{"apartment":1203,"utility":"heating","reading":2900}]`
     expect refusal(tower.accept_revision("2026-03", before.int_at("revision")))
       == "409 stale_review"
-    expect tower.adjust("2026-03", 1203, `"retract_replacements":true`).status() == 400
+    expect tower.adjust("2026-03", 1203, retract_replacements: true).status() == 400
 
     review = tower.upload("2026-03", [(1203, 30)])
     expect review.int_at("findings.size") == 1
@@ -198,11 +198,10 @@ test "a move ends both halves of a swap" with scenarios {
 
 test "the newcomer's reading can be retracted, and the closing one can't" with scenarios {
   with_two_months_estimated(tower => {
-    retraction = `"retract_last_reading":true`
     expect tower.move(the_move).status() == 201
-    expect tower.adjust("2026-03", 1203, retraction).status() == 400
+    expect tower.adjust("2026-03", 1203, retract_last_reading: true).status() == 400
     tower.bill_month("2026-03", [(1203, 1_312)])
-    expect tower.adjust("2026-04", 1203, retraction).status() == 200
+    expect tower.adjust("2026-04", 1203, retract_last_reading: true).status() == 200
     tower.bill_month("2026-04", [(1203, 1_317)])
     expect tower.bill(1203, "2026-04").json_at("water")
       == `{"reading":1317,"usage":17,"charge":10940,"corrections":[{"month":"2026-03","billed_usage":24,"billed_charge":15282,"usage":12,"charge":7692}],"last_year":null}`
@@ -269,7 +268,7 @@ test "when two moves race with an acceptance, just one of the three is made" wit
 test "whatever fails, a move is saved whole or not at all, and a retry bills nobody twice"
     with scenarios {
   with_two_months_estimated(tower => {
-    expect tower.adjust("2026-03", 1203, taken_out_at(1_270)).status() == 200
+    expect tower.adjust("2026-03", 1203, [taken_out_at(1_270)]).status() == 200
     body = move_on("2026-03-10", 18, 3_008)
     reply = simulate(() => tower.move(body))
 

@@ -4,8 +4,8 @@ import json
 import server/scenarios { Reply, TestClient, anonymous, as_user }
 import ../main as service
 import ./bodies {
-  Apartment, Rates, Utility, apartment, decisions_body, readme_rates, seasons, swap_with,
-  upload_body, usual_rates,
+  Adjustment, Apartment, Rates, Replacement, Utility, apartment, decisions_body, readme_rates,
+  seasons, swap_with, upload_body, usual_rates,
 }
 
 pub const manager_settings: [Str] = ["MANAGER_NAME=manager", "MANAGER_PASSWORD=manager password"]
@@ -123,28 +123,27 @@ pub fn Office.decide(
   @manager.post("/rounds/{month}/decisions", body)
 }
 
-// Records the replacements of an apartment's water meter, each as its old and new readings.
-pub fn Office.replace(self, month: Str, number: Int, readings: [(Int, Int)]) -> Reply {
-  rows = readings.map(((last, first)) => {
-    json.object().put("old_reading", last).put("new_digits", 4).put("new_reading", first).finish()
-  })
+// Sends an adjustment of one meter, with just the fields that are given.
+pub fn Office.adjust(
+  self,
+  month: Str,
+  number: Int,
+  replacements: List<Replacement>? = none,
+  utility: Utility = :water,
+  retract_last_reading: Bool? = none,
+  retract_replacements: Bool? = none,
+  confirm: Bool? = none,
+) -> Reply {
+  adjustment = Adjustment {
+    apartment: number,
+    utility,
+    retract_last_reading,
+    retract_replacements,
+    replacements,
+    confirm,
+  }
 
-  body = "\{\"apartment\":{number},\"utility\":\"water\",\"replacements\":[{rows.join(",")}]}"
-  @manager.post("/rounds/{month}/adjustments", body)
-}
-
-// Sends an adjustment of an apartment's water meter, which has these further fields.
-pub fn Office.adjust(self, month: Str, number: Int, fields: Str) -> Reply {
-  body = "\{\"apartment\":{number},\"utility\":\"water\",{fields}}"
-  @manager.post("/rounds/{month}/adjustments", body)
-}
-
-// The field for one replacement, whose new meter has five digits and starts at 0.
-pub fn taken_out_at(old_reading: Int) -> Text {
-  `"replacements":[{"old_reading":LAST,"new_digits":5,"new_reading":0}]`.replace(
-    "LAST",
-    "{old_reading}",
-  )
+  @manager.post("/rounds/{month}/adjustments", json.encode(adjustment))
 }
 
 // The usage of each month that a bill corrects, and then of its own.

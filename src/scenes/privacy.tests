@@ -1,7 +1,7 @@
 // Who sees which bills. every_route.tests tries each route as each kind of caller.
 import server/scenarios { anonymous, start }
 import server/two_worlds
-import ./bodies { apartment, decisions_body, readme_rates }
+import ./bodies { apartment, decisions_body, readme_rates, taken_out_at }
 import ./office {
   Office, add_resident, listed, move_on, moves_path, no_moves, open_office, previewed, second_move,
   the_move, until, user_id, with_server, with_two_months_estimated,
@@ -172,7 +172,7 @@ test "after a move with real readings, a newcomer learns nothing of earlier bill
 
     // The newcomer uses 15 in either world.
     moved_in_at = tower.bill(101, "2026-01").int_at("water.reading")
-    _ = tower.replace("2026-02", 101, [(moved_in_at, 0)])
+    _ = tower.adjust("2026-02", 101, [taken_out_at(moved_in_at)])
     tower.bill_month("2026-02", [(101, 15)])
     _ = newcomer.post("/apartments/101/moves", previewed(move_on("2026-03-10", 20, 0)))
     _ = newcomer.delete("/apartments/101")
@@ -200,7 +200,7 @@ test "last year's figure tells a newcomer nothing of the previous household" wit
     tower.bill_month("2027-02", [(101, 317)])
     _ = newcomer.delete("/apartments/101")
     _ = newcomer.post("/rounds/2026-01/decisions", decisions_body(0, [(101, "null")]))
-    _ = Office { manager: newcomer, reader: newcomer }.replace("2027-03", 101, [(320, 0)])
+    _ = Office { manager: newcomer, reader: newcomer }.adjust("2027-03", 101, [taken_out_at(320)])
     worlds.also_get(["/apartments/101/bills/2027-01", "/apartments/101/bills/2027-02"])
   })
 }

@@ -1,7 +1,7 @@
 // A plain model of what an open round has to remember, written from the office's rules. It calls
 // none of the server's code. Every reading here looks usual, so only a hold can be a finding.
 import server/scenarios
-import ./bodies { apartment, confirm }
+import ./bodies { Replacement, apartment, confirm, taken_out_at }
 import ./office { Office, findings, move_on, open_office, refusal, with_server }
 
 // The first home has been billed, and so can have a move. The others can be registered again.
@@ -90,8 +90,9 @@ fn Model.take_step(edit self, tower: Office, step: Step) {
       @meters[home].reading = reading
     }
     :adjust(home, extra) => {
-      replacements: List<(Int, Int)> = if extra == 0 { [] } else { [(midway + extra, midway)] }
-      expect tower.replace(month, number(home), replacements).status() == 200
+      replacement = taken_out_at(midway + extra, new_reading: midway, new_digits: 4)
+      replacements: List<Replacement> = if extra == 0 { [] } else { [replacement] }
+      expect tower.adjust(month, number(home), replacements).status() == 200
       if @meters[home].extra != extra { @end_ruling(home, is_held: true) }
       @meters[home].extra = extra
     }

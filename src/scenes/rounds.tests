@@ -1,7 +1,7 @@
 // Opening a round, uploading its readings and looking back at it.
 import tasks
 import server/scenarios
-import ./bodies { apartment, swap_with }
+import ./bodies { apartment, swap_with, taken_out_at }
 import ./office { open_office, with_server }
 
 test "uploads add up to a round, and a bad one saves nothing" with scenarios {
@@ -34,7 +34,7 @@ test "an accepted round keeps what the reader wrote beside what the manager deci
   with_server(() => {
     tower = open_office([apartment(101, 100), apartment(102, 700), apartment(103, 100)])
     _ = tower.upload("2026-01", [(102, 118), (101, 712)])
-    _ = tower.replace("2026-01", 103, [(104, 0)])
+    _ = tower.adjust("2026-01", 103, [taken_out_at(104)])
     _ = tower.decide("2026-01", [(101, swap_with(102))])
     expect tower.reader.get("/rounds").body == `{"accepted":[],"open":"2026-01"}`
     expect tower.accept("2026-01").status() == 204
