@@ -1,10 +1,8 @@
 // Accounts for managers, readers and residents. privacy.tests has which bills each one sees.
 import json
 import server/scenarios { anonymous, start }
-import ./bodies { apartment, usual_rates }
-import ./office {
-  Office, add_reader, add_resident, log_in, open_office, until, user_id, with_server,
-}
+import ./bodies { apartment, until, usual_rates }
+import ./office { Office, add_reader, add_resident, log_in, open_office, user_id, with_server }
 
 test "only the manager adds and removes accounts" with scenarios {
   with_server(() => {

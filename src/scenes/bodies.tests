@@ -102,3 +102,22 @@ pub data Adjustment is Json {
   replacements: List<Replacement>?,
   confirm: Bool?,
 }
+
+pub data Closing { reading: Int, movement: Movement? = none, confirm: Bool? = none }
+pub data Move is Json { date: Text, water: Closing, heating: Closing, preview: Bool? = none }
+
+pub fn move_on(date: Str, water: Int, heating: Int) -> Move {
+  Move { date, water: Closing { reading: water }, heating: Closing { reading: heating } }
+}
+
+pub fn Move.previewed(self) -> Move { Move { ..self, preview: true } }
+
+pub fn Move.confirmed(self, utility: Utility) -> Move {
+  match utility {
+    :water => Move { ..self, water: Closing { ..@water, confirm: true } }
+    :heating => Move { ..self, heating: Closing { ..@heating, confirm: true } }
+  }
+}
+
+// The body that sets a residence's last month, or clears it.
+pub fn until(month: Str?) -> Text { "\{\"until\":{month.map(it => json.quote(it)) else "null"}}" }

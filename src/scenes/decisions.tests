@@ -1,10 +1,9 @@
 // The manager's decisions, and the holds that they leave when they lapse. apartments.tests has what
 // registering again does to them, and round_model.tests tries random sequences.
 import server/scenarios
-import ./bodies { apartment, confirm, decisions_body, seasons, swap_with, taken_out_at }
+import ./bodies { apartment, confirm, decisions_body, move_on, seasons, swap_with, taken_out_at }
 import ./office {
-  Office, billed, both_lapsed, findings, move_on, open_office, refusal, swap_january, with_pair,
-  with_server,
+  Office, billed, both_lapsed, findings, open_office, refusal, swap_january, with_pair, with_server,
 }
 
 test "a swap is made only once the manager approves it" with scenarios {

@@ -3,9 +3,11 @@ import json
 import server/access_test { Customer }
 import server/request_search
 import server/scenarios { anonymous }
-import ./bodies { Replacement, apartment, confirm, swap_with, taken_out_at, usual_rates }
+import ./bodies {
+  Closing, Move, Replacement, apartment, confirm, swap_with, taken_out_at, until, usual_rates,
+}
 import ./office {
-  Office, add_reader, add_resident, log_in, manager_settings, open_office, until, with_server,
+  Office, add_reader, add_resident, log_in, manager_settings, open_office, with_server,
 }
 import ./search_server
 
@@ -63,11 +65,13 @@ fn work_on_round(tower: Office, open: Str) {
 }
 
 // A move on the month's tenth day, with every field.
-fn full_move(month: Str, water: Int, is_preview: Bool) -> Text {
-  `{"date":"MONTH-10","water":{"reading":WATER,"movement":{"full_turns":1},"confirm":true},"heating":{"reading":0,"movement":"forward","confirm":true},"preview":PREVIEW}`
-    .replace("MONTH", month)
-    .replace("WATER", "{water}")
-    .replace("PREVIEW", "{is_preview}")
+fn full_move(month: Str, water: Int, is_preview: Bool) -> Move {
+  Move {
+    date: "{month}-10",
+    water: Closing { reading: water, movement: :full_turns(1), confirm: true },
+    heating: Closing { reading: 0, movement: :forward, confirm: true },
+    preview: is_preview,
+  }
 }
 
 fn set_up_household(name: Str) -> Customer {
@@ -161,7 +165,8 @@ fn set_up_for_search(name: Str) -> Customer {
   expect manager.delete("/apartments/1301").status() == 204
   expect tower.adjust(month, 1102, [taken_out_at(750)]).status() == 200
   leaving = if name == access_test.names[0] { 1201 } else { 1202 }
-  expect manager.post("/apartments/{leaving}/move-next", full_move(month, 5, false)).status() == 201
+  move = json.encode(full_move(month, 5, false))
+  expect manager.post("/apartments/{leaving}/move-next", move).status() == 201
   for decision in [confirm, `{"type":"correct","reading":151}`] {
     row = json.object().put("apartment", 1101).put("utility", "water").raw("decision", decision)
     body = json.object().raw_list("decisions", [row.finish()]).finish()

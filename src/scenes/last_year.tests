@@ -1,7 +1,7 @@
 // Last year's usage on a monthly bill. privacy.tests has what it mustn't tell a newcomer.
 import server/scenarios { Reply, TestClient }
-import ./bodies { apartment, readme_rates, seasons }
-import ./office { Office, add_resident, move_on, open_office, previewed, with_server }
+import ./bodies { Move, apartment, move_on, readme_rates, seasons }
+import ./office { Office, add_resident, open_office, with_server }
 
 // The month that's this many after January 2025.
 fn month(index: Int) -> Text { "{2025 + index / 12}-{(index % 12 + 1).zero_pad(2)}" }
@@ -79,11 +79,11 @@ test "last year's figure goes by the corrections up to this bill, and no later o
   })
 }
 
-const the_move: Text = move_on("2026-03-10", 1_525, 10_100)
+const the_move: Move = move_on("2026-03-10", 1_525, 10_100)
 
 test "closing bills and the list of bills have no figure for last year" with scenarios {
   with_fourteen_months_billed((tower, ann) => {
-    preview = tower.move(previewed(the_move))
+    preview = tower.move(the_move.previewed())
     closing = tower.move(the_move)
     expect preview.status() == 200 and closing.status() == 201
     expect not preview.contains("last_year") and not closing.contains("last_year")

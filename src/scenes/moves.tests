@@ -2,20 +2,17 @@
 // leaves.
 import tasks
 import server/scenarios
-import ./bodies { apartment, confirm, readme_rates, swap_with, taken_out_at, usual_rates }
-import ./office {
-  billed, listed, months, move_on, moves_path, no_moves, open_office, previewed, refusal,
-  second_move, the_move, with_january_read, with_server, with_two_months_estimated,
+import ./bodies {
+  Closing, Move, apartment, confirm, move_on, readme_rates, swap_with, taken_out_at, usual_rates,
 }
-
-// Adds a field to one of a move's readings.
-fn amend(move: Str, utility: Str, field: Str = `"confirm":true`) -> Text {
-  move.replace("\"{utility}\":\{", "\"{utility}\":\{{field},")
+import ./office {
+  billed, listed, months, moves_path, no_moves, open_office, refusal, second_move, the_move,
+  with_january_read, with_server, with_two_months_estimated,
 }
 
 test "a move splits its month, and the closing bill has the leaver's corrections" with scenarios {
   with_two_months_estimated(tower => {
-    preview = tower.move(previewed(the_move))
+    preview = tower.move(the_move.previewed())
     expect tower.manager.get(moves_path).body == no_moves
     closing = tower.move(the_move)
     expect preview.status() == 200 and closing.status() == 201 and closing.body == preview.body
@@ -44,9 +41,9 @@ test "a move splits its month, and the closing bill has the leaver's corrections
 test "an odd closing reading needs confirming, and an impossible one is refused first"
     with scenarios {
   with_two_months_estimated(tower => {
-    expect tower.move(previewed(move_on("2026-03-10", 1_313, 3_008))).status() == 200
+    expect tower.move(move_on("2026-03-10", 1_313, 3_008).previewed()).status() == 200
     high = move_on("2026-03-10", 1_314, 3_008)
-    for body in [high, previewed(high), amend(high, "heating")] {
+    for body in [high, high.previewed(), high.confirmed(:heating)] {
       odd = tower.move(body)
       expect refusal(odd) == "409 odd_reading"
       expect [" water ", " 74 ", " 34 "].all(word => odd.text_at("message").contains(word))
@@ -54,13 +51,13 @@ test "an odd closing reading needs confirming, and an impossible one is refused 
 
     expect tower.move(move_on("2026-03-10", 1_288, 1_203)).contains("heating meter measured 1203 ")
     for body in [
-      amend(move_on("2026-03-10", 1_239, 3_008), "water"),
+      move_on("2026-03-10", 1_239, 3_008).confirmed(:water),
       move_on("2026-03-10", 1_314, 100_000),
     ] {
       expect refusal(tower.move(body)) == "400 impossible"
     }
 
-    closing = tower.move(amend(move_on("2026-03-10", 1_330, 3_008), "water"))
+    closing = tower.move(move_on("2026-03-10", 1_330, 3_008).confirmed(:water))
     expect billed(closing, "water") == (12, 7_938) and closing.int_at("total") == 65_894
     for i in 0..2 {
       expect billed(closing, "water.corrections.{i}") == (39, 25_590)
@@ -76,7 +73,11 @@ test "a closing reading that may hide a full turn needs confirming" with scenari
     // It has measured 1,750, and 750 would be usual too.
     body = move_on("2026-04-30", 850, 0)
     expect refusal(tower.move(body, 101)) == "409 odd_reading"
-    turned = amend(body, "water", `"confirm":true,"movement":{"full_turns":1}`)
+    turned = Move {
+      ..body,
+      water: Closing { reading: 850, movement: :full_turns(1), confirm: true },
+    }
+
     expect months(tower.move(turned, 101), "water") == [875, 875]
   })
 }
@@ -158,7 +159,7 @@ test "a move takes the round's adjustments, ends its decisions and leaves its re
     _ = tower.upload("2026-03", heating: [(1203, 2_900)])
     before = tower.decide("2026-03", [(1203, confirm)], :heating)
     body = move_on("2026-03-10", 18, 3_008)
-    expect tower.move(previewed(body)).status() == 200
+    expect tower.move(body.previewed()).status() == 200
     expect tower.move(move_on("2026-03-10", 18, 9_000)).status() == 409
     expect tower.review("2026-03").body == before.body
 
@@ -218,7 +219,8 @@ test "an apartment has one move, in the month after its latest bill" with scenar
     }
 
     expect tower.move(move_on("2026-03-32", 1_288, 3_008)).status() == 400
-    expect tower.move(`{"date":"2026-03-10","water":{"reading":1288}}`).status() == 400
+    no_heating = `{"date":"2026-03-10","water":{"reading":1288}}`
+    expect tower.manager.post(moves_path, no_heating).status() == 400
 
     expect tower.move(the_move).status() == 201
     expect refusal(tower.move(move_on("2026-03-20", 0, 0))) == "409 moved"
@@ -241,7 +243,7 @@ test "a move can't be dated after today in Seoul" with scenarios {
 
 test "a month's rates can't be set once it has a closing bill" with scenarios {
   with_two_months_estimated(tower => {
-    expect tower.move(previewed(the_move)).status() == 200
+    expect tower.move(the_move.previewed()).status() == 200
     expect tower.set_rates("2026-03", usual_rates()).status() == 200
     expect billed(tower.move(the_move), "water") == (6, 322 + 600)
     expect refusal(tower.set_rates("2026-03", usual_rates())) == "409 billed"
@@ -293,6 +295,6 @@ test "a leaver's stopped water meter needs confirming, once 3 m³ is expected" w
     stopped = move_on("2025-02-10", 1_255, 1_920)
     odd = tower.move(stopped)
     expect odd.status() == 409 and odd.contains("odd_reading") and odd.contains("where 5 was")
-    expect tower.move(amend(stopped, "water")).int_at("total") == 42_519
+    expect tower.move(stopped.confirmed(:water)).int_at("total") == 42_519
   })
 }

@@ -4,8 +4,8 @@ import json
 import server/scenarios { Reply, TestClient, anonymous, as_user }
 import ../main as service
 import ./bodies {
-  Adjustment, Apartment, Rates, Replacement, Utility, apartment, decisions_body, readme_rates,
-  seasons, swap_with, upload_body, usual_rates,
+  Adjustment, Apartment, Move, Rates, Replacement, Utility, apartment, decisions_body, move_on,
+  readme_rates, seasons, swap_with, upload_body, usual_rates,
 }
 
 pub const manager_settings: [Str] = ["MANAGER_NAME=manager", "MANAGER_PASSWORD=manager password"]
@@ -164,18 +164,8 @@ pub fn user_id(manager: TestClient, name: Str) -> Text {
   users.text_at("users.{at}.id")
 }
 
-// The body that sets a residence's last month, or clears it.
-pub fn until(month: Str?) -> Text { "\{\"until\":{month.map(it => json.quote(it)) else "null"}}" }
-
-// The body of a move with these closing readings.
-pub fn move_on(date: Str, water: Int, heating: Int) -> Text {
-  "\{\"date\":\"{date}\",\"water\":\{\"reading\":{water}},\"heating\":\{\"reading\":{heating}}}"
-}
-
-pub fn previewed(move: Str) -> Text { move.replace(`"date"`, `"preview":true,"date"`) }
-
-pub fn Office.move(self, body: Str, number: Int = 1203) -> Reply {
-  @manager.post("/apartments/{number}/moves", body)
+pub fn Office.move(self, move: Move, number: Int = 1203) -> Reply {
+  @manager.post("/apartments/{number}/moves", json.encode(move))
 }
 
 // Each of a review's findings, as in "1203 water too_low".
@@ -220,8 +210,8 @@ pub fn with_two_months_estimated(scene: fn(Office)) {
   })
 }
 
-pub const the_move: Text = move_on("2026-03-10", 1_288, 3_008)
-pub const second_move: Text = move_on("2026-04-15", 1_320, 3_725)
+pub const the_move: Move = move_on("2026-03-10", 1_288, 3_008)
+pub const second_move: Move = move_on("2026-04-15", 1_320, 3_725)
 
 // The months of 1203's "bills" or "moves" that are listed for the client.
 pub fn listed(client: TestClient, kind: Str) -> List<Text> {

@@ -1,10 +1,11 @@
 // Who sees which bills. every_route.tests tries each route as each kind of caller.
+import json
 import server/scenarios { anonymous, start }
 import server/two_worlds
-import ./bodies { apartment, decisions_body, readme_rates, taken_out_at }
+import ./bodies { apartment, decisions_body, move_on, readme_rates, taken_out_at, until }
 import ./office {
-  Office, add_resident, listed, move_on, moves_path, no_moves, open_office, previewed, second_move,
-  the_move, until, user_id, with_server, with_two_months_estimated,
+  Office, add_resident, listed, moves_path, no_moves, open_office, second_move, the_move, user_id,
+  with_server, with_two_months_estimated,
 }
 
 test "a resident sees only their own apartment's bills, from when they moved in" with scenarios {
@@ -30,8 +31,7 @@ test "a leaver keeps their own bills, and sees none after their last month" with
     residence = `{"apartment":1203,"since":"2026-01","until":"2026-02"}`
     user = tower.manager.put("/residents/{id}/until", until("2026-02"))
     expect user.status() == 200
-    expect user.body
-      == `{"id":"ID","name":"ann","role":0,"residence":`.replace("ID", id) + residence + "}"
+    expect user.body == `{"id":"` + id + `","name":"ann","role":0,"residence":` + residence + "}"
 
     for restarts in [false, true] {
       if restarts { start([]) }
@@ -85,8 +85,8 @@ test "only the manager sends a move, and a neighbor or a reader sees none" with 
     expect tower.register(apartment(1204, 0)).status() == 200
     neighbor = add_resident(tower.manager, "bo", 1204)
     for client in [add_resident(tower.manager, "ann", 1203), tower.reader] {
-      for body in [the_move, previewed(the_move)] {
-        expect client.post(moves_path, body).status() == 403
+      for body in [the_move, the_move.previewed()] {
+        expect client.post(moves_path, json.encode(body)).status() == 403
       }
     }
 
@@ -150,7 +150,7 @@ test "after a move, nothing that the leaver is sent depends on the newcomer's us
     )
     expect tower.accept("2026-02").status() == 204
     next_move = move_on("2026-03-20", 145, 0)
-    _ = leaver.post("/apartments/101/moves", previewed(next_move))
+    _ = leaver.post("/apartments/101/moves", json.encode(next_move.previewed()))
     expect tower.move(next_move, 101).status() == 201
     worlds.also_get([
       "/apartments/101/bills", "/apartments/101/bills/2026-02", "/apartments/101/moves",
@@ -174,7 +174,10 @@ test "after a move with real readings, a newcomer learns nothing of earlier bill
     moved_in_at = tower.bill(101, "2026-01").int_at("water.reading")
     _ = tower.adjust("2026-02", 101, [taken_out_at(moved_in_at)])
     tower.bill_month("2026-02", [(101, 15)])
-    _ = newcomer.post("/apartments/101/moves", previewed(move_on("2026-03-10", 20, 0)))
+    _ = newcomer.post(
+      "/apartments/101/moves",
+      json.encode(move_on("2026-03-10", 20, 0).previewed()),
+    )
     _ = newcomer.delete("/apartments/101")
     _ = newcomer.post("/rounds/2026-01/decisions", decisions_body(0, [(101, "null")]))
     worlds.also_get(["/apartments/101/bills", "/apartments/101/bills/2026-01"])

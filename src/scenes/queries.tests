@@ -1,13 +1,15 @@
 // A move or an acceptance whose URL has a query is refused.
+import json
 import server/scenarios
-import ./office { move_on, moves_path, no_moves, previewed, with_january_read }
+import ./bodies { move_on }
+import ./office { moves_path, no_moves, with_january_read }
 
 test "a preview that's asked for in the URL is refused, and issues nothing" with scenarios {
   with_january_read(tower => {
     move = move_on("2025-02-10", 1_260, 1_920)
-    expect tower.manager.post("{moves_path}?preview=true", move).status() == 400
+    expect tower.manager.post("{moves_path}?preview=true", json.encode(move)).status() == 400
     expect tower.manager.get(moves_path).body == no_moves
-    expect tower.manager.post("{moves_path}?", previewed(move)).status() == 200
+    expect tower.manager.post("{moves_path}?", json.encode(move.previewed())).status() == 200
     closing = tower.move(move)
     expect closing.status() == 201 and closing.int_at("total") == 45_419
 
@@ -35,7 +37,7 @@ test "no bill of either kind is issued or previewed by a URL that has any query 
     review = tower.upload("2025-02", [])
     move = move_on("2025-02-10", 1_260, 1_920)
     requests: List<(Text, Text)> = [
-      (moves_path, if is_preview { previewed(move) } else { move }),
+      (moves_path, json.encode(if is_preview { move.previewed() } else { move })),
       (
         "/rounds/2025-02/accept",
         "\{\"revision\":{review.int_at("revision")},\"preview\":{is_preview}}",
