@@ -2,8 +2,10 @@
 import json
 import tasks
 import server/scenarios
-import ./bodies { apartment, readme_rates, usual_rates }
-import ./office { Office, add_resident, open_office, refusal, with_pair, with_server }
+import ./helpers/bodies { apartment, readme_rates, usual_rates }
+import ./helpers/office { Office, add_resident, open_office, with_server }
+import ./helpers/replies { refusal }
+import ./helpers/starts { with_pair }
 
 test "a round is accepted once, as it was reviewed, with rates and no findings" with scenarios {
   with_server(() => {

@@ -1,8 +1,10 @@
 // Accounts for managers, readers and residents. privacy.tests has which bills each one sees.
 import json
 import server/scenarios { anonymous, start }
-import ./bodies { apartment, until, usual_rates }
-import ./office { Office, add_reader, add_resident, log_in, open_office, user_id, with_server }
+import ./helpers/bodies { apartment, until, usual_rates }
+import ./helpers/office {
+  Office, add_reader, add_resident, log_in, open_office, user_id, with_server,
+}
 
 test "only the manager adds and removes accounts" with scenarios {
   with_server(() => {

@@ -1,7 +1,7 @@
 // Replacing a meter, and retracting a reading or a replacement.
 import server/scenarios
-import ./bodies { apartment, confirm, readme_rates, taken_out_at }
-import ./office { Office, open_office, with_server }
+import ./helpers/bodies { apartment, confirm, readme_rates, taken_out_at }
+import ./helpers/office { Office, open_office, with_server }
 
 test "a month with two replacements is billed for all three meters" with scenarios {
   with_server(() => {

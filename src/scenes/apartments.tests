@@ -1,10 +1,9 @@
 // Registering an apartment, registering it again and removing it.
 import server/scenarios
-import ./bodies { Apartment, Meter, apartment, seasons, swap_with, taken_out_at }
-import ./office {
-  Office, add_resident, billed, both_lapsed, findings, open_office, refusal, swap_january,
-  with_pair, with_server,
-}
+import ./helpers/bodies { Apartment, Meter, apartment, seasons, swap_with, taken_out_at }
+import ./helpers/office { Office, add_resident, open_office, with_server }
+import ./helpers/replies { billed, findings, refusal }
+import ./helpers/starts { both_lapsed, swap_january, with_pair }
 
 test "an apartment is registered with readings that fit its dials" with scenarios {
   with_server(() => {

@@ -1,10 +1,12 @@
 // The manager's decisions, and the holds that they leave when they lapse. apartments.tests has what
 // registering again does to them, and round_model.tests tries random sequences.
 import server/scenarios
-import ./bodies { apartment, confirm, decisions_body, move_on, seasons, swap_with, taken_out_at }
-import ./office {
-  Office, billed, both_lapsed, findings, open_office, refusal, swap_january, with_pair, with_server,
+import ./helpers/bodies {
+  apartment, confirm, decisions_body, move_on, seasons, swap_with, taken_out_at,
 }
+import ./helpers/office { Office, open_office, with_server }
+import ./helpers/replies { billed, findings, refusal }
+import ./helpers/starts { both_lapsed, swap_january, with_pair }
 
 test "a swap is made only once the manager approves it" with scenarios {
   with_server(() => {

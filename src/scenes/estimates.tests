@@ -1,7 +1,8 @@
 // Estimating a month that has no reading, and correcting it once there's a real one.
 import server/scenarios
-import ./bodies { apartment, readme_rates, seasons, usual_rates }
-import ./office { Office, open_office, with_server }
+import ./helpers/bodies { apartment, readme_rates, seasons, usual_rates }
+import ./helpers/office { Office, open_office, with_server }
+import ./helpers/replies { months }
 
 test "a real reading corrects the estimates before it, each at its own rates" with scenarios {
   with_server(() => {
@@ -34,7 +35,7 @@ test "a late heating reading leaves right estimates alone, and next winter is us
   with_server(() => {
     tower = unread_until_july()
     tower.bill_month("2026-07", heating: [(1203, 3_990)])
-    expect tower.heating_months("2026-07") == seasons[..7]
+    expect months(tower.bill(1203, "2026-07"), "heating") == seasons[..7]
     expect tower.bill(1203, "2026-07").int_at("heating.charge") == 4_400
 
     for month in 8..=12 {
@@ -50,23 +51,23 @@ test "heating above its estimates is shared evenly, and below them in proportion
     (4_000, [1_502, 1_252, 802, 351, 81, 11, 1]),
     (3_000, [1_128, 940, 602, 263, 60, 7, 0]),
   ]
-  (reading, months) = cases[each(0..cases.size)]
+  (reading, usages) = cases[each(0..cases.size)]
   with_server(() => {
     tower = unread_until_july()
     tower.bill_month("2026-07", heating: [(1203, reading)])
-    expect tower.heating_months("2026-07") == months
+    expect months(tower.bill(1203, "2026-07"), "heating") == usages
   })
 }
 
 test "a month that's estimated at 0 gets units only if the estimates are too low" with scenarios {
   cases: List<(Int, List<Int>)> = [(200, [0, 0, 15, 185]), (5, [3, 2])]
-  (reading, months) = cases[each(0..cases.size)]
+  (reading, usages) = cases[each(0..cases.size)]
   with_server(() => {
     tower =
       open_office([apartment(1203, 1_240, heating: seasons[6..] + seasons[..6])], readme_rates())
-    names = List.filled_by(months.size, i => "2026-{(7 + i).zero_pad(2)}")
+    names = List.filled_by(usages.size, i => "2026-{(7 + i).zero_pad(2)}")
     for name in names[..names.size - 1] { tower.bill_month(name, []) }
     tower.bill_month(names[names.size - 1], heating: [(1203, reading)])
-    expect tower.heating_months(names[names.size - 1]) == months
+    expect months(tower.bill(1203, names[names.size - 1]), "heating") == usages
   })
 }

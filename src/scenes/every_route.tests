@@ -3,13 +3,13 @@ import json
 import server/access_test { Customer }
 import server/request_search
 import server/scenarios { anonymous }
-import ./bodies {
+import ./helpers/bodies {
   Closing, Move, Replacement, apartment, confirm, swap_with, taken_out_at, until, usual_rates,
 }
-import ./office {
+import ./helpers/office {
   Office, add_reader, add_resident, log_in, manager_settings, open_office, with_server,
 }
-import ./search_server
+import ./helpers/search_server
 
 // The access tests and the request search find each route by themselves. Their households share
 // this tower. Their readers are added here, since the access test can't have a reader try the

@@ -1,7 +1,9 @@
 // Which readings a review reports.
 import server/scenarios
-import ./bodies { apartment, confirm, seasons }
-import ./office { billed, findings, open_office, with_pair, with_server }
+import ./helpers/bodies { apartment, confirm, seasons }
+import ./helpers/office { open_office, with_server }
+import ./helpers/replies { billed, findings }
+import ./helpers/starts { with_pair }
 
 test "a review reports odd readings, and what it will estimate" with scenarios {
   with_server(() => {

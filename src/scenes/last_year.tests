@@ -1,7 +1,7 @@
 // Last year's usage on a monthly bill. privacy.tests has what it mustn't tell a newcomer.
 import server/scenarios { Reply, TestClient }
-import ./bodies { Move, apartment, move_on, readme_rates, seasons }
-import ./office { Office, add_resident, open_office, with_server }
+import ./helpers/bodies { Move, apartment, move_on, readme_rates, seasons }
+import ./helpers/office { Office, add_resident, open_office, with_server }
 
 // The month that's this many after January 2025.
 fn month(index: Int) -> Text { "{2025 + index / 12}-{(index % 12 + 1).zero_pad(2)}" }

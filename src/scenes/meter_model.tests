@@ -2,8 +2,8 @@
 // office would, and calls none of the server's code.
 import json
 import server/scenarios { Reply }
-import ./bodies { Apartment, Meter, Rates, tariff }
-import ./office { Office, add_resident, open_office, with_server }
+import ./helpers/bodies { Apartment, Meter, Rates, tariff }
+import ./helpers/office { Office, add_resident, open_office, with_server }
 
 type Used = Int where 0 <= it <= 60
 type Start = Int where 0 <= it <= 999

@@ -2,12 +2,13 @@
 // leaves.
 import tasks
 import server/scenarios
-import ./bodies {
+import ./helpers/bodies {
   Closing, Move, apartment, confirm, move_on, readme_rates, swap_with, taken_out_at, usual_rates,
 }
-import ./office {
-  billed, listed, months, moves_path, no_moves, open_office, refusal, second_move, the_move,
-  with_january_read, with_server, with_two_months_estimated,
+import ./helpers/office { open_office, with_server }
+import ./helpers/replies { billed, months, refusal }
+import ./helpers/starts {
+  listed, moves_path, no_moves, second_move, the_move, with_january_read, with_two_months_estimated,
 }
 
 test "a move splits its month, and the closing bill has the leaver's corrections" with scenarios {

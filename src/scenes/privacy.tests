@@ -2,10 +2,10 @@
 import json
 import server/scenarios { anonymous, start }
 import server/two_worlds
-import ./bodies { apartment, decisions_body, move_on, readme_rates, taken_out_at, until }
-import ./office {
-  Office, add_resident, listed, moves_path, no_moves, open_office, second_move, the_move, user_id,
-  with_server, with_two_months_estimated,
+import ./helpers/bodies { apartment, decisions_body, move_on, readme_rates, taken_out_at, until }
+import ./helpers/office { Office, add_resident, open_office, user_id, with_server }
+import ./helpers/starts {
+  listed, moves_path, no_moves, second_move, the_move, with_two_months_estimated,
 }
 
 test "a resident sees only their own apartment's bills, from when they moved in" with scenarios {

@@ -1,8 +1,8 @@
 // A move or an acceptance whose URL has a query is refused.
 import json
 import server/scenarios
-import ./bodies { move_on }
-import ./office { moves_path, no_moves, with_january_read }
+import ./helpers/bodies { move_on }
+import ./helpers/starts { moves_path, no_moves, with_january_read }
 
 test "a preview that's asked for in the URL is refused, and issues nothing" with scenarios {
   with_january_read(tower => {

@@ -1,8 +1,8 @@
 // Setting the rates, and looking them up. accepting.tests has what new rates do to an open round.
 import json
 import server/scenarios { anonymous }
-import ./bodies { Rates, apartment, tariff, usual_rates }
-import ./office { add_resident, open_office, with_server }
+import ./helpers/bodies { Rates, apartment, tariff, usual_rates }
+import ./helpers/office { add_resident, open_office, with_server }
 
 test "the manager sets rates, whose tiers have to start at 0 and rise" with scenarios {
   with_server(() => {

@@ -1,8 +1,9 @@
 // A plain model of what an open round has to remember, written from the office's rules. It calls
 // none of the server's code. Every reading here looks usual, so only a hold can be a finding.
 import server/scenarios
-import ./bodies { Replacement, apartment, move_on, taken_out_at }
-import ./office { Office, findings, open_office, refusal, with_server }
+import ./helpers/bodies { Replacement, apartment, move_on, taken_out_at }
+import ./helpers/office { Office, open_office, with_server }
+import ./helpers/replies { findings, refusal }
 
 // The first home has been billed, and so can have a move. The others can be registered again.
 type Home = Int where 0 <= it <= 2

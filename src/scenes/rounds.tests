@@ -1,8 +1,8 @@
 // Opening a round, uploading its readings and looking back at it.
 import tasks
 import server/scenarios
-import ./bodies { apartment, swap_with, taken_out_at }
-import ./office { open_office, with_server }
+import ./helpers/bodies { apartment, swap_with, taken_out_at }
+import ./helpers/office { open_office, with_server }
 
 test "uploads add up to a round, and a bad one saves nothing" with scenarios {
   with_server(() => {

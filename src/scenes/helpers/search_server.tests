@@ -6,12 +6,12 @@ import time { YearMonth }
 import server/http { Request, Response, Staff }
 import server/saved_state
 import server/verbs { Verbs }
-import ../accounts
-import ../main as service
-import ../move_routes { NewMove }
-import ../round_routes { Acceptance, Decisions, MeterDecision }
-import ../state { database }
-import ../tower { Number }
+import ../../accounts
+import ../../main as service
+import ../../move_routes { NewMove }
+import ../../round_routes { Acceptance, Decisions, MeterDecision }
+import ../../state { database }
+import ../../tower { Number }
 
 data Decided is Json { decisions: List<MeterDecision> }
 
