@@ -1,10 +1,12 @@
 // Accounts for managers, readers and residents. privacy.tests has which bills each one sees.
 import json
-import server/scenarios { anonymous, start }
-import ./helpers/bodies { apartment, until, usual_rates }
+import server/scenarios { Reply, anonymous, start }
+import ./helpers/bodies { apartment, resident_body, until, usual_rates }
 import ./helpers/office {
   Office, add_reader, add_resident, log_in, open_office, user_id, with_server,
 }
+import ./helpers/replies { refusal }
+import ./helpers/starts { with_pair }
 
 test "only the manager adds and removes accounts" with scenarios {
   with_server(() => {
@@ -26,6 +28,34 @@ test "only the manager adds and removes accounts" with scenarios {
     expect manager.delete("/users/{id}").status() == 204
     expect ann.get("/users").status() == 401
     expect manager.delete("/users/{id}").status() == 404
+  })
+}
+
+fn names_on(page: Reply) -> List<Text> {
+  List.filled_by(page.int_at("users.size"), i => page.text_at("users.{i}.name"))
+}
+
+test "users are listed 200 at a time, in the order that they joined" with scenarios {
+  with_server(() => {
+    manager = log_in("manager")
+    expect Office { manager, reader: manager }.register(apartment(1203, 1_240)).status() == 200
+    residents = List.filled_by(205, i => "resident-{205 - i}")
+    for name in residents {
+      expect manager.post("/residents", resident_body(name, 1203)).status() == 201
+    }
+
+    first = manager.get("/users")
+    expect names_on(first) == ["manager"] + residents[..199]
+    rest = manager.get("/users?after={first.text_at("next")}")
+    expect names_on(rest) == residents[199..] and not rest.body.contains("next")
+  })
+}
+
+test "a reader can't have a resident's name" with scenarios {
+  with_pair(tower => {
+    _ = add_resident(tower.manager, "ann", 1203)
+    expect refusal(tower.manager.post("/readers", `{"name":"ann","password":"a long password"}`))
+      == "409 taken"
   })
 }
 
@@ -83,6 +113,15 @@ test "a resident replaces the password that the office gave them" with scenarios
     expect add_resident(manager, "ann", 101).post("/password", passwords).status() == 200
     expect anonymous().post("/login", `{"name":"ann","password":"ann password"}`).status() == 401
     expect anonymous().post("/login", `{"name":"ann","password":"my own secret"}`).status() == 200
+  })
+}
+
+test "a password stays as it is if the old one is given wrongly" with scenarios {
+  with_pair(tower => {
+    ann = add_resident(tower.manager, "ann", 1203)
+    passwords = `{"old_password":"not her password","new_password":"my own secret"}`
+    expect refusal(ann.post("/password", passwords)) == "403 bad_password"
+    expect anonymous().post("/login", `{"name":"ann","password":"ann password"}`).status() == 200
   })
 }
 

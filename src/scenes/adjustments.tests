@@ -2,6 +2,8 @@
 import server/scenarios
 import ./helpers/bodies { apartment, confirm, readme_rates, taken_out_at }
 import ./helpers/office { Office, open_office, with_server }
+import ./helpers/replies { billed, refusal }
+import ./helpers/starts { with_pair }
 
 test "a month with two replacements is billed for all three meters" with scenarios {
   with_server(() => {
@@ -14,6 +16,20 @@ test "a month with two replacements is billed for all three meters" with scenari
     expect tower.adjust("2026-01", 101, both).int_at("findings.size") == 0
     expect tower.accept("2026-01").status() == 204
     expect tower.bill(101, "2026-01").int_at("water.usage") == 9 + 3 + 5
+  })
+}
+
+test "an adjustment is for a registered meter, and has up to ten replacements" with scenarios {
+  with_pair(tower => {
+    before = tower.upload("2025-01", [(1203, 1_255)])
+    ten = [taken_out_at(1_241)] + List.filled(9, taken_out_at(1))
+    expect refusal(tower.adjust("2025-01", 1205, [taken_out_at(1_241)])) == "400 no_apartment"
+    expect tower.adjust("2025-01", 1203, ten + [taken_out_at(1)]).status() == 400
+    expect tower.review("2025-01").body == before.body
+
+    expect tower.adjust("2025-01", 1203, ten).status() == 200
+    tower.bill_month("2025-01", [(1203, 5)])
+    expect billed(tower.bill(1203, "2025-01"), "water") == (15, 9_780)
   })
 }
 

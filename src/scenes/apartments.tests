@@ -19,6 +19,20 @@ test "an apartment is registered with readings that fit its dials" with scenario
   })
 }
 
+test "an apartment's meters show real readings and their months, and no estimates" with scenarios {
+  with_pair(tower => {
+    registered = tower.manager.get("/apartments").body
+    tower.bill_month("2025-01", [])
+    expect tower.manager.get("/apartments").body == registered
+
+    tower.bill_month("2025-02", [(1203, 1_275)], heating: [(1203, 2_850)])
+    shown = tower.manager.get("/apartments")
+    expect shown.json_at("apartments.0.water") == `{"digits":4,"reading":1275,"history":[15,18,17]}`
+    expect shown.json_at("apartments.0.heating")
+      == `{"digits":5,"reading":2850,"history":[800,350,80,10,0,0,20,250,750,1350,1550,1300]}`
+  })
+}
+
 test "registering again keeps a replacement, and can't change the meter that has it"
     with scenarios {
   with_pair(tower => {

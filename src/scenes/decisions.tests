@@ -30,6 +30,21 @@ test "a swap is made only once the manager approves it" with scenarios {
   })
 }
 
+test "the manager may swap two apartments that aren't neighbors, though none is suggested"
+    with scenarios {
+  with_pair(tower => {
+    expect tower.register(apartment(501, 3_810, heating: seasons)).status() == 200
+    review = tower.upload("2025-01", [(1203, 3_831), (501, 1_256)])
+    expect findings(review) == ["501 water backwards", "1203 water too_high"]
+    for i in 0..2 { expect review.json_at("findings.{i}.suggestions") == "[]" }
+
+    expect tower.decide("2025-01", [(1203, swap_with(501))]).status() == 200
+    expect tower.accept("2025-01").status() == 204
+    expect billed(tower.bill(1203, "2025-01"), "water") == (16, 10_360)
+    expect billed(tower.bill(501, "2025-01"), "water") == (21, 13_260)
+  })
+}
+
 test "each kind of decision is billed as the manager made it" with scenarios {
   with_server(() => {
     tower = open_office([
@@ -71,6 +86,16 @@ test "decisions that disagree or can't be carried out are refused" with scenario
     both = tower.decide("2026-01", [(101, swap_with(102)), (102, `{"type":"estimate"}`)])
     expect both.contains("contradictory")
     expect tower.review("2026-01").body == before.body
+  })
+}
+
+test "decisions that name a meter twice, or one that isn't registered, are refused" with scenarios {
+  with_pair(tower => {
+    before = tower.upload("2025-01", [(1203, 1_255)])
+    expect refusal(tower.decide("2025-01", [(1203, confirm), (1203, confirm)]))
+      == "400 listed_twice"
+    expect refusal(tower.decide("2025-01", [(1205, confirm)])) == "400 no_apartment"
+    expect tower.review("2025-01").body == before.body
   })
 }
 

@@ -66,6 +66,25 @@ test "an odd closing reading needs confirming, and an impossible one is refused 
   })
 }
 
+test "two odd closing readings are each confirmed, and water is named first" with scenarios {
+  with_january_read(tower => {
+    move = move_on("2025-02-14", 1_295, 3_500)
+    for (sent, words) in [
+      (move, [" water ", " 40 ", " 7 "]),
+      (move.confirmed(:water), [" heating ", " 2000 ", " 625 "]),
+    ] {
+      odd = tower.move(sent)
+      expect refusal(odd) == "409 odd_reading"
+      expect words.all(word => odd.text_at("message").contains(word))
+    }
+
+    closing = tower.move(move.confirmed(:water).confirmed(:heating))
+    expect billed(closing, "water") == (40, 28_990)
+      and billed(closing, "heating") == (2_000, 195_360)
+    expect closing.int_at("total") == 224_350
+  })
+}
+
 test "a closing reading that may hide a full turn needs confirming" with scenarios {
   with_two_months_estimated(tower => {
     expect tower.register(apartment(101, 100, history: [700], digits: 3)).status() == 200
@@ -184,6 +203,21 @@ test "a move takes the round's adjustments, ends its decisions and leaves its re
     expect tower.accept("2026-03").status() == 204
     march = tower.bill(1203, "2026-03")
     expect billed(march, "water") == (12, 7_692) and march.int_at("total") == 63_019
+  })
+}
+
+test "a move takes both meters' adjustments, water's first, and leaves the round open"
+    with scenarios {
+  with_january_read(tower => {
+    expect tower.adjust("2025-02", 1203, [taken_out_at(1_800)], :heating).status() == 200
+    expect tower.adjust("2025-02", 1203, [taken_out_at(1_258)]).status() == 200
+    closing = tower.move(move_on("2025-02-14", 4, 325))
+    expect billed(closing, "water") == (7, 4_600) and billed(closing, "heating") == (625, 62_562)
+    expect closing.int_at("adjustments.size") == 2
+    expect [0, 1].map(i => closing.text_at("adjustments.{i}.utility")) == ["water", "heating"]
+
+    expect tower.manager.get("/rounds").text_at("open") == "2025-02"
+    expect tower.manager.get("/rounds/2025-02").json_at("meters") == "[]"
   })
 }
 

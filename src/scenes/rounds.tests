@@ -1,8 +1,9 @@
 // Opening a round, uploading its readings and looking back at it.
 import tasks
 import server/scenarios
-import ./helpers/bodies { apartment, swap_with, taken_out_at }
+import ./helpers/bodies { apartment, move_on, readme_rates, seasons, swap_with, taken_out_at }
 import ./helpers/office { open_office, with_server }
+import ./helpers/starts { with_pair }
 
 test "uploads add up to a round, and a bad one saves nothing" with scenarios {
   with_server(() => {
@@ -26,6 +27,28 @@ test "one round is open at a time, and none for a month that hasn't begun" with 
     expect tower.reader.delete("/rounds/2027-03").status() == 403
     expect tower.manager.delete("/rounds/2027-03").status() == 204
     expect tower.upload("2026-01", []).status() == 200
+  })
+}
+
+test "the revision counts every change but a discard, and new rates while no round is open"
+    with scenarios {
+  with_pair(tower => {
+    for revision in [3, 4] {
+      expect tower.upload("2025-01", []).int_at("revision") == revision
+    }
+
+    expect tower.set_rates("2025-02", readme_rates()).status() == 200
+    expect tower.review("2025-01").int_at("revision") == 5
+    expect tower.register(apartment(1203, 1_240, heating: seasons)).status() == 200
+    expect tower.review("2025-01").int_at("revision") == 6
+
+    expect tower.accept("2025-01").status() == 204
+    expect tower.set_rates("2025-03", readme_rates()).status() == 200
+    expect tower.upload("2025-02", []).int_at("revision") == 8
+
+    expect tower.manager.delete("/rounds/2025-02").status() == 204
+    expect tower.move(move_on("2025-02-14", 1_262, 2_125)).status() == 201
+    expect tower.upload("2025-02", []).int_at("revision") == 10
   })
 }
 

@@ -119,5 +119,14 @@ pub fn Move.confirmed(self, utility: Utility) -> Move {
   }
 }
 
+pub fn resident_body(name: Str, number: Int, since: Str = "2026-01") -> Text {
+  json.object()
+    .put("name", name)
+    .put("password", "{name} password")
+    .put("apartment", number)
+    .put("since", since)
+    .finish()
+}
+
 // The body that sets a residence's last month, or clears it.
 pub fn until(month: Str?) -> Text { "\{\"until\":{month.map(it => json.quote(it)) else "null"}}" }

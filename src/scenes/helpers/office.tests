@@ -4,8 +4,8 @@ import json
 import server/scenarios { Reply, TestClient, anonymous, as_user }
 import ../../main as service
 import ./bodies {
-  Adjustment, Apartment, Move, Rates, Replacement, Utility, decisions_body, upload_body,
-  usual_rates,
+  Adjustment, Apartment, Move, Rates, Replacement, Utility, decisions_body, resident_body,
+  upload_body, usual_rates,
 }
 
 pub const manager_settings: [Str] = ["MANAGER_NAME=manager", "MANAGER_PASSWORD=manager password"]
@@ -31,13 +31,7 @@ pub fn add_resident(
   number: Int,
   since: Str = "2026-01",
 ) -> TestClient {
-  body = json.object()
-    .put("name", name)
-    .put("password", "{name} password")
-    .put("apartment", number)
-    .put("since", since)
-    .finish()
-  expect manager.post("/residents", body).status() == 201
+  expect manager.post("/residents", resident_body(name, number, since)).status() == 201
   log_in(name)
 }
 
