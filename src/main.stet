@@ -51,7 +51,6 @@ import ./bill_routes
 import ./bill_views
 import ./move_routes
 import ./privacy
-import ./promise
 import ./rate_routes
 import ./record_routes
 import ./round
