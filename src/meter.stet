@@ -44,8 +44,6 @@ pub data Unread {
   handover: Handover? = none,
 }
 
-pub spec fn Unread.billed_ahead(self) -> Int { @estimated.sum(month => month.usage) - @carried }
-
 pub type Meter {
   pub readonly dial: Dial,  // as it was last really read, or installed
   pub readonly history: History,  // whole months' usage up to the last real reading, oldest first
@@ -59,7 +57,7 @@ pub type Meter {
 pub Meter is store.Row
 
 pub fn Meter.new(dial: Dial, take history: History) -> Meter {
-  claim result.billed_ahead() == 0 and result.is_unbilled()
+  claim result.is_unbilled()
 
   Meter { dial, history }
 }
@@ -70,9 +68,6 @@ pub spec fn Meter.is_unbilled(self) -> Bool { @is_settled() and @handover is non
 pub spec fn Meter.is_settled(self) -> Bool {
   @estimated.is_empty() and @carried == 0 and @replaced_dial is none and @unread is none
 }
-
-// How much more has been billed than the meter is known to have measured.
-pub spec fn Meter.billed_ahead(self) -> Int { @estimated.sum(month => month.usage) - @carried }
 
 // The part of the present month that the next bill is for. `last_day` is the leaver's, if that's a
 // closing bill.
@@ -86,12 +81,7 @@ pub fn Meter.part_to_bill(self, last_day: Date? = none) -> Part {
 // Bills a month that has no reading.
 pub fn Meter.bill_estimate(edit self, month: YearMonth, tariff: Tariff, usage: Usage) -> Line {
   spec own_part = books.of(old self).now.part_to_bill(none)
-  claim result.net_usage() == usage and result.charge == tariff.charge(usage, own_part)
-  claim @billed_ahead() == (old self).billed_ahead() + result.net_usage() and @dial == old @dial
-  claim @estimated
-    == old @estimated + [
-      BilledMonth { month, tariff, usage, charge: result.charge, split: own_part.unless_whole() },
-    ]
+  claim result.usage == usage
   claim result.reading is none
     and books.of(old self)
       .lead_to(Entry { month, part: own_part, tariff, line: result }, books.of(self))
@@ -110,17 +100,10 @@ pub fn Meter.measured(self, seen: Observation) -> Usage? {
 // Changes the meter, and keeps what the old one measured for the next real reading. Returns false
 // if the old dial can't have reached its last reading in that way.
 pub fn Meter.replace(edit self, replacement: Replacement) -> Bool {
-  spec removed = replacement.removed
-  claim match (old @dial).units_to(removed.reading, removed.movement) {
-    some(units) => result
-      and @billed_ahead() == (old self).billed_ahead() - units
-      and @dial == replacement.installed
+  claim match books.of(old self).replaced([replacement]) {
+    some(after) => result and books.of(self) == after
     none => not result and self == old self
   }
-
-  claim @estimated == old @estimated
-  claim if result { @unread is none and @history == old @history }
-  claim if result { @replaced_dial == (old @replaced_dial else old @dial) }
 
   @carried = @measured(replacement.removed) else return false
   if @replaced_dial is none { @replaced_dial = @dial }
@@ -142,29 +125,7 @@ pub fn Meter.bill_reading(
   require @measured(seen) is not none
 
   spec own_part = books.of(old self).now.part_to_bill(last_day)
-
-  // This line and the estimates before it add up to what was measured, and nothing is left over.
-  claim (old @dial).units_to(seen.reading, seen.movement) is some(units)
-    and (old self).billed_ahead() + result.net_usage() == units
-  claim @billed_ahead() == 0 and @dial.reading == seen.reading and @dial.digits == old @dial.digits
-
-  // Each month bears just its share, and is priced by its own tariff.
   claim books.of(old self).now.is_spread(utility, own_part, result)
-  claim result.charge == tariff.charge(result.usage, own_part)
-  claim result.corrections.size == (old @estimated).size
-  claim every i, correction in result.corrections { corrects(correction, (old @estimated)[i]) }
-
-  // Retracting the reading would go back to the old dial, and forget nothing that has been billed.
-  claim @estimated.is_empty() and @carried == 0
-  claim if last_day is none {
-    @unread is some(unread)
-      and unread.dial == old @dial
-      and unread.billed_ahead() == (old self).billed_ahead() + result.net_usage()
-  } else {
-    @is_settled()
-  }
-
-  // It would also reopen each of those months as it was last billed, with its own tariff.
   claim result.reading == seen.reading
     and books.of(old self).lead_to(
       Entry { month, part: own_part, tariff, line: result, movement: seen.movement },
@@ -213,15 +174,9 @@ pub fn Meter.bill_reading(
 // Takes back the last real reading, which was wrong, so that the next one corrects its months like
 // any other estimates. Returns false if there's none, or the meter has been replaced since.
 pub fn Meter.retract_reading(edit self) -> Bool {
-  claim match old @unread {
-    some(unread) => result
-      and @dial == unread.dial
-      and @billed_ahead() == unread.billed_ahead() + (old @estimated).sum(month => month.usage)
+  claim match books.of(old self).if_retracted {
+    some(standing) => result and books.of(self) == Books { now: standing, if_retracted: none }
     none => not result and self == old self
-  }
-
-  claim if result {
-    books.of(self).now == books.of(old self).if_retracted and @unread is none
   }
 
   Unread { dial, history, estimated, carried, replaced_dial, handover } =
@@ -274,10 +229,6 @@ fn rebill(earlier: [BilledMonth], usages: [Usage]) -> Rebilling {
     corrects(correction, earlier[i]) and correction.usage == usages[i]
   }
 
-  claim earlier.sum(month => month.usage)
-      + result.corrections.sum(correction => correction.usage - correction.billed_usage)
-    == usages.sum()
-  claim result.rebilled.sum(month => month.usage) == usages.sum()
   claim result.corrections.sum(correction => correction.usage) == usages.sum()
   claim result.rebilled == books.corrected(earlier, result.corrections)
 
