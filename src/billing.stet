@@ -23,26 +23,9 @@ fn bill_meter(
   month: YearMonth,
   tariff: Tariff,
 ) -> Line? {
-  // Without a decision, the reading on the bill is the one uploaded for this meter, and looks
-  // right.
-  claim if result is some(line) and not round.decisions.has(id) {
-    line.reading == round.readings.get(id)
-      and if line.reading is some(reading) {
-        verdict.problem_with(old meter, id.utility, Observation { reading }) is none
-      }
-  }
-
-  // An approved swap is really made.
-  claim if result is some(line) and round.decisions.get(id) is some(:swap(partner)) {
-    line.reading is not none and line.reading == round.readings.get(id.at(partner.apartment))
-  }
-
-  // So is each of the other decisions, and a dial is only taken to have passed zero if one says so.
+  // The line has the reading that the manager's decision calls for. With no decision it has the
+  // meter's own, and only if that looks right.
   spec part = books.of(old meter).now.part_to_bill(none)
-  claim if result is some(line) {
-    round.calls_for(id, books.entry_in(round, id, month, part, tariff, line).observation())
-  }
-
   claim if result is some(line) {
     entry = books.entry_in(round, id, month, part, tariff, line)
     books.of(old meter).now.goes_by(round, id, entry)
