@@ -4,7 +4,7 @@ import time { Date, YearMonth }
 import server/private_rows { Private }
 import ./bill { Bill, Correction, Line }
 import ./dial { Dial, Movement }
-import ./meter { BilledMonth, Handover, Meter, Observation, Replacement, Unread }
+import ./meter { BilledMonth, Handover, Meter, Observation, Replacement, RestorePoint }
 import ./month_part { Part }
 import ./move { ClosingBill, ClosingReading, Move }
 import ./rates { Rates, Tariff }
@@ -37,8 +37,8 @@ pub spec fn of(meter: Meter) -> Books {
     handover: meter.handover,
   }
 
-  unread = meter.unread else return Books { now, if_retracted: none }
-  Unread { dial, history, estimated, carried, replaced_dial, handover } = unread
+  point = meter.restore_point else return Books { now, if_retracted: none }
+  RestorePoint { dial, history, estimated, carried, replaced_dial, handover } = point
   open = estimated + meter.estimated
   Books { now, if_retracted: Standing { dial, open, carried, history, replaced_dial, handover } }
 }

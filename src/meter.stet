@@ -34,8 +34,9 @@ pub data Observation { reading: Reading, movement: Movement = :forward }
 // The last reading of a meter that was taken out, and the dial of the one that was put in.
 pub data Replacement { removed: Observation, installed: Dial }
 
-// How the account would stand if its last real reading had been only an estimate.
-pub data Unread {
+// What retracting the last real reading goes back to. It's how the account would stand if that
+// reading's months had only been estimated, at what they were billed.
+pub data RestorePoint {
   dial: Dial,
   history: History,
   estimated: List<BilledMonth>,
@@ -51,10 +52,10 @@ pub type Meter {
   pub readonly carried: Usage = 0,  // what replaced meters have measured since that reading
   pub readonly replaced_dial: Dial? = none,  // the dial at that reading, if it's been taken out
   pub readonly handover: Handover? = none,  // none unless that was a closing reading
-  pub readonly unread: Unread? = none,  // none if that reading can't be retracted
+  pub readonly restore_point: RestorePoint? = none,  // none if that reading can't be retracted
 }
 
-pub Meter is store.Row
+pub Meter is store.Row { restore_point as "unread" }
 
 pub fn Meter.new(dial: Dial, take history: History) -> Meter {
   claim result.is_unbilled()
@@ -66,7 +67,7 @@ pub spec fn Meter.is_unbilled(self) -> Bool { @is_settled() and @handover is non
 
 // Whether nothing so far is left to bill, or can be corrected or retracted.
 pub spec fn Meter.is_settled(self) -> Bool {
-  @estimated.is_empty() and @carried == 0 and @replaced_dial is none and @unread is none
+  @estimated.is_empty() and @carried == 0 and @replaced_dial is none and @restore_point is none
 }
 
 // The part of the present month that the next bill is for. `last_day` is the leaver's, if that's a
@@ -108,7 +109,7 @@ pub fn Meter.replace(edit self, replacement: Replacement) -> Bool {
   @carried = @measured(replacement.removed) else return false
   if @replaced_dial is none { @replaced_dial = @dial }
   @dial = replacement.installed
-  @unread = none
+  @restore_point = none
   true
 }
 
@@ -146,10 +147,10 @@ pub fn Meter.bill_reading(
   var months = corrections.map(correction => correction.usage) + [usage]
   if @handover is some(moved) { months[0] += moved.usage }
   if last_day is some(date) {
-    @unread = none
+    @restore_point = none
     @handover = Handover { date, usage: months.pop() else never }
   } else {
-    @unread = Unread {
+    @restore_point = RestorePoint {
       dial: @dial,
       history: @history,
       estimated: rebilled
@@ -179,8 +180,8 @@ pub fn Meter.retract_reading(edit self) -> Bool {
     none => not result and self == old self
   }
 
-  Unread { dial, history, estimated, carried, replaced_dial, handover } =
-    @unread.take() else return false
+  RestorePoint { dial, history, estimated, carried, replaced_dial, handover } =
+    @restore_point.take() else return false
   self = Meter {
     dial,
     history,
@@ -202,11 +203,11 @@ pub fn Meter.retract_replacements(edit self) -> Bool {
     none => not result and self == old self
   }
 
-  if @replaced_dial is none and @unread?.replaced_dial is not none { _ = @retract_reading() }
+  if @replaced_dial is none and @restore_point?.replaced_dial is not none { _ = @retract_reading() }
   @dial = @replaced_dial else return false
   @carried = 0
   @replaced_dial = none
-  @unread = none
+  @restore_point = none
   true
 }
 
