@@ -25,7 +25,7 @@ fn bill_meter(
 ) -> Line? {
   // The line has the reading that the manager's decision calls for. With no decision it has the
   // meter's own, and only if that looks right.
-  spec part = books.of(old meter).now.part_to_bill(none)
+  spec part = books.of(old meter).now.part_to_bill()
   claim if result is some(line) {
     entry = books.entry_in(round, id, month, part, tariff, line)
     books.of(old meter).now.goes_by(round, id, entry)
@@ -37,7 +37,8 @@ fn bill_meter(
   claim every seen: Observation {
     if round.calls_for(id, seen)
         and (old meter).measured(seen) is not none
-        and (round.decisions.has(id) or verdict.problem_with(old meter, id.utility, seen) is none) {
+        and (round.decisions.has(id)
+          or verdict.problem_with(old meter, id.utility, part, seen) is none) {
       result is not none
     }
   }

@@ -91,12 +91,10 @@ pub spec fn forecast(history: [Int], utility: Utility, between: Int) -> Int {
   if recent.is_empty() { 0 } else { (2 * recent.sum() + recent.size) / (2 * recent.size) }
 }
 
-// A closing bill is for the days up to the leaver's last, and the next bill is for the rest of that
-// month.
-pub spec fn Standing.part_to_bill(self, last_day: Date?) -> Part {
-  match (last_day, @handover) {
-    (some(date), _) => :leaver(date)
-    (none, some(moved)) if @open.is_empty() => :newcomer(moved.date)
+// The monthly bill after a closing one is for the rest of that month.
+pub spec fn Standing.part_to_bill(self) -> Part {
+  match @handover {
+    some(moved) if @open.is_empty() => :newcomer(moved.date)
     else => :whole
   }
 }
@@ -210,7 +208,7 @@ pub spec fn Entry.own_month(self) -> BilledMonth {
 // and the open ones, and each is priced by its own tariff and part.
 pub spec fn Standing.allows(self, entry: Entry) -> Bool {
   line = entry.line
-  if entry.part is not :leaver(_) and entry.part != @part_to_bill(none) { return false }
+  if entry.part is not :leaver(_) and entry.part != @part_to_bill() { return false }
   if line.charge != entry.tariff.price(line.usage, entry.part) { return false }
   seen = entry.observation() else return line.corrections.is_empty()
 
@@ -292,7 +290,7 @@ spec fn Standing.looks_right(self, utility: Utility, entry: Entry) -> Bool {
 // The part of its month that a round bills this meter for.
 pub spec fn part_in(round: Round, id: MeterId, before: Meter) -> Part {
   adjusted = of(before).adjusted(round.adjustment(id)) else of(before)
-  adjusted.now.part_to_bill(none)
+  adjusted.now.part_to_bill()
 }
 
 // The entry for a line, with the movement that the round has for its meter.

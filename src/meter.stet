@@ -70,18 +70,16 @@ pub spec fn Meter.is_settled(self) -> Bool {
   @estimated.is_empty() and @carried == 0 and @replaced_dial is none and @restore_point is none
 }
 
-// The part of the present month that the next bill is for. `last_day` is the leaver's, if that's a
-// closing bill.
-pub fn Meter.part_to_bill(self, last_day: Date? = none) -> Part {
-  claim result == books.of(self).now.part_to_bill(last_day)
+// The part of the present month that the next monthly bill is for.
+pub fn Meter.part_to_bill(self) -> Part {
+  claim result == books.of(self).now.part_to_bill()
 
-  if last_day is some(date) { return :leaver(date) }
   if @handover is some(moved) and @estimated.is_empty() { :newcomer(moved.date) } else { :whole }
 }
 
 // Bills a month that has no reading.
 pub fn Meter.bill_estimate(edit self, month: YearMonth, tariff: Tariff, usage: Usage) -> Line {
-  spec own_part = books.of(old self).now.part_to_bill(none)
+  spec own_part = books.of(old self).now.part_to_bill()
   claim result.usage == usage
   claim result.reading is none
     and books.of(old self)
@@ -113,63 +111,130 @@ pub fn Meter.replace(edit self, replacement: Replacement) -> Bool {
   true
 }
 
-// Bills a month that has a real reading, and corrects the estimates since the last one. With a
-// leaver's `last_day`, it bills just their part of the month, and the reading is final.
+// Bills a month that has a real reading, and corrects the estimates since the last one.
 pub fn Meter.bill_reading(
   edit self,
   utility: Utility,
   month: YearMonth,
   tariff: Tariff,
   seen: Observation,
-  last_day: Date? = none,
 ) -> Line {
   require @measured(seen) is not none
 
-  spec own_part = books.of(old self).now.part_to_bill(last_day)
-  claim books.of(old self).now.is_spread(utility, own_part, result)
-  claim result.reading == seen.reading
-    and books.of(old self).lead_to(
-      Entry { month, part: own_part, tariff, line: result, movement: seen.movement },
-      books.of(self),
-    )
+  spec before = books.of(old self)
+  spec own_part = before.now.part_to_bill()
+  spec entry = Entry { month, part: own_part, tariff, line: result, movement: seen.movement }
+  claim result.reading == seen.reading and before.now.is_spread(utility, own_part, result)
+  claim before.lead_to(entry, books.of(self))
+
+  part = @part_to_bill()
+  line = @line_for(utility, part, tariff, seen)
+  own = BilledMonth {
+    month,
+    tariff,
+    usage: line.usage,
+    charge: line.charge,
+    split: part.unless_whole(),
+  }
+
+  @restore_point = @restore_point_after(line.corrections, own)
+  @move_on(seen.reading, @real_months(line), handover: none)
+  line
+}
+
+// Bills the leaver's part of the month up to `date`, corrects their estimates and hands the meter
+// to the newcomer. The reading can't be retracted.
+pub fn Meter.bill_closing(
+  edit self,
+  utility: Utility,
+  date: Date,
+  tariff: Tariff,
+  seen: Observation,
+) -> Line {
+  require @measured(seen) is not none
+
+  spec before = books.of(old self)
+  spec entry = Entry {
+    month: date.year_month(),
+    part: :leaver(date),
+    tariff,
+    line: result,
+    movement: seen.movement,
+  }
+
+  claim result.reading == seen.reading and before.now.is_spread(utility, :leaver(date), result)
+  claim before.lead_to(entry, books.of(self))
+
+  line = @line_for(utility, :leaver(date), tariff, seen)
+  var months = @real_months(line)
+  handover = Handover { date, usage: months.pop() else never }
+  @restore_point = none
+  @move_on(seen.reading, months, handover)
+  line
+}
+
+// Splits what was measured over the estimated months and this part of the present one, and prices
+// each by its own tariff.
+fn Meter.line_for(self, utility: Utility, part: Part, tariff: Tariff, seen: Observation) -> Line {
+  require @measured(seen) is not none
+  proved require part is :leaver(_) or part == @part_to_bill()
+
+  claim result.reading == seen.reading and books.of(self).now.is_spread(utility, part, result)
+  claim result.usage + result.corrections.sum(correction => correction.usage) == @measured(seen)
+  claim result.charge == tariff.price(result.usage, part)
+  claim result.corrections.size == @estimated.size
+  claim every i, correction in result.corrections { corrects(correction, @estimated[i]) }
 
   measured = @measured(seen) else panic("the caller has checked the reading")
-  part = @part_to_bill(last_day)
 
   // The present part can have no days only if it's the only month, and then it takes everything.
   days = @estimated.map(billed => billed.part().days()) + [max(part.days(), 1)]
   prove days == books.of(self).now.days(part)
-  usages = catch_up.shares(measured, outlook.estimates(self, utility, last_day), days)
-  Rebilling { corrections, rebilled } = rebill(@estimated, usages[..@estimated.size])
+  usages = catch_up.shares(measured, outlook.estimates(self, utility, part), days)
   usage = usages[@estimated.size]
-  charge = tariff.charge(usage, part)
+  corrections = reprice(@estimated, usages[..@estimated.size])
+  Line { reading: seen.reading, usage, charge: tariff.charge(usage, part), corrections }
+}
 
-  var months = corrections.map(correction => correction.usage) + [usage]
-  if @handover is some(moved) { months[0] += moved.usage }
-  if last_day is some(date) {
-    @restore_point = none
-    @handover = Handover { date, usage: months.pop() else never }
-  } else {
-    @restore_point = RestorePoint {
-      dial: @dial,
-      history: @history,
-      estimated: rebilled
-        + [BilledMonth { month, tariff, usage, charge, split: part.unless_whole() }],
-      carried: @carried,
-      replaced_dial: @replaced_dial,
-      handover: @handover,
-    }
+// Retracting a reading reopens the months that it corrected, and its `own`, as it billed them.
+fn Meter.restore_point_after(
+  self,
+  corrections: [Correction],
+  take own: BilledMonth,
+) -> RestorePoint {
+  require corrections.size == @estimated.size
 
-    @handover = none
+  rebilled = List.filled_by(corrections.size, i => {
+    BilledMonth { ..@estimated[i], usage: corrections[i].usage, charge: corrections[i].charge }
+  })
+
+  prove rebilled == books.corrected(@estimated, corrections)
+  RestorePoint {
+    dial: @dial,
+    history: @history,
+    estimated: rebilled + [own],
+    carried: @carried,
+    replaced_dial: @replaced_dial,
+    handover: @handover,
   }
+}
 
+// The usage of each month that the line covers. A move's month has both households'.
+fn Meter.real_months(self, line: Line) -> List<Usage> {
+  var months = line.corrections.map(correction => correction.usage) + [line.usage]
+  if @handover is some(moved) { months[0] += moved.usage }
+  months
+}
+
+// Starts afresh from a real reading, and adds the whole months up to it to the history.
+fn Meter.move_on(edit self, reading: Reading, months: [Usage], handover: Handover?) {
   history = @history + months
   @history = copy history.last_items(12)
-  @dial = Dial { digits: @dial.digits, reading: seen.reading }
+  @dial = Dial { digits: @dial.digits, reading }
   @estimated = []
   @carried = 0
   @replaced_dial = none
-  Line { reading: seen.reading, usage, charge, corrections }
+  @handover = handover
 }
 
 // Takes back the last real reading, which was wrong, so that the next one corrects its months like
@@ -218,36 +283,25 @@ pub spec fn corrects(correction: Correction, billed: BilledMonth) -> Bool {
     and correction.charge == billed.tariff.price(correction.usage, billed.part())
 }
 
-// `rebilled` is the months as corrected.
-data Rebilling { corrections: List<Correction>, rebilled: List<BilledMonth> }
-
 // Prices each of the `earlier` months again, for its usage in `usages`.
-fn rebill(earlier: [BilledMonth], usages: [Usage]) -> Rebilling {
+fn reprice(earlier: [BilledMonth], usages: [Usage]) -> List<Correction> {
   require usages.size == earlier.size
 
-  claim result.corrections.size == earlier.size
-  claim every i, correction in result.corrections {
+  claim result.size == earlier.size and result.sum(correction => correction.usage) == usages.sum()
+  claim every i, correction in result {
     corrects(correction, earlier[i]) and correction.usage == usages[i]
   }
 
-  claim result.corrections.sum(correction => correction.usage) == usages.sum()
-  claim result.rebilled == books.corrected(earlier, result.corrections)
-
-  var corrections = List<Correction>(), rebilled = List<BilledMonth>()
+  var corrections = List<Correction>()
   for i, billed in earlier {
-    invariant corrections.size == i and rebilled.size == i
-
-    usage = usages[i]
-    charge = billed.tariff.charge(usage, billed.part())
-    rebilled.push(BilledMonth { ..billed, usage, charge })
     corrections.push(Correction {
       month: billed.month,
       billed_usage: billed.usage,
       billed_charge: billed.charge,
-      usage,
-      charge,
+      usage: usages[i],
+      charge: billed.tariff.charge(usages[i], billed.part()),
     })
   }
 
-  Rebilling { corrections, rebilled }
+  corrections
 }

@@ -82,7 +82,7 @@ const april_10 = Date { year: 2026, month: 4, day: 10 }
 fn handed_over() -> Meter {
   var meter = meter_at(100)
   _ = meter.bill_estimate(month(3), tiered, 10)
-  line = meter.bill_reading(:water, month(4), tiered, Observation { reading: 123 }, april_10)
+  line = meter.bill_closing(:water, april_10, tiered, Observation { reading: 123 })
   expect (line.corrections[0].usage, line.usage) == (18, 5)
   meter
 }

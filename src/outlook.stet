@@ -1,6 +1,4 @@
-// What a meter's history says about the month that's being read. A `last_day` is a leaver's, and
-// cuts that month short.
-import time { Date }
+// What a meter's history says about the month that's being read.
 import ./books
 import ./meter { Meter }
 import ./month_part { Part }
@@ -37,11 +35,10 @@ pub fn estimate(meter: Meter, utility: Utility) -> Usage {
   estimate_at(meter, utility, meter.estimated.size, meter.part_to_bill())
 }
 
-// The estimate of each month since the last real reading, and then of this one.
-pub fn estimates(meter: Meter, utility: Utility, last_day: Date?) -> List<Usage> {
-  claim result == books.of(meter).now.estimates(utility, meter.part_to_bill(last_day))
+// The estimate of each month since the last real reading, and then of that part of this one.
+pub fn estimates(meter: Meter, utility: Utility, own: Part) -> List<Usage> {
+  claim result == books.of(meter).now.estimates(utility, own)
 
-  own = meter.part_to_bill(last_day)
   List.filled_by(meter.estimated.size + 1, between => estimate_at(meter, utility, between, own))
 }
 
@@ -55,17 +52,20 @@ table slack(utility: Utility) -> Int {
   :heating => 300
 }
 
-pub fn of(meter: Meter, utility: Utility, last_day: Date? = none) -> Outlook {
+// The outlook for the next monthly bill.
+pub fn of(meter: Meter, utility: Utility) -> Outlook {
+  of_part(meter, utility, meter.part_to_bill())
+}
+
+pub fn of_part(meter: Meter, utility: Utility, own: Part) -> Outlook {
   spec standing = books.of(meter).now
-  spec part = standing.part_to_bill(last_day)
   claim result == around(result.expected, utility)
-  claim result.expected == standing.estimates(utility, part).sum()
-  claim result.high == standing.usual_high(utility, part)
+  claim result.expected == standing.estimates(utility, own).sum()
+  claim result.high == standing.usual_high(utility, own)
   claim every usage: Usage {
-    result.allows(usage) == standing.is_usual(utility, part, usage)
+    result.allows(usage) == standing.is_usual(utility, own, usage)
   }
 
-  own = meter.part_to_bill(last_day)
   var expected = 0
   for between in 0..meter.estimated.size + 1 {
     expected += estimate_at(meter, utility, between, own)

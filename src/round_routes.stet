@@ -134,7 +134,7 @@ pub fn adjust(
 // A finding shows only the new meter's reading, so a slip in a removed one's has to be caught here.
 fn check_removed_usage(meter: Meter, utility: Utility) {
   spec standing = books.of(meter).now
-  claim fails == (standing.carried > standing.usual_high(utility, standing.part_to_bill(none)))
+  claim fails == (standing.carried > standing.usual_high(utility, standing.part_to_bill()))
 
   usual = outlook.of(meter, utility)
   if meter.carried > usual.high {

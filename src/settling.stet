@@ -6,6 +6,7 @@ import ./bill { Bill, Line }
 import ./books
 import ./calendar
 import ./meter { Meter }
+import ./month_part { Part }
 import ./move { Applied, ClosingBill, ClosingReading, Move }
 import ./outlook
 import ./rates { Rates, Tariff }
@@ -32,16 +33,17 @@ fn close_meter(
   }
 
   meter = round.adjusted(id, meter)
-  usage = meter.measured(sent.seen()) else panic("the caller has checked the reading")
-  if not sent.confirm and verdict.problem_with(meter, id.utility, sent.seen(), date) is not none {
-    expected = outlook.of(meter, id.utility, date).expected
+  (seen, part) = (sent.seen(), Part.leaver(date))
+  usage = meter.measured(seen) else panic("the caller has checked the reading")
+  if not sent.confirm and verdict.problem_with(meter, id.utility, part, seen) is not none {
+    expected = outlook.of_part(meter, id.utility, part).expected
     fail error.conflict(
       "the {id.utility} meter measured {usage} since the last real reading, where {expected} was expected",
       code: "odd_reading",
     )
   }
 
-  meter.bill_reading(id.utility, date.year_month(), tariff, sent.seen(), date)
+  meter.bill_closing(id.utility, date, tariff, seen)
 }
 
 fn close_apartment(

@@ -59,7 +59,9 @@ fn swaps(
     other = id.at(apartment)
     usage = try usual_usage(meter, usual, Observation { reading: try round.readings.get(other) })
     if round.decisions.has(other) { return none }
-    problem = verdict.problem_with(meters[other], id.utility, Observation { reading })
+    theirs = meters[other]
+    problem =
+      verdict.problem_with(theirs, id.utility, theirs.part_to_bill(), Observation { reading })
     if problem is not none and problem != :ambiguous { return none }
 
     Candidate { cause: :swap, decision: :swap(Partner { apartment }), usage }

@@ -1,8 +1,8 @@
 // Decides what a round means for one meter. Both the review and the bills go by this.
-import time { Date }
 import ./books
 import ./dial { Movement, Reading }
 import ./meter { Meter, Observation }
+import ./month_part { Part }
 import ./outlook
 import ./round { Round }
 import ./tower { MeterId, Utility }
@@ -14,21 +14,15 @@ pub type Problem = off_dial | backwards | too_high | too_low | ambiguous | impos
 // A meter that's held keeps the round from being accepted.
 pub type Verdict = estimated | observed(Observation) | held(Problem)
 
-// Returns what's wrong with taking this as the meter's reading, if anything. A closing reading has
-// the leaver's `last_day`.
-pub fn problem_with(
-  meter: Meter,
-  utility: Utility,
-  seen: Observation,
-  last_day: Date? = none,
-) -> Problem? {
+// Returns what's wrong with taking this as the meter's reading at the end of that part of the
+// month, if anything.
+pub fn problem_with(meter: Meter, utility: Utility, part: Part, seen: Observation) -> Problem? {
   claim (result is none)
     == (meter.measured(seen) is some(usage)
-      and outlook.of(meter, utility, last_day).allows(usage)
-      and usage + meter.dial.turn() > outlook.of(meter, utility, last_day).high)
+      and outlook.of_part(meter, utility, part).allows(usage)
+      and usage + meter.dial.turn() > outlook.of_part(meter, utility, part).high)
 
   spec standing = books.of(meter).now
-  spec part = standing.part_to_bill(last_day)
   claim if result is none and meter.measured(seen) is some(usage) {
     standing.is_usual(utility, part, usage)
       and usage + meter.dial.turn() > standing.usual_high(utility, part)
@@ -36,7 +30,7 @@ pub fn problem_with(
 
   if seen.reading >= meter.dial.turn() { return :off_dial }
   usage = meter.measured(seen) else return :backwards
-  usual = outlook.of(meter, utility, last_day)
+  usual = outlook.of_part(meter, utility, part)
   if usage > usual.high { return :too_high }
   if usage < usual.low { return :too_low }
   if usual.allows(usage + meter.dial.turn()) { :ambiguous } else { none }
@@ -73,7 +67,7 @@ fn undecided(meter: Meter, id: MeterId, round: Round) -> Verdict {
   }
 
   seen = Observation { reading }
-  if problem_with(meter, id.utility, seen) is some(problem) {
+  if problem_with(meter, id.utility, meter.part_to_bill(), seen) is some(problem) {
     :held(problem)
   } else {
     :observed(seen)
