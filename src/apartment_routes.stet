@@ -6,7 +6,6 @@ import server/verbs { Verbs }
 import ./dial { Dial, Digits, Reading }
 import ./meter { Meter }
 import ./rates { Usage }
-import ./round { Round }
 import ./state { database, State }
 import ./tower { Apartment, MeterId, Number, Utility }
 
@@ -57,17 +56,6 @@ fn check_unbilled(state: State, number: Number) {
   }
 }
 
-// Makes the same edit to each of the apartment's meters in the open round, if there is one.
-fn edit_open_round(edit state: State, number: Number, change: fn(edit Round, MeterId)) {
-  for month in state.open_rounds.all().keys() {
-    _ = state.open_rounds.update(month, round => {
-      for utility in Utility.all { change(edit round, MeterId { apartment: number, utility }) }
-    })
-  }
-
-  state.revision += 1
-}
-
 // The apartment's meters that would get other digits or another reading.
 fn changed_dials(state: State, number: Number, apartment: Apartment) -> List<MeterId> {
   was = state.apartments.get(number) else return []
@@ -78,7 +66,7 @@ fn changed_dials(state: State, number: Number, apartment: Apartment) -> List<Met
 
 // An adjustment may not fit another dial, and only the manager can say what becomes of it.
 fn check_unadjusted(state: State, id: MeterId) {
-  if state.open_rounds.all().values().any(round => round.adjustments.has(id)) {
+  if state.is_adjusted(id) {
     fail error.conflict(
       "{id.apartment}'s {id.utility} has an adjustment in the open round",
       code: "has_adjustment",
@@ -97,7 +85,7 @@ fn register(manager: Staff<Text>, request: Request, number: Number, new: NewApar
     changed = changed_dials(state, number, apartment)
     for id in changed { check_unadjusted(state, id) }
     state.apartments.put(number, apartment)
-    edit_open_round(edit state, number, (round, id) => if changed.has(id) { round.lapse(id) })
+    state.revise_for_meters(number, (round, id) => if changed.has(id) { round.lapse(id) })
     http.json_of(200, view(number, apartment))
   })
 }
@@ -111,7 +99,7 @@ pub fn remove(manager: Staff<Text>, request: Request, number: Number) -> Respons
     }
 
     state.apartments.remove(number)
-    edit_open_round(edit state, number, (round, id) => round.forget(id))
+    state.revise_for_meters(number, (round, id) => round.forget(id))
     http.empty(204)
   })
 }

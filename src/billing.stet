@@ -201,7 +201,5 @@ pub fn accept(edit state: State, month: YearMonth, manager_id: Str, now: Moment)
   }
 
   accepted = AcceptedRound { round, by: manager_id, at: now, kept_replaced_dials: true }
-  state.accepted_rounds.insert(month, accepted)
-  state.open_rounds.remove(month)
-  state.revision += 1
+  state.close_round(month, accepted)
 }

@@ -20,7 +20,7 @@ pub fn check_is_next(state: State, month: YearMonth) {
 // Returns the month's open round, or an empty one if it may be begun.
 pub fn round_to_edit(state: State, month: YearMonth, now: Moment) -> Round {
   if state.open_rounds.get(month) is some(open) { return open }
-  if state.open_rounds.size() > 0 {
+  if state.open_month() is not none {
     fail error.conflict("another month's round is still open", code: "wrong_month")
   }
 

@@ -33,7 +33,7 @@ fn set_rates(manager: Staff<Text>, request: Request, month: YearMonth, new: Rate
     }
 
     state.rates.put(month, new)
-    if state.open_rounds.size() > 0 { state.revision += 1 }
+    state.revise_for_rates()
     http.json_of(200, new)
   })
 }

@@ -20,10 +20,7 @@ RoundList is Json { writes_null = true }
 
 fn list(_: ReaderOrManager, request: Request) -> RoundList {
   database.read(request, state => {
-    RoundList {
-      accepted: state.accepted_rounds.all().keys(),
-      open: state.open_rounds.all().keys().first(),
-    }
+    RoundList { accepted: state.accepted_rounds.all().keys(), open: state.open_month() }
   })
 }
 

@@ -246,7 +246,7 @@ pub fn accept(
 fn discard(manager: Staff<Text>, request: Request, month: YearMonth) -> Response {
   database.write(request, manager, (state, _) => {
     if not state.open_rounds.has(month) { fail error.not_found() }
-    state.open_rounds.remove(month)
+    state.discard_round(month)
     http.empty(204)
   })
 }

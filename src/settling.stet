@@ -119,11 +119,11 @@ pub fn record(edit state: State, number: Number, move: Move, now: Moment) -> Clo
   state.moves.insert((number, month), Private("{number}", closing))
 
   // Its adjustments have been made, and its decisions were about the leaver's meters.
-  _ = state.open_rounds.update(month, round => {
-    round.start_over(MeterId { apartment: number, utility: :water })
-    round.start_over(MeterId { apartment: number, utility: :heating })
-  })
+  state.revise_for_meters(number, (round, id) => round.start_over(id))
+  prove if state.open_rounds.row(month) is some(open) {
+    not open.adjustments.has(MeterId { apartment: number, utility: :water })
+      and not open.adjustments.has(MeterId { apartment: number, utility: :heating })
+  }
 
-  state.revision += 1
   closing
 }

@@ -1,4 +1,6 @@
 // The stored data, and the rules that every change to it has to pass.
+part open_round
+
 import json { Json }
 import time { YearMonth }
 import server/private_rows { Private }
@@ -28,15 +30,12 @@ pub data AcceptedRound {
 pub type State {
   pub rates: store.Table<YearMonth, Rates> = store.Table(),  // by the first month they apply to
   pub apartments: store.Table<Number, Apartment> = store.Table(),
-  pub residents: store.Table<Text, Residence> = store.Table(),     // by member id
-  pub open_rounds: store.Table<YearMonth, Round> = store.Table(),  // at most one
+  pub residents: store.Table<Text, Residence> = store.Table(),              // by member id
+  pub readonly open_rounds: store.Table<YearMonth, Round> = store.Table(),  // at most one
   pub accepted_rounds: store.Table<YearMonth, AcceptedRound> = store.Table(),
   pub bills: store.Table<(Number, YearMonth), Private<Bill>> = store.Table(),
   pub moves: store.Table<(Number, YearMonth), Private<ClosingBill>> = store.Table(),
-
-  // This goes up with each change to what the open round shows or would bill. The manager sends it
-  // back, so as never to approve something that they haven't seen.
-  pub revision: Int = 0,
+  pub readonly revision: Int = 0,  // open_round.stet changes this and `open_rounds`
 }
 
 pub State is store.Tables
@@ -186,11 +185,6 @@ pub fn State.meters(self, round: Round) -> Map<MeterId, Meter> {
   }
 
   meters
-}
-
-pub fn State.save_round(edit self, month: YearMonth, take round: Round) {
-  @open_rounds.put(month, round)
-  @revision += 1
 }
 
 pub State is saved_state.Stored {
