@@ -146,6 +146,8 @@ test "a bill is issued only by accepting its round, and never changes" {
     manager,
     state => billing.accept(edit state, february, "someone", Moment.epoch()),
   ) == ""
+  expect broken_by(reader, state => state.bills.put((101, february), free_bill()))
+    .contains("only the manager issues")
   expect broken_by(manager, state => state.bills.put((101, february), free_bill()))
     .contains("issued only")
   expect broken_by(manager, state => state.bills.put((101, january), free_bill()))

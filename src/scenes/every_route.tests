@@ -176,7 +176,7 @@ fn set_up_for_search(name: Str) -> Customer {
   household
 }
 
-// This sends generated requests, and fails if one breaks a rule in state.stet, panics or gets
+// This sends generated requests, and fails if one breaks a rule in state_rules.stet, panics or gets
 // a 500.
 test "no sequence of requests breaks a rule" (seed: request_search.Seed) with scenarios {
   set_time_limit(120s)
