@@ -7,7 +7,7 @@ import ./bill { Bill, Line }
 import ./books
 import ./calendar
 import ./meter { Meter, Observation }
-import ./one_bill
+import ./exact_preview
 import ./outlook
 import ./rates { Rates, Tariff, Won }
 import ./round { Round }
@@ -122,7 +122,7 @@ pub fn preview(state: State, month: YearMonth) -> Preview {
   claim if succeeds {
     result.bills.map(row => row.apartment) == state.apartments.all().keys()
       and result.total == result.bills.sum(row => row.total)
-      and every row in result.bills { one_bill.is_due(state, row.apartment, month, row.total) }
+      and every row in result.bills { exact_preview.is_due(state, row.apartment, month, row.total) }
   }
 
   Terms { round, rates } = terms_for(state, month)
@@ -131,7 +131,7 @@ pub fn preview(state: State, month: YearMonth) -> Preview {
     registered = state.apartments.get(number) else panic("the key was just listed")
     spec was = registered
     draft = draft_bill(registered, number, round, month, rates)
-    proof one_bill.right_bill_is_due(
+    proof exact_preview.right_bill_is_due(
       state, number, month, round, rates, was, draft.bill, draft.apartment,
     )
     bills.push(Total { apartment: number, total: draft.bill.total() })

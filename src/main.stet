@@ -25,8 +25,9 @@
 // 7. A bill is left out or issued twice, or it changes, or its month's rates do. `State.rules`
 //    proves that no route does that.
 // 8. A round is billed other totals than its preview showed, or a preview issues a bill.
-//    one_bill.stet proves that the same round, meters and rates allow one total, and `State.rules`
-//    that a change to those gets a new revision. query.stet refuses a preview in the URL.
+//    exact_preview.stet proves that the same round, meters and rates allow one total, and
+//    `State.rules` that a change to those gets a new revision. query.stet refuses a preview that's
+//    asked for in the URL.
 // 9. Last year's figure is one that had already been corrected, or changes what's paid.
 //    last_year.stet proves that it's the latest, and bill_views.stet that the total is as stored.
 //

@@ -26,7 +26,7 @@ pub fn settle(manager: Staff<Text>, request: Request, number: Number, sent: NewM
   move = Move { date: sent.date, water: sent.water, heating: sent.heating }
   database.write(request, manager, (state, tx) => {
     if sent.preview {
-      closing = settling.preview(state, number, move, tx.now).closing
+      closing = settling.work_out(state, number, move, tx.now).closing
       return http.json_of(200, bill_views.closing_view(number, closing))
     }
 

@@ -203,14 +203,14 @@ fn check_decision(state: State, round: Round, row: MeterDecision) {
   error.check(stands, "the decisions about {id.apartment}'s {id.utility} disagree", "contradictory")
   if row.decision is none { return }
 
-  check_possible(state, round, id)
+  check_can_be_billed(state, round, id)
   if row.decision is some(:swap(partner)) {
     error.check(partner.apartment != id.apartment, "a swap takes two apartments", "impossible")
-    check_possible(state, round, id.at(partner.apartment))
+    check_can_be_billed(state, round, id.at(partner.apartment))
   }
 }
 
-fn check_possible(state: State, round: Round, id: MeterId) {
+fn check_can_be_billed(state: State, round: Round, id: MeterId) {
   meter = round.adjusted(id, registered_meter(state, id))
   is_possible = verdict.of(meter, id, round) is not :held(_)
   error.check(

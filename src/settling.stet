@@ -15,7 +15,7 @@ import ./state { State }
 import ./tower { Apartment, MeterId, Number, Utility }
 import ./verdict
 
-fn check_possible(meter: Meter, id: MeterId, round: Round, sent: ClosingReading) {
+fn check_dial_can_reach(meter: Meter, id: MeterId, round: Round, sent: ClosingReading) {
   is_possible = round.adjusted(id, meter).measured(sent.seen()) is not none
   error.check(is_possible, "the {id.utility} dial can't have moved like that", "impossible")
 }
@@ -61,8 +61,8 @@ fn close_apartment(
   heating_id = MeterId { apartment: number, utility: :heating }
 
   // An impossible reading of either meter is reported before an odd one.
-  check_possible(apartment.water, water_id, round, move.water)
-  check_possible(apartment.heating, heating_id, round, move.heating)
+  check_dial_can_reach(apartment.water, water_id, round, move.water)
+  check_dial_can_reach(apartment.heating, heating_id, round, move.heating)
   water = close_meter(edit apartment.water, water_id, round, move.date, rates.water, move.water)
   heating =
     close_meter(edit apartment.heating, heating_id, round, move.date, rates.heating, move.heating)
@@ -76,8 +76,8 @@ fn close_apartment(
 // `apartment` has the meters as the newcomer gets them.
 pub data Settlement { closing: ClosingBill, apartment: Apartment }
 
-// Works out what the move comes to, or refuses it.
-pub fn preview(state: State, number: Number, move: Move, now: Moment) -> Settlement {
+// Works out what the move comes to, or refuses it. A preview shows that, and `record` saves it.
+pub fn work_out(state: State, number: Number, move: Move, now: Moment) -> Settlement {
   spec moved = move.date.year_month()
   claim if succeeds {
     result.closing.move == move
@@ -114,7 +114,7 @@ pub fn record(edit state: State, number: Number, move: Move, now: Moment) -> Clo
   claim if succeeds { state.has_settled(number, move.date.year_month(), old state) }
 
   month = move.date.year_month()
-  Settlement { closing, apartment } = preview(state, number, move, now)
+  Settlement { closing, apartment } = work_out(state, number, move, now)
   state.apartments.put(number, apartment)
   state.moves.insert((number, month), Private("{number}", closing))
 
