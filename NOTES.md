@@ -20,14 +20,13 @@ These are in a resident's words. The top of src/main.stet says what keeps each o
 ## Other rules
 
 ### Rounds
-- One round is open at a time. After the first, it's for the month after the last accepted one, and never for a month that hasn't begun in Seoul. To pass a month with no readings, upload an empty list and accept it.
 - An apartment that's registered while a round is open is billed in that round.
 - Removing an apartment removes its own readings, adjustments, decisions and holds from the open round. If it's then registered again, it starts afresh.
 
 ### Estimates and findings
-- An estimate is the mean of the last three real months, rounded. Heating goes by the same month last year once twelve months are known. What's expected since the last real reading is each month's estimate, added up. A retracted reading or replacement counts for nothing in either.
-- Usage is unusual if it's over twice what's expected plus a slack, or under half of it less that slack. The half is rounded down, and the slack is 5 m³ or 300 kWh. A water usage of 0 since the last real reading is also unusual wherever 3 m³ or more is expected, in a round or a move, and no suggestion leads to it.
-- A dial has 3 to 8 digits. It's taken to make less than one full turn between real readings, unless the manager records up to 99. A usual reading is reported as `ambiguous` if it would be usual with another turn too.
+- A retracted reading or replacement counts for nothing in an estimate, or in what's expected.
+- No suggestion leads to a water usage of 0 where that would be too low.
+- A dial has 3 to 8 digits. It's taken to make less than one full turn between real readings, unless the manager records up to 99.
 - A swap is suggested with the rest of the floor and the apartments just above and below, if it makes both readings usual. The manager may swap any two.
 - The digit slips that are suggested are two adjacent digits that changed places, one digit too many, and a missing last digit, which is taken as 0. A finding has at most three of those, three rollovers and three swaps.
 
