@@ -204,11 +204,12 @@ fn Meter.restore_point_after(
 ) -> RestorePoint {
   require corrections.size == @estimated.size
 
+  claim result.estimated == books.corrected(@estimated, corrections) + [old own]
+
   rebilled = List.filled_by(corrections.size, i => {
     BilledMonth { ..@estimated[i], usage: corrections[i].usage, charge: corrections[i].charge }
   })
 
-  prove rebilled == books.corrected(@estimated, corrections)
   RestorePoint {
     dial: @dial,
     history: @history,
