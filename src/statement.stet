@@ -179,9 +179,13 @@ pub proof fn households_share_what_was_measured(
   claim newcomers.sum(step => step.entry.line.net_usage())
     == what_stands(closed.dial, id, newcomers).trail().units
 
-  // The leaver's run ends at the dial that the newcomer's starts from, and each adds up by itself.
+  // The leaver's run ends at the dial that the newcomer's starts from.
   follows_the_dials(first, id, leavers)
+
+  // The leaver's bills add up by themselves.
   usage_is_what_was_measured(first, id, leavers)
+
+  // So do the newcomer's.
   usage_is_what_was_measured(meter_after(first, leavers), id, newcomers)
 }
 
