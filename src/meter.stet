@@ -137,7 +137,7 @@ pub fn Meter.bill_reading(
     split: part.unless_whole(),
   }
 
-  @restore_point = @restore_point_after(line.corrections, own)
+  @keep_restore_point(line.corrections, own)
   @move_on(seen.reading, @real_months(line), handover: none)
   line
 }
@@ -196,24 +196,17 @@ fn Meter.line_for(self, utility: Utility, part: Part, tariff: Tariff, seen: Obse
   Line { reading: seen.reading, usage, charge: tariff.charge(usage, part), corrections }
 }
 
-// Retracting a reading reopens the months that it corrected, and its `own`, as it billed them.
-fn Meter.restore_point_after(
-  self,
-  corrections: [Correction],
-  take own: BilledMonth,
-) -> RestorePoint {
+// Retracting a reading reopens the months that it corrected, and its `own`, as it billed them. This
+// takes the estimated months out of the meter, so as not to copy each one's tariff.
+fn Meter.keep_restore_point(edit self, corrections: [Correction], take own: BilledMonth) {
   require corrections.size == @estimated.size
 
-  claim result.estimated == books.corrected(@estimated, corrections) + [old own]
-
-  rebilled = List.filled_by(corrections.size, i => {
-    BilledMonth { ..@estimated[i], usage: corrections[i].usage, charge: corrections[i].charge }
-  })
-
-  RestorePoint {
+  var months = rebilled(replace(edit @estimated, []), corrections)
+  months.push(own)
+  @restore_point = RestorePoint {
     dial: @dial,
     history: @history,
-    estimated: rebilled + [own],
+    estimated: months,
     carried: @carried,
     replaced_dial: @replaced_dial,
     handover: @handover,
@@ -305,4 +298,18 @@ fn reprice(earlier: [BilledMonth], usages: [Usage]) -> List<Correction> {
   }
 
   corrections
+}
+
+// The months as those corrections leave them.
+fn rebilled(take months: List<BilledMonth>, corrections: [Correction]) -> List<BilledMonth> {
+  require corrections.size == months.size
+
+  claim result == books.corrected(old months, corrections)
+
+  for i, edit billed in months {
+    billed.usage = corrections[i].usage
+    billed.charge = corrections[i].charge
+  }
+
+  months
 }
